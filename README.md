@@ -1,0 +1,3 @@
+# Trading session calendar
+
+Reads an archive of exchange notice mail, and says when each exchange is in session.
