@@ -1,0 +1,93 @@
+// What one exchange notice says.
+pub module
+
+import time
+import ./hours { Hours, Minute, close_early }
+
+// The first and last years that time.Date allows are left out, so that a session in any zone has
+// room to run overnight.
+pub const first_day = -719_162  // 0001-01-01
+pub const last_day = 2_932_531  // 9998-12-31
+
+// A trading date, counted from 1970-01-01.
+pub type Day = Int where first_day <= it <= last_day
+
+pub fn date_of(day: Day) -> time.Date { time.Date.from_day_number(day) }
+
+// An exchange numbers its notices in the order that it issues them.
+pub type Serial = Int where it >= 0
+
+pub type HoursChange =
+  | closed
+  | regular
+  | early_close(Minute)
+  | special(Hours)                  // even on a day that has no regular trading
+  | special_on_trading_days(Hours)  // so that a range of dates doesn't open its weekends
+
+// Returns the hours of a date that would otherwise have the `regular` ones.
+pub fn HoursChange.apply(self, regular: Hours) -> Hours {
+  claim if self is :closed { result.is_empty() }
+  claim if self is :early_close(_) {
+    result.size <= regular.size and every i, period in result {
+      period.opens == regular[i].opens and period.closes <= regular[i].closes
+    }
+  }
+
+  match self {
+    :closed => []
+    :regular => regular
+    :early_close(cutoff) => close_early(regular, cutoff)
+    :special(hours) => hours
+    :special_on_trading_days(hours) => if regular.is_empty() { [] } else { hours }
+  }
+}
+
+// A change that holds from `first` to `last`, including both.
+pub data Entry<T> { first: Day, last: Day, change: T } where first <= last
+
+pub fn Entry.covers(self, day: Day) -> Bool { @first <= day <= @last }
+
+// Notices are compared with `==`, so whoever builds one sorts `replaces` and passes its entries
+// through `normalize`.
+pub data Notice {
+  serial: Serial,
+  replaces: List<Serial> = [],
+  hours: List<Entry<HoursChange>> = [],
+  zones: List<Entry<Text>> = [],  // each names a time zone
+} where every earlier in replaces { earlier < serial }
+
+// A notice about the zone doesn't compete with one about the hours.
+pub type Topic = hours | zone
+
+pub fn Notice.touches(self, topic: Topic, day: Day) -> Bool {
+  match topic {
+    :hours => @hours.any(entry => entry.covers(day))
+    :zone => @zones.any(entry => entry.covers(day))
+  }
+}
+
+pub fn change_on<T: Copy>(entries: [Entry<T>], day: Day) -> T? {
+  entries.first_where(entry => entry.covers(day))?.change
+}
+
+// One notice gives two different changes for this date.
+pub data Contradiction { day: Day }
+
+// Sorts and joins entries, so that two ways of listing the same dates come out equal.
+pub fn normalize<T: Copy + Equal>(entries: [Entry<T>]) -> List<Entry<T>> fails Contradiction {
+  var joined = List<Entry<T>>()
+  for entry in entries.sorted_by(each => each.first) {
+    if edit joined.last() is some(previous) and entry.first <= previous.last + 1 {
+      if entry.change == previous.change {
+        previous.last = max(previous.last, entry.last)
+        continue
+      }
+
+      if entry.first <= previous.last { fail Contradiction { day: entry.first } }
+    }
+
+    joined.push(entry)
+  }
+
+  joined
+}
