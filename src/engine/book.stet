@@ -1,0 +1,194 @@
+// Decides which of an exchange's notices holds on a date.
+pub module
+
+import ./notices { Day, Notice, Serial, Topic }
+
+pub type Ruling =
+  | no_notice
+  | follows(Notice)
+  | disputed(Serial)  // the notice that would win is in dispute, so nothing is decided
+
+// A notice is replaced if a later one says so. If that one has versions that conflict, they all
+// have to say so.
+pub spec fn was_replaced(received: [Notice], serial: Serial) -> Bool {
+  any later in received { all_replace(received, later, serial) }
+}
+
+pub spec fn all_replace(received: [Notice], later: Notice, serial: Serial) -> Bool {
+  later.replaces.has(serial) and every version in received {
+    if version.serial == later.serial { version.replaces.has(serial) }
+  }
+}
+
+// For a notice that wasn't replaced: another has its serial and disagrees, or one side of a
+// conflict says that it's replaced.
+pub spec fn is_in_dispute(received: [Notice], notice: Notice) -> Bool {
+  has_rival(received, notice) or any other in received { other.replaces.has(notice.serial) }
+}
+
+pub spec fn has_rival(received: [Notice], notice: Notice) -> Bool {
+  any other in received { other.serial == notice.serial and other != notice }
+}
+
+pub spec fn competes(received: [Notice], notice: Notice, topic: Topic, day: Day) -> Bool {
+  notice.touches(topic, day) and not was_replaced(received, notice.serial)
+}
+
+pub spec fn wins(received: [Notice], notice: Notice, topic: Topic, day: Day) -> Bool {
+  competes(received, notice, topic, day) and every other in received {
+    if competes(received, other, topic, day) { other.serial <= notice.serial }
+  }
+}
+
+pub spec fn is_right(ruling: Ruling, received: [Notice], topic: Topic, day: Day) -> Bool {
+  match ruling {
+    :no_notice => every notice in received { not competes(received, notice, topic, day) }
+    :follows(notice) => received.has(notice)
+      and wins(received, notice, topic, day)
+      and not is_in_dispute(received, notice)
+    :disputed(serial) => any notice in received {
+      notice.serial == serial
+        and wins(received, notice, topic, day)
+        and is_in_dispute(received, notice)
+    }
+  }
+}
+
+pub type Book {
+  pub readonly received: List<Notice>,
+  replaced: Set<Serial>,
+  conflicting: Set<Serial>,  // serials with versions that disagree
+  named: Set<Serial>,        // serials that any version of any notice says that it replaces
+}
+  claim every serial: Serial { @replaced.has(serial) == was_replaced(@received, serial) }
+  claim every notice in @received {
+    (@conflicting.has(notice.serial) or @named.has(notice.serial))
+      == is_in_dispute(@received, notice)
+  }
+
+pub fn Book.new(received: [Notice]) -> Book {
+  claim result.received == received
+
+  versions = versions_by_serial(received)
+  var replaced = Set<Serial>(), conflicting = Set<Serial>(), named = Set<Serial>()
+  for at, notice in received {
+    invariant every serial: Serial {
+      replaced.has(serial) == any later in received[..at] { all_replace(received, later, serial) }
+    }
+
+    invariant every serial: Serial {
+      named.has(serial) == any later in received[..at] { later.replaces.has(serial) }
+    }
+
+    invariant every serial: Serial {
+      conflicting.has(serial)
+        == any done in received[..at] { done.serial == serial and has_rival(received, done) }
+    }
+
+    same_serial = versions[notice.serial]
+    if same_serial.any(version => version != notice) { conflicting.add(notice.serial) }
+    named.extend(notice.replaces)
+    replaced.extend(
+      notice.replaces.filter(serial => same_serial.all(version => version.replaces.has(serial)))
+    )
+  }
+
+  Book { received, replaced, conflicting, named }
+}
+
+fn versions_by_serial(received: [Notice]) -> Map<Serial, List<Notice>> {
+  claim every notice in received {
+    result.has(notice.serial) and result[notice.serial].has(notice)
+  }
+
+  claim every serial, same_serial in result {
+    every version in same_serial { version.serial == serial and received.has(version) }
+  }
+
+  var versions = Map<Serial, List<Notice>>()
+  for notice in received {
+    versions.get_or_insert(notice.serial, []).push_unique(notice)
+  }
+
+  versions
+}
+
+pub fn Book.is_replaced(self, serial: Serial) -> Bool { @replaced.has(serial) }
+
+pub fn Book.ruling(self, topic: Topic, day: Day) -> Ruling {
+  claim is_right(result, @received, topic, day)
+
+  winner = @received[@find_latest(topic, day) else return :no_notice]
+  if @conflicting.has(winner.serial) or @named.has(winner.serial) {
+    return :disputed(winner.serial)
+  }
+
+  :follows(winner)
+}
+
+// Returns the position of the highest serial that touches the date and hasn't been replaced.
+fn Book.find_latest(self, topic: Topic, day: Day) -> Size? {
+  claim is_latest(result, self, @received.size, topic, day)
+
+  var latest: Size? = none
+  for at, notice in @received {
+    invariant is_latest(latest, self, at, topic, day)
+
+    if not notice.touches(topic, day) or @is_replaced(notice.serial) { continue }
+    if latest is some(best) and @received[best].serial >= notice.serial { continue }
+    latest = at
+  }
+
+  latest
+}
+
+spec fn is_latest(latest: Size?, book: Book, count: Int, topic: Topic, day: Day) -> Bool {
+  received = book.received
+  best = latest else return every i in 0..count { not competes(received, received[i], topic, day) }
+  best < count and competes(received, received[best], topic, day) and every i in 0..count {
+    if competes(received, received[i], topic, day) { received[i].serial <= received[best].serial }
+  }
+}
+
+// Returns the serials that a person has to settle, lowest first. Replacing a conflict settles it,
+// unless its versions also disagree about replacing a notice that still stands.
+pub fn Book.conflicts(self) -> List<Serial> {
+  var unsettled = Set<Serial>()
+  for notice in @received {
+    if not @conflicting.has(notice.serial) { continue }
+    if not @is_replaced(notice.serial) or notice.replaces.any(serial => not @is_replaced(serial)) {
+      unsettled.add(notice.serial)
+    }
+  }
+
+  unsettled.keys().sorted()
+}
+
+// Reading the notices in another order, or reading one twice, changes no ruling.
+pub proof fn order_is_ignored(a: Book, b: Book, topic: Topic, day: Day) {
+  require every notice in a.received { b.received.has(notice) }
+  require every notice in b.received { a.received.has(notice) }
+  claim a.ruling(topic, day) == b.ruling(topic, day)
+}
+
+// A replaced notice could have given any other dates, hours or zones, and no ruling would change.
+pub proof fn replaced_notices_are_ignored(a: Book, b: Book, topic: Topic, day: Day) {
+  require a.received.size == b.received.size
+  require every i, notice in a.received {
+    other = b.received[i]
+    notice.serial == other.serial
+      and notice.replaces == other.replaces
+      and (notice == other or was_replaced(a.received, notice.serial))
+  }
+
+  claim a.ruling(topic, day) == b.ruling(topic, day)
+}
+
+// The harm to avoid: acting on a notice that any other contradicts or withdraws.
+pub proof fn never_follows_a_challenged_notice(book: Book, topic: Topic, day: Day) {
+  claim if book.ruling(topic, day) is :follows(notice) {
+    every other in book.received {
+      not other.replaces.has(notice.serial) and (other.serial != notice.serial or other == notice)
+    }
+  }
+}
