@@ -1,0 +1,52 @@
+import ./notices { first_day, last_day }
+
+fn placed(name: Str, date: Str, minute: Minute) -> (Text, Bool) {
+  local = load_zone(name) else panic("no such zone")
+  day = (time.Date.parse(date) else panic("no such date")).day_number()
+  found = place(local, day, minute)
+  (zone.format("%F %R", found.at), found.is_skipped)
+}
+
+test "a wall time follows its zone's clocks" {
+  expect placed("America/New_York", "2027-03-12", 570) == ("2027-03-12 14:30", false)
+  expect placed("America/New_York", "2027-03-15", 570) == ("2027-03-15 13:30", false)
+  expect placed("America/New_York", "2027-03-15", -420) == ("2027-03-14 21:00", false)
+  expect placed("UTC+04:30", "2027-03-15", 1500) == ("2027-03-15 20:30", false)
+  expect placed("UTC-03:00", "2027-03-15", 0) == ("2027-03-15 03:00", false)
+}
+
+test "a skipped time is placed at the jump, and a repeated one at its first showing" {
+  expect placed("America/New_York", "2027-03-14", 120) == ("2027-03-14 07:00", true)
+  expect placed("America/New_York", "2027-03-14", 179) == ("2027-03-14 07:00", true)
+  expect placed("America/New_York", "2027-03-14", 180) == ("2027-03-14 07:00", false)
+  expect placed("America/New_York", "2027-11-07", 90) == ("2027-11-07 05:30", false)
+
+  // Samoa skipped this whole date.
+  expect placed("Pacific/Apia", "2011-12-30", 600) == ("2011-12-30 10:00", true)
+}
+
+test "other names aren't zones" {
+  expect load_zone(each("", "Mars/Olympus", "UTC+4", "UTC+25:00", "UTC 04:00", "UTCé4:00")) is none
+}
+
+test "the first and last dates have room for overnight sessions" {
+  local = load_zone(each("UTC+23:59", "UTC-23:59")) else panic("no such zone")
+  expect utc_day(place(local, first_day, -1440).at) >= first_day - 2
+  expect utc_day(place(local, last_day, 2880).at) <= last_day + 2
+}
+
+test "in every zone, a later time is never placed sooner around a clock change" {
+  set_time_limit(120s)
+  for name in tzdata.names() {
+    local = load_zone(name) else panic("a listed zone loads")
+    var since = utc_midnight(20_000)  // late in 2024
+    while local.next_change(since) is some(change) and utc_day(change) < 21_300 {
+      day = local.to_local(change).date.day_number()
+      for minute in -120..1500 by 30 {
+        expect place(local, day, minute).at <= place(local, day, minute + 30).at
+      }
+
+      since = change
+    }
+  }
+}
