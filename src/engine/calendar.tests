@@ -1,0 +1,83 @@
+import ./hours { Period }
+import ./samples { day, from_to, hours_notice, new_york, utc, zone_notice }
+
+fn Calendar.on(self, date: Str) -> TradingDay { @days(day(date), day(date))[0] }
+
+fn session(opens: Str, closes: Str) -> Session {
+  Session { opens: utc(opens), closes: utc(closes) }
+}
+
+test "regular sessions keep their wall times when the clocks shift" {
+  expect new_york([]).days(day("2027-03-12"), day("2027-03-15")).map(each => each.sessions) == [
+    [session("2027-03-12 14:00", "2027-03-12 21:00")],
+    [],
+    [],
+    [session("2027-03-15 13:00", "2027-03-15 20:00")],
+  ]
+}
+
+test "an early close cuts the regular session, whatever an earlier notice said" {
+  calendar = new_york([
+    hours_notice(1, "2027-01-08", :special(from_to(6, 20))),
+    hours_notice(2, "2027-01-08", :early_close(18 * 60)),
+  ])
+
+  expect calendar.on("2027-01-08").sessions == [session("2027-01-08 14:00", "2027-01-08 21:00")]
+  expect calendar.on("2027-01-08").serials == [2]
+}
+
+test "a change of zone moves the sessions, and keeps a holiday" {
+  calendar = new_york([
+    hours_notice(1, "2027-01-07", :closed),
+    zone_notice(2, "2027-01-06", "2027-01-07", "UTC-04:00"),
+  ])
+
+  expect calendar.on("2027-01-06").sessions == [session("2027-01-06 13:00", "2027-01-06 20:00")]
+  expect calendar.on("2027-01-07").sessions.is_empty()
+  expect calendar.on("2027-01-08").sessions == [session("2027-01-08 14:00", "2027-01-08 21:00")]
+}
+
+test "a session that starts in a skipped hour is reported" {
+  shortened = new_york([hours_notice(1, "2027-03-14", :special(from_to(2, 4)))]).on("2027-03-14")
+  expect shortened.skipped_opens == [120]
+  expect shortened.sessions == [session("2027-03-14 07:00", "2027-03-14 08:00")]
+
+  inside: Hours = [Period { opens: 130, closes: 170 }]
+  lost = new_york([hours_notice(1, "2027-03-14", :special(inside))]).on("2027-03-14")
+  expect lost.skipped_opens == [130] and lost.sessions.is_empty()
+}
+
+test "sessions that would overlap put both dates in doubt" {
+  calendar = new_york([hours_notice(1, "2027-01-06", :special(from_to(20, 34)))])
+  expect calendar.on("2027-01-06").doubt == :overlaps(day("2027-01-07"))
+  expect calendar.on("2027-01-07").doubt == :overlaps(day("2027-01-06"))
+
+  touching = new_york([hours_notice(1, "2027-01-06", :special(from_to(20, 33)))])
+  expect touching.on("2027-01-06").doubt is none
+}
+
+test "an overlap is found between dates four days apart" {
+  calendar = new_york([
+    hours_notice(1, "2027-01-04", :special(from_to(47, 48))),
+    zone_notice(2, "2027-01-04", "2027-01-04", "UTC-14:00"),
+    hours_notice(3, "2027-01-08", :special(from_to(-24, -20))),
+    zone_notice(4, "2027-01-08", "2027-01-08", "UTC+14:00"),
+  ])
+
+  expect calendar.on("2027-01-08").doubt == :overlaps(day("2027-01-04"))
+}
+
+test "a disputed date covers the hours of each version" {
+  disputed = new_york([
+    hours_notice(1, "2027-01-08", :closed),
+    hours_notice(1, "2027-01-08", :special(from_to(20, 26))),
+  ]).on("2027-01-08")
+
+  expect disputed.doubt == :disputed(1)
+  expect (disputed.begins, disputed.ends) == (utc("2027-01-08 05:00"), utc("2027-01-09 07:00"))
+}
+
+test "the first and last dates can be worked out" {
+  expect new_york([]).days(first_day, first_day).size == 1
+  expect new_york([]).days(last_day, last_day).size == 1
+}

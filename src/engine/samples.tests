@@ -1,0 +1,32 @@
+// Short ways to write schedules and notices in the engine's tests.
+import time
+import ./calendar { Calendar, Schedule }
+import ./hours { Hours, Period }
+import ./notices { Day, Entry, HoursChange, Notice, Serial }
+
+pub fn day(date: Str) -> Day {
+  (time.Date.parse(date) else panic("no such date")).day_number()
+}
+
+// Reads a time in UTC, such as "2027-01-04 14:30".
+pub fn utc(text: Str) -> Moment {
+  time.parse("{text.replace(" ", "T")}:00Z") else panic("no such time")
+}
+
+pub fn from_to(opens: Int, closes: Int) -> Hours {
+  [Period { opens: opens * 60, closes: closes * 60 }]
+}
+
+// It trades from 09:00 to 16:00, Monday to Friday.
+pub fn new_york(received: [Notice]) -> Calendar {
+  week: List<Hours> = List.filled_by(7, i => if i < 5 { from_to(9, 16) } else { [] })
+  Calendar(Schedule { zone_name: "America/New_York", week }, received)
+}
+
+pub fn hours_notice(serial: Serial, date: Str, change: HoursChange) -> Notice {
+  Notice { serial, hours: [Entry { first: day(date), last: day(date), change }] }
+}
+
+pub fn zone_notice(serial: Serial, first: Str, last: Str, name: Str) -> Notice {
+  Notice { serial, zones: [Entry<Text> { first: day(first), last: day(last), change: name }] }
+}
