@@ -150,6 +150,18 @@ spec fn is_latest(latest: Size?, book: Book, count: Int, topic: Topic, day: Day)
   }
 }
 
+// Returns the first date after `day` on which any notice starts or stops applying. Until then,
+// every date has the same rulings as `day`.
+pub fn Book.next_boundary(self, day: Day) -> Day? {
+  var boundaries = List<Int>()
+  for notice in @received {
+    for entry in notice.hours { boundaries.extend([entry.first, entry.last + 1]) }
+    for entry in notice.zones { boundaries.extend([entry.first, entry.last + 1]) }
+  }
+
+  Day.of(try boundaries.filter(boundary => boundary > day).min())
+}
+
 // Returns the serials that a person has to settle, lowest first. Replacing a conflict settles it,
 // unless its versions also disagree about replacing a notice that still stands.
 pub fn Book.conflicts(self) -> List<Serial> {

@@ -46,6 +46,8 @@ pub data TradingDay {
       every i in 0..j { sessions[i].closes <= sessions[j].opens }
     }
 
+pub fn TradingDay.spans(self, instant: Moment) -> Bool { @begins <= instant < @ends }
+
 pub type Calendar { schedule: Schedule, pub readonly book: Book, zones: Map<Text, Zone> }
 
 // The names of the zones have to be ones that `load_zone` knows.

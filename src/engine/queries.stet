@@ -1,0 +1,106 @@
+// Answers "is it open?" and "when does it next open?".
+pub module
+
+import ./calendar { Calendar, Session, TradingDay, days_after, days_before }
+import ./clocks { utc_day, utc_midnight }
+import ./notices { Day, first_day, last_day }
+
+pub type Instant = Moment where first_day <= utc_day(it) <= last_day
+
+pub type Answer =
+  | session(Session, TradingDay)
+  | no_session
+  | unknown(TradingDay)  // the date that's in doubt
+
+// `shifted` has the dates on the way to the answer on which a session starts in a skipped hour.
+pub data Reply { answer: Answer, shifted: List<TradingDay> }
+
+// Finds the session that the instant falls in.
+pub fn session_at(calendar: Calendar, instant: Instant) -> Reply {
+  today = utc_day(instant)
+  nearby = calendar.days(first_day_reaching(instant), min(today + days_before, last_day))
+  shifted = nearby.filter(each => each.spans(instant) and not each.skipped_opens.is_empty())
+  Reply { answer: session_among(nearby, instant), shifted }
+}
+
+fn first_day_reaching(instant: Instant) -> Day { max(utc_day(instant) - days_after + 1, first_day) }
+
+fn session_among(days: [TradingDay], instant: Moment) -> Answer {
+  claim (result is :session(..)) == any each in days {
+    any session in each.sessions { session.opens <= instant < session.closes }
+  }
+
+  claim if result is :session(session, _) { session.opens <= instant < session.closes }
+
+  // It's never called closed while a date in doubt might be open.
+  claim if result is :no_session {
+    every each in days {
+      each.doubt is none or instant < each.begins or each.ends <= instant
+    }
+  }
+
+  for each in days {
+    if each.sessions.first_where(session => session.has(instant)) is some(session) {
+      return :session(session, each)
+    }
+  }
+
+  doubted = days.first_where(each => each.doubt is not none and each.spans(instant))
+  :unknown(doubted else return :no_session)
+}
+
+// Finds the first session that opens after the instant. That's unknown if a date in doubt might
+// have an earlier one.
+pub fn next_session(calendar: Calendar, instant: Instant) -> Reply {
+  var answer = Answer.no_session, shifted = List<TradingDay>()
+  var first = first_day_reaching(instant)
+  loop {
+    week = calendar.days(first, min(first + 6, last_day))
+    for each in week {
+      if each.ends <= instant { continue }
+      if not each.skipped_opens.is_empty() { shifted.push(each) }
+      candidate = first_opening(each, instant)
+      if candidate.is_before(answer) { answer = candidate }
+    }
+
+    first = next_week(calendar, week) else break
+    if answer.time() is some(found) and found < utc_midnight(first - days_before) { break }
+  }
+
+  if answer.time() is some(found) { shifted.retain(each => each.begins <= found) }
+  Reply { answer, shifted }
+}
+
+fn first_opening(trading_day: TradingDay, instant: Moment) -> Answer {
+  if trading_day.doubt is not none { return :unknown(trading_day) }
+  session = trading_day.sessions.first_where(each => each.opens > instant) else return :no_session
+  :session(session, trading_day)
+}
+
+// The earliest that the exchange could open, by this answer.
+fn Answer.time(self) -> Moment? {
+  match self {
+    :session(session, _) => session.opens
+    :unknown(trading_day) => trading_day.begins
+    :no_session => none
+  }
+}
+
+// A known opening beats a doubt that begins at the same instant, since nothing can come sooner.
+fn Answer.is_before(self, other: Answer) -> Bool {
+  mine = @time() else return false
+  theirs = other.time() else return true
+  mine < theirs or (mine == theirs and self is :session(..))
+}
+
+// Returns the date on which to go on searching. A whole week with no hours repeats until some
+// notice starts or stops applying, so a long closure is passed in one step.
+fn next_week(calendar: Calendar, week: [TradingDay]) -> Day? {
+  first = week[0].day
+  following = try Day.of(first + 7)
+  has_hours = week.any(each => {
+    not each.sessions.is_empty() or not each.skipped_opens.is_empty() or each.doubt is not none
+  })
+
+  if has_hours { following } else { max(following, try calendar.book.next_boundary(first)) }
+}
