@@ -6,3 +6,6 @@ limits src/main.stet
 
 // The calendar engine works on plain values, and knows nothing of mail or of output.
 folder src/engine restricted
+
+// Extraction turns mail and text into the engine's values.
+folder src/extract restricted
