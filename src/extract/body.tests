@@ -1,0 +1,82 @@
+import engine/hours { Period }
+import engine/notices { Entry, Notice, last_day }
+
+const heading = "Exchange: XNYS\nSerial: 7\n"
+
+fn read_one(text: Str) -> Finding {
+  [finding] = read_text("here", text) else panic("expected one notice")
+  finding
+}
+
+fn flaw(text: Str) -> Text? { read_one(text).flaw?.message() }
+
+test "a notice is found among prose" {
+  text = """
+    Dear members,
+
+    please note:
+    serial: 7
+    EXCHANGE: xnys
+    Replaces: 5, 3, 5
+    Reason: a day of
+    mourning
+
+    Dates: 1970-01-03,
+      1970-01-02
+    Hours: closed
+
+    Dates: 1970-01-09 onward
+    Zone: UTC
+
+    Regards
+    """
+
+  notice = Notice {
+    serial: 7,
+    replaces: [3, 5],
+    hours: [Entry { first: 1, last: 2, change: :closed }],
+    zones: [Entry { first: 8, last: last_day, change: "UTC" }],
+  }
+
+  expect read_one(text) == Finding { source: "here", exchange: "XNYS", notice }
+}
+
+test "one text may hold several notices" {
+  text = "{heading}Replaces: 1\n\nReplaces: 2\nExchange: B\nSerial: 8\nExchange: C\nSerial: 9\nReplaces: 3"
+  found = read_text("here", text)
+  expect found.map(each => each.exchange else "") == ["XNYS", "B", "C"]
+  expect found.map(each => each.notice?.replaces else []) == [[1], [2], [3]]
+}
+
+test "quoted mail and signatures hold no notice" {
+  expect read_text("here", "> Exchange: XNYS\n> Serial: 7\n\nHelp desk\nHours: 9 to 5").is_empty()
+}
+
+test "only a date named by itself opens a day off" {
+  hours = [Period { opens: 600, closes: 720 }]
+  found = read_one("{heading}Dates: 1970-01-01, 1970-01-03 to 1970-01-09\nHours: 10:00-12:00")
+  expect found.notice?.hours == [
+    Entry { first: 0, last: 0, change: :special(copy hours) },
+    Entry { first: 2, last: 8, change: :special_on_trading_days(copy hours) },
+  ]
+}
+
+test "a notice that's incomplete or unclear has a flaw" {
+  expect flaw("Serial: 7\nReplaces: 1") == "it gives no exchange"
+  expect flaw("Dates: 2027-01-01\nHours: closed") == "it gives no exchange"
+  expect flaw("Exchange: XNYS") == "it gives no serial"
+  expect flaw("{heading}Serial: 8") == "it gives more than one serial"
+  expect flaw(heading) == "it gives no dates and replaces nothing"
+  expect flaw("{heading}Replaces: 7") == "it replaces 7, which isn't an earlier notice"
+  expect flaw("{heading}Dates: 2027-01-01") == "it gives no hours or zone for 2027-01-01"
+  expect flaw("{heading}Hours: closed") == "the hours \"closed\" must follow dates of its own"
+  expect flaw("{heading}Dates: 2027-01-01\nHours: closed\nHours: regular") is not none
+  expect flaw("{heading}Dates: 2027-01-01\nHours: closed\nReplace: 3") is not none
+  expect flaw("{heading}Dates: 2027-01-01\nHours: closed\nDates: 2027-01-01\nHours: regular")
+    == "it contradicts itself about 2027-01-01"
+}
+
+test "a flawed notice keeps its serial and what it replaces" {
+  found = read_one("{heading}Replaces: 3\nDates: 2027-02-30\nHours: closed")
+  expect found.flaw is not none and found.notice == Notice { serial: 7, replaces: [3] }
+}

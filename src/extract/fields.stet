@@ -1,0 +1,127 @@
+// Builds a notice from its labeled fields, whether they came from a body or from a sheet.
+pub module
+
+import engine/notices { Entry, HoursChange, Notice, Serial, date_of, normalize }
+import ./values { Invalid, invalid }
+
+pub type Label = exchange | serial | replaces | dates | hours | zone | reason
+
+pub data Field { label: Label, value: Text }
+
+pub type Flaw = changes_nothing | invalid(Text)
+
+pub fn Flaw.message(self) -> Text {
+  match self {
+    :changes_nothing => "it gives no dates and replaces nothing"
+    :invalid(reason) => reason
+  }
+}
+
+// A notice, or as much as could be read of one. With a flaw, `notice` has at most its serial and
+// what it replaces, which is enough for a later notice to replace it in turn.
+pub data Finding {
+  source: Text,  // where a person can find it
+  exchange: Text? = none,
+  notice: Notice? = none,
+  flaw: Flaw? = none,
+} where notice is none or exchange is not none, notice is not none or flaw is not none
+
+pub fn unreadable(source: Str, reason: Str) -> Finding {
+  Finding { source, flaw: :invalid(reason) }
+}
+
+pub fn read_notice(source: Str, fields: [Field]) -> Finding {
+  exchange = values.parse_exchange(only(fields, :exchange)) catch e {
+    return unreadable(source, e.reason)
+  }
+
+  heading = read_heading(fields) catch e {
+    return Finding { source, exchange, flaw: :invalid(e.reason) }
+  }
+
+  notice = with_changes(heading, fields) catch e {
+    return Finding { source, exchange, notice: heading, flaw: :invalid(e.reason) }
+  }
+
+  is_empty = notice == Notice { serial: notice.serial }
+  Finding { source, exchange, notice, flaw: if is_empty { :changes_nothing } else { none } }
+}
+
+fn only(fields: [Field], label: Label) -> Text fails Invalid {
+  found = fields.filter(field => field.label == label)
+  if found.size > 1 { fail invalid("it gives more than one {label.name}") }
+  found.first()?.value else fail invalid("it gives no {label.name}")
+}
+
+fn read_heading(fields: [Field]) -> Notice fails Invalid {
+  serial = values.parse_serial(only(fields, :serial))
+  var replaces = List<Serial>()
+  for field in fields {
+    if field.label != :replaces { continue }
+    for item in field.value.split(',') {
+      earlier = values.parse_serial(item.trim())
+      if earlier >= serial {
+        fail invalid("it replaces {earlier}, which isn't an earlier notice")
+      }
+
+      replaces.push(earlier)
+    }
+  }
+
+  replaces.sort()
+  replaces.dedup()
+  Notice { serial, replaces }
+}
+
+// A Dates field, and the Hours and Zone that follow it.
+type Section { dates: Text, hours: Text? = none, zone: Text? = none }
+
+fn sections_of(fields: [Field]) -> List<Section> fails Invalid {
+  var sections = List<Section>()
+  for field in fields {
+    if field.label == :dates { sections.push(Section { dates: field.value }) }
+    if field.label is not (:hours | :zone) { continue }
+
+    no_dates = invalid("the {field.label.name} \"{field.value}\" must follow dates of its own")
+    edit section = sections.last() else fail no_dates
+    edit slot = if field.label == :hours { section.hours } else { section.zone }
+    if slot is not none { fail no_dates }
+    slot = field.value
+  }
+
+  sections
+}
+
+fn with_changes(heading: Notice, fields: [Field]) -> Notice fails Invalid {
+  var hours = List<Entry<HoursChange>>(), zones = List<Entry<Text>>()
+  for section in sections_of(fields) {
+    ranges = values.parse_dates(section.dates)
+    if section.hours is none and section.zone is none {
+      fail invalid("it gives no hours or zone for {section.dates}")
+    }
+
+    if section.hours is some(text) {
+      change = values.parse_hours_change(text)
+      hours.append(ranges.map(range => hours_entry(range, change)))
+    }
+
+    if section.zone is some(text) {
+      change = values.parse_zone(text)
+      zones.append(ranges.map(range => Entry { first: range.first, last: range.last, change }))
+    }
+  }
+
+  (Notice { ..heading, hours: normalize(hours), zones: normalize(zones) }) catch e {
+    fail invalid("it contradicts itself about {date_of(e.day)}")
+  }
+}
+
+// Only a date that's named by itself can open a day off.
+fn hours_entry(range: values.DateRange, given: HoursChange) -> Entry<HoursChange> {
+  change = match given {
+    :special(hours) if range.first < range.last => HoursChange.special_on_trading_days(hours)
+    else => given
+  }
+
+  Entry { first: range.first, last: range.last, change }
+}
