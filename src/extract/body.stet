@@ -50,5 +50,5 @@ fn fields_of(paragraph: [Text]) -> List<Field> {
 
 fn parse_field(line: Str) -> Field? {
   (name, value) = line.cut(':')
-  Field { value: (try value).trim(), label: try Label.from_name(name.trim().lower_ascii()) }
+  Field { value: (try value).trim(), label: try Label.parse(name) }
 }

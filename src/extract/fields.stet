@@ -6,6 +6,15 @@ import ./values { Invalid, invalid }
 
 pub type Label = exchange | serial | replaces | dates | hours | zone | reason
 
+pub fn Label.parse(text: Str) -> Label? {
+  name = text.trim().lower_ascii()
+  match name {
+    "supersedes" | "withdraws" | "cancels" => :replaces
+    "time zone" | "timezone" => :zone
+    else => Label.from_name(name)
+  }
+}
+
 pub data Field { label: Label, value: Text }
 
 pub type Flaw = changes_nothing | invalid(Text)

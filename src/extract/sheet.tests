@@ -1,0 +1,52 @@
+import ./body { read_text }
+
+fn flaws(text: Str) -> List<Text> {
+  read_sheet("here", text).filter_map(each => each.flaw?.message())
+}
+
+test "rows that share a serial are one notice, the same as it would be in a body" {
+  sheet = """
+    \u{feff}Serial,Exchange,Hours,Dates,Time zone,Supersedes,Reason
+    7,XNYS,closed,"2027-12-24, 2027-12-27",,3,Christmas
+    1,XDFM,,2027-03-01 onward,Asia/Dubai,,
+    ,,,,,,
+    07,xnys,close at 13:00,2027-12-23,,3,
+    """
+
+  body = """
+    Exchange: XNYS
+    Serial: 7
+    Replaces: 3
+    Dates: 2027-12-23
+    Hours: close at 13:00
+    Dates: 2027-12-27, 2027-12-24
+    Hours: closed
+
+    Exchange: XDFM
+    Serial: 1
+    Dates: 2027-03-01 onward
+    Zone: Asia/Dubai
+    """
+
+  expect flaws(sheet).is_empty()
+  expect read_sheet("here", sheet) == read_text("here", body)
+}
+
+test "semicolons and tabs separate cells too" {
+  sheet = "exchange,serial,replaces\r\nXNYS,7,3\r\n".replace(",", each(";", "\t"))
+  expect read_sheet("here", sheet) == read_text("here", "Exchange: XNYS\nSerial: 7\nReplaces: 3")
+}
+
+test "another kind of table holds no notice" {
+  expect read_sheet("here", each("", "exchange,fee\nXNYS,\"3")).is_empty()
+}
+
+test "a sheet that's unclear has a flaw" {
+  expect flaws("exchange,serial,replaced\nA,2,1")
+    == ["the sheet has an unknown column, \"replaced\""]
+  expect flaws("serial,replaces,cancels\n3,2,1") == ["the sheet has two columns for replaces"]
+  expect flaws("Holidays\nexchange,serial,replaces\nA,2,1").size == 1
+  expect flaws("exchange,serial,replaces\nA,2").size == 1
+  expect flaws("exchange,serial,replaces\nA,0,\nA,,").size == 2
+  expect flaws("exchange,serial,dates,hours,zone\nA,2,2027-01-01,closed,\nA,2,,,UTC").size == 1
+}
