@@ -1,0 +1,89 @@
+// Collects the notices of whole mailboxes.
+pub module
+
+import system
+import engine/book { Book, was_replaced }
+import engine/calendar { Calendar, Schedule }
+import engine/notices { Notice }
+import extra/mbox
+import extra/mime
+import ./fields { Finding }
+import ./mail { read_mail }
+
+pub type Archive {
+  pub readonly findings: List<Finding> = [],
+  pub readonly without_notice: List<Text> = [],  // where each mail that has no notice is
+}
+
+pub fn Archive.new() -> Archive { Archive {} }
+
+// Adds the mail of one mbox file, which `next_chunk` supplies piece by piece.
+pub fn Archive.add_mailbox<E>(
+  edit self,
+  name: Str,
+  next_chunk: fn() -> List<u8>? fails E | mbox.FormatError | mbox.TooLargeError,
+) fails E | mbox.FormatError | mbox.TooLargeError {
+  var reader = mbox.Reader.new(), number = 0
+  reader.max_message_bytes = system.no_limit
+  loop {
+    var message = reader.next(next_chunk) else return
+    number += 1
+
+    // A mail program leaves deleted mail in the file until it compacts it, and deleting the wrong
+    // version is how a person settles a conflict.
+    if message.is_folder_data() or message.take_flags().standard.has(:deleted) { continue }
+
+    subject = mime.Headers.parse(message.bytes).get_text("subject") else ""
+    source = "{name}, mail {number} \"{subject}\""
+    found = read_mail(source, message.bytes)
+    if found.is_empty() { @without_notice.push(source) }
+    @findings.append(found)
+  }
+}
+
+pub fn Archive.notices_for(self, exchange: Str) -> List<Notice> {
+  claim every finding in @findings {
+    if finding.exchange == exchange and finding.notice is some(notice) { result.has(notice) }
+  }
+
+  claim every notice in result {
+    any finding in @findings { finding.exchange == exchange and finding.notice == notice }
+  }
+
+  @findings.filter_map(finding => if finding.exchange == exchange { finding.notice } else { none })
+}
+
+// A notice that can't be read might say anything about any date. It stops mattering only when it's
+// known to be for another exchange, or to have been replaced.
+pub fn blocks(finding: Finding, exchange: Str, book: Book) -> Bool {
+  if finding.flaw is none { return false }
+  if finding.exchange is some(code) and code != exchange { return false }
+  notice = finding.notice else return true
+  not book.is_replaced(notice.serial)
+}
+
+pub data Blocked { findings: List<Finding> }
+
+pub fn Archive.calendar_for(self, exchange: Str, schedule: Schedule) -> Calendar fails Blocked {
+  // No answer is given past an unreadable notice that may still hold for this exchange.
+  claim if succeeds {
+    every finding in @findings {
+      if finding.flaw is not none and (finding.exchange is none or finding.exchange == exchange) {
+        finding.notice is some(notice) and was_replaced(result.book.received, notice.serial)
+      }
+    }
+  }
+
+  claim if @findings.all(finding => finding.flaw is none) { succeeds }
+
+  calendar = Calendar(schedule, @notices_for(exchange))
+  findings = @findings.filter(finding => blocks(finding, exchange, calendar.book))
+  if not findings.is_empty() { fail Blocked { findings } }
+  calendar
+}
+
+// Returns the exchanges that have notices but no schedule, which may be a misspelled code.
+pub fn Archive.unscheduled(self, schedules: Map<Text, Schedule>) -> List<Text> {
+  named = Set.of(@findings.filter_map(finding => finding.exchange))
+  named.keys().filter(code => not schedules.has(code)).sorted()
+}

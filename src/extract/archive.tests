@@ -1,0 +1,53 @@
+import ./schedules
+
+const separator = "From notices@exchange.example Mon Jan  4 09:00:00 2027\n"
+
+fn mail(body: Str, header: Str = "") -> Text { "{separator}Subject: Hi\n{header}\n{body}\n\n" }
+
+fn archive_of(mails: [Text], chunk_size: Int = 1000) -> Archive {
+  mailbox = mails.join("")
+  var archive = Archive(), at = 0
+  archive.add_mailbox("box", () => {
+    if at == mailbox.size { return none }
+    start = replace(edit at, min(at + chunk_size, mailbox.size))
+    copy mailbox.bytes[start..at]
+  })
+
+  archive
+}
+
+fn only_a() -> Map<Text, Schedule> { schedules.parse("Exchange: A\nZone: UTC\nMon: 09:00-10:00") }
+
+fn is_blocked(bodies: [Text]) -> Bool {
+  archive = archive_of(bodies.map(body => mail(body)))
+  _ = archive.calendar_for("A", only_a()["A"]) catch Blocked(_) { return true }
+  false
+}
+
+test "a mailbox reads the same in chunks of any size" {
+  archive = archive_of(
+    [
+      mail("Exchange: A\nSerial: 2\nReplaces: 1"),
+      mail("Season's greetings"),
+      mail("Exchange: A\nSerial: 3\nReplaces: 1", header: "X-Status: D\n"),
+      mail("Exchange: B\nSerial: 4\nReplaces: 1"),
+    ],
+    each(1, 7, 1000),
+  )
+
+  expect archive.notices_for("A") == [Notice { serial: 2, replaces: [1] }]
+  expect archive.without_notice == ["box, mail 2 \"Hi\""]
+  expect archive.unscheduled(only_a()) == ["B"]
+}
+
+test "an unreadable notice blocks its exchange until it's replaced" {
+  garbled = "Exchange: A\nSerial: 2\nDates: 2027-02-30\nHours: closed"
+  expect is_blocked([garbled])
+  expect not is_blocked([garbled, "Exchange: A\nSerial: 3\nReplaces: 2"])
+  expect is_blocked([garbled, "Exchange: B\nSerial: 3\nReplaces: 2"])
+  expect not is_blocked([garbled.replace("A", "B")])
+}
+
+test "a notice that names no exchange blocks them all" {
+  expect is_blocked(["Serial: 2\nReplaces: 1", "Exchange: A\nSerial: 3\nReplaces: 2"])
+}
