@@ -2,10 +2,13 @@ stet 55 sha384:26ddffcae810c9e652173bd82c143449b901fbec22662ef3d37be99e9c436ea6b
 
 // All that this program may access. If its code needs more, stet check says what to add.
 limits src/main.stet
-  may run nothing
+  may read each $--mail, $--schedules
 
 // The calendar engine works on plain values, and knows nothing of mail or of output.
 folder src/engine restricted
 
 // Extraction turns mail and text into the engine's values.
 folder src/extract restricted
+
+// Reports word the answers. Only main reads files or prints.
+folder src/report restricted

@@ -1,0 +1,102 @@
+// These tests run the real main on a simulated machine.
+import server/scenarios { CommandResult, run_command, write_file }
+
+const example_schedules: [u8] = embed "../example/schedules.txt"
+const example_mail: [u8] = embed "../example/notices.mbox"
+
+fn with_example(scene: fn()) {
+  files: [(Str, [u8])] = [("hours", example_schedules), ("box", example_mail)]
+  scenarios.run(main, autostart: false, files: files, scene)
+}
+
+fn ask(question: Str) -> CommandResult { run_command("-s hours -m box {question}") }
+
+fn says(exit_code: u8, line: Str, stderr: Str = "") -> CommandResult {
+  CommandResult { exit_code, stdout: "{line}\n", stderr }
+}
+
+fn refuses(message: Str) -> CommandResult {
+  CommandResult { exit_code: 2, stderr: "sessions: {message}\n" }
+}
+
+fn mail(body: Str) -> Text {
+  "From a@b.example Mon Jan  4 09:00:00 2027\nSubject: Hi\n\n{body}\n\n"
+}
+
+test "status says open, closed or unknown" with scenarios {
+  with_example(() => {
+    expect ask("status xnys 2027-11-24T15:00Z")
+      == says(0, "open from 2027-11-24T09:30:00-05:00 to 2027-11-24T16:00:00-05:00")
+    expect ask("status XNYS 2027-11-25T15:00Z") == says(1, "closed")
+    expect ask("status XNYS 2027-11-26T12:59:59.999-05:00")
+      == says(0, "open from 2027-11-26T09:30:00-05:00 to 2027-11-26T13:00:00-05:00 (notice 12)")
+    expect ask("status XNYS 2027-11-26T13:00-05:00") == says(1, "closed")
+    expect ask("status XTKS 2027-11-26T12:00+09:00") == says(1, "closed")
+    expect ask("status XNYS 2027-12-24T15:00Z")
+      == says(3, "unknown: on 2027-12-24, notice 14 is in dispute")
+  })
+}
+
+test "the instant is now, unless it's given" with scenarios {
+  with_example(() => expect ask("next-open XNYS") == ask("next-open XNYS {Clock.now()}"))
+}
+
+test "next-open gives an instant, never or unknown" with scenarios {
+  with_example(() => {
+    expect ask("next-open XNYS 2027-11-24T15:00Z") == says(0, "2027-11-26T09:30:00-05:00")
+    expect ask("next-open XCME 2027-06-05T00:00Z") == says(0, "2027-06-06T17:00:00-04:00")
+    expect ask("next-open XNYS 2027-12-23T22:00Z")
+      == says(3, "unknown: on 2027-12-24, notice 14 is in dispute")
+
+    write_file("more", mail("Exchange: XNYS\nSerial: 20\nDates: 2027-01-01 onward\nHours: closed"))
+    expect ask("-m more next-open XNYS 2027-11-24T15:00Z") == says(1, "never")
+  })
+}
+
+test "a session that starts in a skipped hour is reported" with scenarios {
+  with_example(() => {
+    warning = "sessions: on 2027-03-14, the session at 02:30 starts in a skipped hour\n"
+    expect ask("next-open XCME 2027-03-13T00:00Z") == says(0, "2027-03-14T03:00:00-05:00", warning)
+    expect ask("status XCME 2027-03-14T07:59Z") == says(1, "closed", warning)
+  })
+}
+
+test "an unreadable notice stops its exchange's answers" with scenarios {
+  with_example(() => {
+    write_file("more", mail("Exchange: XNYS\nSerial: 20\nDates: 2027-02-30\nHours: closed"))
+    expect ask("-m more status XNYS 2027-11-24T15:00Z") == says(
+      3,
+      "unknown: a notice can't be read",
+      "sessions: more, mail 1 \"Hi\": \"2027-02-30\" isn't a date, such as 2027-12-24\n",
+    )
+
+    expect ask("-m more status XTKS 2027-11-24T15:00Z") == says(1, "closed")
+  })
+}
+
+test "an answer warns of mail that wasn't used" with scenarios {
+  with_example(() => {
+    write_file("more", mail("We close on Monday.") + mail("Exchange: NYSE\nSerial: 2\nReplaces: 1"))
+    expect ask("-m more status XNYS 2027-11-25T15:00Z") == says(
+      1,
+      "closed",
+      "sessions: NYSE has notices but no schedule\nsessions: no notice was found in 1 mail\n",
+    )
+  })
+}
+
+test "bad input exits with 2" with scenarios {
+  with_example(() => {
+    expect ask("status XLON") == refuses("XLON has no schedule")
+    expect ask("status XNYS 2027-11-25T15:00")
+      == refuses("\"2027-11-25T15:00\" isn't an instant with an offset, such as 2027-11-26T14:30Z")
+
+    expect ask("status XNYS 9999-01-01T00:00Z")
+      == refuses("9999-01-01T00:00:00.000Z is outside the years 1 to 9998")
+    expect ask("-m none status XNYS") == refuses("none: no such file or folder")
+    expect ask("-m hours status XNYS").exit_code == 2
+    expect run_command("-s box -m box status XNYS")
+      == refuses("box: line 1: an Exchange line has to come first")
+    expect run_command("-s hours status XNYS").exit_code == 2
+  })
+}
