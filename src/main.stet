@@ -3,11 +3,13 @@ import io
 import system
 import zone
 import engine/calendar { Calendar, Schedule }
+import engine/notices { Day, date_of }
 import engine/queries { Instant }
 import extract/archive { Archive }
 import extract/schedules
-import extract/values { Invalid, invalid }
+import extract/values { DateRange, Invalid, invalid }
 import report/answers
+import report/listing
 import report/wording { Report }
 
 // Says when exchanges are in session, from their weekly schedules and their notice mail.
@@ -20,8 +22,9 @@ data Options {
 type Mailboxes = List<cli.File> where it.size > 0, "is required"
 
 type Command =
-  | status(exchange: Text, instant: Text?)     // say whether it's open at an instant, or now
+  | status(exchange: Text, instant: Text?)  // say whether it's open at an instant, or now
   | next_open(exchange: Text, instant: Text?)  // say when its next session opens
+  | calendar(exchange: Text, first: Text, last: Text)  // print its sessions on a range of dates
 
 Options is cli.Cli {
   mail as "-m --mail FILE", schedules as "-s --schedules FILE", command as "COMMAND"
@@ -56,6 +59,10 @@ fn run(options: Options) -> wording.Verdict {
       instant = parse_instant(text)
       desk.ask(exchange, calendar => answers.next_open(calendar, instant))
     }
+    :calendar(exchange, first, last) => {
+      range = date_range(values.parse_day(first), values.parse_day(last))
+      desk.ask(exchange, calendar => listing.list_days(calendar, range))
+    }
   }
 
   for warning in report.warnings { Log.line("sessions: {system.unquoted_line(warning)}") }
@@ -82,6 +89,11 @@ fn parse_instant(given: Text?) -> Instant {
   }
 
   Instant.of(moment) else fail invalid("{moment} is outside the years 1 to 9998")
+}
+
+fn date_range(first: Day, last: Day) -> DateRange {
+  if last < first { fail invalid("{date_of(last)} is before {date_of(first)}") }
+  DateRange { first, last }
 }
 
 fn read_schedules(file: cli.File) -> Map<Text, Schedule> {

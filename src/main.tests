@@ -100,3 +100,25 @@ test "bad input exits with 2" with scenarios {
     expect run_command("-s hours status XNYS").exit_code == 2
   })
 }
+
+test "calendar prints a line for each date" with scenarios {
+  with_example(() => {
+    expect ask("calendar XNYS 2027-11-24 2027-11-27") == says(0, """
+      2027-11-24 Wed  09:30-16:00 America/New_York
+      2027-11-25 Thu  closed  (notice 12)
+      2027-11-26 Fri  09:30-13:00 America/New_York  (notice 12)
+      2027-11-27 Sat  closed
+      """)
+
+    expect ask("calendar XCME 2027-03-14 2027-03-15") == says(0, """
+      2027-03-14 Sun  03:00-06:00 America/Chicago  (notice 3; the session at 02:30 starts in a skipped hour)
+      2027-03-15 Mon  17:00(-1)-16:00 America/Chicago
+      """)
+
+    expect ask("calendar XTKS 2027-01-04 2027-01-04")
+      == says(0, "2027-01-04 Mon  09:00-11:30, 12:30-15:30 Asia/Tokyo")
+    expect ask("calendar XNYS 2027-12-24 2027-12-24")
+      == says(3, "2027-12-24 Fri  unknown  (notice 14 is in dispute)")
+    expect ask("calendar XNYS 2027-12-24 2027-12-23") == refuses("2027-12-23 is before 2027-12-24")
+  })
+}

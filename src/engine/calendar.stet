@@ -81,6 +81,14 @@ pub fn Calendar.days(self, first: Day, last: Day) -> List<TradingDay> {
   List.filled_by(last - first + 1, i => without_overlap(drafts, first - start + i))
 }
 
+// Like `days`, for a range that may be too long to hold in memory.
+pub fn Calendar.each_day(self, first: Day, last: Day, visit: fn(TradingDay)) {
+  batch = 1000
+  for start in first..=last by batch {
+    for each in @days(start, min(start + batch - 1, last)) { visit(each) }
+  }
+}
+
 // Two dates that are further apart than this can't have sessions that overlap.
 const reach = days_before + days_after - 1
 

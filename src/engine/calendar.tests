@@ -81,3 +81,11 @@ test "the first and last dates can be worked out" {
   expect new_york([]).days(first_day, first_day).size == 1
   expect new_york([]).days(last_day, last_day).size == 1
 }
+
+test "a long range is the same when it's visited in batches" {
+  calendar = new_york([hours_notice(1, "1972-09-26", :special(from_to(20, 34)))])
+  last = each(0, 999, 1000, 2500)
+  var visited = List<TradingDay>()
+  calendar.each_day(0, last, trading_day => visited.push(trading_day))
+  expect visited == calendar.days(0, last)
+}
