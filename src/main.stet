@@ -3,12 +3,14 @@ import io
 import system
 import zone
 import engine/calendar { Calendar, Schedule }
-import engine/notices { Day, date_of }
+import engine/clocks { utc_day }
+import engine/notices { Day, date_of, last_day }
 import engine/queries { Instant }
 import extract/archive { Archive }
 import extract/schedules
 import extract/values { DateRange, Invalid, invalid }
 import report/answers
+import report/check
 import report/listing
 import report/wording { Report }
 
@@ -25,6 +27,7 @@ type Command =
   | status(exchange: Text, instant: Text?)  // say whether it's open at an instant, or now
   | next_open(exchange: Text, instant: Text?)  // say when its next session opens
   | calendar(exchange: Text, first: Text, last: Text)  // print its sessions on a range of dates
+  | check(first: Text?, last: Text?)  // list conflicts, unreadable mail and skipped hours
 
 Options is cli.Cli {
   mail as "-m --mail FILE", schedules as "-s --schedules FILE", command as "COMMAND"
@@ -63,6 +66,7 @@ fn run(options: Options) -> wording.Verdict {
       range = date_range(values.parse_day(first), values.parse_day(last))
       desk.ask(exchange, calendar => listing.list_days(calendar, range))
     }
+    :check(first, last) => check.review(desk.archive, desk.schedules, check_range(first, last))
   }
 
   for warning in report.warnings { Log.line("sessions: {system.unquoted_line(warning)}") }
@@ -94,6 +98,13 @@ fn parse_instant(given: Text?) -> Instant {
 fn date_range(first: Day, last: Day) -> DateRange {
   if last < first { fail invalid("{date_of(last)} is before {date_of(first)}") }
   DateRange { first, last }
+}
+
+// Unless it's told otherwise, `check` looks a year ahead from today.
+fn check_range(first: Text?, last: Text?) -> DateRange {
+  start = if first is some(text) { values.parse_day(text) } else { utc_day(parse_instant(none)) }
+  end = if last is some(text) { values.parse_day(text) } else { min(start + 366, last_day) }
+  date_range(start, end)
 }
 
 fn read_schedules(file: cli.File) -> Map<Text, Schedule> {

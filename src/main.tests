@@ -122,3 +122,42 @@ test "calendar prints a line for each date" with scenarios {
     expect ask("calendar XNYS 2027-12-24 2027-12-23") == refuses("2027-12-23 is before 2027-12-24")
   })
 }
+
+test "check lists what a person has to settle" with scenarios {
+  with_example(() => {
+    write_file(
+      "more",
+      [
+        mail("Exchange: XNYS\nSerial: 14\nDates: 2027-12-24\nHours: closed"),
+        mail("Exchange: XTKS\nSerial: 1\nDates: 2027-01-05\nHours: 20:00-10:00(+1)"),
+        mail("Exchange: XTKS\nSerial: 2\nDates: 2027-01-09\nZone: Tokyo"),
+        mail("Exchange: NYSE\nSerial: 2\nReplaces: 1"),
+        mail("Serial: 2"),
+        mail("Season's greetings"),
+      ].join(""),
+    )
+
+    expect ask("-m more check 2027-01-01") == says(3, """
+      unreadable: more, mail 5 "Hi": it gives no exchange
+      no schedule: NYSE has notices but no schedule
+      conflict: XNYS notice 14
+        version 1: box, mail 3 "Christmas Eve"
+        version 1: more, mail 1 "Hi"
+        version 2: box, mail 4 "Christmas Eve hours"
+      unreadable: more, mail 3 "Hi": "Tokyo" isn't a known time zone
+      overlap: XTKS on 2027-01-05, with a session of 2027-01-06
+      overlap: XTKS on 2027-01-06, with a session of 2027-01-05
+      clock shift: XCME on 2027-03-14, the session at 02:30 starts in a skipped hour
+      no notice: more, mail 6 "Hi"
+      """)
+  })
+}
+
+test "a conflict is settled by a notice that replaces it" with scenarios {
+  with_example(() => {
+    write_file("more", mail("Exchange: XNYS\nSerial: 15\nWithdraws: 14"))
+    expect ask("-m more check 2027-04-01 2027-12-31") == says(0, "nothing to settle")
+    expect ask("-m more check").exit_code == 0
+    expect ask("-m more status XNYS 2027-12-24T20:00Z").exit_code == 0
+  })
+}

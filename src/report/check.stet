@@ -1,0 +1,75 @@
+// The report of `check`: what a person has to settle, and what they should know.
+pub module
+
+import engine/book { Book }
+import engine/calendar { Calendar, Schedule }
+import engine/notices { Serial, date_of }
+import extract/archive { Archive, blocks }
+import extract/fields { Finding }
+import extract/values { DateRange }
+import ./wording { Report, flaw_line, from_mail, skipped_notes }
+
+// Overlaps and skipped hours are looked for in `range`, since clocks go on shifting forever.
+pub fn review(archive: Archive, schedules: Map<Text, Schedule>, range: DateRange) -> Report {
+  var problems = List<Text>(), notes = List<Text>()
+  for finding in archive.findings {
+    if finding.exchange is none { problems.push("unreadable: {flaw_line(finding)}") }
+  }
+
+  for code in archive.unscheduled(schedules) {
+    problems.push("no schedule: {code} has notices but no schedule")
+  }
+
+  for code in schedules.keys().sorted() {
+    calendar = Calendar(schedules[code], archive.notices_for(code))
+    own = archive.findings.filter(finding => finding.exchange == code)
+    problems.append(notice_problems(code, own, calendar.book))
+    calendar.each_day(range.first, range.last, each => {
+      if each.doubt is some(:overlaps(other)) {
+        problems.push("overlap: {code} on {date_of(each.day)}, with a session of {date_of(other)}")
+      }
+
+      for note in skipped_notes(each) {
+        notes.push("clock shift: {code} on {date_of(each.day)}, {note}")
+      }
+    })
+  }
+
+  for source in archive.without_notice { notes.push("no notice: {from_mail(source)}") }
+  if problems.is_empty() {
+    return Report { verdict: :yes, lines: notes + ["nothing to settle"] }
+  }
+
+  Report { verdict: :unknown, lines: problems + notes }
+}
+
+fn notice_problems(code: Str, own: [Finding], book: Book) -> List<Text> {
+  var lines = own
+    .filter(finding => blocks(finding, code, book))
+    .map(finding => "unreadable: {flaw_line(finding)}")
+
+  var by_serial = Map<Serial, List<Finding>>()
+  for finding in own {
+    if finding.notice is some(notice) { by_serial.get_or_insert(notice.serial, []).push(finding) }
+  }
+
+  for serial in book.conflicts() {
+    lines.push("conflict: {code} notice {serial}")
+    lines.append(version_lines(by_serial[serial]))
+  }
+
+  lines
+}
+
+// Copies of one version get the same number, so that a person can see which mails agree.
+fn version_lines(findings: [Finding]) -> List<Text> {
+  var lines = List<Text>(), number = 0
+  for _, copies in findings.group_by(finding => finding.notice) {
+    number += 1
+    for finding in copies {
+      lines.push("  version {number}: {from_mail(finding.source)}")
+    }
+  }
+
+  lines
+}
