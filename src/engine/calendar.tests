@@ -77,6 +77,16 @@ test "a disputed date covers the hours of each version" {
   expect (disputed.begins, disputed.ends) == (utc("2027-01-08 05:00"), utc("2027-01-09 07:00"))
 }
 
+test "a replaced notice doesn't widen a disputed date" {
+  conflict = [hours_notice(2, "2027-01-08", :closed), hours_notice(2, "2027-01-08", :regular)]
+  replaced = [
+    hours_notice(1, "2027-01-08", :special(from_to(20, 26))),
+    Notice { serial: 3, replaces: [1] },
+  ]
+
+  expect new_york(conflict[..] + replaced).on("2027-01-08") == new_york(conflict).on("2027-01-08")
+}
+
 test "the first and last dates can be worked out" {
   expect new_york([]).days(first_day, first_day).size == 1
   expect new_york([]).days(last_day, last_day).size == 1

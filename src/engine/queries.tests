@@ -63,6 +63,16 @@ test "a conflict makes only the answers that rest on it unknown" {
   expect next(conflict, "2027-01-08 05:00") == "2027-01-08 14:00"
 }
 
+test "a known opening is the answer when a doubt begins at the same instant" {
+  received = [
+    hours_notice(1, "2027-01-07", :closed),
+    hours_notice(1, "2027-01-07", :regular),
+    hours_notice(2, "2027-01-08", :special(from_to(-24, -20))),
+  ]
+
+  expect next(received, "2027-01-06 22:00") == "2027-01-07 05:00"
+}
+
 test "a skipped opening is reported with the answers that it bears on" {
   calendar = new_york([hours_notice(1, "2027-03-14", :special(from_to(2, 3)))])
   expect session_at(calendar, utc("2027-03-14 07:00")).shifted.size == 1
