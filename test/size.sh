@@ -28,3 +28,14 @@ sessions calendar X3 2000-01-01 2099-12-31 > century
 grep -q '^2027-01-01 Fri  closed  (notice 27)$' century
 [ "$(sessions check)" = "nothing to settle" ]
 echo "four commands on 100,000 mails took $(( $(date +%s) - start )) s"
+
+# One sheet of 100,000 rows, in which every holiday is withdrawn.
+awk 'BEGIN {
+  print "From a@b.example Mon Jan  4 09:00:00 2027\nContent-Type: text/csv\n"
+  print "exchange,serial,dates,hours,replaces"
+  for (n = 1; n < 100000; n += 2) printf "X3,%d,2027-01-25,closed,\nX3,%d,,,%d\n", n, n + 1, n
+}' > notices.mbox
+
+start=$(date +%s)
+sessions status X3 2027-01-25T15:00Z | grep -q '^open'
+echo "a sheet of 100,000 rows took $(( $(date +%s) - start )) s"

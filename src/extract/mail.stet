@@ -10,20 +10,22 @@ const limits = mime.Limits {}
 // `source` says where the mail is, for a person who has to look at it.
 pub fn read_mail(source: Str, bytes: [u8]) -> List<Finding> {
   found = read_encoded(source, bytes, 0)
-  found.filter(finding => not is_cover_note(finding, found))
+  versions = found.group_by(finding => identity(finding))
+  found.filter(finding => not is_cover_note(finding, versions[identity(finding)]))
 }
+
+fn identity(finding: Finding) -> (Text?, Int?) { (finding.exchange, finding.notice?.serial) }
 
 // A body often gives just the exchange and serial of the sheet that it comes with. That isn't a
 // second version of the notice.
-fn is_cover_note(finding: Finding, same_mail: [Finding]) -> Bool {
+fn is_cover_note(finding: Finding, versions: [Finding]) -> Bool {
   cover = finding.notice else return false
   has_changes = not cover.hours.is_empty() or not cover.zones.is_empty()
   if has_changes or finding.flaw is some(:invalid(_)) { return false }
 
-  same_mail.any(other => {
-    full = other.notice else return false
-    is_same_notice = cover.serial == full.serial and finding.exchange == other.exchange
-    is_same_notice and cover != full and cover.replaces.all(serial => full.replaces.has(serial))
+  versions.any(version => {
+    full = version.notice else return false
+    cover != full and cover.replaces.all(serial => full.replaces.has(serial))
   })
 }
 
