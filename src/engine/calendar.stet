@@ -14,7 +14,7 @@ pub data Session { opens: Moment, closes: Moment } where opens < closes
 
 pub fn Session.has(self, instant: Moment) -> Bool { @opens <= instant < @closes }
 
-pub fn Session.overlaps(self, other: Session) -> Bool {
+fn Session.overlaps(self, other: Session) -> Bool {
   @opens < other.closes and other.opens < @closes
 }
 
@@ -70,9 +70,13 @@ pub fn Calendar.days(self, first: Day, last: Day) -> List<TradingDay> {
   require first <= last
   claim result.size == last - first + 1
   claim every i, each in result { each.day == first + i }
+
+  // No instant is in the sessions of two dates.
   claim every i, a in result {
     every j, b in result {
-      if i != j { not clash(a, b) }
+      i == j or every x in a.sessions {
+        every y in b.sessions { x.closes <= y.opens or y.closes <= x.opens }
+      }
     }
   }
 
@@ -92,7 +96,7 @@ pub fn Calendar.each_day(self, first: Day, last: Day, visit: fn(TradingDay)) {
 // Two dates that are further apart than this can't have sessions that overlap.
 const reach = days_before + days_after - 1
 
-pub fn clash(a: TradingDay, b: TradingDay) -> Bool {
+fn clash(a: TradingDay, b: TradingDay) -> Bool {
   a.sessions.any(session => b.sessions.any(other => session.overlaps(other)))
 }
 

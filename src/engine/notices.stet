@@ -60,6 +60,14 @@ pub data Notice {
 pub type Topic = hours | zone
 
 pub fn Notice.touches(self, topic: Topic, day: Day) -> Bool {
+  claim if topic == :hours {
+    result == any entry in @hours { entry.first <= day <= entry.last }
+  }
+
+  claim if topic == :zone {
+    result == any entry in @zones { entry.first <= day <= entry.last }
+  }
+
   match topic {
     :hours => @hours.any(entry => entry.covers(day))
     :zone => @zones.any(entry => entry.covers(day))
