@@ -21,3 +21,35 @@
 6. Nothing is guessed. If an answer rests on notices that disagree, or on one that can't be read,
    it's "unknown".
 7. Sessions follow the local wall clock, and one that starts in a skipped hour is reported.
+
+## Other rules
+- A session includes its opening instant but not its close.
+- `next-open` gives the first session that opens after the instant, even if one is under way.
+- A time that the clocks skip is placed at the jump, and one that they repeat at its first showing.
+  A session wholly inside a skipped hour is reported, and doesn't happen.
+- An early close cuts the regular hours of its trading date, not an earlier notice's hours. After
+  midnight it needs `(+1)`.
+- Special hours for a range of dates leave its regular days off closed. A date that's named by
+  itself opens even on a day off.
+- Two notices with one serial agree if they make the same changes on the same dates and replace the
+  same serials, however they're worded. Otherwise every date that either would win is unknown.
+- If only some versions of a conflict replace a notice, that notice is in dispute too, until
+  another replaces it.
+- If sessions of two dates would overlap, both dates are unknown. A weekly schedule that overlaps
+  itself is refused.
+- An unknown date makes instants unknown through its whole local day, and through any overnight
+  hours it might have. An instant in another date's known session is still open.
+- A notice that can't be read makes all of its exchange's answers unknown, until it's replaced or
+  removed. Damaged mail, or a notice that names no exchange, does that to every exchange.
+- A notice is unreadable if it contradicts itself, replaces a serial that isn't earlier, has
+  struck-out HTML in a field, or is in a sheet with an unknown column.
+- Mail with no notice, and notices for an exchange with no schedule, change no answer, but each
+  answer warns of them on standard error.
+- A line that comes straight after a field continues it. Quoted lines (`>`) aren't fields. The HTML
+  version of a body is read only if the plain one has no notice.
+- A body that only repeats its sheet's exchange, serial and replacements is a cover note, not a
+  second version.
+- Mail that's flagged as deleted is skipped. Senders aren't checked, so the archive has to hold only
+  mail that the desk trusts.
+- Dates run from year 1 to 9998. Zone rules are built into the program, so a government's later
+  change needs a new build or a `Zone` notice.
