@@ -194,6 +194,19 @@ pub proof fn replaced_notices_are_ignored(a: Book, b: Book, topic: Topic, day: D
   }
 
   claim a.ruling(topic, day) == b.ruling(topic, day)
+
+  // The same serials are replaced in both, so both have the same notices left.
+  prove every serial: Serial {
+    was_replaced(a.received, serial) == was_replaced(b.received, serial)
+  }
+
+  prove every notice in a.received {
+    was_replaced(a.received, notice.serial) or b.received.has(notice)
+  }
+
+  prove every notice in b.received {
+    was_replaced(b.received, notice.serial) or a.received.has(notice)
+  }
 }
 
 // The harm to avoid: acting on a notice that any other contradicts or withdraws.
