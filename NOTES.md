@@ -40,7 +40,9 @@
 - An unknown date makes instants unknown through its whole local day, and through any overnight
   hours it might have. An instant in another date's known session is still open.
 - A notice that can't be read makes all of its exchange's answers unknown, until it's replaced or
-  removed. Damaged mail, or a notice that names no exchange, does that to every exchange.
+  removed. Damaged mail, or a notice that names no exchange, does that to every exchange. It can be
+  replaced if its exchange and its one serial can be read. A `Replaces` line that can't be read
+  replaces nothing.
 - A notice is unreadable if it contradicts itself, replaces a serial that isn't earlier, has
   struck-out HTML in a field, or is in a sheet with an unknown column.
 - Mail with no notice, and notices for an exchange with no schedule, change no answer, but each

@@ -74,6 +74,20 @@ test "an unreadable notice stops its exchange's answers" with scenarios {
   })
 }
 
+test "an unreadable Replaces line stops nothing once its notice is replaced" with scenarios {
+  with_example(() => {
+    write_file(
+      "more",
+      mail("Exchange: XTKS\nSerial: 3\nReplaces: none\nDates: 2027-11-24\nHours: closed"),
+    )
+
+    write_file("last", mail("Exchange: XTKS\nSerial: 4\nReplaces: 3"))
+    expect ask("-m more status XTKS 2027-11-24T01:00Z").exit_code == 3
+    expect ask("-m more -m last status XTKS 2027-11-24T01:00Z")
+      == says(0, "open from 2027-11-24T09:00:00+09:00 to 2027-11-24T11:30:00+09:00")
+  })
+}
+
 test "an answer warns of mail that wasn't used" with scenarios {
   with_example(() => {
     write_file("more", mail("We close on Monday.") + mail("Exchange: NYSE\nSerial: 2\nReplaces: 1"))

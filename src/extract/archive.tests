@@ -48,6 +48,23 @@ test "an unreadable notice blocks its exchange until it's replaced" {
   expect not is_blocked([garbled.replace("A", "B")])
 }
 
+test "a notice can be replaced whichever of its other fields can't be read" {
+  rest = each(
+    "Replaces: none",
+    "Replaces:",
+    "Replaces: 3",
+    "Replaces: 1 and 2",
+    "Dates: soon\nHours: closed",
+    "Dates: 2027-01-04\nHours: shut",
+    "Dates: 2027-01-04\nZone: Mars",
+    "Reason: nothing more",
+  )
+
+  garbled = "Exchange: A\nSerial: 3\n{rest}"
+  expect is_blocked([garbled])
+  expect not is_blocked([garbled, "Exchange: A\nSerial: 4\nReplaces: 3"])
+}
+
 test "a notice that names no exchange blocks them all" {
   expect is_blocked(["Serial: 2\nReplaces: 1", "Exchange: A\nSerial: 3\nReplaces: 2"])
 }

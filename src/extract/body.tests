@@ -79,4 +79,7 @@ test "a notice that's incomplete or unclear has a flaw" {
 test "a flawed notice keeps its serial and what it replaces" {
   found = read_one("{heading}Replaces: 3\nDates: 2027-02-30\nHours: closed")
   expect found.flaw is not none and found.notice == Notice { serial: 7, replaces: [3] }
+
+  partly = read_one("{heading}Replaces: 1, two\nReplaces: 3")
+  expect partly.flaw is not none and partly.notice == Notice { serial: 7, replaces: [3] }
 }

@@ -39,13 +39,30 @@ pub fn unreadable(source: Str, reason: Str) -> Finding {
   Finding { source, flaw: :invalid(reason) }
 }
 
+// Returns the finding as unreadable, for a fault that's outside its own fields.
+pub fn Finding.spoiled(self, reason: Str) -> Finding {
+  claim result.flaw is some(:invalid(_))
+
+  // It still stops the same exchange, and the same notices still replace it.
+  claim result.exchange == @exchange and result.notice?.serial == @notice?.serial
+
+  heading = @notice.map(notice => Notice { serial: notice.serial, replaces: notice.replaces })
+  Finding { ..self, notice: heading, flaw: :invalid(reason) }
+}
+
 pub fn read_notice(source: Str, fields: [Field]) -> Finding {
   exchange = values.parse_exchange(only(fields, :exchange)) catch e {
     return unreadable(source, e.reason)
   }
 
-  heading = read_heading(fields) catch e {
+  serial = values.parse_serial(only(fields, :serial)) catch e {
     return Finding { source, exchange, flaw: :invalid(e.reason) }
+  }
+
+  // From here on, a flawed notice keeps its serial, so that a later one can replace it.
+  (heading, problem) = read_heading(serial, fields)
+  if problem is some(reason) {
+    return Finding { source, exchange, notice: heading, flaw: :invalid(reason) }
   }
 
   notice = with_changes(heading, fields) catch e {
@@ -62,24 +79,31 @@ fn only(fields: [Field], label: Label) -> Text fails Invalid {
   found.first()?.value else fail invalid("it gives no {label.name}")
 }
 
-fn read_heading(fields: [Field]) -> Notice fails Invalid {
-  serial = values.parse_serial(only(fields, :serial))
-  var replaces = List<Serial>()
+// A Replaces field that can't be read replaces nothing. The first such problem is returned too.
+fn read_heading(serial: Serial, fields: [Field]) -> (Notice, Text?) {
+  var replaces = List<Serial>(), problem: Text? = none
   for field in fields {
     if field.label != :replaces { continue }
-    for item in field.value.split(',') {
-      earlier = values.parse_serial(item.trim())
-      if earlier >= serial {
-        fail invalid("it replaces {earlier}, which isn't an earlier notice")
-      }
-
-      replaces.push(earlier)
+    named = parse_replaces(serial, field.value) catch e {
+      if problem is none { problem = e.reason }
+      continue
     }
+
+    replaces.append(named)
   }
 
   replaces.sort()
   replaces.dedup()
-  Notice { serial, replaces }
+  (Notice { serial, replaces }, problem)
+}
+
+fn parse_replaces(serial: Serial, text: Str) -> List<Serial> fails Invalid {
+  named = values.parse_serials(text)
+  if named.first_where(earlier => earlier >= serial) is some(later) {
+    fail invalid("it replaces {later}, which isn't an earlier notice")
+  }
+
+  named
 }
 
 // A Dates field, and the Hours and Zone that follow it.

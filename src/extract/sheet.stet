@@ -2,21 +2,36 @@
 // an exchange and a serial make up one notice.
 import csv
 import ./fields { Field, Finding, Label, read_notice, unreadable }
-import ./values { Invalid, invalid, tidy }
+import ./values { tidy }
 
 pub fn read_sheet(source: Str, text: Str) -> List<Finding> {
   if not is_notice_sheet(text) { return [] }
 
-  notices = group_rows(text) catch e {
-    reason = match e {
-      Invalid(problem) => problem.reason
-      csv.ParseError(problem) => "the sheet isn't valid CSV: {problem}"
-    }
+  read_table(source, text) catch e { [unreadable(source, "the sheet isn't valid CSV: {e}")] }
+}
 
-    return [unreadable(source, reason)]
+fn read_table(source: Str, text: Str) -> List<Finding> fails csv.ParseError {
+  var reader = csv.named_reader(text, csv.guess_separator(text))
+  labels = reader.names.map(name => Label.parse(tidy(name)))
+  found = group_rows(edit reader, labels).map(fields => read_notice(source, fields))
+  reason = header_problem(reader.names, labels) else return found
+  if found.is_empty() or not has_identity(labels) { return [unreadable(source, reason)] }
+
+  // Under a bad header, the rows still say which notices they are, so those can be replaced.
+  found.map(finding => finding.spoiled(reason))
+}
+
+fn header_problem(names: [Text], labels: [Label?]) -> Text? {
+  for at, column in labels {
+    label = column else return "the sheet has an unknown column, \"{names[at]}\""
+    if labels[..at].has(label) { return "the sheet has two columns for {label.name}" }
   }
 
-  notices.map(fields => read_notice(source, fields))
+  none
+}
+
+fn has_identity(labels: [Label?]) -> Bool {
+  [Label.exchange, :serial].all(label => labels.count(each => each == label) == 1)
 }
 
 // Other tables get attached too, such as lists of fees. A title above the header doesn't hide a
@@ -31,22 +46,13 @@ fn is_notice_sheet(text: Str) -> Bool {
 
 const separators = ascii_set(",;\t|")
 
-fn group_rows(text: Str) -> List<List<Field>> fails Invalid | csv.ParseError {
-  var reader = csv.named_reader(text, csv.guess_separator(text))
-  labels = reader.names.map(name => {
-    Label.parse(tidy(name)) else fail invalid("the sheet has an unknown column, \"{name}\"")
-  })
-
-  for label in labels {
-    if labels.count(each => each == label) > 1 {
-      fail invalid("the sheet has two columns for {label.name}")
-    }
-  }
-
+fn group_rows(edit reader: csv.Reader, labels: [Label?]) -> List<List<Field>> {
   var notices = Map<(Text, Int?), List<Field>>()
   while reader.next() {
-    row = Map.of_pairs(List.filled_by(labels.size, i => (labels[i], tidy(reader.row[i]))))
-    if row.all((_, cell) => cell.is_empty()) { continue }
+    cells = List.filled_by(labels.size, i => tidy(reader.row[i]))
+    if cells.all(cell => cell.is_empty()) { continue }
+
+    row = Map.of_pairs(List.filled_by(labels.size, i => (labels[i], cells[i])))
 
     exchange = cell(row, :exchange).upper_ascii()
     serial = cell(row, :serial)
@@ -59,9 +65,9 @@ fn group_rows(text: Str) -> List<List<Field>> fails Invalid | csv.ParseError {
 }
 
 // A column that the sheet doesn't have counts as blank.
-fn cell(row: Map<Label, Text>, label: Label) -> Text { row.get(label) else "" }
+fn cell(row: Map<Label?, Text>, label: Label) -> Text { row.get(label) else "" }
 
-fn row_fields(row: Map<Label, Text>) -> List<Field> {
+fn row_fields(row: Map<Label?, Text>) -> List<Field> {
   has_change = not cell(row, :hours).is_empty() or not cell(row, :zone).is_empty()
   labels: List<Label> = [:replaces, :dates, :hours, :zone]
 

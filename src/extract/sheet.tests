@@ -50,3 +50,22 @@ test "a sheet that's unclear has a flaw" {
   expect flaws("exchange,serial,replaces\nA,0,\nA,,").size == 2
   expect flaws("exchange,serial,dates,hours,zone\nA,2,2027-01-01,closed,\nA,2,,,UTC").size == 1
 }
+
+test "a notice under a bad header keeps its exchange and serial, so it can be replaced" {
+  column = each("remarks", "Hours ")
+  sheet = "exchange,serial,dates,hours,{column}\nA,2,2027-01-01,closed,\nB,5,2027-01-01,closed,"
+  found = read_sheet("here", sheet)
+  expect found.map(one => (one.exchange else "", one.notice?.serial else 0)) == [("A", 2), ("B", 5)]
+  expect found.all(one => one.flaw is not none)
+}
+
+test "a sheet that doesn't say whose its rows are stops every exchange" {
+  sheet = each(
+    "exchange,serial,Exchange\nA,2,B",
+    "exchange,serial,remarks\n,,closed on Monday",
+    "exchange,serial,remarks",
+  )
+
+  [found] = read_sheet("here", sheet) else panic("expected one finding")
+  expect found.flaw is not none and found.exchange is none
+}

@@ -32,6 +32,10 @@ pub fn parse_serial(text: Str) -> Serial fails Invalid {
   text.parse_digits(10) else fail invalid("\"{text}\" isn't a serial, which is a whole number")
 }
 
+pub fn parse_serials(text: Str) -> List<Serial> fails Invalid {
+  text.split(',').list().map(item => parse_serial(item.trim()))
+}
+
 pub fn parse_zone(name: Str) -> Text fails Invalid {
   if clocks.load_zone(name) is none { fail invalid("\"{name}\" isn't a known time zone") }
   name
