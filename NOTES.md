@@ -49,6 +49,10 @@
   answer warns of them on standard error.
 - A line that comes straight after a field continues it. Quoted lines (`>`) aren't fields. The HTML
   version of a body is read only if the plain one has no notice.
+- A misspelled field makes its notice unreadable. Straight after a field, that's any line with an
+  unknown label. After `Reason`, such a line is let pass if its label is like none of ours, and its
+  value has no digit and isn't hours or a zone. Among prose, it's a line whose label is nearly right
+  and whose value suits it, but `Date:` counts only just before `Hours` or `Zone`.
 - A body that only repeats its sheet's exchange, serial and replacements is a cover note, not a
   second version.
 - Mail that's flagged as deleted is skipped. Senders aren't checked, so the archive has to hold only

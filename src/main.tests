@@ -88,6 +88,18 @@ test "an unreadable Replaces line stops nothing once its notice is replaced" wit
   })
 }
 
+test "a misspelled label after a reason is reported" with scenarios {
+  with_example(() => {
+    fields = "Dates: 2027-11-29\nHours: closed\nReason: wrong date\nReplace: 12"
+    write_file("more", mail("Exchange: XNYS\nSerial: 20\n{fields}"))
+    expect ask("-m more status XNYS 2027-11-25T15:00Z") == says(
+      3,
+      "unknown: a notice can't be read",
+      "sessions: more, mail 1 \"Hi\": the line \"Replace: 12\" has no known label\n",
+    )
+  })
+}
+
 test "an answer warns of mail that wasn't used" with scenarios {
   with_example(() => {
     write_file("more", mail("We close on Monday.") + mail("Exchange: NYSE\nSerial: 2\nReplaces: 1"))

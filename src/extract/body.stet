@@ -1,51 +1,100 @@
 // Finds the notices in plain text, where they're lines such as "Serial: 12" among the prose.
 import ./fields { Field, Finding, Label, read_notice }
+import ./typos
 import ./values { tidy }
 
+// What's left of a text without its prose.
+type Item =
+  | field(Field)
+  | stray(Text)       // it isn't a field, but dropping it might change the notice
+  | dated_line(Text)  // such as "Date: 2027-01-04", which is usually just the letter's date
+
+fn Item.label(self) -> Label? {
+  if self is :field(field) { field.label } else { none }
+}
+
 pub fn read_text(source: Str, text: Str) -> List<Finding> {
-  var groups = List<List<Field>>(), current = List<Field>(), has_exchange = false
+  var groups = List<List<Item>>(), current = List<Item>(), has_exchange = false
   for paragraph in text.lines().map(line => tidy(line)).split_where(line => line.is_empty()) {
-    fields = fields_of(paragraph)
+    items = items_of(paragraph)
 
     // The next notice begins with the paragraph that names its exchange, or else with that line.
-    var starts_notice = fields.any(field => field.label == :exchange)
-    for field in fields {
-      if has_exchange and (starts_notice or field.label == :exchange) {
+    var starts_notice = items.any(item => item.label() == :exchange)
+    for item in items {
+      if has_exchange and (starts_notice or item.label() == :exchange) {
         groups.push(replace(edit current, []))
         has_exchange = false
       }
 
       starts_notice = false
-      if field.label == :exchange { has_exchange = true }
-      current.push(field)
+      if item.label() == :exchange { has_exchange = true }
+      current.push(item)
     }
   }
 
   if looks_like_notice(current) { groups.push(current) }
-  groups.map(group => read_notice(source, group))
+  groups.map(group => read_group(source, group))
 }
 
 // Office hours in a signature, or the dates of a conference, aren't a notice by themselves.
-fn looks_like_notice(fields: [Field]) -> Bool {
-  labels = fields.map(field => field.label)
+fn looks_like_notice(items: [Item]) -> Bool {
+  labels = items.filter_map(item => item.label())
   labels.any(label => label is :exchange | :serial | :replaces)
     or (labels.has(:dates) and labels.any(label => label is :hours | :zone))
 }
 
-// Any other line that comes straight after a field continues it. So a list that was wrapped is read
-// whole, and a misspelled label spoils the notice rather than being dropped from it.
-fn fields_of(paragraph: [Text]) -> List<Field> {
-  var fields = List<Field>()
-  for line in paragraph {
-    if parse_field(line) is some(field) {
-      fields.push(field)
-    } else if edit fields.last() is some(previous) {
-      if not previous.value.is_empty() { previous.value.push(' ') }
-      previous.value.add(line)
+fn read_group(source: Str, items: [Item]) -> Finding {
+  known = items.filter_map(item => if item is :field(field) { field } else { none })
+  finding = read_notice(source, known)
+  line = first_stray(items) else return finding
+  finding.spoiled("the line \"{line}\" has no known label")
+}
+
+fn first_stray(items: [Item]) -> Text? {
+  for at, item in items {
+    match item {
+      :field(_) => {}
+      :stray(line) => return line
+
+      // Hours or a zone that came next would be given to the dates further up.
+      :dated_line(line) => if items.get(at + 1)?.label() is some(:hours | :zone) { return line }
     }
   }
 
-  fields
+  none
+}
+
+// Any other line that comes straight after a field continues it, or else is a stray. So a list that
+// was wrapped is read whole, and a misspelled label spoils the notice rather than being dropped.
+fn items_of(paragraph: [Text]) -> List<Item> {
+  var items = List<Item>()
+  for line in paragraph {
+    if parse_field(line) is some(field) {
+      items.push(:field(field))
+    } else if edit items.last() is some(:field(previous)) {
+      if continues(previous, line) {
+        if not previous.value.is_empty() { previous.value.push(' ') }
+        previous.value.add(line)
+      } else {
+        items.push(:stray(line))
+      }
+    } else if typos.intended_label(line) is some(label) {
+      items.push(if label == :dates { :dated_line(line) } else { :stray(line) })
+    }
+  }
+
+  items
+}
+
+fn continues(field: Field, line: Str) -> Bool {
+  match field.label {
+    // A reason isn't parsed, so nothing later would notice a field that was lost in it.
+    :reason => not typos.may_be_field(line) and typos.intended_label(line) is none
+
+    // A serial never wraps, and has to stay readable for the notice to be replaced.
+    :serial => field.value.is_empty()
+    :exchange | :replaces | :dates | :hours | :zone => not typos.has_label(line)
+  }
 }
 
 fn parse_field(line: Str) -> Field? {

@@ -83,3 +83,63 @@ test "a flawed notice keeps its serial and what it replaces" {
   partly = read_one("{heading}Replaces: 1, two\nReplaces: 3")
   expect partly.flaw is not none and partly.notice == Notice { serial: 7, replaces: [3] }
 }
+
+const sound_lines: [Str; 8] = [
+  "Exchange: XNYS",
+  "Serial: 7",
+  "Reason: wrong date",
+  "Dates: 2027-01-04",
+  "Hours: closed",
+  "Zone: UTC",
+  "Replaces: 1",
+  "Reason: a day of mourning",
+]
+
+test "a misspelled field spoils the notice wherever it stands, and the notice keeps its serial" {
+  typo = each(
+    "Replace: 2",
+    "Repalces: 2, 3",
+    "Supercedes: 2",
+    "Replacement for: 2",
+    "* Cancels: 2",
+    "Hour: close at 13:00",
+    "Time-zone: Asia/Tokyo",
+    "Date: 2027-01-05\nHours: closed",
+  )
+
+  var lines = sound_lines.map(line => "{line}")
+  lines.insert(each(0..=sound_lines.size), typo)
+  found = read_one(lines.join(each("\n", "\n\n")))
+  expect found.flaw is some(:invalid(_))
+  expect found.exchange == "XNYS" and found.notice?.serial == 7
+}
+
+test "a field isn't lost in a reason, even if its label or its colon is quite wrong" {
+  line =
+    each("Amends: notice 2", "Amends:", "Trading: closed", "Clock: UTC", "Replaces 2", "Zoen: ?")
+  expect flaw("{heading}Replaces: 1\nReason: wrong date\n{line}")
+    == "the line \"{line}\" has no known label"
+}
+
+test "a reason may wrap, and prose may have colons" {
+  line = each(
+    "until 13:00 on the 24th",
+    "holiday: Thanksgiving",
+    "Note: see our website",
+    "at https://xnys.example/2027",
+    "replaces our notice of 4 January",
+    "\nDate: 4 January 2027",
+    "\nPhone: 5551234",
+    "\nHours of operation: 09:00-17:00",
+    "\n> Replace: 2",
+  )
+
+  letter = "Date: 4 January 2027\n{heading}Replaces: 1\nReason: wrong date\n{line}"
+  expect read_one(letter) == read_one("{heading}Replaces: 1")
+}
+
+test "a line after the serial doesn't hide it" {
+  found = read_one("{heading}Please note\nReplaces: 1")
+  expect found.flaw is not none and found.notice?.serial == 7
+  expect flaw("Exchange:\nXNYS\nSerial:\n7\nReplaces:\n1") is none
+}

@@ -1,0 +1,96 @@
+// Spots a line that was probably meant as a field, so that it isn't passed over as prose.
+import ./fields { Label }
+import ./values
+
+// For a line such as "Replace: 2" or "Replaces 2", whose label is nearly right and whose value
+// suits that label, returns the label.
+pub fn intended_label(line: Str) -> Label? {
+  if line.starts_with(">") { return none }
+
+  (name, value) = cut_label(line) else cut_first_word(line)
+  label = try resembled(name)
+  if suits(label, value) { label } else { none }
+}
+
+// Returns whether the line is a few words, a colon and the rest.
+pub fn has_label(line: Str) -> Bool { cut_label(line) is not none }
+
+// Returns whether the line has a label, and might say something that a notice could. A line such as
+// "Note: see our website" doesn't.
+pub fn may_be_field(line: Str) -> Bool {
+  (name, value) = cut_label(line) else return false
+  resembled(name) is not none
+    or value.is_empty()
+    or value.bytes.any(b => b.is_digit())
+    or suits(:hours, value)
+    or suits(:zone, value)
+}
+
+const max_label_words = 4
+
+// The colon of a time or of a link doesn't end a label.
+fn cut_label(line: Str) -> (Str, Str)? {
+  (name, some(value)) = line.cut(':') else return none
+  last = try name.bytes.last()
+  if last.is_digit() or value.starts_with("//") or name.words().count() > max_label_words {
+    return none
+  }
+
+  (name, value.trim())
+}
+
+fn cut_first_word(line: Str) -> (Str, Str) {
+  (word, rest) = line.cut(' ')
+  (word, (rest else "").trim_chars(punctuation))
+}
+
+const punctuation = ascii_set(" -=;.#")
+
+// Exchange and Serial aren't looked for, since a notice that lacks either is refused anyway.
+const spellings: [Str; 8] = [
+  "replaces", "supersedes", "withdraws", "cancels", "dates", "hours", "zone", "timezone",
+]
+
+const stem_size = "cancel".size
+
+// One slip is allowed for every four letters. The words for Replaces may also have any ending, as
+// in "Cancelled" or "Replacement for".
+fn resembled(name: Str) -> Label? {
+  letters = name.lower_ascii().bytes.filter(b => b.is_letter())
+  for word in spellings {
+    label = Label.parse(word) else panic("each spelling is a label")
+    if label == :replaces and letters.starts_with(word.first_bytes(stem_size)) { return label }
+    if is_within(letters, word, word.size / 4) { return label }
+  }
+
+  none
+}
+
+// A slip adds, drops or changes one letter, or swaps two.
+fn is_within(a: [u8], b: [u8], slips: Size) -> Bool {
+  if a.is_empty() or b.is_empty() { return a.size + b.size <= slips }
+  if a[0] == b[0] { return is_within(a[1..], b[1..], slips) }
+  if slips == 0 { return false }
+
+  is_swap = a.size > 1 and b.size > 1 and a[0] == b[1] and a[1] == b[0]
+  is_within(a[1..], b, slips - 1)
+    or is_within(a, b[1..], slips - 1)
+    or is_within(a[1..], b[1..], slips - 1)
+    or (is_swap and is_within(a[2..], b[2..], slips - 1))
+}
+
+fn suits(label: Label, value: Str) -> Bool {
+  {
+    match label {
+      :replaces => _ = values.parse_serials(value)
+      :dates => _ = values.parse_dates(value)
+      :hours => _ = values.parse_hours_change(value)
+      :zone => _ = values.parse_zone(value)
+      :exchange | :serial | :reason => return false
+    }
+  } catch values.Invalid(_) {
+    return false
+  }
+
+  true
+}
