@@ -53,6 +53,9 @@
   unknown label. After `Reason`, such a line is let pass if its label is like none of ours, and its
   value has no digit and isn't hours or a zone. Among prose, it's a line whose label is nearly right
   and whose value suits it, but `Date:` counts only just before `Hours` or `Zone`.
+- A notice with no dates is unreadable if its mail has an attachment in which no notice is found,
+  since the dates may be there. Signatures, contact cards and pictures embedded in the body don't
+  count. A notice that gives dates is taken as whole, and only `check` lists such an attachment.
 - A body that only repeats its sheet's exchange, serial and replacements is a cover note, not a
   second version.
 - Mail that's flagged as deleted is skipped. Senders aren't checked, so the archive has to hold only

@@ -35,7 +35,8 @@ overlaps and skipped hours in its range of dates, which by default is the coming
 
 Bad arguments or files exit with 2. To settle a conflict or an unreadable notice, delete or mend the
 wrong mail, or add the exchange's notice that replaces it. Run `check` when mail arrives: **a notice
-that's only in prose or in a PDF isn't read**, and its mail is listed under `no notice`.
+that's only in prose or in a PDF isn't read**, and its mail or attachment is listed under
+`no notice`.
 
 ## Schedules
 Each exchange has a code, a zone and its days. A day that isn't listed is closed, and `#` begins a
@@ -64,7 +65,7 @@ may be in a plain or HTML body, a text attachment or a forwarded mail.
 |-|-|
 | `Exchange` | its code in the schedules |
 | `Serial` | a whole number, which is higher for a later notice |
-| `Replaces` | earlier serials, with commas. With no `Dates`, the notice just withdraws them. `Supersedes`, `Withdraws` and `Cancels` mean the same |
+| `Replaces` | earlier serials, with commas. With no `Dates`, the notice just withdraws them, unless an unread attachment may hold its dates. `Supersedes`, `Withdraws` and `Cancels` mean the same |
 | `Dates` | `2027-12-24`, `24 December 2027`, `DATE to DATE` or `DATE onward`, with commas |
 | `Hours` | for the dates above it: `closed`, `regular`, `close at 13:00`, or sessions as in a schedule |
 | `Zone` | for the dates above it: the zone that their hours are in. `Time zone` means the same |

@@ -100,6 +100,37 @@ test "a misspelled label after a reason is reported" with scenarios {
   })
 }
 
+test "a correction whose hours are in a PDF doesn't open the holiday" with scenarios {
+  with_example(() => {
+    write_file(
+      "more",
+      """
+        From a@b.example Mon Jan  4 09:00:00 2027
+        Subject: Hi
+        Content-Type: multipart/mixed; boundary=part
+
+        --part
+
+        Exchange: XNYS
+        Serial: 20
+        Replaces: 12, 14
+        --part
+        Content-Type: application/pdf; name=hours.pdf
+
+        %PDF
+        --part--
+        """,
+    )
+
+    flaw =
+      "more, mail 1 \"Hi\": it gives no dates, which may be in an attachment that can't be read"
+    expect ask("-m more status XNYS 2027-11-25T15:00Z")
+      == says(3, "unknown: a notice can't be read", "sessions: {flaw}\n")
+    expect ask("-m more check 2027-11-01 2027-12-31")
+      == says(3, "unreadable: {flaw}\nno notice: more, mail 1 \"Hi\", hours.pdf")
+  })
+}
+
 test "an answer warns of mail that wasn't used" with scenarios {
   with_example(() => {
     write_file("more", mail("We close on Monday.") + mail("Exchange: NYSE\nSerial: 2\nReplaces: 1"))

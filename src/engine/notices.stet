@@ -56,6 +56,8 @@ pub data Notice {
   zones: List<Entry<Text>> = [],  // each names a time zone
 } where every earlier in replaces { earlier < serial }
 
+pub fn Notice.has_changes(self) -> Bool { not @hours.is_empty() or not @zones.is_empty() }
+
 // A notice about the zone doesn't compete with one about the hours.
 pub type Topic = hours | zone
 

@@ -8,11 +8,12 @@ import engine/notices { Notice }
 import extra/mbox
 import extra/mime
 import ./fields { Finding }
-import ./mail { read_mail }
+import ./mail { Contents, read_mail }
 
 pub type Archive {
   pub readonly findings: List<Finding> = [],
   pub readonly without_notice: List<Text> = [],  // where each mail that has no notice is
+  pub readonly unread: List<Text> = [],          // where each such attachment of the other mail is
 }
 
 pub fn Archive.new() -> Archive { Archive {} }
@@ -35,9 +36,9 @@ pub fn Archive.add_mailbox<E>(
 
     subject = mime.Headers.parse(message.bytes).get_text("subject") else ""
     source = "{name}, mail {number} \"{subject}\""
-    found = read_mail(source, message.bytes)
-    if found.is_empty() { @without_notice.push(source) }
-    @findings.append(found)
+    Contents { findings, unread } = read_mail(source, message.bytes)
+    if findings.is_empty() { @without_notice.push(source) } else { @unread.append(unread) }
+    @findings.append(findings)
   }
 }
 

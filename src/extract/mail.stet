@@ -7,11 +7,31 @@ import ./sheet { read_sheet }
 
 const limits = mime.Limits {}
 
+// `unread` says where each attachment is that gave no notice, but might show a person one.
+pub data Contents { findings: List<Finding>, unread: List<Text> }
+
 // `source` says where the mail is, for a person who has to look at it.
-pub fn read_mail(source: Str, bytes: [u8]) -> List<Finding> {
-  found = read_encoded(source, bytes, 0)
+pub fn read_mail(source: Str, bytes: [u8]) -> Contents {
+  // The harm to avoid: taking a correction whose new hours are in a PDF for a mere withdrawal.
+  claim result.unread.is_empty() or every finding in result.findings {
+    finding.flaw is not none or (finding.notice is some(notice) and notice.has_changes())
+  }
+
+  var unread = List<Text>()
+  found = read_encoded(source, bytes, 0, edit unread)
   versions = found.group_by(finding => identity(finding))
-  found.filter(finding => not is_cover_note(finding, versions[identity(finding)]))
+  findings = found.filter(finding => not is_cover_note(finding, versions[identity(finding)]))
+  if unread.is_empty() { return Contents { findings, unread } }
+
+  reason = "it gives no dates, which may be in an attachment that can't be read"
+  Contents {
+    findings: findings.map(each => if is_withdrawal(each) { each.spoiled(reason) } else { each }),
+    unread,
+  }
+}
+
+fn is_withdrawal(finding: Finding) -> Bool {
+  finding.flaw is none and finding.notice is some(notice) and not notice.has_changes()
 }
 
 fn identity(finding: Finding) -> (Text?, Int?) { (finding.exchange, finding.notice?.serial) }
@@ -20,8 +40,7 @@ fn identity(finding: Finding) -> (Text?, Int?) { (finding.exchange, finding.noti
 // second version of the notice.
 fn is_cover_note(finding: Finding, versions: [Finding]) -> Bool {
   cover = finding.notice else return false
-  has_changes = not cover.hours.is_empty() or not cover.zones.is_empty()
-  if has_changes or finding.flaw is some(:invalid(_)) { return false }
+  if cover.has_changes() or finding.flaw is some(:invalid(_)) { return false }
 
   versions.any(version => {
     full = version.notice else return false
@@ -29,28 +48,58 @@ fn is_cover_note(finding: Finding, versions: [Finding]) -> Bool {
   })
 }
 
-fn read_encoded(source: Str, bytes: [u8], depth: Size) -> List<Finding> {
+fn read_encoded(source: Str, bytes: [u8], depth: Size, edit unread: List<Text>) -> List<Finding> {
   if depth > limits.max_depth { return [damaged(source, "{mime.RecoverableError.too_deep}")] }
 
   (message, problems) = mime.parse(bytes, limits)
   var found = problems.map(problem => damaged(source, "{problem}"))
-  in_body = read_body(source, message, "text/plain", depth)
-  found.append(
-    if in_body.is_empty() { read_body(source, message, "text/html", depth) } else { in_body }
-  )
+  var in_body = read_body(source, message, "text/plain", depth, edit unread)
+  if in_body.is_empty() {
+    in_body = read_body(source, message, "text/html", depth, edit unread)
+  }
+
+  found.append(in_body)
   for file in message.attachments() {
-    name = file.headers.file_name() else "an attachment"
-    found.append(read_part("{source}, {name}", file, depth))
+    place = "{source}, {file.headers.file_name() else "an attachment"}"
+    in_file = read_part(place, file, depth, edit unread)
+    if in_file.is_empty() and not is_decoration(file) { unread.push(place) }
+    found.append(in_file)
   }
 
   found
 }
 
-fn read_body(source: Str, message: Part, prefer: Str, depth: Size) -> List<Finding> {
+// Signatures, contact cards and the logos in an HTML body come with all of some senders' mail.
+fn is_decoration(file: Part) -> Bool {
+  content_type = file.headers.content_type()
+  disposition = (file.headers.get_text("content-disposition") else "").trim().lower_ascii()
+  is_embedded =
+    file.headers.get("content-id") is not none and not disposition.starts_with("attachment")
+
+  decorations.has(content_type) or (content_type.starts_with("image/") and is_embedded)
+}
+
+const decorations: [Str; 5] = [
+  "application/pgp-signature",
+  "application/pkcs7-signature",
+  "application/x-pkcs7-signature",
+  "text/vcard",
+  "text/x-vcard",
+]
+
+fn read_body(
+  source: Str,
+  message: Part,
+  prefer: Str,
+  depth: Size,
+  edit unread: List<Text>,
+) -> List<Finding> {
   var found = List<Finding>()
   for part in message.body_parts(prefer) {
     // Text that has a name is read with the attachments.
-    if part.headers.file_name() is none { found.append(read_part(source, part, depth)) }
+    if part.headers.file_name() is none {
+      found.append(read_part(source, part, depth, edit unread))
+    }
   }
 
   found
@@ -77,7 +126,7 @@ fn kind_of(part: Part) -> Kind? {
   }
 }
 
-fn read_part(source: Str, part: Part, depth: Size) -> List<Finding> {
+fn read_part(source: Str, part: Part, depth: Size, edit unread: List<Text>) -> List<Finding> {
   kind = kind_of(part) else return []
   bytes = part.decoded_body_strict() catch e { return [damaged(source, e.message)] }
 
@@ -86,7 +135,7 @@ fn read_part(source: Str, part: Part, depth: Size) -> List<Finding> {
     :text => read_text(source, part.text_lossy())
     :html => read_text(source, html_text.to_text(part.text_lossy()))
     :sheet => read_sheet(source, part.text_lossy())
-    :mail => read_encoded(source, bytes, depth + 1)
+    :mail => read_encoded(source, bytes, depth + 1, edit unread)
   }
 }
 

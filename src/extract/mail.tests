@@ -15,12 +15,14 @@ fn attached(name: Str, contents: Str) -> Text {
 
 fn html_part(page: Str) -> Text { "Content-Type: text/html\n\n{page}" }
 
+fn findings_in(mail: Str) -> List<Finding> { read_mail("mail", mail).findings }
+
 fn is_the_holiday(mail: Str) -> Bool {
-  [found] = read_mail("mail", mail) else return false
+  [found] = findings_in(mail) else return false
   found.flaw is none and found.notice == read_text("", holiday)[0].notice
 }
 
-fn has_flaw(mail: Str) -> Bool { read_mail("mail", mail).any(found => found.flaw is not none) }
+fn has_flaw(mail: Str) -> Bool { findings_in(mail).any(found => found.flaw is not none) }
 
 test "a body is decoded" {
   expect is_the_holiday("Subject: Hi\n\n{holiday}")
@@ -45,7 +47,7 @@ test "an attached sheet is read, and other files are passed over" {
     attached("N.CSV", holiday_sheet),
   ])
   expect is_the_holiday(mail)
-  expect read_mail("mail", mail)[0].source == "mail, N.CSV"
+  expect findings_in(mail)[0].source == "mail, N.CSV"
   expect is_the_holiday(multipart("mixed", [attached("notice.txt", holiday)]))
 }
 
@@ -55,7 +57,7 @@ test "a cover note is dropped, but a body that disagrees with its sheet is kept"
   expect has_flaw(multipart("mixed", ["\nExchange: XNYS\nSerial: 8", sheet]))
 
   body = each("Exchange: XNYS\nSerial: 7\nReplaces: 1", holiday.replace("24", "23"))
-  expect read_mail("mail", multipart("mixed", ["\n{body}", sheet])).size == 2
+  expect findings_in(multipart("mixed", ["\n{body}", sheet])).size == 2
 }
 
 test "a forwarded mail is read" {
@@ -87,4 +89,40 @@ test "damaged mail is a flaw, since a notice may be missing from it" {
   expect has_flaw(multipart("mixed", ["\n{holiday}"]).replace("--mixed--", ""))
   expect has_flaw(multipart("mixed", [attached("n.csv", holiday_sheet).replace("ZXhj", "Z*hj")]))
   expect has_flaw("Content-Type: message/rfc822\n\n".repeat(200) + "Subject: Hi\n\n{holiday}")
+}
+
+const withdrawal = "\nExchange: XNYS\nSerial: 7\nReplaces: 3"
+
+test "a notice with no dates isn't a withdrawal if they may be in an attachment" {
+  file = each(
+    attached("hours.pdf", "%PDF"),
+    attached("hours.txt", "We now close at one."),
+    attached("hours.csv", "date,open,close\n2027-12-24,09:30,13:00"),
+    attached("fwd.eml", multipart("mixed", ["\nFYI", attached("hours.xlsx", "PK")])),
+    "Content-Type: image/png\nContent-ID: <a>\nContent-Disposition: attachment\n\nPNG",
+  )
+
+  direct = multipart("mixed", [withdrawal, file])
+  [found] = findings_in(each(direct, "Content-Type: message/rfc822\n\n{direct}"))
+    else panic("expected one notice")
+  expect found.flaw is not none and found.notice?.serial == 7
+}
+
+test "a withdrawal may come with a signature, a logo or the notice that it withdraws" {
+  file = each(
+    "Content-Type: application/pkcs7-signature; name=smime.p7s\n\nsigned",
+    "Content-Type: image/png; name=logo.png\nContent-ID: <logo>\n\nPNG",
+    attached("old.txt", holiday.replace("Serial: 7", "Serial: 3")),
+  )
+
+  contents = read_mail("mail", multipart("mixed", [withdrawal, file]))
+  expect contents.unread.is_empty()
+  expect contents.findings[0] == read_text("mail", withdrawal)[0]
+}
+
+test "a correction whose sheet is read may have a PDF too" {
+  sheet = attached("n.csv", "exchange,serial,replaces,dates,hours\nXNYS,7,3,2027-12-24,closed")
+  contents = read_mail("mail", multipart("mixed", [withdrawal, sheet, attached("n.pdf", "%PDF")]))
+  expect contents.findings.map(found => found.flaw is none) == [true]
+  expect contents.unread == ["mail, n.pdf"]
 }

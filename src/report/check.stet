@@ -35,7 +35,10 @@ pub fn review(archive: Archive, schedules: Map<Text, Schedule>, range: DateRange
     })
   }
 
-  for source in archive.without_notice { notes.push("no notice: {from_mail(source)}") }
+  for source in archive.without_notice + archive.unread {
+    notes.push("no notice: {from_mail(source)}")
+  }
+
   if problems.is_empty() {
     return Report { verdict: :yes, lines: notes + ["nothing to settle"] }
   }
