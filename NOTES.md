@@ -32,7 +32,9 @@
 - Special hours for a range of dates leave its regular days off closed. A date that's named by
   itself opens even on a day off.
 - Two notices with one serial agree if they make the same changes on the same dates and replace the
-  same serials, however they're worded. Otherwise every date that either would win is unknown.
+  same serials, however they're worded. Hours are compared by the sessions that they come to, and
+  zones by name. A range's dates include its days off, since it overrules an earlier notice that
+  opened one. If they don't agree, every date that either would win is unknown.
 - If only some versions of a conflict replace a notice, that notice is in dispute too, until
   another replaces it.
 - If sessions of two dates would overlap, both dates are unknown. A weekly schedule that overlaps

@@ -218,3 +218,21 @@ test "a conflict is settled by a notice that replaces it" with scenarios {
     expect ask("-m more status XNYS 2027-12-24T20:00Z").exit_code == 0
   })
 }
+
+test "versions that are worded differently are no conflict" with scenarios {
+  with_example(() => {
+    heading = "Exchange: XNYS\nSerial: 20\nDates: 2027-12-29"
+    write_file("listed", mail("{heading}, 2027-12-30\nHours: 08:00-12:00"))
+    write_file("range", mail("{heading} to 2027-12-30\nHours: 08:00-12:00"))
+    expect ask("{each("-m listed -m range", "-m range -m listed")} status XNYS 2027-12-30T14:00Z")
+      == says(0, "open from 2027-12-30T08:00:00-05:00 to 2027-12-30T12:00:00-05:00 (notice 20)")
+
+    write_file("more", mail("Exchange: XNYS\nSerial: 14\nDates: 2027-12-24\nHours: 09:30-13:00"))
+    expect ask("-m listed -m range -m more check 2027-12-01") == says(3, """
+      conflict: XNYS notice 14
+        version 1: box, mail 3 "Christmas Eve"
+        version 2: box, mail 4 "Christmas Eve hours"
+        version 2: more, mail 1 "Hi"
+      """)
+  })
+}

@@ -1,6 +1,8 @@
 // Decides which of an exchange's notices holds on a date.
 pub module
 
+import ./agreement { agree, are_alike }
+import ./hours { Week }
 import ./notices { Day, Notice, Serial, Topic }
 
 pub type Ruling =
@@ -22,12 +24,14 @@ pub spec fn all_replace(received: [Notice], later: Notice, serial: Serial) -> Bo
 
 // For a notice that wasn't replaced: another has its serial and disagrees, or one side of a
 // conflict says that it's replaced.
-pub spec fn is_in_dispute(received: [Notice], notice: Notice) -> Bool {
-  has_rival(received, notice) or any other in received { other.replaces.has(notice.serial) }
+pub spec fn is_in_dispute(week: Week, received: [Notice], notice: Notice) -> Bool {
+  has_rival(week, received, notice) or any other in received { other.replaces.has(notice.serial) }
 }
 
-pub spec fn has_rival(received: [Notice], notice: Notice) -> Bool {
-  any other in received { other.serial == notice.serial and other != notice }
+pub spec fn has_rival(week: Week, received: [Notice], notice: Notice) -> Bool {
+  any other in received {
+    other.serial == notice.serial and not agree(week, other, notice)
+  }
 }
 
 pub spec fn competes(received: [Notice], notice: Notice, topic: Topic, day: Day) -> Bool {
@@ -40,21 +44,28 @@ pub spec fn wins(received: [Notice], notice: Notice, topic: Topic, day: Day) -> 
   }
 }
 
-pub spec fn is_right(ruling: Ruling, received: [Notice], topic: Topic, day: Day) -> Bool {
+pub spec fn is_right(
+  ruling: Ruling,
+  week: Week,
+  received: [Notice],
+  topic: Topic,
+  day: Day,
+) -> Bool {
   match ruling {
     :no_notice => every notice in received { not competes(received, notice, topic, day) }
     :follows(notice) => received.has(notice)
       and wins(received, notice, topic, day)
-      and not is_in_dispute(received, notice)
+      and not is_in_dispute(week, received, notice)
     :disputed(serial) => any notice in received {
       notice.serial == serial
         and wins(received, notice, topic, day)
-        and is_in_dispute(received, notice)
+        and is_in_dispute(week, received, notice)
     }
   }
 }
 
 pub type Book {
+  pub readonly week: Week,  // what a notice comes to depends on the regular hours
   pub readonly received: List<Notice>,
   replaced: Set<Serial>,
   conflicting: Set<Serial>,  // serials with versions that disagree
@@ -63,11 +74,11 @@ pub type Book {
   claim every serial: Serial { @replaced.has(serial) == was_replaced(@received, serial) }
   claim every notice in @received {
     (@conflicting.has(notice.serial) or @named.has(notice.serial))
-      == is_in_dispute(@received, notice)
+      == is_in_dispute(@week, @received, notice)
   }
 
-pub fn Book.new(received: [Notice]) -> Book {
-  claim result.received == received
+pub fn Book.new(week: Week, received: [Notice]) -> Book {
+  claim result.week == week and result.received == received
 
   versions = versions_by_serial(received)
   var replaced = Set<Serial>(), conflicting = Set<Serial>(), named = Set<Serial>()
@@ -82,18 +93,21 @@ pub fn Book.new(received: [Notice]) -> Book {
 
     invariant every serial: Serial {
       conflicting.has(serial)
-        == any done in received[..at] { done.serial == serial and has_rival(received, done) }
+        == any done in received[..at] { done.serial == serial and has_rival(week, received, done) }
     }
 
     same_serial = versions[notice.serial]
-    if same_serial.any(version => version != notice) { conflicting.add(notice.serial) }
+    if same_serial.any(version => not are_alike(week, version, notice)) {
+      conflicting.add(notice.serial)
+    }
+
     named.extend(notice.replaces)
     replaced.extend(
       notice.replaces.filter(serial => same_serial.all(version => version.replaces.has(serial)))
     )
   }
 
-  Book { received, replaced, conflicting, named }
+  Book { week, received, replaced, conflicting, named }
 }
 
 fn versions_by_serial(received: [Notice]) -> Map<Serial, List<Notice>> {
@@ -116,7 +130,7 @@ fn versions_by_serial(received: [Notice]) -> Map<Serial, List<Notice>> {
 pub fn Book.is_replaced(self, serial: Serial) -> Bool { @replaced.has(serial) }
 
 pub fn Book.ruling(self, topic: Topic, day: Day) -> Ruling {
-  claim is_right(result, @received, topic, day)
+  claim is_right(result, @week, @received, topic, day)
 
   winner = @received[@find_latest(topic, day) else return :no_notice]
   if @conflicting.has(winner.serial) or @named.has(winner.serial) {
@@ -153,12 +167,7 @@ spec fn is_latest(latest: Size?, book: Book, count: Int, topic: Topic, day: Day)
 // Returns the first date after `day` on which any notice starts or stops applying. Until then,
 // every date has the same rulings as `day`.
 pub fn Book.next_boundary(self, day: Day) -> Day? {
-  var boundaries = List<Int>()
-  for notice in @received {
-    for entry in notice.hours { boundaries.extend([entry.first, entry.last + 1]) }
-    for entry in notice.zones { boundaries.extend([entry.first, entry.last + 1]) }
-  }
-
+  boundaries = @received.flat_map(notice => notice.boundaries())
   Day.of(try boundaries.filter(boundary => boundary > day).min())
 }
 
@@ -176,16 +185,26 @@ pub fn Book.conflicts(self) -> List<Serial> {
   unsettled.keys().sorted()
 }
 
+// Of the versions of a notice that agree, any may be the one that's followed.
+pub spec fn same_ruling(week: Week, a: Ruling, b: Ruling) -> Bool {
+  if a is :follows(x) and b is :follows(y) {
+    x.serial == y.serial and agree(week, x, y)
+  } else {
+    a == b
+  }
+}
+
 // Reading the notices in another order, or reading one twice, changes no ruling.
 pub proof fn order_is_ignored(a: Book, b: Book, topic: Topic, day: Day) {
+  require a.week == b.week
   require every notice in a.received { b.received.has(notice) }
   require every notice in b.received { a.received.has(notice) }
-  claim a.ruling(topic, day) == b.ruling(topic, day)
+  claim same_ruling(a.week, a.ruling(topic, day), b.ruling(topic, day))
 }
 
 // A replaced notice could have given any other dates, hours or zones, and no ruling would change.
 pub proof fn replaced_notices_are_ignored(a: Book, b: Book, topic: Topic, day: Day) {
-  require a.received.size == b.received.size
+  require a.week == b.week and a.received.size == b.received.size
   require every i, notice in a.received {
     other = b.received[i]
     notice.serial == other.serial
@@ -193,7 +212,7 @@ pub proof fn replaced_notices_are_ignored(a: Book, b: Book, topic: Topic, day: D
       and (notice == other or was_replaced(a.received, notice.serial))
   }
 
-  claim a.ruling(topic, day) == b.ruling(topic, day)
+  claim same_ruling(a.week, a.ruling(topic, day), b.ruling(topic, day))
 
   // The same serials are replaced in both, so both have the same notices left.
   prove every serial: Serial {
@@ -213,7 +232,8 @@ pub proof fn replaced_notices_are_ignored(a: Book, b: Book, topic: Topic, day: D
 pub proof fn never_follows_a_challenged_notice(book: Book, topic: Topic, day: Day) {
   claim if book.ruling(topic, day) is :follows(notice) {
     every other in book.received {
-      not other.replaces.has(notice.serial) and (other.serial != notice.serial or other == notice)
+      not other.replaces.has(notice.serial)
+        and (other.serial != notice.serial or agree(book.week, other, notice))
     }
   }
 }

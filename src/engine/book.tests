@@ -1,4 +1,7 @@
 import ./notices { Entry }
+import ./samples { weekdays }
+
+fn book_of(received: [Notice]) -> Book { Book(weekdays(), received) }
 
 fn holiday(serial: Serial, day: Day, replaces: List<Serial> = []) -> Notice {
   Notice { serial, replaces, hours: [Entry { first: day, last: day, change: :closed }] }
@@ -6,33 +9,33 @@ fn holiday(serial: Serial, day: Day, replaces: List<Serial> = []) -> Notice {
 
 test "the higher serial wins, in either order" {
   for received in [[holiday(9, 1), holiday(10, 1)], [holiday(10, 1), holiday(9, 1)]] {
-    expect Book(received).ruling(:hours, 1) == :follows(holiday(10, 1))
-    expect Book(received).ruling(:hours, 2) == :no_notice
+    expect book_of(received).ruling(:hours, 1) == :follows(holiday(10, 1))
+    expect book_of(received).ruling(:hours, 2) == :no_notice
   }
 }
 
 test "a zone notice leaves an earlier holiday standing" {
   moved = Notice { serial: 2, zones: [Entry { first: 0, last: 9, change: "Asia/Dubai" }] }
-  book = Book([holiday(1, 5), moved])
+  book = book_of([holiday(1, 5), moved])
   expect book.ruling(:hours, 5) == :follows(holiday(1, 5))
   expect book.ruling(:zone, 5) == :follows(moved)
 }
 
 test "a replaced notice is gone from all its dates, and stays gone" {
-  book = Book([holiday(1, 1), holiday(2, 2, [1]), holiday(3, 3, [2])])
+  book = book_of([holiday(1, 1), holiday(2, 2, [1]), holiday(3, 3, [2])])
   expect book.ruling(:hours, 1) == :no_notice
   expect book.ruling(:hours, 2) == :no_notice
   expect book.ruling(:hours, 3) == :follows(holiday(3, 3, [2]))
 }
 
 test "a notice that's sent twice is no conflict" {
-  book = Book([holiday(1, 1), holiday(1, 1)])
+  book = book_of([holiday(1, 1), holiday(1, 1)])
   expect book.conflicts().is_empty()
   expect book.ruling(:hours, 1) == :follows(holiday(1, 1))
 }
 
 test "a conflict leaves both versions' dates undecided, unless a later notice decides one" {
-  book = Book([holiday(1, 1), holiday(2, 1), holiday(2, 2), holiday(2, 3), holiday(3, 3)])
+  book = book_of([holiday(1, 1), holiday(2, 1), holiday(2, 2), holiday(2, 3), holiday(3, 3)])
   expect book.conflicts() == [2]
   expect book.ruling(:hours, 1) == :disputed(2)
   expect book.ruling(:hours, 2) == :disputed(2)
@@ -40,16 +43,16 @@ test "a conflict leaves both versions' dates undecided, unless a later notice de
 }
 
 test "replacing a conflict settles it" {
-  book = Book([holiday(1, 1), holiday(1, 2), Notice { serial: 2, replaces: [1] }])
+  book = book_of([holiday(1, 1), holiday(1, 2), Notice { serial: 2, replaces: [1] }])
   expect book.conflicts().is_empty()
   expect book.ruling(:hours, 1) == :no_notice
 }
 
 test "a conflict replaces a notice only if all its versions say so" {
-  agreed = Book([holiday(1, 1), holiday(2, 2, [1]), holiday(2, 3, [1])])
+  agreed = book_of([holiday(1, 1), holiday(2, 2, [1]), holiday(2, 3, [1])])
   expect agreed.ruling(:hours, 1) == :no_notice
 
-  split = Book([holiday(1, 1), holiday(2, 2, [1]), holiday(2, 2), holiday(3, 3, [2])])
+  split = book_of([holiday(1, 1), holiday(2, 2, [1]), holiday(2, 2), holiday(3, 3, [2])])
   expect split.ruling(:hours, 1) == :disputed(1)
   expect split.conflicts() == [2]
 }

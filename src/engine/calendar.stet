@@ -5,7 +5,7 @@ import zone { Zone }
 import ./book { Book }
 import ./clocks { load_zone, place, utc_midnight }
 import ./hours { Hours, Minute, Week, minutes_per_day }
-import ./notices { Day, Notice, Serial, change_on, date_of, first_day, last_day }
+import ./notices { Day, Notice, Serial, change_on, first_day, last_day, regular_hours }
 
 pub data Schedule { zone_name: Text, week: Week }
 
@@ -58,7 +58,7 @@ pub fn Calendar.new(schedule: Schedule, received: [Notice]) -> Calendar {
     zones[name] = load_zone(name) else panic("zone names are checked as they're read")
   }
 
-  Calendar { schedule, book: Book(received), zones }
+  Calendar { schedule, book: Book(schedule.week, received), zones }
 }
 
 pub fn Calendar.zone_of(self, trading_day: TradingDay) -> read Zone {
@@ -117,7 +117,9 @@ fn without_overlap(drafts: [TradingDay], at: Size) -> TradingDay {
 fn Calendar.draft(self, day: Day) -> TradingDay {
   claim result.day == day
 
-  var hours = @regular_hours(day), zone_name = @schedule.zone_name, serials = List<Serial>()
+  var hours = regular_hours(@book.week, day)
+  var zone_name = @schedule.zone_name
+  var serials = List<Serial>()
   match @book.ruling(:hours, day) {
     :no_notice => {}
     :disputed(serial) => return @disputed_day(day, serial)
@@ -156,7 +158,7 @@ fn Calendar.draft(self, day: Day) -> TradingDay {
 
 // The doubt covers every instant that the date could be open at, however the dispute is settled.
 fn Calendar.disputed_day(self, day: Day, serial: Serial) -> TradingDay {
-  regular = @regular_hours(day)
+  regular = regular_hours(@book.week, day)
   var possible_hours: List<Hours> = [regular], possible_zones: List<Text> = [@schedule.zone_name]
   for notice in @book.received {
     if @book.is_replaced(notice.serial) { continue }
@@ -182,5 +184,3 @@ fn Calendar.extent(self, day: Day, all_hours: [Hours], zone_names: [Text]) -> (M
   ends = zone_names.map(name => place(@zones[name], day, latest).at).max()
   (begins else panic("there's a zone"), ends else panic("there's a zone"))
 }
-
-fn Calendar.regular_hours(self, day: Day) -> Hours { @schedule.week[date_of(day).weekday() - 1] }

@@ -2,7 +2,7 @@
 pub module
 
 import time
-import ./hours { Hours, Minute, close_early }
+import ./hours { Hours, Minute, Week, close_early }
 
 // The first and last years that time.Date allows are left out, so that a session in any zone has
 // room to run overnight.
@@ -13,6 +13,13 @@ pub const last_day = 2_932_531  // 9998-12-31
 pub type Day = Int where first_day <= it <= last_day
 
 pub fn date_of(day: Day) -> time.Date { time.Date.from_day_number(day) }
+
+pub fn regular_hours(week: Week, day: Day) -> Hours {
+  claim result == week[date_of(day).weekday() - 1]
+
+  // Day 0 was a Thursday.
+  week[(day + 3).floor_mod(7)]
+}
 
 // An exchange numbers its notices in the order that it issues them.
 pub type Serial = Int where it >= 0
@@ -47,8 +54,8 @@ pub data Entry<T> { first: Day, last: Day, change: T } where first <= last
 
 pub fn Entry.covers(self, day: Day) -> Bool { @first <= day <= @last }
 
-// Notices are compared with `==`, so whoever builds one sorts `replaces` and passes its entries
-// through `normalize`.
+// Whoever builds one sorts `replaces`, which is compared with `==`, and passes its entries through
+// `normalize`, so that no date has two.
 pub data Notice {
   serial: Serial,
   replaces: List<Serial> = [],
@@ -78,6 +85,34 @@ pub fn Notice.touches(self, topic: Topic, day: Day) -> Bool {
 
 pub fn change_on<T: Copy>(entries: [Entry<T>], day: Day) -> T? {
   entries.first_where(entry => entry.covers(day))?.change
+}
+
+// Returns the hours that this notice gives the date, if it gives any.
+pub fn Notice.hours_on(self, week: Week, day: Day) -> Hours? {
+  (try change_on(@hours, day)).apply(regular_hours(week, day))
+}
+
+// Returns the dates on which one of its entries starts or stops applying.
+pub fn Notice.boundaries(self) -> List<Int> {
+  claim every entry in @hours { result.has(entry.first) and result.has(entry.last + 1) }
+  claim every entry in @zones { result.has(entry.first) and result.has(entry.last + 1) }
+
+  var found = List<Int>()
+  for entry in @hours { found.extend([entry.first, entry.last + 1]) }
+  for entry in @zones { found.extend([entry.first, entry.last + 1]) }
+  found
+}
+
+// Each of its entries covers both dates or neither.
+pub spec fn treats_alike(notice: Notice, one: Day, other: Day) -> Bool {
+  (every entry in notice.hours { entry.covers(one) == entry.covers(other) })
+    and every entry in notice.zones { entry.covers(one) == entry.covers(other) }
+}
+
+pub proof fn same_changes(notice: Notice, one: Day, other: Day) {
+  require treats_alike(notice, one, other)
+  claim change_on(notice.hours, one) == change_on(notice.hours, other)
+  claim change_on(notice.zones, one) == change_on(notice.zones, other)
 }
 
 // One notice gives two different changes for this date.

@@ -1,7 +1,7 @@
 // Short ways to write schedules and notices in the engine's tests.
 import time
 import ./calendar { Calendar, Schedule }
-import ./hours { Hours, Period }
+import ./hours { Hours, Period, Week }
 import ./notices { Day, Entry, HoursChange, Notice, Serial }
 
 pub fn day(date: Str) -> Day {
@@ -18,9 +18,13 @@ pub fn from_to(opens: Int, closes: Int) -> Hours {
 }
 
 // It trades from 09:00 to 16:00, Monday to Friday.
-pub fn new_york(received: [Notice]) -> Calendar {
+pub fn weekdays() -> Week {
   week: List<Hours> = List.filled_by(7, i => if i < 5 { from_to(9, 16) } else { [] })
-  Calendar(Schedule { zone_name: "America/New_York", week }, received)
+  week
+}
+
+pub fn new_york(received: [Notice]) -> Calendar {
+  Calendar(Schedule { zone_name: "America/New_York", week: weekdays() }, received)
 }
 
 pub fn hours_notice(serial: Serial, date: Str, change: HoursChange) -> Notice {

@@ -1,9 +1,10 @@
 // The report of `check`: what a person has to settle, and what they should know.
 pub module
 
+import engine/agreement { are_alike }
 import engine/book { Book }
 import engine/calendar { Calendar, Schedule }
-import engine/notices { Serial, date_of }
+import engine/notices { Notice, Serial, date_of }
 import extract/archive { Archive, blocks }
 import extract/fields { Finding }
 import extract/values { DateRange }
@@ -58,21 +59,22 @@ fn notice_problems(code: Str, own: [Finding], book: Book) -> List<Text> {
 
   for serial in book.conflicts() {
     lines.push("conflict: {code} notice {serial}")
-    lines.append(version_lines(by_serial[serial]))
+    lines.append(version_lines(book, by_serial[serial]))
   }
 
   lines
 }
 
 // Copies of one version get the same number, so that a person can see which mails agree.
-fn version_lines(findings: [Finding]) -> List<Text> {
-  var lines = List<Text>(), number = 0
-  for _, copies in findings.group_by(finding => finding.notice) {
-    number += 1
-    for finding in copies {
-      lines.push("  version {number}: {from_mail(finding.source)}")
-    }
+fn version_lines(book: Book, findings: [Finding]) -> List<Text> {
+  var versions = List<Notice>(), numbered = List<(Int, Text)>()
+  for finding in findings {
+    notice = finding.notice else panic("only a notice has a serial")
+    index = versions.find_where(version => are_alike(book.week, version, notice)) else versions.size
+    if index == versions.size { versions.push(notice) }
+    numbered.push((index + 1, from_mail(finding.source)))
   }
 
-  lines
+  numbered.sort_by(((number, _)) => number)
+  numbered.map(((number, source)) => "  version {number}: {source}")
 }

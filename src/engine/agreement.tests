@@ -1,0 +1,37 @@
+import ./hours { Hours }
+import ./notices { Entry, HoursChange, last_day }
+import ./samples { day, from_to, hours_notice, weekdays, zone_notice }
+
+fn range_notice(first: Day, last: Day, change: HoursChange) -> Notice {
+  Notice { serial: 1, hours: [Entry { first, last, change }] }
+}
+
+test "a range agrees with its dates, unless naming one opens a day off" {
+  thursday = day("2027-12-30")
+  for (last, is_alike) in [(thursday + 1, true), (thursday + 2, false)] {
+    named = range_notice(thursday, last, :special(from_to(8, 12)))
+    range = range_notice(thursday, last, :special_on_trading_days(from_to(8, 12)))
+    expect are_alike(weekdays(), named, range) == is_alike
+  }
+}
+
+test "hours agree if they come to the same sessions" {
+  early = hours_notice(1, "2027-12-30", :early_close(13 * 60))
+  expect are_alike(weekdays(), early, hours_notice(1, "2027-12-30", :special(from_to(9, 13))))
+  expect not are_alike(weekdays(), early, hours_notice(1, "2027-12-30", :special(from_to(8, 13))))
+  expect not are_alike(weekdays(), early, Notice { ..early, replaces: [0] })
+}
+
+test "giving a date its regular hours isn't leaving it alone, since that overrules a holiday" {
+  expect not are_alike(weekdays(), hours_notice(1, "2027-12-30", :regular), Notice { serial: 1 })
+}
+
+test "ranges that differ only far ahead disagree" {
+  endless = range_notice(0, last_day, :closed)
+  expect not are_alike(weekdays(), endless, range_notice(0, last_day - 1, :closed))
+  expect are_alike(weekdays(), endless, range_notice(0, last_day, :early_close(0)))
+
+  year = zone_notice(1, "2027-01-01", "2027-12-31", "UTC")
+  expect not are_alike(weekdays(), year, zone_notice(1, "2027-01-01", "2028-01-01", "UTC"))
+  expect not are_alike(weekdays(), year, zone_notice(1, "2027-01-01", "2027-12-31", "Asia/Dubai"))
+}
