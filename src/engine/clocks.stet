@@ -5,7 +5,7 @@ import time
 import tzdata
 import zone { Zone }
 import ./hours { Minute, minutes_per_day }
-import ./notices { Day, date_of }
+import ./notices { Day }
 
 // Finds a zone by its IANA name, or makes one with a fixed offset from a name like UTC+04:00.
 pub fn load_zone(name: Str) -> Zone? {
@@ -26,20 +26,56 @@ pub fn load_zone(name: Str) -> Zone? {
 
 pub data Placed { at: Moment, is_skipped: Bool }
 
+// Wall times are compared as microseconds since the clocks showed 1970-01-01 00:00.
+pub spec fn wall_time(day: Int, minute: Int) -> Int { (day * 24 * 60 + minute) * 60_000_000 }
+
+pub spec fn shown(local: Zone, instant: Moment) -> Int {
+  instant.micros() + local.offset_at(instant).seconds * 1_000_000
+}
+
+pub spec fn first_reaches(local: Zone, wall: Int, instant: Moment) -> Bool {
+  shown(local, instant) >= wall and every earlier: Moment {
+    if earlier < instant { shown(local, earlier) < wall }
+  }
+}
+
+// No zone's offset is this large.
+const offset_limit = 8 * 24h
+
 // Returns the first instant at which the zone's clocks reach this time. For a time that's skipped,
 // that's the jump, and for one that's repeated, it's the first of the two. Using one rule for both
 // ends of a session means that a later time is never placed sooner, so sessions keep their order
 // and an early close stays early.
 pub fn place(local: Zone, day: Day, minute: Minute) -> Placed {
-  midnight = zone.LocalTime { date: date_of(day), time: time.time_of_day(Moment.epoch()) }
-  wall = midnight.plus(1m * minute) else panic("Day leaves room for overnight sessions")
-  match local.to_moment(wall) {
-    :unique(at) | :ambiguous(at, _) => Placed { at, is_skipped: false }
-    :skipped(before_jump, _) => {
-      jump = local.next_change(before_jump) else panic("a skipped time comes from a clock change")
-      Placed { at: jump, is_skipped: true }
+  claim first_reaches(local, wall_time(day, minute), result.at)
+  claim result.is_skipped == (shown(local, result.at) != wall_time(day, minute))
+  claim never panics
+  claim terminates
+
+  // Each pass tries the stretch between two clock changes.
+  in_utc = utc_midnight(day) + 1m * minute
+  var since = in_utc - offset_limit
+  loop {
+    invariant every earlier: Moment {
+      if earlier < since { shown(local, earlier) < wall_time(day, minute) }
+    }
+
+    decreases in_utc.micros() + offset_limit.micros() - since.micros()
+
+    exact = in_utc - 1s * local.offset_at(since).seconds
+    if exact < since { return Placed { at: since, is_skipped: true } }
+    if local.next_change(since) is some(change) and change <= exact {
+      since = change
+    } else {
+      return Placed { at: exact, is_skipped: false }
     }
   }
+}
+
+// This holds in any zone, however its clocks jump.
+pub proof fn later_is_never_sooner(local: Zone, day: Day, minute: Minute, later: Minute) {
+  require minute <= later
+  claim place(local, day, minute).at <= place(local, day, later).at
 }
 
 pub fn utc_midnight(day: Int) -> Moment { Moment.epoch() + 1m * minutes_per_day * day }
