@@ -6,6 +6,7 @@ import ./book { Book }
 import ./clocks { load_zone, place, utc_midnight }
 import ./hours { Hours, Minute, Week, minutes_per_day }
 import ./notices { Day, Notice, Serial, change_on, first_day, last_day, regular_hours }
+import ./terms { decide }
 
 pub data Schedule { zone_name: Text, week: Week }
 
@@ -117,28 +118,14 @@ fn without_overlap(drafts: [TradingDay], at: Size) -> TradingDay {
 fn Calendar.draft(self, day: Day) -> TradingDay {
   claim result.day == day
 
-  var hours = regular_hours(@book.week, day)
-  var zone_name = @schedule.zone_name
-  var serials = List<Serial>()
-  match @book.ruling(:hours, day) {
-    :no_notice => {}
+  terms = match decide(@book, day) {
+    :settled(settled) => settled
     :disputed(serial) => return @disputed_day(day, serial)
-    :follows(notice) => {
-      change = change_on(notice.hours, day) else panic("the notice touches this date")
-      hours = change.apply(hours)
-      serials.push(notice.serial)
-    }
   }
 
-  match @book.ruling(:zone, day) {
-    :no_notice => {}
-    :disputed(serial) => return @disputed_day(day, serial)
-    :follows(notice) => {
-      zone_name = change_on(notice.zones, day) else panic("the notice touches this date")
-      serials.push_unique(notice.serial)
-    }
-  }
-
+  hours = terms.hours
+  serials = terms.serials
+  zone_name = terms.zone_name else @schedule.zone_name
   local = @zones[zone_name]
   var sessions = List<Session>(), skipped_opens = List<Minute>()
   for period in hours {

@@ -34,6 +34,13 @@ pub type HoursChange =
 // Returns the hours of a date that would otherwise have the `regular` ones.
 pub fn HoursChange.apply(self, regular: Hours) -> Hours {
   claim if self is :closed { result.is_empty() }
+  claim if self is :regular { result == regular }
+  claim if self is :special(hours) { result == hours }
+  claim if self is :special_on_trading_days(hours) {
+    if regular.is_empty() { result.is_empty() } else { result == hours }
+  }
+
+  claim if self is :early_close(cutoff) { result == close_early(regular, cutoff) }
   claim if self is :early_close(_) {
     result.size <= regular.size and every i, period in result {
       period.opens == regular[i].opens and period.closes <= regular[i].closes
@@ -83,7 +90,11 @@ pub fn Notice.touches(self, topic: Topic, day: Day) -> Bool {
   }
 }
 
-pub fn change_on<T: Copy>(entries: [Entry<T>], day: Day) -> T? {
+pub fn change_on<T: Copy + Equal>(entries: [Entry<T>], day: Day) -> T? {
+  claim (result is not none) == any entry in entries { entry.first <= day <= entry.last }
+  claim result is none
+    or any entry in entries { entry.first <= day <= entry.last and result == entry.change }
+
   entries.first_where(entry => entry.covers(day))?.change
 }
 

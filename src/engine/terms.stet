@@ -1,0 +1,80 @@
+// Turns the rulings for a date into the hours and the zone that hold on it.
+pub module
+
+import ./book { Book, competes, is_in_dispute, wins }
+import ./hours { Hours }
+import ./notices { Day, Serial, Topic, change_on, regular_hours }
+
+pub data Terms {
+  hours: Hours,
+  zone_name: Text? = none,     // none if it's the schedule's
+  serials: List<Serial> = [],  // the notices that they come from
+}
+
+pub type Decision = settled(Terms) | disputed(Serial)
+
+// The notice with this serial would win the date's hours or its zone, but is in dispute.
+pub spec fn holds_up(book: Book, serial: Serial, day: Day) -> Bool {
+  any notice in book.received {
+    notice.serial == serial
+      and (wins(book.received, notice, :hours, day) or wins(book.received, notice, :zone, day))
+      and is_in_dispute(book.week, book.received, notice)
+  }
+}
+
+pub spec fn is_untouched(book: Book, topic: Topic, day: Day) -> Bool {
+  every notice in book.received { not competes(book.received, notice, topic, day) }
+}
+
+pub fn decide(book: Book, day: Day) -> Decision {
+  claim never panics
+  claim if result is :disputed(serial) { holds_up(book, serial, day) }
+  claim if result is :settled(_) {
+    every serial: Serial { not holds_up(book, serial, day) }
+  }
+
+  // The latest notice that stands gives the hours, and without one they're the regular hours.
+  claim if result is :settled(terms) {
+    every notice in book.received {
+      if wins(book.received, notice, :hours, day) {
+        notice.hours_on(book.week, day) == terms.hours and terms.serials.has(notice.serial)
+      }
+    }
+  }
+
+  claim if result is :settled(terms) and is_untouched(book, :hours, day) {
+    terms.hours == regular_hours(book.week, day)
+  }
+
+  // The same goes for the zone.
+  claim if result is :settled(terms) {
+    every notice in book.received {
+      if wins(book.received, notice, :zone, day) {
+        change_on(notice.zones, day) == terms.zone_name and terms.serials.has(notice.serial)
+      }
+    }
+  }
+
+  claim if result is :settled(terms) { (terms.zone_name is none) == is_untouched(book, :zone, day) }
+
+  var terms = Terms { hours: regular_hours(book.week, day) }
+  match book.ruling(:hours, day) {
+    :no_notice => {}
+    :disputed(serial) => return :disputed(serial)
+    :follows(notice) => {
+      terms.hours = notice.hours_on(book.week, day) else panic("the notice touches this date")
+      terms.serials.push(notice.serial)
+    }
+  }
+
+  match book.ruling(:zone, day) {
+    :no_notice => {}
+    :disputed(serial) => return :disputed(serial)
+    :follows(notice) => {
+      terms.zone_name = change_on(notice.zones, day)
+      terms.serials.push_unique(notice.serial)
+    }
+  }
+
+  :settled(terms)
+}
