@@ -1,23 +1,17 @@
 // Works out an exchange's sessions, date by date, from its weekly schedule and its notices.
 pub module
 
+part disputes
+
 import zone { Zone }
-import ./book { Book }
+import ./book { Book, was_replaced }
 import ./clocks { load_zone, place, utc_midnight }
-import ./hours { Hours, Minute, Week, minutes_per_day }
+import ./hours { Hours, Minute, Period, Week, minutes_per_day }
 import ./notices { Day, Notice, Serial, change_on, first_day, last_day, regular_hours }
+import ./sessions { Session, are_in_order, sessions_of, skipped_opens_of }
 import ./terms { decide }
 
 pub data Schedule { zone_name: Text, week: Week }
-
-// It includes `opens`, but not `closes`.
-pub data Session { opens: Moment, closes: Moment } where opens < closes
-
-pub fn Session.has(self, instant: Moment) -> Bool { @opens <= instant < @closes }
-
-fn Session.overlaps(self, other: Session) -> Bool {
-  @opens < other.closes and other.opens < @closes
-}
 
 // Why a date's sessions aren't known.
 pub type Doubt =
@@ -41,25 +35,39 @@ pub data TradingDay {
   skipped_opens: List<Minute> = [],  // opening times that the clocks jump over
 }
   where doubt is none or sessions.is_empty(),
-    utc_midnight(day - days_before) <= begins and ends <= utc_midnight(day + days_after),
     every session in sessions { begins <= session.opens and session.closes <= ends },
-    every j in 0..sessions.size {
-      every i in 0..j { sessions[i].closes <= sessions[j].opens }
-    }
+    are_in_order(sessions)
+
+fn TradingDay.is_near_its_date(self) -> Bool {
+  utc_midnight(@day - days_before) <= @begins and @ends <= utc_midnight(@day + days_after)
+}
 
 pub fn TradingDay.spans(self, instant: Moment) -> Bool { @begins <= instant < @ends }
 
-pub type Calendar { schedule: Schedule, pub readonly book: Book, zones: Map<Text, Zone> }
+pub type Calendar { pub readonly home_zone: Text, pub readonly book: Book, zones: Map<Text, Zone> }
+  claim @zones.has(@home_zone)
+  claim every notice in @book.received {
+    every entry in notice.zones { @zones.has(entry.change) }
+  }
+  claim every name, local in @zones { load_zone(name) is some(known) and identical(local, known) }
 
 // The names of the zones have to be ones that `load_zone` knows.
 pub fn Calendar.new(schedule: Schedule, received: [Notice]) -> Calendar {
+  claim result.home_zone == schedule.zone_name
+  claim result.book.week == schedule.week and result.book.received == received
+
   var zones = Map<Text, Zone>()
-  names = [schedule.zone_name] + received.flat_map(notice => notice.zones.map(each => each.change))
-  for name in Set.of(names) {
-    zones[name] = load_zone(name) else panic("zone names are checked as they're read")
+  add_zone(edit zones, schedule.zone_name)
+  for notice in received {
+    for entry in notice.zones { add_zone(edit zones, entry.change) }
   }
 
-  Calendar { schedule, book: Book(schedule.week, received), zones }
+  Calendar { home_zone: schedule.zone_name, book: Book(schedule.week, received), zones }
+}
+
+fn add_zone(edit zones: Map<Text, Zone>, name: Str) {
+  if zones.has(name) { return }
+  zones[name] = load_zone(name) else panic("zone names are checked as they're read")
 }
 
 pub fn Calendar.zone_of(self, trading_day: TradingDay) -> read Zone {
@@ -83,6 +91,7 @@ pub fn Calendar.days(self, first: Day, last: Day) -> List<TradingDay> {
 
   start = max(first - reach, first_day)
   drafts = List.filled_by(min(last + reach, last_day) - start + 1, i => @draft(start + i))
+  if not drafts.all(draft => draft.is_near_its_date()) { panic("no zone is a whole day from UTC") }
   List.filled_by(last - first + 1, i => without_overlap(drafts, first - start + i))
 }
 
@@ -115,59 +124,46 @@ fn without_overlap(drafts: [TradingDay], at: Size) -> TradingDay {
 }
 
 // Works out one date without looking at its neighbors.
-fn Calendar.draft(self, day: Day) -> TradingDay {
+pub fn Calendar.draft(self, day: Day) -> TradingDay {
+  claim never panics
   claim result.day == day
+  claim if decide(@book, day) is :disputed(serial) { result == @disputed_day(day, serial) }
+  claim if decide(@book, day) is :settled(terms) {
+    result.doubt is none
+      and result.zone_name == (terms.zone_name else @home_zone)
+      and result.serials == terms.serials
+      and @zones.has(result.zone_name)
+      and result.sessions == sessions_of(@zones[result.zone_name], day, terms.hours)
+      and result.skipped_opens == skipped_opens_of(@zones[result.zone_name], day, terms.hours)
+  }
+
+  // It spans at least its whole local day.
+  claim result.begins <= place(@zones[result.zone_name], day, 0).at
+  claim result.ends >= place(@zones[result.zone_name], day, 24 * 60).at
 
   terms = match decide(@book, day) {
     :settled(settled) => settled
     :disputed(serial) => return @disputed_day(day, serial)
   }
 
-  hours = terms.hours
-  serials = terms.serials
-  zone_name = terms.zone_name else @schedule.zone_name
+  zone_name = terms.zone_name else @home_zone
   local = @zones[zone_name]
-  var sessions = List<Session>(), skipped_opens = List<Minute>()
-  for period in hours {
-    opens = place(local, day, period.opens)
-    closes = place(local, day, period.closes)
-    if opens.is_skipped { skipped_opens.push(period.opens) }
-
-    // A session that lies wholly in a skipped hour never happens.
-    if opens.at < closes.at {
-      sessions.push(Session { opens: opens.at, closes: closes.at })
-    }
+  (earliest, latest) = widened((0, minutes_per_day), terms.hours)
+  TradingDay {
+    day,
+    zone_name,
+    begins: place(local, day, earliest).at,
+    ends: place(local, day, latest).at,
+    sessions: sessions_of(local, day, terms.hours),
+    serials: terms.serials,
+    skipped_opens: skipped_opens_of(local, day, terms.hours),
   }
-
-  (begins, ends) = @extent(day, [hours], [zone_name])
-  TradingDay { day, zone_name, begins, ends, sessions, serials, skipped_opens }
 }
 
-// The doubt covers every instant that the date could be open at, however the dispute is settled.
-fn Calendar.disputed_day(self, day: Day, serial: Serial) -> TradingDay {
-  regular = regular_hours(@book.week, day)
-  var possible_hours: List<Hours> = [regular], possible_zones: List<Text> = [@schedule.zone_name]
-  for notice in @book.received {
-    if @book.is_replaced(notice.serial) { continue }
-    if change_on(notice.hours, day) is some(change) { possible_hours.push(change.apply(regular)) }
-    if change_on(notice.zones, day) is some(name) { possible_zones.push_unique(name) }
-  }
+// Moves the earliest and latest times apart, to take in these hours.
+fn widened(bounds: (Minute, Minute), hours: Hours) -> (Minute, Minute) {
+  claim every period in hours { result.0 <= period.opens and period.closes <= result.1 }
 
-  (begins, ends) = @extent(day, possible_hours, possible_zones)
-  TradingDay { day, zone_name: @schedule.zone_name, begins, ends, doubt: :disputed(serial) }
-}
-
-// Returns the bounds of the local date and of all these hours, in any of these zones.
-fn Calendar.extent(self, day: Day, all_hours: [Hours], zone_names: [Text]) -> (Moment, Moment) {
-  var earliest: Minute = 0, latest: Minute = minutes_per_day
-  for hours in all_hours {
-    for period in hours {
-      earliest = min(earliest, period.opens)
-      latest = max(latest, period.closes)
-    }
-  }
-
-  begins = zone_names.map(name => place(@zones[name], day, earliest).at).min()
-  ends = zone_names.map(name => place(@zones[name], day, latest).at).max()
-  (begins else panic("there's a zone"), ends else panic("there's a zone"))
+  if hours.is_empty() { return bounds }
+  (min(bounds.0, hours[0].opens), max(bounds.1, hours[hours.size - 1].closes))
 }

@@ -1,9 +1,10 @@
 // Answers "is it open?" and "when does it next open?".
 pub module
 
-import ./calendar { Calendar, Session, TradingDay, days_after, days_before }
+import ./calendar { Calendar, TradingDay, days_after, days_before }
 import ./clocks { utc_day, utc_midnight }
 import ./notices { Day, first_day, last_day }
+import ./sessions { Session }
 
 pub type Instant = Moment where first_day <= utc_day(it) <= last_day
 
