@@ -1,11 +1,11 @@
 // Works out an exchange's sessions, date by date, from its weekly schedule and its notices.
 pub module
 
-part disputes
+part disputes, proofs/nearby
 
 import zone { Zone }
 import ./book { Book, was_replaced }
-import ./clocks { load_zone, place, utc_midnight }
+import ./clocks { is_real, load_zone, place, placed_within_a_day, utc_midnight }
 import ./hours { Hours, Minute, Period, Week, minutes_per_day }
 import ./notices { Day, Notice, Serial, change_on, first_day, last_day, regular_hours }
 import ./sessions { Session, are_in_order, sessions_of, skipped_opens_of }
@@ -38,7 +38,7 @@ pub data TradingDay {
     every session in sessions { begins <= session.opens and session.closes <= ends },
     are_in_order(sessions)
 
-fn TradingDay.is_near_its_date(self) -> Bool {
+pub fn TradingDay.is_near_its_date(self) -> Bool {
   utc_midnight(@day - days_before) <= @begins and @ends <= utc_midnight(@day + days_after)
 }
 
@@ -74,11 +74,41 @@ pub fn Calendar.zone_of(self, trading_day: TradingDay) -> read Zone {
   @zones[trading_day.zone_name]
 }
 
+// Only nearby dates bear on each other, or on an instant. `real_zones_stay_near` proves that this
+// holds if no zone is a whole day from UTC, and clocks.tests tries every built-in zone for that.
+pub spec fn stays_near(calendar: Calendar) -> Bool {
+  every day: Day { calendar.draft(day).is_near_its_date() }
+}
+
+pub spec fn collide(calendar: Calendar, day: Day, other: Day) -> Bool {
+  day != other and any x in calendar.draft(day).sessions {
+    any y in calendar.draft(other).sessions { x.opens < y.closes and y.opens < x.closes }
+  }
+}
+
+pub spec fn is_overlapped(calendar: Calendar, day: Day) -> Bool {
+  any other: Day { collide(calendar, day, other) }
+}
+
+// The date is as it was drafted, unless one of its sessions overlaps one of any other date.
+pub spec fn is_outcome(calendar: Calendar, outcome: TradingDay) -> Bool {
+  draft = calendar.draft(outcome.day)
+  if not is_overlapped(calendar, outcome.day) { return outcome == draft }
+  outcome.doubt is some(:overlaps(other))
+    and collide(calendar, outcome.day, other)
+    and outcome.sessions.is_empty()
+    and (outcome.begins, outcome.ends) == (draft.begins, draft.ends)
+    and outcome.skipped_opens == draft.skipped_opens
+}
+
 // Returns the dates from `first` to `last`, including both.
 pub fn Calendar.days(self, first: Day, last: Day) -> List<TradingDay> {
   require first <= last
   claim result.size == last - first + 1
   claim every i, each in result { each.day == first + i }
+  claim if stays_near(self) {
+    every each in result { is_outcome(self, each) }
+  }
 
   // No instant is in the sessions of two dates.
   claim every i, a in result {
@@ -92,7 +122,14 @@ pub fn Calendar.days(self, first: Day, last: Day) -> List<TradingDay> {
   start = max(first - reach, first_day)
   drafts = List.filled_by(min(last + reach, last_day) - start + 1, i => @draft(start + i))
   if not drafts.all(draft => draft.is_near_its_date()) { panic("no zone is a whole day from UTC") }
-  List.filled_by(last - first + 1, i => without_overlap(drafts, first - start + i))
+  outcomes = List.filled_by(last - first + 1, i => without_overlap(drafts, first - start + i))
+  prove every i, each in outcomes {
+    if stays_near(self) { is_outcome(self, each) }
+  } by {
+    neighbors_suffice(self, drafts, start, first - start + i)
+  }
+
+  outcomes
 }
 
 // Like `days`, for a range that may be too long to hold in memory.
@@ -112,6 +149,20 @@ fn clash(a: TradingDay, b: TradingDay) -> Bool {
 
 // If sessions of two dates overlap, neither date is believed.
 fn without_overlap(drafts: [TradingDay], at: Size) -> TradingDay {
+  require at < drafts.size
+  claim never panics
+  claim result == drafts[at] or any other, rival in drafts {
+    other != at
+      and clash(drafts[at], rival)
+      and result == TradingDay { ..drafts[at], sessions: [], doubt: :overlaps(rival.day) }
+  }
+
+  claim every other, rival in drafts {
+    if other != at and at - reach <= other <= at + reach and clash(drafts[at], rival) {
+      result.doubt is not none
+    }
+  }
+
   draft = drafts[at]
   for other in max(at - reach, 0)..min(at + reach + 1, drafts.size) {
     if other != at and clash(draft, drafts[other]) {

@@ -78,6 +78,20 @@ pub proof fn later_is_never_sooner(local: Zone, day: Day, minute: Minute, later:
   claim place(local, day, minute).at <= place(local, day, later).at
 }
 
+// The zone is never a whole day from UTC.
+pub spec fn is_real(local: Zone) -> Bool {
+  every instant: Moment { -24 * 3600 < local.offset_at(instant).seconds < 24 * 3600 }
+}
+
+pub proof fn placed_within_a_day(local: Zone, day: Day, minute: Minute) {
+  require is_real(local)
+  claim wall_time(day - 1, minute)
+    < place(local, day, minute).at.micros()
+    < wall_time(day + 1, minute)
+
+  prove shown(local, utc_midnight(day + 1) + 1m * minute - 1s) >= wall_time(day, minute)
+}
+
 pub fn utc_midnight(day: Int) -> Moment { Moment.epoch() + 1m * minutes_per_day * day }
 
 pub fn utc_day(instant: Moment) -> Int { instant.seconds().floor_div(minutes_per_day * 60) }
