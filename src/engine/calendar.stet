@@ -101,6 +101,15 @@ pub spec fn is_outcome(calendar: Calendar, outcome: TradingDay) -> Bool {
     and outcome.skipped_opens == draft.skipped_opens
 }
 
+// The exchange has this session on this date.
+pub spec fn is_held(calendar: Calendar, day: Day, session: Session) -> Bool {
+  calendar.draft(day).sessions.has(session) and not is_overlapped(calendar, day)
+}
+
+pub spec fn is_in_doubt(calendar: Calendar, day: Day) -> Bool {
+  calendar.draft(day).doubt is not none or is_overlapped(calendar, day)
+}
+
 // Returns the dates from `first` to `last`, including both.
 pub fn Calendar.days(self, first: Day, last: Day) -> List<TradingDay> {
   require first <= last

@@ -1,7 +1,9 @@
 // Answers "is it open?" and "when does it next open?".
 pub module
 
-import ./calendar { Calendar, TradingDay, days_after, days_before }
+import ./calendar {
+  Calendar, TradingDay, days_after, days_before, is_held, is_in_doubt, is_outcome, stays_near,
+}
 import ./clocks { utc_day, utc_midnight }
 import ./notices { Day, first_day, last_day }
 import ./sessions { Session }
@@ -16,10 +18,58 @@ pub type Answer =
 // `shifted` has the dates on the way to the answer on which a session starts in a skipped hour.
 pub data Reply { answer: Answer, shifted: List<TradingDay> }
 
+pub spec fn is_open(calendar: Calendar, instant: Moment) -> Bool {
+  any day: Day {
+    any session in calendar.draft(day).sessions {
+      is_held(calendar, day, session) and session.opens <= instant < session.closes
+    }
+  }
+}
+
+pub spec fn is_doubted(calendar: Calendar, instant: Moment) -> Bool {
+  any day: Day {
+    is_in_doubt(calendar, day) and calendar.draft(day).begins <= instant < calendar.draft(day).ends
+  }
+}
+
+pub spec fn is_status(calendar: Calendar, instant: Moment, answer: Answer) -> Bool {
+  match answer {
+    :session(session, date) => is_outcome(calendar, date)
+      and is_held(calendar, date.day, session)
+      and session.opens <= instant < session.closes
+    :no_session => not is_open(calendar, instant) and not is_doubted(calendar, instant)
+    :unknown(date) => not is_open(calendar, instant)
+      and is_outcome(calendar, date)
+      and is_in_doubt(calendar, date.day)
+      and date.begins <= instant < date.ends
+  }
+}
+
 // Finds the session that the instant falls in.
 pub fn session_at(calendar: Calendar, instant: Instant) -> Reply {
+  claim if stays_near(calendar) { is_status(calendar, instant, result.answer) }
+
+  // A session that starts in a skipped hour is reported with every answer about its date.
+  claim if stays_near(calendar) {
+    every day: Day {
+      draft = calendar.draft(day)
+      if draft.begins <= instant < draft.ends and not draft.skipped_opens.is_empty() {
+        any each in result.shifted {
+          each.day == day and each.skipped_opens == draft.skipped_opens
+        }
+      }
+    }
+  }
+
   today = utc_day(instant)
   nearby = calendar.days(first_day_reaching(instant), min(today + days_before, last_day))
+  prove every day: Day {
+    if stays_near(calendar) and calendar.draft(day).begins <= instant < calendar.draft(day).ends {
+      at = day - first_day_reaching(instant)
+      0 <= at < nearby.size and nearby[at].day == day and is_outcome(calendar, nearby[at])
+    }
+  }
+
   shifted = nearby.filter(each => each.spans(instant) and not each.skipped_opens.is_empty())
   Reply { answer: session_among(nearby, instant), shifted }
 }
@@ -31,7 +81,13 @@ fn session_among(days: [TradingDay], instant: Moment) -> Answer {
     any session in each.sessions { session.opens <= instant < session.closes }
   }
 
-  claim if result is :session(session, _) { session.opens <= instant < session.closes }
+  claim if result is :session(session, date) {
+    days.has(date) and date.sessions.has(session) and session.opens <= instant < session.closes
+  }
+
+  claim if result is :unknown(date) {
+    days.has(date) and date.doubt is not none and date.begins <= instant < date.ends
+  }
 
   // It's never called closed while a date in doubt might be open.
   claim if result is :no_session {
