@@ -3,7 +3,7 @@ pub module
 
 import ./agreement { agree, are_alike }
 import ./hours { Week }
-import ./notices { Day, Notice, Serial, Topic }
+import ./notices { Day, Notice, Serial, Topic, treats_alike }
 
 pub type Ruling =
   | no_notice
@@ -167,6 +167,12 @@ spec fn is_latest(latest: Size?, book: Book, count: Int, topic: Topic, day: Day)
 // Returns the first date after `day` on which any notice starts or stops applying. Until then,
 // every date has the same rulings as `day`.
 pub fn Book.next_boundary(self, day: Day) -> Day? {
+  claim every later: Day {
+    if day <= later and (result is none or (result is some(boundary) and later < boundary)) {
+      every notice in @received { treats_alike(notice, day, later) }
+    }
+  }
+
   boundaries = @received.flat_map(notice => notice.boundaries())
   Day.of(try boundaries.filter(boundary => boundary > day).min())
 }

@@ -1,12 +1,16 @@
 // Answers "is it open?" and "when does it next open?".
 pub module
 
+part proofs/closures
+
 import ./calendar {
-  Calendar, TradingDay, days_after, days_before, is_held, is_in_doubt, is_outcome, stays_near,
+  Calendar, TradingDay, days_after, days_before, is_held, is_in_doubt, is_outcome,
+  quiet_date_has_no_hours, stays_near,
 }
 import ./clocks { utc_day, utc_midnight }
-import ./notices { Day, first_day, last_day }
+import ./notices { Day, first_day, last_day, treats_alike }
 import ./sessions { Session }
+import ./terms { same_decision }
 
 pub type Instant = Moment where first_day <= utc_day(it) <= last_day
 
@@ -106,18 +110,65 @@ fn session_among(days: [TradingDay], instant: Moment) -> Answer {
   :unknown(doubted else return :no_session)
 }
 
+// The answer is an opening after the instant, or a doubt that lasts past it.
+pub spec fn is_ahead(calendar: Calendar, instant: Moment, answer: Answer) -> Bool {
+  match answer {
+    :session(session, date) => is_outcome(calendar, date)
+      and is_held(calendar, date.day, session)
+      and instant < session.opens
+    :unknown(date) =>
+      is_outcome(calendar, date) and is_in_doubt(calendar, date.day) and instant < date.ends
+    :no_session => true
+  }
+}
+
+// This date has no opening or doubt, after the instant, that should have been the answer instead.
+pub spec fn has_none_sooner(calendar: Calendar, day: Day, instant: Moment, answer: Answer) -> Bool {
+  draft = calendar.draft(day)
+  if is_in_doubt(calendar, day) {
+    return draft.ends <= instant or match answer {
+      :session(found, _) => found.opens <= draft.begins
+      :unknown(date) => date.begins <= draft.begins
+      :no_session => false
+    }
+  }
+
+  every session in draft.sessions {
+    session.opens <= instant or match answer {
+      :session(found, _) => found.opens <= session.opens
+      :unknown(date) => date.begins < session.opens
+      :no_session => false
+    }
+  }
+}
+
+pub spec fn is_next(calendar: Calendar, instant: Moment, answer: Answer) -> Bool {
+  is_next_before(calendar, last_day + 1, instant, answer)
+}
+
+pub spec fn is_next_before(calendar: Calendar, end: Int, instant: Moment, answer: Answer) -> Bool {
+  is_ahead(calendar, instant, answer) and every day: Day {
+    if day < end { has_none_sooner(calendar, day, instant, answer) }
+  }
+}
+
 // Finds the first session that opens after the instant. That's unknown if a date in doubt might
 // have an earlier one.
 pub fn next_session(calendar: Calendar, instant: Instant) -> Reply {
+  claim if stays_near(calendar) { is_next(calendar, instant, result.answer) }
+
   var answer = Answer.no_session, shifted = List<TradingDay>()
   var first = first_day_reaching(instant)
   loop {
+    invariant if stays_near(calendar) { is_next_before(calendar, first, instant, answer) }
+
     week = calendar.days(first, min(first + 6, last_day))
-    for each in week {
-      if each.ends <= instant { continue }
-      if not each.skipped_opens.is_empty() { shifted.push(each) }
-      candidate = first_opening(each, instant)
-      if candidate.is_before(answer) { answer = candidate }
+    for at, each in week {
+      invariant if stays_near(calendar) { is_next_before(calendar, first + at, instant, answer) }
+
+      proof one_more_date(calendar, each, instant, answer)
+      if each.ends > instant and not each.skipped_opens.is_empty() { shifted.push(each) }
+      answer = sooner(answer, each, instant)
     }
 
     first = next_week(calendar, week) else break
@@ -126,6 +177,13 @@ pub fn next_session(calendar: Calendar, instant: Instant) -> Reply {
 
   if answer.time() is some(found) { shifted.retain(each => each.begins <= found) }
   Reply { answer, shifted }
+}
+
+// Returns the date's first opening after the instant, if that beats the answer so far.
+fn sooner(answer: Answer, trading_day: TradingDay, instant: Moment) -> Answer {
+  if trading_day.ends <= instant { return answer }
+  candidate = first_opening(trading_day, instant)
+  if candidate.is_before(answer) { candidate } else { answer }
 }
 
 fn first_opening(trading_day: TradingDay, instant: Moment) -> Answer {
@@ -153,11 +211,39 @@ fn Answer.is_before(self, other: Answer) -> Bool {
 // Returns the date on which to go on searching. A whole week with no hours repeats until some
 // notice starts or stops applying, so a long closure is passed in one step.
 fn next_week(calendar: Calendar, week: [TradingDay]) -> Day? {
+  proved require week.size > 0 and week.size == min(7, last_day - week[0].day + 1)
+  proved require every i, each in week {
+    each.day == week[0].day + i and (not stays_near(calendar) or is_outcome(calendar, each))
+  }
+
+  claim if result is some(next) { next >= week[0].day + 7 }
+  claim every day: Day {
+    is_passed = day >= week[0].day + 7 and (result is none or (result is some(next) and day < next))
+    if stays_near(calendar) and is_passed { is_quiet(calendar, day) }
+  }
+
   first = week[0].day
   following = try Day.of(first + 7)
   has_hours = week.any(each => {
     not each.sessions.is_empty() or not each.skipped_opens.is_empty() or each.doubt is not none
   })
 
-  if has_hours { following } else { max(following, try calendar.book.next_boundary(first)) }
+  if has_hours { return following }
+
+  boundary = calendar.book.next_boundary(first)
+  prove every day: Day {
+    if stays_near(calendar) and first <= day < first + 7 { is_quiet(calendar, day) }
+  } by {
+    prove is_outcome(calendar, week[day - first])
+  }
+
+  prove every day: Day {
+    if stays_near(calendar) and following <= day < (boundary else (last_day + 1)) {
+      is_quiet(calendar, day)
+    }
+  } by {
+    quiet_week_repeats(calendar, first, day)
+  }
+
+  max(following, try boundary)
 }

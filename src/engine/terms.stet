@@ -3,7 +3,7 @@ pub module
 
 import ./book { Book, competes, is_in_dispute, wins }
 import ./hours { Hours }
-import ./notices { Day, Serial, Topic, change_on, regular_hours }
+import ./notices { Day, Serial, Topic, change_on, regular_hours, same_changes, treats_alike }
 
 pub data Terms {
   hours: Hours,
@@ -77,4 +77,23 @@ pub fn decide(book: Book, day: Day) -> Decision {
   }
 
   :settled(terms)
+}
+
+// Two dates have the same terms if they fall on the same weekday, and no notice tells them apart.
+pub proof fn same_decision(book: Book, day: Day, other: Day) {
+  require (day - other).floor_mod(7) == 0
+  require every notice in book.received { treats_alike(notice, day, other) }
+  claim decide(book, day) == decide(book, other)
+
+  prove regular_hours(book.week, day) == regular_hours(book.week, other)
+  prove every notice in book.received {
+    change_on(notice.hours, day) == change_on(notice.hours, other)
+      and change_on(notice.zones, day) == change_on(notice.zones, other)
+  } by {
+    same_changes(notice, day, other)
+  }
+
+  prove every notice in book.received {
+    every topic: Topic { notice.touches(topic, day) == notice.touches(topic, other) }
+  }
 }

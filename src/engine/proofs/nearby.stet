@@ -56,3 +56,13 @@ proof fn neighbors_suffice(calendar: Calendar, drafts: [TradingDay], start: Day,
     if other != at and clash(drafts[at], rival) { collide(calendar, day, rival.day) }
   }
 }
+
+// A date with any hours has a session, or else a skipped opening to report.
+pub proof fn quiet_date_has_no_hours(calendar: Calendar, day: Day) {
+  require calendar.draft(day).sessions.is_empty() and calendar.draft(day).skipped_opens.is_empty()
+  claim if decide(calendar.book, day) is :settled(terms) { terms.hours.is_empty() }
+
+  if decide(calendar.book, day) is :settled(terms) and terms.hours.first() is some(period) {
+    prove not calendar.draft(day).skipped_opens.has(period.opens)
+  }
+}
