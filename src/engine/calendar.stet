@@ -44,7 +44,11 @@ pub fn TradingDay.is_near_its_date(self) -> Bool {
 
 pub fn TradingDay.spans(self, instant: Moment) -> Bool { @begins <= instant < @ends }
 
-pub type Calendar { pub readonly home_zone: Text, pub readonly book: Book, zones: Map<Text, Zone> }
+pub type Calendar {
+  pub readonly home_zone: Text,
+  pub readonly book: Book,
+  pub readonly zones: Map<Text, Zone>,
+}
   claim @zones.has(@home_zone)
   claim every notice in @book.received {
     every entry in notice.zones { @zones.has(entry.change) }

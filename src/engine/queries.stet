@@ -1,15 +1,17 @@
 // Answers "is it open?" and "when does it next open?".
 pub module
 
-part proofs/closures
+part proofs/closures, proofs/harms
 
+import ./book { wins }
 import ./calendar {
   Calendar, TradingDay, days_after, days_before, is_held, is_in_doubt, is_outcome,
   quiet_date_has_no_hours, stays_near,
 }
-import ./clocks { utc_day, utc_midnight }
-import ./notices { Day, first_day, last_day, treats_alike }
-import ./sessions { Session }
+import ./clocks { later_is_never_sooner, place, shown, utc_day, utc_midnight, wall_time }
+import ./hours { Minute, close_early }
+import ./notices { Day, HoursChange, change_on, first_day, last_day, regular_hours, treats_alike }
+import ./sessions { Session, is_placed, sessions_of }
 import ./terms { same_decision }
 
 pub type Instant = Moment where first_day <= utc_day(it) <= last_day

@@ -1,0 +1,64 @@
+// What must never happen to a desk, in the instants that are answered.
+part of queries
+
+// The latest notice that stands for this date gives it this change.
+pub spec fn is_in_force(calendar: Calendar, day: Day, change: HoursChange) -> Bool {
+  received = calendar.book.received
+  any notice in received {
+    wins(received, notice, :hours, day) and change_on(notice.hours, day) == change
+  }
+}
+
+// No answer gives a session on a holiday, since `is_status` and `is_next` only give held ones.
+pub proof fn no_session_on_a_holiday(calendar: Calendar, day: Day, session: Session) {
+  require is_in_force(calendar, day, :closed)
+  claim not is_held(calendar, day, session)
+}
+
+// However the clocks jump, a session under an early close is the start of one that the date would
+// have had without it, and it's over once the clocks reach the time given.
+pub proof fn early_close_lengthens_nothing(
+  calendar: Calendar,
+  day: Day,
+  cutoff: Minute,
+  session: Session,
+) {
+  require is_in_force(calendar, day, :early_close(cutoff)) and is_held(calendar, day, session)
+
+  spec local = calendar.zones[calendar.draft(day).zone_name]
+  claim any regular in sessions_of(local, day, regular_hours(calendar.book.week, day)) {
+    session.opens == regular.opens and session.closes <= regular.closes
+  }
+
+  claim every instant: Moment {
+    if instant < session.closes { shown(local, instant) < wall_time(day, cutoff) }
+  }
+
+  regular = regular_hours(calendar.book.week, day)
+  cut = close_early(regular, cutoff)
+  prove calendar.draft(day).sessions == sessions_of(local, day, cut)
+  if cut.find_where(period => is_placed(local, day, period, session)) is some(at) {
+    later_is_never_sooner(local, day, cut[at].closes, regular[at].closes)
+    prove cut[at].closes <= cutoff
+    prove any whole in sessions_of(local, day, regular) {
+      is_placed(local, day, regular[at], whole)
+    }
+  }
+}
+
+// Nor does it stop trading sooner than it says.
+pub proof fn early_close_keeps_the_rest(
+  calendar: Calendar,
+  day: Day,
+  cutoff: Minute,
+  instant: Moment,
+) {
+  require is_in_force(calendar, day, :early_close(cutoff)) and not is_in_doubt(calendar, day)
+
+  spec local = calendar.zones[calendar.draft(day).zone_name]
+  claim every regular in sessions_of(local, day, regular_hours(calendar.book.week, day)) {
+    if regular.opens <= instant < regular.closes and instant < place(local, day, cutoff).at {
+      is_open(calendar, instant)
+    }
+  }
+}
