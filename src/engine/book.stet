@@ -72,6 +72,11 @@ pub type Book {
   named: Set<Serial>,        // serials that any version of any notice says that it replaces
 }
   claim every serial: Serial { @replaced.has(serial) == was_replaced(@received, serial) }
+  claim every serial: Serial {
+    @conflicting.has(serial) == any notice in @received {
+      notice.serial == serial and has_rival(@week, @received, notice)
+    }
+  }
   claim every notice in @received {
     (@conflicting.has(notice.serial) or @named.has(notice.serial))
       == is_in_dispute(@week, @received, notice)
@@ -180,15 +185,41 @@ pub fn Book.next_boundary(self, day: Day) -> Day? {
 // Returns the serials that a person has to settle, lowest first. Replacing a conflict settles it,
 // unless its versions also disagree about replacing a notice that still stands.
 pub fn Book.conflicts(self) -> List<Serial> {
-  var unsettled = Set<Serial>()
-  for notice in @received {
-    if not @conflicting.has(notice.serial) { continue }
-    if not @is_replaced(notice.serial) or notice.replaces.any(serial => not @is_replaced(serial)) {
-      unsettled.add(notice.serial)
+  claim every serial in result {
+    any notice in @received {
+      notice.serial == serial and has_rival(@week, @received, notice)
     }
   }
 
-  unsettled.keys().sorted()
+  claim every notice in @received {
+    if has_rival(@week, @received, notice) and not was_replaced(@received, notice.serial) {
+      result.has(notice.serial)
+    }
+  }
+
+  // The harm to avoid: a date that's in dispute while there's nothing to settle.
+  claim every notice in @received {
+    if is_in_dispute(@week, @received, notice) and not was_replaced(@received, notice.serial) {
+      not result.is_empty()
+    }
+  }
+
+  var unsettled = Set<Serial>()
+  for at, notice in @received {
+    invariant every done in @received[..at] {
+      if @conflicting.has(done.serial) and @needs_settling(done) { unsettled.has(done.serial) }
+    }
+
+    if @conflicting.has(notice.serial) and @needs_settling(notice) { unsettled.add(notice.serial) }
+  }
+
+  serials = unsettled.keys().sorted()
+  prove every serial in unsettled { serials.has(serial) }
+  serials
+}
+
+fn Book.needs_settling(self, version: Notice) -> Bool {
+  not @is_replaced(version.serial) or version.replaces.any(serial => not @is_replaced(serial))
 }
 
 // Of the versions of a notice that agree, any may be the one that's followed.
@@ -206,6 +237,24 @@ pub proof fn order_is_ignored(a: Book, b: Book, topic: Topic, day: Day) {
   require every notice in a.received { b.received.has(notice) }
   require every notice in b.received { a.received.has(notice) }
   claim same_ruling(a.week, a.ruling(topic, day), b.ruling(topic, day))
+
+  // The same serials are replaced in both, so the same notices win.
+  prove every serial: Serial {
+    was_replaced(a.received, serial) == was_replaced(b.received, serial)
+  }
+
+  prove every notice in a.received {
+    wins(a.received, notice, topic, day) == wins(b.received, notice, topic, day)
+      and is_in_dispute(a.week, a.received, notice) == is_in_dispute(a.week, b.received, notice)
+  }
+}
+
+pub proof fn same_notices_touch(book: Book, topic: Topic, day: Day, other: Day) {
+  require every notice in book.received {
+    notice.touches(topic, day) == notice.touches(topic, other)
+  }
+
+  claim same_ruling(book.week, book.ruling(topic, day), book.ruling(topic, other))
 }
 
 // A replaced notice could have given any other dates, hours or zones, and no ruling would change.

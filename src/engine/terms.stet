@@ -1,7 +1,7 @@
 // Turns the rulings for a date into the hours and the zone that hold on it.
 pub module
 
-import ./book { Book, competes, is_in_dispute, wins }
+import ./book { Book, competes, is_in_dispute, same_notices_touch, wins }
 import ./hours { Hours }
 import ./notices { Day, Serial, Topic, change_on, regular_hours, same_changes, treats_alike }
 
@@ -93,7 +93,6 @@ pub proof fn same_decision(book: Book, day: Day, other: Day) {
     same_changes(notice, day, other)
   }
 
-  prove every notice in book.received {
-    every topic: Topic { notice.touches(topic, day) == notice.touches(topic, other) }
-  }
+  same_notices_touch(book, :hours, day, other)
+  same_notices_touch(book, :zone, day, other)
 }

@@ -75,7 +75,18 @@ pub fn Archive.calendar_for(self, exchange: Str, schedule: Schedule) -> Calendar
     }
   }
 
-  claim if @findings.all(finding => finding.flaw is none) { succeeds }
+  // Nothing else stops an answer.
+  claim succeeds or any finding in @findings {
+    finding.flaw is not none
+      and (finding.exchange is none or finding.exchange == exchange)
+      and not (finding.notice is some(notice)
+        and was_replaced(@notices_for(exchange), notice.serial))
+  }
+
+  claim if succeeds {
+    result.book.received == @notices_for(exchange)
+      and (result.home_zone, result.book.week) == (schedule.zone_name, schedule.week)
+  }
 
   calendar = Calendar(schedule, @notices_for(exchange))
   findings = @findings.filter(finding => blocks(finding, exchange, calendar.book))

@@ -1,13 +1,24 @@
 // The reports of `status` and `next-open`.
 pub module
 
-import engine/calendar { Calendar, Schedule, TradingDay }
+import engine/calendar { Calendar, Schedule, TradingDay, stays_near }
 import engine/notices { date_of }
-import engine/queries { Instant, Reply }
+import engine/queries { Instant, Reply, is_doubted, is_open }
 import extract/archive { Archive, Blocked }
 import ./wording { Report, doubt_reason, flaw_line, notice_list, skipped_notes, timestamp }
 
 pub fn status(calendar: Calendar, instant: Instant) -> Report {
+  claim if stays_near(calendar) {
+    result.verdict
+      == if is_open(calendar, instant) {
+        :yes
+      } else if is_doubted(calendar, instant) {
+        :unknown
+      } else {
+        :no
+      }
+  }
+
   reply = queries.session_at(calendar, instant)
   warnings = shift_warnings(reply)
   match reply.answer {
