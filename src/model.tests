@@ -1,188 +1,379 @@
-// Compares the answers for generated mail with a slow model, around both of New York's clock
-// changes in 2027. The model works in whole hours, and calls none of the program's code.
-import time
+// Compares all four commands' reports for generated mail with a slow model, around clock changes.
+// The model calls none of the program's code. cases.tests says how it counts dates and instants.
 import engine/calendar { Calendar }
-import engine/queries { Instant }
 import extract/archive { Archive }
 import extract/schedules
+import extract/values { DateRange }
 import report/answers
-import report/wording { Verdict }
+import report/check
+import report/listing
+import report/wording { Report }
+import ./cases { Change, Draw, Fault, Format, Number, Season, Timetable, faulty_mail }
 
-// Hours are counted from 00:00 UTC on the Friday before the change.
-table Season | friday: Str  | change_at: Int | before: Int | after: Int {
-  spring     | "2027-03-12" | 55             | -5          | -4
-  autumn     | "2027-11-05" | 54             | -4          | -5
+type Span = (Int, Int)
+
+// All the mail, in the order that it's read.
+type World { season: Season, timetable: Timetable, all: List<Draw> }
+
+const day_names: [Str; 7] = ["Fri", "Sat", "Sun", "Mon", "Tue", "Wed", "Thu"]
+
+fn World.regular(self, day: Int) -> List<Span> {
+  name = day_names[day.floor_mod(7)]
+  match @timetable {
+    :with_lunch if name is not ("Sat" | "Sun") => [(540, 720), (780, 960)]
+    :from_the_eve if name is not ("Sat" | "Sun") => [(-420, 975)]
+    :from_sunday if name is not ("Fri" | "Sat") => [(10, 105), (135, 690)]
+    else => []
+  }
 }
 
-table Change | line: Str {
-  holiday    | "Hours: closed"
-  regular    | "Hours: regular"
-  half_day   | "Hours: close at 11:00"
-  late       | "Hours: close at 20:00"
-  night      | "Hours: 01:00-02:00, 02:00-03:00, 04:00-06:00"
-  overnight  | "Hours: 18:00-10:00(+1)"
-  eve        | "Hours: 15:00(-1)-08:00"
-  tokyo      | "Zone: Asia/Tokyo"
-  home       | "Zone: America/New_York"
+fn until(hours: [Span], cutoff: Int) -> List<Span> {
+  hours.map(((from, to)) => (from, min(to, cutoff))).filter(((from, to)) => from < to)
 }
 
-type Number = Int where 1 <= it <= 7
-type Offset = Int where 0 <= it <= 4
-type Sent { serial: Number, replaces: Number?, first: Offset, last: Offset, change: Change }
+fn World.hours_in(self, sent: Draw, day: Int) -> List<Span>? {
+  if sent.change.label != "Hours" or day < sent.first or sent.last < day { return none }
 
-const schedule = "Exchange: X\nZone: America/New_York\nMon-Fri: 09:00-12:00, 13:00-16:00"
-
-fn regular_hours(day: Int) -> List<(Int, Int)> {
-  if day.floor_mod(7) is 1 | 2 { [] } else { [(9, 12), (13, 16)] }
-}
-
-fn Sent.hours_on(self, day: Int) -> List<(Int, Int)> {
-  usual = regular_hours(day)
-  if usual.is_empty() and @first < @last { return [] }
-  match @change {
+  usual = @regular(day)
+  if usual.is_empty() and sent.first < sent.last and not sent.is_listed { return usual }
+  hours: List<Span> = match sent.change {
     :holiday => []
-    :half_day => if usual.is_empty() { [] } else { [(9, 11)] }
-    :night => [(1, 2), (2, 3), (4, 6)]
-    :overnight => [(18, 34)]
-    :eve => [(-9, 8)]
-    :regular | :late | :tokyo | :home => usual
+    :half_day => until(usual, 660)
+    :morning => [(540, 660)]
+    :late => until(usual, 1200)
+    :small_hours => until(usual, 140)
+    :night => [(60, 120), (120, 180), (240, 360)]
+    :brief => [(20, 40), (95, 125), (130, 145), (170, 185)]
+    :overnight => [(1080, 2040)]
+    :eve => [(-540, 480)]
+    :regular | :tokyo | :fixed | :home | :withdrawal => usual
+  }
+
+  hours
+}
+
+fn zone_in(sent: Draw, day: Int) -> Change? {
+  if sent.change.label == "Zone" and sent.first <= day <= sent.last { sent.change } else { none }
+}
+
+fn World.offset(self, zone: Change, instant: Int) -> Int {
+  match zone {
+    :tokyo => 540
+    :fixed => -585
+    else => if instant < @season.change_at { @season.before } else { @season.after }
   }
 }
 
-// Walks forward until the clock on the wall reaches this hour.
-fn reach(season: Season, is_tokyo: Bool, wall: Int) -> Int {
-  var hour = wall - 12
-  loop {
-    new_york = if hour < season.change_at { season.before } else { season.after }
-    if hour + (if is_tokyo { 9 } else { new_york }) >= wall { return hour }
-    hour += 1
+// Walks forward until the clock on the wall reaches this time.
+fn World.reach(self, zone: Change, wall: Int) -> Int {
+  var instant = wall - 720
+  while instant + @offset(zone, instant) < wall { instant += 5 }
+  instant
+}
+
+fn World.is_gone(self, serial: Int) -> Bool {
+  @all.any(a => @all.filter(b => b.serial == a.serial).all(b => b.replaces == serial))
+}
+
+fn World.says_the_same(self, a: Draw, b: Draw) -> Bool {
+  a.replaces == b.replaces and every day in 0..=4 {
+    @hours_in(a, day) == @hours_in(b, day) and zone_in(a, day) == zone_in(b, day)
   }
 }
 
-fn is_gone(all: [Sent], serial: Int) -> Bool {
-  all.any(a => all.filter(b => b.serial == a.serial).all(b => b.replaces == serial))
+fn World.has_rival(self, sent: Draw) -> Bool {
+  @all.any(other => other.serial == sent.serial and not @says_the_same(sent, other))
 }
 
-// If the date is in doubt, `open` is empty, and it might be open at any hour of `span`.
-type ModelDay { open: List<(Int, Int)> = [], span: (Int, Int), is_doubted: Bool = false }
+// If the date is in doubt, `open` is empty, and it might be open at any instant of `span`.
+type ModelDay {
+  day: Int,
+  span: Span,
+  zone: Change = :home,
+  open: List<Span> = [],
+  serials: List<Int> = [],
+  skipped: List<Int> = [],
+  disputed: Int? = none,
+  overlaps: Int? = none,
+}
 
-fn model_day(season: Season, all: [Sent], day: Int) -> ModelDay {
-  touching = all.filter(sent => sent.first <= day <= sent.last and not is_gone(all, sent.serial))
-  about_hours = touching.filter(sent => sent.change is not (:tokyo | :home))
-  about_zone = touching.filter(sent => sent.change is :tokyo | :home)
-  hours_winner = about_hours.max_by(sent => sent.serial)
-  zone_winner = about_zone.max_by(sent => sent.serial)
-  is_doubted = [hours_winner, zone_winner].any(winner => {
-    winner is some(w) and all.any(x => x.replaces == w.serial or (x.serial == w.serial and x != w))
+fn World.draft(self, day: Int) -> ModelDay {
+  standing = @all.filter(sent => not @is_gone(sent.serial))
+  by_hours = standing.filter(sent => @hours_in(sent, day) is not none).max_by(sent => sent.serial)
+  by_zone = standing.filter(sent => zone_in(sent, day) is not none).max_by(sent => sent.serial)
+  var serials = List<Int>()
+  for winner in [by_hours, by_zone] {
+    sent = winner else continue
+    serials.push_unique(sent.serial)
+    if @has_rival(sent) or @all.any(other => other.replaces == sent.serial) {
+      possible = @regular(day) + standing.flat_map(other => @hours_in(other, day) else [])
+      zones = standing.filter_map(other => zone_in(other, day)) + [Change.home]
+      return ModelDay { day, span: @span_of(day, possible, zones), disputed: sent.serial }
+    }
+  }
+
+  hours = (if by_hours is some(sent) { @hours_in(sent, day) } else { none }) else @regular(day)
+  zone = by_zone?.change else Change.home
+  midnight = day * 1440
+  open = hours.map(((from, to)) => (@reach(zone, midnight + from), @reach(zone, midnight + to)))
+  skipped = hours.map(((from, _)) => from).filter(from => {
+    instant = @reach(zone, midnight + from)
+    instant + @offset(zone, instant) != midnight + from
   })
 
-  if is_doubted {
-    possible = about_hours.flat_map(sent => sent.hours_on(day))
-    zones = [false, about_zone.any(sent => sent.change == :tokyo)]
-    return ModelDay { span: span_of(season, day, possible, zones), is_doubted }
-  }
-
-  hours = if hours_winner is some(sent) { sent.hours_on(day) } else { regular_hours(day) }
-  is_tokyo = zone_winner?.change == :tokyo
-  open = hours.map(((from, to)) => {
-    (reach(season, is_tokyo, day * 24 + from), reach(season, is_tokyo, day * 24 + to))
-  })
-
-  ModelDay {
-    open: open.filter(((from, to)) => from < to),
-    span: span_of(season, day, hours, [is_tokyo]),
-  }
+  span = @span_of(day, hours, [zone])
+  ModelDay { day, span, zone, open: open.filter(((from, to)) => from < to), serials, skipped }
 }
 
-fn span_of(season: Season, day: Int, hours: [(Int, Int)], zones: [Bool]) -> (Int, Int) {
+fn World.span_of(self, day: Int, hours: [Span], zones: [Change]) -> Span {
   var from = Int.max_value(), to = Int.min_value()
-  for (opens, closes) in hours + [(0, 24)] {
-    for is_tokyo in zones {
-      from = min(from, reach(season, is_tokyo, day * 24 + opens))
-      to = max(to, reach(season, is_tokyo, day * 24 + closes))
+  for (opens, closes) in hours + [(0, 1440)] {
+    for zone in zones {
+      from = min(from, @reach(zone, day * 1440 + opens))
+      to = max(to, @reach(zone, day * 1440 + closes))
     }
   }
 
   (from, to)
 }
 
-fn ModelDay.is_open(self, hour: Int) -> Bool { @open.any(((from, to)) => from <= hour < to) }
+fn ModelDay.session_at(self, instant: Int) -> Span? {
+  @open.first_where(((from, to)) => from <= instant < to)
+}
 
-fn model_days(season: Season, all: [Sent]) -> List<ModelDay> {
-  drafts = List.filled_by(16, i => model_day(season, all, i - 4))
-  drafts.map(draft => {
-    is_shared = any hour in draft.span.0..draft.span.1 {
-      draft.is_open(hour) and drafts.count(other => other.is_open(hour)) > 1
-    }
-
-    if is_shared { ModelDay { span: draft.span, is_doubted: true } } else { draft }
+// Two sessions overlap if one opens during the other.
+fn World.days(self) -> List<ModelDay> {
+  drafts = List.filled_by(16, i => @draft(i - 4))
+  drafts.map(a => {
+    b = drafts.first_where(b => b.day != a.day and (opens_during(a, b) or opens_during(b, a)))
+      else return a
+    ModelDay { ..a, open: [], overlaps: b.day }
   })
 }
 
-fn is_doubted(days: [ModelDay], hour: Int) -> Bool {
-  days.any(day => day.is_doubted and day.span.0 <= hour < day.span.1)
+fn opens_during(a: ModelDay, b: ModelDay) -> Bool {
+  a.open.any(((from, _)) => b.session_at(from) is not none)
 }
 
-fn model_status(days: [ModelDay], hour: Int) -> Verdict {
-  if days.any(day => day.is_open(hour)) {
-    :yes
-  } else if is_doubted(days, hour) {
-    :unknown
-  } else {
-    :no
+fn World.doubt(self, date: ModelDay) -> Text? {
+  if date.disputed is some(serial) { return "notice {serial} is in dispute" }
+  "a session overlaps one of {@season.date(try date.overlaps)}"
+}
+
+fn hh_mm(minutes: Int) -> Text { "{(minutes / 60).zero_pad(2)}:{(minutes % 60).zero_pad(2)}" }
+
+fn clock(minute: Int, is_close: Bool = false) -> Text {
+  days = (minute - Int(is_close)).floor_div(1440)
+  hh_mm(minute - days * 1440) + ["(-1)", "", "(+1)"][days + 1]
+}
+
+fn World.stamp(self, zone: Change, instant: Int) -> Text {
+  offset = @offset(zone, instant)
+  wall = instant + offset
+  "{@season.date(wall.floor_div(1440))}T{hh_mm(wall.floor_mod(1440))}:00"
+    + "{if offset < 0 { "-" } else { "+" }}{hh_mm(offset.abs())}"
+}
+
+fn ModelDay.notices(self) -> List<Text> {
+  match @serials.sorted() {
+    [one] => ["notice {one}"]
+    [one, other] => ["notices {one}, {other}"]
+    else => []
   }
 }
 
-// Returns none if it's unknown.
-fn model_next_open(days: [ModelDay], after: Int) -> Int? {
-  var hour = after
-  loop {
-    if is_doubted(days, hour) { return none }
-    hour += 1
-    if days.any(day => day.open.any(((from, _)) => from == hour)) { return hour }
+fn ModelDay.shifts(self) -> List<Text> {
+  @skipped.map(minute => "the session at {clock(minute)} starts in a skipped hour")
+}
+
+// Warns of the dates that are under way at some time from `from` to `to`.
+fn World.warnings(self, days: [ModelDay], from: Int, to: Int) -> List<Text> {
+  days
+    .filter(date => date.span.0 <= to and from < date.span.1)
+    .flat_map(date => date.shifts().map(note => "on {@season.date(date.day)}, {note}"))
+}
+
+fn World.unknown(self, date: ModelDay) -> Text {
+  "unknown: on {@season.date(date.day)}, {@doubt(date) else panic("it's in doubt")}"
+}
+
+fn World.status(self, days: [ModelDay], instant: Int) -> Report {
+  warnings = @warnings(days, instant, instant)
+  for date in days {
+    (from, to) = date.session_at(instant) else continue
+    line = "open from {@stamp(date.zone, from)} to {@stamp(date.zone, to)}"
+      + date.notices().map(note => " ({note})").join("")
+    return Report { verdict: :yes, lines: [line], warnings }
+  }
+
+  doubted = days.first_where(
+    date => date.span.0 <= instant < date.span.1 and @doubt(date) is not none
+  ) else return Report { verdict: :no, lines: ["closed"], warnings }
+  Report { verdict: :unknown, lines: [@unknown(doubted)], warnings }
+}
+
+fn World.next_open(self, days: [ModelDay], instant: Int) -> Report {
+  (opens, zone) = days
+      .flat_map(date => date.open.map(((from, _)) => (from, date.zone)))
+      .filter(((from, _)) => instant < from)
+      .min_by(((from, _)) => from)
+    else panic("the last dates are regular")
+
+  on_the_way = days.filter(date => instant < date.span.1 and date.span.0 < opens)
+  if on_the_way.filter(date => @doubt(date) is not none).min_by(date => date.span.0) is some(date) {
+    warnings = @warnings(days, instant, date.span.0)
+    return Report { verdict: :unknown, lines: [@unknown(date)], warnings }
+  }
+
+  Report { verdict: :yes, lines: [@stamp(zone, opens)], warnings: @warnings(days, instant, opens) }
+}
+
+fn World.calendar(self, days: [ModelDay]) -> Report {
+  lines = days.map(date => {
+    doubt = @doubt(date)
+    times = date.open.map(((from, to)) => {
+      opens = from + @offset(date.zone, from) - date.day * 1440
+      closes = to + @offset(date.zone, to) - date.day * 1440
+      "{clock(opens)}-{clock(closes, is_close: true)}"
+    })
+
+    hours: Text = if doubt is not none {
+      "unknown"
+    } else if times.is_empty() {
+      "closed"
+    } else {
+      "{times.join(", ")} {if date.zone == :home { @season.zone } else { date.zone.value }}"
+    }
+
+    var notes = date.notices() + date.shifts()
+    if doubt is some(reason) { notes.insert(0, reason) }
+    line = "{@season.date(date.day)} {day_names[date.day.floor_mod(7)]}  {hours}"
+    if notes.is_empty() { line } else { "{line}  ({notes.join("; ")})" }
+  })
+
+  Report {
+    verdict: if days.any(date => @doubt(date) is not none) { :unknown } else { :yes },
+    lines,
   }
 }
 
-fn Season.at(self, hour: Int) -> Instant {
-  (time.Date.parse(@friday) else panic("no such date")).start_of_day() + 1h * hour
-}
+// A mail is named only as far as its number.
+fn World.check(self, days: [ModelDay]) -> Report {
+  var problems = List<Text>(), notes = List<Text>()
+  for serial in 1..=7 {
+    versions = @all.filter(sent => sent.serial == serial)
+    matters = not @is_gone(serial)
+      or versions.any(sent => sent.replaces is some(earlier) and not @is_gone(earlier))
+    if not matters or not versions.any(sent => @has_rival(sent)) { continue }
 
-fn calendar_from_mail(season: Season, all: [Sent]) -> Calendar {
-  var mailbox = ""
-  for sent in all {
-    mailbox.add("From a@b.example Mon Jan  4 09:00:00 2027\nSubject: Hi\n\n")
-    mailbox.add("Exchange: X\nSerial: {sent.serial}\n")
-    if sent.replaces is some(serial) { mailbox.add("Replaces: {serial}\n") }
-    first = time.date(season.at(sent.first * 24))
-    mailbox.add("Dates: {first} to {time.date(season.at(sent.last * 24))}\n{sent.change.line}\n\n")
+    problems.push("conflict: X notice {serial}")
+    var number = 0
+    for at, version in versions {
+      if versions[..at].any(earlier => @says_the_same(earlier, version)) { continue }
+      number += 1
+      for index, sent in @all {
+        if sent.serial == serial and @says_the_same(sent, version) {
+          problems.push("  version {number}: box, mail {index + 1}")
+        }
+      }
+    }
   }
 
+  for date in days {
+    place = "X on {@season.date(date.day)}"
+    if date.overlaps is some(other) {
+      problems.push("overlap: {place}, with a session of {@season.date(other)}")
+    }
+
+    notes.append(date.shifts().map(note => "clock shift: {place}, {note}"))
+  }
+
+  if problems.is_empty() {
+    return Report { verdict: :yes, lines: notes + ["nothing to settle"] }
+  }
+
+  Report { verdict: :unknown, lines: problems + notes }
+}
+
+// The rest is the real program's side.
+type Desk { archive: Archive, schedules: Map<Text, calendar.Schedule>, range: DateRange }
+
+fn World.desk(self, more_mail: Str = "") -> Desk {
+  mailbox = @all.map(sent => sent.mail(@season)).join("") + more_mail
   var archive = Archive(), unread: List<u8>? = copy mailbox.bytes
   archive.add_mailbox("box", () => unread.take())
-  archive.calendar_for("X", schedules.parse(schedule)["X"])
+  Desk {
+    archive,
+    schedules: schedules.parse("Exchange: X\nZone: {@season.zone}\n{@timetable.line}"),
+    range: DateRange { first: @season.date(-4).day_number(), last: @season.date(11).day_number() },
+  }
 }
 
-// A notice can only replace an earlier one, and its dates have to run forward.
-fn Sent.made_valid(self) -> Sent {
-  replaces: Number? = if @replaces is some(serial) and serial < @serial { serial } else { none }
-  Sent { ..self, replaces, last: max(@first, @last) }
+fn Desk.calendar(self) -> Calendar { @archive.calendar_for("X", @schedules["X"]) }
+
+fn Desk.check(self) -> Report {
+  report = check.review(@archive, @schedules, @range)
+  Report { ..report, lines: report.lines.map(line => "{line.cut_text(" \"Hi\"").0}") }
+}
+
+fn sent_from(drawn: [(Draw, Bool)]) -> List<Draw> {
+  drawn.first_items(6).flat_map(((draw, is_resent)) => {
+    sent = draw.made_valid()
+    copies: List<Draw> = if is_resent { [sent, sent.reworded()] } else { [sent] }
+    copies
+  })
 }
 
 test "the answers are the model's, in whichever order the mail is read" (
   season: Season,
-  drawn: List<Sent>,
+  timetable: Timetable,
+  drawn: List<(Draw, Bool)>,
   is_reversed: Bool,
 ) {
   set_time_limit(120s)
-  all = drawn.first_items(6).map(sent => sent.made_valid())
-  days = model_days(season, all)
-  calendar = calendar_from_mail(season, if is_reversed { all.reversed() } else { all })
-  for hour in -30..150 {
-    expect answers.status(calendar, season.at(hour)).verdict == model_status(days, hour)
+  world = World { season, timetable, all: sent_from(drawn) }
+  days = world.days()
+  real = World { ..world, all: if is_reversed { world.all.reversed() } else { world.all } }.desk()
+    .calendar()
 
-    next = answers.next_open(calendar, season.at(hour))
-    expected = model_next_open(days, hour).map(found => season.at(found))
-    expect next.verdict == if expected is none { :unknown } else { :yes }
-    expect time.parse(next.lines[0]) == expected
+  // Every hour is asked about, and both sides of each edge.
+  var instants = Set.of(List.filled_by(180, hour => (hour - 30) * 60))
+  for date in days[3..10] {
+    for (from, to) in date.open + [date.span] { instants.extend([from - 1, from, to - 1, to]) }
+  }
+
+  for instant in instants {
+    expect answers.status(real, season.at(instant)) == world.status(days, instant)
+    expect answers.next_open(real, season.at(instant)) == world.next_open(days, instant)
+  }
+}
+
+test "calendar and check print what the model does" (
+  season: Season,
+  timetable: Timetable,
+  drawn: List<(Draw, Bool)>,
+) {
+  set_time_limit(120s)
+  world = World { season, timetable, all: sent_from(drawn) }
+  days = world.days()
+  desk = world.desk()
+  expect listing.list_days(desk.calendar(), desk.range) == world.calendar(days)
+  expect desk.check() == world.check(days)
+}
+
+test "an unreadable notice stops every answer, and leaves no trace once it's replaced" (
+  drawn: List<(Draw, Bool)>,
+  serial: Number,
+) {
+  set_time_limit(120s)
+  world = World { season: :spring, timetable: :with_lunch, all: sent_from(drawn) }
+  desk = world.desk(faulty_mail(serial, each(Fault.all), each(Format.all)))
+  unreadable = "unreadable: box, mail {world.all.size + 1}"
+  expect desk.check().lines.has(unreadable) == not world.is_gone(serial)
+  if not world.is_gone(serial) {
+    expect desk.calendar() fails archive.Blocked { .. }
+  } else if not world.all.any(sent => sent.serial == serial and sent.replaces is not none) {
+    // If another version replaces a notice and this one doesn't, that notice is rightly in dispute.
+    expect listing.list_days(desk.calendar(), desk.range) == world.calendar(world.days())
   }
 }

@@ -1,0 +1,131 @@
+// The exchanges and notices that model.tests draws from, and the mail that says them. Dates are
+// counted from the Friday before a clock change, and instants in minutes from its midnight in UTC.
+import codec
+import time
+
+pub table Season | zone: Str             | friday: Str  | change_at: Int | before: Int | after: Int {
+  spring         | "America/New_York"    | "2027-03-12" | 3300           | -300        | -240
+  autumn         | "America/New_York"    | "2027-11-05" | 3240           | -240        | -300
+  half_hour      | "Australia/Lord_Howe" | "2027-10-01" | 2370           | 630         | 660
+  at_midnight    | "America/Santiago"    | "2027-09-03" | 3120           | -240        | -180
+}
+
+pub fn Season.at(self, minute: Int) -> Moment {
+  (time.Date.parse(@friday) else panic("no such date")).start_of_day() + 1m * minute
+}
+
+pub fn Season.date(self, day: Int) -> time.Date { time.date(@at(day * 1440)) }
+
+pub table Timetable | line: Str {
+  with_lunch        | "Mon-Fri: 09:00-12:00, 13:00-16:00"
+  from_the_eve      | "Mon-Fri: 17:00(-1)-16:15"
+  from_sunday       | "Sun-Thu: 00:10-01:45, 02:15-11:30"
+}
+
+pub table Change | label: Str | value: Str {
+  holiday        | "Hours"    | "closed"
+  regular        | "Hours"    | "regular"
+  half_day       | "Hours"    | "close at 11:00"
+  morning        | "Hours"    | "09:00-11:00"
+  late           | "Hours"    | "close at 20:00"
+  small_hours    | "Hours"    | "close at 02:20"
+  night          | "Hours"    | "01:00-02:00, 02:00-03:00, 04:00-06:00"
+  brief          | "Hours"    | "00:20-00:40, 01:35-02:05, 02:10-02:25, 02:50-03:05"
+  overnight      | "Hours"    | "18:00-10:00(+1)"
+  eve            | "Hours"    | "15:00(-1)-08:00"
+  tokyo          | "Zone"     | "Asia/Tokyo"
+  fixed          | "Zone"     | "UTC-09:45"
+  home           | "Zone"     | ""
+  withdrawal     | ""         | ""
+}
+
+pub type Format = plain | html | sheet | text_file | forwarded
+pub type Fault = bad_date | bad_replaces | misspelled | unknown_column | in_pdf
+pub type Number = Int where 1 <= it <= 7
+pub type Offset = Int where 0 <= it <= 4
+
+pub data Draw {
+  serial: Number,
+  replaces: Number?,
+  first: Offset,
+  last: Offset,
+  change: Change,
+  is_listed: Bool,  // its dates are named one by one, and not as a range
+  format: Format,
+}
+
+// A notice can only replace an earlier one, its dates have to run forward, and it has to do
+// something.
+pub fn Draw.made_valid(self) -> Draw {
+  replaces: Number? = if @replaces is some(serial) and serial < @serial { serial } else { none }
+  change = if @change == :withdrawal and replaces is none { Change.holiday } else { @change }
+  Draw { ..self, replaces, change, last: max(@first, @last) }
+}
+
+// The same dates in the other wording and in another format, which may or may not mean the same.
+pub fn Draw.reworded(self) -> Draw {
+  format = Format.all[(Int(@format) + 1) % Format.all.size]
+  Draw { ..self, is_listed: not @is_listed, format }
+}
+
+type Fields = List<(Text, Text)>
+
+fn Draw.fields(self, season: Season) -> Fields {
+  var fields: Fields = [("Exchange", "X"), ("Serial", "{@serial}")]
+  if @replaces is some(serial) { fields.push(("Replaces", "{serial}")) }
+  if @change == :withdrawal { return fields }
+
+  dates = if @is_listed {
+    List.filled_by(@last - @first + 1, i => "{season.date(@last - i)}").join(", ")
+  } else {
+    "{season.date(@first)} to {season.date(@last)}"
+  }
+
+  fields.push(("Dates", dates))
+  fields.push((@change.label, if @change == :home { season.zone } else { @change.value }))
+  fields
+}
+
+pub fn Draw.mail(self, season: Season) -> Text { enveloped(written(@format, @fields(season))) }
+
+// A mail that gives this serial and can't be read. It replaces nothing, unless its fault needs
+// that.
+pub fn faulty_mail(serial: Number, fault: Fault, format: Format) -> Text {
+  heading: Fields = [("Exchange", "X"), ("Serial", "{serial}")]
+  holiday: Fields = [("Dates", "2027-03-15"), ("Hours", "closed")]
+  enveloped(match fault {
+    :bad_date => written(format, heading + [("Dates", "2027-02-30"), ("Hours", "closed")])
+    :bad_replaces => written(format, heading + [("Replaces", "none")] + holiday)
+    :misspelled => written(format, heading + holiday + [("Reason", "a slip"), ("Replace", "0")])
+    :unknown_column => written(:sheet, heading + holiday + [("Remarks", "")])
+    :in_pdf => with_file(written(format, heading + [("Replaces", "0")]), "hours.pdf", "%PDF")
+  })
+}
+
+fn enveloped(message: Str) -> Text {
+  "From a@b.example Mon Jan  4 09:00:00 2027\nSubject: Hi\n{message}\n\n"
+}
+
+fn written(format: Format, fields: Fields) -> Text {
+  lines = fields.map(((label, value)) => "{label}: {value}").join("\n")
+  match format {
+    :plain => "\nDear members,\n\n{lines}\n\nRegards"
+    :html => {
+      paragraphs = fields.map(((label, value)) => "<p><b>{label}:</b>&nbsp;{value}</p>")
+      "Content-Type: text/html\n\n{paragraphs.join("")}"
+    }
+    :sheet => {
+      header = fields.map(((label, _)) => label).join(",")
+      row = fields.map(((_, value)) => "\"{value}\"").join(",")
+      with_file("\nExchange: X\nSerial: {fields[1].1}", "notice.csv", "{header}\r\n{row}\r\n")
+    }
+    :text_file => with_file("\nSee the file.", "notice.txt", lines)
+    :forwarded => "Content-Type: message/rfc822\n\nSubject: Notice\n\n{lines}"
+  }
+}
+
+fn with_file(body: Str, name: Str, contents: Str) -> Text {
+  file = "Content-Type: application/octet-stream; name={name}\nContent-Transfer-Encoding: base64"
+  "Content-Type: multipart/mixed; boundary={name}\n\n--{name}\n{body}\n"
+    + "--{name}\n{file}\n\n{codec.base64(contents)}\n--{name}--"
+}
