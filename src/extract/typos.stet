@@ -47,8 +47,15 @@ fn cut_first_word(line: Str) -> (Str, Str) {
 const punctuation = ascii_set(" -=;.#")
 
 // Exchange and Serial aren't looked for, since a notice that lacks either is refused anyway.
-const spellings: [Str; 8] = [
-  "replaces", "supersedes", "withdraws", "cancels", "dates", "hours", "zone", "timezone",
+const spellings: [(Str, Label); 8] = [
+  ("replaces", :replaces),
+  ("supersedes", :replaces),
+  ("withdraws", :replaces),
+  ("cancels", :replaces),
+  ("dates", :dates),
+  ("hours", :hours),
+  ("zone", :zone),
+  ("timezone", :zone),
 ]
 
 const stem_size = "cancel".size
@@ -57,8 +64,7 @@ const stem_size = "cancel".size
 // in "Cancelled" or "Replacement for".
 fn resembled(name: Str) -> Label? {
   letters = name.lower_ascii().bytes.filter(b => b.is_letter())
-  for word in spellings {
-    label = Label.parse(word) else panic("each spelling is a label")
+  for (word, label) in spellings {
     if label == :replaces and letters.starts_with(word.first_bytes(stem_size)) { return label }
     if is_within(letters, word, word.size / 4) { return label }
   }
@@ -68,7 +74,8 @@ fn resembled(name: Str) -> Label? {
 
 // A slip adds, drops or changes one letter, or swaps two.
 fn is_within(a: [u8], b: [u8], slips: Size) -> Bool {
-  if a.is_empty() or b.is_empty() { return a.size + b.size <= slips }
+  if (a.size - b.size).abs() > slips { return false }
+  if a.is_empty() or b.is_empty() { return true }
   if a[0] == b[0] { return is_within(a[1..], b[1..], slips) }
   if slips == 0 { return false }
 
