@@ -30,7 +30,7 @@
 - An early close cuts the regular hours of its trading date, not an earlier notice's hours. After
   midnight it needs `(+1)`.
 - Special hours for a range of dates leave its regular days off closed. A date that's named by
-  itself opens even on a day off.
+  itself opens even on a day off, and may lie inside a range that has the same hours.
 - Two notices with one serial agree if they make the same changes on the same dates and replace the
   same serials, however they're worded. Hours are compared by the sessions that they come to, and
   zones by name. A range's dates include its days off, since it overrules an earlier notice that

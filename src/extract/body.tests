@@ -61,6 +61,22 @@ test "only a date named by itself opens a day off" {
   ]
 }
 
+test "a date may be named again inside a range, but not with other hours" {
+  range = "{heading}Dates: 1970-01-01 to 1970-01-05"
+  named = "1970-01-03, 1970-01-01, 1970-01-03, 1970-01-05"
+  hours = [Period { opens: 600, closes: 720 }]
+  expect read_one("{range}, {named}\nHours: 10:00-12:00").notice?.hours == [
+    Entry { first: 0, last: 0, change: :special(copy hours) },
+    Entry { first: 1, last: 1, change: :special_on_trading_days(copy hours) },
+    Entry { first: 2, last: 2, change: :special(copy hours) },
+    Entry { first: 3, last: 3, change: :special_on_trading_days(copy hours) },
+    Entry { first: 4, last: 4, change: :special(copy hours) },
+  ]
+
+  expect flaw("{range}\nHours: 10:00-12:00\nDates: 1970-01-03\nHours: 10:00-11:00")
+    == "it contradicts itself about 1970-01-03"
+}
+
 test "a notice that's incomplete or unclear has a flaw" {
   expect flaw("Serial: 7\nReplaces: 1") == "it gives no exchange"
   expect flaw("Dates: 2027-01-01\nHours: closed") == "it gives no exchange"

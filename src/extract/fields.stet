@@ -144,7 +144,11 @@ fn with_changes(heading: Notice, fields: [Field]) -> Notice fails Invalid {
     }
   }
 
-  (Notice { ..heading, hours: normalize(hours), zones: normalize(zones) }) catch e {
+  (Notice {
+    ..heading,
+    hours: normalize(without_repeats(hours)),
+    zones: normalize(zones),
+  }) catch e {
     fail invalid("it contradicts itself about {date_of(e.day)}")
   }
 }
@@ -157,4 +161,26 @@ fn hours_entry(range: values.DateRange, given: HoursChange) -> Entry<HoursChange
   }
 
   Entry { first: range.first, last: range.last, change }
+}
+
+// A date may be named by itself inside a range with the same hours. That's no contradiction, and it
+// opens the date even on a day off, so the range gives way there.
+fn without_repeats(entries: [Entry<HoursChange>]) -> List<Entry<HoursChange>> {
+  named = entries.filter(entry => entry.change is :special(_)).sorted_by(entry => entry.first)
+  var kept = List<Entry<HoursChange>>()
+  for entry in entries {
+    var first: Int = entry.first
+    if entry.change is :special_on_trading_days(hours) {
+      for date in named[named.partition_point(date => date.first < entry.first)..] {
+        if date.first > entry.last { break }
+        if not (date.change is :special(given) and given == hours) { continue }
+        if first < date.first { kept.push(Entry { ..entry, first, last: date.first - 1 }) }
+        first = date.first + 1
+      }
+    }
+
+    if first <= entry.last { kept.push(Entry { ..entry, first }) }
+  }
+
+  kept
 }
