@@ -10,7 +10,7 @@ pub spec fn agree(week: Week, a: Notice, b: Notice) -> Bool {
   a.replaces == b.replaces and every day: Day { agree_on(week, a, b, day) }
 }
 
-pub fn agree_on(week: Week, a: Notice, b: Notice, day: Day) -> Bool {
+pub spec fn agree_on(week: Week, a: Notice, b: Notice, day: Day) -> Bool {
   a.hours_on(week, day) == b.hours_on(week, day)
     and change_on(a.zones, day) == change_on(b.zones, day)
 }
@@ -30,12 +30,17 @@ pub fn are_alike(week: Week, a: Notice, b: Notice) -> Bool {
     for number in boundary..boundary + 7 {
       invariant agree_between(week, a, b, boundary, number)
 
-      if Day.of(number) is some(day) and not agree_on(week, a, b, day) { return false }
+      if Day.of(number) is some(day) and differ_on(week, a, b, day) { return false }
     }
   }
 
   prove every day: Day { agree_on(week, a, b, day) } by { repeats_weekly(week, a, b, day) }
   true
+}
+
+fn differ_on(week: Week, a: Notice, b: Notice, day: Day) -> Bool {
+  change_on(a.zones, day) != change_on(b.zones, day)
+    or a.hours_on(week, day) != b.hours_on(week, day)
 }
 
 spec fn agree_between(week: Week, a: Notice, b: Notice, start: Int, end: Int) -> Bool {

@@ -172,6 +172,7 @@ spec fn is_latest(latest: Size?, book: Book, count: Int, topic: Topic, day: Day)
 // Returns the first date after `day` on which any notice starts or stops applying. Until then,
 // every date has the same rulings as `day`.
 pub fn Book.next_boundary(self, day: Day) -> Day? {
+  claim if result is some(boundary) { day < boundary }
   claim every later: Day {
     if day <= later and (result is none or (result is some(boundary) and later < boundary)) {
       every notice in @received { treats_alike(notice, day, later) }

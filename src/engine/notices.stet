@@ -70,7 +70,11 @@ pub data Notice {
   zones: List<Entry<Text>> = [],  // each names a time zone
 } where every earlier in replaces { earlier < serial }
 
-pub fn Notice.has_changes(self) -> Bool { not @hours.is_empty() or not @zones.is_empty() }
+pub fn Notice.has_changes(self) -> Bool {
+  claim result == (@hours.size + @zones.size > 0)
+
+  not @hours.is_empty() or not @zones.is_empty()
+}
 
 // A notice about the zone doesn't compete with one about the hours.
 pub type Topic = hours | zone
@@ -100,6 +104,11 @@ pub fn change_on<T: Copy + Equal>(entries: [Entry<T>], day: Day) -> T? {
 
 // Returns the hours that this notice gives the date, if it gives any.
 pub fn Notice.hours_on(self, week: Week, day: Day) -> Hours? {
+  claim (result is not none) == @touches(:hours, day)
+  claim if change_on(@hours, day) is some(change) {
+    result == change.apply(week[date_of(day).weekday() - 1])
+  }
+
   (try change_on(@hours, day)).apply(regular_hours(week, day))
 }
 
