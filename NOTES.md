@@ -11,6 +11,8 @@
    Prose isn't interpreted.
 4. **Is "later-issued" the serial or the mail's date?** Here it's the higher serial, since mail is
    delayed, resent and forwarded.
+5. **Is a notice with no dates a withdrawal, if it comes with a PDF?** Here it's unreadable, since
+   the PDF may hold corrected hours. So a true withdrawal with a PDF needs a person too.
 
 ## Rules that must always hold
 1. Every session opens before it closes, and no two sessions of an exchange overlap.

@@ -75,24 +75,45 @@ An attached sheet is a CSV file with those labels as its columns. Its rows that 
 and a serial are one notice.
 
 ## What's proved and what's tested
+The proofs begin at the notices and schedules as they were read, and end at the answer, before it's
+put into words. They take the zone rules on trust. Those about overlaps and answers also suppose
+that no zone is a whole day from UTC, which is tested for every built-in zone up to 2100.
+
 Proved:
-- The notice that's chosen for a date is the highest serial that touches it and wasn't replaced. If
-  another version disagrees with it, or one side of a conflict replaces it, none is chosen and the
-  date is in dispute.
-- That choice doesn't depend on the order of the notices, or on a replaced notice's dates, hours or
-  zones. That the printed answers don't either is tested.
-- In any range of dates that the engine works out, no session of one date overlaps one of another.
-  That a date is only made unknown for a real overlap is tested.
-- By the wall clock, an early close adds no session and lengthens none, and it stops trading at the
-  time that it gives.
-- Of the dates near an instant, the instant is called open exactly when one has a session that holds
-  it, and never closed while one that's in doubt spans it. Picking those dates is tested.
-- An exchange's calendar is refused while a notice that was found unreadable may be for that
-  exchange and hasn't been replaced.
+- **The later notice wins.** A date's hours come from the highest serial that gives it hours and
+  wasn't replaced, or else from the schedule, and so does its zone. If another version disagrees
+  with that notice, or one side of a conflict replaces it, the date is in dispute and has no
+  sessions. The doubt covers any session that the schedule or a standing notice could give it.
+- **Wording makes no conflict.** Two versions agree exactly when they have the same list of replaced
+  serials, and give every date the same hours and zone name.
+- **Sessions follow the wall clock.** Each opens and closes at the first instant when the clocks
+  reach its times, and the date records each opening time that they jump over.
+- **Sessions open before they close, and never overlap,** on one date or across dates. A date is
+  made unknown for an overlap exactly when one of its sessions would overlap another date's.
+- **`status`** is open exactly when some date's session holds the instant. Otherwise it's unknown
+  exactly when a date in doubt spans the instant.
+- **`next-open`** finds the earliest opening after the instant, or unknown if a date in doubt could
+  have an earlier one, or never if there's neither. That the search ends is only tested.
+- **An early close lengthens nothing,** in instants and however the clocks jump. Each session is the
+  start of a regular one of that date, in that date's zone, and trading stops at the time given and
+  no sooner. A holiday has no session.
+- **Reading order and replaced notices don't matter.** Each date's sessions, the status and the next
+  opening are the same in any order, and whatever dates, hours or zones a replaced notice gave. Its
+  `Replaces` line does still count (see NOTES.md), and if it has none, it could be left out. Which
+  date an unknown answer names is only tested.
+- **Conflicts are listed.** Every conflict that hasn't been replaced is on the list that `check`
+  prints, only real ones are, and the list isn't empty while a date is in dispute.
+- **An unreadable notice stops an exchange's answers** exactly while it may be for that exchange and
+  hasn't been replaced. No notice is taken as a bare withdrawal if its mail has an attachment that
+  was found unread. Finding what's unreadable or unread is only tested.
 
-Checked on every run: each session opens before it closes, one date's sessions don't overlap, and
-they lie within the few days in which overlaps are looked for.
+Checked on every run: each date that's worked out lies within the few days in which overlaps are
+looked for, and the hours that are read are in order.
 
-Only tested: reading mail, sheets and schedules, placing wall times across clock changes, the search
-for the next opening, the list of conflicts, and all output. A slow model checks `status` and
-`next-open` on generated mail. On an archive of 100,000 mails, an answer takes about half a second.
+Only tested: reading mail, sheets and schedules, spotting misspelled labels, the command line, and
+all output, including the warnings of skipped hours. A slow model checks the reports of all four
+commands on generated mail: plain, HTML, attached and forwarded, for three schedules around four
+clock changes. On an archive of 100,000 mails, an answer takes about half a second.
+
+Nothing checks prose. A correction that gives only `Replaces` as a field, and its new hours in a
+sentence or an embedded picture, is taken as a withdrawal.
