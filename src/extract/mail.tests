@@ -85,6 +85,16 @@ test "a date that's struck out isn't believed" {
   expect has_flaw(html_part("<pre>{holiday.replace("Dates:", "Dates: {struck}")}</pre>"))
 }
 
+test "a date isn't believed if a class strikes it out, or a tag around its paragraph" {
+  page = each(
+    "<style>.old \{ text-decoration: line-through }</style><p>Exchange: XNYS<br>Serial: 7<br>"
+      + "Dates: <span class=old>2027-12-23,</span> 2027-12-24<br>Hours: closed</p>",
+    "<pre>{holiday}</pre>" + "<del><p>Dates: 2027-12-23</p><p>Hours: closed</p></del>",
+  )
+
+  expect has_flaw(html_part(page))
+}
+
 test "damaged mail is a flaw, since a notice may be missing from it" {
   expect has_flaw(multipart("mixed", ["\n{holiday}"]).replace("--mixed--", ""))
   expect has_flaw(multipart("mixed", [attached("n.csv", holiday_sheet).replace("ZXhj", "Z*hj")]))
