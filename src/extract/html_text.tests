@@ -1,0 +1,67 @@
+// Draws pages that show one notice, and checks that what's read is what a person would see.
+import ./body { read_text }
+import ./fields { Finding }
+
+const notice_lines: [Str; 8] = [
+  "Exchange: XNYS",
+  "Serial: 7",
+  "Replaces: 3",
+  "Dates: 2027-12-24",
+  "Hours: closed",
+  "Dates: 2027-12-23",
+  "Hours: close at 13:00",
+  "Zone: UTC",
+]
+
+type LineNumber = Int where 0 <= it < notice_lines.size
+
+table Layout | starts: Str       | between: Str         | ends: Str {
+  breaks     | ""                | "<br>"               | ""
+  paragraphs | "<p>"             | "</p><p>"            | "</p>"
+  divisions  | "<div>"           | "</div><div>"        | "</div>"
+  list       | "<ul><li>"        | "<li>"               | "</ul>"
+  rows       | "<table><tr><td>" | "</td></tr><tr><td>" | "</td></tr></table>"
+  typed      | "<pre>"           | "\n"                 | "</pre>"
+}
+
+fn Layout.of(self, lines: [Str]) -> Text { "{@starts}{lines.join(@between)}{@ends}<br>" }
+
+table Strike | starts: Str                                   | ends: Str {
+  short      | "<s>"                                         | "</s>"
+  deleted    | "<del>"                                       | "</del>"
+  old_style  | "<strike>"                                    | "</strike>"
+  by_style   | "<div style='text-decoration: line-through'>" | "</div>"
+  by_class   | "<div class='note old'>"                      | "</div>"
+}
+
+const style_sheet = "<style>.old \{ text-decoration: line-through }</style>"
+
+fn read_page(page: Str) -> List<Finding> { read_text("here", to_text("{style_sheet}{page}")) }
+
+fn as_written() -> List<Finding> { read_text("here", notice_lines.join("\n")) }
+
+test "whichever lines are struck out, and however, nothing in them is believed" (
+  layout: Layout,
+  strike: Strike,
+  one: LineNumber,
+  other: LineNumber,
+) {
+  (first, end) = (min(one, other), max(one, other) + 1)
+  found = read_page(
+    layout.of(notice_lines[..first])
+      + "{strike.starts}{layout.of(notice_lines[first..end])}{strike.ends}"
+      + layout.of(notice_lines[end..])
+  )
+
+  [finding] = found else panic("expected one notice")
+  expect finding.flaw is not none
+
+  // A later notice can replace it, but it replaces nothing by a line that's struck out.
+  expect finding.exchange == "XNYS" and finding.notice?.serial == 7
+  expect finding.notice?.replaces.has(3) == not (first <= 2 < end)
+}
+
+test "prose that's struck out leaves the notice as it's written" (layout: Layout, strike: Strike) {
+  prose = "{strike.starts}{layout.of(["We are open", "as usual."])}{strike.ends}<hr>"
+  expect read_page(prose + layout.of(notice_lines) + "<hr>{prose}") == as_written()
+}
