@@ -48,7 +48,7 @@
   replaced if its exchange and its one serial can be read. A `Replaces` line that can't be read
   replaces nothing.
 - A notice is unreadable if it contradicts itself, replaces a serial that isn't earlier, has
-  struck-out HTML in a field, or is in a sheet with an unknown column.
+  struck-out text in a field other than `Reason`, or is in a sheet with an unknown column.
 - Mail with no notice, and notices for an exchange with no schedule, change no answer, but each
   answer warns of them on standard error.
 - A line that comes straight after a field continues it. Quoted lines (`>`) aren't fields. The HTML

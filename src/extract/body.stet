@@ -1,7 +1,7 @@
 // Finds the notices in plain text, where they're lines such as "Serial: 12" among the prose.
 import ./fields { Field, Finding, Label, read_notice }
 import ./typos
-import ./values { tidy }
+import ./values { strike_mark, tidy }
 
 // What's left of a text without its prose.
 type Item =
@@ -45,9 +45,22 @@ fn looks_like_notice(items: [Item]) -> Bool {
 
 fn read_group(source: Str, items: [Item]) -> Finding {
   known = items.filter_map(item => if item is :field(field) { field } else { none })
-  finding = read_notice(source, known)
+  finding = read_notice(source, known.map(field => with_legible_identity(field)))
+  if known.any(field => field.label != :reason and field.value.contains(strike_mark)) {
+    return finding.spoiled("some of it is struck out")
+  }
+
   line = first_stray(items) else return finding
   finding.spoiled("the line \"{line}\" has no known label")
+}
+
+// A notice that's struck out whole still says which one it is, so a later one can replace it.
+fn with_legible_identity(field: Field) -> Field {
+  if field.label is not (:exchange | :serial) { return field }
+
+  legible = field.value.replace(strike_mark, "")
+  is_all_struck = field.value.count(strike_mark) >= legible.trim().size
+  if is_all_struck { Field { ..field, value: legible.trim() } } else { field }
 }
 
 fn first_stray(items: [Item]) -> Text? {
@@ -98,6 +111,12 @@ fn continues(field: Field, line: Str) -> Bool {
 }
 
 fn parse_field(line: Str) -> Field? {
-  (name, value) = line.cut(':')
-  Field { value: (try value).trim(), label: try Label.parse(name) }
+  (name, some(value)) = line.cut(':') else return none
+  label = if value.contains(strike_mark) {
+    Label.parse(name.replace(strike_mark, ""))
+  } else {
+    Label.parse(name)
+  }
+
+  Field { label: try label, value: value.trim() }
 }

@@ -17,6 +17,9 @@ pub fn tidy(text: Str) -> Text {
   unicode.words(text.replace("\u{feff}", "").replace("\u{2013}", "-")).join(" ")
 }
 
+// In text, this follows each character that's struck out. No value can be read with it in.
+pub const strike_mark = "\u{336}"
+
 // Codes are compared without regard to case.
 pub fn parse_exchange(text: Str) -> Text fails Invalid {
   is_code = not text.is_empty()
