@@ -95,6 +95,21 @@ test "a date isn't believed if a class strikes it out, or a tag around its parag
   expect has_flaw(html_part(page))
 }
 
+test "HTML is read as it's shown" {
+  page = each(
+    "<pre>{holiday}</pre><div style='display: none'>Dates: 2027-12-23<br>Hours: closed</div>",
+    "<div style='white-space: pre-wrap'>Dear members\n\n{holiday}</div>",
+  )
+
+  expect is_the_holiday(html_part(page))
+}
+
+test "a footnote isn't a digit of the serial" {
+  found = findings_in(html_part("<pre>{holiday.replace("l: 7", "l: 7<sup>1</sup>")}</pre>"))
+  expect found.map(one => one.flaw?.message() else "")
+    == ["\"7 1\" isn't a serial, which is a whole number"]
+}
+
 test "damaged mail is a flaw, since a notice may be missing from it" {
   expect has_flaw(multipart("mixed", ["\n{holiday}"]).replace("--mixed--", ""))
   expect has_flaw(multipart("mixed", [attached("n.csv", holiday_sheet).replace("ZXhj", "Z*hj")]))
