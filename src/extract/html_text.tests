@@ -15,16 +15,24 @@ const notice_lines: [Str; 8] = [
 
 type LineNumber = Int where 0 <= it < notice_lines.size
 
-table Layout | starts: Str       | between: Str         | ends: Str {
-  breaks     | ""                | "<br>"               | ""
-  paragraphs | "<p>"             | "</p><p>"            | "</p>"
-  divisions  | "<div>"           | "</div><div>"        | "</div>"
-  list       | "<ul><li>"        | "<li>"               | "</ul>"
-  rows       | "<table><tr><td>" | "</td></tr><tr><td>" | "</td></tr></table>"
-  typed      | "<pre>"           | "\n"                 | "</pre>"
+table Layout | starts: Str                           | between: Str          | ends: Str            | after_label: Str {
+  breaks     | ""                                    | "<br>"                | ""                   | " "
+  paragraphs | "<p>"                                 | "</p><p>"             | "</p>"               | " "
+  divisions  | "<div>"                               | "</div><div>"         | "</div>"             | " "
+  sections   | "<section>"                           | "</section><section>" | "</section>"         | " "
+  list       | "<ul><li>"                            | "<li>"                | "</ul>"              | " "
+  terms      | "<dl><dt>"                            | "<dt>"                | "</dl>"              | "<dd>"
+  rows       | "<table><tr><td>"                     | "</td></tr><tr><td>"  | "</td></tr></table>" | " "
+  cells      | "<table><tr><th>"                     | "<tr><th>"            | "</table>"           | "<td>"
+  from_word  | "<table><tr><td><p>"                  | "</p><tr><td><p>"     | "</p></table>"       | "</p><td><p>"
+  typed      | "<pre>"                               | "\n"                  | "</pre>"             | " "
+  wrapped    | "<div style='white-space: pre-wrap'>" | "\n"                  | "</div>"             | " "
 }
 
-fn Layout.of(self, lines: [Str]) -> Text { "{@starts}{lines.join(@between)}{@ends}<br>" }
+fn Layout.of(self, lines: [Str]) -> Text {
+  written = lines.map(line => line.replace(": ", ":{@after_label}"))
+  "{@starts}{written.join(@between)}{@ends}<br>"
+}
 
 table Strike | starts: Str                                   | ends: Str {
   short      | "<s>"                                         | "</s>"
@@ -64,4 +72,28 @@ test "whichever lines are struck out, and however, nothing in them is believed" 
 test "prose that's struck out leaves the notice as it's written" (layout: Layout, strike: Strike) {
   prose = "{strike.starts}{layout.of(["We are open", "as usual."])}{strike.ends}<hr>"
   expect read_page(prose + layout.of(notice_lines) + "<hr>{prose}") == as_written()
+}
+
+table Hiding    | starts: Str                         | ends: Str {
+  by_attribute  | "<div hidden>"                      | "</div>"
+  not_displayed | "<div style='display: none'>"       | "</div>"
+  invisible     | "<span style='visibility: hidden'>" | "</span>"
+  commented     | "<!--"                              | "-->"
+  scripted      | "<script>"                          | "</script>"
+}
+
+test "a notice reads the same in any layout, whatever is hidden in it" (
+  layout: Layout,
+  hiding: Hiding,
+  at: LineNumber,
+) {
+  hidden = "{hiding.starts}{layout.of(["Dates: 2027-12-22", "Hours: closed"])}{hiding.ends}"
+  page = layout.of(notice_lines[..at]) + "{hidden}<img hidden>" + layout.of(notice_lines[at..])
+  expect read_page(page) == as_written()
+}
+
+test "if it isn't clear where hidden text ends, the fields after it aren't dropped" {
+  page =
+    Layout.breaks.of(notice_lines[..3]) + "<p hidden>" + Layout.paragraphs.of(notice_lines[3..])
+  expect read_page(page).map(finding => finding.flaw is none) == [false]
 }
