@@ -53,6 +53,8 @@
   answer warns of them on standard error.
 - A line that comes straight after a field continues it. Quoted lines (`>`) aren't fields. The HTML
   version of a body is read only if the plain one has no notice.
+- HTML is read as it's shown, so text that a tag hides is skipped. A style sheet is followed only
+  where it strikes out a tag or a class.
 - A misspelled field makes its notice unreadable. Straight after a field, that's any line with an
   unknown label. After `Reason`, such a line is let pass if its label is like none of ours, and its
   value has no digit and isn't hours or a zone. Among prose, it's a line whose label is nearly right

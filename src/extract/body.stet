@@ -15,7 +15,7 @@ fn Item.label(self) -> Label? {
 
 pub fn read_text(source: Str, text: Str) -> List<Finding> {
   var groups = List<List<Item>>(), current = List<Item>(), has_exchange = false
-  for paragraph in text.lines().map(line => tidy(line)).split_where(line => line.is_empty()) {
+  for paragraph in lines_of(text).split_where(line => line.is_empty()) {
     items = items_of(paragraph)
 
     // The next notice begins with the paragraph that names its exchange, or else with that line.
@@ -35,6 +35,24 @@ pub fn read_text(source: Str, text: Str) -> List<Finding> {
   if looks_like_notice(current) { groups.push(current) }
   groups.map(group => read_group(source, group))
 }
+
+// A table may put a label and its value in paragraphs of their own, so those are brought together.
+fn lines_of(text: Str) -> List<Text> {
+  var lines = List<Text>()
+  for raw in text.lines() {
+    line = tidy(raw)
+    if line.is_empty() and lines.last()?.is_empty() == true { continue }
+    if lines is [.., above, ""] and is_bare_label(above) and parse_field(line) is none {
+      _ = lines.pop()
+    }
+
+    lines.push(line)
+  }
+
+  lines
+}
+
+fn is_bare_label(line: Str) -> Bool { parse_field(line)?.value == "" }
 
 // Office hours in a signature, or the dates of a conference, aren't a notice by themselves.
 fn looks_like_notice(items: [Item]) -> Bool {
@@ -118,5 +136,6 @@ fn parse_field(line: Str) -> Field? {
     Label.parse(name)
   }
 
-  Field { label: try label, value: value.trim() }
+  // A mark by itself is the colon's.
+  Field { label: try label, value: if value == strike_mark { "" } else { value.trim() } }
 }

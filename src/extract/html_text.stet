@@ -6,24 +6,42 @@ import ./values { strike_mark }
 pub fn to_text(page: Str) -> Text {
   tokens = html.tokens(page)
   sheet = read_styles(tokens)
-  var text = "", is_hidden = false, is_preformatted = false, struck_until = 0
+  var text = "", hidden_until = 0, struck_until = 0, preformatted_until = 0
   for at, token in tokens {
+    if at < hidden_until { continue }
+
     match token {
       :start(tag) => {
-        if tag.name is "script" | "style" | "title" { is_hidden = true }
-        if tag.name == "pre" { is_preformatted = true }
-        if tag.name == "br" { text.push('\n') } else { add_break(edit text, tag.name) }
-        if at >= struck_until and is_struck(tag, style_of(tag, sheet)) {
+        style = style_of(tag, sheet)
+        if at >= struck_until and is_struck(tag, style) {
           struck_until = find_end(tokens, at, tag.name) else tokens.size
         }
+
+        if is_hidden(tag, style) {
+          if find_end(tokens, at, tag.name) is some(end) {
+            hidden_until = end + 1
+            continue
+          }
+
+          // With no end tag it's unclear how much is hidden, so nothing more is believed.
+          struck_until = tokens.size
+        }
+
+        if at >= preformatted_until and (style.keeps_line_breaks else (tag.name == "pre")) {
+          preformatted_until = find_end(tokens, at, tag.name) else tokens.size
+        }
+
+        if tag.name == "br" { text.push('\n') } else { add_break(edit text, tag.name) }
+        if style.position is not none { text.push(' ') }
       }
-      :end(name) => {
-        if name is "script" | "style" | "title" { is_hidden = false }
-        if name == "pre" { is_preformatted = false }
-        add_break(edit text, name)
-      }
-      :text(words) => if not is_hidden {
-        shown = if is_preformatted { words } else { words.replace("\r", " ").replace("\n", " ") }
+      :end(name) => add_break(edit text, name)
+      :text(words) => {
+        shown = if at < preformatted_until {
+          words
+        } else {
+          words.replace("\r", " ").replace("\n", " ")
+        }
+
         text.add(if at < struck_until { struck_out(shown) } else { shown })
       }
       :comment(_) => {}
@@ -53,6 +71,10 @@ fn style_of(tag: html.Tag, sheet: StyleSheet) -> Style {
 
 fn is_struck(tag: html.Tag, style: Style) -> Bool {
   tag.name is "s" | "del" | "strike" or style.is_struck
+}
+
+fn is_hidden(tag: html.Tag, style: Style) -> Bool {
+  tag.name is "script" | "style" | "title" or style.is_displayed == false or style.is_invisible
 }
 
 // Returns the position of the end tag of the element that starts at `start`.
@@ -85,13 +107,13 @@ fn struck_out(words: Str) -> Text {
 
 fn add_break(edit text: Text, tag_name: Str) {
   match tag_name {
-    "td" | "th" => text.push(' ')
-    "div" | "tr" | "li" => {
+    // A footnote's number isn't part of the number before it.
+    "td" | "th" | "sup" | "sub" => text.push(' ')
+    "p" | "pre" | "table" | "ul" | "ol" | "dl" | "blockquote" | "hr" => text.add("\n\n")
+    "h1" | "h2" | "h3" | "h4" | "h5" | "h6" => text.add("\n\n")
+    else => if appearance.separates_words(tag_name) {
       last_line = text.cut_last('\n').1 else text
       if not last_line.is_blank() { text.push('\n') }
     }
-    "p" | "pre" | "table" | "ul" | "ol" | "blockquote" | "hr" => text.add("\n\n")
-    "h1" | "h2" | "h3" | "h4" | "h5" | "h6" => text.add("\n\n")
-    else => {}
   }
 }
