@@ -60,6 +60,13 @@ test "a cover note is dropped, but a body that disagrees with its sheet is kept"
   expect findings_in(multipart("mixed", ["\n{body}", sheet])).size == 2
 }
 
+fn forwarded(body: Str) -> Text { "Content-Type: message/rfc822\n\nSubject: Hi\n\n{body}" }
+
+test "a withdrawal isn't a cover note for a version that's forwarded beside it" {
+  versions = ["Exchange: XNYS\nSerial: 7\nReplaces: 3", "{holiday}Replaces: 3"]
+  expect findings_in(multipart("mixed", versions.map(body => forwarded(body)))).size == 2
+}
+
 test "a forwarded mail is read" {
   inner = "Subject: Hi\n\n{holiday}"
   expect is_the_holiday(multipart("mixed", ["\nFYI", "Content-Type: message/rfc822\n\n{inner}"]))
