@@ -1,4 +1,5 @@
 import codec
+import engine/notices { Notice }
 
 const holiday = "Exchange: XNYS\nSerial: 7\nDates: 2027-12-24\nHours: closed\n"
 const holiday_sheet = "exchange,serial,dates,hours\nXNYS,7,2027-12-24,closed\n"
@@ -157,4 +158,40 @@ test "a correction whose sheet is read may have a PDF too" {
   contents = read_mail("mail", multipart("mixed", [withdrawal, sheet, attached("n.pdf", "%PDF")]))
   expect contents.findings.map(found => found.flaw is none) == [true]
   expect contents.unread == ["mail, n.pdf"]
+}
+
+type Small = Int where 1 <= it <= 3
+
+// Any of these says something, so none is a mere heading.
+data Version { replaces: Set<Small>, closes_on: Small? }
+  where replaces.size > 0 or closes_on is not none
+
+fn Version.text(self) -> Text {
+  "Exchange: XNYS\nSerial: 7\n"
+    + @replaces.keys().map(serial => "Replaces: {serial}\n").join("")
+    + (@closes_on.map(day => "Dates: 2027-12-0{day}\nHours: closed\n") else "")
+}
+
+fn Version.notice(self) -> Notice? { read_text("", @text())[0].notice }
+
+fn notices_in(mail: Str) -> List<Notice?> { findings_in(mail).map(found => found.notice) }
+
+test "versions that share a mail are read as they would be apart" (versions: List<Version>) {
+  texts = versions.map(version => version.text())
+  mail = each(
+    "\n{texts.join("\n")}",
+    multipart("mixed", ["\nFYI"] + texts.map(text => forwarded(text))),
+    multipart("mixed", ["\nFYI"] + texts.map(text => attached("notice.txt", text))),
+  )
+
+  expect notices_in(mail) == versions.map(version => version.notice())
+}
+
+test "a body gives way to its attachment only if it repeats the heading" (
+  body: Version,
+  file: Version,
+) {
+  notices = notices_in(multipart("mixed", ["\n{body.text()}", attached("n.txt", file.text())]))
+  expect notices.has(file.notice())
+  expect notices.has(body.notice()) or (body.closes_on is none and body.replaces == file.replaces)
 }
