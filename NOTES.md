@@ -62,8 +62,8 @@
 - A notice with no dates is unreadable if its mail has an attachment in which no notice is found,
   since the dates may be there. Signatures, contact cards and pictures embedded in the body don't
   count. A notice that gives dates is taken as whole, and only `check` lists such an attachment.
-- A body that only repeats its sheet's exchange, serial and replacements is a cover note, not a
-  second version.
+- A body that only repeats its attachment's exchange, serial and replacements is a cover note, not
+  a second version. Any other versions that share a mail are compared as if they had come apart.
 - Mail that's flagged as deleted is skipped. Senders aren't checked, so the archive has to hold only
   mail that the desk trusts.
 - Dates run from year 1 to 9998. Zone rules are built into the program, so a government's later

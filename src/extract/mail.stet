@@ -1,4 +1,5 @@
 // Finds the notices in one mail: in its body, its attachments, and any mail that it forwards.
+import engine/notices { Serial }
 import extra/mime { Part }
 import ./body { read_text }
 import ./fields { Finding, unreadable }
@@ -18,9 +19,7 @@ pub fn read_mail(source: Str, bytes: [u8]) -> Contents {
   }
 
   var unread = List<Text>()
-  found = read_encoded(source, bytes, 0, edit unread)
-  versions = found.group_by(finding => identity(finding))
-  findings = found.filter(finding => not is_cover_note(finding, versions[identity(finding)]))
+  findings = without_bare_headings(read_encoded(source, bytes, 0, edit unread))
   if unread.is_empty() { return Contents { findings, unread } }
 
   reason = "it gives no dates, which may be in an attachment that can't be read"
@@ -36,37 +35,45 @@ fn is_withdrawal(finding: Finding) -> Bool {
 
 fn identity(finding: Finding) -> (Text?, Int?) { (finding.exchange, finding.notice?.serial) }
 
-// A body often gives just the exchange and serial of the sheet that it comes with. That isn't a
-// second version of the notice.
-fn is_cover_note(finding: Finding, versions: [Finding]) -> Bool {
-  cover = finding.notice else return false
-  if cover.has_changes() or finding.flaw is some(:invalid(_)) { return false }
+// An exchange and a serial by themselves just announce the notice that comes with them.
+fn without_bare_headings(found: [Finding]) -> List<Finding> {
+  announced =
+    Set.of(found.filter(each => each.flaw != :changes_nothing).map(each => identity(each)))
+  found.filter(each => each.flaw != :changes_nothing or not announced.has(identity(each)))
+}
 
-  versions.any(version => {
-    full = version.notice else return false
-    cover != full and cover.replaces.all(serial => full.replaces.has(serial))
-  })
+// A body often gives just the exchange, serial and replacements of a notice that's whole elsewhere
+// in its message. That isn't a second version, which withdraws them and no more.
+fn without_cover_notes(in_body: [Finding], elsewhere: [Finding]) -> List<Finding> {
+  headings = Set.of(elsewhere.filter(each => has_changes(each)).map(each => heading(each)))
+  in_body.filter(each => not (is_withdrawal(each) and headings.has(heading(each))))
+}
+
+fn has_changes(finding: Finding) -> Bool { finding.notice?.has_changes() else false }
+
+fn heading(finding: Finding) -> ((Text?, Int?), List<Serial>?) {
+  (identity(finding), finding.notice?.replaces)
 }
 
 fn read_encoded(source: Str, bytes: [u8], depth: Size, edit unread: List<Text>) -> List<Finding> {
   if depth > limits.max_depth { return [damaged(source, "{mime.RecoverableError.too_deep}")] }
 
   (message, problems) = mime.parse(bytes, limits)
-  var found = problems.map(problem => damaged(source, "{problem}"))
+  damage = problems.map(problem => damaged(source, "{problem}"))
   var in_body = read_body(source, message, "text/plain", depth, edit unread)
   if in_body.is_empty() {
     in_body = read_body(source, message, "text/html", depth, edit unread)
   }
 
-  found.append(in_body)
+  var in_files = List<Finding>()
   for file in message.attachments() {
     place = "{source}, {file.headers.file_name() else "an attachment"}"
     in_file = read_part(place, file, depth, edit unread)
     if in_file.is_empty() and not is_decoration(file) { unread.push(place) }
-    found.append(in_file)
+    in_files.append(in_file)
   }
 
-  found
+  damage + without_cover_notes(in_body, in_files) + in_files
 }
 
 // Signatures, contact cards and the logos in an HTML body come with all of some senders' mail.
