@@ -118,6 +118,11 @@ test "a footnote isn't a digit of the serial" {
     == ["\"7 1\" isn't a serial, which is a whole number"]
 }
 
+test "dates that an HTML reply quotes aren't added to its notice" {
+  quote = "<blockquote type=cite>Dates: 2027-12-23<br>Hours: closed</blockquote>"
+  expect is_the_holiday(html_part("<pre>{holiday}</pre><p>We wrongly wrote:</p>{quote}"))
+}
+
 test "damaged mail is a flaw, since a notice may be missing from it" {
   expect has_flaw(multipart("mixed", ["\n{holiday}"]).replace("--mixed--", ""))
   expect has_flaw(multipart("mixed", [attached("n.csv", holiday_sheet).replace("ZXhj", "Z*hj")]))
