@@ -200,3 +200,27 @@ test "a body gives way to its attachment only if it repeats the heading" (
   expect notices.has(file.notice())
   expect notices.has(body.notice()) or (body.closes_on is none and body.replaces == file.replaces)
 }
+
+fn page_of(text: Str) -> Text { "<div>{text.replace("\n", "<br>")}</div>" }
+
+fn quoted(text: Str) -> Text {
+  tag = each("<blockquote type=\"cite\">", "<blockquote class=\"gmail_quote\">")
+  "<p>You wrote:</p>{tag}{page_of(text)}</blockquote>"
+}
+
+test "whatever a notice quotes, above it or below, changes nothing in it" (
+  own: Version,
+  earlier: Version,
+  lines_left_out: Small?,
+) {
+  quote = quoted(earlier.text().lines()[(lines_left_out else 0)..].join("\n"))
+  page = each(quote + page_of(own.text()), page_of(own.text()) + quote)
+  expect findings_in(html_part(page)) == read_text("mail", own.text())
+}
+
+test "a notice may be indented, or forwarded in a quotation" {
+  expect is_the_holiday(html_part(quoted(holiday)))
+
+  indented = holiday.replace("Dates", "<blockquote>Dates").replace("closed", "closed</blockquote>")
+  expect is_the_holiday(html_part(page_of(indented)))
+}
