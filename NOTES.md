@@ -51,8 +51,9 @@
   struck-out text in a field other than `Reason`, or is in a sheet with an unknown column.
 - Mail with no notice, and notices for an exchange with no schedule, change no answer, but each
   answer warns of them on standard error.
-- A line that comes straight after a field continues it. Quoted lines (`>`) aren't fields. The HTML
-  version of a body is read only if the plain one has no notice.
+- A line that comes straight after a field continues it. Quoted lines (`>`) aren't fields. Nor are
+  those that HTML quotes from earlier mail, unless it has no notice of its own.
+- The HTML version of a body is read only if the plain one has no notice.
 - HTML is read as it's shown, so text that a tag hides is skipped. A style sheet is followed only
   where it strikes out a tag or a class.
 - A misspelled field makes its notice unreadable. Straight after a field, that's any line with an

@@ -3,7 +3,7 @@ import html
 import html/appearance { Style, StyleSheet }
 import ./values { strike_mark }
 
-pub fn to_text(page: Str) -> Text {
+pub fn to_text(page: Str, with_quotes: Bool = false) -> Text {
   tokens = html.tokens(page)
   sheet = read_styles(tokens)
   var text = "", hidden_until = 0, struck_until = 0, preformatted_until = 0
@@ -17,7 +17,8 @@ pub fn to_text(page: Str) -> Text {
           struck_until = find_end(tokens, at, tag.name) else tokens.size
         }
 
-        if is_hidden(tag, style) {
+        if tag.name == "blockquote" { add_break(edit text, tag.name) }
+        if is_hidden(tag, style) or (is_quote(tag) and not with_quotes) {
           if find_end(tokens, at, tag.name) is some(end) {
             hidden_until = end + 1
             continue
@@ -75,6 +76,12 @@ fn is_struck(tag: html.Tag, style: Style) -> Bool {
 
 fn is_hidden(tag: html.Tag, style: Style) -> Bool {
   tag.name is "script" | "style" | "title" or style.is_displayed == false or style.is_invisible
+}
+
+// Mail programs mark their quotations of earlier mail. Any other blockquote may be just an indent.
+fn is_quote(tag: html.Tag) -> Bool {
+  tag.name == "blockquote"
+    and (tag.get("type") == "cite" or (tag.get("class") else "").words().has("gmail_quote"))
 }
 
 // Returns the position of the end tag of the element that starts at `start`.

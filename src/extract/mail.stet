@@ -140,9 +140,19 @@ fn read_part(source: Str, part: Part, depth: Size, edit unread: List<Text>) -> L
   // A wrong charset is forgiven: values are ASCII, so one that's garbled is refused later.
   match kind {
     :text => read_text(source, part.text_lossy())
-    :html => read_text(source, html_text.to_text(part.text_lossy()))
+    :html => read_page(source, part.text_lossy())
     :sheet => read_sheet(source, part.text_lossy())
     :mail => read_encoded(source, bytes, depth + 1, edit unread)
+  }
+}
+
+// Some mail programs forward a message by quoting it.
+fn read_page(source: Str, page: Str) -> List<Finding> {
+  own = read_text(source, html_text.to_text(page))
+  if own.is_empty() {
+    read_text(source, html_text.to_text(page, with_quotes: true))
+  } else {
+    own
   }
 }
 
