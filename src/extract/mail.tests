@@ -123,6 +123,16 @@ test "dates that an HTML reply quotes aren't added to its notice" {
   expect is_the_holiday(html_part("<pre>{holiday}</pre><p>We wrongly wrote:</p>{quote}"))
 }
 
+fn in_both_forms(text: Str, page: Str) -> Text {
+  multipart("alternative", ["\n{text}", html_part(page)])
+}
+
+test "a date that's struck out isn't believed for being whole in the plain version" {
+  text = holiday.replace("Dates:", "Dates: 2027-12-23,")
+  page = "<pre>{text.replace("2027-12-23,", "<s>2027-12-23,</s>")}</pre>"
+  expect has_flaw(in_both_forms(text, page))
+}
+
 test "damaged mail is a flaw, since a notice may be missing from it" {
   expect has_flaw(multipart("mixed", ["\n{holiday}"]).replace("--mixed--", ""))
   expect has_flaw(multipart("mixed", [attached("n.csv", holiday_sheet).replace("ZXhj", "Z*hj")]))
