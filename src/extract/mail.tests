@@ -234,3 +234,31 @@ test "a notice may be indented, or forwarded in a quotation" {
   indented = holiday.replace("Dates", "<blockquote>Dates").replace("closed", "closed</blockquote>")
   expect is_the_holiday(html_part(page_of(indented)))
 }
+
+test "neither version of a body is followed where the other disagrees" (
+  plain: Version,
+  shown: Version,
+) {
+  notices = notices_in(in_both_forms(plain.text(), page_of(shown.text())))
+  for (one, other) in [(plain, shown), (shown, plain)] {
+    is_heading =
+      one.closes_on is none and other.closes_on is not none and one.replaces == other.replaces
+    expect notices.count(notice => notice == one.notice()) == Int(not is_heading)
+  }
+}
+
+test "HTML that can't be read is let pass only beside plain text that gives the dates" (
+  plain: Version,
+) {
+  page = page_of("{holiday}Hours: half a day")
+  expect has_flaw(in_both_forms(plain.text(), page)) == (plain.closes_on is none)
+  expect has_flaw(in_both_forms(plain.text(), page.replace("Serial: 7", "Serial: 8")))
+}
+
+test "a body reads the same wherever a picture breaks it" {
+  lines = "{holiday}Zone: UTC\nReplaces: 3".lines()
+  at = each(0..=lines.size)
+  picture = "Content-Type: image/png\nContent-ID: <logo>\n\nPNG"
+  mail = multipart("mixed", ["\n{lines[..at].join("\n")}", picture, "\n{lines[at..].join("\n")}"])
+  expect findings_in(mail) == read_text("mail", lines.join("\n"))
+}
