@@ -53,7 +53,8 @@
   answer warns of them on standard error.
 - A line that comes straight after a field continues it. Quoted lines (`>`) aren't fields. Nor are
   those that HTML quotes from earlier mail, unless it has no notice of its own.
-- The HTML version of a body is read only if the plain one has no notice.
+- A body's plain and HTML versions are both read, and conflict if they disagree. HTML that can't be
+  read is let pass if the plain text gives that notice's dates, unless a field is struck out.
 - HTML is read as it's shown, so text that a tag hides is skipped. A style sheet is followed only
   where it strikes out a tag or a class.
 - A misspelled field makes its notice unreadable. Straight after a field, that's any line with an

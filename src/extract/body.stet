@@ -65,11 +65,11 @@ fn read_group(source: Str, items: [Item]) -> Finding {
   known = items.filter_map(item => if item is :field(field) { field } else { none })
   finding = read_notice(source, known.map(field => with_legible_identity(field)))
   if known.any(field => field.label != :reason and field.value.contains(strike_mark)) {
-    return finding.spoiled("some of it is struck out")
+    return finding.spoiled(:struck_out)
   }
 
   line = first_stray(items) else return finding
-  finding.spoiled("the line \"{line}\" has no known label")
+  finding.spoiled(:invalid("the line \"{line}\" has no known label"))
 }
 
 // A notice that's struck out whole still says which one it is, so a later one can replace it.

@@ -17,11 +17,12 @@ pub fn Label.parse(text: Str) -> Label? {
 
 pub data Field { label: Label, value: Text }
 
-pub type Flaw = changes_nothing | invalid(Text)
+pub type Flaw = changes_nothing | struck_out | invalid(Text)
 
 pub fn Flaw.message(self) -> Text {
   match self {
     :changes_nothing => "it gives no dates and replaces nothing"
+    :struck_out => "some of it is struck out"
     :invalid(reason) => reason
   }
 }
@@ -40,14 +41,14 @@ pub fn unreadable(source: Str, reason: Str) -> Finding {
 }
 
 // Returns the finding as unreadable, for a fault that's outside its own fields.
-pub fn Finding.spoiled(self, reason: Str) -> Finding {
-  claim result.flaw is some(:invalid(_))
+pub fn Finding.spoiled(self, flaw: Flaw) -> Finding {
+  claim result.flaw == flaw
 
   // It still stops the same exchange, and the same notices still replace it.
   claim result.exchange == @exchange and result.notice?.serial == @notice?.serial
 
   heading = @notice.map(notice => Notice { serial: notice.serial, replaces: notice.replaces })
-  Finding { ..self, notice: heading, flaw: :invalid(reason) }
+  Finding { ..self, notice: heading, flaw }
 }
 
 pub fn read_notice(source: Str, fields: [Field]) -> Finding {

@@ -1,4 +1,4 @@
-// Turns an HTML body into the lines that a reader sees, for mail that has no plain text.
+// Turns an HTML body into the lines that a reader sees.
 import html
 import html/appearance { Style, StyleSheet }
 import ./values { strike_mark }

@@ -2,7 +2,7 @@
 import engine/notices { Serial }
 import extra/mime { Part }
 import ./body { read_text }
-import ./fields { Finding, unreadable }
+import ./fields { Finding, Flaw, unreadable }
 import ./html_text
 import ./sheet { read_sheet }
 
@@ -22,9 +22,9 @@ pub fn read_mail(source: Str, bytes: [u8]) -> Contents {
   findings = without_bare_headings(read_encoded(source, bytes, 0, edit unread))
   if unread.is_empty() { return Contents { findings, unread } }
 
-  reason = "it gives no dates, which may be in an attachment that can't be read"
+  flaw = Flaw.invalid("it gives no dates, which may be in an attachment that can't be read")
   Contents {
-    findings: findings.map(each => if is_withdrawal(each) { each.spoiled(reason) } else { each }),
+    findings: findings.map(each => if is_withdrawal(each) { each.spoiled(flaw) } else { each }),
     unread,
   }
 }
@@ -60,11 +60,6 @@ fn read_encoded(source: Str, bytes: [u8], depth: Size, edit unread: List<Text>) 
 
   (message, problems) = mime.parse(bytes, limits)
   damage = problems.map(problem => damaged(source, "{problem}"))
-  var in_body = read_body(source, message, "text/plain", depth, edit unread)
-  if in_body.is_empty() {
-    in_body = read_body(source, message, "text/html", depth, edit unread)
-  }
-
   var in_files = List<Finding>()
   for file in message.attachments() {
     place = "{source}, {file.headers.file_name() else "an attachment"}"
@@ -73,7 +68,7 @@ fn read_encoded(source: Str, bytes: [u8], depth: Size, edit unread: List<Text>) 
     in_files.append(in_file)
   }
 
-  damage + without_cover_notes(in_body, in_files) + in_files
+  damage + without_cover_notes(read_body(source, message), in_files) + in_files
 }
 
 // Signatures, contact cards and the logos in an HTML body come with all of some senders' mail.
@@ -94,22 +89,53 @@ const decorations: [Str; 5] = [
   "text/x-vcard",
 ]
 
-fn read_body(
-  source: Str,
-  message: Part,
-  prefer: Str,
-  depth: Size,
-  edit unread: List<Text>,
-) -> List<Finding> {
-  var found = List<Finding>()
-  for part in message.body_parts(prefer) {
-    // Text that has a name is read with the attachments.
-    if part.headers.file_name() is none {
-      found.append(read_part(source, part, depth, edit unread))
-    }
+// A body usually comes in plain text and in HTML, and either may say what the other doesn't.
+fn read_body(source: Str, message: Part) -> List<Finding> {
+  (plain_pieces, html_pieces) = (pieces_of(message, "text/plain"), pieces_of(message, "text/html"))
+  plain = read_pieces(source, plain_pieces)
+  if plain_pieces.map(part => part.start) == html_pieces.map(part => part.start) { return plain }
+
+  added = only_in_html(plain, read_pieces(source, html_pieces))
+  without_cover_notes(plain, added) + without_cover_notes(added, plain)
+}
+
+// Text that has a name is read with the attachments.
+fn pieces_of(message: Part, prefer: Str) -> List<Part> {
+  message.body_parts(prefer).filter(part => part.headers.file_name() is none)
+}
+
+// A page's layout may garble a notice that's whole in the plain text, so that isn't held against
+// it.
+fn only_in_html(plain: [Finding], in_html: [Finding]) -> List<Finding> {
+  repeats = Set.of(plain.map(each => (each.exchange, each.notice, each.flaw)))
+  whole = Set.of(plain.filter(each => has_changes(each)).map(each => identity(each)))
+  in_html.filter(each => {
+    is_garbled = each.flaw is some(:invalid(_))
+      and if each.notice is none { not whole.is_empty() } else { whole.has(identity(each)) }
+    not is_garbled and not repeats.has((each.exchange, each.notice, each.flaw))
+  })
+}
+
+// Reads the pieces of one text, which pictures or files may come between.
+fn read_pieces(source: Str, pieces: [Part]) -> List<Finding> {
+  for part in pieces {
+    _ = part.decoded_body_strict() catch e { return [damaged(source, e.message)] }
   }
 
-  found
+  own = read_text(source, joined(pieces, with_quotes: false))
+  if not own.is_empty() or not pieces.any(part => kind_of(part) == :html) { return own }
+
+  // Some mail programs forward a message by quoting it.
+  read_text(source, joined(pieces, with_quotes: true))
+}
+
+fn joined(pieces: [Part], with_quotes: Bool) -> Text {
+  texts = pieces.map(part => {
+    text = part.text_lossy()
+    if kind_of(part) == :html { html_text.to_text(text, with_quotes) } else { text }
+  })
+
+  texts.join("\n\n")
 }
 
 type Kind = text | html | sheet | mail
@@ -139,20 +165,9 @@ fn read_part(source: Str, part: Part, depth: Size, edit unread: List<Text>) -> L
 
   // A wrong charset is forgiven: values are ASCII, so one that's garbled is refused later.
   match kind {
-    :text => read_text(source, part.text_lossy())
-    :html => read_page(source, part.text_lossy())
+    :text | :html => read_pieces(source, [part])
     :sheet => read_sheet(source, part.text_lossy())
     :mail => read_encoded(source, bytes, depth + 1, edit unread)
-  }
-}
-
-// Some mail programs forward a message by quoting it.
-fn read_page(source: Str, page: Str) -> List<Finding> {
-  own = read_text(source, html_text.to_text(page))
-  if own.is_empty() {
-    read_text(source, html_text.to_text(page, with_quotes: true))
-  } else {
-    own
   }
 }
 

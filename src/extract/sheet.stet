@@ -18,7 +18,7 @@ fn read_table(source: Str, text: Str) -> List<Finding> fails csv.ParseError {
   if found.is_empty() or not has_identity(labels) { return [unreadable(source, reason)] }
 
   // Under a bad header, the rows still say which notices they are, so those can be replaced.
-  found.map(finding => finding.spoiled(reason))
+  found.map(finding => finding.spoiled(:invalid(reason)))
 }
 
 fn header_problem(names: [Text], labels: [Label?]) -> Text? {
