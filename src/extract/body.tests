@@ -159,3 +159,9 @@ test "a line after the serial doesn't hide it" {
   expect found.flaw is not none and found.notice?.serial == 7
   expect flaw("Exchange:\nXNYS\nSerial:\n7\nReplaces:\n1") is none
 }
+
+test "a signature's time zone doesn't move the early close above it" {
+  letter =
+    "{heading}Dates: 2027-12-24\nHours: close at 13:00\n\nHelp desk\nTime zone: Europe/London"
+  expect flaw(letter) == "prose parts the zone \"Europe/London\" from the dates above it"
+}
