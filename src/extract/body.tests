@@ -165,3 +165,35 @@ test "a signature's time zone doesn't move the early close above it" {
     "{heading}Dates: 2027-12-24\nHours: close at 13:00\n\nHelp desk\nTime zone: Europe/London"
   expect flaw(letter) == "prose parts the zone \"Europe/London\" from the dates above it"
 }
+
+table Given  | lines: Str {
+  only_dates | "Dates: 2027-12-24"
+  hours      | "Dates: 2027-12-24\nHours: closed"
+  zone       | "Dates: 2027-12-24 onward\nZone: UTC"
+  withdrawal | "Replaces: 3"
+}
+
+table FooterLine | text: Str {
+  blank          | ""
+  words          | "Help desk"
+  dashes         | "-- "
+  quote          | "> Thanks"
+  date           | "Date: 4 January 2027"
+  reason         | "Reason: you subscribed"
+  hours          | "Hours: 07:00-19:00"
+  zone           | "Time zone: Europe/London"
+}
+
+test "whatever follows the closing words, the notice is as it was or unreadable" (
+  given: Given,
+  footer: List<FooterLine>,
+) {
+  notice = "{heading}{given.lines}"
+  found = read_one("{notice}\n\nRegards\n{footer.map(line => line.text).join("\n")}")
+  expect found.flaw is not none or found == read_one(notice)
+}
+
+test "prose may introduce dates" {
+  fields = "Dates: 2027-12-24\n\nHours: closed\nReason: Christmas\nEve\nZone: UTC"
+  expect flaw("{heading}\nWe close as follows.\n\n{fields}") is none
+}
