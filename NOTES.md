@@ -55,12 +55,14 @@
   those that HTML quotes from earlier mail, unless it has no notice of its own.
 - A body's plain and HTML versions are both read, and conflict if they disagree. HTML that can't be
   read is let pass if the plain text gives that notice's dates, unless a field is struck out.
+- Prose may come before `Dates`, but a notice is unreadable if prose parts its `Hours` or `Zone`
+  from their dates, since those lines may be a signature's.
 - HTML is read as it's shown, so text that a tag hides is skipped. A style sheet is followed only
   where it strikes out a tag or a class.
 - A misspelled field makes its notice unreadable. Straight after a field, that's any line with an
   unknown label. After `Reason`, such a line is let pass if its label is like none of ours, and its
   value has no digit and isn't hours or a zone. Among prose, it's a line whose label is nearly right
-  and whose value suits it, but `Date:` counts only just before `Hours` or `Zone`.
+  and whose value suits it, apart from `Date:`.
 - A notice with no dates is unreadable if its mail has an attachment in which no notice is found,
   since the dates may be there. Signatures, contact cards and pictures embedded in the body don't
   count. A notice that gives dates is taken as whole, and only `check` lists such an attachment.

@@ -3,11 +3,10 @@ import ./fields { Field, Finding, Label, read_notice }
 import ./typos
 import ./values { strike_mark, tidy }
 
-// What's left of a text without its prose.
 type Item =
   | field(Field)
-  | stray(Text)       // it isn't a field, but dropping it might change the notice
-  | dated_line(Text)  // such as "Date: 2027-01-04", which is usually just the letter's date
+  | stray(Text)  // it isn't a field, but dropping it might change the notice
+  | prose
 
 fn Item.label(self) -> Label? {
   if self is :field(field) { field.label } else { none }
@@ -68,8 +67,7 @@ fn read_group(source: Str, items: [Item]) -> Finding {
     return finding.spoiled(:struck_out)
   }
 
-  line = first_stray(items) else return finding
-  finding.spoiled(:invalid("the line \"{line}\" has no known label"))
+  finding.spoiled(:invalid(first_doubt(items) else return finding))
 }
 
 // A notice that's struck out whole still says which one it is, so a later one can replace it.
@@ -81,14 +79,22 @@ fn with_legible_identity(field: Field) -> Field {
   if is_all_struck { Field { ..field, value: legible.trim() } } else { field }
 }
 
-fn first_stray(items: [Item]) -> Text? {
-  for at, item in items {
+// Returns why the lines around a notice's fields leave it in doubt, if they do.
+fn first_doubt(items: [Item]) -> Text? {
+  var has_dates = false, is_parted = false
+  for item in items {
     match item {
-      :field(_) => {}
-      :stray(line) => return line
+      :stray(line) => return "the line \"{line}\" has no known label"
+      :prose => is_parted = has_dates
+      :field(field) if field.label == :dates => {
+        has_dates = true
+        is_parted = false
+      }
 
-      // Hours or a zone that came next would be given to the dates further up.
-      :dated_line(line) => if items.get(at + 1)?.label() is some(:hours | :zone) { return line }
+      // It may be a signature's, or be meant for dates that the prose gives.
+      :field(field) => if is_parted and field.label is :hours | :zone {
+        return "prose parts the {field.label.name} \"{field.value}\" from the dates above it"
+      }
     }
   }
 
@@ -109,8 +115,11 @@ fn items_of(paragraph: [Text]) -> List<Item> {
       } else {
         items.push(:stray(line))
       }
-    } else if typos.intended_label(line) is some(label) {
-      items.push(if label == :dates { :dated_line(line) } else { :stray(line) })
+    } else {
+      // A line such as "Date: 2027-01-04" is usually just the letter's date.
+      items.push(
+        if typos.intended_label(line) is none | some(:dates) { :prose } else { :stray(line) }
+      )
     }
   }
 
