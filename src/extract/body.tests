@@ -197,3 +197,16 @@ test "prose may introduce dates" {
   fields = "Dates: 2027-12-24\n\nHours: closed\nReason: Christmas\nEve\nZone: UTC"
   expect flaw("{heading}\nWe close as follows.\n\n{fields}") is none
 }
+
+test "a correction isn't a withdrawal for having its new lines in bold or reworded" {
+  lines = each(
+    "*Dates:* 2027-12-24\n*Hours:* close at 13:00",
+    "New date: 2027-12-24\nNew hours: close at 13:00",
+  )
+
+  expect flaw("{heading}Replaces: 3\n\n{lines}") is not none
+}
+
+test "a misspelled Replaces isn't prose for saying \"notice\"" {
+  expect flaw("{heading}Dates: 2027-12-23\nHours: closed\n\nSupercedes: notice 3") is not none
+}
