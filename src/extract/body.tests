@@ -210,3 +210,44 @@ test "a correction isn't a withdrawal for having its new lines in bold or reword
 test "a misspelled Replaces isn't prose for saying \"notice\"" {
   expect flaw("{heading}Dates: 2027-12-23\nHours: closed\n\nSupercedes: notice 3") is not none
 }
+
+type Emphasis = no_emphasis | on_label | on_value | on_line | underlined | bulleted
+
+fn Emphasis.of(self, label: Str, value: Str) -> Text {
+  match self {
+    :no_emphasis => "{label}: {value}"
+    :on_label => "*{label}:* {value}"
+    :on_value => "{label}: *{value}*"
+    :on_line => "**{label}: {value}**"
+    :underlined => "_{label}: {value}_"
+    :bulleted => "- {label}: {value}."
+  }
+}
+
+test "dates and their change are read or refused, however they're labeled" (
+  on_dates: Emphasis,
+  on_change: Emphasis,
+) {
+  dates = on_dates.of(each("Dates", "New date", "Effective"), "24 December 2027")
+  (label, value) = each(("Hours", "closed"), ("Session", "09:30-13:00"), ("New zone", "UTC"))
+  lines = [dates, on_change.of(label, value)].join(each("\n", "\n\n"))
+  found = read_one("{heading}Replaces: 3\n\n{lines}")
+  expect found.flaw is not none or found.notice?.has_changes() == true
+}
+
+test "a replacement is read or refused, however it's written" (emphasis: Emphasis) {
+  label = each("Replaces", "Supercedes", "Cancelled")
+  line = emphasis.of(label, each("3", "notice 3", "#3", "No. 3", "Notices 2 and 3"))
+  found = read_one("{heading}Dates: 2027-12-23\nHours: closed\n\n{line}")
+  expect found.flaw is not none or found.notice?.replaces == [3]
+}
+
+test "prose that only resembles those leaves a notice readable" {
+  line = each(
+    "Withdrawals: suspended until 27 December",
+    "This notice\nreplaces notice 3.",
+    "Date: 4 January 2027\nContact: the help desk\nOffice hours: 08:00-18:00",
+  )
+
+  expect flaw("{heading}Replaces: 3\n\n{line}") is none
+}
