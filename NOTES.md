@@ -62,7 +62,8 @@
 - A misspelled field makes its notice unreadable. Straight after a field, that's any line with an
   unknown label. After `Reason`, such a line is let pass if its label is like none of ours, and its
   value has no digit and isn't hours or a zone. Among prose, it's a line whose label is nearly right
-  and whose value suits it, apart from `Date:`.
+  and whose value suits it, apart from `Date:`. Or it's a line that gives dates and a next one that
+  gives hours or a zone, under any labels.
 - A notice with no dates is unreadable if its mail has an attachment in which no notice is found,
   since the dates may be there. Signatures, contact cards and pictures embedded in the body don't
   count. A notice that gives dates is taken as whole, and only `check` lists such an attachment.

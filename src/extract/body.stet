@@ -6,7 +6,7 @@ import ./values { strike_mark, tidy }
 type Item =
   | field(Field)
   | stray(Text)  // it isn't a field, but dropping it might change the notice
-  | prose
+  | prose(Text)
 
 fn Item.label(self) -> Label? {
   if self is :field(field) { field.label } else { none }
@@ -82,10 +82,16 @@ fn with_legible_identity(field: Field) -> Field {
 // Returns why the lines around a notice's fields leave it in doubt, if they do.
 fn first_doubt(items: [Item]) -> Text? {
   var has_dates = false, is_parted = false
-  for item in items {
+  for at, item in items {
     match item {
-      :stray(line) => return "the line \"{line}\" has no known label"
-      :prose => is_parted = has_dates
+      :stray(line) => return unlabeled(line)
+      :prose(line) => {
+        if items.get(at + 1) is some(:prose(next)) and typos.may_be_change(line, next) {
+          return unlabeled(line)
+        }
+
+        is_parted = has_dates
+      }
       :field(field) if field.label == :dates => {
         has_dates = true
         is_parted = false
@@ -100,6 +106,8 @@ fn first_doubt(items: [Item]) -> Text? {
 
   none
 }
+
+fn unlabeled(line: Str) -> Text { "the line \"{line}\" has no known label" }
 
 // Any other line that comes straight after a field continues it, or else is a stray. So a list that
 // was wrapped is read whole, and a misspelled label spoils the notice rather than being dropped.
@@ -117,9 +125,8 @@ fn items_of(paragraph: [Text]) -> List<Item> {
       }
     } else {
       // A line such as "Date: 2027-01-04" is usually just the letter's date.
-      items.push(
-        if typos.intended_label(line) is none | some(:dates) { :prose } else { :stray(line) }
-      )
+      is_prose = typos.intended_label(line) is none | some(:dates)
+      items.push(if is_prose { :prose(line) } else { :stray(line) })
     }
   }
 

@@ -7,9 +7,34 @@ import ./values
 pub fn intended_label(line: Str) -> Label? {
   if line.starts_with(">") { return none }
 
-  (name, value) = cut_label(line) else cut_first_word(line)
+  labeled = cut_label(line)
+  (name, value) = labeled else cut_first_word(line)
   label = try resembled(name)
-  if suits(label, value) { label } else { none }
+
+  // Without a colon, "replaces notice 2" may be the end of a sentence.
+  is_meant =
+    suits(label, value) or (labeled is not none and label == :replaces and names_notices(value))
+  if is_meant { label } else { none }
+}
+
+// Such as "notice 2", "#2" or "Nos. 2 and 3".
+fn names_notices(value: Str) -> Bool {
+  words = value.lower_ascii().split_in(between_serials).filter_map(word => {
+    if word is "" | "notice" | "notices" | "no" | "nos" | "and" { none } else { "{word}" }
+  })
+
+  not words.is_empty() and words.all(word => suits(:replaces, word))
+}
+
+const between_serials = ascii_set(" ,.#")
+
+// Returns whether one line gives dates and the next their hours or zone, under any labels.
+pub fn may_be_change(line: Str, next: Str) -> Bool {
+  if line.starts_with(">") { return false }
+
+  (_, dates) = cut_label(line) else return false
+  (_, change) = cut_label(next) else return false
+  suits(:dates, dates) and (suits(:hours, change) or suits(:zone, change))
 }
 
 // Returns whether the line is a few words, a colon and the rest.
@@ -36,8 +61,10 @@ fn cut_label(line: Str) -> (Str, Str)? {
     return none
   }
 
-  (name, value.trim())
+  (name, value.trim_chars(emphasis))
 }
+
+const emphasis = ascii_set(" *_.")
 
 fn cut_first_word(line: Str) -> (Str, Str) {
   (word, rest) = line.cut(' ')
