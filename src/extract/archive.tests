@@ -68,3 +68,8 @@ test "a notice can be replaced whichever of its other fields can't be read" {
 test "a notice that names no exchange blocks them all" {
   expect is_blocked(["Serial: 2\nReplaces: 1", "Exchange: A\nSerial: 3\nReplaces: 2"])
 }
+
+test "a notice that names no exchange blocks them all, even after another exchange's" {
+  holiday = "Dates: 2027-12-24\nHours: closed"
+  expect is_blocked(["Exchange: B\nSerial: 1\n{holiday}\n\nExchnage: A\nSerial: 7\n{holiday}"])
+}
