@@ -73,3 +73,37 @@ test "a notice that names no exchange blocks them all, even after another exchan
   holiday = "Dates: 2027-12-24\nHours: closed"
   expect is_blocked(["Exchange: B\nSerial: 1\n{holiday}\n\nExchnage: A\nSerial: 7\n{holiday}"])
 }
+
+type Turn = Int where 0 <= it < 4
+
+// Its fields are in the usual order, but for the first few, which come last.
+fn turned_notice(code: Str, day: Int, turn: Turn, exchange_label: Str = "Exchange") -> Text {
+  fields: List<Text> = [
+    "{exchange_label}: {code}",
+    "Serial: {10 + day}",
+    "Replaces: {day}",
+    "Dates: 2027-12-0{day}\nHours: closed",
+  ]
+
+  (fields[turn..] + fields[..turn]).join("\n")
+}
+
+test "however notices share a body, an exchange has just its own or is blocked" (
+  turn: Turn,
+  misspelled: Turn,
+) {
+  codes = each(["A", "B", "C"], ["B", "A", "C"], ["B", "C", "A"])
+  texts = List.filled_by(codes.size, at => {
+    turned_notice(codes[at], at + 1, turn, if at == misspelled { "Venue" } else { "Exchange" })
+  })
+
+  (between_lines, between_notices) = each(("\n", "\n"), ("\n", "\n\n"), ("\n\n", "\n\n"))
+  body = texts.map(text => text.replace("\n", between_lines)).join(between_notices)
+  alone = turned_notice("A", (codes.find("A") else panic("A has a notice")) + 1, 0)
+  is_plain = misspelled == codes.size and (turn == 0 or between_lines != between_notices)
+  if is_blocked([body]) {
+    expect not is_plain
+  } else {
+    expect archive_of([mail(body)]).notices_for("A") == archive_of([mail(alone)]).notices_for("A")
+  }
+}
