@@ -55,6 +55,9 @@
   those that HTML quotes from earlier mail, unless it has no notice of its own.
 - A body's plain and HTML versions are both read, and conflict if they disagree. HTML that can't be
   read is let pass if the plain text gives that notice's dates, unless a field is struck out.
+- In a text with several notices, each begins with the paragraph that names its exchange. Every
+  exchange is stopped if a notice then has two serials, or if the first has the same label both
+  before and after its `Exchange` line.
 - Prose may come before `Dates`, but a notice is unreadable if prose parts its `Hours` or `Zone`
   from their dates, since those lines may be a signature's.
 - HTML is read as it's shown, so text that a tag hides is skipped. A style sheet is followed only

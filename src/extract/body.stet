@@ -1,5 +1,5 @@
 // Finds the notices in plain text, where they're lines such as "Serial: 12" among the prose.
-import ./fields { Field, Finding, Label, read_notice }
+import ./fields { Field, Finding, Label, read_notice, unreadable }
 import ./typos
 import ./values { strike_mark, tidy }
 
@@ -32,7 +32,20 @@ pub fn read_text(source: Str, text: Str) -> List<Finding> {
   }
 
   if looks_like_notice(current) { groups.push(current) }
+  if groups.size > 1 and may_run_on(groups[0]) {
+    return [unreadable(source, "it isn't clear where each of its notices begins")]
+  }
+
   groups.map(group => read_group(source, group))
+}
+
+// If a field comes before the first notice's exchange, the same field after it may be the next
+// notice's, and so on down the text.
+fn may_run_on(first: [Item]) -> Bool {
+  labels = first.filter_map(item => item.label()).filter(label => label != :reason)
+  at = labels.find(:exchange) else panic("a notice only ends after its exchange")
+  after = Set.of(labels[at..])
+  labels[..at].any(label => after.has(label))
 }
 
 // A table may put a label and its value in paragraphs of their own, so those are brought together.

@@ -52,6 +52,11 @@ pub fn Finding.spoiled(self, flaw: Flaw) -> Finding {
 }
 
 pub fn read_notice(source: Str, fields: [Field]) -> Finding {
+  // A second serial may begin a notice whose Exchange line was lost, so it could be anyone's.
+  if fields.count(field => field.label == :serial) > 1 {
+    return unreadable(source, "it gives more than one serial")
+  }
+
   exchange = values.parse_exchange(only(fields, :exchange)) catch e {
     return unreadable(source, e.reason)
   }
