@@ -131,6 +131,17 @@ test "a correction whose hours are in a PDF doesn't open the holiday" with scena
   })
 }
 
+test "a mailbox that's cut short doesn't withdraw the wrong notice" with scenarios {
+  with_example(() => {
+    write_file("more", mail("Exchange: XNYS\nSerial: 130\nReplaces: 125").trim_suffix("5\n\n"))
+    expect ask("-m more status XNYS 2027-11-25T15:00Z") == says(
+      3,
+      "unknown: a notice can't be read",
+      "sessions: more: it ends in the middle of a line, so it may have been cut short\n",
+    )
+  })
+}
+
 test "an answer warns of mail that wasn't used" with scenarios {
   with_example(() => {
     write_file("more", mail("We close on Monday.") + mail("Exchange: NYSE\nSerial: 2\nReplaces: 1"))
