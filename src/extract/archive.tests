@@ -107,3 +107,13 @@ test "however notices share a body, an exchange has just its own or is blocked" 
     expect archive_of([mail(body)]).notices_for("A") == archive_of([mail(alone)]).notices_for("A")
   }
 }
+
+test "a mailbox that's cut inside any line gives no answer" {
+  whole = mail("Exchange: B\nSerial: 1\nDates: 2027-12-24\nHours: closed") + mail(
+    "Exchange: A\nSerial: 40\nReplaces: 35\nDates: 2027-12-24\nHours: 09:00-11:30, 12:30-15:00"
+  )
+  cut = whole.first_bytes(each(separator.size..=whole.size))
+  if not cut.ends_with("\n") {
+    expect archive_of([cut], each(7, 1000)).calendar_for("A", only_a()["A"]) fails Blocked { .. }
+  }
+}
