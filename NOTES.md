@@ -72,6 +72,8 @@
   count. A notice that gives dates is taken as whole, and only `check` lists such an attachment.
 - A body that only repeats its attachment's exchange, serial and replacements is a cover note, not
   a second version. Any other versions that share a mail are compared as if they had come apart.
+- A mailbox that ends in the middle of a line is damaged. One that's cut between two lines of a
+  plain mail can't be told from a whole one.
 - Mail that's flagged as deleted is skipped. Senders aren't checked, so the archive has to hold only
   mail that the desk trusts.
 - Dates run from year 1 to 9998. Zone rules are built into the program, so a government's later

@@ -119,6 +119,7 @@ test "a correction whose hours are in a PDF doesn't open the holiday" with scena
 
         %PDF
         --part--
+
         """,
     )
 

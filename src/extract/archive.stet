@@ -7,7 +7,7 @@ import engine/calendar { Calendar, Schedule }
 import engine/notices { Notice }
 import extra/mbox
 import extra/mime
-import ./fields { Finding }
+import ./fields { Finding, unreadable }
 import ./mail { Contents, read_mail }
 
 pub type Archive {
@@ -24,10 +24,15 @@ pub fn Archive.add_mailbox<E>(
   name: Str,
   next_chunk: fn() -> List<u8>? fails E | mbox.FormatError | mbox.TooLargeError,
 ) fails E | mbox.FormatError | mbox.TooLargeError {
-  var reader = mbox.Reader.new(), number = 0
+  var reader = mbox.Reader.new(), number = 0, last_byte: u8 = '\n'
   reader.max_message_bytes = system.no_limit
   loop {
-    var message = reader.next(next_chunk) else return
+    var message = reader.next(() => {
+      chunk = try next_chunk()
+      last_byte = chunk.last() else last_byte
+      chunk
+    }) else break
+
     number += 1
 
     // A mail program leaves deleted mail in the file until it compacts it, and deleting the wrong
@@ -39,6 +44,12 @@ pub fn Archive.add_mailbox<E>(
     Contents { findings, unread } = read_mail(source, message.bytes)
     if findings.is_empty() { @without_notice.push(source) } else { @unread.append(unread) }
     @findings.append(findings)
+  }
+
+  // What's left of a line may still make sense, as "Replaces: 12" does for "Replaces: 125".
+  if last_byte != '\n' {
+    reason = "it ends in the middle of a line, so it may have been cut short"
+    @findings.push(unreadable(name, reason))
   }
 }
 
