@@ -39,3 +39,14 @@ awk 'BEGIN {
 start=$(date +%s)
 sessions status X3 2027-01-25T15:00Z | grep -q '^open'
 echo "a sheet of 100,000 rows took $(( $(date +%s) - start )) s"
+
+# One page of 300,000 hidden paragraphs that are never closed, after its notice.
+awk 'BEGIN {
+  print "From a@b.example Mon Jan  4 09:00:00 2027\nContent-Type: text/html\n"
+  print "<p>Exchange: X3<br>Serial: 1<br>Dates: 2027-01-25<br>Hours: closed</p>"
+  for (n = 0; n < 300000; n++) print "<p hidden>x"
+}' > notices.mbox
+
+start=$(date +%s)
+[ "$(sessions calendar X3 2027-01-25 2027-01-25)" = "2027-01-25 Mon  closed  (notice 1)" ]
+echo "a page of 300,000 unclosed tags took $(( $(date +%s) - start )) s"

@@ -6,6 +6,7 @@ import ./values { strike_mark }
 pub fn to_text(page: Str, with_quotes: Bool = false) -> Text {
   tokens = html.tokens(page)
   sheet = read_styles(tokens)
+  ends = find_ends(tokens)
   var text = "", hidden_until = 0, struck_until = 0, preformatted_until = 0
   for at, token in tokens {
     if at < hidden_until { continue }
@@ -13,13 +14,12 @@ pub fn to_text(page: Str, with_quotes: Bool = false) -> Text {
     match token {
       :start(tag) => {
         style = style_of(tag, sheet)
-        if at >= struck_until and is_struck(tag, style) {
-          struck_until = find_end(tokens, at, tag.name) else tokens.size
-        }
+        if at >= struck_until and is_struck(tag, style) { struck_until = ends[at] else tokens.size }
 
-        if tag.name == "blockquote" { add_break(edit text, tag.name) }
+        // A quotation parts the lines around it, even if it's left out.
+        if is_quote(tag) { add_break(edit text, tag.name) }
         if is_hidden(tag, style) or (is_quote(tag) and not with_quotes) {
-          if find_end(tokens, at, tag.name) is some(end) {
+          if ends[at] is some(end) {
             hidden_until = end + 1
             continue
           }
@@ -29,7 +29,7 @@ pub fn to_text(page: Str, with_quotes: Bool = false) -> Text {
         }
 
         if at >= preformatted_until and (style.keeps_line_breaks else (tag.name == "pre")) {
-          preformatted_until = find_end(tokens, at, tag.name) else tokens.size
+          preformatted_until = ends[at] else tokens.size
         }
 
         if tag.name == "br" { text.push('\n') } else { add_break(edit text, tag.name) }
@@ -84,22 +84,20 @@ fn is_quote(tag: html.Tag) -> Bool {
     and (tag.get("type") == "cite" or (tag.get("class") else "").words().has("gmail_quote"))
 }
 
-// Returns the position of the end tag of the element that starts at `start`.
-fn find_end(tokens: [html.Token], start: Size, name: Str) -> Size? {
-  if html.is_void(name) { return start }
-
-  var depth = 0
-  for at in start..tokens.size {
-    match tokens[at] {
-      :start(tag) if tag.name == name => depth += 1
-      :end(ended) if ended == name => depth -= 1
-      else => {}
+// For each token that starts an element, returns the position of the one that ends it, if any does.
+fn find_ends(tokens: [html.Token]) -> List<Size?> {
+  var ends = List<Size?>(), unclosed = Map<Text, List<Size>>()
+  for at, token in tokens {
+    ends.push(none)
+    match token {
+      :start(tag) if html.is_void(tag.name) => ends[at] = at
+      :start(tag) => unclosed.get_or_insert(tag.name, []).push(at)
+      :end(name) => if unclosed.get_or_insert(name, []).pop() is some(start) { ends[start] = at }
+      :text(_) | :comment(_) => {}
     }
-
-    if depth == 0 { return at }
   }
 
-  none
+  ends
 }
 
 fn struck_out(words: Str) -> Text {
