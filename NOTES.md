@@ -3,7 +3,8 @@
 ## Open questions about the spec
 1. **If notice 3 replaces 2, and 2 had replaced 1, does 1 come back?** Here it doesn't: a
    correction of a correction shouldn't revive the first mistake. So the `Replaces` line of a
-   replaced notice still counts, and nothing else in it does.
+   replaced notice still counts, and nothing else in it does. But if 2 named 1 by mistake,
+   withdrawing 2 doesn't bring back 1's holiday, and nothing warns of that.
 2. **Does a later change of time zone cancel an earlier holiday on the same date?** Here it
    doesn't. Hours and zones are settled apart, and the later notice wins within each.
 3. **Where does the weekly schedule come from, and what does a notice look like?** The spec doesn't
@@ -13,6 +14,18 @@
    delayed, resent and forwarded.
 5. **Is a notice with no dates a withdrawal, if it comes with a PDF?** Here it's unreadable, since
    the PDF may hold corrected hours. So a true withdrawal with a PDF needs a person too.
+6. **Should every withdrawal need a person?** Here it doesn't. So a correction that gives only
+   `Replaces` as a field, and its new hours in a sentence or a picture, leaves the regular hours.
+7. **Do new hours from `DATE onward` become the regular hours?** Here they're a notice like any
+   other. So they open the holidays of earlier notices, and a later early close cuts the hours in
+   the schedules file instead, which may be longer.
+8. **Is "close at 01:00" after midnight, for a session of 21:00-02:30(+1)?** Here that needs `(+1)`.
+   Without it, the date is closed, with no warning. It could be refused instead.
+9. **Do `Dates` and `Hours` that follow prose belong to the notice above?** Here they do, since
+   prose may introduce them. So would those of a webinar in the footer.
+10. **Does `EST` mean New York's time?** Here it's IANA's zone, which is an hour off in summer.
+11. **Should any CSV file with a cell such as `serial` or `hours` stop every exchange?** Here it
+    does, since it may be a notice sheet with a bad header. So a list of fees can need a person.
 
 ## Rules that must always hold
 1. Every session opens before it closes, and no two sessions of an exchange overlap.
@@ -29,8 +42,7 @@
 - `next-open` gives the first session that opens after the instant, even if one is under way.
 - A time that the clocks skip is placed at the jump, and one that they repeat at its first showing.
   A session wholly inside a skipped hour is reported, and doesn't happen.
-- An early close cuts the regular hours of its trading date, not an earlier notice's hours. After
-  midnight it needs `(+1)`.
+- An early close cuts the regular hours of its trading date, not an earlier notice's hours.
 - Special hours for a range of dates leave its regular days off closed. A date that's named by
   itself opens even on a day off, and may lie inside a range that has the same hours.
 - Two notices with one serial agree if they make the same changes on the same dates and replace the

@@ -51,7 +51,8 @@ trading date is marked, as in `17:00(-1)-16:00` or `21:00-02:30(+1)`.
 
 ## Notices
 A notice is a set of labeled lines, with a blank line between them and any prose that follows. It
-may be in a plain or HTML body, a text attachment or a forwarded mail.
+may be in a plain or HTML body, a text attachment or a forwarded mail. A field that's struck out
+makes its notice unreadable.
 
     Exchange: XNYS
     Serial: 12
@@ -95,14 +96,16 @@ Proved:
 - **`next-open`** finds the earliest opening after the instant, or unknown if a date in doubt could
   have an earlier one, or never if there's neither. That the search ends is only tested.
 - **An early close lengthens nothing,** in instants and however the clocks jump. Each session is the
-  start of a regular one of that date, in that date's zone, and trading stops at the time given and
-  no sooner. A holiday has no session.
+  start of one that the schedules file gives that date, in that date's zone, and trading stops at
+  the time given and no sooner. Hours from an earlier notice don't limit it. A holiday has no
+  session.
 - **Reading order and replaced notices don't matter.** Each date's sessions, the status and the next
   opening are the same in any order, and whatever dates, hours or zones a replaced notice gave. Its
   `Replaces` line does still count (see NOTES.md), and if it has none, it could be left out. Which
   date an unknown answer names is only tested.
-- **Conflicts are listed.** Every conflict that hasn't been replaced is on the list that `check`
-  prints, only real ones are, and the list isn't empty while a date is in dispute.
+- **Conflicts are listed.** Every conflict that hasn't been replaced is on its exchange's list, only
+  real ones are, and the list isn't empty while a date is in dispute. Finding each version in the
+  mail, and printing the list in `check`, are only tested.
 - **An unreadable notice stops an exchange's answers** exactly while it may be for that exchange and
   hasn't been replaced. No notice is taken as a bare withdrawal if its mail has an attachment that
   was found unread. Finding what's unreadable or unread is only tested.
@@ -110,10 +113,11 @@ Proved:
 Checked on every run: each date that's worked out lies within the few days in which overlaps are
 looked for, and the hours that are read are in order.
 
-Only tested: reading mail, sheets and schedules, spotting misspelled labels, the command line, and
-all output, including the warnings of skipped hours. A slow model checks the reports of all four
-commands on generated mail: plain, HTML, attached and forwarded, for three schedules around four
-clock changes. On an archive of 100,000 mails, an answer takes about half a second.
+Only tested: reading mail, sheets and schedules, telling fields from prose and from text that's
+struck out, hidden or quoted, spotting misspelled labels, the command line, and all output,
+including the warnings of skipped hours. A slow model checks the reports of all four commands on
+generated mail: plain, HTML, attached and forwarded, for three schedules around four clock changes.
+On an archive of 100,000 short mails, an answer takes under a second.
 
 Nothing checks prose. A correction that gives only `Replaces` as a field, and its new hours in a
 sentence or an embedded picture, is taken as a withdrawal.
