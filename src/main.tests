@@ -132,6 +132,63 @@ test "a correction whose hours are in a PDF doesn't open the holiday" with scena
   })
 }
 
+const wrong_holiday = "Exchange: XNYS\nSerial: 1\nDates: 2027-11-24\nHours: closed"
+const correction_in_prose = """
+  Exchange: XNYS
+  Serial: 2
+  Replaces: 1
+
+  The market is closed on 25 November 2027, not the 24th.
+  """
+
+test "a correction in prose doesn't open the holiday" with scenarios {
+  with_example(() => {
+    write_file("box", mail(wrong_holiday) + mail(correction_in_prose))
+    flaw = "box, mail 2 \"Hi\": it replaces a notice but gives no dates. "
+      + "A withdrawal has to say Withdraws or Cancels"
+    expect ask("status XNYS 2027-11-25T15:00Z")
+      == says(3, "unknown: a notice can't be read", "sessions: {flaw}\n")
+    expect ask("check 2027-11-01 2027-12-31") == says(3, "unreadable: {flaw}")
+  })
+}
+
+test "a correction in prose is settled by a sheet with a cover note" with scenarios {
+  with_example(() => {
+    with_sheet = """
+      From a@b.example Mon Jan  4 09:00:00 2027
+      Content-Type: multipart/mixed; boundary=part
+
+      --part
+
+      Exchange: XNYS
+      Serial: 3
+      Replaces: 2
+      --part
+      Content-Type: text/csv; name=n.csv
+
+      exchange,serial,replaces,dates,hours
+      XNYS,3,2,2027-11-25,closed
+      --part--
+
+
+      """
+
+    bodies: List<Text> = [
+      correction_in_prose,
+      wrong_holiday,
+      "Exchange: XNYS\nSerial: 4\nDates: 2027-11-26\nHours: closed",
+      "Exchange: XNYS\nSerial: 5\nCancels: 4",
+    ]
+
+    write_file("box", with_sheet + bodies.map(body => mail(body)).join(""))
+    expect ask("calendar XNYS 2027-11-24 2027-11-26") == says(0, """
+      2027-11-24 Wed  09:30-16:00 America/New_York
+      2027-11-25 Thu  closed  (notice 3)
+      2027-11-26 Fri  09:30-16:00 America/New_York
+      """)
+  })
+}
+
 test "a mailbox that's cut short doesn't withdraw the wrong notice" with scenarios {
   with_example(() => {
     write_file("more", mail("Exchange: XNYS\nSerial: 130\nReplaces: 125").trim_suffix("5\n\n"))
