@@ -68,7 +68,7 @@ pub fn Draw.reworded(self) -> Draw {
   Draw { ..self, is_listed: not @is_listed, format }
 }
 
-type Fields = List<(Text, Text)>
+pub type Fields = List<(Text, Text)>
 
 fn Draw.fields(self, season: Season) -> Fields {
   var fields: Fields = [("Exchange", "X"), ("Serial", "{@serial}")]
@@ -86,7 +86,9 @@ fn Draw.fields(self, season: Season) -> Fields {
   fields
 }
 
-pub fn Draw.mail(self, season: Season) -> Text { enveloped(written(@format, @fields(season))) }
+pub fn Draw.mail(self, season: Season) -> Text { @format.mail(@fields(season)) }
+
+pub fn Format.mail(self, fields: Fields) -> Text { enveloped(written(self, fields)) }
 
 // A mail that gives this serial and can't be read. It replaces nothing, unless its fault needs
 // that.
