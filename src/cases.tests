@@ -72,7 +72,8 @@ pub type Fields = List<(Text, Text)>
 
 fn Draw.fields(self, season: Season) -> Fields {
   var fields: Fields = [("Exchange", "X"), ("Serial", "{@serial}")]
-  if @replaces is some(serial) { fields.push(("Replaces", "{serial}")) }
+  verb = if @change == :withdrawal { "Withdraws" } else { "Replaces" }
+  if @replaces is some(serial) { fields.push((verb, "{serial}")) }
   if @change == :withdrawal { return fields }
 
   dates = if @is_listed {
@@ -100,7 +101,7 @@ pub fn faulty_mail(serial: Number, fault: Fault, format: Format) -> Text {
     :bad_replaces => written(format, heading + [("Replaces", "none")] + holiday)
     :misspelled => written(format, heading + holiday + [("Reason", "a slip"), ("Replace", "0")])
     :unknown_column => written(:sheet, heading + holiday + [("Remarks", "")])
-    :in_pdf => with_file(written(format, heading + [("Replaces", "0")]), "hours.pdf", "%PDF")
+    :in_pdf => with_file(written(format, heading + [("Withdraws", "0")]), "hours.pdf", "%PDF")
   })
 }
 

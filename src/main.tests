@@ -81,7 +81,7 @@ test "an unreadable Replaces line stops nothing once its notice is replaced" wit
       mail("Exchange: XTKS\nSerial: 3\nReplaces: none\nDates: 2027-11-24\nHours: closed"),
     )
 
-    write_file("last", mail("Exchange: XTKS\nSerial: 4\nReplaces: 3"))
+    write_file("last", mail("Exchange: XTKS\nSerial: 4\nWithdraws: 3"))
     expect ask("-m more status XTKS 2027-11-24T01:00Z").exit_code == 3
     expect ask("-m more -m last status XTKS 2027-11-24T01:00Z")
       == says(0, "open from 2027-11-24T09:00:00+09:00 to 2027-11-24T11:30:00+09:00")
@@ -191,7 +191,7 @@ test "a correction in prose is settled by a sheet with a cover note" with scenar
 
 test "a mailbox that's cut short doesn't withdraw the wrong notice" with scenarios {
   with_example(() => {
-    write_file("more", mail("Exchange: XNYS\nSerial: 130\nReplaces: 125").trim_suffix("5\n\n"))
+    write_file("more", mail("Exchange: XNYS\nSerial: 130\nWithdraws: 125").trim_suffix("5\n\n"))
     expect ask("-m more status XNYS 2027-11-25T15:00Z") == says(
       3,
       "unknown: a notice can't be read",
@@ -202,7 +202,7 @@ test "a mailbox that's cut short doesn't withdraw the wrong notice" with scenari
 
 test "an answer warns of mail that wasn't used" with scenarios {
   with_example(() => {
-    write_file("more", mail("We close on Monday.") + mail("Exchange: NYSE\nSerial: 2\nReplaces: 1"))
+    write_file("more", mail("We close on Monday.") + mail("Exchange: NYSE\nSerial: 2\nCancels: 1"))
     expect ask("-m more status XNYS 2027-11-25T15:00Z") == says(
       1,
       "closed",
@@ -257,7 +257,7 @@ test "check lists what a person has to settle" with scenarios {
         mail("Exchange: XNYS\nSerial: 14\nDates: 2027-12-24\nHours: closed"),
         mail("Exchange: XTKS\nSerial: 1\nDates: 2027-01-05\nHours: 20:00-10:00(+1)"),
         mail("Exchange: XTKS\nSerial: 2\nDates: 2027-01-09\nZone: Tokyo"),
-        mail("Exchange: NYSE\nSerial: 2\nReplaces: 1"),
+        mail("Exchange: NYSE\nSerial: 2\nCancels: 1"),
         mail("Serial: 2"),
         mail("Season's greetings"),
       ].join(""),

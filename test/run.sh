@@ -23,7 +23,7 @@ mail() {
 printf 'Exchange: XLON\nZone: Europe/London\nMon-Fri: 08:00-16:30\n' > schedules.txt
 mail "Serial: 1" "Dates: 2027-05-03" "Hours: closed" > holiday.mbox
 mail "Serial: 1" "Dates: 2027-05-04" "Hours: closed" > rival.mbox
-mail "Serial: 2" "Replaces: 1" > withdrawal.mbox
+mail "Serial: 2" "Withdraws: 1" > withdrawal.mbox
 : > empty.mbox
 
 open="open from 2027-05-03T08:00:00+01:00 to 2027-05-03T16:30:00+01:00"

@@ -32,7 +32,7 @@ echo "four commands on 100,000 mails took $(( $(date +%s) - start )) s"
 # One sheet of 100,000 rows, in which every holiday is withdrawn.
 awk 'BEGIN {
   print "From a@b.example Mon Jan  4 09:00:00 2027\nContent-Type: text/csv\n"
-  print "exchange,serial,dates,hours,replaces"
+  print "exchange,serial,dates,hours,withdraws"
   for (n = 1; n < 100000; n += 2) printf "X3,%d,2027-01-25,closed,\nX3,%d,,,%d\n", n, n + 1, n
 }' > notices.mbox
 

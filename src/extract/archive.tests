@@ -27,10 +27,10 @@ fn is_blocked(bodies: [Text]) -> Bool {
 test "a mailbox reads the same in chunks of any size" {
   archive = archive_of(
     [
-      mail("Exchange: A\nSerial: 2\nReplaces: 1"),
+      mail("Exchange: A\nSerial: 2\nWithdraws: 1"),
       mail("Season's greetings"),
-      mail("Exchange: A\nSerial: 3\nReplaces: 1", header: "X-Status: D\n"),
-      mail("Exchange: B\nSerial: 4\nReplaces: 1"),
+      mail("Exchange: A\nSerial: 3\nWithdraws: 1", header: "X-Status: D\n"),
+      mail("Exchange: B\nSerial: 4\nWithdraws: 1"),
     ],
     each(1, 7, 1000),
   )
@@ -43,8 +43,8 @@ test "a mailbox reads the same in chunks of any size" {
 test "an unreadable notice blocks its exchange until it's replaced" {
   garbled = "Exchange: A\nSerial: 2\nDates: 2027-02-30\nHours: closed"
   expect is_blocked([garbled])
-  expect not is_blocked([garbled, "Exchange: A\nSerial: 3\nReplaces: 2"])
-  expect is_blocked([garbled, "Exchange: B\nSerial: 3\nReplaces: 2"])
+  expect not is_blocked([garbled, "Exchange: A\nSerial: 3\nWithdraws: 2"])
+  expect is_blocked([garbled, "Exchange: B\nSerial: 3\nWithdraws: 2"])
   expect not is_blocked([garbled.replace("A", "B")])
 }
 
@@ -62,11 +62,11 @@ test "a notice can be replaced whichever of its other fields can't be read" {
 
   garbled = "Exchange: A\nSerial: 3\n{rest}"
   expect is_blocked([garbled])
-  expect not is_blocked([garbled, "Exchange: A\nSerial: 4\nReplaces: 3"])
+  expect not is_blocked([garbled, "Exchange: A\nSerial: 4\nWithdraws: 3"])
 }
 
 test "a notice that names no exchange blocks them all" {
-  expect is_blocked(["Serial: 2\nReplaces: 1", "Exchange: A\nSerial: 3\nReplaces: 2"])
+  expect is_blocked(["Serial: 2\nWithdraws: 1", "Exchange: A\nSerial: 3\nWithdraws: 2"])
 }
 
 test "a notice that names no exchange blocks them all, even after another exchange's" {

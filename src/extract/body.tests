@@ -96,7 +96,7 @@ test "a flawed notice keeps its serial and what it replaces" {
   found = read_one("{heading}Replaces: 3\nDates: 2027-02-30\nHours: closed")
   expect found.flaw is not none and found.notice == Notice { serial: 7, replaces: [3] }
 
-  partly = read_one("{heading}Replaces: 1, two\nReplaces: 3")
+  partly = read_one("{heading}Withdraws: 1, two\nWithdraws: 3")
   expect partly.flaw is not none and partly.notice == Notice { serial: 7, replaces: [3] }
 }
 
@@ -133,7 +133,7 @@ test "a misspelled field spoils the notice wherever it stands, and the notice ke
 test "a field isn't lost in a reason, even if its label or its colon is quite wrong" {
   line =
     each("Amends: notice 2", "Amends:", "Trading: closed", "Clock: UTC", "Replaces 2", "Zoen: ?")
-  expect flaw("{heading}Replaces: 1\nReason: wrong date\n{line}")
+  expect flaw("{heading}Withdraws: 1\nReason: wrong date\n{line}")
     == "the line \"{line}\" has no known label"
 }
 
@@ -150,14 +150,14 @@ test "a reason may wrap, and prose may have colons" {
     "\n> Replace: 2",
   )
 
-  letter = "Date: 4 January 2027\n{heading}Replaces: 1\nReason: wrong date\n{line}"
-  expect read_one(letter) == read_one("{heading}Replaces: 1")
+  letter = "Date: 4 January 2027\n{heading}Withdraws: 1\nReason: wrong date\n{line}"
+  expect read_one(letter) == read_one("{heading}Withdraws: 1")
 }
 
 test "a line after the serial doesn't hide it" {
-  found = read_one("{heading}Please note\nReplaces: 1")
+  found = read_one("{heading}Please note\nWithdraws: 1")
   expect found.flaw is not none and found.notice?.serial == 7
-  expect flaw("Exchange:\nXNYS\nSerial:\n7\nReplaces:\n1") is none
+  expect flaw("Exchange:\nXNYS\nSerial:\n7\nWithdraws:\n1") is none
 }
 
 test "a signature's time zone doesn't move the early close above it" {
@@ -170,7 +170,7 @@ table Given  | lines: Str {
   only_dates | "Dates: 2027-12-24"
   hours      | "Dates: 2027-12-24\nHours: closed"
   zone       | "Dates: 2027-12-24 onward\nZone: UTC"
-  withdrawal | "Replaces: 3"
+  withdrawal | "Withdraws: 3"
 }
 
 table FooterLine | text: Str {
@@ -204,7 +204,7 @@ test "a correction isn't a withdrawal for having its new lines in bold or reword
     "New date: 2027-12-24\nNew hours: close at 13:00",
   )
 
-  expect flaw("{heading}Replaces: 3\n\n{lines}") is not none
+  expect flaw("{heading}Withdraws: 3\n\n{lines}") is not none
 }
 
 test "a misspelled Replaces isn't prose for saying \"notice\"" {
@@ -231,7 +231,7 @@ test "dates and their change are read or refused, however they're labeled" (
   dates = on_dates.of(each("Dates", "New date", "Effective"), "24 December 2027")
   (label, value) = each(("Hours", "closed"), ("Session", "09:30-13:00"), ("New zone", "UTC"))
   lines = [dates, on_change.of(label, value)].join(each("\n", "\n\n"))
-  found = read_one("{heading}Replaces: 3\n\n{lines}")
+  found = read_one("{heading}Withdraws: 3\n\n{lines}")
   expect found.flaw is not none or found.notice?.has_changes() == true
 }
 
@@ -249,5 +249,5 @@ test "prose that only resembles those leaves a notice readable" {
     "Date: 4 January 2027\nContact: the help desk\nOffice hours: 08:00-18:00",
   )
 
-  expect flaw("{heading}Replaces: 3\n\n{line}") is none
+  expect flaw("{heading}Withdraws: 3\n\n{line}") is none
 }

@@ -64,7 +64,7 @@ test "a cover note is dropped, but a body that disagrees with its sheet is kept"
 fn forwarded(body: Str) -> Text { "Content-Type: message/rfc822\n\nSubject: Hi\n\n{body}" }
 
 test "a withdrawal isn't a cover note for a version that's forwarded beside it" {
-  versions = ["Exchange: XNYS\nSerial: 7\nReplaces: 3", "{holiday}Replaces: 3"]
+  versions = ["Exchange: XNYS\nSerial: 7\nWithdraws: 3", "{holiday}Replaces: 3"]
   expect findings_in(multipart("mixed", versions.map(body => forwarded(body)))).size == 2
 }
 
@@ -139,7 +139,7 @@ test "damaged mail is a flaw, since a notice may be missing from it" {
   expect has_flaw("Content-Type: message/rfc822\n\n".repeat(200) + "Subject: Hi\n\n{holiday}")
 }
 
-const withdrawal = "\nExchange: XNYS\nSerial: 7\nReplaces: 3"
+const withdrawal = "\nExchange: XNYS\nSerial: 7\nWithdraws: 3"
 
 test "a notice with no dates isn't a withdrawal if they may be in an attachment" {
   file = each(
@@ -170,7 +170,8 @@ test "a withdrawal may come with a signature, a logo or the notice that it withd
 
 test "a correction whose sheet is read may have a PDF too" {
   sheet = attached("n.csv", "exchange,serial,replaces,dates,hours\nXNYS,7,3,2027-12-24,closed")
-  contents = read_mail("mail", multipart("mixed", [withdrawal, sheet, attached("n.pdf", "%PDF")]))
+  cover = withdrawal.replace("Withdraws", each("Withdraws", "Replaces"))
+  contents = read_mail("mail", multipart("mixed", [cover, sheet, attached("n.pdf", "%PDF")]))
   expect contents.findings.map(found => found.flaw is none) == [true]
   expect contents.unread == ["mail, n.pdf"]
 }
@@ -178,12 +179,13 @@ test "a correction whose sheet is read may have a PDF too" {
 type Small = Int where 1 <= it <= 3
 
 // Any of these says something, so none is a mere heading.
-data Version { replaces: Set<Small>, closes_on: Small? }
+data Version { replaces: Set<Small>, closes_on: Small?, says_cancels: Bool }
   where replaces.size > 0 or closes_on is not none
 
 fn Version.text(self) -> Text {
+  verb = if @says_cancels { "Cancels" } else { "Replaces" }
   "Exchange: XNYS\nSerial: 7\n"
-    + @replaces.keys().map(serial => "Replaces: {serial}\n").join("")
+    + @replaces.keys().map(serial => "{verb}: {serial}\n").join("")
     + (@closes_on.map(day => "Dates: 2027-12-0{day}\nHours: closed\n") else "")
 }
 

@@ -47,7 +47,7 @@ test "a sheet that's unclear has a flaw" {
   expect flaws("serial,replaces,cancels\n3,2,1") == ["the sheet has two columns for replaces"]
   expect flaws("Holidays\nexchange,serial,replaces\nA,2,1").size == 1
   expect flaws("exchange,serial,replaces\nA,2").size == 1
-  expect flaws("exchange,serial,replaces\nA,0,\nA,,").size == 2
+  expect flaws("exchange,serial,withdraws\nA,0,\nA,,").size == 2
   expect flaws("exchange,serial,dates,hours,zone\nA,2,2027-01-01,closed,\nA,2,,,UTC").size == 1
 }
 
