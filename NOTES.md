@@ -14,8 +14,6 @@
    delayed, resent and forwarded.
 5. **Is a notice with no dates a withdrawal, if it comes with a PDF?** Here it's unreadable, since
    the PDF may hold corrected hours. So a true withdrawal with a PDF needs a person too.
-6. **Should every withdrawal need a person?** Here it doesn't. So a correction that gives only
-   `Replaces` as a field, and its new hours in a sentence or a picture, leaves the regular hours.
 7. **Do new hours from `DATE onward` become the regular hours?** Here they're a notice like any
    other. So they open the holidays of earlier notices, and a later early close cuts the hours in
    the schedules file instead, which may be longer.
@@ -36,6 +34,8 @@
 6. Nothing is guessed. If an answer rests on notices that disagree, or on one that can't be read,
    it's "unknown".
 7. Sessions follow the local wall clock, and one that starts in a skipped hour is reported.
+8. A notice that says it replaces another, and gives no dates, never leaves its exchange answering
+   open or closed while it stands.
 
 ## Other rules
 - A session includes its opening instant but not its close.
@@ -61,6 +61,8 @@
   replaces nothing.
 - A notice is unreadable if it contradicts itself, replaces a serial that isn't earlier, has
   struck-out text in a field other than `Reason`, or is in a sheet with an unknown column.
+- A notice with no dates is unreadable if it names any serial under `Replaces` or `Supersedes`, even
+  beside `Withdraws` or `Cancels`. A sheet can have only one of those four columns.
 - Mail with no notice, and notices for an exchange with no schedule, change no answer, but each
   answer warns of them on standard error.
 - A line that comes straight after a field continues it. Quoted lines (`>`) aren't fields. Nor are
@@ -83,7 +85,8 @@
   since the dates may be there. Signatures, contact cards and pictures embedded in the body don't
   count. A notice that gives dates is taken as whole, and only `check` lists such an attachment.
 - A body that only repeats its attachment's exchange, serial and replacements is a cover note, not
-  a second version. Any other versions that share a mail are compared as if they had come apart.
+  a second version, unless the attachment says no more either. Any other versions that share a mail
+  are compared as if they had come apart.
 - A mailbox that ends in the middle of a line is damaged. One that's cut between two lines of a
   plain mail can't be told from a whole one.
 - Mail that's flagged as deleted is skipped. Senders aren't checked, so the archive has to hold only

@@ -66,7 +66,8 @@ makes its notice unreadable.
 |-|-|
 | `Exchange` | its code in the schedules |
 | `Serial` | a whole number, which is higher for a later notice |
-| `Replaces` | earlier serials, with commas. With no `Dates`, the notice just withdraws them, unless an unread attachment may hold its dates. `Supersedes`, `Withdraws` and `Cancels` mean the same |
+| `Replaces` | earlier serials, with commas. `Supersedes` means the same. With no `Dates` the notice is unreadable, though they still count as replaced |
+| `Withdraws` | the same, but with no `Dates` the notice just withdraws them, unless an unread attachment may hold its dates. `Cancels` means the same |
 | `Dates` | `2027-12-24`, `24 December 2027`, `DATE to DATE` or `DATE onward`, with commas |
 | `Hours` | for the dates above it: `closed`, `regular`, `close at 13:00`, or sessions as in a schedule |
 | `Zone` | for the dates above it: the zone that their hours are in. `Time zone` means the same |
@@ -119,5 +120,4 @@ including the warnings of skipped hours. A slow model checks the reports of all 
 generated mail: plain, HTML, attached and forwarded, for three schedules around four clock changes.
 On an archive of 100,000 short mails, an answer takes under a second.
 
-Nothing checks prose. A correction that gives only `Replaces` as a field, and its new hours in a
-sentence or an embedded picture, is taken as a withdrawal.
+Nothing checks prose, so new hours in a withdrawal's sentences or embedded pictures aren't read.

@@ -1,5 +1,5 @@
 // Finds the notices in plain text, where they're lines such as "Serial: 12" among the prose.
-import ./fields { Field, Finding, Label, read_notice, unreadable }
+import ./fields { Field, Finding, Label, means_withdrawal, read_notice, unreadable }
 import ./typos
 import ./values { strike_mark, tidy }
 
@@ -159,12 +159,11 @@ fn continues(field: Field, line: Str) -> Bool {
 
 fn parse_field(line: Str) -> Field? {
   (name, some(value)) = line.cut(':') else return none
-  label = if value.contains(strike_mark) {
-    Label.parse(name.replace(strike_mark, ""))
-  } else {
-    Label.parse(name)
+  legible: Text = if value.contains(strike_mark) { name.replace(strike_mark, "") } else { name }
+  Field {
+    label: try Label.parse(legible),
+    // A mark by itself is the colon's.
+    value: if value == strike_mark { "" } else { value.trim() },
+    is_withdrawal: means_withdrawal(legible),
   }
-
-  // A mark by itself is the colon's.
-  Field { label: try label, value: if value == strike_mark { "" } else { value.trim() } }
 }

@@ -15,13 +15,21 @@ pub fn Label.parse(text: Str) -> Label? {
   }
 }
 
-pub data Field { label: Label, value: Text }
+// Of the four labels for `replaces`, only these say that nothing takes the earlier notice's place.
+pub fn means_withdrawal(label: Str) -> Bool {
+  ["withdraws", "cancels"].any(word => label.trim().equals_no_case_ascii(word))
+}
 
-pub type Flaw = changes_nothing | struck_out | invalid(Text)
+pub data Field { label: Label, value: Text, is_withdrawal: Bool = false }
+
+pub type Flaw = changes_nothing | replaces_without_dates | struck_out | invalid(Text)
 
 pub fn Flaw.message(self) -> Text {
   match self {
     :changes_nothing => "it gives no dates and replaces nothing"
+    :replaces_without_dates => {
+      "it replaces a notice but gives no dates. A withdrawal has to say Withdraws or Cancels"
+    }
     :struck_out => "some of it is struck out"
     :invalid(reason) => reason
   }
@@ -52,6 +60,11 @@ pub fn Finding.spoiled(self, flaw: Flaw) -> Finding {
 }
 
 pub fn read_notice(source: Str, fields: [Field]) -> Finding {
+  // The harm to avoid: taking a correction whose new dates are in prose for a mere withdrawal.
+  claim if result.flaw is none and result.notice is some(notice) and not notice.has_changes() {
+    every field in fields { field.label != :replaces or field.is_withdrawal }
+  }
+
   // A second serial may begin a notice whose Exchange line was lost, so it could be anyone's.
   if fields.count(field => field.label == :serial) > 1 {
     return unreadable(source, "it gives more than one serial")
@@ -75,8 +88,15 @@ pub fn read_notice(source: Str, fields: [Field]) -> Finding {
     return Finding { source, exchange, notice: heading, flaw: :invalid(e.reason) }
   }
 
-  is_empty = notice == Notice { serial: notice.serial }
-  Finding { source, exchange, notice, flaw: if is_empty { :changes_nothing } else { none } }
+  flaw = if notice.has_changes() { none } else { flaw_without_dates(fields) }
+  Finding { source, exchange, notice, flaw }
+}
+
+// A notice with no dates has to be a withdrawal, and no more.
+fn flaw_without_dates(fields: [Field]) -> Flaw? {
+  named = fields.filter(field => field.label == :replaces)
+  if named.is_empty() { return :changes_nothing }
+  if named.all(field => field.is_withdrawal) { none } else { :replaces_without_dates }
 }
 
 fn only(fields: [Field], label: Label) -> Text fails Invalid {

@@ -24,13 +24,16 @@ pub fn read_mail(source: Str, bytes: [u8]) -> Contents {
 
   flaw = Flaw.invalid("it gives no dates, which may be in an attachment that can't be read")
   Contents {
-    findings: findings.map(each => if is_withdrawal(each) { each.spoiled(flaw) } else { each }),
+    findings: findings.map(each => if is_dateless(each) { each.spoiled(flaw) } else { each }),
     unread,
   }
 }
 
-fn is_withdrawal(finding: Finding) -> Bool {
-  finding.flaw is none and finding.notice is some(notice) and not notice.has_changes()
+// It names earlier notices, under any of the labels for that, and says no more.
+fn is_dateless(finding: Finding) -> Bool {
+  finding.flaw is none | some(:replaces_without_dates)
+    and finding.notice is some(notice)
+    and not notice.has_changes()
 }
 
 fn identity(finding: Finding) -> (Text?, Int?) { (finding.exchange, finding.notice?.serial) }
@@ -42,11 +45,11 @@ fn without_bare_headings(found: [Finding]) -> List<Finding> {
   found.filter(each => each.flaw != :changes_nothing or not announced.has(identity(each)))
 }
 
-// A body often gives just the exchange, serial and replacements of a notice that's whole elsewhere
-// in its message. That isn't a second version, which withdraws them and no more.
+// A body often gives just the exchange, serial and replacements of a notice that says more
+// elsewhere in its message. That isn't a second version, even if the rest can't be read.
 fn without_cover_notes(in_body: [Finding], elsewhere: [Finding]) -> List<Finding> {
-  headings = Set.of(elsewhere.filter(each => has_changes(each)).map(each => heading(each)))
-  in_body.filter(each => not (is_withdrawal(each) and headings.has(heading(each))))
+  headings = Set.of(elsewhere.filter(each => not is_dateless(each)).map(each => heading(each)))
+  in_body.filter(each => not (is_dateless(each) and headings.has(heading(each))))
 }
 
 fn has_changes(finding: Finding) -> Bool { finding.notice?.has_changes() else false }

@@ -140,6 +140,7 @@ test "damaged mail is a flaw, since a notice may be missing from it" {
 }
 
 const withdrawal = "\nExchange: XNYS\nSerial: 7\nWithdraws: 3"
+const replacement = "\nExchange: XNYS\nSerial: 7\nReplaces: 3"
 
 test "a notice with no dates isn't a withdrawal if they may be in an attachment" {
   file = each(
@@ -170,10 +171,22 @@ test "a withdrawal may come with a signature, a logo or the notice that it withd
 
 test "a correction whose sheet is read may have a PDF too" {
   sheet = attached("n.csv", "exchange,serial,replaces,dates,hours\nXNYS,7,3,2027-12-24,closed")
-  cover = withdrawal.replace("Withdraws", each("Withdraws", "Replaces"))
+  cover = each(withdrawal, replacement)
   contents = read_mail("mail", multipart("mixed", [cover, sheet, attached("n.pdf", "%PDF")]))
   expect contents.findings.map(found => found.flaw is none) == [true]
   expect contents.unread == ["mail, n.pdf"]
+}
+
+test "a cover note isn't blamed for a sheet that can't be read" {
+  sheet = attached("n.csv", "exchange,serial,replaces,dates,hours\nXNYS,7,3,2027-02-30,closed")
+  found = findings_in(multipart("mixed", [replacement, sheet]))
+  expect found.map(one => one.source) == ["mail, n.csv"]
+}
+
+test "a withdrawal doesn't excuse a version beside it that replaces with no dates" {
+  (one, other) = each((withdrawal, replacement), (replacement, withdrawal))
+  expect has_flaw(in_both_forms(one, page_of(other)))
+  expect has_flaw(multipart("mixed", [one, attached("n.txt", other)]))
 }
 
 type Small = Int where 1 <= it <= 3
@@ -241,11 +254,12 @@ test "neither version of a body is followed where the other disagrees" (
   plain: Version,
   shown: Version,
 ) {
-  notices = notices_in(in_both_forms(plain.text(), page_of(shown.text())))
+  found = findings_in(in_both_forms(plain.text(), page_of(shown.text())))
   for (one, other) in [(plain, shown), (shown, plain)] {
     is_heading =
       one.closes_on is none and other.closes_on is not none and one.replaces == other.replaces
-    expect notices.count(notice => notice == one.notice()) == Int(not is_heading)
+    expect found.count(finding => finding == read_text("mail", one.text())[0])
+      == Int(not is_heading)
   }
 }
 

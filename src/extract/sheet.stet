@@ -1,7 +1,7 @@
 // Reads a CSV notice sheet. Its columns are named as a notice's fields are, and the rows that share
 // an exchange and a serial make up one notice.
 import csv
-import ./fields { Field, Finding, Label, read_notice, unreadable }
+import ./fields { Field, Finding, Label, means_withdrawal, read_notice, unreadable }
 import ./values { tidy }
 
 pub fn read_sheet(source: Str, text: Str) -> List<Finding> {
@@ -47,6 +47,7 @@ fn is_notice_sheet(text: Str) -> Bool {
 const separators = ascii_set(",;\t|")
 
 fn group_rows(edit reader: csv.Reader, labels: [Label?]) -> List<List<Field>> {
+  withdraws = reader.names.any(name => means_withdrawal(tidy(name)))
   var notices = Map<(Text, Int?), List<Field>>()
   while reader.next() {
     cells = List.filled_by(labels.size, i => tidy(reader.row[i]))
@@ -58,7 +59,7 @@ fn group_rows(edit reader: csv.Reader, labels: [Label?]) -> List<List<Field>> {
     serial = cell(row, :serial)
     heading = [Field { label: :exchange, value: exchange }, Field { label: :serial, value: serial }]
     key = (exchange, serial.parse_digits(10))
-    notices.get_or_insert(key, copy heading).append(row_fields(row))
+    notices.get_or_insert(key, copy heading).append(row_fields(row, withdraws))
   }
 
   notices.values()
@@ -67,12 +68,16 @@ fn group_rows(edit reader: csv.Reader, labels: [Label?]) -> List<List<Field>> {
 // A column that the sheet doesn't have counts as blank.
 fn cell(row: Map<Label?, Text>, label: Label) -> Text { row.get(label) else "" }
 
-fn row_fields(row: Map<Label?, Text>) -> List<Field> {
+fn row_fields(row: Map<Label?, Text>, withdraws: Bool) -> List<Field> {
   has_change = not cell(row, :hours).is_empty() or not cell(row, :zone).is_empty()
   labels: List<Label> = [:replaces, :dates, :hours, :zone]
 
   // Blank dates are kept beside a change, or it would take the dates of the row above.
   labels
-    .map(label => Field { label, value: cell(row, label) })
+    .map(label => Field {
+      label,
+      value: cell(row, label),
+      is_withdrawal: withdraws and label == :replaces,
+    })
     .filter(field => not field.value.is_empty() or (field.label == :dates and has_change))
 }
