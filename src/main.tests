@@ -189,6 +189,75 @@ test "a correction in prose is settled by a sheet with a cover note" with scenar
   })
 }
 
+const overnight_schedules = """
+  Exchange: XSGE
+  Zone: Asia/Shanghai
+  Mon-Fri: 09:00-15:00, 21:00-02:30(+1)
+
+  Exchange: XCME
+  Zone: America/Chicago
+  Mon-Fri: 17:00(-1)-16:00
+  """
+
+const night_close = "Exchange: XSGE\nSerial: 1\nDates: 2027-11-24\nHours: close at 01:00"
+
+fn needs_mark(date: Str, time: Str) -> Text {
+  "box, mail 1 \"Hi\": on {date}, \"close at {time}\" is in a session only on the day before "
+    + "or after. Mark an overnight time (-1) or (+1)"
+}
+
+test "an early close after midnight doesn't close the whole day" with scenarios {
+  with_example(() => {
+    write_file("hours", overnight_schedules)
+    write_file("box", mail(night_close))
+    flaw = needs_mark("2027-11-24", "01:00")
+    expect ask("calendar XSGE 2027-11-24 2027-11-24")
+      == says(3, "unknown: a notice can't be read", "sessions: {flaw}\n")
+    expect ask("check 2027-11-01 2027-12-31") == says(3, "unreadable: {flaw}")
+  })
+}
+
+test "an early close on the eve isn't passed over, though its range begins on days off"
+    with scenarios {
+  with_example(() => {
+    write_file("hours", overnight_schedules)
+    fields = "Dates: 2027-12-25 to 2027-12-27\nHours: close at 20:00"
+    write_file("box", mail("Exchange: XCME\nSerial: 1\n{fields}"))
+    expect ask("next-open XCME 2027-12-20T12:00Z") == says(
+      3,
+      "unknown: a notice can't be read",
+      "sessions: {needs_mark("2027-12-27", "20:00")}\n",
+    )
+  })
+}
+
+test "an early close is followed if it's marked, or is in no session" with scenarios {
+  with_example(() => {
+    correction = """
+      Exchange: XSGE
+      Serial: 2
+      Replaces: 1
+      Dates: 2027-11-24
+      Hours: close at 01:00(+1)
+      Dates: 2027-11-25
+      Hours: close at 18:00
+      Dates: 2027-11-26
+      Hours: close at 08:00
+      Dates: 2027-11-27
+      Hours: close at 01:00
+      """
+
+    write_file("hours", overnight_schedules)
+    write_file("box", mail(correction) + mail(night_close))
+    expect ask("calendar XSGE 2027-11-24 2027-11-27") == says(0, """
+      2027-11-24 Wed  09:00-15:00, 21:00-01:00(+1) Asia/Shanghai  (notice 2)
+      2027-11-25 Thu  09:00-15:00 Asia/Shanghai  (notice 2)
+      2027-11-26 Fri  closed  (notice 2)
+      2027-11-27 Sat  closed  (notice 2)
+      """)
+  })
+}
+
 test "a mailbox that's cut short doesn't withdraw the wrong notice" with scenarios {
   with_example(() => {
     write_file("more", mail("Exchange: XNYS\nSerial: 130\nWithdraws: 125").trim_suffix("5\n\n"))
