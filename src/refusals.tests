@@ -45,3 +45,79 @@ test "a notice with no dates is believed only if all that it names is withdrawn 
   withdrawal = format.mail([("Exchange", "X"), ("Serial", "8"), ("Cancels", "7")])
   expect not is_stopped(weekdays, [garbled, mail, withdrawal])
 }
+
+// Times are drawn in quarters of a day, so that they often meet.
+type Edge = Int where -4 <= it <= 8
+type Nudge = Int where -1 <= it <= 1
+type DayShift = Int where -1 <= it <= 1
+type Weekday = Int where 0 <= it < 7
+type MoreDays = Int where 0 <= it <= 9
+
+fn clock(minute: Int, days: DayShift) -> Text {
+  "{(minute / 60).zero_pad(2)}:{(minute % 60).zero_pad(2)}{["(-1)", "", "(+1)"][days + 1]}"
+}
+
+fn edge_clock(edge: Edge) -> Text {
+  days = min(edge.floor_div(4), 1)
+  clock((edge - 4 * days) * 360, days)
+}
+
+// The exchange trades on one day of the week, from each even edge to the next.
+test "an early close is refused exactly if it has no mark, and only a marked one would end a session" (
+  drawn: Set<Edge>,
+  trades_on: Weekday,
+  first: Weekday,
+  more_days: MoreDays?,
+  format: Format,
+  nudge: Nudge,
+) {
+  set_time_limit(120s)
+  edges = drawn.keys().first_items(6).sorted()
+  sessions = List.filled_by(edges.size / 2, at => (edges[2 * at], edges[2 * at + 1]))
+  hours = sessions.map(((opens, closes)) => "{edge_clock(opens)}-{edge_clock(closes)}").join(", ")
+  weekday = ["Mon", "Tue", "Wed", "Thu", "Fri", "Sat", "Sun"][trades_on]
+  days = "{weekday}: {if sessions.is_empty() { "closed" } else { hours[..] }}"
+
+  // 1 November 2027 is a Monday.
+  until = more_days.map(more => "to {1 + first + more} Nov 2027") else "onward"
+  is_touched = any day in first..=first + (more_days else 99) { day % 7 == trades_on }
+
+  minute = (each(0..=4) * 360 + nudge).clamp(0, 1440)
+  mark = each(-1, 0, 1)
+  ends_session = [-1440, 0, 1440].map(shift => {
+    sessions.any(((opens, closes)) => opens * 360 < minute + shift <= closes * 360)
+  })
+
+  change: Fields = [
+    ("Dates", "{1 + first} Nov 2027 {until}"),
+    ("Hours", "close at {clock(minute, mark)}"),
+  ]
+
+  is_unclear = mark == 0 and is_touched and ends_session.has(true) and not ends_session[1]
+  expect_refusal(format.mail(heading + change), is_unclear, days)
+}
+
+fn in_both_forms(plain: Str, shown: Str) -> Text {
+  "From a@b.example Mon Jan  4 09:00:00 2027\nContent-Type: multipart/alternative; boundary=b\n\n"
+    + "--b\n\n{plain}\n--b\nContent-Type: text/html\n\n<pre>{shown}</pre>\n--b--\n\n"
+}
+
+// A clear change, and one that's nearly the same and isn't, for `overnight`.
+table Pair | clear: Str                  | unclear: Str {
+  night    | "Hours: close at 01:00(+1)" | "Hours: close at 01:00"
+  midnight | "Hours: close at 24:00(-1)" | "Hours: close at 00:00"
+}
+
+const overnight = "Mon-Fri: 21:00-02:30(+1)"
+const dated = "Exchange: X\nSerial: 7\nDates: 2027-11-24"
+
+test "an unclear version of a body isn't let pass for a clear one" {
+  pair = each(Pair.all)
+  (plain, shown) = each((pair.clear, pair.unclear), (pair.unclear, pair.clear))
+  expect_refusal(in_both_forms("{dated}\n{plain}", "{dated}\n{shown}"), true, overnight)
+}
+
+test "an unclear notice can be replaced, even if its HTML is too garbled to say whose it is" {
+  text = "{dated}\n{each(Pair.all).unclear}"
+  expect_refusal(in_both_forms(text, text.replace("Exchange:", "Exchange")), true, overnight)
+}
