@@ -17,8 +17,6 @@
 7. **Do new hours from `DATE onward` become the regular hours?** Here they're a notice like any
    other. So they open the holidays of earlier notices, and a later early close cuts the hours in
    the schedules file instead, which may be longer.
-8. **Is "close at 01:00" after midnight, for a session of 21:00-02:30(+1)?** Here that needs `(+1)`.
-   Without it, the date is closed, with no warning. It could be refused instead.
 9. **Do `Dates` and `Hours` that follow prose belong to the notice above?** Here they do, since
    prose may introduce them. So would those of a webinar in the footer.
 10. **Does `EST` mean New York's time?** Here it's IANA's zone, which is an hour off in summer.
@@ -43,6 +41,8 @@
 - A time that the clocks skip is placed at the jump, and one that they repeat at its first showing.
   A session wholly inside a skipped hour is reported, and doesn't happen.
 - An early close cuts the regular hours of its trading date, not an earlier notice's hours.
+- In deciding whether an early close needs a day mark, a time is inside a session if it's after the
+  opening and no later than the close. Only the schedules file's sessions count.
 - Special hours for a range of dates leave its regular days off closed. A date that's named by
   itself opens even on a day off, and may lie inside a range that has the same hours.
 - Two notices with one serial agree if they make the same changes on the same dates and replace the
@@ -68,7 +68,8 @@
 - A line that comes straight after a field continues it. Quoted lines (`>`) aren't fields. Nor are
   those that HTML quotes from earlier mail, unless it has no notice of its own.
 - A body's plain and HTML versions are both read, and conflict if they disagree. HTML that can't be
-  read is let pass if the plain text gives that notice's dates, unless a field is struck out.
+  read is let pass if the plain text gives that notice's dates, unless a field is struck out or the
+  HTML is refused only as ambiguous: for an early close with no day mark, or for having no dates.
 - In a text with several notices, each begins with the paragraph that names its exchange. Every
   exchange is stopped if a notice then has two serials, or if the first has the same label both
   before and after its `Exchange` line.

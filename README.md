@@ -73,6 +73,10 @@ makes its notice unreadable.
 | `Zone` | for the dates above it: the zone that their hours are in. `Time zone` means the same |
 | `Reason` | anything |
 
+An early close marks its day as a session does, as in `close at 01:00(+1)`. With no mark, the notice
+is unreadable if on any of its dates that time is inside one of the date's regular sessions on the
+day before or after, and inside none on the day itself.
+
 An attached sheet is a CSV file with those labels as its columns. Its rows that share an exchange
 and a serial are one notice.
 

@@ -20,6 +20,7 @@ pub table Timetable | line: Str {
   with_lunch        | "Mon-Fri: 09:00-12:00, 13:00-16:00"
   from_the_eve      | "Mon-Fri: 17:00(-1)-16:15"
   from_sunday       | "Sun-Thu: 00:10-01:45, 02:15-11:30"
+  past_midnight     | "Mon-Fri: 09:00-15:00, 21:00-02:30(+1)"
 }
 
 pub table Change | label: Str | value: Str {
@@ -29,6 +30,8 @@ pub table Change | label: Str | value: Str {
   morning        | "Hours"    | "09:00-11:00"
   late           | "Hours"    | "close at 20:00"
   small_hours    | "Hours"    | "close at 02:20"
+  on_the_eve     | "Hours"    | "close at 20:00(-1)"
+  after_midnight | "Hours"    | "close at 02:20(+1)"
   night          | "Hours"    | "01:00-02:00, 02:00-03:00, 04:00-06:00"
   brief          | "Hours"    | "00:20-00:40, 01:35-02:05, 02:10-02:25, 02:50-03:05"
   overnight      | "Hours"    | "18:00-10:00(+1)"

@@ -52,7 +52,8 @@ fn main() -> u8 {
 type Desk { schedules: Map<Text, Schedule>, archive: Archive }
 
 fn run(options: Options) -> wording.Verdict {
-  desk = Desk { schedules: read_schedules(options.schedules), archive: read_archive(options.mail) }
+  listed = read_schedules(options.schedules)
+  desk = Desk { archive: read_archive(options.mail, listed), schedules: listed }
   report = match options.command {
     :status(exchange, text) => {
       instant = parse_instant(text)
@@ -112,11 +113,11 @@ fn read_schedules(file: cli.File) -> Map<Text, Schedule> {
   schedules.parse(text) catch e { fail invalid("{file.text()}: line {e.line}: {e.reason}") }
 }
 
-fn read_archive(files: [cli.File]) -> Archive {
+fn read_archive(files: [cli.File], listed: Map<Text, Schedule>) -> Archive {
   var archive = Archive()
   for file in files {
     var reader = io.reader(file.path())
-    archive.add_mailbox(file.text(), () => reader.next()) catch e {
+    archive.add_mailbox(file.text(), listed, () => reader.next()) catch e {
       if e is io.Error(problem) { fail problem }
       fail invalid("{file.text()}: {e}")
     }

@@ -23,6 +23,7 @@ fn World.regular(self, day: Int) -> List<Span> {
     :with_lunch if name is not ("Sat" | "Sun") => [(540, 720), (780, 960)]
     :from_the_eve if name is not ("Sat" | "Sun") => [(-420, 975)]
     :from_sunday if name is not ("Fri" | "Sat") => [(10, 105), (135, 690)]
+    :past_midnight if name is not ("Sat" | "Sun") => [(540, 900), (1260, 1590)]
     else => []
   }
 }
@@ -31,8 +32,31 @@ fn until(hours: [Span], cutoff: Int) -> List<Span> {
   hours.map(((from, to)) => (from, min(to, cutoff))).filter(((from, to)) => from < to)
 }
 
+// It has no day mark, and on one of its dates its time is only in a session on another day.
+fn World.is_refused(self, sent: Draw) -> Bool {
+  time = match sent.change {
+    :half_day => 660
+    :late => 1200
+    :small_hours => 140
+    else => return false
+  }
+
+  any day in sent.first..=sent.last {
+    inside = [-1, 0, 1].filter(shift => {
+      @regular(day).any(((from, to)) => from < time + shift * 1440 <= to)
+    })
+
+    not inside.is_empty() and not inside.has(0)
+  }
+}
+
+fn World.stops(self, sent: Draw) -> Bool { @is_refused(sent) and not @is_gone(sent.serial) }
+
+fn World.is_stopped(self) -> Bool { @all.any(sent => @stops(sent)) }
+
 fn World.hours_in(self, sent: Draw, day: Int) -> List<Span>? {
   if sent.change.label != "Hours" or day < sent.first or sent.last < day { return none }
+  if @is_refused(sent) { return none }
 
   usual = @regular(day)
   if usual.is_empty() and sent.first < sent.last and not sent.is_listed { return usual }
@@ -42,6 +66,8 @@ fn World.hours_in(self, sent: Draw, day: Int) -> List<Span>? {
     :morning => [(540, 660)]
     :late => until(usual, 1200)
     :small_hours => until(usual, 140)
+    :on_the_eve => until(usual, -240)
+    :after_midnight => until(usual, 1580)
     :night => [(60, 120), (120, 180), (240, 360)]
     :brief => [(20, 40), (95, 125), (130, 145), (170, 185)]
     :overnight => [(1080, 2040)]
@@ -260,6 +286,10 @@ fn World.calendar(self, days: [ModelDay]) -> Report {
 // A mail is named only as far as its number.
 fn World.check(self, days: [ModelDay]) -> Report {
   var problems = List<Text>(), notes = List<Text>()
+  for index, sent in @all {
+    if @stops(sent) { problems.push("unreadable: box, mail {index + 1}") }
+  }
+
   for serial in 1..=7 {
     versions = @all.filter(sent => sent.serial == serial)
     matters = not @is_gone(serial)
@@ -301,10 +331,11 @@ type Desk { archive: Archive, schedules: Map<Text, calendar.Schedule>, range: Da
 fn World.desk(self, more_mail: Str = "") -> Desk {
   mailbox = @all.map(sent => sent.mail(@season)).join("") + more_mail
   var archive = Archive(), unread: List<u8>? = copy mailbox.bytes
-  archive.add_mailbox("box", () => unread.take())
+  listed = schedules.parse("Exchange: X\nZone: {@season.zone}\n{@timetable.line}")
+  archive.add_mailbox("box", listed, () => unread.take())
   Desk {
     archive,
-    schedules: schedules.parse("Exchange: X\nZone: {@season.zone}\n{@timetable.line}"),
+    schedules: listed,
     range: DateRange { first: @season.date(-4).day_number(), last: @season.date(11).day_number() },
   }
 }
@@ -333,8 +364,13 @@ test "the answers are the model's, in whichever order the mail is read" (
   set_time_limit(120s)
   world = World { season, timetable, all: sent_from(drawn) }
   days = world.days()
-  real = World { ..world, all: if is_reversed { world.all.reversed() } else { world.all } }.desk()
-    .calendar()
+  desk = World { ..world, all: if is_reversed { world.all.reversed() } else { world.all } }.desk()
+  if world.is_stopped() {
+    expect desk.calendar() fails archive.Blocked { .. }
+    return
+  }
+
+  real = desk.calendar()
 
   // Every hour is asked about, and both sides of each edge.
   var instants = Set.of(List.filled_by(180, hour => (hour - 30) * 60))
@@ -357,8 +393,12 @@ test "calendar and check print what the model does" (
   world = World { season, timetable, all: sent_from(drawn) }
   days = world.days()
   desk = world.desk()
-  expect listing.list_days(desk.calendar(), desk.range) == world.calendar(days)
   expect desk.check() == world.check(days)
+  if world.is_stopped() {
+    expect desk.calendar() fails archive.Blocked { .. }
+  } else {
+    expect listing.list_days(desk.calendar(), desk.range) == world.calendar(days)
+  }
 }
 
 test "an unreadable notice stops every answer, and leaves no trace once it's replaced" (

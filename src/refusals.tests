@@ -10,7 +10,7 @@ const heading: Fields = [("Exchange", "X"), ("Serial", "7")]
 fn is_stopped(days: Str, mails: [Text]) -> Bool {
   listed = schedules.parse("Exchange: X\nZone: UTC\n{days}")
   var archive = Archive(), unread: List<u8>? = copy mails.join("").bytes
-  archive.add_mailbox("box", () => unread.take())
+  archive.add_mailbox("box", listed, () => unread.take())
   _ = archive.calendar_for("X", listed["X"]) catch Blocked(_) { return true }
   false
 }

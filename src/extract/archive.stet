@@ -7,6 +7,7 @@ import engine/calendar { Calendar, Schedule }
 import engine/notices { Notice }
 import extra/mbox
 import extra/mime
+import ./ambiguity { refuse_if_ambiguous }
 import ./fields { Finding, unreadable }
 import ./mail { Contents, read_mail }
 
@@ -22,6 +23,7 @@ pub fn Archive.new() -> Archive { Archive {} }
 pub fn Archive.add_mailbox<E>(
   edit self,
   name: Str,
+  schedules: Map<Text, Schedule>,
   next_chunk: fn() -> List<u8>? fails E | mbox.FormatError | mbox.TooLargeError,
 ) fails E | mbox.FormatError | mbox.TooLargeError {
   var reader = mbox.Reader.new(), number = 0, last_byte: u8 = '\n'
@@ -43,7 +45,7 @@ pub fn Archive.add_mailbox<E>(
     source = "{name}, mail {number} \"{subject}\""
     Contents { findings, unread } = read_mail(source, message.bytes)
     if findings.is_empty() { @without_notice.push(source) } else { @unread.append(unread) }
-    @findings.append(findings)
+    for finding in take findings { @findings.push(refuse_if_ambiguous(finding, schedules)) }
   }
 
   // What's left of a line may still make sense, as "Replaces: 12" does for "Replaces: 125".

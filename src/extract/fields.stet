@@ -1,6 +1,7 @@
 // Builds a notice from its labeled fields, whether they came from a body or from a sheet.
 pub module
 
+import engine/hours { Minute }
 import engine/notices { Entry, HoursChange, Notice, Serial, date_of, normalize }
 import ./values { Invalid, invalid }
 
@@ -42,6 +43,7 @@ pub data Finding {
   exchange: Text? = none,
   notice: Notice? = none,
   flaw: Flaw? = none,
+  unmarked_closes: List<Entry<Minute>> = [],  // its early closes that have no (-1) or (+1)
 } where notice is none or exchange is not none, notice is not none or flaw is not none
 
 pub fn unreadable(source: Str, reason: Str) -> Finding {
@@ -56,7 +58,7 @@ pub fn Finding.spoiled(self, flaw: Flaw) -> Finding {
   claim result.exchange == @exchange and result.notice?.serial == @notice?.serial
 
   heading = @notice.map(notice => Notice { serial: notice.serial, replaces: notice.replaces })
-  Finding { ..self, notice: heading, flaw }
+  Finding { ..self, notice: heading, flaw, unmarked_closes: [] }
 }
 
 pub fn read_notice(source: Str, fields: [Field]) -> Finding {
@@ -84,12 +86,12 @@ pub fn read_notice(source: Str, fields: [Field]) -> Finding {
     return Finding { source, exchange, notice: heading, flaw: :invalid(reason) }
   }
 
-  notice = with_changes(heading, fields) catch e {
+  (notice, unmarked_closes) = with_changes(heading, fields) catch e {
     return Finding { source, exchange, notice: heading, flaw: :invalid(e.reason) }
   }
 
   flaw = if notice.has_changes() { none } else { flaw_without_dates(fields) }
-  Finding { source, exchange, notice, flaw }
+  Finding { source, exchange, notice, flaw, unmarked_closes }
 }
 
 // A notice with no dates has to be a withdrawal, and no more.
@@ -151,8 +153,10 @@ fn sections_of(fields: [Field]) -> List<Section> fails Invalid {
   sections
 }
 
-fn with_changes(heading: Notice, fields: [Field]) -> Notice fails Invalid {
+// Also returns the early closes with no day mark, since "24:00" and "00:00(+1)" are one Minute.
+fn with_changes(heading: Notice, fields: [Field]) -> (Notice, List<Entry<Minute>>) fails Invalid {
   var hours = List<Entry<HoursChange>>(), zones = List<Entry<Text>>()
+  var unmarked = List<Entry<Minute>>()
   for section in sections_of(fields) {
     ranges = values.parse_dates(section.dates)
     if section.hours is none and section.zone is none {
@@ -162,19 +166,21 @@ fn with_changes(heading: Notice, fields: [Field]) -> Notice fails Invalid {
     if section.hours is some(text) {
       change = values.parse_hours_change(text)
       hours.append(ranges.map(range => hours_entry(range, change)))
+      if change is :early_close(cutoff) and not values.has_day_mark(text) {
+        unmarked.append(ranges.map(range => entry_for(range, cutoff)))
+      }
     }
 
     if section.zone is some(text) {
       change = values.parse_zone(text)
-      zones.append(ranges.map(range => Entry { first: range.first, last: range.last, change }))
+      zones.append(ranges.map(range => entry_for(range, change)))
     }
   }
 
-  (Notice {
-    ..heading,
-    hours: normalize(without_repeats(hours)),
-    zones: normalize(zones),
-  }) catch e {
+  {
+    notice = Notice { ..heading, hours: normalize(without_repeats(hours)), zones: normalize(zones) }
+    (notice, normalize(unmarked))
+  } catch e {
     fail invalid("it contradicts itself about {date_of(e.day)}")
   }
 }
@@ -186,6 +192,10 @@ fn hours_entry(range: values.DateRange, given: HoursChange) -> Entry<HoursChange
     else => given
   }
 
+  entry_for(range, change)
+}
+
+fn entry_for<T>(range: values.DateRange, take change: T) -> Entry<T> {
   Entry { first: range.first, last: range.last, change }
 }
 

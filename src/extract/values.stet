@@ -133,6 +133,9 @@ fn parse_minute(text: Str) -> Minute fails Invalid {
   days * minutes_per_day + (parse_clock(clock.trim()) else fail not_a_time)
 }
 
+// For hours that can be read, returns whether they have a (-1) or a (+1).
+pub fn has_day_mark(text: Str) -> Bool { text.has('(') }
+
 fn parse_clock(text: Str) -> Int? {
   if text == "24:00" { return minutes_per_day }
   if text.size != "09:30".size { return none }
