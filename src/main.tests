@@ -258,6 +258,40 @@ test "an early close is followed if it's marked, or is in no session" with scena
   })
 }
 
+const zone_forms =
+  "Give a name with a slash, such as America/New_York, or UTC, or an offset such " + "as UTC-05:00"
+
+test "EST doesn't move New York's close by an hour in summer" with scenarios {
+  with_example(() => {
+    fields = "Dates: 2027-07-02\nHours: close at 13:00\nTime zone: EST"
+    write_file("box", mail("Exchange: XNYS\nSerial: 1\n{fields}"))
+    flaw = "box, mail 1 \"Hi\": the time zone \"EST\" is ambiguous. {zone_forms}"
+    expect ask("status XNYS 2027-07-02T13:30-04:00")
+      == says(3, "unknown: a notice can't be read", "sessions: {flaw}\n")
+    expect ask("check 2027-07-01 2027-12-31") == says(3, "unreadable: {flaw}")
+  })
+}
+
+test "GMT doesn't move London's regular hours in summer" with scenarios {
+  with_example(() => {
+    write_file("hours", "Exchange: XLON\nZone: GMT\nMon-Fri: 08:00-16:30\n")
+    write_file("box", mail("Exchange: XLON\nSerial: 1\nDates: 2027-12-27\nHours: closed"))
+    expect ask("status XLON 2027-07-02T16:00Z")
+      == refuses("hours: line 2: the time zone \"GMT\" is ambiguous. {zone_forms}")
+  })
+}
+
+test "a zone may be UTC or a fixed offset" with scenarios {
+  with_example(() => {
+    fields = "Dates: 2027-07-01\nZone: UTC\nDates: 2027-07-02\nZone: UTC-05:00"
+    write_file("box", mail("Exchange: XNYS\nSerial: 1\n{fields}"))
+    expect ask("calendar XNYS 2027-07-01 2027-07-02") == says(0, """
+      2027-07-01 Thu  09:30-16:00 UTC  (notice 1)
+      2027-07-02 Fri  09:30-16:00 UTC-05:00  (notice 1)
+      """)
+  })
+}
+
 test "a mailbox that's cut short doesn't withdraw the wrong notice" with scenarios {
   with_example(() => {
     write_file("more", mail("Exchange: XNYS\nSerial: 130\nWithdraws: 125").trim_suffix("5\n\n"))
