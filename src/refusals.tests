@@ -1,5 +1,6 @@
 // Draws notices that can be read but may mean something else, beside ones that are like them and
 // are clear. Each has to stop its exchange exactly when it's unclear, and only until it's replaced.
+import tzdata
 import extract/archive { Archive, Blocked }
 import extract/schedules
 import ./cases { Fields, Format }
@@ -97,6 +98,25 @@ test "an early close is refused exactly if it has no mark, and only a marked one
   expect_refusal(format.mail(heading + change), is_unclear, days)
 }
 
+test "a notice or a schedule takes a zone exactly if it has a slash, or is UTC or an offset" {
+  set_time_limit(120s)
+  offsets: List<Text> = ["UTC+00:00", "UTC-05:00", "UTC+05:45"]
+  unknown: List<Text> = ["EDT", "ET", "utc", "UTC+4", "GMT+01:00", "New York", "America/Gotham"]
+  for at, name in tzdata.names() + offsets + unknown {
+    is_clear = not unknown.has(name) and (name.has('/') or name == "UTC" or offsets.has(name))
+    format = Format.all[at % Format.all.size]
+    expect_refusal(format.mail(heading + [("Dates", "2027-07-02"), ("Zone", name)]), not is_clear)
+
+    _ = schedules.parse("Exchange: X\nZone: {name}\n{weekdays}") catch e {
+      expect not is_clear and e.line == 2
+      expect e.reason.contains("\"{name}\"") and e.reason.contains("America/New_York")
+      continue
+    }
+
+    expect is_clear
+  }
+}
+
 fn in_both_forms(plain: Str, shown: Str) -> Text {
   "From a@b.example Mon Jan  4 09:00:00 2027\nContent-Type: multipart/alternative; boundary=b\n\n"
     + "--b\n\n{plain}\n--b\nContent-Type: text/html\n\n<pre>{shown}</pre>\n--b--\n\n"
@@ -106,6 +126,7 @@ fn in_both_forms(plain: Str, shown: Str) -> Text {
 table Pair | clear: Str                  | unclear: Str {
   night    | "Hours: close at 01:00(+1)" | "Hours: close at 01:00"
   midnight | "Hours: close at 24:00(-1)" | "Hours: close at 00:00"
+  zone     | "Zone: America/New_York"    | "Zone: EST"
 }
 
 const overnight = "Mon-Fri: 21:00-02:30(+1)"
