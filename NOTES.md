@@ -19,7 +19,6 @@
    the schedules file instead, which may be longer.
 9. **Do `Dates` and `Hours` that follow prose belong to the notice above?** Here they do, since
    prose may introduce them. So would those of a webinar in the footer.
-10. **Does `EST` mean New York's time?** Here it's IANA's zone, which is an hour off in summer.
 11. **Should any CSV file with a cell such as `serial` or `hours` stop every exchange?** Here it
     does, since it may be a notice sheet with a bad header. So a list of fees can need a person.
 
@@ -69,7 +68,8 @@
   those that HTML quotes from earlier mail, unless it has no notice of its own.
 - A body's plain and HTML versions are both read, and conflict if they disagree. HTML that can't be
   read is let pass if the plain text gives that notice's dates, unless a field is struck out or the
-  HTML is refused only as ambiguous: for an early close with no day mark, or for having no dates.
+  HTML is refused only as ambiguous: for a zone such as `EST`, for an early close with no day mark,
+  or for having no dates.
 - In a text with several notices, each begins with the paragraph that names its exchange. Every
   exchange is stopped if a notice then has two serials, or if the first has the same label both
   before and after its `Exchange` line.

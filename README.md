@@ -46,7 +46,8 @@ comment.
     Zone: Asia/Tokyo
     Mon-Fri: 09:00-11:30, 12:30-15:30
 
-A zone is an IANA name, or a fixed offset such as `UTC+04:00`. A time on the day before or after its
+A zone is an IANA name that has a slash, or `UTC`, or a fixed offset such as `UTC+04:00`. Any other,
+such as `EST` or `GMT`, is refused, here and in a notice. A time on the day before or after its
 trading date is marked, as in `17:00(-1)-16:00` or `21:00-02:30(+1)`.
 
 ## Notices

@@ -43,7 +43,16 @@ pub table Change | label: Str | value: Str {
 }
 
 pub type Format = plain | html | sheet | text_file | forwarded
-pub type Fault = bad_date | bad_replaces | misspelled | unknown_column | in_pdf
+
+pub type Fault =
+  | bad_date
+  | bad_replaces
+  | misspelled
+  | unknown_column
+  | in_pdf
+  | no_dates
+  | bare_zone
+
 pub type Number = Int where 1 <= it <= 7
 pub type Offset = Int where 0 <= it <= 4
 
@@ -105,6 +114,8 @@ pub fn faulty_mail(serial: Number, fault: Fault, format: Format) -> Text {
     :misspelled => written(format, heading + holiday + [("Reason", "a slip"), ("Replace", "0")])
     :unknown_column => written(:sheet, heading + holiday + [("Remarks", "")])
     :in_pdf => with_file(written(format, heading + [("Withdraws", "0")]), "hours.pdf", "%PDF")
+    :no_dates => written(format, heading + [("Replaces", "0")])
+    :bare_zone => written(format, heading + holiday + [("Zone", "EST")])
   })
 }
 

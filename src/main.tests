@@ -373,7 +373,7 @@ test "check lists what a person has to settle" with scenarios {
         version 1: box, mail 3 "Christmas Eve"
         version 1: more, mail 1 "Hi"
         version 2: box, mail 4 "Christmas Eve hours"
-      unreadable: more, mail 3 "Hi": "Tokyo" isn't a known time zone
+      unreadable: more, mail 3 "Hi": "Tokyo" isn't a known time zone. {zone_forms}
       overlap: XTKS on 2027-01-05, with a session of 2027-01-06
       overlap: XTKS on 2027-01-06, with a session of 2027-01-05
       clock shift: XCME on 2027-03-14, the session at 02:30 starts in a skipped hour

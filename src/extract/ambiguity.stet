@@ -5,6 +5,7 @@ import engine/calendar { Schedule }
 import engine/hours { Hours, Minute, Week, close_early, minutes_per_day }
 import engine/notices { Day, Entry, date_of, regular_hours }
 import ./fields { Finding }
+import ./values { zone_ambiguity }
 
 pub fn refuse_if_ambiguous(take finding: Finding, schedules: Map<Text, Schedule>) -> Finding {
   claim result.flaw is not none or result == finding
@@ -12,7 +13,16 @@ pub fn refuse_if_ambiguous(take finding: Finding, schedules: Map<Text, Schedule>
     every close in finding.unmarked_closes { is_clear(close, schedules[code].week) }
   }
 
-  finding.spoiled(:invalid(close_problem(finding, schedules) else return finding))
+  reason = zone_problem(finding) else close_problem(finding, schedules) else return finding
+  finding.spoiled(:invalid(reason))
+}
+
+fn zone_problem(finding: Finding) -> Text? {
+  for entry in (try finding.notice).zones {
+    if zone_ambiguity(entry.change) is some(reason) { return reason }
+  }
+
+  none
 }
 
 fn close_problem(finding: Finding, schedules: Map<Text, Schedule>) -> Text? {

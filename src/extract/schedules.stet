@@ -7,7 +7,7 @@ pub module
 
 import engine/calendar { Schedule }
 import engine/hours { Hours, has_overlap }
-import ./values { Invalid, invalid, parse_exchange, parse_hours, parse_zone, tidy }
+import ./values { Invalid, invalid, parse_exchange, parse_hours, parse_zone, tidy, zone_ambiguity }
 
 pub data ScheduleError { line: Int, reason: Text }
 
@@ -49,6 +49,7 @@ fn add_line(edit drafts: List<Draft>, number: Int, line: Str) fails Invalid {
   if label == "zone" {
     if draft.zone_name is not none { fail invalid("{draft.exchange} already has a zone") }
     draft.zone_name = parse_zone(value)
+    if zone_ambiguity(value) is some(reason) { fail invalid(reason) }
     return
   }
 

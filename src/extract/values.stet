@@ -39,9 +39,23 @@ pub fn parse_serials(text: Str) -> List<Serial> fails Invalid {
   text.split(',').list().map(item => parse_serial(item.trim()))
 }
 
+const zone_forms =
+  "Give a name with a slash, such as America/New_York, or UTC, or an offset such as UTC-05:00"
+
+// Takes any name that the database has, even one that `zone_ambiguity` goes on to refuse.
 pub fn parse_zone(name: Str) -> Text fails Invalid {
-  if clocks.load_zone(name) is none { fail invalid("\"{name}\" isn't a known time zone") }
+  if clocks.load_zone(name) is none {
+    fail invalid("\"{name}\" isn't a known time zone. {zone_forms}")
+  }
+
   name
+}
+
+// Returns why a known zone can't be followed, if it can't. The database's EST has no summer time,
+// but someone who writes that may well mean New York's clocks.
+pub fn zone_ambiguity(name: Str) -> Text? {
+  if name.has('/') or name.starts_with("UTC") { return none }
+  "the time zone \"{name}\" is ambiguous. {zone_forms}"
 }
 
 // Reads 2027-12-24, 24 December 2027 or 24 Dec 2027. A form like 01/02/2027 would need a guess.
