@@ -1,30 +1,12 @@
 # Notes
 
 ## Open questions about the spec
-1. **If notice 3 replaces 2, and 2 had replaced 1, does 1 come back?** Here it doesn't: a
-   correction of a correction shouldn't revive the first mistake. So the `Replaces` line of a
-   replaced notice still counts, and nothing else in it does. But if 2 named 1 by mistake,
-   withdrawing 2 doesn't bring back 1's holiday, and nothing warns of that.
-2. **Does a later change of time zone cancel an earlier holiday on the same date?** Here it
-   doesn't. Hours and zones are settled apart, and the later notice wins within each.
-3. **Where does the weekly schedule come from, and what does a notice look like?** The spec doesn't
-   say. The desk keeps the schedules in a file, and a notice is a set of labeled lines or CSV rows.
-   Prose isn't interpreted.
-4. **Is "later-issued" the serial or the mail's date?** Here it's the higher serial, since mail is
-   delayed, resent and forwarded.
-5. **Is a notice with no dates a withdrawal, if it comes with a PDF?** Here it's unreadable, since
-   the PDF may hold corrected hours. So a true withdrawal with a PDF needs a person too.
-7. **Do new hours from `DATE onward` become the regular hours?** Here they're a notice like any
-   other. So they open the holidays of earlier notices, and a later early close cuts the hours in
-   the schedules file instead, which may be longer.
-9. **Do `Dates` and `Hours` that follow prose belong to the notice above?** Here they do, since
-   prose may introduce them. So would those of a webinar in the footer.
-11. **Should any CSV file with a cell such as `serial` or `hours` stop every exchange?** Here it
-    does, since it may be a notice sheet with a bad header. So a list of fees can need a person.
+None.
 
 ## Rules that must always hold
 1. Every session opens before it closes, and no two sessions of an exchange overlap.
-2. A notice that has been replaced never affects any answer.
+2. A notice that has been replaced never affects any answer, even if it's unreadable, except that
+   what it replaced stays replaced.
 3. An answer doesn't depend on the order in which the notices were read.
 4. An early close never makes a session longer than that day's regular session.
 5. When two notices touch the same date, the later-issued one wins.
@@ -35,6 +17,16 @@
    open or closed while it stands.
 
 ## Other rules
+- The desk keeps the weekly schedules in a file, and a notice is a set of labeled lines or CSV rows.
+  Prose isn't interpreted.
+- The later-issued notice is the one with the higher serial, whatever the dates of the mails.
+- A replaced notice never comes back, even if the one that replaced it is replaced or withdrawn. Its
+  dates need a new notice.
+- Hours and zones are settled apart, and the later notice wins within each. So a change of zone
+  doesn't cancel an earlier holiday.
+- New hours from `DATE onward` are a notice like any other, and don't become the regular hours. So
+  they open the holidays of earlier notices, and a later early close cuts the hours in the schedules
+  file instead, which may be longer.
 - A session includes its opening instant but not its close.
 - `next-open` gives the first session that opens after the instant, even if one is under way.
 - A time that the clocks skip is placed at the jump, and one that they repeat at its first showing.
@@ -47,7 +39,8 @@
 - Two notices with one serial agree if they make the same changes on the same dates and replace the
   same serials, however they're worded. Hours are compared by the sessions that they come to, and
   zones by name. A range's dates include its days off, since it overrules an earlier notice that
-  opened one. If they don't agree, every date that either would win is unknown.
+  opened one. So "Fri to Mon" conflicts with "Fri, Mon", and so do two names for one zone. If they
+  don't agree, every date that either would win is unknown.
 - If only some versions of a conflict replace a notice, that notice is in dispute too, until
   another replaces it.
 - If sessions of two dates would overlap, both dates are unknown. A weekly schedule that overlaps
@@ -73,8 +66,10 @@
 - In a text with several notices, each begins with the paragraph that names its exchange. Every
   exchange is stopped if a notice then has two serials, or if the first has the same label both
   before and after its `Exchange` line.
-- Prose may come before `Dates`, but a notice is unreadable if prose parts its `Hours` or `Zone`
-  from their dates, since those lines may be a signature's.
+- `Dates` that follow prose belong to the notice above, with their `Hours` or `Zone`. But a notice
+  is unreadable if prose parts those from their dates, since they may be a signature's.
+- A CSV file with a cell such as `serial` or `hours` is taken as a notice sheet. If it doesn't say
+  whose notices it holds, it stops every exchange, so a list of fees can need a person.
 - HTML is read as it's shown, so text that a tag hides is skipped. A style sheet is followed only
   where it strikes out a tag or a class.
 - A misspelled field makes its notice unreadable. Straight after a field, that's any line with an
@@ -83,8 +78,9 @@
   and whose value suits it, apart from `Date:`. Or it's a line that gives dates and a next one that
   gives hours or a zone, under any labels.
 - A notice with no dates is unreadable if its mail has an attachment in which no notice is found,
-  since the dates may be there. Signatures, contact cards and pictures embedded in the body don't
-  count. A notice that gives dates is taken as whole, and only `check` lists such an attachment.
+  since the dates may be there. So a true withdrawal with a PDF needs a person too. Signatures,
+  contact cards and pictures embedded in the body don't count. A notice that gives dates is taken as
+  whole, and only `check` lists such an attachment.
 - A body that only repeats its attachment's exchange, serial and replacements is a cover note, not
   a second version, unless the attachment says no more either. Any other versions that share a mail
   are compared as if they had come apart.

@@ -81,6 +81,13 @@ day before or after, and inside none on the day itself.
 An attached sheet is a CSV file with those labels as its columns. Its rows that share an exchange
 and a serial are one notice.
 
+## Limits
+- The prose of a withdrawal isn't read, so new hours in its sentences or embedded pictures are
+  missed.
+- Withdrawing a notice doesn't revive what it replaced. Those dates need a new notice.
+- Labeled dates and hours in a footer, such as a webinar's, join the notice above.
+- A mailbox that's cut between two lines looks whole.
+
 ## What's proved and what's tested
 The proofs begin at the notices and schedules as they were read, and end at the answer, before it's
 put into words. They take the zone rules on trust. Those about overlaps and answers also suppose
@@ -115,14 +122,19 @@ Proved:
 - **An unreadable notice stops an exchange's answers** exactly while it may be for that exchange and
   hasn't been replaced. No notice is taken as a bare withdrawal if its mail has an attachment that
   was found unread. Finding what's unreadable or unread is only tested.
+- **A notice with no dates is a withdrawal only if** every field that names earlier serials was read
+  as `Withdraws` or `Cancels`. Telling those labels from the others, and a cover note from a notice,
+  is only tested.
+- **An early close that needs a day mark is refused,** on whichever of its dates it needs one. If an
+  unmarked time is accepted, and a regular session of that date runs through it on any of the three
+  days, the date's hours end at that time. Finding the unmarked times, and that no other early close
+  is refused, are only tested.
 
 Checked on every run: each date that's worked out lies within the few days in which overlaps are
 looked for, and the hours that are read are in order.
 
 Only tested: reading mail, sheets and schedules, telling fields from prose and from text that's
-struck out, hidden or quoted, spotting misspelled labels, the command line, and all output,
-including the warnings of skipped hours. A slow model checks the reports of all four commands on
-generated mail: plain, HTML, attached and forwarded, for three schedules around four clock changes.
-On an archive of 100,000 short mails, an answer takes under a second.
-
-Nothing checks prose, so new hours in a withdrawal's sentences or embedded pictures aren't read.
+struck out, hidden or quoted, spotting misspelled labels, refusing zones such as `EST`, the command
+line, and all output, including the warnings of skipped hours. A slow model checks the reports of
+all four commands on generated mail: plain, HTML, attached and forwarded, for four schedules around
+four clock changes. On an archive of 100,000 short mails, an answer takes under a second.
