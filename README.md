@@ -127,8 +127,8 @@ Proved:
   is only tested.
 - **An early close that needs a day mark is refused,** on whichever of its dates it needs one. If an
   unmarked time is accepted, and a regular session of that date runs through it on any of the three
-  days, the date's hours end at that time. Finding the unmarked times, and that no other early close
-  is refused, are only tested.
+  days, the hours that it gives the date end at that time. Finding the unmarked times, and that no
+  other early close is refused, are only tested.
 
 Checked on every run: each date that's worked out lies within the few days in which overlaps are
 looked for, and the hours that are read are in order.

@@ -64,7 +64,7 @@ fn edge_clock(edge: Edge) -> Text {
 }
 
 // The exchange trades on one day of the week, from each even edge to the next.
-test "an early close is refused exactly if it has no mark, and only a marked one would end a session" (
+test "an early close is refused exactly if it needs a day mark that it lacks" (
   drawn: Set<Edge>,
   trades_on: Weekday,
   first: Weekday,
