@@ -1,20 +1,28 @@
 # Notes
 
 ## Open questions about the spec
-None.
+- `Weekly hours` has the guards against misspelling, yet mail without it is to be answered as
+  before. The two clash where a line gives a week under another label. For now that makes a notice
+  unreadable only if the label is nearly right, as `Weekday hours` is, or if it has the word "week"
+  or "weekly" and follows a line of dates. So a signature's `Office hours: Mon-Fri 09:00-17:00` is
+  still prose, but so is `New hours: Mon-Fri 10:00-15:00`. Should that be refused too?
 
 ## Rules that must always hold
 1. Every session opens before it closes, and no two sessions of an exchange overlap.
 2. A notice that has been replaced never affects any answer, even if it's unreadable, except that
    what it replaced stays replaced.
 3. An answer doesn't depend on the order in which the notices were read.
-4. An early close never makes a session longer than that day's regular session.
+4. An early close never makes a session longer than its date's regular hours. Those come from the
+   highest serial that gives the date a week and hasn't been replaced, or else from the schedules.
 5. When two notices touch the same date, the later-issued one wins.
 6. Nothing is guessed. If an answer rests on notices that disagree, or on one that can't be read,
    it's "unknown".
 7. Sessions follow the local wall clock, and one that starts in a skipped hour is reported.
 8. A notice that says it replaces another, and gives no dates, never leaves its exchange answering
    open or closed while it stands.
+9. Weekly hours never give a session to a date whose winning `Hours` are `closed`, whatever the
+   serials.
+10. A replaced notice's week affects no answer, conflict or refusal.
 
 ## Other rules
 - The desk keeps the weekly schedules in a file, and a notice is a set of labeled lines or CSV rows.
@@ -22,37 +30,50 @@ None.
 - The later-issued notice is the one with the higher serial, whatever the dates of the mails.
 - A replaced notice never comes back, even if the one that replaced it is replaced or withdrawn. Its
   dates need a new notice.
-- Hours and zones are settled apart, and the later notice wins within each. So a change of zone
-  doesn't cancel an earlier holiday.
+- Weeks, hours and zones are settled apart, and the later notice wins within each. So a new week or
+  a change of zone doesn't cancel an earlier holiday.
+- The notice that gives a date its week is cited with the others, even if the date is closed or has
+  other hours. When `status` says `closed`, it cites none.
+- If that notice is in dispute, the date is unknown, even on a holiday. Where several of a date's
+  notices are, the answer names the week's, then the hours', then the zone's.
 - New hours from `DATE onward` are a notice like any other, and don't become the regular hours. So
-  they open the holidays of earlier notices, and a later early close cuts the hours in the schedules
-  file instead, which may be longer.
+  they open the holidays of earlier notices and overrule any week, and a later early close cuts the
+  regular hours instead, which may be longer. For `check`, a range that ends on 9998-12-31 is
+  open-ended too, and any version of a conflict counts.
 - A session includes its opening instant but not its close.
 - `next-open` gives the first session that opens after the instant, even if one is under way.
 - A time that the clocks skip is placed at the jump, and one that they repeat at its first showing.
   A session wholly inside a skipped hour is reported, and doesn't happen.
 - An early close cuts the regular hours of its trading date, not an earlier notice's hours.
 - In deciding whether an early close needs a day mark, a time is inside a session if it's after the
-  opening and no later than the close. Only the schedules file's sessions count.
+  opening and no later than the close. Only the date's regular hours count, so a new week can make
+  an earlier notice unreadable, or readable again. The week of a notice that's refused only as
+  ambiguous counts for this.
+- Where versions of the winning notice give a date different regular hours, `Hours` must agree, and
+  need no mark, under each of them. A version that gives the date no week adds none.
 - Special hours for a range of dates leave its regular days off closed. A date that's named by
   itself opens even on a day off, and may lie inside a range that has the same hours.
 - Two notices with one serial agree if they make the same changes on the same dates and replace the
-  same serials, however they're worded. Hours are compared by the sessions that they come to, and
-  zones by name. A range's dates include its days off, since it overrules an earlier notice that
-  opened one. So "Fri to Mon" conflicts with "Fri, Mon", and so do two names for one zone. If they
-  don't agree, every date that either would win is unknown.
+  same serials, however they're worded. Weeks are compared by the hours that they give each date,
+  hours by the sessions that they come to under each date's regular hours, and zones by name. So a
+  new week can make or end a conflict. A range's dates include its days off, since it overrules an
+  earlier notice that opened one. So "Fri to Mon" conflicts with "Fri, Mon", and so do two names for
+  one zone. If they don't agree, every date that either would win is unknown.
 - If only some versions of a conflict replace a notice, that notice is in dispute too, until
   another replaces it.
 - If sessions of two dates would overlap, both dates are unknown. A weekly schedule that overlaps
   itself is refused.
 - An unknown date makes instants unknown through its whole local day, and through any overnight
-  hours it might have. An instant in another date's known session is still open.
+  hours it might have, under the schedules file's week or any that stands. An instant in another
+  date's known session is still open.
 - A notice that can't be read makes all of its exchange's answers unknown, until it's replaced or
   removed. Damaged mail, or a notice that names no exchange, does that to every exchange. It can be
   replaced if its exchange and its one serial can be read. A `Replaces` line that can't be read
   replaces nothing.
 - A notice is unreadable if it contradicts itself, replaces a serial that isn't earlier, has
   struck-out text in a field other than `Reason`, or is in a sheet with an unknown column.
+- A notice that gives one date two different weeks contradicts itself, even if they have the same
+  hours on that weekday.
 - A notice with no dates is unreadable if it names any serial under `Replaces` or `Supersedes`, even
   beside `Withdraws` or `Cancels`. A sheet can have only one of those four columns.
 - Mail with no notice, and notices for an exchange with no schedule, change no answer, but each
@@ -66,8 +87,9 @@ None.
 - In a text with several notices, each begins with the paragraph that names its exchange. Every
   exchange is stopped if a notice then has two serials, or if the first has the same label both
   before and after its `Exchange` line.
-- `Dates` that follow prose belong to the notice above, with their `Hours` or `Zone`. But a notice
-  is unreadable if prose parts those from their dates, since they may be a signature's.
+- `Dates` that follow prose belong to the notice above, with their `Weekly hours`, `Hours` or
+  `Zone`. But a notice is unreadable if prose parts those from their dates, since they may be a
+  signature's.
 - A CSV file with a cell such as `serial` or `hours` is taken as a notice sheet. If it doesn't say
   whose notices it holds, it stops every exchange, so a list of fees can need a person.
 - HTML is read as it's shown, so text that a tag hides is skipped. A style sheet is followed only
@@ -76,7 +98,7 @@ None.
   unknown label. After `Reason`, such a line is let pass if its label is like none of ours, and its
   value has no digit and isn't hours or a zone. Among prose, it's a line whose label is nearly right
   and whose value suits it, apart from `Date:`. Or it's a line that gives dates and a next one that
-  gives hours or a zone, under any labels.
+  gives hours or a zone, under any labels, or a week, under one that says "week" or "weekly".
 - A notice with no dates is unreadable if its mail has an attachment in which no notice is found,
   since the dates may be there. So a true withdrawal with a PDF needs a person too. Signatures,
   contact cards and pictures embedded in the body don't count. A notice that gives dates is taken as
