@@ -6,12 +6,13 @@
 pub module
 
 import engine/calendar { Schedule }
-import engine/hours { Hours, has_overlap }
-import ./values { Invalid, invalid, parse_exchange, parse_hours, parse_zone, tidy, zone_ambiguity }
+import engine/hours { has_overlap }
+import ./values { Invalid, invalid, parse_exchange, parse_zone, tidy, zone_ambiguity }
+import ./weeks { NamedDays }
 
 pub data ScheduleError { line: Int, reason: Text }
 
-type Draft { line: Int, exchange: Text, zone_name: Text? = none, weekdays: Map<Int, Hours> = Map() }
+type Draft { line: Int, exchange: Text, zone_name: Text? = none, weekdays: NamedDays = NamedDays() }
 
 // Returns each exchange's schedule by its code.
 pub fn parse(text: Str) -> Map<Text, Schedule> fails ScheduleError {
@@ -53,38 +54,16 @@ fn add_line(edit drafts: List<Draft>, number: Int, line: Str) fails Invalid {
     return
   }
 
-  for weekday in parse_weekdays(label) {
-    if draft.weekdays.has(weekday) { fail invalid("{weekday_names[weekday]} already has hours") }
-    draft.weekdays[weekday] = if value.equals_no_case_ascii("closed") {
-      []
-    } else {
-      parse_hours(value)
-    }
-  }
+  draft.weekdays.add(label, value, "Exchange, Zone or a day such as Mon")
 }
 
 fn Draft.finish(self) -> Schedule fails Invalid {
   zone_name = @zone_name else fail invalid("{@exchange} has no Zone line")
   if @weekdays.is_empty() { fail invalid("{@exchange} has no hours") }
-  week: List<Hours> = List.filled_by(7, weekday => @weekdays.get(weekday) else [])
+  week = @weekdays.week()
   if has_overlap(week) {
     fail invalid("two of {@exchange}'s sessions overlap overnight")
   }
 
   Schedule { zone_name, week }
-}
-
-const weekday_names: [Str; 7] = ["Mon", "Tue", "Wed", "Thu", "Fri", "Sat", "Sun"]
-
-// Reads one day, or a run of them, which may pass the end of the week as Sun-Thu does.
-fn parse_weekdays(label: Str) -> List<Int> fails Invalid {
-  (start, end) = label.cut('-')
-  first = parse_weekday(start)
-  last = parse_weekday(end else start)
-  List.filled_by((last - first).floor_mod(7) + 1, i => (first + i) % 7)
-}
-
-fn parse_weekday(name: Str) -> Int fails Invalid {
-  weekday_names.find_where(each => each.equals_no_case_ascii(name.trim()))
-    else fail invalid("\"{name}\" isn't Exchange, Zone or a day such as Mon")
 }

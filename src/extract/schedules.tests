@@ -1,4 +1,4 @@
-import engine/hours { Period }
+import engine/hours { Hours, Period }
 
 const heading = "Exchange: XSAU\nZone: Asia/Riyadh\n"
 
