@@ -2,16 +2,18 @@
 pub module
 
 import ./hours { Week }
-import ./notices { Day, Notice, change_on, first_day, same_changes, treats_alike }
+import ./notices { Day, Notice, change_on, first_day, regular_hours, same_changes, treats_alike }
 
-// They replace the same notices, and give every date the same sessions and the same zone. So
+// They replace the same notices, and give every date the same regular hours, sessions and zone. So
 // "close at 13:00" agrees with "09:30-13:00" on a date that regularly opens at 09:30.
 pub spec fn agree(week: Week, a: Notice, b: Notice) -> Bool {
   a.replaces == b.replaces and every day: Day { agree_on(week, a, b, day) }
 }
 
 pub spec fn agree_on(week: Week, a: Notice, b: Notice, day: Day) -> Bool {
-  a.hours_on(week, day) == b.hours_on(week, day)
+  regular = regular_hours(week, day)
+  a.regular_on(day) == b.regular_on(day)
+    and a.hours_on(regular, day) == b.hours_on(regular, day)
     and change_on(a.zones, day) == change_on(b.zones, day)
 }
 
@@ -39,8 +41,10 @@ pub fn are_alike(week: Week, a: Notice, b: Notice) -> Bool {
 }
 
 fn differ_on(week: Week, a: Notice, b: Notice, day: Day) -> Bool {
+  regular = regular_hours(week, day)
   change_on(a.zones, day) != change_on(b.zones, day)
-    or a.hours_on(week, day) != b.hours_on(week, day)
+    or a.regular_on(day) != b.regular_on(day)
+    or a.hours_on(regular, day) != b.hours_on(regular, day)
 }
 
 spec fn agree_between(week: Week, a: Notice, b: Notice, start: Int, end: Int) -> Bool {
@@ -50,14 +54,13 @@ spec fn agree_between(week: Week, a: Notice, b: Notice, start: Int, end: Int) ->
 }
 
 spec fn agree_near_boundaries(week: Week, a: Notice, b: Notice, of: Notice) -> Bool {
-  (every entry in of.hours {
-    agree_between(week, a, b, entry.first, entry.first + 7)
-      and agree_between(week, a, b, entry.last + 1, entry.last + 8)
-  })
-    and every entry in of.zones {
-      agree_between(week, a, b, entry.first, entry.first + 7)
-        and agree_between(week, a, b, entry.last + 1, entry.last + 8)
-    }
+  (every entry in of.weeks { agree_near_ends(week, a, b, entry.first, entry.last) })
+    and (every entry in of.hours { agree_near_ends(week, a, b, entry.first, entry.last) })
+    and every entry in of.zones { agree_near_ends(week, a, b, entry.first, entry.last) }
+}
+
+spec fn agree_near_ends(week: Week, a: Notice, b: Notice, first: Day, last: Day) -> Bool {
+  agree_between(week, a, b, first, first + 7) and agree_between(week, a, b, last + 1, last + 8)
 }
 
 // A date that's a week or more past every boundary is like the date a week before it.

@@ -1,6 +1,6 @@
 import ./hours { Hours }
 import ./notices { Entry, HoursChange, last_day }
-import ./samples { day, from_to, hours_notice, weekdays, zone_notice }
+import ./samples { day, from_to, hours_notice, week_notice, week_of, weekdays, zone_notice }
 
 fn range_notice(first: Day, last: Day, change: HoursChange) -> Notice {
   Notice { serial: 1, hours: [Entry { first, last, change }] }
@@ -34,4 +34,18 @@ test "ranges that differ only far ahead disagree" {
   year = zone_notice(1, "2027-01-01", "2027-12-31", "UTC")
   expect not are_alike(weekdays(), year, zone_notice(1, "2027-01-01", "2028-01-01", "UTC"))
   expect not are_alike(weekdays(), year, zone_notice(1, "2027-01-01", "2027-12-31", "Asia/Dubai"))
+}
+
+test "weeks agree if they cover the same dates and give each the same hours" {
+  six_days = week_of(6, from_to(9, 16))
+  to_friday = week_notice(1, "2027-01-04", "2027-01-08", weekdays())
+  to_saturday = week_notice(1, "2027-01-04", "2027-01-09", weekdays())
+  expect are_alike(weekdays(), to_friday, week_notice(1, "2027-01-04", "2027-01-08", six_days))
+  expect not are_alike(
+    weekdays(),
+    to_saturday,
+    week_notice(1, "2027-01-04", "2027-01-09", six_days),
+  )
+  expect not are_alike(weekdays(), to_friday, to_saturday)
+  expect not are_alike(weekdays(), to_friday, Notice { serial: 1 })
 }

@@ -2,8 +2,8 @@
 pub module
 
 import ./agreement { agree, are_alike }
-import ./hours { Week }
-import ./notices { Day, Notice, Serial, Topic, treats_alike }
+import ./hours { Hours, Week }
+import ./notices { Day, Notice, Serial, Topic, regular_hours, treats_alike }
 
 pub type Ruling =
   | no_notice
@@ -44,6 +44,17 @@ pub spec fn wins(received: [Notice], notice: Notice, topic: Topic, day: Day) -> 
   }
 }
 
+// These are the date's regular hours. It has several only if the winning notice's versions differ.
+pub spec fn is_regular(week: Week, received: [Notice], day: Day, hours: Hours) -> Bool {
+  if every notice in received { not competes(received, notice, :week, day) } {
+    return hours == regular_hours(week, day)
+  }
+
+  any notice in received {
+    wins(received, notice, :week, day) and notice.regular_on(day) == hours
+  }
+}
+
 pub spec fn is_right(
   ruling: Ruling,
   week: Week,
@@ -65,7 +76,7 @@ pub spec fn is_right(
 }
 
 pub type Book {
-  pub readonly week: Week,  // what a notice comes to depends on the regular hours
+  pub readonly week: Week,  // the schedule's
   pub readonly received: List<Notice>,
   replaced: Set<Serial>,
   conflicting: Set<Serial>,  // serials with versions that disagree
@@ -258,7 +269,8 @@ pub proof fn same_notices_touch(book: Book, topic: Topic, day: Day, other: Day) 
   claim same_ruling(book.week, book.ruling(topic, day), book.ruling(topic, other))
 }
 
-// A replaced notice could have given any other dates, hours or zones, and no ruling would change.
+// A replaced notice could have given any other dates, weeks, hours or zones, and no ruling would
+// change.
 pub proof fn replaced_notices_are_ignored(a: Book, b: Book, topic: Topic, day: Day) {
   require a.week == b.week and a.received.size == b.received.size
   require every i, notice in a.received {

@@ -1,5 +1,6 @@
 import ./hours { Period }
-import ./samples { day, from_to, hours_notice, new_york, utc, zone_notice }
+import ./notices { HoursChange }
+import ./samples { day, from_to, hours_notice, new_york, utc, week_notice, week_of, zone_notice }
 
 fn Calendar.on(self, date: Str) -> TradingDay { @days(day(date), day(date))[0] }
 
@@ -35,6 +36,50 @@ test "a change of zone moves the sessions, and keeps a holiday" {
   expect calendar.on("2027-01-06").sessions == [session("2027-01-06 13:00", "2027-01-06 20:00")]
   expect calendar.on("2027-01-07").sessions.is_empty()
   expect calendar.on("2027-01-08").sessions == [session("2027-01-08 14:00", "2027-01-08 21:00")]
+}
+
+test "the latest week that stands gives the regular hours" {
+  calendar = new_york([
+    week_notice(2, "2027-01-08", "2027-01-08", week_of(4, from_to(9, 16))),
+    week_notice(1, "2027-01-08", "2027-01-09", week_of(6, from_to(10, 18))),
+    week_notice(3, "2027-01-01", "2027-01-31", week_of(7, from_to(0, 24))),
+    Notice { serial: 4, replaces: [3] },
+  ])
+
+  days = calendar.days(day("2027-01-07"), day("2027-01-10"))
+  expect days.map(each => each.serials) == [[], [2], [1], []]
+  expect days.map(each => each.sessions) == [
+    [session("2027-01-07 14:00", "2027-01-07 21:00")],
+    [],
+    [session("2027-01-09 15:00", "2027-01-09 23:00")],
+    [],
+  ]
+}
+
+test "hours apply on top of a week, whichever serial is higher" {
+  changes: List<(HoursChange, List<Session>)> = [
+    (:closed, []),
+    (:regular, [session("2027-01-09 15:00", "2027-01-09 23:00")]),
+    (:early_close(17 * 60), [session("2027-01-09 15:00", "2027-01-09 22:00")]),
+    (:special_on_trading_days(from_to(8, 9)), [session("2027-01-09 13:00", "2027-01-09 14:00")]),
+  ]
+
+  serial = each(1, 3)
+  week = week_notice(2, "2027-01-01", "2027-01-31", week_of(6, from_to(10, 18)))
+  for (change, sessions) in changes {
+    saturday = new_york([week, hours_notice(serial, "2027-01-09", change)]).on("2027-01-09")
+    expect saturday.sessions == sessions and saturday.serials == [2, serial]
+  }
+}
+
+test "a week that's in dispute makes even a holiday unknown" {
+  calendar = new_york([
+    week_notice(1, "2027-01-01", "2027-01-31", week_of(5, from_to(10, 18))),
+    week_notice(1, "2027-01-01", "2027-01-31", week_of(6, from_to(10, 18))),
+    hours_notice(2, "2027-01-08", :closed),
+  ])
+
+  expect calendar.on("2027-01-08").doubt == :disputed(1)
 }
 
 test "a session that starts in a skipped hour is reported" {

@@ -25,11 +25,12 @@ fn widest_hours(book: Book, day: Day) -> (Minute, Minute) {
   claim never panics
   claim are_widest(book, book.received, day, result.0, result.1)
 
-  var bounds = widened((0, minutes_per_day), regular_hours(book.week, day))
+  regular = regular_hours(book.week, day)
+  var bounds = widened((0, minutes_per_day), regular)
   for at, notice in book.received {
     invariant are_widest(book, book.received[..at], day, bounds.0, bounds.1)
 
-    if notice.hours_on(book.week, day) is some(hours) and not book.is_replaced(notice.serial) {
+    if notice.hours_on(regular, day) is some(hours) and not book.is_replaced(notice.serial) {
       bounds = widened(bounds, hours)
     }
   }
@@ -55,7 +56,7 @@ spec fn are_widest(book: Book, notices: [Notice], day: Day, earliest: Int, lates
 }
 
 spec fn standing_hours(book: Book, notice: Notice, day: Day) -> [Period] {
-  if notice.hours_on(book.week, day) is some(hours)
+  if notice.hours_on(regular_hours(book.week, day), day) is some(hours)
       and not was_replaced(book.received, notice.serial) {
     hours
   } else {
@@ -119,7 +120,8 @@ spec fn standing_zone(calendar: Calendar, notice: Notice, day: Day) -> Zone {
 
 spec fn might_have_hours(book: Book, day: Day, hours: Hours) -> Bool {
   hours == regular_hours(book.week, day) or any notice in book.received {
-    notice.hours_on(book.week, day) == hours and not was_replaced(book.received, notice.serial)
+    notice.hours_on(regular_hours(book.week, day), day) == hours
+      and not was_replaced(book.received, notice.serial)
   }
 }
 

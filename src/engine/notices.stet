@@ -66,20 +66,25 @@ pub fn Entry.covers(self, day: Day) -> Bool { @first <= day <= @last }
 pub data Notice {
   serial: Serial,
   replaces: List<Serial> = [],
+  weeks: List<Entry<Week>> = [],  // each gives its dates their regular hours
   hours: List<Entry<HoursChange>> = [],
   zones: List<Entry<Text>> = [],  // each names a time zone
 } where every earlier in replaces { earlier < serial }
 
 pub fn Notice.has_changes(self) -> Bool {
-  claim result == (@hours.size + @zones.size > 0)
+  claim result == (@weeks.size + @hours.size + @zones.size > 0)
 
-  not @hours.is_empty() or not @zones.is_empty()
+  not @weeks.is_empty() or not @hours.is_empty() or not @zones.is_empty()
 }
 
-// A notice about the zone doesn't compete with one about the hours.
-pub type Topic = hours | zone
+// Notices compete for a date only within one of these.
+pub type Topic = week | hours | zone
 
 pub fn Notice.touches(self, topic: Topic, day: Day) -> Bool {
+  claim if topic == :week {
+    result == any entry in @weeks { entry.first <= day <= entry.last }
+  }
+
   claim if topic == :hours {
     result == any entry in @hours { entry.first <= day <= entry.last }
   }
@@ -89,6 +94,7 @@ pub fn Notice.touches(self, topic: Topic, day: Day) -> Bool {
   }
 
   match topic {
+    :week => @weeks.any(entry => entry.covers(day))
     :hours => @hours.any(entry => entry.covers(day))
     :zone => @zones.any(entry => entry.covers(day))
   }
@@ -102,22 +108,31 @@ pub fn change_on<T: Copy + Equal>(entries: [Entry<T>], day: Day) -> T? {
   entries.first_where(entry => entry.covers(day))?.change
 }
 
-// Returns the hours that this notice gives the date, if it gives any.
-pub fn Notice.hours_on(self, week: Week, day: Day) -> Hours? {
-  claim (result is not none) == @touches(:hours, day)
-  claim if change_on(@hours, day) is some(change) {
-    result == change.apply(week[date_of(day).weekday() - 1])
-  }
+// Returns the regular hours that this notice gives the date, if it gives it a week.
+pub fn Notice.regular_on(self, day: Day) -> Hours? {
+  claim (result is not none) == @touches(:week, day)
+  claim if change_on(@weeks, day) is some(week) { result == week[date_of(day).weekday() - 1] }
 
-  (try change_on(@hours, day)).apply(regular_hours(week, day))
+  entry = try @weeks.first_where(each => each.covers(day))
+  regular_hours(entry.change, day)
+}
+
+// Returns what this notice's `hours` come to on a date with these regular hours, if it has any.
+pub fn Notice.hours_on(self, regular: Hours, day: Day) -> Hours? {
+  claim (result is not none) == @touches(:hours, day)
+  claim if change_on(@hours, day) is some(change) { result == change.apply(regular) }
+
+  (try change_on(@hours, day)).apply(regular)
 }
 
 // Returns the dates on which one of its entries starts or stops applying.
 pub fn Notice.boundaries(self) -> List<Int> {
+  claim every entry in @weeks { result.has(entry.first) and result.has(entry.last + 1) }
   claim every entry in @hours { result.has(entry.first) and result.has(entry.last + 1) }
   claim every entry in @zones { result.has(entry.first) and result.has(entry.last + 1) }
 
   var found = List<Int>()
+  for entry in @weeks { found.extend([entry.first, entry.last + 1]) }
   for entry in @hours { found.extend([entry.first, entry.last + 1]) }
   for entry in @zones { found.extend([entry.first, entry.last + 1]) }
   found
@@ -125,12 +140,14 @@ pub fn Notice.boundaries(self) -> List<Int> {
 
 // Each of its entries covers both dates or neither.
 pub spec fn treats_alike(notice: Notice, one: Day, other: Day) -> Bool {
-  (every entry in notice.hours { entry.covers(one) == entry.covers(other) })
+  (every entry in notice.weeks { entry.covers(one) == entry.covers(other) })
+    and (every entry in notice.hours { entry.covers(one) == entry.covers(other) })
     and every entry in notice.zones { entry.covers(one) == entry.covers(other) }
 }
 
 pub proof fn same_changes(notice: Notice, one: Day, other: Day) {
   require treats_alike(notice, one, other)
+  claim change_on(notice.weeks, one) == change_on(notice.weeks, other)
   claim change_on(notice.hours, one) == change_on(notice.hours, other)
   claim change_on(notice.zones, one) == change_on(notice.zones, other)
 }

@@ -3,16 +3,14 @@ pub module
 
 part proofs/closures, proofs/harms, proofs/order
 
-import ./book { was_replaced, wins }
+import ./book { is_regular, was_replaced, wins }
 import ./calendar {
   Calendar, TradingDay, collide, days_after, days_before, is_held, is_in_doubt, is_outcome,
   is_overlapped, quiet_date_has_no_hours, same_draft, same_schedule, stand_in, stays_near,
 }
 import ./clocks { later_is_never_sooner, place, shown, utc_day, utc_midnight, wall_time }
-import ./hours { Minute, close_early }
-import ./notices {
-  Day, HoursChange, Serial, change_on, first_day, last_day, regular_hours, treats_alike,
-}
+import ./hours { Hours, Minute, close_early }
+import ./notices { Day, HoursChange, Serial, change_on, first_day, last_day, treats_alike }
 import ./sessions { Session, is_placed, sessions_of }
 import ./terms { same_decision }
 

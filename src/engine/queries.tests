@@ -1,6 +1,6 @@
 import zone
 import ./notices { Entry, Notice }
-import ./samples { day, from_to, hours_notice, new_york, utc }
+import ./samples { day, from_to, hours_notice, new_york, utc, week_notice, week_of }
 
 fn Reply.summary(self) -> Text {
   match @answer {
@@ -52,6 +52,13 @@ test "a long closure is passed over, and an endless one has no next opening" {
   expect next([closed(day("2027-01-01"), last_day)], "2027-01-08 00:00") == "none"
   expect next([], "9998-12-31 23:59") == "none"
   expect at([], "0001-01-01 00:00") == "none"
+}
+
+test "a new week's first session is found, however far off" {
+  shut = week_notice(1, "2027-01-01", "9998-12-31", week_of(0, []))
+  mondays = week_notice(2, "9000-01-01", "9998-12-31", week_of(1, from_to(10, 12)))
+  expect next([shut], "2027-01-08 00:00") == "none"
+  expect next([shut, mondays], "2027-01-08 00:00") == "9000-01-06 15:00"
 }
 
 test "a conflict makes only the answers that rest on it unknown" {

@@ -1,7 +1,7 @@
 // Turns the rulings for a date into the hours and the zone that hold on it.
 pub module
 
-import ./book { Book, competes, is_in_dispute, same_notices_touch, wins }
+import ./book { Book, competes, is_in_dispute, is_regular, same_notices_touch, wins }
 import ./hours { Hours }
 import ./notices { Day, Serial, Topic, change_on, regular_hours, same_changes, treats_alike }
 
@@ -13,17 +13,26 @@ pub data Terms {
 
 pub type Decision = settled(Terms) | disputed(Serial)
 
-// The notice with this serial would win the date's hours or its zone, but is in dispute.
+// The notice with this serial would win the date's week, its hours or its zone, but is in dispute.
 pub spec fn holds_up(book: Book, serial: Serial, day: Day) -> Bool {
   any notice in book.received {
     notice.serial == serial
-      and (wins(book.received, notice, :hours, day) or wins(book.received, notice, :zone, day))
+      and (wins(book.received, notice, :week, day)
+        or wins(book.received, notice, :hours, day)
+        or wins(book.received, notice, :zone, day))
       and is_in_dispute(book.week, book.received, notice)
   }
 }
 
 pub spec fn is_untouched(book: Book, topic: Topic, day: Day) -> Bool {
   every notice in book.received { not competes(book.received, notice, topic, day) }
+}
+
+pub spec fn follows_from(book: Book, day: Day, regular: Hours, hours: Hours) -> Bool {
+  if is_untouched(book, :hours, day) { return hours == regular }
+  every notice in book.received {
+    if wins(book.received, notice, :hours, day) { notice.hours_on(regular, day) == hours }
+  }
 }
 
 pub fn decide(book: Book, day: Day) -> Decision {
@@ -33,20 +42,30 @@ pub fn decide(book: Book, day: Day) -> Decision {
     every serial: Serial { not holds_up(book, serial, day) }
   }
 
-  // The latest notice that stands gives the hours, and without one they're the regular hours.
+  // The latest notice that stands gives the hours, on top of the regular hours. Without one,
+  // they're the regular hours.
   claim if result is :settled(terms) {
-    every notice in book.received {
-      if wins(book.received, notice, :hours, day) {
-        notice.hours_on(book.week, day) == terms.hours and terms.serials.has(notice.serial)
+    every regular: Hours {
+      if is_regular(book.week, book.received, day, regular) {
+        follows_from(book, day, regular, terms.hours)
       }
     }
   }
 
-  claim if result is :settled(terms) and is_untouched(book, :hours, day) {
-    terms.hours == regular_hours(book.week, day)
+  claim if result is :settled(_) {
+    any regular: Hours { is_regular(book.week, book.received, day, regular) }
   }
 
-  // The same goes for the zone.
+  // The notices that give it its week and its hours are cited.
+  claim if result is :settled(terms) {
+    every notice in book.received {
+      if wins(book.received, notice, :week, day) or wins(book.received, notice, :hours, day) {
+        terms.serials.has(notice.serial)
+      }
+    }
+  }
+
+  // The latest notice that stands gives the zone too.
   claim if result is :settled(terms) {
     every notice in book.received {
       if wins(book.received, notice, :zone, day) {
@@ -58,12 +77,21 @@ pub fn decide(book: Book, day: Day) -> Decision {
   claim if result is :settled(terms) { (terms.zone_name is none) == is_untouched(book, :zone, day) }
 
   var terms = Terms { hours: regular_hours(book.week, day) }
+  match book.ruling(:week, day) {
+    :no_notice => {}
+    :disputed(serial) => return :disputed(serial)
+    :follows(notice) => {
+      terms.hours = notice.regular_on(day) else panic("the notice touches this date")
+      terms.serials.push(notice.serial)
+    }
+  }
+
   match book.ruling(:hours, day) {
     :no_notice => {}
     :disputed(serial) => return :disputed(serial)
     :follows(notice) => {
-      terms.hours = notice.hours_on(book.week, day) else panic("the notice touches this date")
-      terms.serials.push(notice.serial)
+      terms.hours = notice.hours_on(terms.hours, day) else panic("the notice touches this date")
+      terms.serials.push_unique(notice.serial)
     }
   }
 
@@ -87,12 +115,14 @@ pub proof fn same_decision(book: Book, day: Day, other: Day) {
 
   prove regular_hours(book.week, day) == regular_hours(book.week, other)
   prove every notice in book.received {
-    change_on(notice.hours, day) == change_on(notice.hours, other)
+    notice.regular_on(day) == notice.regular_on(other)
+      and change_on(notice.hours, day) == change_on(notice.hours, other)
       and change_on(notice.zones, day) == change_on(notice.zones, other)
   } by {
     same_changes(notice, day, other)
   }
 
+  same_notices_touch(book, :week, day, other)
   same_notices_touch(book, :hours, day, other)
   same_notices_touch(book, :zone, day, other)
 }

@@ -9,7 +9,8 @@ pub spec fn is_in_force(calendar: Calendar, day: Day, change: HoursChange) -> Bo
   }
 }
 
-// No answer gives a session on a holiday, since `is_status` and `is_next` only give held ones.
+// No answer gives a session on a holiday, whatever week it has, since `is_status` and `is_next`
+// only give held ones.
 pub proof fn no_session_on_a_holiday(calendar: Calendar, day: Day, session: Session) {
   require is_in_force(calendar, day, :closed)
   claim not is_held(calendar, day, session)
@@ -20,13 +21,15 @@ pub proof fn no_session_on_a_holiday(calendar: Calendar, day: Day, session: Sess
 pub proof fn early_close_lengthens_nothing(
   calendar: Calendar,
   day: Day,
+  usual: Hours,
   cutoff: Minute,
   session: Session,
 ) {
   require is_in_force(calendar, day, :early_close(cutoff)) and is_held(calendar, day, session)
+  require is_regular(calendar.book.week, calendar.book.received, day, usual)
 
   spec local = calendar.zones[calendar.draft(day).zone_name]
-  claim any regular in sessions_of(local, day, regular_hours(calendar.book.week, day)) {
+  claim any regular in sessions_of(local, day, usual) {
     session.opens == regular.opens and session.closes <= regular.closes
   }
 
@@ -34,15 +37,12 @@ pub proof fn early_close_lengthens_nothing(
     if instant < session.closes { shown(local, instant) < wall_time(day, cutoff) }
   }
 
-  regular = regular_hours(calendar.book.week, day)
-  cut = close_early(regular, cutoff)
+  cut = close_early(usual, cutoff)
   prove calendar.draft(day).sessions == sessions_of(local, day, cut)
   if cut.find_where(period => is_placed(local, day, period, session)) is some(at) {
-    later_is_never_sooner(local, day, cut[at].closes, regular[at].closes)
+    later_is_never_sooner(local, day, cut[at].closes, usual[at].closes)
     prove cut[at].closes <= cutoff
-    prove any whole in sessions_of(local, day, regular) {
-      is_placed(local, day, regular[at], whole)
-    }
+    prove any whole in sessions_of(local, day, usual) { is_placed(local, day, usual[at], whole) }
   }
 }
 
@@ -50,13 +50,15 @@ pub proof fn early_close_lengthens_nothing(
 pub proof fn early_close_keeps_the_rest(
   calendar: Calendar,
   day: Day,
+  usual: Hours,
   cutoff: Minute,
   instant: Moment,
 ) {
   require is_in_force(calendar, day, :early_close(cutoff)) and not is_in_doubt(calendar, day)
+  require is_regular(calendar.book.week, calendar.book.received, day, usual)
 
   spec local = calendar.zones[calendar.draft(day).zone_name]
-  claim every regular in sessions_of(local, day, regular_hours(calendar.book.week, day)) {
+  claim every regular in sessions_of(local, day, usual) {
     if regular.opens <= instant < regular.closes and instant < place(local, day, cutoff).at {
       is_open(calendar, instant)
     }

@@ -33,7 +33,7 @@ pub proof fn order_changes_no_answer(a: Calendar, b: Calendar, instant: Moment) 
   only_standing_notices_matter(a, b, instant)
 }
 
-// A replaced notice could have given any other dates, hours or zones.
+// A replaced notice could have given any other dates, weeks, hours or zones.
 pub proof fn replaced_notice_changes_no_answer(a: Calendar, b: Calendar, instant: Moment) {
   require same_schedule(a, b) and a.book.received.size == b.book.received.size
   require every i, notice in a.book.received {

@@ -42,6 +42,7 @@ proof fn same_terms(a: Book, b: Book, day: Day) {
   require a.week == b.week and stand_in(a, b) and stand_in(b, a)
   claim decide(a, day) == decide(b, day)
 
+  rulings_match(a, b, :week, day)
   rulings_match(a, b, :hours, day)
   rulings_match(a, b, :zone, day)
 }
