@@ -4,6 +4,7 @@ pub module
 import ./agreement { agree, are_alike }
 import ./hours { Hours, Week }
 import ./notices { Day, Notice, Serial, Topic, regular_hours, treats_alike }
+import ./timetable { Timetable, is_listed, lay_out }
 
 pub type Ruling =
   | no_notice
@@ -24,13 +25,14 @@ pub spec fn all_replace(received: [Notice], later: Notice, serial: Serial) -> Bo
 
 // For a notice that wasn't replaced: another has its serial and disagrees, or one side of a
 // conflict says that it's replaced.
-pub spec fn is_in_dispute(week: Week, received: [Notice], notice: Notice) -> Bool {
-  has_rival(week, received, notice) or any other in received { other.replaces.has(notice.serial) }
+pub spec fn is_in_dispute(timetable: Timetable, received: [Notice], notice: Notice) -> Bool {
+  has_rival(timetable, received, notice)
+    or any other in received { other.replaces.has(notice.serial) }
 }
 
-pub spec fn has_rival(week: Week, received: [Notice], notice: Notice) -> Bool {
+pub spec fn has_rival(timetable: Timetable, received: [Notice], notice: Notice) -> Bool {
   any other in received {
-    other.serial == notice.serial and not agree(week, other, notice)
+    other.serial == notice.serial and not agree(timetable, other, notice)
   }
 }
 
@@ -57,7 +59,7 @@ pub spec fn is_regular(week: Week, received: [Notice], day: Day, hours: Hours) -
 
 pub spec fn is_right(
   ruling: Ruling,
-  week: Week,
+  timetable: Timetable,
   received: [Notice],
   topic: Topic,
   day: Day,
@@ -66,11 +68,11 @@ pub spec fn is_right(
     :no_notice => every notice in received { not competes(received, notice, topic, day) }
     :follows(notice) => received.has(notice)
       and wins(received, notice, topic, day)
-      and not is_in_dispute(week, received, notice)
+      and not is_in_dispute(timetable, received, notice)
     :disputed(serial) => any notice in received {
       notice.serial == serial
         and wins(received, notice, topic, day)
-        and is_in_dispute(week, received, notice)
+        and is_in_dispute(timetable, received, notice)
     }
   }
 }
@@ -78,62 +80,87 @@ pub spec fn is_right(
 pub type Book {
   pub readonly week: Week,  // the schedule's
   pub readonly received: List<Notice>,
+  pub readonly timetable: Timetable,  // what a notice comes to depends on the regular hours
   replaced: Set<Serial>,
   conflicting: Set<Serial>,  // serials with versions that disagree
   named: Set<Serial>,        // serials that any version of any notice says that it replaces
 }
   claim every serial: Serial { @replaced.has(serial) == was_replaced(@received, serial) }
+  claim every day: Day {
+    every hours: Hours {
+      is_listed(@timetable, day, hours) == is_regular(@week, @received, day, hours)
+    }
+  }
   claim every serial: Serial {
     @conflicting.has(serial) == any notice in @received {
-      notice.serial == serial and has_rival(@week, @received, notice)
+      notice.serial == serial and has_rival(@timetable, @received, notice)
     }
   }
   claim every notice in @received {
     (@conflicting.has(notice.serial) or @named.has(notice.serial))
-      == is_in_dispute(@week, @received, notice)
+      == is_in_dispute(@timetable, @received, notice)
   }
 
 pub fn Book.new(week: Week, received: [Notice]) -> Book {
   claim result.week == week and result.received == received
 
   versions = versions_by_serial(received)
-  var replaced = Set<Serial>(), conflicting = Set<Serial>(), named = Set<Serial>()
+  replaced = replaced_serials(received, versions)
+  standing =
+    received.filter(notice => not notice.weeks.is_empty() and not replaced.has(notice.serial))
+  timetable = lay_out(week, standing)
+  var conflicting = Set<Serial>(), named = Set<Serial>()
   for at, notice in received {
-    invariant every serial: Serial {
-      replaced.has(serial) == any later in received[..at] { all_replace(received, later, serial) }
-    }
-
     invariant every serial: Serial {
       named.has(serial) == any later in received[..at] { later.replaces.has(serial) }
     }
 
     invariant every serial: Serial {
-      conflicting.has(serial)
-        == any done in received[..at] { done.serial == serial and has_rival(week, received, done) }
+      conflicting.has(serial) == any done in received[..at] {
+        done.serial == serial and has_rival(timetable, received, done)
+      }
     }
 
-    same_serial = versions[notice.serial]
-    if same_serial.any(version => not are_alike(week, version, notice)) {
+    if versions[notice.serial].any(version => not are_alike(timetable, version, notice)) {
       conflicting.add(notice.serial)
     }
 
     named.extend(notice.replaces)
+  }
+
+  Book { week, received, timetable, replaced, conflicting, named }
+}
+
+fn replaced_serials(received: [Notice], versions: Map<Serial, List<Notice>>) -> Set<Serial> {
+  proved require are_grouped(received, versions)
+  claim every serial: Serial { result.has(serial) == was_replaced(received, serial) }
+
+  var replaced = Set<Serial>()
+  for at, notice in received {
+    invariant every serial: Serial {
+      replaced.has(serial) == any later in received[..at] { all_replace(received, later, serial) }
+    }
+
+    same_serial = versions[notice.serial]
     replaced.extend(
       notice.replaces.filter(serial => same_serial.all(version => version.replaces.has(serial)))
     )
   }
 
-  Book { week, received, replaced, conflicting, named }
+  replaced
+}
+
+spec fn are_grouped(received: [Notice], versions: Map<Serial, List<Notice>>) -> Bool {
+  (every notice in received {
+    versions.has(notice.serial) and versions[notice.serial].has(notice)
+  })
+    and every serial, same_serial in versions {
+      every version in same_serial { version.serial == serial and received.has(version) }
+    }
 }
 
 fn versions_by_serial(received: [Notice]) -> Map<Serial, List<Notice>> {
-  claim every notice in received {
-    result.has(notice.serial) and result[notice.serial].has(notice)
-  }
-
-  claim every serial, same_serial in result {
-    every version in same_serial { version.serial == serial and received.has(version) }
-  }
+  claim are_grouped(received, result)
 
   var versions = Map<Serial, List<Notice>>()
   for notice in received {
@@ -146,7 +173,7 @@ fn versions_by_serial(received: [Notice]) -> Map<Serial, List<Notice>> {
 pub fn Book.is_replaced(self, serial: Serial) -> Bool { @replaced.has(serial) }
 
 pub fn Book.ruling(self, topic: Topic, day: Day) -> Ruling {
-  claim is_right(result, @week, @received, topic, day)
+  claim is_right(result, @timetable, @received, topic, day)
 
   winner = @received[@find_latest(topic, day) else return :no_notice]
   if @conflicting.has(winner.serial) or @named.has(winner.serial) {
@@ -199,19 +226,19 @@ pub fn Book.next_boundary(self, day: Day) -> Day? {
 pub fn Book.conflicts(self) -> List<Serial> {
   claim every serial in result {
     any notice in @received {
-      notice.serial == serial and has_rival(@week, @received, notice)
+      notice.serial == serial and has_rival(@timetable, @received, notice)
     }
   }
 
   claim every notice in @received {
-    if has_rival(@week, @received, notice) and not was_replaced(@received, notice.serial) {
+    if has_rival(@timetable, @received, notice) and not was_replaced(@received, notice.serial) {
       result.has(notice.serial)
     }
   }
 
   // The harm to avoid: a date that's in dispute while there's nothing to settle.
   claim every notice in @received {
-    if is_in_dispute(@week, @received, notice) and not was_replaced(@received, notice.serial) {
+    if is_in_dispute(@timetable, @received, notice) and not was_replaced(@received, notice.serial) {
       not result.is_empty()
     }
   }
@@ -235,9 +262,9 @@ fn Book.needs_settling(self, version: Notice) -> Bool {
 }
 
 // Of the versions of a notice that agree, any may be the one that's followed.
-pub spec fn same_ruling(week: Week, a: Ruling, b: Ruling) -> Bool {
+pub spec fn same_ruling(timetable: Timetable, a: Ruling, b: Ruling) -> Bool {
   if a is :follows(x) and b is :follows(y) {
-    x.serial == y.serial and agree(week, x, y)
+    x.serial == y.serial and agree(timetable, x, y)
   } else {
     a == b
   }
@@ -248,7 +275,7 @@ pub proof fn order_is_ignored(a: Book, b: Book, topic: Topic, day: Day) {
   require a.week == b.week
   require every notice in a.received { b.received.has(notice) }
   require every notice in b.received { a.received.has(notice) }
-  claim same_ruling(a.week, a.ruling(topic, day), b.ruling(topic, day))
+  claim same_ruling(a.timetable, a.ruling(topic, day), b.ruling(topic, day))
 
   // The same serials are replaced in both, so the same notices win.
   prove every serial: Serial {
@@ -257,7 +284,8 @@ pub proof fn order_is_ignored(a: Book, b: Book, topic: Topic, day: Day) {
 
   prove every notice in a.received {
     wins(a.received, notice, topic, day) == wins(b.received, notice, topic, day)
-      and is_in_dispute(a.week, a.received, notice) == is_in_dispute(a.week, b.received, notice)
+      and is_in_dispute(a.timetable, a.received, notice)
+        == is_in_dispute(a.timetable, b.received, notice)
   }
 }
 
@@ -266,7 +294,7 @@ pub proof fn same_notices_touch(book: Book, topic: Topic, day: Day, other: Day) 
     notice.touches(topic, day) == notice.touches(topic, other)
   }
 
-  claim same_ruling(book.week, book.ruling(topic, day), book.ruling(topic, other))
+  claim same_ruling(book.timetable, book.ruling(topic, day), book.ruling(topic, other))
 }
 
 // A replaced notice could have given any other dates, weeks, hours or zones, and no ruling would
@@ -280,7 +308,7 @@ pub proof fn replaced_notices_are_ignored(a: Book, b: Book, topic: Topic, day: D
       and (notice == other or was_replaced(a.received, notice.serial))
   }
 
-  claim same_ruling(a.week, a.ruling(topic, day), b.ruling(topic, day))
+  claim same_ruling(a.timetable, a.ruling(topic, day), b.ruling(topic, day))
 
   // The same serials are replaced in both, so both have the same notices left.
   prove every serial: Serial {
@@ -301,7 +329,7 @@ pub proof fn never_follows_a_challenged_notice(book: Book, topic: Topic, day: Da
   claim if book.ruling(topic, day) is :follows(notice) {
     every other in book.received {
       not other.replaces.has(notice.serial)
-        and (other.serial != notice.serial or agree(book.week, other, notice))
+        and (other.serial != notice.serial or agree(book.timetable, other, notice))
     }
   }
 }

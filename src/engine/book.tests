@@ -1,5 +1,5 @@
 import ./notices { Entry }
-import ./samples { weekdays }
+import ./samples { from_to, hours_notice, week_notice, week_of, weekdays }
 
 fn book_of(received: [Notice]) -> Book { Book(weekdays(), received) }
 
@@ -55,4 +55,31 @@ test "a conflict replaces a notice only if all its versions say so" {
   split = book_of([holiday(1, 1), holiday(2, 2, [1]), holiday(2, 2), holiday(3, 3, [2])])
   expect split.ruling(:hours, 1) == :disputed(1)
   expect split.conflicts() == [2]
+}
+
+fn opening_at(opens: Int, serial: Serial = 1) -> Notice {
+  week_notice(serial, "2027-01-01", "2027-01-31", week_of(5, from_to(opens, 16)))
+}
+
+// These agree only if the date regularly opens at `opens`.
+fn half_days(opens: Int) -> List<Notice> {
+  [
+    hours_notice(5, "2027-01-08", :early_close(13 * 60)),
+    hours_notice(5, "2027-01-08", :special(from_to(opens, 13))),
+  ]
+}
+
+test "a week can make or end a conflict, until it's replaced" {
+  expect book_of(half_days(9) + [opening_at(10)]).conflicts() == [5]
+  expect book_of(half_days(10) + [opening_at(10)]).conflicts().is_empty()
+
+  withdrawn = [opening_at(10), Notice { serial: 2, replaces: [1] }]
+  expect book_of(half_days(9) + withdrawn).conflicts().is_empty()
+  expect book_of(half_days(10) + withdrawn).conflicts() == [5]
+}
+
+test "hours have to agree under each version of the winning week, and under no other" {
+  versions = half_days(each(10, 11)) + [opening_at(10), opening_at(11)]
+  expect book_of(versions).conflicts() == [1, 5]
+  expect book_of(half_days(12) + [opening_at(10), opening_at(12, serial: 2)]).conflicts().is_empty()
 }

@@ -20,7 +20,7 @@ pub spec fn holds_up(book: Book, serial: Serial, day: Day) -> Bool {
       and (wins(book.received, notice, :week, day)
         or wins(book.received, notice, :hours, day)
         or wins(book.received, notice, :zone, day))
-      and is_in_dispute(book.week, book.received, notice)
+      and is_in_dispute(book.timetable, book.received, notice)
   }
 }
 

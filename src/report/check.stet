@@ -70,7 +70,8 @@ fn version_lines(book: Book, findings: [Finding]) -> List<Text> {
   var versions = List<Notice>(), numbered = List<(Int, Text)>()
   for finding in findings {
     notice = finding.notice else panic("only a notice has a serial")
-    index = versions.find_where(version => are_alike(book.week, version, notice)) else versions.size
+    index =
+      versions.find_where(version => are_alike(book.timetable, version, notice)) else versions.size
     if index == versions.size { versions.push(notice) }
     numbered.push((index + 1, from_mail(finding.source)))
   }

@@ -49,7 +49,7 @@ proof fn same_terms(a: Book, b: Book, day: Day) {
 
 proof fn rulings_match(a: Book, b: Book, topic: Topic, day: Day) {
   require a.week == b.week and stand_in(a, b) and stand_in(b, a)
-  claim same_ruling(a.week, a.ruling(topic, day), b.ruling(topic, day))
+  claim same_ruling(a.timetable, a.ruling(topic, day), b.ruling(topic, day))
 }
 
 proof fn same_widest_hours(a: Book, b: Book, day: Day) {
