@@ -122,6 +122,23 @@ test "a disputed date covers the hours of each version" {
   expect (disputed.begins, disputed.ends) == (utc("2027-01-08 05:00"), utc("2027-01-09 07:00"))
 }
 
+test "a disputed date covers its sessions under any week that stands, even one that loses" {
+  received = [
+    week_notice(1, "2027-01-01", "2027-01-31", week_of(6, from_to(-4, 16))),
+    week_notice(2, "2027-01-01", "2027-01-31", week_of(5, from_to(9, 16))),
+    hours_notice(3, "2027-01-09", :closed),
+    hours_notice(3, "2027-01-09", :special(from_to(9, 12))),
+    hours_notice(0, "2027-01-09", :special_on_trading_days(from_to(20, 26))),
+  ]
+
+  saturday = new_york(received).on("2027-01-09")
+  expect (saturday.begins, saturday.ends) == (utc("2027-01-09 01:00"), utc("2027-01-10 07:00"))
+
+  // Without the week that trades on Saturdays, the range's sessions skip it.
+  day_off = new_york(received[..] + [Notice { serial: 4, replaces: [1] }]).on("2027-01-09")
+  expect (day_off.begins, day_off.ends) == (utc("2027-01-09 05:00"), utc("2027-01-10 05:00"))
+}
+
 test "a replaced notice doesn't widen a disputed date" {
   conflict = [hours_notice(2, "2027-01-08", :closed), hours_notice(2, "2027-01-08", :regular)]
   replaced = [

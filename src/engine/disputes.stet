@@ -20,17 +20,28 @@ fn Calendar.disputed_day(self, day: Day, serial: Serial) -> TradingDay {
   TradingDay { day, zone_name: @home_zone, begins, ends, doubt: :disputed(serial) }
 }
 
-// Returns the bounds of the date, of its regular hours and of those in any notice that stands.
+// Returns the bounds of the date, and of any hours that it could get from the schedule and the
+// notices that stand.
 fn widest_hours(book: Book, day: Day) -> (Minute, Minute) {
   claim never panics
-  claim are_widest(book, book.received, day, result.0, result.1)
+  claim result.0 <= 0 and minutes_per_day <= result.1 and are_reached(book, day, result)
+  claim every hours: Hours {
+    if might_have_hours(book, day, hours) { lie_within(hours, result) }
+  }
 
-  regular = regular_hours(book.week, day)
-  var bounds = widened((0, minutes_per_day), regular)
-  for at, notice in book.received {
-    invariant are_widest(book, book.received[..at], day, bounds.0, bounds.1)
+  // A notice's hours go beyond the regular ones only if it gives sessions of its own. Those are the
+  // same under every week that trades on the date, so one such week is enough.
+  var fullest: Hours = regular_hours(book.week, day)
+  var bounds = widened((0, minutes_per_day), fullest)
+  for notice in book.received {
+    if notice.regular_on(day) is some(regular) and not book.is_replaced(notice.serial) {
+      bounds = widened(bounds, regular)
+      if fullest.is_empty() { fullest = regular }
+    }
+  }
 
-    if notice.hours_on(regular, day) is some(hours) and not book.is_replaced(notice.serial) {
+  for notice in book.received {
+    if notice.hours_on(fullest, day) is some(hours) and not book.is_replaced(notice.serial) {
       bounds = widened(bounds, hours)
     }
   }
@@ -38,30 +49,18 @@ fn widest_hours(book: Book, day: Day) -> (Minute, Minute) {
   bounds
 }
 
-spec fn are_widest(book: Book, notices: [Notice], day: Day, earliest: Int, latest: Int) -> Bool {
-  usual = widened((0, minutes_per_day), regular_hours(book.week, day))
-  earliest <= usual.0
-    and usual.1 <= latest
-    and (every notice in notices {
-      every period in standing_hours(book, notice, day) {
-        earliest <= period.opens and period.closes <= latest
-      }
-    })
-    and (earliest == usual.0 or any notice in notices {
-      any period in standing_hours(book, notice, day) { earliest == period.opens }
-    })
-    and (latest == usual.1 or any notice in notices {
-      any period in standing_hours(book, notice, day) { latest == period.closes }
-    })
+spec fn lie_within(hours: Hours, bounds: (Minute, Minute)) -> Bool {
+  every period in hours { bounds.0 <= period.opens and period.closes <= bounds.1 }
 }
 
-spec fn standing_hours(book: Book, notice: Notice, day: Day) -> [Period] {
-  if notice.hours_on(regular_hours(book.week, day), day) is some(hours)
-      and not was_replaced(book.received, notice.serial) {
-    hours
-  } else {
-    []
-  }
+// Neither bound is further out than it has to be.
+spec fn are_reached(book: Book, day: Day, bounds: (Minute, Minute)) -> Bool {
+  (bounds.0 == 0 or any hours: Hours {
+    might_have_hours(book, day, hours) and any period in hours { period.opens == bounds.0 }
+  })
+    and (bounds.1 == minutes_per_day or any hours: Hours {
+      might_have_hours(book, day, hours) and any period in hours { period.closes == bounds.1 }
+    })
 }
 
 // Places two times as far apart as the schedule's zone, or that of any notice that stands, puts
@@ -118,10 +117,18 @@ spec fn standing_zone(calendar: Calendar, notice: Notice, day: Day) -> Zone {
   }
 }
 
+spec fn might_be_regular(book: Book, day: Day, regular: Hours) -> Bool {
+  regular == regular_hours(book.week, day) or any notice in book.received {
+    notice.regular_on(day) == regular and not was_replaced(book.received, notice.serial)
+  }
+}
+
 spec fn might_have_hours(book: Book, day: Day, hours: Hours) -> Bool {
-  hours == regular_hours(book.week, day) or any notice in book.received {
-    notice.hours_on(regular_hours(book.week, day), day) == hours
-      and not was_replaced(book.received, notice.serial)
+  any regular: Hours {
+    might_be_regular(book, day, regular)
+      and (hours == regular or any notice in book.received {
+        notice.hours_on(regular, day) == hours and not was_replaced(book.received, notice.serial)
+      })
   }
 }
 
