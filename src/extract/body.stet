@@ -70,7 +70,7 @@ fn is_bare_label(line: Str) -> Bool { parse_field(line)?.value == "" }
 fn looks_like_notice(items: [Item]) -> Bool {
   labels = items.filter_map(item => item.label())
   labels.any(label => label is :exchange | :serial | :replaces)
-    or (labels.has(:dates) and labels.any(label => label is :hours | :zone))
+    or (labels.has(:dates) and labels.any(label => label.is_change))
 }
 
 fn read_group(source: Str, items: [Item]) -> Finding {
@@ -111,8 +111,8 @@ fn first_doubt(items: [Item]) -> Text? {
       }
 
       // It may be a signature's, or be meant for dates that the prose gives.
-      :field(field) => if is_parted and field.label is :hours | :zone {
-        return "prose parts the {field.label.name} \"{field.value}\" from the dates above it"
+      :field(field) => if is_parted and field.label.is_change {
+        return "prose parts the {field.label.words} \"{field.value}\" from the dates above it"
       }
     }
   }
@@ -153,7 +153,7 @@ fn continues(field: Field, line: Str) -> Bool {
 
     // A serial never wraps, and has to stay readable for the notice to be replaced.
     :serial => field.value.is_empty()
-    :exchange | :replaces | :dates | :hours | :zone => not typos.has_label(line)
+    :exchange | :replaces | :dates | :week | :hours | :zone => not typos.has_label(line)
   }
 }
 

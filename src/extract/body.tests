@@ -1,5 +1,6 @@
 import engine/hours { Period }
 import engine/notices { Entry, Notice, last_day }
+import ./weeks
 
 const heading = "Exchange: XNYS\nSerial: 7\n"
 
@@ -77,6 +78,34 @@ test "a date may be named again inside a range, but not with other hours" {
     == "it contradicts itself about 1970-01-03"
 }
 
+const short_week = "Weekly hours: Mon-Fri 10:00-15:00"
+
+test "a week may be wrapped, and stand beside hours and a zone" {
+  text = "{heading}Dates: 1970-01-02, 1970-01-09 onward\nZone: UTC\n"
+    + "WEEKLY  HOURS: Mon-Thu 10:00-15:00;\nFri 10:00-15:00\nHours: closed"
+  week = weeks.parse_week("Mon-Fri 10:00-15:00")
+  found = read_one(text)
+  expect found.flaw is none and found.notice?.hours.size == 2 and found.notice?.zones.size == 2
+  expect found.notice?.weeks
+    == [Entry { first: 1, last: 1, change: week }, Entry { first: 8, last: last_day, change: week }]
+}
+
+test "a date may be given the same week twice, but not two weeks" {
+  twice = "{heading}Dates: 2027-01-04 onward\n{short_week}\nDates: 2027-01-05\nWeekly hours:"
+  expect flaw("{twice} Fri 10:00-15:00; Mon-Thu 10:00-15:00") is none
+  expect flaw("{twice} Mon-Thu 10:00-15:00") == "it contradicts itself about 2027-01-05"
+}
+
+test "a week needs dates of its own, with no prose between" {
+  no_dates = "the weekly hours \"Mon-Fri 10:00-15:00\" must follow dates of its own"
+  expect flaw("{heading}{short_week}") == no_dates
+  expect flaw("{heading}Dates: 2027-01-04\n{short_week}\n{short_week}") == no_dates
+  expect flaw("{heading}Dates: 2027-01-04\nHours: closed\n\nHelp desk\n{short_week}")
+    == "prose parts the weekly hours \"Mon-Fri 10:00-15:00\" from the dates above it"
+  expect flaw("Dates: 2027-01-04\n{short_week}") == "it gives no exchange"
+  expect read_text("here", "Help desk\n{short_week}").is_empty()
+}
+
 test "a notice that's incomplete or unclear has a flaw" {
   expect flaw("Serial: 7\nReplaces: 1") == "it gives no exchange"
   expect flaw("Dates: 2027-01-01\nHours: closed") == "it gives no exchange"
@@ -146,6 +175,7 @@ test "a reason may wrap, and prose may have colons" {
     "replaces our notice of 4 January",
     "\nDate: 4 January 2027",
     "\nPhone: 5551234",
+    "\nWeek: 47",
     "\nHours of operation: 09:00-17:00",
     "\n> Replace: 2",
   )
@@ -170,6 +200,7 @@ table Given  | lines: Str {
   only_dates | "Dates: 2027-12-24"
   hours      | "Dates: 2027-12-24\nHours: closed"
   zone       | "Dates: 2027-12-24 onward\nZone: UTC"
+  week       | "Dates: 2027-12-24 onward\nWeekly hours: Sun-Thu 10:00-15:00"
   withdrawal | "Withdraws: 3"
 }
 
@@ -182,6 +213,7 @@ table FooterLine | text: Str {
   reason         | "Reason: you subscribed"
   hours          | "Hours: 07:00-19:00"
   zone           | "Time zone: Europe/London"
+  week           | "Weekly hours: Mon-Fri 07:00-19:00"
 }
 
 test "whatever follows the closing words, the notice is as it was or unreadable" (

@@ -1,18 +1,29 @@
 // Builds a notice from its labeled fields, whether they came from a body or from a sheet.
 pub module
 
-import engine/hours { Minute }
+import engine/hours { Minute, Week }
 import engine/notices { Entry, HoursChange, Notice, Serial, date_of, normalize }
 import ./values { Invalid, invalid }
+import ./weeks { parse_week }
 
-pub type Label = exchange | serial | replaces | dates | hours | zone | reason
+// `is_change` is true of those that say what happens on the dates above them.
+pub table Label | words: Str     | is_change: Bool {
+  exchange      | "exchange"     | false
+  serial        | "serial"       | false
+  replaces      | "replaces"     | false
+  dates         | "dates"        | false
+  week          | "weekly hours" | true
+  hours         | "hours"        | true
+  zone          | "zone"         | true
+  reason        | "reason"       | false
+}
 
 pub fn Label.parse(text: Str) -> Label? {
   name = text.trim().lower_ascii()
   match name {
     "supersedes" | "withdraws" | "cancels" => :replaces
     "time zone" | "timezone" => :zone
-    else => Label.from_name(name)
+    else => Label.all.first_where(label => label.words == name)
   }
 }
 
@@ -103,8 +114,8 @@ fn flaw_without_dates(fields: [Field]) -> Flaw? {
 
 fn only(fields: [Field], label: Label) -> Text fails Invalid {
   found = fields.filter(field => field.label == label)
-  if found.size > 1 { fail invalid("it gives more than one {label.name}") }
-  found.first()?.value else fail invalid("it gives no {label.name}")
+  if found.size > 1 { fail invalid("it gives more than one {label.words}") }
+  found.first()?.value else fail invalid("it gives no {label.words}")
 }
 
 // A Replaces field that can't be read replaces nothing. The first such problem is returned too.
@@ -134,18 +145,23 @@ fn parse_replaces(serial: Serial, text: Str) -> List<Serial> fails Invalid {
   named
 }
 
-// A Dates field, and the Hours and Zone that follow it.
-type Section { dates: Text, hours: Text? = none, zone: Text? = none }
+// A Dates field, and the Weekly hours, Hours and Zone that follow it.
+type Section { dates: Text, week: Text? = none, hours: Text? = none, zone: Text? = none }
 
 fn sections_of(fields: [Field]) -> List<Section> fails Invalid {
   var sections = List<Section>()
   for field in fields {
     if field.label == :dates { sections.push(Section { dates: field.value }) }
-    if field.label is not (:hours | :zone) { continue }
+    if not field.label.is_change { continue }
 
-    no_dates = invalid("the {field.label.name} \"{field.value}\" must follow dates of its own")
+    no_dates = invalid("the {field.label.words} \"{field.value}\" must follow dates of its own")
     edit section = sections.last() else fail no_dates
-    edit slot = if field.label == :hours { section.hours } else { section.zone }
+    edit slot = match field.label {
+      :week => section.week
+      :hours => section.hours
+      else => section.zone
+    }
+
     if slot is not none { fail no_dates }
     slot = field.value
   }
@@ -156,11 +172,16 @@ fn sections_of(fields: [Field]) -> List<Section> fails Invalid {
 // Also returns the early closes with no day mark, since "24:00" and "00:00(+1)" are one Minute.
 fn with_changes(heading: Notice, fields: [Field]) -> (Notice, List<Entry<Minute>>) fails Invalid {
   var hours = List<Entry<HoursChange>>(), zones = List<Entry<Text>>()
-  var unmarked = List<Entry<Minute>>()
+  var weeks = List<Entry<Week>>(), unmarked = List<Entry<Minute>>()
   for section in sections_of(fields) {
     ranges = values.parse_dates(section.dates)
-    if section.hours is none and section.zone is none {
+    if section.week is none and section.hours is none and section.zone is none {
       fail invalid("it gives no hours or zone for {section.dates}")
+    }
+
+    if section.week is some(text) {
+      change = parse_week(text)
+      weeks.append(ranges.map(range => entry_for(range, change)))
     }
 
     if section.hours is some(text) {
@@ -178,7 +199,13 @@ fn with_changes(heading: Notice, fields: [Field]) -> (Notice, List<Entry<Minute>
   }
 
   {
-    notice = Notice { ..heading, hours: normalize(without_repeats(hours)), zones: normalize(zones) }
+    notice = Notice {
+      ..heading,
+      weeks: normalize(weeks),
+      hours: normalize(without_repeats(hours)),
+      zones: normalize(zones),
+    }
+
     (notice, normalize(unmarked))
   } catch e {
     fail invalid("it contradicts itself about {date_of(e.day)}")

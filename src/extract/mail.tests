@@ -103,6 +103,13 @@ test "a date isn't believed if a class strikes it out, or a tag around its parag
   expect has_flaw(html_part(page))
 }
 
+test "a week isn't believed if any of its line is struck out" {
+  text = holiday + "\nWeekly hours: Mon-Thu 10:00-15:00; Fri 10:00-14:00"
+  struck = each("; Fri 10:00-14:00", "Weekly hours: Mon-Thu 10:00-15:00; Fri 10:00-14:00")
+  expect not has_flaw(in_both_forms(text, "<pre>{text}</pre>"))
+  expect has_flaw(in_both_forms(text, "<pre>{text.replace(struck, "<s>{struck}</s>")}</pre>"))
+}
+
 test "HTML is read as it's shown" {
   page = each(
     "<pre>{holiday}</pre><div style='display: none'>Dates: 2027-12-23<br>Hours: closed</div>",

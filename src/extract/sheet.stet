@@ -24,7 +24,7 @@ fn read_table(source: Str, text: Str) -> List<Finding> fails csv.ParseError {
 fn header_problem(names: [Text], labels: [Label?]) -> Text? {
   for at, column in labels {
     label = column else return "the sheet has an unknown column, \"{names[at]}\""
-    if labels[..at].has(label) { return "the sheet has two columns for {label.name}" }
+    if labels[..at].has(label) { return "the sheet has two columns for {label.words}" }
   }
 
   none
@@ -40,7 +40,7 @@ fn is_notice_sheet(text: Str) -> Bool {
   text.lines().any(line => {
     names = line.split_in(separators).list().map(cell => tidy(cell.replace("\"", "")))
     labels = names.filter_map(name => Label.parse(name))
-    labels.has(:serial) or labels.has(:hours) or labels.has(:replaces)
+    labels.any(label => label is :serial | :week | :hours | :replaces)
   })
 }
 
@@ -69,8 +69,8 @@ fn group_rows(edit reader: csv.Reader, labels: [Label?]) -> List<List<Field>> {
 fn cell(row: Map<Label?, Text>, label: Label) -> Text { row.get(label) else "" }
 
 fn row_fields(row: Map<Label?, Text>, withdraws: Bool) -> List<Field> {
-  has_change = not cell(row, :hours).is_empty() or not cell(row, :zone).is_empty()
-  labels: List<Label> = [:replaces, :dates, :hours, :zone]
+  labels: List<Label> = [:replaces, :dates, :week, :hours, :zone]
+  has_change = labels.any(label => label.is_change and not cell(row, label).is_empty())
 
   // Blank dates are kept beside a change, or it would take the dates of the row above.
   labels

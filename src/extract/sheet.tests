@@ -37,6 +37,26 @@ test "semicolons and tabs separate cells too" {
   expect read_sheet("here", sheet) == read_text("here", "Exchange: XNYS\nSerial: 7\nReplaces: 3")
 }
 
+test "a week's semicolons don't part its cell" {
+  week = "Mon 10:00-12:00; Tue 10:00-13:00; Wed 10:00-14:00; Thu 10:00-15:00; Fri closed"
+  sheet = each(
+    "exchange,serial,dates,weekly hours\nA,2,2027-01-04 onward,{week}",
+    "Weekly Hours;exchange;serial;dates\n\"{week}\";A;2;2027-01-04 onward",
+  )
+
+  body = "Exchange: A\nSerial: 2\nDates: 2027-01-04 onward\nWeekly hours: {week}"
+  expect flaws(sheet).is_empty() and read_sheet("here", sheet) == read_text("here", body)
+}
+
+test "a week doesn't take the dates of the row above, or go unseen for want of a serial" {
+  sheet = each(
+    "exchange,serial,dates,hours,weekly hours\nA,2,2027-01-01,closed,\nA,2,,,Mon 10:00-12:00",
+    "exchange,dates,weekly hours\nA,2027-01-01 onward,Mon 10:00-12:00",
+  )
+
+  expect flaws(sheet).size == 1
+}
+
 test "another kind of table holds no notice" {
   expect read_sheet("here", each("", "exchange,fee\nXNYS,\"3")).is_empty()
 }

@@ -1,6 +1,7 @@
 // Spots a line that was probably meant as a field, so that it isn't passed over as prose.
 import ./fields { Label }
 import ./values
+import ./weeks
 
 // For a line such as "Replace: 2" or "Replaces 2", whose label is nearly right and whose value
 // suits that label, returns the label.
@@ -118,6 +119,7 @@ fn suits(label: Label, value: Str) -> Bool {
     match label {
       :replaces => _ = values.parse_serials(value)
       :dates => _ = values.parse_dates(value)
+      :week => _ = weeks.parse_week(value)
       :hours => _ = values.parse_hours_change(value)
       :zone => _ = values.parse_zone(value)
       :exchange | :serial | :reason => return false

@@ -1,0 +1,171 @@
+// Notices that change the regular weekly hours, through the real main on a simulated machine.
+import server/scenarios { CommandResult, run_command }
+import ./main
+
+const schedules = """
+  Exchange: XTKS
+  Zone: Asia/Tokyo
+  Mon-Fri: 09:00-11:30, 12:30-15:30
+
+  Exchange: XTAE
+  Zone: Asia/Jerusalem
+  Sun-Thu: 10:00-17:30
+
+  Exchange: XNYS
+  Zone: America/New_York
+  Mon-Fri: 09:30-16:00
+
+  Exchange: XSGE
+  Zone: Asia/Shanghai
+  Mon-Fri: 09:00-15:00
+
+  Exchange: XCME
+  Zone: America/Chicago
+  Mon-Fri: 09:00-18:00
+  """
+
+const envelope = "From a@b.example Mon Jan  4 09:00:00 2027\nSubject: Hi\n"
+
+fn notice(exchange: Str, serial: Int, fields: Str) -> Text {
+  "{envelope}\nExchange: {exchange}\nSerial: {serial}\n{fields}\n\n"
+}
+
+fn sheet_mail(rows: Str) -> Text {
+  "{envelope}Content-Type: multipart/mixed; boundary=p\n\n--p\n\nSee the sheet.\n\n--p\n"
+    + "Content-Type: text/csv; name=n.csv\n\n{rows}\n\n--p--\n\n"
+}
+
+fn expect_answer(mails: [Text], question: Str, exit_code: u8, lines: Str, stderr: Str = "") {
+  mailbox = mails.join("")
+  files: [(Str, [u8])] = [("hours", schedules.bytes), ("box", mailbox.bytes)]
+  scenarios.run(main.main, autostart: false, files: files, () => {
+    expect run_command("-s hours -m box {question}")
+      == CommandResult { exit_code, stdout: "{lines}\n", stderr }
+  })
+}
+
+test "a longer day keeps an earlier holiday, and a later early close cuts it" with scenarios {
+  mails = [
+    notice("XTKS", 1, "Dates: 2027-11-03\nHours: closed"),
+    notice("XTKS", 2, "Dates: 2027-11-01 onward\nWeekly hours: Mon-Fri 09:00-11:30, 12:30-16:00"),
+    notice(
+      "XTKS",
+      3,
+      "Dates: 2027-11-04\nHours: close at 15:45\nDates: 2027-11-05\nHours: regular",
+    ),
+  ]
+
+  expect_answer(mails, "calendar XTKS 2027-10-29 2027-11-06", 0, """
+    2027-10-29 Fri  09:00-11:30, 12:30-15:30 Asia/Tokyo
+    2027-10-30 Sat  closed
+    2027-10-31 Sun  closed
+    2027-11-01 Mon  09:00-11:30, 12:30-16:00 Asia/Tokyo  (notice 2)
+    2027-11-02 Tue  09:00-11:30, 12:30-16:00 Asia/Tokyo  (notice 2)
+    2027-11-03 Wed  closed  (notices 1, 2)
+    2027-11-04 Thu  09:00-11:30, 12:30-15:45 Asia/Tokyo  (notices 2, 3)
+    2027-11-05 Fri  09:00-11:30, 12:30-16:00 Asia/Tokyo  (notices 2, 3)
+    2027-11-06 Sat  closed  (notice 2)
+    """)
+}
+
+test "a sheet moves the weekend, and sessions for a range skip the new days off" with scenarios {
+  mails = [
+    sheet_mail("""
+      exchange,serial,dates,hours,weekly hours
+      XTAE,5,2028-01-03 onward,,Mon-Thu 10:00-17:30; Fri 10:00-14:00
+      XTAE,5,2028-01-08,11:00-12:00,
+      """),
+    notice("XTAE", 4, "Dates: 2028-01-06 to 2028-01-09\nHours: 10:00-13:00"),
+  ]
+
+  expect_answer(mails, "calendar XTAE 2028-01-02 2028-01-09", 0, """
+    2028-01-02 Sun  10:00-17:30 Asia/Jerusalem
+    2028-01-03 Mon  10:00-17:30 Asia/Jerusalem  (notice 5)
+    2028-01-04 Tue  10:00-17:30 Asia/Jerusalem  (notice 5)
+    2028-01-05 Wed  10:00-17:30 Asia/Jerusalem  (notice 5)
+    2028-01-06 Thu  10:00-13:00 Asia/Jerusalem  (notices 4, 5)
+    2028-01-07 Fri  10:00-13:00 Asia/Jerusalem  (notices 4, 5)
+    2028-01-08 Sat  11:00-12:00 Asia/Jerusalem  (notice 5)
+    2028-01-09 Sun  closed  (notices 4, 5)
+    """)
+}
+
+test "each date has the latest week that stands" with scenarios {
+  mails = [
+    notice("XNYS", 4, "Withdraws: 3"),
+    notice("XNYS", 3, "Dates: 2027-11-03 onward\nWeekly hours: Mon-Sun 08:00-20:00"),
+    notice("XNYS", 2, "Dates: 2027-11-02 to 2027-11-04\nWeekly hours: Mon-Wed 10:00-13:00"),
+    notice(
+      "XNYS",
+      1,
+      "Dates: 2027-11-01 onward\nWeekly hours: Mon-Fri 10:00-15:00\nDates: 2027-11-05\nHours: close at 15:30",
+    ),
+  ]
+
+  expect_answer(mails, "calendar XNYS 2027-11-01 2027-11-06", 0, """
+    2027-11-01 Mon  10:00-15:00 America/New_York  (notice 1)
+    2027-11-02 Tue  10:00-13:00 America/New_York  (notice 2)
+    2027-11-03 Wed  10:00-13:00 America/New_York  (notice 2)
+    2027-11-04 Thu  closed  (notice 2)
+    2027-11-05 Fri  10:00-15:00 America/New_York  (notice 1)
+    2027-11-06 Sat  closed  (notice 1)
+    """)
+}
+
+test "weeks agree however they're grouped, and hours are compared under them" with scenarios {
+  mails = [
+    notice("XNYS", 1, "Dates: 2027-11-01 onward\nWeekly hours: Mon-Fri 10:00-15:00"),
+    notice(
+      "XNYS",
+      1,
+      "Dates: 1 November 2027 onward\nWeekly hours: Fri 10:00-15:00; Sat-Sun closed; Mon-Thu 10:00-15:00",
+    ),
+    notice("XNYS", 2, "Dates: 2027-11-02\nHours: close at 13:00"),
+    notice("XNYS", 2, "Dates: 2027-11-02\nHours: 10:00-13:00"),
+    notice("XNYS", 3, "Dates: 2027-11-03\nHours: close at 13:00"),
+    notice("XNYS", 3, "Dates: 2027-11-03\nHours: 09:30-13:00"),
+    notice("XNYS", 4, "Dates: 2027-11-04 to 2027-11-05\nWeekly hours: Mon-Fri 10:00-17:00"),
+    notice("XNYS", 4, "Dates: 2027-11-04 to 2027-11-05\nWeekly hours: Mon-Fri 10:00-18:00"),
+    notice("XNYS", 5, "Dates: 2027-11-05\nHours: closed"),
+  ]
+
+  expect_answer(mails, "calendar XNYS 2027-11-01 2027-11-06", 3, """
+    2027-11-01 Mon  10:00-15:00 America/New_York  (notice 1)
+    2027-11-02 Tue  10:00-13:00 America/New_York  (notices 1, 2)
+    2027-11-03 Wed  unknown  (notice 3 is in dispute)
+    2027-11-04 Thu  unknown  (notice 4 is in dispute)
+    2027-11-05 Fri  unknown  (notice 4 is in dispute)
+    2027-11-06 Sat  closed  (notice 1)
+    """)
+}
+
+test "next-open finds a new week's first session, however far off" with scenarios {
+  mails = [
+    notice("XTKS", 1, "Dates: 2027-11-01 onward\nWeekly hours: Mon-Sun closed"),
+    notice("XTKS", 2, "Dates: 2400-01-02 onward\nWeekly hours: Sat 10:00-12:00"),
+  ]
+
+  expect_answer(mails, "next-open XTKS 2027-10-29T15:00+09:00", 0, "2400-01-08T10:00:00+09:00")
+}
+
+test "sessions that overlap where two weeks meet make both dates unknown" with scenarios {
+  mails = [notice("XCME", 1, "Dates: 2027-11-03 onward\nWeekly hours: Mon-Fri 17:00(-1)-16:00")]
+
+  expect_answer(mails, "calendar XCME 2027-11-01 2027-11-04", 3, """
+    2027-11-01 Mon  09:00-18:00 America/Chicago
+    2027-11-02 Tue  unknown  (a session overlaps one of 2027-11-03)
+    2027-11-03 Wed  unknown  (a session overlaps one of 2027-11-02; notice 1)
+    2027-11-04 Thu  17:00(-1)-16:00 America/Chicago  (notice 1)
+    """)
+}
+
+test "status cites the week's notice with the others" with scenarios {
+  mails = [
+    notice("XNYS", 1, "Dates: 2027-11-02\nHours: 08:00-12:00"),
+    notice("XNYS", 2, "Dates: 2027-11-01 onward\nZone: UTC"),
+    notice("XNYS", 3, "Dates: 2027-11-01 onward\nWeekly hours: Mon 10:00-15:00"),
+  ]
+
+  line = "open from 2027-11-02T08:00:00+00:00 to 2027-11-02T12:00:00+00:00 (notices 1, 2, 3)"
+  expect_answer(mails, "status XNYS 2027-11-02T09:00Z", 0, line)
+}
