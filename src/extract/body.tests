@@ -149,6 +149,9 @@ test "a misspelled field spoils the notice wherever it stands, and the notice ke
     "* Cancels: 2",
     "Hour: close at 13:00",
     "Time-zone: Asia/Tokyo",
+    "Weekly hour: Mon-Fri 10:00-15:00",
+    "Weelky huors: Sat closed",
+    "Weekly_hours: Mon-Fri 10:00-15:00",
     "Date: 2027-01-05\nHours: closed",
   )
 
@@ -160,10 +163,24 @@ test "a misspelled field spoils the notice wherever it stands, and the notice ke
 }
 
 test "a field isn't lost in a reason, even if its label or its colon is quite wrong" {
-  line =
-    each("Amends: notice 2", "Amends:", "Trading: closed", "Clock: UTC", "Replaces 2", "Zoen: ?")
+  line = each(
+    "Amends: notice 2",
+    "Amends:",
+    "Trading: closed",
+    "Clock: UTC",
+    "Replaces 2",
+    "Zoen: ?",
+    "New week: Sat closed",
+  )
   expect flaw("{heading}Withdraws: 1\nReason: wrong date\n{line}")
     == "the line \"{line}\" has no known label"
+}
+
+test "a week that has lost its colon isn't taken for prose" {
+  line = each("Weekly hours Mon-Fri 10:00-15:00", "weekly hour - Sat closed")
+  above = each("", "\n", "Reason: a new week\n")
+  found = read_one("{heading}Dates: 2027-01-04\nHours: closed\n{above}{line}")
+  expect found.flaw is some(:invalid(_)) and found.notice?.serial == 7
 }
 
 test "a reason may wrap, and prose may have colons" {
@@ -261,7 +278,14 @@ test "dates and their change are read or refused, however they're labeled" (
   on_change: Emphasis,
 ) {
   dates = on_dates.of(each("Dates", "New date", "Effective"), "24 December 2027")
-  (label, value) = each(("Hours", "closed"), ("Session", "09:30-13:00"), ("New zone", "UTC"))
+  (label, value) = each(
+    ("Hours", "closed"),
+    ("Session", "09:30-13:00"),
+    ("New zone", "UTC"),
+    ("Weekly hours", "Mon-Fri 10:00-15:00"),
+    ("New weekly hours", "Sat closed"),
+    ("Trading week", "Sun-Thu 10:00-15:00"),
+  )
   lines = [dates, on_change.of(label, value)].join(each("\n", "\n\n"))
   found = read_one("{heading}Withdraws: 3\n\n{lines}")
   expect found.flaw is not none or found.notice?.has_changes() == true
@@ -278,6 +302,9 @@ test "prose that only resembles those leaves a notice readable" {
   line = each(
     "Withdrawals: suspended until 27 December",
     "This notice\nreplaces notice 3.",
+    "Weekly hours are unchanged.",
+    "Date: 4 January 2027\nOffice hours: Mon-Fri 08:00-18:00",
+    "Date: 4 January 2027\nWeekend: Sat-Sun closed",
     "Date: 4 January 2027\nContact: the help desk\nOffice hours: 08:00-18:00",
   )
 

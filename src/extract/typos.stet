@@ -9,7 +9,7 @@ pub fn intended_label(line: Str) -> Label? {
   if line.starts_with(">") { return none }
 
   labeled = cut_label(line)
-  (name, value) = labeled else cut_first_word(line)
+  (name, value) = labeled else cut_bare_label(line)
   label = try resembled(name)
 
   // Without a colon, "replaces notice 2" may be the end of a sentence.
@@ -29,14 +29,25 @@ fn names_notices(value: Str) -> Bool {
 
 const between_serials = ascii_set(" ,.#")
 
-// Returns whether one line gives dates and the next their hours or zone, under any labels.
+// Returns whether one line gives dates and the next their hours, zone or week, under other labels.
 pub fn may_be_change(line: Str, next: Str) -> Bool {
   if line.starts_with(">") { return false }
 
   (_, dates) = cut_label(line) else return false
-  (_, change) = cut_label(next) else return false
-  suits(:dates, dates) and (suits(:hours, change) or suits(:zone, change))
+  (name, change) = cut_label(next) else return false
+  suits(:dates, dates) and is_change(name, change)
 }
+
+// A week needs a label that says so, since "Office hours: Mon-Fri 09:00-17:00" is a signature's.
+fn is_change(name: Str, value: Str) -> Bool {
+  suits(:hours, value) or suits(:zone, value) or (says_week(name) and suits(:week, value))
+}
+
+fn says_week(name: Str) -> Bool {
+  name.lower_ascii().split_in(not_letters).any(word => word is "week" | "weekly")
+}
+
+const not_letters = ascii_set_where(c => not c.is_letter())
 
 // Returns whether the line is a few words, a colon and the rest.
 pub fn has_label(line: Str) -> Bool { cut_label(line) is not none }
@@ -48,8 +59,7 @@ pub fn may_be_field(line: Str) -> Bool {
   resembled(name) is not none
     or value.is_empty()
     or value.bytes.any(b => b.is_digit())
-    or suits(:hours, value)
-    or suits(:zone, value)
+    or is_change(name, value)
 }
 
 const max_label_words = 4
@@ -67,6 +77,17 @@ fn cut_label(line: Str) -> (Str, Str)? {
 
 const emphasis = ascii_set(" *_.")
 
+// With no colon, a label is the line's first word, or its first two if they're Weekly hours.
+fn cut_bare_label(line: Str) -> (Str, Str) {
+  (word, rest) = cut_first_word(line)
+  (second, value) = cut_first_word(rest)
+  if not second.is_empty() and resembled("{word}{second}") == :week {
+    return ("weekly hours", value)
+  }
+
+  (word, rest)
+}
+
 fn cut_first_word(line: Str) -> (Str, Str) {
   (word, rest) = line.cut(' ')
   (word, (rest else "").trim_chars(punctuation))
@@ -75,12 +96,13 @@ fn cut_first_word(line: Str) -> (Str, Str) {
 const punctuation = ascii_set(" -=;.#")
 
 // Exchange and Serial aren't looked for, since a notice that lacks either is refused anyway.
-const spellings: [(Str, Label); 8] = [
+const spellings: [(Str, Label); 9] = [
   ("replaces", :replaces),
   ("supersedes", :replaces),
   ("withdraws", :replaces),
   ("cancels", :replaces),
   ("dates", :dates),
+  ("weeklyhours", :week),
   ("hours", :hours),
   ("zone", :zone),
   ("timezone", :zone),
