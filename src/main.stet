@@ -52,8 +52,7 @@ fn main() -> u8 {
 type Desk { schedules: Map<Text, Schedule>, archive: Archive }
 
 fn run(options: Options) -> wording.Verdict {
-  listed = read_schedules(options.schedules)
-  desk = Desk { archive: read_archive(options.mail, listed), schedules: listed }
+  desk = Desk { schedules: read_schedules(options.schedules), archive: read_archive(options.mail) }
   report = match options.command {
     :status(exchange, text) => {
       instant = parse_instant(text)
@@ -113,11 +112,11 @@ fn read_schedules(file: cli.File) -> Map<Text, Schedule> {
   schedules.parse(text) catch e { fail invalid("{file.text()}: line {e.line}: {e.reason}") }
 }
 
-fn read_archive(files: [cli.File], listed: Map<Text, Schedule>) -> Archive {
+fn read_archive(files: [cli.File]) -> Archive {
   var archive = Archive()
   for file in files {
     var reader = io.reader(file.path())
-    archive.add_mailbox(file.text(), listed, () => reader.next()) catch e {
+    archive.add_mailbox(file.text(), () => reader.next()) catch e {
       if e is io.Error(problem) { fail problem }
       fail invalid("{file.text()}: {e}")
     }

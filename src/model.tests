@@ -332,7 +332,7 @@ fn World.desk(self, more_mail: Str = "") -> Desk {
   mailbox = @all.map(sent => sent.mail(@season)).join("") + more_mail
   var archive = Archive(), unread: List<u8>? = copy mailbox.bytes
   listed = schedules.parse("Exchange: X\nZone: {@season.zone}\n{@timetable.line}")
-  archive.add_mailbox("box", listed, () => unread.take())
+  archive.add_mailbox("box", () => unread.take())
   Desk {
     archive,
     schedules: listed,

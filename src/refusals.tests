@@ -11,7 +11,7 @@ const heading: Fields = [("Exchange", "X"), ("Serial", "7")]
 fn is_stopped(days: Str, mails: [Text]) -> Bool {
   listed = schedules.parse("Exchange: X\nZone: UTC\n{days}")
   var archive = Archive(), unread: List<u8>? = copy mails.join("").bytes
-  archive.add_mailbox("box", listed, () => unread.take())
+  archive.add_mailbox("box", () => unread.take())
   _ = archive.calendar_for("X", listed["X"]) catch Blocked(_) { return true }
   false
 }
@@ -63,7 +63,8 @@ fn edge_clock(edge: Edge) -> Text {
   clock((edge - 4 * days) * 360, days)
 }
 
-// The exchange trades on one day of the week, from each even edge to the next.
+// The exchange trades on one day of the week, from each even edge to the next. Its schedule says
+// so, or else a later notice does, from the date `week_from`.
 test "an early close is refused exactly if it needs a day mark that it lacks" (
   drawn: Set<Edge>,
   trades_on: Weekday,
@@ -71,6 +72,7 @@ test "an early close is refused exactly if it needs a day mark that it lacks" (
   more_days: MoreDays?,
   format: Format,
   nudge: Nudge,
+  week_from: MoreDays?,
 ) {
   set_time_limit(120s)
   edges = drawn.keys().first_items(6).sorted()
@@ -81,7 +83,9 @@ test "an early close is refused exactly if it needs a day mark that it lacks" (
 
   // 1 November 2027 is a Monday.
   until = more_days.map(more => "to {1 + first + more} Nov 2027") else "onward"
-  is_touched = any day in first..=first + (more_days else 99) { day % 7 == trades_on }
+  is_touched = any day in first..=first + (more_days else 99) {
+    day % 7 == trades_on and day >= (week_from else 0)
+  }
 
   minute = (each(0..=4) * 360 + nudge).clamp(0, 1440)
   mark = each(-1, 0, 1)
@@ -95,7 +99,19 @@ test "an early close is refused exactly if it needs a day mark that it lacks" (
   ]
 
   is_unclear = mark == 0 and is_touched and ends_session.has(true) and not ends_session[1]
-  expect_refusal(format.mail(heading + change), is_unclear, days)
+  mail = format.mail(heading + change)
+  if week_from is some(from) {
+    week = format.mail([
+      ("Exchange", "X"),
+      ("Serial", "9"),
+      ("Dates", "{1 + from} Nov 2027 onward"),
+      ("Weekly hours", days.replace(": ", " ")),
+    ])
+
+    expect_refusal(mail + week, is_unclear, "Mon: closed")
+  } else {
+    expect_refusal(mail, is_unclear, days)
+  }
 }
 
 test "a notice or a schedule takes a zone exactly if it has a slash, or is UTC or an offset" {

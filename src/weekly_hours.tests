@@ -169,3 +169,56 @@ test "status cites the week's notice with the others" with scenarios {
   line = "open from 2027-11-02T08:00:00+00:00 to 2027-11-02T12:00:00+00:00 (notices 1, 2, 3)"
   expect_answer(mails, "status XNYS 2027-11-02T09:00Z", 0, line)
 }
+
+fn needs_mark(mail: Int, date: Str) -> Text {
+  "box, mail {mail} \"Hi\": on {date}, \"close at 01:00\" is in a session only on the day before "
+    + "or after. Mark an overnight time (-1) or (+1)"
+}
+
+test "a night session makes an unmarked early close unreadable" with scenarios {
+  mails = [
+    notice("XSGE", 2, "Dates: 2027-11-01 to 2027-11-30\nHours: close at 01:00"),
+    notice(
+      "XSGE",
+      1,
+      "Dates: 2027-11-24 onward\nWeekly hours: Mon-Fri 09:00-15:00, 21:00-02:30(+1)",
+    ),
+  ]
+
+  flaw = needs_mark(1, "2027-11-24")
+  question = "status XSGE 2027-11-24T10:00+08:00"
+  expect_answer(mails, question, 3, "unknown: a notice can't be read", "sessions: {flaw}\n")
+  expect_answer(mails, "check 2027-01-01", 3, "unreadable: {flaw}")
+
+  withdrawn = mails[..] + [notice("XSGE", 3, "Withdraws: 1")]
+  expect_answer(withdrawn, question, 1, "closed")
+}
+
+const night_week = "Weekly hours: Mon-Fri 21:00-02:30(+1)"
+const small_hours = "Dates: 2027-11-24\nHours: close at 01:00"
+
+test "an early close is judged by its own notice's week, and by each version of one"
+    with scenarios {
+  own = notice("XSGE", 1, "{small_hours}\n{night_week}")
+  expect_answer([own], "check 2027-01-01", 3, "unreadable: {needs_mark(1, "2027-11-24")}")
+
+  mails = [
+    notice("XSGE", 2, "Dates: 2027-11-01 onward\nHours: close at 01:00"),
+    notice("XSGE", 1, "Dates: 2400-01-01 onward\nWeekly hours: Mon-Fri 00:00-15:00"),
+    notice("XSGE", 1, "Dates: 2400-01-01 onward\n{night_week}"),
+  ]
+
+  warning = "sessions: {needs_mark(1, "2400-01-03")}\n"
+  expect_answer(mails, "status XSGE", 3, "unknown: a notice can't be read", warning)
+}
+
+test "a week that loses a date doesn't make its early close unreadable" with scenarios {
+  mails = [
+    notice("XSGE", 1, "Dates: 2027-11-01 onward\n{night_week}"),
+    notice("XSGE", 2, small_hours),
+    notice("XSGE", 3, "Dates: 2027-11-24\nWeekly hours: Wed 09:00-15:00"),
+  ]
+
+  line = "2027-11-24 Wed  closed  (notices 2, 3)"
+  expect_answer(mails, "calendar XSGE 2027-11-24 2027-11-24", 0, line)
+}

@@ -1,20 +1,17 @@
 // Refuses a notice that was read whole, but may not mean what it says. This comes after the parts
 // of a mail are compared, so that such a notice isn't let pass as garbled HTML, and its cover note
 // is still known as one.
-import engine/calendar { Schedule }
+import engine/book { Book, is_regular }
 import engine/hours { Hours, Minute, Week, close_early, minutes_per_day }
 import engine/notices { Day, Entry, date_of, regular_hours }
+import engine/timetable { Timetable }
 import ./fields { Finding }
 import ./values { zone_ambiguity }
 
-pub fn refuse_if_ambiguous(take finding: Finding, schedules: Map<Text, Schedule>) -> Finding {
+pub fn refuse_if_zone_is_ambiguous(take finding: Finding) -> Finding {
   claim result.flaw is not none or result == finding
-  claim if result.flaw is none and finding.exchange is some(code) and schedules.has(code) {
-    every close in finding.unmarked_closes { is_clear(close, schedules[code].week) }
-  }
 
-  reason = zone_problem(finding) else close_problem(finding, schedules) else return finding
-  finding.spoiled(:invalid(reason))
+  finding.spoiled(:invalid(zone_problem(finding) else return finding))
 }
 
 fn zone_problem(finding: Finding) -> Text? {
@@ -25,35 +22,62 @@ fn zone_problem(finding: Finding) -> Text? {
   none
 }
 
-fn close_problem(finding: Finding, schedules: Map<Text, Schedule>) -> Text? {
-  schedule = try schedules.get(try finding.exchange)
+// Any notice may change a date's regular hours, so `book` has to hold all of the exchange's.
+pub fn refuse_if_close_needs_mark(finding: Finding, book: Book) -> Finding {
+  claim result.exchange == finding.exchange and result.notice?.serial == finding.notice?.serial
+  claim if are_clear(finding, book) { result == finding } else { result.flaw is not none }
+
   for close in finding.unmarked_closes {
-    day = first_needing_mark(close, schedule.week) else continue
+    day = first_needing_mark(close, book.timetable) else continue
     time = "{(close.change / 60).zero_pad(2)}:{(close.change % 60).zero_pad(2)}"
-    return "on {date_of(day)}, \"close at {time}\" is in a session only on the day before or "
+    reason = "on {date_of(day)}, \"close at {time}\" is in a session only on the day before or "
       + "after. Mark an overnight time (-1) or (+1)"
+    return finding.spoiled(:invalid(reason))
   }
 
-  none
+  finding
 }
 
-spec fn is_clear(close: Entry<Minute>, week: Week) -> Bool {
+// None of its early closes needs a mark, under any regular hours that one of its dates has.
+pub spec fn are_clear(finding: Finding, book: Book) -> Bool {
+  every close in finding.unmarked_closes {
+    every day: Day {
+      every regular: Hours {
+        if close.covers(day) and is_regular(book.week, book.received, day, regular) {
+          not needs_mark(regular, close.change)
+        }
+      }
+    }
+  }
+}
+
+fn first_needing_mark(close: Entry<Minute>, timetable: Timetable) -> Day? {
+  claim (result is none) == every stretch in timetable { is_clear(close, stretch) }
+
+  timetable.filter_map(stretch => first_in_stretch(close, stretch)).min()
+}
+
+spec fn is_clear(close: Entry<Minute>, stretch: Entry<Week>) -> Bool {
   every day: Day {
-    if close.covers(day) { not needs_mark(regular_hours(week, day), close.change) }
+    if close.covers(day) and stretch.covers(day) {
+      not needs_mark(regular_hours(stretch.change, day), close.change)
+    }
   }
 }
 
-// A range may run for millennia, but its first week has every weekday.
-fn first_needing_mark(close: Entry<Minute>, week: Week) -> Day? {
-  claim (result is none) == is_clear(close, week)
+// The dates that they share may run for millennia, but the first week of them has every weekday.
+fn first_in_stretch(close: Entry<Minute>, stretch: Entry<Week>) -> Day? {
+  claim (result is none) == is_clear(close, stretch)
 
-  for day in close.first..min(close.first + 7, close.last + 1) {
+  week = stretch.change
+  (first, last) = (max(close.first, stretch.first), min(close.last, stretch.last))
+  for day in first..min(first + 7, last + 1) {
     if needs_mark(regular_hours(week, day), close.change) { return day }
   }
 
   prove every day: Day {
-    if close.covers(day) {
-      regular_hours(week, day) == regular_hours(week, close.first + (day - close.first) % 7)
+    if first <= day <= last {
+      regular_hours(week, day) == regular_hours(week, first + (day - first) % 7)
     }
   }
 

@@ -7,12 +7,12 @@ import engine/calendar { Calendar, Schedule }
 import engine/notices { Notice }
 import extra/mbox
 import extra/mime
-import ./ambiguity { refuse_if_ambiguous }
+import ./ambiguity { are_clear, refuse_if_close_needs_mark, refuse_if_zone_is_ambiguous }
 import ./fields { Finding, unreadable }
 import ./mail { Contents, read_mail }
 
 pub type Archive {
-  pub readonly findings: List<Finding> = [],
+  pub readonly findings: List<Finding> = [],     // their early closes haven't been judged yet
   pub readonly without_notice: List<Text> = [],  // where each mail that has no notice is
   pub readonly unread: List<Text> = [],          // where each such attachment of the other mail is
 }
@@ -23,7 +23,6 @@ pub fn Archive.new() -> Archive { Archive {} }
 pub fn Archive.add_mailbox<E>(
   edit self,
   name: Str,
-  schedules: Map<Text, Schedule>,
   next_chunk: fn() -> List<u8>? fails E | mbox.FormatError | mbox.TooLargeError,
 ) fails E | mbox.FormatError | mbox.TooLargeError {
   var reader = mbox.Reader.new(), number = 0, last_byte: u8 = '\n'
@@ -45,7 +44,7 @@ pub fn Archive.add_mailbox<E>(
     source = "{name}, mail {number} \"{subject}\""
     Contents { findings, unread } = read_mail(source, message.bytes)
     if findings.is_empty() { @without_notice.push(source) } else { @unread.append(unread) }
-    for finding in take findings { @findings.push(refuse_if_ambiguous(finding, schedules)) }
+    for finding in take findings { @findings.push(refuse_if_zone_is_ambiguous(finding)) }
   }
 
   // What's left of a line may still make sense, as "Replaces: 12" does for "Replaces: 125".
@@ -67,6 +66,15 @@ pub fn Archive.notices_for(self, exchange: Str) -> List<Notice> {
   @findings.filter_map(finding => if finding.exchange == exchange { finding.notice } else { none })
 }
 
+// Returns the findings that name this exchange, with its early closes judged.
+pub fn Archive.findings_for(self, exchange: Str, schedule: Schedule) -> List<Finding> {
+  own = @findings.filter(finding => finding.exchange == exchange)
+  if own.all(finding => finding.unmarked_closes.is_empty()) { return own }
+
+  book = Book(schedule.week, @notices_for(exchange))
+  own.map(finding => refuse_if_close_needs_mark(finding, book))
+}
+
 // A notice that can't be read might say anything about any date. It stops mattering only when it's
 // known to be for another exchange, or to have been replaced.
 pub fn blocks(finding: Finding, exchange: Str, book: Book) -> Bool {
@@ -76,13 +84,18 @@ pub fn blocks(finding: Finding, exchange: Str, book: Book) -> Bool {
   not book.is_replaced(notice.serial)
 }
 
+pub spec fn is_unreadable_for(finding: Finding, exchange: Str, book: Book) -> Bool {
+  (finding.exchange is none or finding.exchange == exchange)
+    and (finding.flaw is not none or not are_clear(finding, book))
+}
+
 pub data Blocked { findings: List<Finding> }
 
 pub fn Archive.calendar_for(self, exchange: Str, schedule: Schedule) -> Calendar fails Blocked {
   // No answer is given past an unreadable notice that may still hold for this exchange.
   claim if succeeds {
     every finding in @findings {
-      if finding.flaw is not none and (finding.exchange is none or finding.exchange == exchange) {
+      if is_unreadable_for(finding, exchange, result.book) {
         finding.notice is some(notice) and was_replaced(result.book.received, notice.serial)
       }
     }
@@ -90,8 +103,7 @@ pub fn Archive.calendar_for(self, exchange: Str, schedule: Schedule) -> Calendar
 
   // Nothing else stops an answer.
   claim succeeds or any finding in @findings {
-    finding.flaw is not none
-      and (finding.exchange is none or finding.exchange == exchange)
+    is_unreadable_for(finding, exchange, Calendar(schedule, @notices_for(exchange)).book)
       and not (finding.notice is some(notice)
         and was_replaced(@notices_for(exchange), notice.serial))
   }
@@ -102,7 +114,12 @@ pub fn Archive.calendar_for(self, exchange: Str, schedule: Schedule) -> Calendar
   }
 
   calendar = Calendar(schedule, @notices_for(exchange))
-  findings = @findings.filter(finding => blocks(finding, exchange, calendar.book))
+  findings = @findings.filter_map(finding => {
+    if finding.exchange is some(code) and code != exchange { return none }
+    judged = refuse_if_close_needs_mark(finding, calendar.book)
+    if blocks(judged, exchange, calendar.book) { judged } else { none }
+  })
+
   if not findings.is_empty() { fail Blocked { findings } }
   calendar
 }

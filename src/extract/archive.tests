@@ -7,7 +7,7 @@ fn mail(body: Str, header: Str = "") -> Text { "{separator}Subject: Hi\n{header}
 fn archive_of(mails: [Text], chunk_size: Int = 1000) -> Archive {
   mailbox = mails.join("")
   var archive = Archive(), at = 0
-  archive.add_mailbox("box", only_a(), () => {
+  archive.add_mailbox("box", () => {
     if at == mailbox.size { return none }
     start = replace(edit at, min(at + chunk_size, mailbox.size))
     copy mailbox.bytes[start..at]

@@ -22,8 +22,8 @@ pub fn review(archive: Archive, schedules: Map<Text, Schedule>, range: DateRange
   }
 
   for code in schedules.keys().sorted() {
-    calendar = Calendar(schedules[code], archive.notices_for(code))
-    own = archive.findings.filter(finding => finding.exchange == code)
+    own = archive.findings_for(code, schedules[code])
+    calendar = Calendar(schedules[code], own.filter_map(finding => finding.notice))
     problems.append(notice_problems(code, own, calendar.book))
     calendar.each_day(range.first, range.last, each => {
       if each.doubt is some(:overlaps(other)) {
