@@ -222,3 +222,75 @@ test "a week that loses a date doesn't make its early close unreadable" with sce
   line = "2027-11-24 Wed  closed  (notices 2, 3)"
   expect_answer(mails, "calendar XSGE 2027-11-24 2027-11-24", 0, line)
 }
+
+test "check notes lasting hours that may hide a later week" with scenarios {
+  mails = [
+    notice("XTKS", 7, "Dates: 2028-01-03 onward\nWeekly hours: Mon-Fri 09:00-16:00"),
+    notice("XTKS", 3, "Dates: 2027-07-01 to 2027-08-31\nWeekly hours: Mon-Fri 08:00-14:00"),
+    notice("XTKS", 2, "Dates: 2027-11-01 onward\nHours: 09:00-11:30, 12:30-16:00"),
+    notice("XTKS", 1, "Dates: 2027-12-01 to 2027-12-31\nWeekly hours: Mon-Fri 10:00-15:00"),
+  ]
+
+  expect_answer(mails, "check 2027-01-01 2027-01-31", 0, """
+    open-ended: XTKS notice 2 may hide the weekly hours of notice 7
+    nothing to settle
+    """)
+}
+
+fn may_hide(exchange: Str, earlier: Int, later: Int) -> Text {
+  "open-ended: {exchange} notice {earlier} may hide the weekly hours of notice {later}"
+}
+
+const lasting = "Dates: 2027-11-01 onward\nHours: 09:00-17:00"
+const new_week = "Dates: 2028-01-03 onward\nWeekly hours: Mon-Fri 09:00-16:00"
+
+test "lasting hours overrule a later week" with scenarios {
+  mails = [notice("XTKS", 1, lasting), notice("XTKS", 2, new_week)]
+  line = "2028-01-03 Mon  09:00-17:00 Asia/Tokyo  (notices 1, 2)"
+  expect_answer(mails, "calendar XTKS 2028-01-03 2028-01-03", 0, line)
+}
+
+test "each pair is noted once and in order, after its exchange's clock shifts" with scenarios {
+  mails = [
+    notice("XTKS", 2, new_week),
+    notice("XTKS", 1, lasting),
+    notice("XNYS", 100, new_week),
+    notice("XNYS", 20, new_week),
+    notice("XNYS", 20, new_week),
+    notice("XNYS", 10, "{lasting}\n{new_week}"),
+    notice("XNYS", 9, lasting),
+    notice("XNYS", 1, "Dates: 2027-03-14\nHours: 02:30-06:00"),
+  ]
+
+  lines = ["clock shift: XNYS on 2027-03-14, the session at 02:30 starts in a skipped hour"]
+    + [(9, 10), (9, 20), (9, 100), (10, 20), (10, 100)].map(((a, b)) => may_hide("XNYS", a, b))
+    + [may_hide("XTKS", 1, 2), "nothing to settle"]
+  expect_answer(mails, "check 2027-03-01 2027-03-31", 0, lines.join("\n"))
+}
+
+test "a pair is noted only if sessions run onward through a date of the week" with scenarios {
+  for (dates, hours, is_noted) in [
+    ("2027-11-03 onward", "09:00-17:00", true),
+    ("2027-11-04 onward", "09:00-17:00", false),
+    ("2027-11-01 onward, 2027-11-06", "09:00-17:00", true),
+    ("2027-11-01 to 2027-11-03, 2027-11-04 onward", "09:00-17:00", false),
+    ("2027-11-01 to 2099-12-31", "09:00-17:00", false),
+    ("2027-11-01 onward", "closed", false),
+    ("2027-11-01 onward", "regular", false),
+    ("2027-11-01 onward", "close at 13:00", false),
+  ] {
+    mails = [
+      notice("XTKS", 1, "Dates: {dates}\nHours: {hours}"),
+      notice("XTKS", 2, "Dates: 2027-11-03, 2027-01-01\nWeekly hours: Mon-Fri 09:00-16:00"),
+    ]
+
+    noted = if is_noted { "{may_hide("XTKS", 1, 2)}\n" } else { "" }
+    expect_answer(mails, "check 2027-01-01 2027-01-01", 0, "{noted}nothing to settle")
+  }
+}
+
+test "a pair isn't noted once either notice is replaced" with scenarios {
+  withdrawal = notice("XTKS", 3, "Withdraws: {each(1, 2)}")
+  mails = [notice("XTKS", 1, lasting), notice("XTKS", 2, new_week), withdrawal]
+  expect_answer(mails, "check 2027-01-01 2027-01-01", 0, "nothing to settle")
+}

@@ -2,7 +2,7 @@
 pub module
 
 import engine/hours { Minute, Week }
-import engine/notices { Entry, HoursChange, Notice, Serial, date_of, normalize }
+import engine/notices { Day, Entry, HoursChange, Notice, Serial, date_of, last_day, normalize }
 import ./values { Invalid, invalid }
 import ./weeks { parse_week }
 
@@ -55,6 +55,7 @@ pub data Finding {
   notice: Notice? = none,
   flaw: Flaw? = none,
   unmarked_closes: List<Entry<Minute>> = [],  // its early closes that have no (-1) or (+1)
+  open_ended_from: Day? = none,  // the first DATE from which its Hours give sessions onward
 } where notice is none or exchange is not none, notice is not none or flaw is not none
 
 pub fn unreadable(source: Str, reason: Str) -> Finding {
@@ -69,7 +70,7 @@ pub fn Finding.spoiled(self, flaw: Flaw) -> Finding {
   claim result.exchange == @exchange and result.notice?.serial == @notice?.serial
 
   heading = @notice.map(notice => Notice { serial: notice.serial, replaces: notice.replaces })
-  Finding { ..self, notice: heading, flaw, unmarked_closes: [] }
+  Finding { ..self, notice: heading, flaw, unmarked_closes: [], open_ended_from: none }
 }
 
 pub fn read_notice(source: Str, fields: [Field]) -> Finding {
@@ -97,12 +98,12 @@ pub fn read_notice(source: Str, fields: [Field]) -> Finding {
     return Finding { source, exchange, notice: heading, flaw: :invalid(reason) }
   }
 
-  (notice, unmarked_closes) = with_changes(heading, fields) catch e {
+  Changes { notice, unmarked_closes, open_ended_from } = with_changes(heading, fields) catch e {
     return Finding { source, exchange, notice: heading, flaw: :invalid(e.reason) }
   }
 
   flaw = if notice.has_changes() { none } else { flaw_without_dates(fields) }
-  Finding { source, exchange, notice, flaw, unmarked_closes }
+  Finding { source, exchange, notice, flaw, unmarked_closes, open_ended_from }
 }
 
 // A notice with no dates has to be a withdrawal, and no more.
@@ -169,10 +170,13 @@ fn sections_of(fields: [Field]) -> List<Section> fails Invalid {
   sections
 }
 
-// Also returns the early closes with no day mark, since "24:00" and "00:00(+1)" are one Minute.
-fn with_changes(heading: Notice, fields: [Field]) -> (Notice, List<Entry<Minute>>) fails Invalid {
+// The notice itself doesn't keep its wording: "24:00" and "00:00(+1)" are one Minute, and its
+// ranges are split and joined.
+type Changes { notice: Notice, unmarked_closes: List<Entry<Minute>>, open_ended_from: Day? }
+
+fn with_changes(heading: Notice, fields: [Field]) -> Changes fails Invalid {
   var hours = List<Entry<HoursChange>>(), zones = List<Entry<Text>>()
-  var weeks = List<Entry<Week>>(), unmarked = List<Entry<Minute>>()
+  var weeks = List<Entry<Week>>(), unmarked = List<Entry<Minute>>(), onward = List<Day>()
   for section in sections_of(fields) {
     ranges = values.parse_dates(section.dates)
     if section.week is none and section.hours is none and section.zone is none {
@@ -190,6 +194,10 @@ fn with_changes(heading: Notice, fields: [Field]) -> (Notice, List<Entry<Minute>
       if change is :early_close(cutoff) and not values.has_day_mark(text) {
         unmarked.append(ranges.map(range => entry_for(range, cutoff)))
       }
+
+      if change is :special(_) {
+        onward.append(ranges.filter(range => range.last == last_day).map(range => range.first))
+      }
     }
 
     if section.zone is some(text) {
@@ -206,7 +214,7 @@ fn with_changes(heading: Notice, fields: [Field]) -> (Notice, List<Entry<Minute>
       zones: normalize(zones),
     }
 
-    (notice, normalize(unmarked))
+    Changes { notice, unmarked_closes: normalize(unmarked), open_ended_from: onward.min() }
   } catch e {
     fail invalid("it contradicts itself about {date_of(e.day)}")
   }

@@ -4,7 +4,7 @@ pub module
 import engine/agreement { are_alike }
 import engine/book { Book }
 import engine/calendar { Calendar, Schedule }
-import engine/notices { Notice, Serial, date_of }
+import engine/notices { Day, Notice, Serial, date_of }
 import extract/archive { Archive, blocks }
 import extract/fields { Finding }
 import extract/values { DateRange }
@@ -34,6 +34,8 @@ pub fn review(archive: Archive, schedules: Map<Text, Schedule>, range: DateRange
         notes.push("clock shift: {code} on {date_of(each.day)}, {note}")
       }
     })
+
+    notes.append(open_ended_lines(code, own, calendar.book))
   }
 
   for source in archive.without_notice + archive.unread {
@@ -63,6 +65,29 @@ fn notice_problems(code: Str, own: [Finding], book: Book) -> List<Text> {
   }
 
   lines
+}
+
+// Sessions from a date onward are hours like any other, so they overrule even a later notice's
+// week.
+fn open_ended_lines(code: Str, own: [Finding], book: Book) -> List<Text> {
+  var starts = List<(Serial, Day)>(), week_ends = List<(Serial, Day)>()
+  for finding in own {
+    notice = finding.notice else continue
+    if book.is_replaced(notice.serial) { continue }
+    if finding.open_ended_from is some(first) { starts.push((notice.serial, first)) }
+    if notice.weeks.last() is some(entry) { week_ends.push((notice.serial, entry.last)) }
+  }
+
+  var pairs = Set<(Serial, Serial)>()
+  for (earlier, first) in starts {
+    for (later, last) in week_ends {
+      if earlier < later and first <= last { pairs.add((earlier, later)) }
+    }
+  }
+
+  pairs.keys().sorted().map(((earlier, later)) => {
+    "open-ended: {code} notice {earlier} may hide the weekly hours of notice {later}"
+  })
 }
 
 // Copies of one version get the same number, so that a person can see which mails agree.
