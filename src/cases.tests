@@ -21,7 +21,10 @@ pub table Timetable | line: Str {
   from_the_eve      | "Mon-Fri: 17:00(-1)-16:15"
   from_sunday       | "Sun-Thu: 00:10-01:45, 02:15-11:30"
   past_midnight     | "Mon-Fri: 09:00-15:00, 21:00-02:30(+1)"
+  six_days          | "Mon-Thu: 09:00-12:00, 13:00-16:00\nFri-Sat: 09:00-11:00"
 }
+
+fn Timetable.as_week(self) -> Text { @line.replace(": ", " ").replace("\n", "; ") }
 
 pub table Change | label: Str | value: Str {
   holiday        | "Hours"    | "closed"
@@ -47,6 +50,7 @@ pub type Format = plain | html | sheet | text_file | forwarded
 pub type Fault =
   | bad_date
   | bad_replaces
+  | bad_week
   | misspelled
   | unknown_column
   | in_pdf
@@ -62,7 +66,8 @@ pub data Draw {
   first: Offset,
   last: Offset,
   change: Change,
-  is_listed: Bool,  // its dates are named one by one, and not as a range
+  week: Timetable?,  // its dates get this too, or only this if its change is a withdrawal
+  is_listed: Bool,   // its dates are named one by one, and not as a range
   format: Format,
 }
 
@@ -70,7 +75,8 @@ pub data Draw {
 // something.
 pub fn Draw.made_valid(self) -> Draw {
   replaces: Number? = if @replaces is some(serial) and serial < @serial { serial } else { none }
-  change = if @change == :withdrawal and replaces is none { Change.holiday } else { @change }
+  does_nothing = @change == :withdrawal and replaces is none and @week is none
+  change = if does_nothing { Change.holiday } else { @change }
   Draw { ..self, replaces, change, last: max(@first, @last) }
 }
 
@@ -86,7 +92,7 @@ fn Draw.fields(self, season: Season) -> Fields {
   var fields: Fields = [("Exchange", "X"), ("Serial", "{@serial}")]
   verb = if @change == :withdrawal { "Withdraws" } else { "Replaces" }
   if @replaces is some(serial) { fields.push((verb, "{serial}")) }
-  if @change == :withdrawal { return fields }
+  if @change == :withdrawal and @week is none { return fields }
 
   dates = if @is_listed {
     List.filled_by(@last - @first + 1, i => "{season.date(@last - i)}").join(", ")
@@ -95,6 +101,9 @@ fn Draw.fields(self, season: Season) -> Fields {
   }
 
   fields.push(("Dates", dates))
+  if @week is some(week) { fields.push(("Weekly hours", week.as_week())) }
+  if @change == :withdrawal { return fields }
+
   fields.push((@change.label, if @change == :home { season.zone } else { @change.value }))
   fields
 }
@@ -111,6 +120,7 @@ pub fn faulty_mail(serial: Number, fault: Fault, format: Format) -> Text {
   enveloped(match fault {
     :bad_date => written(format, heading + [("Dates", "2027-02-30"), ("Hours", "closed")])
     :bad_replaces => written(format, heading + [("Replaces", "none")] + holiday)
+    :bad_week => written(format, heading + holiday + [("Weekly hours", "Mon closed; Mon closed")])
     :misspelled => written(format, heading + holiday + [("Reason", "a slip"), ("Replace", "0")])
     :unknown_column => written(:sheet, heading + holiday + [("Remarks", "")])
     :in_pdf => with_file(written(format, heading + [("Withdraws", "0")]), "hours.pdf", "%PDF")

@@ -13,19 +13,43 @@ import ./cases { Change, Draw, Fault, Format, Number, Season, Timetable, faulty_
 type Span = (Int, Int)
 
 // All the mail, in the order that it's read.
-type World { season: Season, timetable: Timetable, all: List<Draw> }
+type World { season: Season, timetable: Timetable, all: List<Draw>, refused: List<Draw> = [] }
+
+// Early closes are judged by the weeks as they were sent. After that, a refused notice gives
+// nothing.
+fn world_of(season: Season, timetable: Timetable, all: List<Draw>) -> World {
+  as_sent = World { season, timetable, all }
+  World { ..as_sent, refused: all.filter(sent => as_sent.needs_mark(sent)) }
+}
 
 const day_names: [Str; 7] = ["Fri", "Sat", "Sun", "Mon", "Tue", "Wed", "Thu"]
 
-fn World.regular(self, day: Int) -> List<Span> {
+fn hours_of(timetable: Timetable, day: Int) -> List<Span> {
   name = day_names[day.floor_mod(7)]
-  match @timetable {
+  match timetable {
     :with_lunch if name is not ("Sat" | "Sun") => [(540, 720), (780, 960)]
     :from_the_eve if name is not ("Sat" | "Sun") => [(-420, 975)]
     :from_sunday if name is not ("Fri" | "Sat") => [(10, 105), (135, 690)]
     :past_midnight if name is not ("Sat" | "Sun") => [(540, 900), (1260, 1590)]
+    :six_days if name is "Fri" | "Sat" => [(540, 660)]
+    :six_days if name != "Sun" => [(540, 720), (780, 960)]
     else => []
   }
+}
+
+fn World.gives_to(self, sent: Draw, day: Int) -> Bool {
+  sent.first <= day <= sent.last and not @refused.has(sent)
+}
+
+fn World.week_in(self, sent: Draw, day: Int) -> List<Span>? {
+  if @gives_to(sent, day) { hours_of(try sent.week, day) } else { none }
+}
+
+// The date's regular hours, by each version of the latest notice that stands and gives it a week.
+fn World.regulars(self, day: Int) -> List<List<Span>> {
+  giving = @all.filter(sent => @week_in(sent, day) is not none and not @is_gone(sent.serial))
+  latest = giving.map(sent => sent.serial).max() else return [hours_of(@timetable, day)]
+  giving.filter(sent => sent.serial == latest).filter_map(sent => @week_in(sent, day))
 }
 
 fn until(hours: [Span], cutoff: Int) -> List<Span> {
@@ -33,7 +57,7 @@ fn until(hours: [Span], cutoff: Int) -> List<Span> {
 }
 
 // It has no day mark, and on one of its dates its time is only in a session on another day.
-fn World.is_refused(self, sent: Draw) -> Bool {
+fn World.needs_mark(self, sent: Draw) -> Bool {
   time = match sent.change {
     :half_day => 660
     :late => 1200
@@ -42,23 +66,22 @@ fn World.is_refused(self, sent: Draw) -> Bool {
   }
 
   any day in sent.first..=sent.last {
-    inside = [-1, 0, 1].filter(shift => {
-      @regular(day).any(((from, to)) => from < time + shift * 1440 <= to)
-    })
+    @regulars(day).any(usual => {
+      inside =
+        [-1, 0, 1].filter(shift => { usual.any(((from, to)) => from < time + shift * 1440 <= to) })
 
-    not inside.is_empty() and not inside.has(0)
+      not inside.is_empty() and not inside.has(0)
+    })
   }
 }
 
-fn World.stops(self, sent: Draw) -> Bool { @is_refused(sent) and not @is_gone(sent.serial) }
+fn World.stops(self, sent: Draw) -> Bool { @refused.has(sent) and not @is_gone(sent.serial) }
 
 fn World.is_stopped(self) -> Bool { @all.any(sent => @stops(sent)) }
 
-fn World.hours_in(self, sent: Draw, day: Int) -> List<Span>? {
-  if sent.change.label != "Hours" or day < sent.first or sent.last < day { return none }
-  if @is_refused(sent) { return none }
+fn World.hours_in(self, sent: Draw, day: Int, usual: List<Span>) -> List<Span>? {
+  if sent.change.label != "Hours" or not @gives_to(sent, day) { return none }
 
-  usual = @regular(day)
   if usual.is_empty() and sent.first < sent.last and not sent.is_listed { return usual }
   hours: List<Span> = match sent.change {
     :holiday => []
@@ -103,7 +126,9 @@ fn World.is_gone(self, serial: Int) -> Bool {
 
 fn World.says_the_same(self, a: Draw, b: Draw) -> Bool {
   a.replaces == b.replaces and every day in 0..=4 {
-    @hours_in(a, day) == @hours_in(b, day) and zone_in(a, day) == zone_in(b, day)
+    @week_in(a, day) == @week_in(b, day)
+      and zone_in(a, day) == zone_in(b, day)
+      and @regulars(day).all(usual => @hours_in(a, day, usual) == @hours_in(b, day, usual))
   }
 }
 
@@ -125,20 +150,27 @@ type ModelDay {
 
 fn World.draft(self, day: Int) -> ModelDay {
   standing = @all.filter(sent => not @is_gone(sent.serial))
-  by_hours = standing.filter(sent => @hours_in(sent, day) is not none).max_by(sent => sent.serial)
+  usual = @regulars(day)[0]
+  by_week = standing.filter(sent => @week_in(sent, day) is not none).max_by(sent => sent.serial)
+  by_hours =
+    standing.filter(sent => @hours_in(sent, day, usual) is not none).max_by(sent => sent.serial)
   by_zone = standing.filter(sent => zone_in(sent, day) is not none).max_by(sent => sent.serial)
   var serials = List<Int>()
-  for winner in [by_hours, by_zone] {
+  for winner in [by_week, by_hours, by_zone] {
     sent = winner else continue
     serials.push_unique(sent.serial)
     if @has_rival(sent) or @all.any(other => other.replaces == sent.serial) {
-      possible = @regular(day) + standing.flat_map(other => @hours_in(other, day) else [])
+      weeks = standing.filter_map(other => @week_in(other, day)) + [hours_of(@timetable, day)]
+      possible = weeks.flat_map(week => {
+        week + standing.flat_map(other => @hours_in(other, day, week) else [])
+      })
+
       zones = standing.filter_map(other => zone_in(other, day)) + [Change.home]
       return ModelDay { day, span: @span_of(day, possible, zones), disputed: sent.serial }
     }
   }
 
-  hours = (if by_hours is some(sent) { @hours_in(sent, day) } else { none }) else @regular(day)
+  hours = (if by_hours is some(sent) { @hours_in(sent, day, usual) } else { none }) else usual
   zone = by_zone?.change else Change.home
   midnight = day * 1440
   open = hours.map(((from, to)) => (@reach(zone, midnight + from), @reach(zone, midnight + to)))
@@ -204,6 +236,7 @@ fn ModelDay.notices(self) -> List<Text> {
   match @serials.sorted() {
     [one] => ["notice {one}"]
     [one, other] => ["notices {one}, {other}"]
+    [one, other, third] => ["notices {one}, {other}, {third}"]
     else => []
   }
 }
@@ -347,9 +380,9 @@ fn Desk.check(self) -> Report {
   Report { ..report, lines: report.lines.map(line => "{line.cut_text(" \"Hi\"").0}") }
 }
 
-fn sent_from(drawn: [(Draw, Bool)]) -> List<Draw> {
+fn sent_from(drawn: [(Draw, Bool)], has_weeks: Bool) -> List<Draw> {
   drawn.first_items(6).flat_map(((draw, is_resent)) => {
-    sent = draw.made_valid()
+    sent = Draw { ..draw, week: if has_weeks { draw.week } else { none } }.made_valid()
     copies: List<Draw> = if is_resent { [sent, sent.reworded()] } else { [sent] }
     copies
   })
@@ -362,7 +395,7 @@ test "the answers are the model's, in whichever order the mail is read" (
   is_reversed: Bool,
 ) {
   set_time_limit(120s)
-  world = World { season, timetable, all: sent_from(drawn) }
+  world = world_of(season, timetable, sent_from(drawn, each(false, true)))
   days = world.days()
   desk = World { ..world, all: if is_reversed { world.all.reversed() } else { world.all } }.desk()
   if world.is_stopped() {
@@ -384,29 +417,33 @@ test "the answers are the model's, in whichever order the mail is read" (
   }
 }
 
+fn expect_calendar(world: World, desk: Desk) {
+  if world.is_stopped() {
+    expect desk.calendar() fails archive.Blocked { .. }
+  } else {
+    expect listing.list_days(desk.calendar(), desk.range) == world.calendar(world.days())
+  }
+}
+
 test "calendar and check print what the model does" (
   season: Season,
   timetable: Timetable,
   drawn: List<(Draw, Bool)>,
 ) {
   set_time_limit(120s)
-  world = World { season, timetable, all: sent_from(drawn) }
-  days = world.days()
+  world = world_of(season, timetable, sent_from(drawn, each(false, true)))
   desk = world.desk()
-  expect desk.check() == world.check(days)
-  if world.is_stopped() {
-    expect desk.calendar() fails archive.Blocked { .. }
-  } else {
-    expect listing.list_days(desk.calendar(), desk.range) == world.calendar(days)
-  }
+  expect desk.check() == world.check(world.days())
+  expect_calendar(world, desk)
 }
 
 test "an unreadable notice stops every answer, and leaves no trace once it's replaced" (
   drawn: List<(Draw, Bool)>,
   serial: Number,
+  has_weeks: Bool,
 ) {
   set_time_limit(120s)
-  world = World { season: :spring, timetable: :with_lunch, all: sent_from(drawn) }
+  world = world_of(:spring, :with_lunch, sent_from(drawn, has_weeks))
   desk = world.desk(faulty_mail(serial, each(Fault.all), each(Format.all)))
   unreadable = "unreadable: box, mail {world.all.size + 1}"
   expect desk.check().lines.has(unreadable) == not world.is_gone(serial)
@@ -414,6 +451,29 @@ test "an unreadable notice stops every answer, and leaves no trace once it's rep
     expect desk.calendar() fails archive.Blocked { .. }
   } else if not world.all.any(sent => sent.serial == serial and sent.replaces is not none) {
     // If another version replaces a notice and this one doesn't, that notice is rightly in dispute.
-    expect listing.list_days(desk.calendar(), desk.range) == world.calendar(world.days())
+    expect_calendar(world, desk)
   }
+}
+
+test "a replaced notice's week changes no conflict, refusal or date" (
+  timetable: Timetable,
+  drawn: List<(Draw, Bool)>,
+  draw: Draw,
+) {
+  set_time_limit(120s)
+  gone = Draw {
+    ..draw,
+    serial: min(draw.serial, 6),
+    replaces: none,
+    change: :regular,
+    week: each(Timetable.all),
+  }
+
+  others = sent_from(drawn, true).filter(sent => sent.serial != gone.serial and sent.serial != 7)
+  rest =
+    others + [Draw { ..draw, serial: 7, replaces: gone.serial, change: :withdrawal, week: none }]
+  world = world_of(:spring, timetable, rest.map(sent => sent.made_valid()))
+  desk = world.desk(gone.made_valid().mail(:spring))
+  expect desk.check() == world.desk().check()
+  expect_calendar(world, desk)
 }
