@@ -40,6 +40,30 @@ start=$(date +%s)
 sessions status X3 2027-01-25T15:00Z | grep -q '^open'
 echo "a sheet of 100,000 rows took $(( $(date +%s) - start )) s"
 
+# One exchange's 100,000 weeks, each of which begins later and has an early close to judge. The last
+# has a second version, so its dates are in dispute under all of them.
+awk 'function mail(serial, date, closes) {
+  print "From a@b.example Mon Jan  4 09:00:00 2027\n"
+  printf "Exchange: X3\nSerial: %d\nDates: %s onward\n", serial, date
+  printf "Weekly hours: Mon-Sun 10:00-%s\nDates: %s\nHours: close at 13:00\n\n", closes, date
+}
+BEGIN {
+  for (n = 0; n < 100000; n++) {
+    date = sprintf("%d-%02d-%02d", 2000 + int(n / 336), 1 + int(n / 28) % 12, 1 + n % 28)
+    mail(n + 1, date, "17:00")
+  }
+  mail(100000, date, "18:00")
+}' > notices.mbox
+
+start=$(date +%s)
+sessions status X3 2000-01-29T21:30Z | grep -q '^open .*T17:00:00-05:00 (notice 28)$'
+[ "$(sessions next-open X3 2027-01-23T00:00Z)" = 2027-01-23T10:00:00-05:00 ]
+sessions calendar X3 2297-01-01 2297-12-31 > year || [ $? -eq 3 ]
+grep -q '^2297-08-11 ...  10:00-13:00 America/New_York  (notice 99999)$' year
+grep -q '^2297-08-12 ...  unknown  (notice 100000 is in dispute)$' year
+[ "$(sessions check | head -n 1)" = "conflict: X3 notice 100000" ]
+echo "four commands on 100,000 weeks took $(( $(date +%s) - start )) s"
+
 # One page of 300,000 hidden paragraphs that are never closed, after its notice.
 awk 'BEGIN {
   print "From a@b.example Mon Jan  4 09:00:00 2027\nContent-Type: text/html\n"

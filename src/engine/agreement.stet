@@ -5,7 +5,7 @@ import ./hours { Hours, Week }
 import ./notices {
   Day, Entry, Notice, change_on, first_day, regular_hours, same_changes, treats_alike,
 }
-import ./timetable { Timetable, is_listed }
+import ./timetable { Timetable, during, is_listed }
 
 // They replace the same notices, and give every date the same regular hours, sessions and zone. So
 // "close at 13:00" agrees with "09:30-13:00" on a date that regularly opens at 09:30.
@@ -33,9 +33,7 @@ pub fn are_alike(timetable: Timetable, a: Notice, b: Notice) -> Bool {
   boundaries = a.boundaries() + b.boundaries()
   start = boundaries.min() else return true
   end = boundaries.max() else return true
-  timetable.all(stretch => {
-    stretch.last < start or end <= stretch.first or are_alike_during(stretch, a, b, boundaries)
-  })
+  during(timetable, start, end - 1).all(stretch => are_alike_during(stretch, a, b, boundaries))
 }
 
 // A stretch may run for millennia, but it repeats each week. So only its first week is compared,

@@ -80,12 +80,19 @@ pub spec fn is_right(
 pub type Book {
   pub readonly week: Week,  // the schedule's
   pub readonly received: List<Notice>,
-  pub readonly timetable: Timetable,  // what a notice comes to depends on the regular hours
+  pub readonly timetable: Timetable,      // what a notice comes to depends on the regular hours
+  pub readonly with_weeks: List<Notice>,  // those that stand and give weeks, which few do
   replaced: Set<Serial>,
   conflicting: Set<Serial>,  // serials with versions that disagree
   named: Set<Serial>,        // serials that any version of any notice says that it replaces
 }
   claim every serial: Serial { @replaced.has(serial) == was_replaced(@received, serial) }
+  claim every notice: Notice {
+    @with_weeks.has(notice)
+      == (@received.has(notice)
+        and not notice.weeks.is_empty()
+        and not was_replaced(@received, notice.serial))
+  }
   claim every day: Day {
     every hours: Hours {
       is_listed(@timetable, day, hours) == is_regular(@week, @received, day, hours)
@@ -106,9 +113,9 @@ pub fn Book.new(week: Week, received: [Notice]) -> Book {
 
   versions = versions_by_serial(received)
   replaced = replaced_serials(received, versions)
-  standing =
+  with_weeks =
     received.filter(notice => not notice.weeks.is_empty() and not replaced.has(notice.serial))
-  timetable = lay_out(week, standing)
+  timetable = lay_out(week, with_weeks)
   var conflicting = Set<Serial>(), named = Set<Serial>()
   for at, notice in received {
     invariant every serial: Serial {
@@ -128,7 +135,7 @@ pub fn Book.new(week: Week, received: [Notice]) -> Book {
     named.extend(notice.replaces)
   }
 
-  Book { week, received, timetable, replaced, conflicting, named }
+  Book { week, received, timetable, with_weeks, replaced, conflicting, named }
 }
 
 fn replaced_serials(received: [Notice], versions: Map<Serial, List<Notice>>) -> Set<Serial> {
@@ -175,6 +182,7 @@ pub fn Book.is_replaced(self, serial: Serial) -> Bool { @replaced.has(serial) }
 pub fn Book.ruling(self, topic: Topic, day: Day) -> Ruling {
   claim is_right(result, @timetable, @received, topic, day)
 
+  if topic == :week and @with_weeks.is_empty() { return :no_notice }
   winner = @received[@find_latest(topic, day) else return :no_notice]
   if @conflicting.has(winner.serial) or @named.has(winner.serial) {
     return :disputed(winner.serial)

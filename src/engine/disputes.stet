@@ -33,11 +33,10 @@ fn widest_hours(book: Book, day: Day) -> (Minute, Minute) {
   // same under every week that trades on the date, so one such week is enough.
   var fullest: Hours = regular_hours(book.week, day)
   var bounds = widened((0, minutes_per_day), fullest)
-  for notice in book.received {
-    if notice.regular_on(day) is some(regular) and not book.is_replaced(notice.serial) {
-      bounds = widened(bounds, regular)
-      if fullest.is_empty() { fullest = regular }
-    }
+  for notice in book.with_weeks {
+    regular = notice.regular_on(day) else continue
+    bounds = widened(bounds, regular)
+    if fullest.is_empty() { fullest = regular }
   }
 
   for notice in book.received {

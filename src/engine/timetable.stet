@@ -5,7 +5,24 @@ import ./hours { Hours, Week }
 import ./notices { Day, Entry, Notice, first_day, last_day, regular_hours }
 
 // Every date is in one of these stretches, or in several if its notice's versions differ.
-pub type Timetable = List<Entry<Week>>
+pub type Timetable = List<Entry<Week>> where is_in_order(it)
+
+fn is_in_order(stretches: [Entry<Week>]) -> Bool {
+  every i in 1..stretches.size {
+    stretches[i - 1].first <= stretches[i].first and stretches[i - 1].last <= stretches[i].last
+  }
+}
+
+// Returns the stretches that have any date from `first` to `last`.
+pub fn during(timetable: Timetable, first: Int, last: Int) -> [Entry<Week>] {
+  claim every stretch in result { timetable.has(stretch) }
+  claim every stretch in timetable {
+    if first <= stretch.last and stretch.first <= last { result.has(stretch) }
+  }
+
+  begun = timetable[..timetable.partition_point(stretch => stretch.first <= last)]
+  begun[begun.partition_point(stretch => stretch.last < first)..]
+}
 
 pub spec fn is_listed(timetable: Timetable, day: Day, regular: Hours) -> Bool {
   any stretch in timetable {
@@ -41,7 +58,7 @@ pub fn lay_out(schedule: Week, standing: [Notice]) -> Timetable {
 
 // Goes through the dates in order. `running` has the offers that have begun, and could still lead.
 fn leading_stretches(offers: [Offer]) -> Timetable {
-  var stretches = Timetable(), running = List<Offer>(), begun = 0, first: Int = first_day
+  var stretches = List<Entry<Week>>(), running = List<Offer>(), begun = 0, first: Int = first_day
   while first <= last_day {
     while begun < offers.size and offers[begun].first <= first {
       running.push(offers[begun])

@@ -18,7 +18,8 @@ test "each date has the weeks of the highest serial that covers it, or else the 
       covering.filter(notice => notice.serial == highest).map(notice => notice.weeks[0].change)
     if expected.is_empty() { expected.push(weekdays()) }
 
-    listed = timetable.filter(stretch => stretch.covers(day)).map(stretch => stretch.change)
+    expect during(timetable, day, day) == timetable.filter(stretch => stretch.covers(day))
+    listed = during(timetable, day, day).map(stretch => stretch.change)
     expect listed.all(week => expected.has(week)) and expected.all(week => listed.has(week))
   }
 }

@@ -4,7 +4,7 @@
 import engine/book { Book, is_regular }
 import engine/hours { Hours, Minute, Week, close_early, minutes_per_day }
 import engine/notices { Day, Entry, date_of, regular_hours }
-import engine/timetable { Timetable }
+import engine/timetable { Timetable, during }
 import ./fields { Finding }
 import ./values { zone_ambiguity }
 
@@ -54,7 +54,9 @@ pub spec fn are_clear(finding: Finding, book: Book) -> Bool {
 fn first_needing_mark(close: Entry<Minute>, timetable: Timetable) -> Day? {
   claim (result is none) == every stretch in timetable { is_clear(close, stretch) }
 
-  timetable.filter_map(stretch => first_in_stretch(close, stretch)).min()
+  during(timetable, close.first, close.last)
+    .filter_map(stretch => first_in_stretch(close, stretch))
+    .min()
 }
 
 spec fn is_clear(close: Entry<Minute>, stretch: Entry<Week>) -> Bool {

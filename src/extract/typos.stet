@@ -81,7 +81,7 @@ const emphasis = ascii_set(" *_.")
 fn cut_bare_label(line: Str) -> (Str, Str) {
   (word, rest) = cut_first_word(line)
   (second, value) = cut_first_word(rest)
-  if not second.is_empty() and resembled("{word}{second}") == :week {
+  if weeks.starts_with_weekday(value) and resembled("{word}{second}") == :week {
     return ("weekly hours", value)
   }
 

@@ -42,6 +42,11 @@ pub fn parse_week(text: Str) -> Week fails Invalid {
   week
 }
 
+// A quick test that any week passes, and little prose does.
+pub fn starts_with_weekday(text: Str) -> Bool {
+  weekday_names.any(name => name.equals_no_case_ascii(text.first_bytes(name.size)))
+}
+
 const weekday_names: [Str; 7] = ["Mon", "Tue", "Wed", "Thu", "Fri", "Sat", "Sun"]
 
 // Reads one day, or a run of them, which may pass the end of the week as Sun-Thu does.
