@@ -3,7 +3,8 @@ pub module
 
 import ./hours { Hours, Week }
 import ./notices {
-  Day, Entry, Notice, change_on, first_day, regular_hours, same_changes, treats_alike,
+  Day, Entry, Notice, change_on, first_day, last_day, lists_boundaries, regular_hours, same_changes,
+  treats_alike,
 }
 import ./timetable { Timetable, during, is_listed }
 
@@ -33,20 +34,43 @@ pub fn are_alike(timetable: Timetable, a: Notice, b: Notice) -> Bool {
   boundaries = a.boundaries() + b.boundaries()
   start = boundaries.min() else return true
   end = boundaries.max() else return true
+  prove every day: Day {
+    if day < start or end <= day {
+      every regular: Hours { agree_on(regular, a, b, day) }
+    }
+  }
+
   during(timetable, start, end - 1).all(stretch => are_alike_during(stretch, a, b, boundaries))
 }
 
 // A stretch may run for millennia, but it repeats each week. So only its first week is compared,
 // and the first after each boundary.
 fn are_alike_during(stretch: Entry<Week>, a: Notice, b: Notice, boundaries: [Int]) -> Bool {
-  are_alike_from(stretch, a, b, stretch.first)
-    and boundaries.all(boundary => are_alike_from(stretch, a, b, boundary))
+  proved require lists_boundaries(boundaries, a) and lists_boundaries(boundaries, b)
+  claim result == agree_between(stretch, a, b, first_day, last_day + 1)
+
+  if not are_alike_from(stretch, a, b, stretch.first) { return false }
+  for at, boundary in boundaries {
+    invariant every done in boundaries[..at] { agree_between(stretch, a, b, done, done + 7) }
+
+    if not are_alike_from(stretch, a, b, boundary) { return false }
+  }
+
+  prove every day: Day {
+    if stretch.covers(day) { agree_on(regular_hours(stretch.change, day), a, b, day) }
+  } by {
+    repeats_weekly(stretch, a, b, day)
+  }
+
+  true
 }
 
 fn are_alike_from(stretch: Entry<Week>, a: Notice, b: Notice, start: Int) -> Bool {
   claim result == agree_between(stretch, a, b, start, start + 7)
 
   for day in max(start, stretch.first)..min(start + 7, stretch.last + 1) {
+    invariant agree_between(stretch, a, b, start, day)
+
     if differ_on(regular_hours(stretch.change, day), a, b, day) { return false }
   }
 

@@ -4,7 +4,7 @@ pub module
 import ./agreement { agree, are_alike }
 import ./hours { Hours, Week }
 import ./notices { Day, Notice, Serial, Topic, regular_hours, treats_alike }
-import ./timetable { Timetable, is_listed, lay_out }
+import ./timetable { Timetable, is_latest_week, is_listed, lay_out }
 
 pub type Ruling =
   | no_notice
@@ -77,6 +77,15 @@ pub spec fn is_right(
   }
 }
 
+pub spec fn are_with_weeks(received: [Notice], with_weeks: [Notice]) -> Bool {
+  (every notice in with_weeks {
+    received.has(notice) and not was_replaced(received, notice.serial)
+  })
+    and every notice in received {
+      notice.weeks.is_empty() or was_replaced(received, notice.serial) or with_weeks.has(notice)
+    }
+}
+
 pub type Book {
   pub readonly week: Week,  // the schedule's
   pub readonly received: List<Notice>,
@@ -87,12 +96,7 @@ pub type Book {
   named: Set<Serial>,        // serials that any version of any notice says that it replaces
 }
   claim every serial: Serial { @replaced.has(serial) == was_replaced(@received, serial) }
-  claim every notice: Notice {
-    @with_weeks.has(notice)
-      == (@received.has(notice)
-        and not notice.weeks.is_empty()
-        and not was_replaced(@received, notice.serial))
-  }
+  claim are_with_weeks(@received, @with_weeks)
   claim every day: Day {
     every hours: Hours {
       is_listed(@timetable, day, hours) == is_regular(@week, @received, day, hours)
@@ -116,6 +120,14 @@ pub fn Book.new(week: Week, received: [Notice]) -> Book {
   with_weeks =
     received.filter(notice => not notice.weeks.is_empty() and not replaced.has(notice.serial))
   timetable = lay_out(week, with_weeks)
+  prove every day: Day {
+    every hours: Hours {
+      is_listed(timetable, day, hours) == is_regular(week, received, day, hours)
+    }
+  } by {
+    other_notices_give_no_week(week, received, with_weeks, day, hours)
+  }
+
   var conflicting = Set<Serial>(), named = Set<Serial>()
   for at, notice in received {
     invariant every serial: Serial {
@@ -136,6 +148,17 @@ pub fn Book.new(week: Week, received: [Notice]) -> Book {
   }
 
   Book { week, received, timetable, with_weeks, replaced, conflicting, named }
+}
+
+proof fn other_notices_give_no_week(
+  week: Week,
+  received: [Notice],
+  with_weeks: [Notice],
+  day: Day,
+  hours: Hours,
+) {
+  require are_with_weeks(received, with_weeks)
+  claim is_latest_week(week, with_weeks, day, hours) == is_regular(week, received, day, hours)
 }
 
 fn replaced_serials(received: [Notice], versions: Map<Serial, List<Notice>>) -> Set<Serial> {
@@ -191,7 +214,7 @@ pub fn Book.ruling(self, topic: Topic, day: Day) -> Ruling {
   :follows(winner)
 }
 
-// Returns the position of the highest serial that touches the date and hasn't been replaced.
+// Returns the first position of the highest serial that touches the date and hasn't been replaced.
 fn Book.find_latest(self, topic: Topic, day: Day) -> Size? {
   claim is_latest(result, self, @received.size, topic, day)
 
@@ -211,7 +234,10 @@ spec fn is_latest(latest: Size?, book: Book, count: Int, topic: Topic, day: Day)
   received = book.received
   best = latest else return every i in 0..count { not competes(received, received[i], topic, day) }
   best < count and competes(received, received[best], topic, day) and every i in 0..count {
-    if competes(received, received[i], topic, day) { received[i].serial <= received[best].serial }
+    if competes(received, received[i], topic, day) {
+      received[i].serial < received[best].serial
+        or (received[i].serial == received[best].serial and best <= i)
+    }
   }
 }
 
@@ -278,6 +304,66 @@ pub spec fn same_ruling(timetable: Timetable, a: Ruling, b: Ruling) -> Bool {
   }
 }
 
+// Each notice that stands in `a` stands in `b`.
+pub spec fn still_stand(a: Book, b: Book) -> Bool {
+  every notice in a.received {
+    was_replaced(a.received, notice.serial)
+      or (b.received.has(notice) and not was_replaced(b.received, notice.serial))
+  }
+}
+
+// Only the notices that stand bear on the regular hours, and so on which versions agree.
+pub proof fn same_regular_hours(a: Book, b: Book) {
+  require a.week == b.week and still_stand(a, b) and still_stand(b, a)
+  claim every day: Day {
+    every hours: Hours {
+      is_regular(a.week, a.received, day, hours) == is_regular(b.week, b.received, day, hours)
+    }
+  }
+
+  claim every x: Notice {
+    every y: Notice { agree(a.timetable, x, y) == agree(b.timetable, x, y) }
+  }
+
+  prove every day: Day {
+    every hours: Hours {
+      is_regular(a.week, a.received, day, hours) == is_regular(b.week, b.received, day, hours)
+    }
+  } by {
+    stays_regular(a, b, day, hours)
+    stays_regular(b, a, day, hours)
+  }
+
+  prove every day: Day {
+    every hours: Hours {
+      is_listed(a.timetable, day, hours) == is_listed(b.timetable, day, hours)
+    }
+  }
+}
+
+proof fn stays_regular(a: Book, b: Book, day: Day, hours: Hours) {
+  require a.week == b.week and still_stand(a, b) and still_stand(b, a)
+  claim if is_regular(a.week, a.received, day, hours) { is_regular(b.week, b.received, day, hours) }
+
+  prove every notice in a.received {
+    if competes(a.received, notice, :week, day) {
+      b.received.has(notice) and competes(b.received, notice, :week, day)
+    }
+  }
+
+  prove every notice in b.received {
+    if competes(b.received, notice, :week, day) {
+      a.received.has(notice) and competes(a.received, notice, :week, day)
+    }
+  }
+
+  prove every notice in a.received {
+    if wins(a.received, notice, :week, day) {
+      b.received.has(notice) and wins(b.received, notice, :week, day)
+    }
+  }
+}
+
 // Reading the notices in another order, or reading one twice, changes no ruling.
 pub proof fn order_is_ignored(a: Book, b: Book, topic: Topic, day: Day) {
   require a.week == b.week
@@ -290,6 +376,7 @@ pub proof fn order_is_ignored(a: Book, b: Book, topic: Topic, day: Day) {
     was_replaced(a.received, serial) == was_replaced(b.received, serial)
   }
 
+  same_regular_hours(a, b)
   prove every notice in a.received {
     wins(a.received, notice, topic, day) == wins(b.received, notice, topic, day)
       and is_in_dispute(a.timetable, a.received, notice)
@@ -302,7 +389,9 @@ pub proof fn same_notices_touch(book: Book, topic: Topic, day: Day, other: Day) 
     notice.touches(topic, day) == notice.touches(topic, other)
   }
 
-  claim same_ruling(book.timetable, book.ruling(topic, day), book.ruling(topic, other))
+  claim book.ruling(topic, day) == book.ruling(topic, other)
+
+  prove book.find_latest(topic, day) == book.find_latest(topic, other)
 }
 
 // A replaced notice could have given any other dates, weeks, hours or zones, and no ruling would
@@ -330,6 +419,8 @@ pub proof fn replaced_notices_are_ignored(a: Book, b: Book, topic: Topic, day: D
   prove every notice in b.received {
     was_replaced(b.received, notice.serial) or a.received.has(notice)
   }
+
+  same_regular_hours(a, b)
 }
 
 // The harm to avoid: acting on a notice that any other contradicts or withdraws.

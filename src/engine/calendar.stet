@@ -1,15 +1,18 @@
 // Works out an exchange's sessions, date by date, from its weekly schedule and its notices.
 pub module
 
-part disputes, proofs/nearby, proofs/standing
+part disputes, proofs/doubt, proofs/nearby, proofs/standing
 
 import zone { Zone }
-import ./book { Book, same_ruling, was_replaced }
+import ./book { Book, same_regular_hours, same_ruling, was_replaced }
 import ./clocks { is_real, load_zone, place, placed_within_a_day, utc_midnight }
 import ./hours { Hours, Minute, Period, Week, minutes_per_day }
-import ./notices { Day, Notice, Serial, Topic, change_on, first_day, last_day, regular_hours }
+import ./notices {
+  Day, HoursChange, Notice, Serial, Topic, change_on, first_day, last_day, regular_hours,
+}
 import ./sessions { Session, are_in_order, sessions_of, skipped_opens_of }
 import ./terms { decide }
+import ./timetable { is_listed }
 
 pub data Schedule { zone_name: Text, week: Week }
 

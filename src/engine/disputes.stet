@@ -33,16 +33,41 @@ fn widest_hours(book: Book, day: Day) -> (Minute, Minute) {
   // same under every week that trades on the date, so one such week is enough.
   var fullest: Hours = regular_hours(book.week, day)
   var bounds = widened((0, minutes_per_day), fullest)
-  for notice in book.with_weeks {
+  prove might_have_hours(book, day, fullest)
+  for at, notice in book.with_weeks {
+    invariant might_be_regular(book, day, fullest) and are_reached(book, day, bounds)
+    invariant bounds.0 <= 0 and minutes_per_day <= bounds.1
+    invariant is_allowed_for(regular_hours(book.week, day), bounds, fullest)
+    invariant every done in book.with_weeks[..at] {
+      if done.regular_on(day) is some(regular) { is_allowed_for(regular, bounds, fullest) }
+    }
+
     regular = notice.regular_on(day) else continue
+    prove might_be_regular(book, day, regular)
+    proof still_reached(book, day, bounds, regular)
     bounds = widened(bounds, regular)
     if fullest.is_empty() { fullest = regular }
   }
 
-  for notice in book.received {
+  spec by_weeks = bounds
+  prove every regular: Hours {
+    if might_be_regular(book, day, regular) { is_allowed_for(regular, by_weeks, fullest) }
+  }
+
+  for at, notice in book.received {
+    invariant are_reached(book, day, bounds) and bounds.0 <= by_weeks.0 and by_weeks.1 <= bounds.1
+    invariant every done in book.received[..at] { has_room(book, done, day, fullest, bounds) }
+
     if notice.hours_on(fullest, day) is some(hours) and not book.is_replaced(notice.serial) {
+      proof still_reached(book, day, bounds, hours)
       bounds = widened(bounds, hours)
     }
+  }
+
+  prove every hours: Hours {
+    if might_have_hours(book, day, hours) { lie_within(hours, bounds) }
+  } by {
+    one_week_suffices(book, day, fullest, bounds, hours)
   }
 
   bounds

@@ -69,7 +69,9 @@ pub data Notice {
   weeks: List<Entry<Week>> = [],  // each gives its dates their regular hours
   hours: List<Entry<HoursChange>> = [],
   zones: List<Entry<Text>> = [],  // each names a time zone
-} where every earlier in replaces { earlier < serial }
+}
+  where every earlier in replaces { earlier < serial },
+    every i in 1..weeks.size { weeks[i - 1].last < weeks[i].first }
 
 pub fn Notice.has_changes(self) -> Bool {
   claim result == (@weeks.size + @hours.size + @zones.size > 0)
@@ -111,7 +113,9 @@ pub fn change_on<T: Copy + Equal>(entries: [Entry<T>], day: Day) -> T? {
 // Returns the regular hours that this notice gives the date, if it gives it a week.
 pub fn Notice.regular_on(self, day: Day) -> Hours? {
   claim (result is not none) == @touches(:week, day)
-  claim if change_on(@weeks, day) is some(week) { result == week[date_of(day).weekday() - 1] }
+  claim every entry in @weeks {
+    if entry.covers(day) { result == entry.change[date_of(day).weekday() - 1] }
+  }
 
   entry = try @weeks.first_where(each => each.covers(day))
   regular_hours(entry.change, day)
@@ -127,15 +131,19 @@ pub fn Notice.hours_on(self, regular: Hours, day: Day) -> Hours? {
 
 // Returns the dates on which one of its entries starts or stops applying.
 pub fn Notice.boundaries(self) -> List<Int> {
-  claim every entry in @weeks { result.has(entry.first) and result.has(entry.last + 1) }
-  claim every entry in @hours { result.has(entry.first) and result.has(entry.last + 1) }
-  claim every entry in @zones { result.has(entry.first) and result.has(entry.last + 1) }
+  claim lists_boundaries(result, self)
 
   var found = List<Int>()
   for entry in @weeks { found.extend([entry.first, entry.last + 1]) }
   for entry in @hours { found.extend([entry.first, entry.last + 1]) }
   for entry in @zones { found.extend([entry.first, entry.last + 1]) }
   found
+}
+
+pub spec fn lists_boundaries(days: [Int], notice: Notice) -> Bool {
+  (every entry in notice.weeks { days.has(entry.first) and days.has(entry.last + 1) })
+    and (every entry in notice.hours { days.has(entry.first) and days.has(entry.last + 1) })
+    and every entry in notice.zones { days.has(entry.first) and days.has(entry.last + 1) }
 }
 
 // Each of its entries covers both dates or neither.

@@ -1,6 +1,8 @@
 // Lays out which week gives the regular hours, over all dates at once.
 pub module
 
+part proofs/stretches
+
 import ./hours { Hours, Week }
 import ./notices { Day, Entry, Notice, first_day, last_day, regular_hours }
 
@@ -36,45 +38,94 @@ type Offer { rank: Int, first: Day, last: Day, week: Week } where first <= last
 // The schedule ranks below every serial.
 const schedule_rank = -1
 
+// The highest serial that gives the date a week gives it these hours, or else the schedule does.
+pub spec fn is_latest_week(schedule: Week, standing: [Notice], day: Day, regular: Hours) -> Bool {
+  if every notice in standing { not notice.touches(:week, day) } {
+    return regular == regular_hours(schedule, day)
+  }
+
+  any notice in standing {
+    notice.regular_on(day) == regular and every other in standing {
+      if other.touches(:week, day) { other.serial <= notice.serial }
+    }
+  }
+}
+
 // `standing` has to leave out the notices that have been replaced.
 pub fn lay_out(schedule: Week, standing: [Notice]) -> Timetable {
-  var offers = List<Offer>()
-  offers.push(Offer { rank: schedule_rank, first: first_day, last: last_day, week: schedule })
-  for notice in standing {
-    for entry in notice.weeks {
-      offers.push(Offer {
-        rank: notice.serial,
-        first: entry.first,
-        last: entry.last,
-        week: entry.change,
-      })
+  claim every day: Day {
+    every regular: Hours {
+      is_listed(result, day, regular) == is_latest_week(schedule, standing, day, regular)
     }
   }
 
+  offers = offers_in_order(schedule, standing)
+  timetable = leading_stretches(offers)
+  prove every day: Day {
+    every regular: Hours {
+      is_listed(timetable, day, regular) == is_latest_week(schedule, standing, day, regular)
+    }
+  } by {
+    listed_is_latest(schedule, standing, offers, timetable, day, regular)
+    latest_is_listed(schedule, standing, offers, timetable, day, regular)
+  }
+
+  timetable
+}
+
+fn offers_in_order(schedule: Week, standing: [Notice]) -> List<Offer> {
+  claim are_offered(schedule, standing, result) and begin_in_order(result)
+
+  always = Offer { rank: schedule_rank, first: first_day, last: last_day, week: schedule }
+  given = standing.flat_map(notice => notice.weeks.map(entry => offer_of(notice.serial, entry)))
+  var offers = given + [always]
+  prove are_offered(schedule, standing, offers)
   offers.sort_by(offer => (offer.first, offer.rank))
+  prove are_offered(schedule, standing, offers) and begin_in_order(offers)
   offers.dedup()
-  leading_stretches(offers)
+  offers
+}
+
+fn offer_of(rank: Int, entry: Entry<Week>) -> Offer {
+  Offer { rank, first: entry.first, last: entry.last, week: entry.change }
 }
 
 // Goes through the dates in order. `running` has the offers that have begun, and could still lead.
 fn leading_stretches(offers: [Offer]) -> Timetable {
+  proved require begin_in_order(offers)
+  claim all_lead(offers, result) and none_is_missed(offers, result, last_day + 1)
+
   var stretches = List<Entry<Week>>(), running = List<Offer>(), begun = 0, first: Int = first_day
   while first <= last_day {
+    invariant first_day <= first and 0 <= begun <= offers.size
+    invariant are_running(offers, begun, running, first)
+    invariant all_lead(offers, stretches) and none_is_missed(offers, stretches, first)
+
     while begun < offers.size and offers[begun].first <= first {
+      invariant 0 <= begun <= offers.size and are_running(offers, begun, running, first)
+
       running.push(offers[begun])
       begun += 1
     }
 
-    top = running.max_by(offer => offer.rank) else panic("the schedule covers every date")
-    (rank, top_ends) = (top.rank, top.last)
-    leaders = running.filter(offer => offer.rank == rank)
+    top = copy running.max_by(offer => offer.rank) else panic("the schedule covers every date")
+    leaders = running.filter(offer => offer.rank == top.rank)
     var last: Int = if begun < offers.size { offers[begun].first - 1 } else { last_day }
     for leader in leaders { last = min(last, leader.last) }
-    for leader in leaders { stretches.push(Entry { first, last, change: leader.week }) }
+    added = leaders.map(leader => Entry { first, last, change: leader.week })
+    proof leaders_lead(offers, begun, running, leaders, top, first, last)
+    proof one_more_stretch(offers, stretches, added, leaders, first, last)
+    stretches.append(added)
 
+    spec before = running
+    running.retain(offer => could_lead(offer, top, last + 1))
+    proof still_running(offers, begun, before, running, top, first, last + 1)
     first = last + 1
-    running.retain(offer => offer.last >= first and (offer.rank == rank or offer.last > top_ends))
   }
 
   stretches
+}
+
+fn could_lead(offer: Offer, top: Offer, from: Int) -> Bool {
+  offer.last >= from and (offer.rank >= top.rank or offer.last > top.last)
 }

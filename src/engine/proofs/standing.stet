@@ -45,16 +45,39 @@ proof fn same_terms(a: Book, b: Book, day: Day) {
   rulings_match(a, b, :week, day)
   rulings_match(a, b, :hours, day)
   rulings_match(a, b, :zone, day)
+
+  // Versions that agree do so under the regular hours that are followed.
+  match a.ruling(:week, day) {
+    :no_notice => prove is_listed(a.timetable, day, regular_hours(a.week, day))
+    :follows(notice) => if notice.regular_on(day) is some(regular) {
+      prove is_listed(a.timetable, day, regular)
+    }
+    :disputed(_) => {}
+  }
 }
 
 proof fn rulings_match(a: Book, b: Book, topic: Topic, day: Day) {
   require a.week == b.week and stand_in(a, b) and stand_in(b, a)
   claim same_ruling(a.timetable, a.ruling(topic, day), b.ruling(topic, day))
+
+  same_regular_hours(a, b)
 }
 
 proof fn same_widest_hours(a: Book, b: Book, day: Day) {
   require a.week == b.week and stand_in(a, b) and stand_in(b, a)
   claim widest_hours(a, day) == widest_hours(b, day)
+
+  prove every hours: Hours {
+    might_have_hours(a, day, hours) == might_have_hours(b, day, hours)
+  } by {
+    might_still_have(a, b, day, hours)
+    might_still_have(b, a, day, hours)
+  }
+}
+
+proof fn might_still_have(a: Book, b: Book, day: Day, hours: Hours) {
+  require a.week == b.week and stand_in(a, b)
+  claim if might_have_hours(a, day, hours) { might_have_hours(b, day, hours) }
 }
 
 proof fn reaches_as_far(a: Calendar, b: Calendar, day: Day, earliest: Minute, latest: Minute) {
