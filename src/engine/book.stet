@@ -3,7 +3,7 @@ pub module
 
 import ./agreement { agree, are_alike }
 import ./hours { Hours, Week }
-import ./notices { Day, Notice, Serial, Topic, regular_hours, treats_alike }
+import ./notices { Day, Notice, Serial, Topic, lists_boundaries, regular_hours, treats_alike }
 import ./timetable { Timetable, is_latest_week, is_listed, lay_out }
 
 pub type Ruling =
@@ -252,6 +252,7 @@ pub fn Book.next_boundary(self, day: Day) -> Day? {
   }
 
   boundaries = @received.flat_map(notice => notice.boundaries())
+  prove every notice in @received { lists_boundaries(boundaries, notice) }
   Day.of(try boundaries.filter(boundary => boundary > day).min())
 }
 

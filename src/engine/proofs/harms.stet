@@ -63,4 +63,18 @@ pub proof fn early_close_keeps_the_rest(
       is_open(calendar, instant)
     }
   }
+
+  cut = close_early(usual, cutoff)
+  prove calendar.draft(day).sessions == sessions_of(local, day, cut)
+  prove every period in usual {
+    if place(local, day, period.opens).at <= instant < place(local, day, period.closes).at
+        and instant < place(local, day, cutoff).at {
+      any session in sessions_of(local, day, cut) { session.opens <= instant < session.closes }
+    }
+  } by {
+    if period.opens >= cutoff { later_is_never_sooner(local, day, cutoff, period.opens) }
+    prove any kept in cut {
+      kept.opens == period.opens and kept.closes == min(period.closes, cutoff)
+    }
+  }
 }
