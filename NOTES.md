@@ -47,8 +47,8 @@
 - An early close cuts the regular hours of its trading date, not an earlier notice's hours.
 - In deciding whether an early close needs a day mark, a time is inside a session if it's after the
   opening and no later than the close. Only the date's regular hours count, so a new week can make
-  an earlier notice unreadable, or readable again. The week of a notice that's refused only as
-  ambiguous counts for this.
+  an earlier notice unreadable, or readable again. A notice's own week counts, and still counts for
+  the others if its own early close is refused.
 - Where versions of the winning notice give a date different regular hours, `Hours` must agree, and
   need no mark, under each of them. A version that gives the date no week adds none.
 - Special hours for a range of dates leave its regular days off closed. A date that's named by

@@ -70,9 +70,19 @@ makes its notice unreadable.
 | `Replaces` | earlier serials, with commas. `Supersedes` means the same. With no `Dates` the notice is unreadable, though they still count as replaced |
 | `Withdraws` | the same, but with no `Dates` the notice just withdraws them, unless an unread attachment may hold its dates. `Cancels` means the same |
 | `Dates` | `2027-12-24`, `24 December 2027`, `DATE to DATE` or `DATE onward`, with commas |
+| `Weekly hours` | for the dates above it: their regular week, as in `Mon-Thu 10:00-17:30; Fri 10:00-14:00` |
 | `Hours` | for the dates above it: `closed`, `regular`, `close at 13:00`, or sessions as in a schedule |
 | `Zone` | for the dates above it: the zone that their hours are in. `Time zone` means the same |
 | `Reason` | anything |
+
+A week's groups are parted by semicolons. Each is a day or a run of days, a space, and sessions or
+`closed`, and a day that isn't listed is closed. The notice is unreadable if its week names a day
+twice or has sessions that overlap, or if it gives one date two different weeks.
+
+A date's **regular hours** come from the highest serial that gives it a week and hasn't been
+replaced, or else from the schedules. `Hours` apply on top of them, whichever serial is higher. So a
+holiday stays closed, an early close cuts the new hours, and sessions for a range skip the new days
+off.
 
 An early close marks its day as a session does, as in `close at 01:00(+1)`. With no mark, the notice
 is unreadable if on any of its dates that time is inside one of the date's regular sessions on the
@@ -82,6 +92,9 @@ An attached sheet is a CSV file with those labels as its columns. Its rows that 
 and a serial are one notice.
 
 ## Limits
+- Sessions given as `Hours` from `DATE onward` overrule even a later `Weekly hours`, until their
+  notice is replaced. `check` notes each such pair, whatever its range, though not as something to
+  settle: `open-ended: XTKS notice 2 may hide the weekly hours of notice 7`.
 - The prose of a withdrawal isn't read, so new hours in its sentences or embedded pictures are
   missed.
 - Withdrawing a notice doesn't revive what it replaced. Those dates need a new notice.
@@ -94,12 +107,14 @@ put into words. They take the zone rules on trust. Those about overlaps and answ
 that no zone is a whole day from UTC, which is tested for every built-in zone up to 2100.
 
 Proved:
-- **The later notice wins.** A date's hours come from the highest serial that gives it hours and
-  wasn't replaced, or else from the schedule, and so does its zone. If another version disagrees
-  with that notice, or one side of a conflict replaces it, the date is in dispute and has no
-  sessions. The doubt covers any session that the schedule or a standing notice could give it.
+- **The later notice wins.** A date's week comes from the highest serial that gives it one and
+  wasn't replaced, or else from the schedule, and so does its zone. The highest such serial's
+  `Hours` apply on top of that week. If another version disagrees with any of those notices, or one
+  side of a conflict replaces it, the date is in dispute and has no sessions. The doubt covers any
+  session that it could get from the schedule and the standing notices' weeks, hours and zones.
 - **Wording makes no conflict.** Two versions agree exactly when they have the same list of replaced
-  serials, and give every date the same hours and zone name.
+  serials, and give every date the same regular hours, the same zone name, and the same sessions
+  under each of the regular hours that the date has.
 - **Sessions follow the wall clock.** Each opens and closes at the first instant when the clocks
   reach its times, and the date records each opening time that they jump over.
 - **Sessions open before they close, and never overlap,** on one date or across dates. A date is
@@ -109,11 +124,12 @@ Proved:
 - **`next-open`** finds the earliest opening after the instant, or unknown if a date in doubt could
   have an earlier one, or never if there's neither. That the search ends is only tested.
 - **An early close lengthens nothing,** in instants and however the clocks jump. Each session is the
-  start of one that the schedules file gives that date, in that date's zone, and trading stops at
-  the time given and no sooner. Hours from an earlier notice don't limit it. A holiday has no
-  session.
+  start of one of that date's regular sessions, in that date's zone, and trading stops at the time
+  given and no sooner. `Hours` from an earlier notice don't limit it. A holiday has no session,
+  whatever its week.
 - **Reading order and replaced notices don't matter.** Each date's sessions, the status and the next
-  opening are the same in any order, and whatever dates, hours or zones a replaced notice gave. Its
+  opening are the same in any order, and whatever dates, weeks, hours or zones a replaced notice
+  gave. So are the regular hours by which versions are compared and early closes are judged. Its
   `Replaces` line does still count (see NOTES.md), and if it has none, it could be left out. Which
   date an unknown answer names is only tested.
 - **Conflicts are listed.** Every conflict that hasn't been replaced is on its exchange's list, only
@@ -125,16 +141,17 @@ Proved:
 - **A notice with no dates is a withdrawal only if** every field that names earlier serials was read
   as `Withdraws` or `Cancels`. Telling those labels from the others, and a cover note from a notice,
   is only tested.
-- **An early close that needs a day mark is refused,** on whichever of its dates it needs one. If an
-  unmarked time is accepted, and a regular session of that date runs through it on any of the three
-  days, the hours that it gives the date end at that time. Finding the unmarked times, and that no
-  other early close is refused, are only tested.
+- **An unmarked early close is refused** exactly if it needs a day mark on one of its dates, under
+  any regular hours that the date has. If it's accepted, and a regular session of that date runs
+  through its time on any of the three days, the hours that it gives the date end at that time.
+  Finding the unmarked times, and that no other time is said to need a mark, are only tested.
 
 Checked on every run: each date that's worked out lies within the few days in which overlaps are
-looked for, and the hours that are read are in order.
+looked for, and the hours and the weeks' dates that are read are in order.
 
 Only tested: reading mail, sheets and schedules, telling fields from prose and from text that's
 struck out, hidden or quoted, spotting misspelled labels, refusing zones such as `EST`, the command
-line, and all output, including the warnings of skipped hours. A slow model checks the reports of
-all four commands on generated mail: plain, HTML, attached and forwarded, for four schedules around
-four clock changes. On an archive of 100,000 short mails, an answer takes under a second.
+line, and all output, including the warnings of skipped hours and the `open-ended` notes. A slow
+model checks the reports of all four commands on generated mail: plain, HTML, attached and
+forwarded, for five weekly schedules around four clock changes. On an archive of 100,000 short
+mails, an answer takes about a second.
