@@ -1,11 +1,12 @@
 # Notes
 
 ## Open questions about the spec
-- `Weekly hours` has the guards against misspelling, yet mail without it is to be answered as
-  before. The two clash where a line gives a week under another label. For now that makes a notice
-  unreadable only if the label is nearly right, as `Weekday hours` is, or if it has the word "week"
-  or "weekly" and follows a line of dates. So a signature's `Office hours: Mon-Fri 09:00-17:00` is
-  still prose, but so is `New hours: Mon-Fri 10:00-15:00`. Should that be refused too?
+- Versions of a notice may agree and yet give different reasons. "The order written" can't span
+  mails, since the order of reading mustn't matter. For now a date shows the reasons of them all:
+  first the version that gives it the most, with ties in the order of their text. Should it show
+  none instead?
+- A `Reason` belongs to the `Dates` above it, so for now it does even if prose parts them, and a
+  footer's `Reason: you subscribed` is shown. Should such a reason be passed over?
 
 ## Rules that must always hold
 1. Every session opens before it closes, and no two sessions of an exchange overlap.
@@ -23,6 +24,9 @@
 9. Weekly hours never give a session to a date whose winning `Hours` are `closed`, whatever the
    serials.
 10. A replaced notice's week affects no answer, conflict or refusal.
+11. A date never shows the reason of a notice whose `Hours` lost it.
+12. Showing reasons changes nothing but the end of a calendar line: no hours, no exit code, and no
+    output of `status`, `next-open` or `check`.
 
 ## Other rules
 - The desk keeps the weekly schedules in a file, and a notice is a set of labeled lines or CSV rows.
@@ -96,9 +100,10 @@
   where it strikes out a tag or a class.
 - A misspelled field makes its notice unreadable. Straight after a field, that's any line with an
   unknown label. After `Reason`, such a line is let pass if its label is like none of ours, and its
-  value has no digit and isn't hours or a zone. Among prose, it's a line whose label is nearly right
-  and whose value suits it, apart from `Date:`. Or it's a line that gives dates and a next one that
-  gives hours or a zone, under any labels, or a week, under one that says "week" or "weekly".
+  value has no digit and isn't hours, a zone, or a week under a label that says "week" or "weekly".
+  Among prose, it's a line whose label is nearly right, as `Weekday hours` is, and whose value suits
+  it, apart from `Date:`. Or it's a line that gives dates and a next one that gives hours, a zone or
+  a week, under any labels, even a letter's `Date:` above `Office hours:`.
 - A notice with no dates is unreadable if its mail has an attachment in which no notice is found,
   since the dates may be there. So a true withdrawal with a PDF needs a person too. Signatures,
   contact cards and pictures embedded in the body don't count. A notice that gives dates is taken as
@@ -106,6 +111,14 @@
 - A body that only repeats its attachment's exchange, serial and replacements is a cover note, not
   a second version, unless the attachment says no more either. Any other versions that share a mail
   are compared as if they had come apart.
+- A cover note's `Reason` isn't shown, and nor is one in a sheet's row that has no `Hours`.
+- A range's reason is shown on its days off too. A date that's under several `Dates` of its notice
+  has the reasons of each that gives `Hours`. One from above the first `Dates` comes first.
+- If a body's HTML gives a notice any reason for its `Hours`, or strikes one out, the plain text's
+  reasons for that notice aren't shown.
+- A `Reason` with nothing after its colon and a blank line below is blank, unless another of the
+  notice's labels is also a paragraph above its value, as in some tables.
+- In a reason, tabs and no-break spaces count as spaces.
 - A mailbox that ends in the middle of a line is damaged. One that's cut between two lines of a
   plain mail can't be told from a whole one.
 - Mail that's flagged as deleted is skipped. Senders aren't checked, so the archive has to hold only
