@@ -99,6 +99,9 @@ and a serial are one notice.
   missed.
 - Withdrawing a notice doesn't revive what it replaced. Those dates need a new notice.
 - Labeled dates and hours in a footer, such as a webinar's, join the notice above.
+- In a notice's prose, a week under a label unlike ours makes it unreadable only if a line of dates
+  is just above, as `Effective: 2028-01-03 onward` may be above `New hours: Mon-Fri 10:00-15:00`.
+  Otherwise it's passed over, whether it's a signature's `Office hours` or a real change.
 - A mailbox that's cut between two lines looks whole.
 
 ## What's proved and what's tested

@@ -170,6 +170,18 @@ test "status cites the week's notice with the others" with scenarios {
   expect_answer(mails, "status XNYS 2027-11-02T09:00Z", 0, line)
 }
 
+test "a week that prose gives to dates makes the notice unreadable" with scenarios {
+  prose = "The trading day will also be shorter next year.\n\n"
+    + "Effective: 2028-01-03 onward\nNew hours: Mon-Fri 10:00-15:00"
+  expect_answer(
+    [notice("XNYS", 21, "Dates: 2027-12-31\nHours: closed\n\n{prose}")],
+    "status XNYS 2028-01-04T20:30Z",
+    3,
+    "unknown: a notice can't be read",
+    "sessions: box, mail 1 \"Hi\": the line \"Effective: 2028-01-03 onward\" has no known label\n",
+  )
+}
+
 fn needs_mark(mail: Int, date: Str) -> Text {
   "box, mail {mail} \"Hi\": on {date}, \"close at 01:00\" is in a session only on the day before "
     + "or after. Mark an overnight time (-1) or (+1)"

@@ -285,6 +285,8 @@ test "dates and their change are read or refused, however they're labeled" (
     ("Weekly hours", "Mon-Fri 10:00-15:00"),
     ("New weekly hours", "Sat closed"),
     ("Trading week", "Sun-Thu 10:00-15:00"),
+    ("New hours", "Mon-Fri 10:00-15:00"),
+    ("Weekend", "Sat-Sun closed"),
   )
   lines = [dates, on_change.of(label, value)].join(each("\n", "\n\n"))
   found = read_one("{heading}Withdraws: 3\n\n{lines}")
@@ -303,10 +305,21 @@ test "prose that only resembles those leaves a notice readable" {
     "Withdrawals: suspended until 27 December",
     "This notice\nreplaces notice 3.",
     "Weekly hours are unchanged.",
-    "Date: 4 January 2027\nOffice hours: Mon-Fri 08:00-18:00",
-    "Date: 4 January 2027\nWeekend: Sat-Sun closed",
+    "Office hours: Mon-Fri 08:00-18:00",
+    "Reason: a new week\nWeekend: Sat-Sun closed",
+    "Date: 4 January 2027\nContact: the help desk\nOffice hours: Mon-Fri 08:00-18:00",
     "Date: 4 January 2027\nContact: the help desk\nOffice hours: 08:00-18:00",
   )
 
   expect flaw("{heading}Withdraws: 3\n\n{line}") is none
+}
+
+test "a week in prose is refused below any line of dates, or under a label like ours" {
+  lines = each(
+    "Date: 4 January 2027\nOffice hours: Mon-Fri 08:00-18:00",
+    "Date: 4 January 2027\nWeekend: Sat-Sun closed",
+    "Weekday hours: Mon-Fri 08:00-18:00",
+  )
+
+  expect flaw("{heading}Withdraws: 3\n\n{lines}") == unlabeled(lines.lines()[0])
 }

@@ -34,11 +34,11 @@ pub fn may_be_change(line: Str, next: Str) -> Bool {
   if line.starts_with(">") { return false }
 
   (_, dates) = cut_label(line) else return false
-  (name, change) = cut_label(next) else return false
-  suits(:dates, dates) and is_change(name, change)
+  (_, change) = cut_label(next) else return false
+  suits(:dates, dates) and Label.all.any(label => label.is_change and suits(label, change))
 }
 
-// A week needs a label that says so, since "Office hours: Mon-Fri 09:00-17:00" is a signature's.
+// With no dates above it, a week needs a label that says so: "Weekend: Sat-Sun closed" is prose.
 fn is_change(name: Str, value: Str) -> Bool {
   suits(:hours, value) or suits(:zone, value) or (says_week(name) and suits(:week, value))
 }
