@@ -35,6 +35,7 @@ pub data TradingDay {
   sessions: List<Session> = [],
   doubt: Doubt? = none,
   serials: List<Serial> = [],        // the notices that it follows
+  hours_serial: Serial? = none,      // the one of those whose Hours win it
   skipped_opens: List<Minute> = [],  // opening times that the clocks jump over
 }
   where doubt is none or sessions.is_empty(),
@@ -223,6 +224,7 @@ pub fn Calendar.draft(self, day: Day) -> TradingDay {
     ends: place(local, day, latest).at,
     sessions: sessions_of(local, day, terms.hours),
     serials: terms.serials,
+    hours_serial: terms.hours_serial,
     skipped_opens: skipped_opens_of(local, day, terms.hours),
   }
 }

@@ -1,6 +1,8 @@
 import ./hours { Period }
-import ./notices { HoursChange }
-import ./samples { day, from_to, hours_notice, new_york, utc, week_notice, week_of, zone_notice }
+import ./notices { Entry, HoursChange }
+import ./samples {
+  day, from_to, hours_notice, new_york, utc, week_notice, week_of, weekdays, zone_notice,
+}
 
 fn Calendar.on(self, date: Str) -> TradingDay { @days(day(date), day(date))[0] }
 
@@ -36,6 +38,22 @@ test "a change of zone moves the sessions, and keeps a holiday" {
   expect calendar.on("2027-01-06").sessions == [session("2027-01-06 13:00", "2027-01-06 20:00")]
   expect calendar.on("2027-01-07").sessions.is_empty()
   expect calendar.on("2027-01-08").sessions == [session("2027-01-08 14:00", "2027-01-08 21:00")]
+}
+
+test "a date says whose Hours win it, even if it cites a notice whose Hours lost" {
+  week = week_notice(1, "2027-01-06", "2027-01-08", weekdays())
+  calendar = new_york([
+    Notice {
+      ..week,
+      hours: [Entry { first: day("2027-01-06"), last: day("2027-01-07"), change: :closed }],
+    },
+    hours_notice(2, "2027-01-07", :regular),
+    zone_notice(3, "2027-01-06", "2027-01-08", "UTC"),
+  ])
+
+  days = calendar.days(day("2027-01-06"), day("2027-01-08"))
+  expect days.map(each => each.serials) == [[1, 3], [1, 2, 3], [1, 3]]
+  expect days.map(each => each.hours_serial) == [1, 2, none]
 }
 
 test "the latest week that stands gives the regular hours" {

@@ -7,8 +7,9 @@ import ./notices { Day, Serial, Topic, change_on, regular_hours, same_changes, t
 
 pub data Terms {
   hours: Hours,
-  zone_name: Text? = none,     // none if it's the schedule's
-  serials: List<Serial> = [],  // the notices that they come from
+  zone_name: Text? = none,       // none if it's the schedule's
+  serials: List<Serial> = [],    // the notices that they come from
+  hours_serial: Serial? = none,  // the one of those whose Hours win
 }
 
 pub type Decision = settled(Terms) | disputed(Serial)
@@ -92,6 +93,7 @@ pub fn decide(book: Book, day: Day) -> Decision {
     :follows(notice) => {
       terms.hours = notice.hours_on(terms.hours, day) else panic("the notice touches this date")
       terms.serials.push_unique(notice.serial)
+      terms.hours_serial = notice.serial
     }
   }
 
