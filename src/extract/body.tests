@@ -1,5 +1,7 @@
 import engine/hours { Period }
 import engine/notices { Entry, Notice, last_day }
+import ./reasons { Explanation }
+import ./values { DateRange }
 import ./weeks
 
 const heading = "Exchange: XNYS\nSerial: 7\n"
@@ -39,7 +41,13 @@ test "a notice is found among prose" {
     zones: [Entry { first: 8, last: last_day, change: "UTC" }],
   }
 
-  expect read_one(text) == Finding { source: "here", exchange: "XNYS", notice }
+  mourning = Explanation {
+    dates: [DateRange { first: 2, last: 2 }, DateRange { first: 1, last: 1 }],
+    reasons: ["a day of mourning"],
+  }
+
+  expect read_one(text)
+    == Finding { source: "here", exchange: "XNYS", notice, explanations: [mourning] }
 }
 
 test "one text may hold several notices" {
@@ -239,7 +247,48 @@ test "whatever follows the closing words, the notice is as it was or unreadable"
 ) {
   notice = "{heading}{given.lines}"
   found = read_one("{notice}\n\nRegards\n{footer.map(line => line.text).join("\n")}")
-  expect found.flaw is not none or found == read_one(notice)
+  expect found.flaw is not none or found.without_reasons() == read_one(notice)
+
+  // A footer's Reason belongs to the dates above it, like any other.
+  if found.flaw is none {
+    expect found.explanations.is_empty() == (given != :hours or not footer.has(:reason))
+  }
+}
+
+// Each explanation is written as its first days, a colon and its reasons.
+fn explained(fields: Str) -> List<Text> {
+  read_one("{heading}{fields}").explanations.map(each => {
+    "{each.dates.map(range => range.first)}: {each.reasons.join("|")}"
+  })
+}
+
+test "a reason belongs to the dates above it, and one above them all serves those with none" {
+  expect explained("""
+    Reason: A
+    Reason: B
+    Dates: 1970-01-02
+    Reason: D
+    Hours: closed
+    Reason: C
+    Dates: 1970-01-03
+    Hours: closed
+    Dates: 1970-01-04 onward
+    Hours: regular
+    """)
+    == ["[2, 3]: A|B", "[1]: D|C"]
+}
+
+test "a reason that's blank or struck out counts as not given" {
+  line = each("Reason:", "Reason: \u{a0}\t", "Reason: x\u{336} y", "Reason: x\ny\u{336}")
+  expect explained("{line}\nDates: 1970-01-02\nHours: closed\n{line}").is_empty()
+  expect explained("Reason: A\nDates: 1970-01-02\nHours: closed\n{line}") == ["[1]: A"]
+}
+
+test "a reason is kept only with Hours" {
+  other = "Dates: 1970-01-02\n{each(short_week, "Zone: UTC")}"
+  expect explained("Reason: A\n{other}").is_empty()
+  expect explained("Dates: 1970-01-02\nHours: closed\n{other}\nReason: A").is_empty()
+  expect explained("{other}\nHours: closed\nReason: A") == ["[1]: A"]
 }
 
 test "prose may introduce dates" {

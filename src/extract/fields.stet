@@ -3,7 +3,8 @@ pub module
 
 import engine/hours { Minute, Week }
 import engine/notices { Day, Entry, HoursChange, Notice, Serial, date_of, last_day, normalize }
-import ./values { Invalid, invalid }
+import ./reasons { Explanation }
+import ./values { Invalid, invalid, strike_mark }
 import ./weeks { parse_week }
 
 // `is_change` is true of those that say what happens on the dates above them.
@@ -56,6 +57,7 @@ pub data Finding {
   flaw: Flaw? = none,
   unmarked_closes: List<Entry<Minute>> = [],  // its early closes that have no (-1) or (+1)
   open_ended_from: Day? = none,  // the first DATE from which its Hours give sessions onward
+  explanations: List<Explanation> = [],  // the reasons for its Hours, in the order written
 } where notice is none or exchange is not none, notice is not none or flaw is not none
 
 pub fn unreadable(source: Str, reason: Str) -> Finding {
@@ -70,8 +72,10 @@ pub fn Finding.spoiled(self, flaw: Flaw) -> Finding {
   claim result.exchange == @exchange and result.notice?.serial == @notice?.serial
 
   heading = @notice.map(notice => Notice { serial: notice.serial, replaces: notice.replaces })
-  Finding { ..self, notice: heading, flaw, unmarked_closes: [], open_ended_from: none }
+  Finding { source: @source, exchange: @exchange, notice: heading, flaw }
 }
+
+pub fn Finding.without_reasons(self) -> Finding { Finding { ..self, explanations: [] } }
 
 pub fn read_notice(source: Str, fields: [Field]) -> Finding {
   // The harm to avoid: taking a correction whose new dates are in prose for a mere withdrawal.
@@ -98,12 +102,14 @@ pub fn read_notice(source: Str, fields: [Field]) -> Finding {
     return Finding { source, exchange, notice: heading, flaw: :invalid(reason) }
   }
 
-  Changes { notice, unmarked_closes, open_ended_from } = with_changes(heading, fields) catch e {
+  Changes { notice, unmarked_closes, open_ended_from, explanations } = with_changes(
+    heading, fields,
+  ) catch e {
     return Finding { source, exchange, notice: heading, flaw: :invalid(e.reason) }
   }
 
   flaw = if notice.has_changes() { none } else { flaw_without_dates(fields) }
-  Finding { source, exchange, notice, flaw, unmarked_closes, open_ended_from }
+  Finding { source, exchange, notice, flaw, unmarked_closes, open_ended_from, explanations }
 }
 
 // A notice with no dates has to be a withdrawal, and no more.
@@ -146,13 +152,34 @@ fn parse_replaces(serial: Serial, text: Str) -> List<Serial> fails Invalid {
   named
 }
 
-// A Dates field, and the Weekly hours, Hours and Zone that follow it.
-type Section { dates: Text, week: Text? = none, hours: Text? = none, zone: Text? = none }
+// A Dates field, and the Weekly hours, Hours, Zone and reasons that follow it.
+type Section {
+  dates: Text,
+  week: Text? = none,
+  hours: Text? = none,
+  zone: Text? = none,
+  reasons: List<Text> = [],
+}
+
+// A reason that's blank, or has any struck-out text, counts as not given.
+fn Field.gives_reason(self) -> Bool {
+  @label == :reason and not @value.is_empty() and not @value.contains(strike_mark)
+}
+
+// Returns the reasons above the first Dates, which serve each section that has none.
+fn opening_reasons(fields: [Field]) -> List<Text> {
+  end = fields.find_where(field => field.label == :dates) else fields.size
+  fields[..end].filter(field => field.gives_reason()).map(field => field.value)
+}
 
 fn sections_of(fields: [Field]) -> List<Section> fails Invalid {
   var sections = List<Section>()
   for field in fields {
     if field.label == :dates { sections.push(Section { dates: field.value }) }
+    if field.gives_reason() and edit sections.last() is some(above) {
+      above.reasons.push(field.value)
+    }
+
     if not field.label.is_change { continue }
 
     no_dates = invalid("the {field.label.words} \"{field.value}\" must follow dates of its own")
@@ -172,11 +199,18 @@ fn sections_of(fields: [Field]) -> List<Section> fails Invalid {
 
 // The notice itself doesn't keep its wording: "24:00" and "00:00(+1)" are one Minute, and its
 // ranges are split and joined.
-type Changes { notice: Notice, unmarked_closes: List<Entry<Minute>>, open_ended_from: Day? }
+type Changes {
+  notice: Notice,
+  unmarked_closes: List<Entry<Minute>>,
+  open_ended_from: Day?,
+  explanations: List<Explanation>,
+}
 
 fn with_changes(heading: Notice, fields: [Field]) -> Changes fails Invalid {
   var hours = List<Entry<HoursChange>>(), zones = List<Entry<Text>>()
   var weeks = List<Entry<Week>>(), unmarked = List<Entry<Minute>>(), onward = List<Day>()
+  var explanations = List<Explanation>()
+  var opening = Explanation { dates: [], reasons: opening_reasons(fields) }
   for section in sections_of(fields) {
     ranges = values.parse_dates(section.dates)
     if section.week is none and section.hours is none and section.zone is none {
@@ -198,12 +232,22 @@ fn with_changes(heading: Notice, fields: [Field]) -> Changes fails Invalid {
       if change is :special(_) {
         onward.append(ranges.filter(range => range.last == last_day).map(range => range.first))
       }
+
+      if section.reasons.is_empty() {
+        opening.dates.extend(ranges)
+      } else {
+        explanations.push(Explanation { dates: ranges, reasons: section.reasons })
+      }
     }
 
     if section.zone is some(text) {
       change = values.parse_zone(text)
       zones.append(ranges.map(range => entry_for(range, change)))
     }
+  }
+
+  if not opening.reasons.is_empty() and not opening.dates.is_empty() {
+    explanations.insert(0, opening)
   }
 
   {
@@ -214,7 +258,12 @@ fn with_changes(heading: Notice, fields: [Field]) -> Changes fails Invalid {
       zones: normalize(zones),
     }
 
-    Changes { notice, unmarked_closes: normalize(unmarked), open_ended_from: onward.min() }
+    Changes {
+      notice,
+      unmarked_closes: normalize(unmarked),
+      open_ended_from: onward.min(),
+      explanations,
+    }
   } catch e {
     fail invalid("it contradicts itself about {date_of(e.day)}")
   }

@@ -110,12 +110,12 @@ fn pieces_of(message: Part, prefer: Str) -> List<Part> {
 // A page's layout may garble a notice that's whole in the plain text, so that isn't held against
 // it.
 fn only_in_html(plain: [Finding], in_html: [Finding]) -> List<Finding> {
-  repeats = Set.of(plain)
+  repeats = Set.of(plain.map(each => each.without_reasons()))
   whole = Set.of(plain.filter(each => has_changes(each)).map(each => identity(each)))
   in_html.filter(each => {
     is_garbled = each.flaw is some(:invalid(_))
       and if each.notice is none { not whole.is_empty() } else { whole.has(identity(each)) }
-    not is_garbled and not repeats.has(each)
+    not is_garbled and not repeats.has(each.without_reasons())
   })
 }
 

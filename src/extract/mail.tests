@@ -270,6 +270,12 @@ test "neither version of a body is followed where the other disagrees" (
   }
 }
 
+test "a body's two forms are one version, whatever their reasons" {
+  text = holiday + each("", "Reason: Storm")
+  page = page_of(holiday + each("", "Reason: Flood", "Reason: <s>Storm</s>"))
+  expect is_the_holiday(in_both_forms(text, page))
+}
+
 test "HTML that can't be read is let pass only beside plain text that gives the dates" (
   plain: Version,
 ) {

@@ -69,8 +69,11 @@ fn group_rows(edit reader: csv.Reader, labels: [Label?]) -> List<List<Field>> {
 fn cell(row: Map<Label?, Text>, label: Label) -> Text { row.get(label) else "" }
 
 fn row_fields(row: Map<Label?, Text>, withdraws: Bool) -> List<Field> {
-  labels: List<Label> = [:replaces, :dates, :week, :hours, :zone]
+  var labels: List<Label> = [:replaces, :dates, :week, :hours, :zone]
   has_change = labels.any(label => label.is_change and not cell(row, label).is_empty())
+
+  // The reason of a row that changes nothing would be taken for another row's.
+  if has_change { labels.push(:reason) }
 
   // Blank dates are kept beside a change, or it would take the dates of the row above.
   labels

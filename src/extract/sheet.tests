@@ -19,8 +19,9 @@ test "rows that share a serial are one notice, the same as it would be in a body
     Replaces: 3
     Dates: 2027-12-23
     Hours: close at 13:00
-    Dates: 2027-12-27, 2027-12-24
+    Dates: 2027-12-24, 2027-12-27
     Hours: closed
+    Reason: Christmas
 
     Exchange: XDFM
     Serial: 1
@@ -30,6 +31,23 @@ test "rows that share a serial are one notice, the same as it would be in a body
 
   expect flaws(sheet).is_empty()
   expect read_sheet("here", sheet) == read_text("here", body)
+}
+
+test "a reason belongs to its row alone" {
+  sheet = """
+    reason,exchange,serial,replaces,dates,hours
+    First,A,3,1,,
+    ,A,3,,2027-01-04,closed
+    Between,A,3,2,,
+    "A  long
+    storm",A,3,,2027-01-05,closed
+    Last,A,3,,,
+    ,A,3,,2027-01-06,closed
+    """
+
+  body = "Exchange: A\nSerial: 3\nReplaces: 1, 2\nDates: 2027-01-04, 2027-01-06\nHours: closed\n"
+    + "Dates: 2027-01-05\nHours: closed\nReason: A long storm"
+  expect flaws(sheet).is_empty() and read_sheet("here", sheet) == read_text("here", body)
 }
 
 test "semicolons and tabs separate cells too" {
