@@ -18,6 +18,7 @@ Serial: 12
 Replaces: 11
 Dates: 2027-11-25
 Hours: closed
+Reason: Thanksgiving Day
 Dates: 2027-11-26
 Hours: close at 13:00
 

@@ -64,7 +64,8 @@ fn run(options: Options) -> wording.Verdict {
     }
     :calendar(exchange, first, last) => {
       range = date_range(values.parse_day(first), values.parse_day(last))
-      desk.ask(exchange, calendar => listing.list_days(calendar, range))
+      reasons = desk.archive.reasons_for(values.parse_exchange(exchange))
+      desk.ask(exchange, calendar => listing.list_days(calendar, reasons, range))
     }
     :check(first, last) => check.review(desk.archive, desk.schedules, check_range(first, last))
   }

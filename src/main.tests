@@ -334,13 +334,13 @@ test "calendar prints a line for each date" with scenarios {
   with_example(() => {
     expect ask("calendar XNYS 2027-11-24 2027-11-27") == says(0, """
       2027-11-24 Wed  09:30-16:00 America/New_York
-      2027-11-25 Thu  closed  (notice 12)
+      2027-11-25 Thu  closed  (notice 12)  Thanksgiving Day
       2027-11-26 Fri  09:30-13:00 America/New_York  (notice 12)
       2027-11-27 Sat  closed
       """)
 
     expect ask("calendar XCME 2027-03-14 2027-03-15") == says(0, """
-      2027-03-14 Sun  03:00-06:00 America/Chicago  (notice 3; the session at 02:30 starts in a skipped hour)
+      2027-03-14 Sun  03:00-06:00 America/Chicago  (notice 3; the session at 02:30 starts in a skipped hour)  Sunday test session
       2027-03-15 Mon  17:00(-1)-16:00 America/Chicago
       """)
 

@@ -421,7 +421,8 @@ fn expect_calendar(world: World, desk: Desk) {
   if world.is_stopped() {
     expect desk.calendar() fails archive.Blocked { .. }
   } else {
-    expect listing.list_days(desk.calendar(), desk.range) == world.calendar(world.days())
+    reasons = desk.archive.reasons_for("X")
+    expect listing.list_days(desk.calendar(), reasons, desk.range) == world.calendar(world.days())
   }
 }
 

@@ -10,6 +10,7 @@ import extra/mime
 import ./ambiguity { are_clear, refuse_if_close_needs_mark, refuse_if_zone_is_ambiguous }
 import ./fields { Finding, unreadable }
 import ./mail { Contents, read_mail }
+import ./reasons { Reasons }
 
 pub type Archive {
   pub readonly findings: List<Finding> = [],     // their early closes haven't been judged yet
@@ -64,6 +65,17 @@ pub fn Archive.notices_for(self, exchange: Str) -> List<Notice> {
   }
 
   @findings.filter_map(finding => if finding.exchange == exchange { finding.notice } else { none })
+}
+
+pub fn Archive.reasons_for(self, exchange: Str) -> Reasons {
+  var reasons = Reasons { versions: Map() }
+  for finding in @findings {
+    if finding.exchange != exchange or finding.explanations.is_empty() { continue }
+    notice = finding.notice else continue
+    reasons.versions.get_or_insert(notice.serial, Set()).add(finding.explanations)
+  }
+
+  reasons
 }
 
 // Returns the findings that name this exchange, with its early closes judged.

@@ -5,14 +5,17 @@ import zone { Zone }
 import engine/calendar { Calendar, TradingDay }
 import engine/clocks { utc_midnight }
 import engine/notices { Day }
+import extract/reasons { Reasons }
 import extract/values { DateRange }
-import ./wording { Report, clock, closing_clock, doubt_reason, notice_list, skipped_notes }
+import ./wording {
+  Report, clock, closing_clock, doubt_reason, from_mail, notice_list, skipped_notes,
+}
 
-pub fn list_days(calendar: Calendar, range: DateRange) -> Report {
+pub fn list_days(calendar: Calendar, reasons: Reasons, range: DateRange) -> Report {
   var report = Report { verdict: :yes, lines: [] }
   calendar.each_day(range.first, range.last, trading_day => {
     if trading_day.doubt is not none { report.verdict = :unknown }
-    report.lines.push(day_line(calendar, trading_day))
+    report.lines.push(day_line(calendar, trading_day) + ending(reasons.on(trading_day)))
   })
 
   report
@@ -27,6 +30,12 @@ fn day_line(calendar: Calendar, trading_day: TradingDay) -> Text {
   date = zone.format("%F %a", utc_midnight(trading_day.day))
   line = "{date}  {hours_text(calendar, trading_day)}"
   if notes.is_empty() { line } else { "{line}  ({notes.join("; ")})" }
+}
+
+// Two reasons that differ only in their control characters are shown as one.
+fn ending(reasons: [Text]) -> Text {
+  if reasons.is_empty() { return "" }
+  "  {Set.of(reasons.map(reason => from_mail(reason))).keys().join("; ")}"
 }
 
 // The times are read back from the sessions' instants, so they're what the clocks really show.

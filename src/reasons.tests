@@ -1,0 +1,190 @@
+// The reasons that `calendar` shows, through the real main on a simulated machine.
+import server/scenarios { CommandResult, run_command }
+import ./main
+
+const schedules = """
+  Exchange: XNYS
+  Zone: America/New_York
+  Mon-Fri: 09:30-16:00
+
+  Exchange: XLON
+  Zone: Europe/London
+  Mon-Fri: 08:00-16:30
+  """
+
+const envelope = "From a@b.example Mon Jan  4 09:00:00 2027\nSubject: Hi\n"
+
+fn notice(serial: Int, fields: Str, exchange: Str = "XNYS") -> Text {
+  "{envelope}\nExchange: {exchange}\nSerial: {serial}\n{fields}\n\n"
+}
+
+fn sheet_mail(rows: Str) -> Text {
+  "{envelope}Content-Type: multipart/mixed; boundary=p\n\n--p\n\nThe sheet is attached.\n--p\n"
+    + "Content-Type: text/csv; charset=utf-8; name=hours.csv\n\n{rows}\n--p--\n\n"
+}
+
+fn html_mail(page: Str) -> Text {
+  "{envelope}Content-Type: text/html; charset=utf-8\n\n{page}\n\n"
+}
+
+fn expect_answer(mails: [Text], question: Str, exit_code: u8, lines: Str) {
+  mailbox = mails.join("")
+  files: [(Str, [u8])] = [("hours", schedules.bytes), ("box", mailbox.bytes)]
+  scenarios.run(main.main, autostart: false, files: files, () => {
+    expect run_command("-s hours -m box {question}")
+      == CommandResult { exit_code, stdout: "{lines}\n" }
+  })
+}
+
+const holiday = "Dates: 2027-11-01\nHours: closed"
+
+// The mails make that holiday by notice 1, and its line has this ending.
+fn expect_ending(mails: [Text], ending: Str) {
+  line = "2027-11-01 Mon  closed  (notice 1){ending}"
+  expect_answer(mails, "calendar xnys 2027-11-01 2027-11-01", 0, line)
+}
+
+test "each date ends with the reason for its hours" with scenarios {
+  mail = notice(12, """
+    Dates: 2027-11-25
+    Hours: closed
+    Reason: Thanksgiving Day
+    Dates: 2027-11-26
+    Hours: close at 13:00
+    Reason: Day after Thanksgiving
+    """)
+
+  expect_answer([mail], "calendar XNYS 2027-11-24 2027-11-27", 0, """
+    2027-11-24 Wed  09:30-16:00 America/New_York
+    2027-11-25 Thu  closed  (notice 12)  Thanksgiving Day
+    2027-11-26 Fri  09:30-13:00 America/New_York  (notice 12)  Day after Thanksgiving
+    2027-11-27 Sat  closed
+    """)
+}
+
+test "an opening reason serves dates with none, and several are shown once each" with scenarios {
+  mail = notice(3, """
+    Reason: Move to the new data center
+    Dates: 2027-11-04
+    Hours: close at 15:00
+    Reason:
+    Dates: 2027-11-05 to 2027-11-06
+    Hours: closed
+    Dates: 2027-11-08
+    Hours: 11:00-16:00
+    Reason: Checks before
+       the   opening
+    Reason: Members' test
+    Reason: Checks before the opening
+    """)
+
+  expect_answer([mail], "calendar XNYS 2027-11-04 2027-11-09", 0, """
+    2027-11-04 Thu  09:30-15:00 America/New_York  (notice 3)  Move to the new data center
+    2027-11-05 Fri  closed  (notice 3)  Move to the new data center
+    2027-11-06 Sat  closed  (notice 3)  Move to the new data center
+    2027-11-07 Sun  closed
+    2027-11-08 Mon  11:00-16:00 America/New_York  (notice 3)  Checks before the opening; Members' test
+    2027-11-09 Tue  09:30-16:00 America/New_York
+    """)
+}
+
+test "a sheet's row has its own reason" with scenarios {
+  mail = sheet_mail("""
+    exchange,serial,dates,hours,reason
+    XNYS,20,2027-12-22,close at 15:00,Fête du marché
+    XNYS,20,2027-12-23,close at 13:00,
+    XNYS,20,2027-12-24,closed,"Christmas Day, observed"
+    """)
+
+  expect_answer([mail], "calendar XNYS 2027-12-22 2027-12-24", 0, """
+    2027-12-22 Wed  09:30-15:00 America/New_York  (notice 20)  Fête du marché
+    2027-12-23 Thu  09:30-13:00 America/New_York  (notice 20)
+    2027-12-24 Fri  closed  (notice 20)  Christmas Day, observed
+    """)
+}
+
+test "only the winning Hours give a reason" with scenarios {
+  mails = [
+    notice(1, "Dates: 2027-11-01 to 2027-11-03\nHours: closed\nReason: Storm"),
+    notice(2, "Dates: 2027-11-02\nHours: close at 12:00"),
+    notice(3, "Dates: 2027-11-03\nHours: regular\nReason: Power is back"),
+    notice(4, "Dates: 2027-11-01 onward\nWeekly hours: Mon-Fri 09:00-17:00\nReason: Longer day"),
+  ]
+
+  expect_answer(mails, "calendar XNYS 2027-11-01 2027-11-04", 0, """
+    2027-11-01 Mon  closed  (notices 1, 4)  Storm
+    2027-11-02 Tue  09:00-12:00 America/New_York  (notices 2, 4)
+    2027-11-03 Wed  09:00-17:00 America/New_York  (notices 3, 4)  Power is back
+    2027-11-04 Thu  09:00-17:00 America/New_York  (notice 4)
+    """)
+}
+
+test "a reason that's partly struck out isn't shown" with scenarios {
+  mail = html_mail(
+    "<p>Exchange: XNYS<br>Serial: 5<br>Dates: 2027-11-01<br>Hours: closed<br>"
+      + "Reason: <s>Flood</s> Fire<br>Dates: 2027-11-02<br>Hours: close at 13:00<br>"
+      + "Reason: Repairs &amp; <b>tests</b></p>"
+  )
+
+  expect_answer([mail], "calendar XNYS 2027-11-01 2027-11-02", 0, """
+    2027-11-01 Mon  closed  (notice 5)
+    2027-11-02 Tue  09:30-13:00 America/New_York  (notice 5)  Repairs & tests
+    """)
+}
+
+test "a reason follows the notes, and an unknown date has none" with scenarios {
+  mail = notice(6, """
+    Dates: 2027-03-14
+    Hours: 02:30-06:00
+    Reason: Test session
+    Dates: 2027-03-15
+    Hours: 09:30-10:00(+1)
+    Reason: Long day
+    """)
+
+  expect_answer([mail], "calendar XNYS 2027-03-14 2027-03-16", 3, """
+    2027-03-14 Sun  03:00-06:00 America/New_York  (notice 6; the session at 02:30 starts in a skipped hour)  Test session
+    2027-03-15 Mon  unknown  (a session overlaps one of 2027-03-16; notice 6)
+    2027-03-16 Tue  unknown  (a session overlaps one of 2027-03-15)
+    """)
+}
+
+test "status gives no reason, and a signature's office hours do no harm" with scenarios {
+  mail = notice(12, """
+    Dates: 2027-11-26
+    Hours: close at 13:00
+    Reason: Day after Thanksgiving
+
+    Market Operations
+    Office hours: Mon-Fri 09:00-17:00
+    """)
+
+  line = "open from 2027-11-26T09:30:00-05:00 to 2027-11-26T13:00:00-05:00 (notice 12)"
+  expect_answer([mail], "status XNYS 2027-11-26T15:00Z", 0, line)
+}
+
+test "a date under several Dates has their reasons in the order written" with scenarios {
+  sections = [
+    "{holiday}\nReason: B",
+    "Dates: 2027-10-01 onward\nHours: closed",
+    "{holiday}\nReason: A",
+  ]
+  expect_ending([notice(1, "Reason: C\n{sections.join("\n")}")], "  C; B; A")
+}
+
+test "versions that agree give all their reasons, in whichever order they're read" with scenarios {
+  mails = ["Reason: A", "", "Reason: C\nReason: A", "Reason: B"].map(
+    lines => notice(1, "{holiday}\n{lines}")
+  )
+  first = each(0..4)
+  expect_ending(mails[first..] + mails[..first], "  C; A; B")
+}
+
+test "another exchange's reason isn't shown" with scenarios {
+  expect_ending([notice(1, "{holiday}\nReason: Fog", exchange: "XLON"), notice(1, holiday)], "")
+}
+
+test "control characters are replaced, before repeats are left out" with scenarios {
+  lines = "Reason: a\u{1b}[2J\tb\u{2028}c\nReason: a\u{7}[2J b c"
+  expect_ending([notice(1, "{holiday}\n{lines}")], "  a\u{fffd}[2J b c")
+}
