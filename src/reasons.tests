@@ -188,3 +188,31 @@ test "control characters are replaced, before repeats are left out" with scenari
   lines = "Reason: a\u{1b}[2J\tb\u{2028}c\nReason: a\u{7}[2J b c"
   expect_ending([notice(1, "{holiday}\n{lines}")], "  a\u{fffd}[2J b c")
 }
+
+test "a body's HTML has the say on reasons, unless it has none" with scenarios {
+  fields = "Exchange: XNYS\nSerial: 1\n{holiday}\n"
+  for (plain, shown, ending) in [
+    ("Reason: Storm", "Reason: Storm", "  Storm"),
+    ("Reason: *Storm*", "Reason: <b>Storm</b>", "  Storm"),
+    ("Reason: Storm", "", "  Storm"),
+    ("", "Reason: Storm", "  Storm"),
+    ("Reason: Flood Fire", "Reason: <s>Flood</s> Fire", ""),
+    ("Reason: Flood\nReason: Fire", "<s>Reason: Flood</s>\nReason: Fire", "  Fire"),
+
+    // These pages are garbled, and let pass.
+    ("Reason: Storm", "Hours: half a day\nReason: Flood", "  Storm"),
+    ("Reason: Flood Fire", "Hours: half a day\nReason: <s>Flood</s> Fire", ""),
+  ] {
+    mail = "{envelope}Content-Type: multipart/alternative; boundary=p\n\n--p\n\n{fields}{plain}\n"
+      + "--p\nContent-Type: text/html\n\n<pre>{fields}{shown}</pre>\n--p--\n\n"
+    expect_ending([mail], ending)
+  }
+}
+
+test "a cover note's reason isn't its sheet's" with scenarios {
+  mail = sheet_mail("exchange,serial,dates,hours\nXNYS,1,2027-11-01,closed")
+  expect_ending(
+    [mail.replace("The sheet is attached.", "Exchange: XNYS\nSerial: 1\nReason: A")],
+    "",
+  )
+}

@@ -12,6 +12,10 @@ fn Item.label(self) -> Label? {
   if self is :field(field) { field.label } else { none }
 }
 
+fn Item.is_struck_reason(self) -> Bool {
+  self is :field(field) and field.label == :reason and field.value.contains(strike_mark)
+}
+
 pub fn read_text(source: Str, text: Str) -> List<Finding> {
   var groups = List<List<Item>>(), current = List<Item>(), has_exchange = false
   for paragraph in lines_of(text).split_where(line => line.is_empty()) {
@@ -36,7 +40,10 @@ pub fn read_text(source: Str, text: Str) -> List<Finding> {
     return [unreadable(source, "it isn't clear where each of its notices begins")]
   }
 
-  groups.map(group => read_group(source, group))
+  groups.map(group => Finding {
+    ..read_group(source, group),
+    has_struck_reason: group.any(item => item.is_struck_reason()),
+  })
 }
 
 // If a field comes before the first notice's exchange, the same field after it may be the next

@@ -58,6 +58,7 @@ pub data Finding {
   unmarked_closes: List<Entry<Minute>> = [],  // its early closes that have no (-1) or (+1)
   open_ended_from: Day? = none,  // the first DATE from which its Hours give sessions onward
   explanations: List<Explanation> = [],  // the reasons for its Hours, in the order written
+  has_struck_reason: Bool = false,
 } where notice is none or exchange is not none, notice is not none or flaw is not none
 
 pub fn unreadable(source: Str, reason: Str) -> Finding {
@@ -75,7 +76,9 @@ pub fn Finding.spoiled(self, flaw: Flaw) -> Finding {
   Finding { source: @source, exchange: @exchange, notice: heading, flaw }
 }
 
-pub fn Finding.without_reasons(self) -> Finding { Finding { ..self, explanations: [] } }
+pub fn Finding.without_reasons(self) -> Finding {
+  Finding { ..self, explanations: [], has_struck_reason: false }
+}
 
 pub fn read_notice(source: Str, fields: [Field]) -> Finding {
   // The harm to avoid: taking a correction whose new dates are in prose for a mere withdrawal.

@@ -98,8 +98,28 @@ fn read_body(source: Str, message: Part) -> List<Finding> {
   plain = read_pieces(source, plain_pieces)
   if plain_pieces.map(part => part.start) == html_pieces.map(part => part.start) { return plain }
 
-  added = only_in_html(plain, read_pieces(source, html_pieces))
-  without_cover_notes(plain, added) + without_cover_notes(added, plain)
+  in_html = read_pieces(source, html_pieces)
+  added = only_in_html(plain, in_html)
+  without_cover_notes(with_reasons_of(in_html, plain), added) + without_cover_notes(added, plain)
+}
+
+// Plain text can't show that a reason is struck out, and may render the same one differently. So if
+// the page has reasons for a notice, they take the place of the plain text's.
+fn with_reasons_of(in_html: [Finding], plain: [Finding]) -> List<Finding> {
+  var shown = in_html
+    .filter(each => each.has_struck_reason or not each.explanations.is_empty())
+    .group_by(each => identity(each))
+
+  var findings = copy plain
+  for edit finding in findings {
+    if not has_changes(finding) { continue }
+    edit twins = shown.get(identity(finding)) else continue
+
+    // If the text repeats the notice, it's enough for one copy to have them.
+    finding.explanations = replace(edit twins, []).flat_map(twin => twin.explanations)
+  }
+
+  findings
 }
 
 // Text that has a name is read with the attachments.
