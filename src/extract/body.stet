@@ -18,7 +18,7 @@ fn Item.is_struck_reason(self) -> Bool {
 
 pub fn read_text(source: Str, text: Str) -> List<Finding> {
   var groups = List<List<Item>>(), current = List<Item>(), has_exchange = false
-  for paragraph in lines_of(text).split_where(line => line.is_empty()) {
+  for paragraph in lines_of(text).split_where(line => line.text.is_empty()) {
     items = items_of(paragraph)
 
     // The next notice begins with the paragraph that names its exchange, or else with that line.
@@ -55,17 +55,20 @@ fn may_run_on(first: [Item]) -> Bool {
   labels[..at].any(label => after.has(label))
 }
 
+type Line { text: Text, is_pulled_up: Bool }
+
 // A table may put a label and its value in paragraphs of their own, so those are brought together.
-fn lines_of(text: Str) -> List<Text> {
-  var lines = List<Text>()
+fn lines_of(text: Str) -> List<Line> {
+  var lines = List<Line>()
   for raw in text.lines() {
     line = tidy(raw)
-    if line.is_empty() and lines.last()?.is_empty() == true { continue }
-    if lines is [.., above, ""] and is_bare_label(above) and parse_field(line) is none {
-      _ = lines.pop()
-    }
-
-    lines.push(line)
+    if line.is_empty() and lines.last()?.text.is_empty() == true { continue }
+    is_pulled_up = lines is [.., above, gap]
+      and gap.text.is_empty()
+      and is_bare_label(above.text)
+      and parse_field(line) is none
+    if is_pulled_up { _ = lines.pop() }
+    lines.push(Line { text: line, is_pulled_up })
   }
 
   lines
@@ -82,7 +85,14 @@ fn looks_like_notice(items: [Item]) -> Bool {
 
 fn read_group(source: Str, items: [Item]) -> Finding {
   known = items.filter_map(item => if item is :field(field) { field } else { none })
-  finding = read_notice(source, known.map(field => with_legible_identity(field)))
+
+  // If only a reason is spread, that's no table, but a blank reason and the prose below it.
+  is_table = known.any(field => field.is_spread and field.label != :reason)
+  given = known.filter_map(field => {
+    if field.is_spread and not is_table { none } else { with_legible_identity(field) }
+  })
+
+  finding = read_notice(source, given)
   if known.any(field => field.label != :reason and field.value.contains(strike_mark)) {
     return finding.spoiled(:struck_out)
   }
@@ -131,15 +141,17 @@ fn unlabeled(line: Str) -> Text { "the line \"{line}\" has no known label" }
 
 // Any other line that comes straight after a field continues it, or else is a stray. So a list that
 // was wrapped is read whole, and a misspelled label spoils the notice rather than being dropped.
-fn items_of(paragraph: [Text]) -> List<Item> {
+fn items_of(paragraph: [Line]) -> List<Item> {
   var items = List<Item>()
-  for line in paragraph {
+  for each_line in paragraph {
+    line = each_line.text
     if parse_field(line) is some(field) {
       items.push(:field(field))
     } else if edit items.last() is some(:field(previous)) {
       if continues(previous, line) {
         if not previous.value.is_empty() { previous.value.push(' ') }
         previous.value.add(line)
+        if each_line.is_pulled_up { previous.is_spread = true }
       } else {
         items.push(:stray(line))
       }

@@ -33,7 +33,12 @@ pub fn means_withdrawal(label: Str) -> Bool {
   ["withdraws", "cancels"].any(word => label.trim().equals_no_case_ascii(word))
 }
 
-pub data Field { label: Label, value: Text, is_withdrawal: Bool = false }
+pub data Field {
+  label: Label,
+  value: Text,
+  is_withdrawal: Bool = false,
+  is_spread: Bool = false,  // a blank line came between its label and its value
+}
 
 pub type Flaw = changes_nothing | replaces_without_dates | struck_out | invalid(Text)
 
