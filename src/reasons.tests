@@ -216,3 +216,13 @@ test "a cover note's reason isn't its sheet's" with scenarios {
     "",
   )
 }
+
+test "a reason keeps its dashes" with scenarios {
+  reason = "Storm \u{2013} north\n\u{2013} and south"
+  mail = each(
+    notice(1, "{holiday}\nReason: {reason}"),
+    sheet_mail("exchange,serial,dates,hours,reason\nXNYS,1,2027\u{2013}11-01,closed,\"{reason}\""),
+  )
+
+  expect_ending([mail], "  Storm \u{2013} north \u{2013} and south")
+}

@@ -1,7 +1,7 @@
 // Finds the notices in plain text, where they're lines such as "Serial: 12" among the prose.
 import ./fields { Field, Finding, Label, means_withdrawal, read_notice, unreadable }
 import ./typos
-import ./values { strike_mark, tidy }
+import ./values { strike_mark, tidy, tidy_spaces }
 
 type Item =
   | field(Field)
@@ -55,7 +55,7 @@ fn may_run_on(first: [Item]) -> Bool {
   labels[..at].any(label => after.has(label))
 }
 
-type Line { text: Text, is_pulled_up: Bool }
+type Line { raw: Str, text: Text, is_pulled_up: Bool }
 
 // A table may put a label and its value in paragraphs of their own, so those are brought together.
 fn lines_of(text: Str) -> List<Line> {
@@ -68,7 +68,7 @@ fn lines_of(text: Str) -> List<Line> {
       and is_bare_label(above.text)
       and parse_field(line) is none
     if is_pulled_up { _ = lines.pop() }
-    lines.push(Line { text: line, is_pulled_up })
+    lines.push(Line { raw, text: line, is_pulled_up })
   }
 
   lines
@@ -146,11 +146,13 @@ fn items_of(paragraph: [Line]) -> List<Item> {
   for each_line in paragraph {
     line = each_line.text
     if parse_field(line) is some(field) {
-      items.push(:field(field))
+      items.push(:field(if field.label == :reason { as_written(each_line) } else { field }))
     } else if edit items.last() is some(:field(previous)) {
       if continues(previous, line) {
         if not previous.value.is_empty() { previous.value.push(' ') }
-        previous.value.add(line)
+        previous.value.add(
+          if previous.label == :reason { tidy_spaces(each_line.raw) } else { line }
+        )
         if each_line.is_pulled_up { previous.is_spread = true }
       } else {
         items.push(:stray(line))
@@ -163,6 +165,10 @@ fn items_of(paragraph: [Line]) -> List<Item> {
   }
 
   items
+}
+
+fn as_written(line: Line) -> Field {
+  parse_field(tidy_spaces(line.raw)) else panic("a label has no dash")
 }
 
 fn continues(field: Field, line: Str) -> Bool {

@@ -2,7 +2,7 @@
 // an exchange and a serial make up one notice.
 import csv
 import ./fields { Field, Finding, Label, means_withdrawal, read_notice, unreadable }
-import ./values { tidy }
+import ./values { tidy, tidy_spaces }
 
 pub fn read_sheet(source: Str, text: Str) -> List<Finding> {
   if not is_notice_sheet(text) { return [] }
@@ -50,7 +50,10 @@ fn group_rows(edit reader: csv.Reader, labels: [Label?]) -> List<List<Field>> {
   withdraws = reader.names.any(name => means_withdrawal(tidy(name)))
   var notices = Map<(Text, Int?), List<Field>>()
   while reader.next() {
-    cells = List.filled_by(labels.size, i => tidy(reader.row[i]))
+    cells = List.filled_by(labels.size, i => {
+      if labels[i] == :reason { tidy_spaces(reader.row[i]) } else { tidy(reader.row[i]) }
+    })
+
     if cells.all(cell => cell.is_empty()) { continue }
 
     row = Map.of_pairs(List.filled_by(labels.size, i => (labels[i], cells[i])))

@@ -13,9 +13,10 @@ pub fn invalid(reason: Str) -> Invalid { Invalid { reason } }
 
 // Mail programs put in no-break spaces, dashes and byte-order marks that a reader can't tell from
 // the plain ones.
-pub fn tidy(text: Str) -> Text {
-  unicode.words(text.replace("\u{feff}", "").replace("\u{2013}", "-")).join(" ")
-}
+pub fn tidy(text: Str) -> Text { tidy_spaces(text.replace("\u{2013}", "-")) }
+
+// A reason is shown and not parsed, so it keeps its dashes.
+pub fn tidy_spaces(text: Str) -> Text { unicode.words(text.replace("\u{feff}", "")).join(" ") }
 
 // In text, this follows each character that's struck out. No value can be read with it in.
 pub const strike_mark = "\u{336}"
