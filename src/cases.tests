@@ -45,6 +45,14 @@ pub table Change | label: Str | value: Str {
   withdrawal     | ""         | ""
 }
 
+pub table Reason | written: Str      | shown: Str {
+  blank          | ""                | ""
+  storm          | "Storm"           | "Storm"
+  fire           | "A   small fire"  | "A small fire"
+  bell           | "Bell\u{7}"       | "Bell\u{fffd}"
+  struck         | "F\u{336}og Rain" | ""
+}
+
 pub type Format = plain | html | sheet | text_file | forwarded
 
 pub type Fault =
@@ -69,6 +77,8 @@ pub data Draw {
   week: Timetable?,  // its dates get this too, or only this if its change is a withdrawal
   is_listed: Bool,   // its dates are named one by one, and not as a range
   format: Format,
+  reason: Reason?,
+  is_reason_first: Bool,  // it's above the dates
 }
 
 // A notice can only replace an earlier one, its dates have to run forward, and it has to do
@@ -81,9 +91,11 @@ pub fn Draw.made_valid(self) -> Draw {
 }
 
 // The same dates in the other wording and in another format, which may or may not mean the same.
+// Its reason is another too.
 pub fn Draw.reworded(self) -> Draw {
   format = Format.all[(Int(@format) + 1) % Format.all.size]
-  Draw { ..self, is_listed: not @is_listed, format }
+  reason = @reason.map(old_one => Reason.all[(Int(old_one) + 1) % Reason.all.size])
+  Draw { ..self, is_listed: not @is_listed, format, reason }
 }
 
 pub type Fields = List<(Text, Text)>
@@ -108,7 +120,14 @@ fn Draw.fields(self, season: Season) -> Fields {
   fields
 }
 
-pub fn Draw.mail(self, season: Season) -> Text { @format.mail(@fields(season)) }
+pub fn Draw.mail(self, season: Season) -> Text {
+  var fields = @fields(season)
+  if @reason is some(reason) {
+    fields.insert(if @is_reason_first { 2 } else { fields.size }, ("Reason", reason.written))
+  }
+
+  @format.mail(fields)
+}
 
 pub fn Format.mail(self, fields: Fields) -> Text { enveloped(written(self, fields)) }
 

@@ -146,6 +146,7 @@ type ModelDay {
   skipped: List<Int> = [],
   disputed: Int? = none,
   overlaps: Int? = none,
+  reasons: List<Text> = [],
 }
 
 fn World.draft(self, day: Int) -> ModelDay {
@@ -179,8 +180,22 @@ fn World.draft(self, day: Int) -> ModelDay {
     instant + @offset(zone, instant) != midnight + from
   })
 
+  // Each version has at most one reason, so they come in the order of their text.
+  reasons = standing
+    .filter(sent => sent.serial == by_hours?.serial)
+    .map(sent => "{sent.reason?.shown else ""}")
+    .filter(reason => not reason.is_empty())
+
   span = @span_of(day, hours, [zone])
-  ModelDay { day, span, zone, open: open.filter(((from, to)) => from < to), serials, skipped }
+  ModelDay {
+    day,
+    span,
+    zone,
+    open: open.filter(((from, to)) => from < to),
+    serials,
+    skipped,
+    reasons: Set.of(reasons).keys().sorted(),
+  }
 }
 
 fn World.span_of(self, day: Int, hours: [Span], zones: [Change]) -> Span {
@@ -306,8 +321,10 @@ fn World.calendar(self, days: [ModelDay]) -> Report {
 
     var notes = date.notices() + date.shifts()
     if doubt is some(reason) { notes.insert(0, reason) }
-    line = "{@season.date(date.day)} {day_names[date.day.floor_mod(7)]}  {hours}"
-    if notes.is_empty() { line } else { "{line}  ({notes.join("; ")})" }
+    var line = "{@season.date(date.day)} {day_names[date.day.floor_mod(7)]}  {hours}"
+    if not notes.is_empty() { line.add("  ({notes.join("; ")})") }
+    if doubt is none and not date.reasons.is_empty() { line.add("  {date.reasons.join("; ")}") }
+    line
   })
 
   Report {
