@@ -200,6 +200,7 @@ pub fn Calendar.draft(self, day: Day) -> TradingDay {
     result.doubt is none
       and result.zone_name == (terms.zone_name else @home_zone)
       and result.serials == terms.serials
+      and result.hours_serial == terms.hours_serial
       and @zones.has(result.zone_name)
       and result.sessions == sessions_of(@zones[result.zone_name], day, terms.hours)
       and result.skipped_opens == skipped_opens_of(@zones[result.zone_name], day, terms.hours)

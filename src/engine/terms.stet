@@ -66,6 +66,13 @@ pub fn decide(book: Book, day: Day) -> Decision {
     }
   }
 
+  // `hours_serial` is the serial of just those notices whose Hours win it.
+  claim if result is :settled(terms) {
+    every notice in book.received {
+      (terms.hours_serial == notice.serial) == wins(book.received, notice, :hours, day)
+    }
+  }
+
   // The latest notice that stands gives the zone too.
   claim if result is :settled(terms) {
     every notice in book.received {

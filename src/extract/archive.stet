@@ -2,15 +2,15 @@
 pub module
 
 import system
-import engine/book { Book, was_replaced }
-import engine/calendar { Calendar, Schedule }
-import engine/notices { Notice }
+import engine/book { Book, was_replaced, wins }
+import engine/calendar { Calendar, Schedule, TradingDay, is_outcome }
+import engine/notices { Notice, Serial }
 import extra/mbox
 import extra/mime
 import ./ambiguity { are_clear, refuse_if_close_needs_mark, refuse_if_zone_is_ambiguous }
 import ./fields { Finding, unreadable }
 import ./mail { Contents, read_mail }
-import ./reasons { Reasons }
+import ./reasons { Explanation, Reasons, gives }
 
 pub type Archive {
   pub readonly findings: List<Finding> = [],     // their early closes haven't been judged yet
@@ -68,14 +68,56 @@ pub fn Archive.notices_for(self, exchange: Str) -> List<Notice> {
 }
 
 pub fn Archive.reasons_for(self, exchange: Str) -> Reasons {
+  claim are_collected(result, @findings, exchange)
+
   var reasons = Reasons { versions: Map() }
-  for finding in @findings {
+  for at, finding in @findings {
+    invariant are_collected(reasons, @findings[..at], exchange)
+
     if finding.exchange != exchange or finding.explanations.is_empty() { continue }
     notice = finding.notice else continue
     reasons.versions.get_or_insert(notice.serial, Set()).add(finding.explanations)
   }
 
   reasons
+}
+
+pub spec fn are_collected(reasons: Reasons, findings: [Finding], exchange: Str) -> Bool {
+  every serial: Serial {
+    every version: List<Explanation> {
+      reasons.lists(serial, version)
+        == (not version.is_empty() and any finding in findings {
+          finding.exchange == exchange
+            and finding.notice?.serial == serial
+            and finding.explanations == version
+        })
+    }
+  }
+}
+
+// The harm to avoid: showing the reason of a notice whose Hours lost the date, or that was
+// replaced. A known date has all the reasons that the winner gives it, and an unknown one has none.
+pub proof fn only_winning_hours_give_reasons(
+  archive: Archive,
+  exchange: Str,
+  calendar: Calendar,
+  date: TradingDay,
+  reason: Text,
+) {
+  require calendar.book.received == archive.notices_for(exchange) and is_outcome(calendar, date)
+  claim archive.reasons_for(exchange).on(date).has(reason)
+    == (date.doubt is none and any finding in archive.findings {
+      finding.exchange == exchange
+        and finding.notice is some(notice)
+        and wins(calendar.book.received, notice, :hours, date.day)
+        and gives(finding.explanations, date.day, reason)
+    })
+
+  prove every notice in calendar.book.received {
+    if date.doubt is none {
+      (date.hours_serial == notice.serial) == wins(calendar.book.received, notice, :hours, date.day)
+    }
+  }
 }
 
 // Returns the findings that name this exchange, with its early closes judged.
