@@ -64,6 +64,25 @@ grep -q '^2297-08-12 ...  unknown  (notice 100000 is in dispute)$' year
 [ "$(sessions check | head -n 1)" = "conflict: X3 notice 100000" ]
 echo "four commands on 100,000 weeks took $(( $(date +%s) - start )) s"
 
+# One notice with 100,000 rows, each with its own reason, and then 100,000 copies of one notice.
+awk 'BEGIN {
+  print "From a@b.example Mon Jan  4 09:00:00 2027\nContent-Type: text/csv\n"
+  print "exchange,serial,dates,hours,reason"
+  for (n = 0; n < 100000; n++) {
+    printf "X3,1,%d-%02d-%02d,closed,Row %d\n", 2000 + int(n / 336), 1 + int(n / 28) % 12, 1 + n % 28, n
+  }
+  for (n = 0; n < 100000; n++) {
+    print "\nFrom a@b.example Mon Jan  4 09:00:00 2027\n"
+    printf "Exchange: X3\nSerial: 2\nDates: 2000-07-01 onward\nHours: closed\nReason: Copy %d\n", n % 2
+  }
+}' > notices.mbox
+
+start=$(date +%s)
+sessions calendar X3 2000-01-01 2000-12-31 > year
+grep -q '^2000-02-01 Tue  closed  (notice 1)  Row 28$' year
+grep -q '^2000-07-01 Sat  closed  (notice 2)  Copy 0; Copy 1$' year
+echo "200,000 reasons took $(( $(date +%s) - start )) s"
+
 # One page of 300,000 hidden paragraphs that are never closed, after its notice.
 awk 'BEGIN {
   print "From a@b.example Mon Jan  4 09:00:00 2027\nContent-Type: text/html\n"

@@ -41,8 +41,8 @@ pub fn Reasons.on(self, date: TradingDay) -> List<Text> {
 
   serial = date.hours_serial else return []
   versions = @versions.get(serial) else return []
-  listed = versions.keys()
-  given = listed.map(version => given_on(version, date.day))
+  given = versions.map(version => given_on(version, date.day))
+  spec listed = versions.keys()
   prove every i, reasons in given {
     @lists(serial, listed[i])
       and every reason: Text { reasons.has(reason) == gives(listed[i], date.day, reason) }
