@@ -114,8 +114,8 @@
 - A cover note's `Reason` isn't shown, and nor is one in a sheet's row that has no `Hours`.
 - A range's reason is shown on its days off too. A date that's under several `Dates` of its notice
   has the reasons of each that gives `Hours`. One from above the first `Dates` comes first.
-- If a body's HTML gives a notice any reason for its `Hours`, or strikes one out, the plain text's
-  reasons for that notice aren't shown.
+- If a body's HTML gives a notice any reason for its `Hours`, or strikes out any of its reasons, the
+  plain text's reasons for that notice aren't shown.
 - A `Reason` with nothing after its colon and a blank line below is blank, unless another of the
   notice's labels is also a paragraph above its value, as in some tables.
 - In a reason, tabs and no-break spaces count as spaces.

@@ -14,7 +14,7 @@ Build it with `stet build`, which writes tmp/main. With the made-up notices in e
     2027-11-26T09:30:00-05:00
     $ sessions calendar XNYS 2027-11-24 2027-11-26
     2027-11-24 Wed  09:30-16:00 America/New_York
-    2027-11-25 Thu  closed  (notice 12)
+    2027-11-25 Thu  closed  (notice 12)  Thanksgiving Day
     2027-11-26 Fri  09:30-13:00 America/New_York  (notice 12)
     $ sessions status XNYS 2027-12-24T15:00Z
     unknown: on 2027-12-24, notice 14 is in dispute
@@ -52,14 +52,15 @@ trading date is marked, as in `17:00(-1)-16:00` or `21:00-02:30(+1)`.
 
 ## Notices
 A notice is a set of labeled lines, with a blank line between them and any prose that follows. It
-may be in a plain or HTML body, a text attachment or a forwarded mail. A field that's struck out
-makes its notice unreadable.
+may be in a plain or HTML body, a text attachment or a forwarded mail. A field that's struck out,
+other than a `Reason`, makes its notice unreadable.
 
     Exchange: XNYS
     Serial: 12
     Replaces: 11
     Dates: 2027-11-25
     Hours: closed
+    Reason: Thanksgiving Day
     Dates: 2027-11-26
     Hours: close at 13:00
 
@@ -73,7 +74,7 @@ makes its notice unreadable.
 | `Weekly hours` | for the dates above it: their regular week, as in `Mon-Thu 10:00-17:30; Fri 10:00-14:00` |
 | `Hours` | for the dates above it: `closed`, `regular`, `close at 13:00`, or sessions as in a schedule |
 | `Zone` | for the dates above it: the zone that their hours are in. `Time zone` means the same |
-| `Reason` | anything |
+| `Reason` | for the dates above it: any text, which `calendar` shows |
 
 A week's groups are parted by semicolons. Each is a day or a run of days, a space, and sessions or
 `closed`, and a day that isn't listed is closed. The notice is unreadable if its week names a day
@@ -91,6 +92,18 @@ day before or after, and inside none on the day itself.
 An attached sheet is a CSV file with those labels as its columns. Its rows that share an exchange
 and a serial are one notice.
 
+## Reasons
+`calendar` ends a date's line with two spaces and the reason given with the `Hours` that win it. A
+reason given only with a week or a zone isn't shown, and an unknown date has none. Reasons change
+nothing else, so versions of a notice that differ only in them don't conflict.
+
+- A `Reason` belongs to the `Dates` above it. One above a notice's first `Dates` serves each `Dates`
+  that has none of its own. In a sheet, it belongs to its row alone.
+- Several reasons are shown once each, in the order written, as in `Storm; Power cut`.
+- A reason stays on one line. Its line breaks and runs of spaces become one space, and control
+  characters become `�`.
+- A reason that's blank, or has any struck-out text, counts as not given.
+
 ## Limits
 - Sessions given as `Hours` from `DATE onward` overrule even a later `Weekly hours`, until their
   notice is replaced. `check` notes each such pair, whatever its range, though not as something to
@@ -98,7 +111,8 @@ and a serial are one notice.
 - The prose of a withdrawal isn't read, so new hours in its sentences or embedded pictures are
   missed.
 - Withdrawing a notice doesn't revive what it replaced. Those dates need a new notice.
-- Labeled dates and hours in a footer, such as a webinar's, join the notice above.
+- Labeled dates and hours in a footer, such as a webinar's, join the notice above. So does a
+  footer's `Reason`.
 - In a notice's prose, a week under a label unlike ours makes it unreadable only if a line of dates
   is just above, as `Effective: 2028-01-03 onward` may be above `New hours: Mon-Fri 10:00-15:00`.
   Otherwise it's passed over, whether it's a signature's `Office hours` or a real change.
@@ -135,6 +149,10 @@ Proved:
   gave. So are the regular hours by which versions are compared and early closes are judged. Its
   `Replaces` line does still count (see NOTES.md), and if it has none, it could be left out. Which
   date an unknown answer names is only tested.
+- **A date has just the reasons of the `Hours` that win it:** all that the winning notice's versions
+  give that date, and none from a notice that lost it or was replaced. An unknown date has none.
+  Finding each reason and its dates in the mail, their order, and printing them are only tested. So
+  is the rule that reasons change no other output.
 - **Conflicts are listed.** Every conflict that hasn't been replaced is on its exchange's list, only
   real ones are, and the list isn't empty while a date is in dispute. Finding each version in the
   mail, and printing the list in `check`, are only tested.
