@@ -120,52 +120,53 @@ nothing else, so versions of a notice that differ only in them don't conflict.
 
 ## What's proved and what's tested
 The proofs begin at the notices and schedules as they were read, and end at the answer, before it's
-put into words. They take the zone rules on trust. Those about overlaps and answers also suppose
-that no zone is a whole day from UTC, which is tested for every built-in zone up to 2100.
+put into words. So **a mail that's misread can still give a wrong answer,** and REVIEWS.md has known
+cases. The proofs take the zone rules on trust. Those about overlaps and answers also suppose that
+no zone is a whole day from UTC, which is tested for every built-in zone up to 2100.
+
+Below, a notice *stands* if it hasn't been replaced. A date is *in doubt* if it's unknown because of
+a dispute or an overlap.
 
 Proved:
-- **The later notice wins.** A date's week comes from the highest serial that gives it one and
-  wasn't replaced, or else from the schedule, and so does its zone. The highest such serial's
-  `Hours` apply on top of that week. If another version disagrees with any of those notices, or one
-  side of a conflict replaces it, the date is in dispute and has no sessions. The doubt covers any
-  session that it could get from the schedule and the standing notices' weeks, hours and zones.
-- **Wording makes no conflict.** Two versions agree exactly when they have the same list of replaced
-  serials, and give every date the same regular hours, the same zone name, and the same sessions
-  under each of the regular hours that the date has.
+- **The later notice wins.** A date's week, its `Hours` and its zone each come from the highest
+  standing serial that gives it one, or else from the schedule. The `Hours` apply on top of the
+  week. A date whose winning `Hours` are `closed` has no session, though another date's overnight
+  session may run into it.
+- **A dispute isn't guessed at.** A date is in dispute, and has no sessions, if a notice that wins
+  it has versions that disagree, or is replaced by only one side of a conflict. The doubt covers any
+  session that the schedule and the standing notices could give that date.
+- **Versions are compared by their effect.** Two agree exactly when they replace the same serials,
+  and set the same regular hours, sessions and zone name on the same dates. So two names for one
+  zone conflict, and so does a range with a list that leaves out its weekend.
 - **Sessions follow the wall clock.** Each opens and closes at the first instant when the clocks
-  reach its times, and the date records each opening time that they jump over.
+  reach its times. Each opening time that the clocks jump over is found.
 - **Sessions open before they close, and never overlap,** on one date or across dates. A date is
   made unknown for an overlap exactly when one of its sessions would overlap another date's.
 - **`status`** is open exactly when some date's session holds the instant. Otherwise it's unknown
   exactly when a date in doubt spans the instant.
 - **`next-open`** finds the earliest opening after the instant, or unknown if a date in doubt could
   have an earlier one, or never if there's neither. That the search ends is only tested.
-- **An early close lengthens nothing,** in instants and however the clocks jump. Each session is the
-  start of one of that date's regular sessions, in that date's zone, and trading stops at the time
-  given and no sooner. `Hours` from an earlier notice don't limit it. A holiday has no session,
-  whatever its week.
+- **An early close only cuts the regular hours short,** however the clocks jump. Trading stops at
+  the time given and no sooner. It overrules an earlier notice's `Hours`, so it can lengthen a day
+  that one had shortened, or open its holiday.
 - **Reading order and replaced notices don't matter.** Each date's sessions, the status and the next
   opening are the same in any order, and whatever dates, weeks, hours or zones a replaced notice
-  gave. So are the regular hours by which versions are compared and early closes are judged. Its
-  `Replaces` line does still count (see NOTES.md), and if it has none, it could be left out. Which
-  date an unknown answer names is only tested.
-- **A date has just the reasons of the `Hours` that win it:** all that the winning notice's versions
-  give that date, and none from a notice that lost it or was replaced. An unknown date has none.
-  Finding each reason and its dates in the mail, their order, and printing them are only tested. So
-  is the rule that reasons change no other output.
-- **Conflicts are listed.** Every conflict that hasn't been replaced is on its exchange's list, only
-  real ones are, and the list isn't empty while a date is in dispute. Finding each version in the
-  mail, and printing the list in `check`, are only tested.
-- **An unreadable notice stops an exchange's answers** exactly while it may be for that exchange and
-  hasn't been replaced. No notice is taken as a bare withdrawal if its mail has an attachment that
-  was found unread. Finding what's unreadable or unread is only tested.
-- **A notice with no dates is a withdrawal only if** every field that names earlier serials was read
-  as `Withdraws` or `Cancels`. Telling those labels from the others, and a cover note from a notice,
-  is only tested.
-- **An unmarked early close is refused** exactly if it needs a day mark on one of its dates, under
-  any regular hours that the date has. If it's accepted, and a regular session of that date runs
-  through its time on any of the three days, the hours that it gives the date end at that time.
-  Finding the unmarked times, and that no other time is said to need a mark, are only tested.
+  gave. But what that notice itself replaced stays replaced. Which date an unknown answer names is
+  only tested.
+- **A date has just the reasons of the `Hours` that win it,** from all versions of their notice. An
+  unknown date has none. Telling which notice and dates a `Reason` belongs to is only tested. So are
+  the order of reasons, and the rule that they change no other output.
+- **Conflicts are found.** Every standing conflict is found, only real ones are, and there's at
+  least one while a date is in dispute. That `check` lists them all is only tested.
+- **An unreadable notice stops an exchange's answers** exactly while it stands and may be for that
+  exchange. Telling that a notice is unreadable is only tested.
+- **A notice with no dates is a withdrawal only if** it names every earlier serial under `Withdraws`
+  or `Cancels`, and no attachment of its mail was found unread. Recognizing those labels, unread
+  attachments and cover notes is only tested.
+- **An early close with no day mark isn't put on the wrong day.** If a regular session runs through
+  that time on the date, the day before or the day after, then either the date's hours end at that
+  time or the notice is unreadable. Noticing that the mark is missing, and refusing no other early
+  close, are only tested.
 
 Checked on every run: each date that's worked out lies within the few days in which overlaps are
 looked for, and the hours and the weeks' dates that are read are in order.
