@@ -75,6 +75,7 @@ pub data Draw {
   last: Offset,
   change: Change,
   week: Timetable?,  // its dates get this too, or only this if its change is a withdrawal
+  zone: Change?,     // if this is a zone and its change is Hours, its dates get both
   is_listed: Bool,   // its dates are named one by one, and not as a range
   format: Format,
   reason: Reason?,
@@ -87,7 +88,8 @@ pub fn Draw.made_valid(self) -> Draw {
   replaces: Number? = if @replaces is some(serial) and serial < @serial { serial } else { none }
   does_nothing = @change == :withdrawal and replaces is none and @week is none
   change = if does_nothing { Change.holiday } else { @change }
-  Draw { ..self, replaces, change, last: max(@first, @last) }
+  zone = if change.label == "Hours" and @zone?.label == "Zone" { @zone } else { none }
+  Draw { ..self, replaces, change, zone, last: max(@first, @last) }
 }
 
 // The same dates in the other wording and in another format, which may or may not mean the same.
@@ -116,7 +118,11 @@ fn Draw.fields(self, season: Season) -> Fields {
   if @week is some(week) { fields.push(("Weekly hours", week.as_week())) }
   if @change == :withdrawal { return fields }
 
-  fields.push((@change.label, if @change == :home { season.zone } else { @change.value }))
+  for given in [some(@change), @zone] {
+    change = given else continue
+    fields.push((change.label, if change == :home { season.zone } else { change.value }))
+  }
+
   fields
 }
 

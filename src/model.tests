@@ -15,11 +15,12 @@ type Span = (Int, Int)
 // All the mail, in the order that it's read.
 type World { season: Season, timetable: Timetable, all: List<Draw>, refused: List<Draw> = [] }
 
-// Early closes are judged by the weeks as they were sent. After that, a refused notice gives
-// nothing.
+// Early closes are judged by the weeks and zones as they were sent. After that, a refused notice
+// gives nothing.
 fn world_of(season: Season, timetable: Timetable, all: List<Draw>) -> World {
   as_sent = World { season, timetable, all }
-  World { ..as_sent, refused: all.filter(sent => as_sent.needs_mark(sent)) }
+  refused = all.filter(sent => as_sent.needs_mark(sent) or as_sent.brings_new_zone(sent))
+  World { ..as_sent, refused }
 }
 
 const day_names: [Str; 7] = ["Fri", "Sat", "Sun", "Mon", "Tue", "Wed", "Thu"]
@@ -75,6 +76,20 @@ fn World.needs_mark(self, sent: Draw) -> Bool {
   }
 }
 
+// It's an early close with a zone and no week, and one of its dates had another zone before it.
+fn World.brings_new_zone(self, sent: Draw) -> Bool {
+  zone = sent.zone else return false
+  if sent.week is not none or not sent.change.value.starts_with("close at") { return false }
+
+  lower = @all.filter(other => other.serial < sent.serial and not @is_gone(other.serial))
+  any day in sent.first..=sent.last {
+    giving = lower.filter(other => @zone_in(other, day) is not none)
+    latest = giving.map(other => other.serial).max()
+    (latest is none and zone != :home)
+      or giving.any(other => other.serial == latest and @zone_in(other, day) != zone)
+  }
+}
+
 fn World.stops(self, sent: Draw) -> Bool { @refused.has(sent) and not @is_gone(sent.serial) }
 
 fn World.is_stopped(self) -> Bool { @all.any(sent => @stops(sent)) }
@@ -101,8 +116,9 @@ fn World.hours_in(self, sent: Draw, day: Int, usual: List<Span>) -> List<Span>? 
   hours
 }
 
-fn zone_in(sent: Draw, day: Int) -> Change? {
-  if sent.change.label == "Zone" and sent.first <= day <= sent.last { sent.change } else { none }
+fn World.zone_in(self, sent: Draw, day: Int) -> Change? {
+  if not @gives_to(sent, day) { return none }
+  if sent.change.label == "Zone" { sent.change } else { sent.zone }
 }
 
 fn World.offset(self, zone: Change, instant: Int) -> Int {
@@ -127,7 +143,7 @@ fn World.is_gone(self, serial: Int) -> Bool {
 fn World.says_the_same(self, a: Draw, b: Draw) -> Bool {
   a.replaces == b.replaces and every day in 0..=4 {
     @week_in(a, day) == @week_in(b, day)
-      and zone_in(a, day) == zone_in(b, day)
+      and @zone_in(a, day) == @zone_in(b, day)
       and @regulars(day).all(usual => @hours_in(a, day, usual) == @hours_in(b, day, usual))
   }
 }
@@ -155,7 +171,7 @@ fn World.draft(self, day: Int) -> ModelDay {
   by_week = standing.filter(sent => @week_in(sent, day) is not none).max_by(sent => sent.serial)
   by_hours =
     standing.filter(sent => @hours_in(sent, day, usual) is not none).max_by(sent => sent.serial)
-  by_zone = standing.filter(sent => zone_in(sent, day) is not none).max_by(sent => sent.serial)
+  by_zone = standing.filter(sent => @zone_in(sent, day) is not none).max_by(sent => sent.serial)
   var serials = List<Int>()
   for winner in [by_week, by_hours, by_zone] {
     sent = winner else continue
@@ -166,13 +182,13 @@ fn World.draft(self, day: Int) -> ModelDay {
         week + standing.flat_map(other => @hours_in(other, day, week) else [])
       })
 
-      zones = standing.filter_map(other => zone_in(other, day)) + [Change.home]
+      zones = standing.filter_map(other => @zone_in(other, day)) + [Change.home]
       return ModelDay { day, span: @span_of(day, possible, zones), disputed: sent.serial }
     }
   }
 
   hours = (if by_hours is some(sent) { @hours_in(sent, day, usual) } else { none }) else usual
-  zone = by_zone?.change else Change.home
+  zone = (if by_zone is some(sent) { @zone_in(sent, day) } else { none }) else Change.home
   midnight = day * 1440
   open = hours.map(((from, to)) => (@reach(zone, midnight + from), @reach(zone, midnight + to)))
   skipped = hours.map(((from, _)) => from).filter(from => {

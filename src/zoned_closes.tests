@@ -1,5 +1,10 @@
 // Early closes that come with a zone.
+import engine/calendar { Calendar }
+import extract/archive { Archive, Blocked }
+import extract/schedules
+import extract/values { parse_day }
 import server/scenarios
+import ./cases { Fields, Format }
 import ./desk { envelope, expect_answer, expect_unreadable, plain_mail }
 
 fn notice(serial: Int, fields: Str) -> Text {
@@ -46,4 +51,80 @@ test "an early close may repeat its date's zone, or come with a week" with scena
     2027-11-25 Thu  09:30-11:00 America/Denver  (notice 12)
     2027-11-26 Fri  14:30-18:00 UTC  (notice 12)
     """)
+}
+
+// The first is the schedule's, and the second is another name for the same clocks.
+table Place | zone: Str {
+  home      | "America/New_York"
+  alias     | "US/Eastern"
+  chicago   | "America/Chicago"
+}
+
+type Date = Int where 1 <= it <= 3  // of November 2027
+type OtherSerial = Int where 1 <= it <= 5 and it != closing_serial
+const closing_serial = 4
+
+data Dated { first: Date, last: Date, place: Place } where first <= last
+
+fn Dated.dates(self) -> (Text, Text) { ("Dates", "{@first} Nov 2027 to {@last} Nov 2027") }
+
+data Other { serial: OtherSerial, gives: Dated, replaces: Int? }
+  where replaces is none or (replaces is some(earlier) and 1 <= earlier < serial)
+
+fn Other.mail(self) -> Text {
+  var fields: Fields = [("Exchange", "X"), ("Serial", "{@serial}")]
+  if @replaces is some(earlier) { fields.push(("Replaces", "{earlier}")) }
+  Format.plain.mail(fields + [@gives.dates(), ("Zone", @gives.place.zone)])
+}
+
+fn calendar_of(mails: Text) -> Calendar? {
+  listed = schedules.parse("Exchange: X\nZone: {Place.home.zone}\nMon-Fri: 09:30-16:00")
+  var archive = Archive(), unread: List<u8>? = copy mails.bytes
+  archive.add_mailbox("box", () => unread.take())
+  archive.calendar_for("X", listed["X"]) catch Blocked(_) { return none }
+}
+
+fn places_before(others: [Other], date: Int) -> List<Place> {
+  giving = others.filter(other => {
+    is_replaced = others.any(later => {
+      others.all(version => version.serial != later.serial or version.replaces == other.serial)
+    })
+
+    other.serial < closing_serial
+      and not is_replaced
+      and other.gives.first <= date <= other.gives.last
+  })
+
+  latest = giving.map(other => other.serial).max() else return [:home]
+  giving.filter(other => other.serial == latest).map(other => other.gives.place)
+}
+
+test "a zone beside an early close is refused exactly if it's new, and never moves an opening" (
+  drawn: List<Other>,
+  first: Date,
+  last: Date,
+  format: Format,
+) {
+  set_time_limit(120s)
+  others = drawn.first_items(5)
+  mails = others.map(other => other.mail()).join("")
+  close = Dated { first: min(first, last), last: max(first, last), place: each(Place.all) }
+  fields: Fields = [
+    ("Exchange", "X"),
+    ("Serial", "{closing_serial}"),
+    close.dates(),
+    ("Hours", "close at 13:00"),
+  ]
+  with_zone = calendar_of(format.mail(fields + [("Zone", close.place.zone)]) + mails)
+  expect (with_zone is not none) == every date in close.first..=close.last {
+    places_before(others, date).all(place => place == close.place)
+  }
+
+  answered = with_zone else return
+  without = calendar_of(format.mail(fields) + mails) else panic("nothing else is refused")
+  for date in close.first..=close.last {
+    day = parse_day("{date} Nov 2027")
+    expect without.draft(day).doubt is not none
+      or answered.draft(day).sessions == without.draft(day).sessions
+  }
 }

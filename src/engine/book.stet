@@ -57,6 +57,27 @@ pub spec fn is_regular(week: Week, received: [Notice], day: Day, hours: Hours) -
   }
 }
 
+// The date has this zone from the highest serial below `serial` that stands and gives it one, or
+// else from the schedule. It has several only if that notice's versions differ.
+pub spec fn had_zone(home: Text, received: [Notice], serial: Serial, day: Day, name: Text) -> Bool {
+  if every notice in received {
+    notice.serial >= serial or not competes(received, notice, :zone, day)
+  } {
+    return name == home
+  }
+
+  any notice in received {
+    notice.serial < serial
+      and not was_replaced(received, notice.serial)
+      and (any entry in notice.zones { entry.covers(day) and entry.change == name })
+      and every other in received {
+        if other.serial < serial and competes(received, other, :zone, day) {
+          other.serial <= notice.serial
+        }
+      }
+  }
+}
+
 pub spec fn is_right(
   ruling: Ruling,
   timetable: Timetable,

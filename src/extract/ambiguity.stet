@@ -1,7 +1,7 @@
 // Refuses a notice that was read whole, but may not mean what it says. This comes after the parts
 // of a mail are compared, so that such a notice isn't let pass as garbled HTML, and its cover note
 // is still known as one.
-import engine/book { Book, is_regular }
+import engine/book { Book, had_zone, is_regular }
 import engine/hours { Hours, Minute, Week, close_early, minutes_per_day }
 import engine/notices { Day, Entry, date_of, regular_hours }
 import engine/timetable { Timetable, during }
@@ -103,4 +103,18 @@ fn needs_mark(regular: Hours, cutoff: Minute) -> Bool {
 
 fn is_inside(regular: Hours, minute: Int) -> Bool {
   regular.any(period => period.opens < minute <= period.closes)
+}
+
+// Each zone that it gives with an early close and no week is the only one that the date had.
+pub spec fn moves_no_zone(finding: Finding, home: Text, book: Book) -> Bool {
+  notice = finding.notice else return true
+  every close in finding.zoned_closes {
+    every day: Day {
+      every name: Text {
+        if close.covers(day) and had_zone(home, book.received, notice.serial, day, name) {
+          name == close.change
+        }
+      }
+    }
+  }
 }

@@ -7,7 +7,9 @@ import engine/calendar { Calendar, Schedule, TradingDay, is_outcome }
 import engine/notices { Notice, Serial }
 import extra/mbox
 import extra/mime
-import ./ambiguity { are_clear, refuse_if_close_needs_mark, refuse_if_zone_is_ambiguous }
+import ./ambiguity {
+  are_clear, moves_no_zone, refuse_if_close_needs_mark, refuse_if_zone_is_ambiguous,
+}
 import ./fields { Finding, unreadable }
 import ./mail { Contents, read_mail }
 import ./reasons { Explanation, Reasons, gives }
@@ -138,9 +140,11 @@ pub fn blocks(finding: Finding, exchange: Str, book: Book) -> Bool {
   not book.is_replaced(notice.serial)
 }
 
-pub spec fn is_unreadable_for(finding: Finding, exchange: Str, book: Book) -> Bool {
+pub spec fn is_unreadable_for(finding: Finding, exchange: Str, calendar: Calendar) -> Bool {
   (finding.exchange is none or finding.exchange == exchange)
-    and (finding.flaw is not none or not are_clear(finding, book))
+    and (finding.flaw is not none
+      or not are_clear(finding, calendar.book)
+      or not moves_no_zone(finding, calendar.home_zone, calendar.book))
 }
 
 pub data Blocked { findings: List<Finding> }
@@ -149,7 +153,7 @@ pub fn Archive.calendar_for(self, exchange: Str, schedule: Schedule) -> Calendar
   // No answer is given past an unreadable notice that may still hold for this exchange.
   claim if succeeds {
     every finding in @findings {
-      if is_unreadable_for(finding, exchange, result.book) {
+      if is_unreadable_for(finding, exchange, result) {
         finding.notice is some(notice) and was_replaced(result.book.received, notice.serial)
       }
     }
@@ -157,7 +161,7 @@ pub fn Archive.calendar_for(self, exchange: Str, schedule: Schedule) -> Calendar
 
   // Nothing else stops an answer.
   claim succeeds or any finding in @findings {
-    is_unreadable_for(finding, exchange, Calendar(schedule, @notices_for(exchange)).book)
+    is_unreadable_for(finding, exchange, Calendar(schedule, @notices_for(exchange)))
       and not (finding.notice is some(notice)
         and was_replaced(@notices_for(exchange), notice.serial))
   }

@@ -61,6 +61,7 @@ pub data Finding {
   notice: Notice? = none,
   flaw: Flaw? = none,
   unmarked_closes: List<Entry<Minute>> = [],  // its early closes that have no (-1) or (+1)
+  zoned_closes: List<Entry<Text>> = [],  // the zones that it gives with an early close and no week
   open_ended_from: Day? = none,  // the first DATE from which its Hours give sessions onward
   explanations: List<Explanation> = [],  // the reasons for its Hours, in the order written
   has_struck_reason: Bool = false,
@@ -110,14 +111,23 @@ pub fn read_notice(source: Str, fields: [Field]) -> Finding {
     return Finding { source, exchange, notice: heading, flaw: :invalid(reason) }
   }
 
-  Changes { notice, unmarked_closes, open_ended_from, explanations } = with_changes(
+  Changes { notice, unmarked_closes, zoned_closes, open_ended_from, explanations } = with_changes(
     heading, fields,
   ) catch e {
     return Finding { source, exchange, notice: heading, flaw: :invalid(e.reason) }
   }
 
   flaw = if notice.has_changes() { none } else { flaw_without_dates(fields) }
-  Finding { source, exchange, notice, flaw, unmarked_closes, open_ended_from, explanations }
+  Finding {
+    source,
+    exchange,
+    notice,
+    flaw,
+    unmarked_closes,
+    zoned_closes,
+    open_ended_from,
+    explanations,
+  }
 }
 
 // A notice with no dates has to be a withdrawal, and no more.
@@ -210,6 +220,7 @@ fn sections_of(fields: [Field]) -> List<Section> fails Invalid {
 type Changes {
   notice: Notice,
   unmarked_closes: List<Entry<Minute>>,
+  zoned_closes: List<Entry<Text>>,
   open_ended_from: Day?,
   explanations: List<Explanation>,
 }
@@ -217,7 +228,7 @@ type Changes {
 fn with_changes(heading: Notice, fields: [Field]) -> Changes fails Invalid {
   var hours = List<Entry<HoursChange>>(), zones = List<Entry<Text>>()
   var weeks = List<Entry<Week>>(), unmarked = List<Entry<Minute>>(), onward = List<Day>()
-  var explanations = List<Explanation>()
+  var zoned = List<Entry<Text>>(), explanations = List<Explanation>()
   var opening = Explanation { dates: [], reasons: opening_reasons(fields) }
   for section in sections_of(fields) {
     ranges = values.parse_dates(section.dates)
@@ -235,6 +246,10 @@ fn with_changes(heading: Notice, fields: [Field]) -> Changes fails Invalid {
       hours.append(ranges.map(range => hours_entry(range, change)))
       if change is :early_close(cutoff) and not values.has_day_mark(text) {
         unmarked.append(ranges.map(range => entry_for(range, cutoff)))
+      }
+
+      if change is :early_close(_) and section.week is none and section.zone is some(name) {
+        zoned.append(ranges.map(range => entry_for(range, name)))
       }
 
       if change is :special(_) {
@@ -269,6 +284,7 @@ fn with_changes(heading: Notice, fields: [Field]) -> Changes fails Invalid {
     Changes {
       notice,
       unmarked_closes: normalize(unmarked),
+      zoned_closes: normalize(zoned),
       open_ended_from: onward.min(),
       explanations,
     }
