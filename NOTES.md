@@ -27,6 +27,7 @@
 11. A date never shows the reason of a notice whose `Hours` lost it.
 12. Showing reasons changes nothing but the end of a calendar line: no hours, no exit code, and no
     output of `status`, `next-open` or `check`.
+13. A zone given with an early close, and with no week, never moves that date's opening.
 
 ## Other rules
 - The desk keeps the weekly schedules in a file, and a notice is a set of labeled lines or CSV rows.
@@ -53,6 +54,9 @@
   opening and no later than the close. Only the date's regular hours count, so a new week can make
   an earlier notice unreadable, or readable again. A notice's own week counts, and still counts for
   the others if its own early close is refused.
+- A zone beside an early close is judged by lower serials alone, on every one of its dates, even a
+  day off. So the notice's own other `Dates` don't excuse it, and replacing the notice that gave the
+  zone can make it unreadable. A notice whose early close is refused still gives the others its zone.
 - Where versions of the winning notice give a date different regular hours, `Hours` must agree, and
   need no mark, under each of them. A version that gives the date no week adds none.
 - Special hours for a range of dates leave its regular days off closed. A date that's named by
@@ -86,8 +90,8 @@
   those that HTML quotes from earlier mail, unless it has no notice of its own.
 - A body's plain and HTML versions are both read, and conflict if they disagree. HTML that can't be
   read is let pass if the plain text gives that notice's dates, unless a field is struck out or the
-  HTML is refused only as ambiguous: for a zone such as `EST`, for an early close with no day mark,
-  or for having no dates.
+  HTML is refused only as ambiguous: for a zone such as `EST`, for an early close with no day mark
+  or with a new zone, or for having no dates.
 - In a text with several notices, each begins with the paragraph that names its exchange. Every
   exchange is stopped if a notice then has two serials, or if the first has the same label both
   before and after its `Exchange` line.

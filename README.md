@@ -89,6 +89,13 @@ An early close marks its day as a session does, as in `close at 01:00(+1)`. With
 is unreadable if on any of its dates that time is inside one of the date's regular sessions on the
 day before or after, and inside none on the day itself.
 
+`close at` and a zone under the same `Dates`, or in one row of a sheet, make the notice unreadable,
+since the mail can't settle whether the exchange has moved. There are two exceptions:
+- Those `Dates` also have `Weekly hours`.
+- Each date already has that zone, by name, from the highest lower serial that hasn't been replaced
+  and gives it one, or else from the schedules. If that notice is in conflict, each version that
+  gives one has to match.
+
 An attached sheet is a CSV file with those labels as its columns. Its rows that share an exchange
 and a serial are one notice.
 
@@ -108,6 +115,8 @@ nothing else, so versions of a notice that differ only in them don't conflict.
 - Sessions given as `Hours` from `DATE onward` overrule even a later `Weekly hours`, until their
   notice is replaced. `check` notes each such pair, whatever its range, though not as something to
   settle: `open-ended: XTKS notice 2 may hide the weekly hours of notice 7`.
+- A zone that's given with a week, with other hours, or under `Dates` of its own moves the whole day,
+  opening included, even if that date closes early.
 - The prose of a withdrawal isn't read, so new hours in its sentences or embedded pictures are
   missed.
 - Withdrawing a notice doesn't revive what it replaced. Those dates need a new notice.
@@ -167,6 +176,9 @@ Proved:
   that time on the date, the day before or the day after, then either the date's hours end at that
   time or the notice is unreadable. Noticing that the mark is missing, and refusing no other early
   close, are only tested.
+- **A zone beside an early close, with no week, is one that the date already had,** or else the
+  notice is unreadable. Noticing that they share their `Dates`, and that the opening then stays
+  where it was, are only tested.
 
 Checked on every run: each date that's worked out lies within the few days in which overlaps are
 looked for, and the hours and the weeks' dates that are read are in order.

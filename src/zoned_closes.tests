@@ -12,16 +12,15 @@ fn notice(serial: Int, fields: Str) -> Text {
 }
 
 test "a zone on an early close doesn't move the whole day" with scenarios {
-  mail = each(
-    notice(12, "Dates: 2027-11-26\nHours: close at 18:00\nTime zone: UTC"),
-    "{envelope}Content-Type: text/csv\n\nexchange,serial,dates,hours,zone\n"
-      + "XNYS,12,2027-11-26,close at 18:00,UTC\n\n",
-  )
-
+  mail = notice(12, "Dates: 2027-11-26\nHours: close at 18:00\nTime zone: UTC")
   problem = "on 2027-11-26, the zone \"UTC\" beside an early close would move the whole day. "
     + "A change of zone needs Dates of its own"
   expect_unreadable([mail], "status XNYS 2027-11-26T12:00-05:00", problem)
   expect_answer([mail], "check", 3, "unreadable: box, mail 1 \"Hi\": {problem}")
+
+  sheet = "{envelope}Content-Type: text/csv\n\nexchange,serial,dates,hours,zone\n"
+    + "XNYS,12,2027-11-26,close at 18:00,UTC\n\n"
+  expect_answer([sheet], "check", 3, "unreadable: box, mail 1 \"Hi\", an attachment: {problem}")
 }
 
 test "an early close may repeat its date's zone, or come with a week" with scenarios {
@@ -84,14 +83,16 @@ fn calendar_of(mails: Text) -> Calendar? {
   archive.calendar_for("X", listed["X"]) catch Blocked(_) { return none }
 }
 
+fn is_replaced(others: [Other], serial: Int) -> Bool {
+  others.any(later => {
+    others.all(version => version.serial != later.serial or version.replaces == serial)
+  })
+}
+
 fn places_before(others: [Other], date: Int) -> List<Place> {
   giving = others.filter(other => {
-    is_replaced = others.any(later => {
-      others.all(version => version.serial != later.serial or version.replaces == other.serial)
-    })
-
     other.serial < closing_serial
-      and not is_replaced
+      and not is_replaced(others, other.serial)
       and other.gives.first <= date <= other.gives.last
   })
 
@@ -116,9 +117,11 @@ test "a zone beside an early close is refused exactly if it's new, and never mov
     ("Hours", "close at 13:00"),
   ]
   with_zone = calendar_of(format.mail(fields + [("Zone", close.place.zone)]) + mails)
-  expect (with_zone is not none) == every date in close.first..=close.last {
-    places_before(others, date).all(place => place == close.place)
+  is_new = any date in close.first..=close.last {
+    places_before(others, date).any(place => place != close.place)
   }
+
+  expect (with_zone is none) == (is_new and not is_replaced(others, closing_serial))
 
   answered = with_zone else return
   without = calendar_of(format.mail(fields) + mails) else panic("nothing else is refused")

@@ -64,6 +64,20 @@ grep -q '^2297-08-12 ...  unknown  (notice 100000 is in dispute)$' year
 [ "$(sessions check | head -n 1)" = "conflict: X3 notice 100000" ]
 echo "four commands on 100,000 weeks took $(( $(date +%s) - start )) s"
 
+# One exchange's 100,000 early closes, each of which repeats its zone.
+awk 'BEGIN {
+  for (n = 0; n < 100000; n++) {
+    printf "From a@b.example Mon Jan  4 09:00:00 2027\n\nExchange: X3\nSerial: %d\n", n + 1
+    printf "Dates: %d-%02d-%02d\n", 2000 + int(n / 336), 1 + int(n / 28) % 12, 1 + n % 28
+    print "Hours: close at 13:00\nZone: America/New_York\n"
+  }
+}' > notices.mbox
+
+start=$(date +%s)
+sessions status X3 2027-01-25T15:00Z | grep -q '^open .*T13:00:00-05:00 (notice 9097)$'
+[ "$(sessions check)" = "nothing to settle" ]
+echo "100,000 early closes with a zone took $(( $(date +%s) - start )) s"
+
 # One notice with 100,000 rows, each with its own reason, and then 100,000 copies of one notice.
 awk 'BEGIN {
   print "From a@b.example Mon Jan  4 09:00:00 2027\nContent-Type: text/csv\n"

@@ -1,10 +1,11 @@
 // Refuses a notice that was read whole, but may not mean what it says. This comes after the parts
 // of a mail are compared, so that such a notice isn't let pass as garbled HTML, and its cover note
 // is still known as one.
-import engine/book { Book, had_zone, is_regular }
+import engine/book { Book, is_regular }
 import engine/hours { Hours, Minute, Week, close_early, minutes_per_day }
 import engine/notices { Day, Entry, date_of, regular_hours }
 import engine/timetable { Timetable, during }
+import engine/zone_history { ZoneHistory, is_kept }
 import ./fields { Finding }
 import ./values { zone_ambiguity }
 
@@ -22,8 +23,20 @@ fn zone_problem(finding: Finding) -> Text? {
   none
 }
 
-// Any notice may change a date's regular hours, so `book` has to hold all of the exchange's.
-pub fn refuse_if_close_needs_mark(finding: Finding, book: Book) -> Finding {
+// Any notice may change a date's regular hours or its zone, so `history` has to be of all of the
+// exchange's.
+pub fn refuse_if_close_is_ambiguous(finding: Finding, history: ZoneHistory) -> Finding {
+  claim result.exchange == finding.exchange and result.notice?.serial == finding.notice?.serial
+  claim if are_clear(finding, history.book) and moves_no_zone(finding, history.home, history.book) {
+    result == finding
+  } else {
+    result.flaw is not none
+  }
+
+  refuse_if_close_moves_zone(refuse_if_close_needs_mark(finding, history.book), history)
+}
+
+fn refuse_if_close_needs_mark(finding: Finding, book: Book) -> Finding {
   claim result.exchange == finding.exchange and result.notice?.serial == finding.notice?.serial
   claim if are_clear(finding, book) { result == finding } else { result.flaw is not none }
 
@@ -105,16 +118,28 @@ fn is_inside(regular: Hours, minute: Int) -> Bool {
   regular.any(period => period.opens < minute <= period.closes)
 }
 
+// Such a zone may only say how to read the time of the close, but it would move the opening too.
+fn refuse_if_close_moves_zone(finding: Finding, history: ZoneHistory) -> Finding {
+  claim result.exchange == finding.exchange and result.notice?.serial == finding.notice?.serial
+  claim if moves_no_zone(finding, history.home, history.book) {
+    result == finding
+  } else {
+    result.flaw is not none
+  }
+
+  serial = finding.notice?.serial else return finding
+  for close in finding.zoned_closes {
+    day = history.first_moved(serial, close) else continue
+    reason = "on {date_of(day)}, the zone \"{close.change}\" beside an early close would move the "
+      + "whole day. A change of zone needs Dates of its own"
+    return finding.spoiled(:invalid(reason))
+  }
+
+  finding
+}
+
 // Each zone that it gives with an early close and no week is the only one that the date had.
 pub spec fn moves_no_zone(finding: Finding, home: Text, book: Book) -> Bool {
   notice = finding.notice else return true
-  every close in finding.zoned_closes {
-    every day: Day {
-      every name: Text {
-        if close.covers(day) and had_zone(home, book.received, notice.serial, day, name) {
-          name == close.change
-        }
-      }
-    }
-  }
+  every close in finding.zoned_closes { is_kept(home, book.received, notice.serial, close) }
 }

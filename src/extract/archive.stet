@@ -5,10 +5,11 @@ import system
 import engine/book { Book, was_replaced, wins }
 import engine/calendar { Calendar, Schedule, TradingDay, is_outcome }
 import engine/notices { Notice, Serial }
+import engine/zone_history { ZoneHistory }
 import extra/mbox
 import extra/mime
 import ./ambiguity {
-  are_clear, moves_no_zone, refuse_if_close_needs_mark, refuse_if_zone_is_ambiguous,
+  are_clear, moves_no_zone, refuse_if_close_is_ambiguous, refuse_if_zone_is_ambiguous,
 }
 import ./fields { Finding, unreadable }
 import ./mail { Contents, read_mail }
@@ -125,10 +126,13 @@ pub proof fn only_winning_hours_give_reasons(
 // Returns the findings that name this exchange, with its early closes judged.
 pub fn Archive.findings_for(self, exchange: Str, schedule: Schedule) -> List<Finding> {
   own = @findings.filter(finding => finding.exchange == exchange)
-  if own.all(finding => finding.unmarked_closes.is_empty()) { return own }
+  if own.all(finding => finding.unmarked_closes.is_empty() and finding.zoned_closes.is_empty()) {
+    return own
+  }
 
   book = Book(schedule.week, @notices_for(exchange))
-  own.map(finding => refuse_if_close_needs_mark(finding, book))
+  history = ZoneHistory(schedule.zone_name, book)
+  own.map(finding => refuse_if_close_is_ambiguous(finding, history))
 }
 
 // A notice that can't be read might say anything about any date. It stops mattering only when it's
@@ -172,11 +176,18 @@ pub fn Archive.calendar_for(self, exchange: Str, schedule: Schedule) -> Calendar
   }
 
   calendar = Calendar(schedule, @notices_for(exchange))
+  history = ZoneHistory(schedule.zone_name, calendar.book)
   findings = @findings.filter_map(finding => {
     if finding.exchange is some(code) and code != exchange { return none }
-    judged = refuse_if_close_needs_mark(finding, calendar.book)
+    judged = refuse_if_close_is_ambiguous(finding, history)
     if blocks(judged, exchange, calendar.book) { judged } else { none }
   })
+
+  prove findings.is_empty() or any finding in @findings {
+    is_unreadable_for(finding, exchange, calendar)
+      and not (finding.notice is some(notice)
+        and was_replaced(calendar.book.received, notice.serial))
+  }
 
   if not findings.is_empty() { fail Blocked { findings } }
   calendar
