@@ -1,12 +1,7 @@
 # Notes
 
 ## Open questions about the spec
-- Versions of a notice may agree and yet give different reasons. "The order written" can't span
-  mails, since the order of reading mustn't matter. For now a date shows the reasons of them all:
-  first the version that gives it the most, with ties in the order of their text. Should it show
-  none instead?
-- A `Reason` belongs to the `Dates` above it, so for now it does even if prose parts them, and a
-  footer's `Reason: you subscribed` is shown. Should such a reason be passed over?
+None.
 
 ## Rules that must always hold
 1. Every session opens before it closes, and no two sessions of an exchange overlap.
@@ -115,6 +110,8 @@
 - A body that only repeats its attachment's exchange, serial and replacements is a cover note, not
   a second version, unless the attachment says no more either. Any other versions that share a mail
   are compared as if they had come apart.
+- Versions of a notice that agree show all their reasons: first the version that gives the date the
+  most, with ties in the order of their text.
 - A cover note's `Reason` isn't shown, and nor is one in a sheet's row that has no `Hours`.
 - A range's reason is shown on its days off too. A date that's under several `Dates` of its notice
   has the reasons of each that gives `Hours`. One from above the first `Dates` comes first.
