@@ -1,6 +1,7 @@
 // Replies that quote a notice, and may correct it in prose.
+import extract/archive { Archive }
 import server/scenarios
-import ./desk { expect_answer, html_mail, plain_mail }
+import ./desk { envelope, expect_answer, html_mail, plain_mail }
 
 const holiday = "Exchange: XNYS\nSerial: 12\nDates: 2027-11-25\nHours: closed"
 const original = "-----Original Message-----\nFrom: notices@exchange.example"
@@ -25,4 +26,87 @@ test "a reply that only quotes a notice is listed, and counted in the warning" w
   // The quoted notice counts, even with no mail of its own.
   warning = "sessions: no notice was found in 2 mails\n"
   expect_answer(mails[1..3], "status XNYS 2027-11-25T15:00Z", 1, "closed", warning)
+}
+
+// What a reply has above its quotation. Only a whole notice is one of its own.
+table Opening | text: Str {
+  prose       | "Also closed on 26 November."
+  reason      | "Reason: Storm\n\nAlso closed on 26 November."
+  heading     | "Exchange: XNYS\nSerial: 12\n\nAlso closed on 26 November."
+  new_notice  | "Exchange: XNYS\nSerial: 13\nWithdraws: 12"
+  sent_again  | holiday
+}
+
+table Quoted | text: Str {
+  whole      | holiday
+  withdrawal | "Exchange: XNYS\nSerial: 12\nWithdraws: 11"
+  garbled    | "Exchange: XNYS\nSerial: 12\nDates: soon\nHours: closed"
+  several    | "Exchange: XNYS\nSerial: 12\nWithdraws: 11\n\nExchange: XTKS\nSerial: 3\nCancels: 2"
+}
+
+table Quoting | starts: Str                        | ends: Str       | is_known: Bool {
+  by_line     | original                           | ""              | true
+  other_line  | "--- Forwarded message ---"        | ""              | false
+  cited       | "<blockquote type=cite>"           | "</blockquote>" | true
+  by_class    | "<blockquote class='gmail_quote'>" | "</blockquote>" | true
+  indented    | "<blockquote>"                     | "</blockquote>" | false
+}
+
+type Wrapping = direct | forwarded | with_pdf
+
+fn Wrapping.of(self, message: Str) -> Text {
+  match self {
+    :direct => message
+    :forwarded => "Content-Type: message/rfc822\n\n{message}"
+    :with_pdf => multipart("mixed", [message, "Content-Type: application/pdf\n\n%PDF"])
+  }
+}
+
+fn multipart(kind: Str, parts: [Str]) -> Text {
+  "Content-Type: multipart/{kind}; boundary={kind}\n\n"
+    + parts.map(part => "--{kind}\n{part}\n").join("")
+    + "--{kind}--"
+}
+
+fn archive_of(message: Str) -> Archive {
+  var archive = Archive(), unread: List<u8>? = copy "{envelope}{message}\n\n".bytes
+  archive.add_mailbox("box", () => unread.take())
+  archive
+}
+
+test "a reply is listed exactly if all its notices are quoted, and the line changes no notice" (
+  opening: Opening,
+  quoted: Quoted,
+  in_html: Quoting,
+  wrapping: Wrapping,
+) {
+  in_text = each(Quoting.by_line, :other_line)
+  [text, page] = [in_text, in_html].map(quoting => {
+    "{opening.text}\n\n{quoting.starts}\n\n{quoted.text}{quoting.ends}"
+  }) else panic("there are two")
+
+  plain = "\n{text}"
+  shown = "Content-Type: text/html\n\n{page.replace("\n", "<br>")}"
+  (body, is_known) = each(
+    (copy plain, in_text.is_known),
+    (copy shown, in_html.is_known),
+    (multipart("alternative", [plain, shown]), in_text.is_known or in_html.is_known),
+  )
+
+  message = wrapping.of(body)
+  archive = archive_of(message)
+  has_own = opening is :new_notice | :sent_again
+  if opening != :heading {
+    expect archive.without_notice.size == Int(is_known and not has_own)
+  } else {
+    // A heading with no notice to announce is unreadable, which is warning enough.
+    expect not is_known
+      or archive.without_notice.size == 1
+      or archive.findings.any(finding => finding.flaw is not none)
+  }
+
+  unmarked = archive_of(message.replace("Original Message", "Hello"))
+  expect archive.unread == unmarked.unread
+  expect archive.findings.map(each => (each.exchange, each.notice, each.flaw, each.explanations))
+    == unmarked.findings.map(each => (each.exchange, each.notice, each.flaw, each.explanations))
 }
