@@ -36,7 +36,8 @@ overlaps and skipped hours in its range of dates, which by default is the coming
 Bad arguments or files exit with 2. To settle a conflict or an unreadable notice, delete or mend the
 wrong mail, or add the exchange's notice that replaces it. Run `check` when mail arrives: **a notice
 that's only in prose or in a PDF isn't read**, and its mail or attachment is listed under
-`no notice`.
+`no notice`. So is a reply whose notices are all quoted, below `-----Original Message-----` or in an
+HTML quotation, since its prose may correct them. They still count.
 
 ## Schedules
 Each exchange has a code, a zone and its days. A day that isn't listed is closed, and `#` begins a
@@ -117,6 +118,10 @@ nothing else, so versions of a notice that differ only in them don't conflict.
   settle: `open-ended: XTKS notice 2 may hide the weekly hours of notice 7`.
 - A zone that's given with a week, with other hours, or under `Dates` of its own moves the whole day,
   opening included, even if that date closes early.
+- A correction in prose isn't listed if its mail has a notice of its own, or repeats the old notice
+  in some other way, such as below `On Monday, the exchange wrote:` with no `>`. The quotations that
+  are known are `>`, the line `-----Original Message-----`, and a `<blockquote>` that has
+  `type="cite"` or the class `gmail_quote`.
 - The prose of a withdrawal isn't read, so new hours in its sentences or embedded pictures are
   missed.
 - Withdrawing a notice doesn't revive what it replaced. Those dates need a new notice.

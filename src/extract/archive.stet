@@ -16,9 +16,9 @@ import ./mail { Contents, read_mail }
 import ./reasons { Explanation, Reasons, gives }
 
 pub type Archive {
-  pub readonly findings: List<Finding> = [],     // their early closes haven't been judged yet
-  pub readonly without_notice: List<Text> = [],  // where each mail that has no notice is
-  pub readonly unread: List<Text> = [],          // where each such attachment of the other mail is
+  pub readonly findings: List<Finding> = [],  // their early closes haven't been judged yet
+  pub readonly without_notice: List<Text> = [],  // where each mail with no notice of its own is
+  pub readonly unread: List<Text> = [],  // where each attachment with none is, in mail with any
 }
 
 pub fn Archive.new() -> Archive { Archive {} }
@@ -47,7 +47,8 @@ pub fn Archive.add_mailbox<E>(
     subject = mime.Headers.parse(message.bytes).get_text("subject") else ""
     source = "{name}, mail {number} \"{subject}\""
     Contents { findings, unread } = read_mail(source, message.bytes)
-    if findings.is_empty() { @without_notice.push(source) } else { @unread.append(unread) }
+    if findings.all(finding => finding.is_quoted) { @without_notice.push(source) }
+    if not findings.is_empty() { @unread.append(unread) }
     for finding in take findings { @findings.push(refuse_if_zone_is_ambiguous(finding)) }
   }
 

@@ -16,6 +16,11 @@ fn Item.is_struck_reason(self) -> Bool {
   self is :field(field) and field.label == :reason and field.value.contains(strike_mark)
 }
 
+// A reason changes nothing but the end of a calendar line, so it has no say in this.
+fn Item.is_own_field(self) -> Bool {
+  self is :field(field) and field.label != :reason and not field.is_quoted
+}
+
 pub fn read_text(source: Str, text: Str) -> List<Finding> {
   var groups = List<List<Item>>(), current = List<Item>(), has_exchange = false
   for paragraph in lines_of(text).split_where(line => line.text.is_empty()) {
@@ -37,12 +42,14 @@ pub fn read_text(source: Str, text: Str) -> List<Finding> {
 
   if looks_like_notice(current) { groups.push(current) }
   if groups.size > 1 and may_run_on(groups[0]) {
-    return [unreadable(source, "it isn't clear where each of its notices begins")]
+    unclear = unreadable(source, "it isn't clear where each of its notices begins")
+    return [Finding { ..unclear, is_quoted: not groups[0].any(item => item.is_own_field()) }]
   }
 
   groups.map(group => Finding {
     ..read_group(source, group),
     has_struck_reason: group.any(item => item.is_struck_reason()),
+    is_quoted: not group.any(item => item.is_own_field()),
   })
 }
 
@@ -55,20 +62,23 @@ fn may_run_on(first: [Item]) -> Bool {
   labels[..at].any(label => after.has(label))
 }
 
-type Line { raw: Str, text: Text, is_pulled_up: Bool }
+type Line { raw: Str, text: Text, is_pulled_up: Bool, is_quoted: Bool }
+
+const quotation_line = "-----Original Message-----"
 
 // A table may put a label and its value in paragraphs of their own, so those are brought together.
 fn lines_of(text: Str) -> List<Line> {
-  var lines = List<Line>()
+  var lines = List<Line>(), is_quoted = false
   for raw in text.lines() {
     line = tidy(raw)
     if line.is_empty() and lines.last()?.text.is_empty() == true { continue }
+    if line.equals_no_case_ascii(quotation_line) { is_quoted = true }
     is_pulled_up = lines is [.., above, gap]
       and gap.text.is_empty()
       and is_bare_label(above.text)
       and parse_field(line) is none
     if is_pulled_up { _ = lines.pop() }
-    lines.push(Line { raw, text: line, is_pulled_up })
+    lines.push(Line { raw, text: line, is_pulled_up, is_quoted })
   }
 
   lines
@@ -146,7 +156,8 @@ fn items_of(paragraph: [Line]) -> List<Item> {
   for each_line in paragraph {
     line = each_line.text
     if parse_field(line) is some(field) {
-      items.push(:field(if field.label == :reason { as_written(each_line) } else { field }))
+      given = if field.label == :reason { as_written(each_line) } else { field }
+      items.push(:field(Field { ..given, is_quoted: each_line.is_quoted }))
     } else if edit items.last() is some(:field(previous)) {
       if continues(previous, line) {
         if not previous.value.is_empty() { previous.value.push(' ') }

@@ -38,6 +38,7 @@ pub data Field {
   value: Text,
   is_withdrawal: Bool = false,
   is_spread: Bool = false,  // a blank line came between its label and its value
+  is_quoted: Bool = false,  // it's below the line with which a reply quotes earlier mail
 }
 
 pub type Flaw = changes_nothing | replaces_without_dates | struck_out | invalid(Text)
@@ -65,6 +66,7 @@ pub data Finding {
   open_ended_from: Day? = none,  // the first DATE from which its Hours give sessions onward
   explanations: List<Explanation> = [],  // the reasons for its Hours, in the order written
   has_struck_reason: Bool = false,
+  is_quoted: Bool = false,  // it counts like any other, but it isn't what its mail came to say
 } where notice is none or exchange is not none, notice is not none or flaw is not none
 
 pub fn unreadable(source: Str, reason: Str) -> Finding {
@@ -79,7 +81,7 @@ pub fn Finding.spoiled(self, flaw: Flaw) -> Finding {
   claim result.exchange == @exchange and result.notice?.serial == @notice?.serial
 
   heading = @notice.map(notice => Notice { serial: notice.serial, replaces: notice.replaces })
-  Finding { source: @source, exchange: @exchange, notice: heading, flaw }
+  Finding { source: @source, exchange: @exchange, notice: heading, flaw, is_quoted: @is_quoted }
 }
 
 pub fn Finding.without_reasons(self) -> Finding {

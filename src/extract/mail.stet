@@ -100,7 +100,22 @@ fn read_body(source: Str, message: Part) -> List<Finding> {
 
   in_html = read_pieces(source, html_pieces)
   added = only_in_html(plain, in_html)
-  without_cover_notes(with_reasons_of(in_html, plain), added) + without_cover_notes(added, plain)
+  var findings =
+    without_cover_notes(with_reasons_of(in_html, plain), added) + without_cover_notes(added, plain)
+
+  // A mail program may mark its quotation in just one of the two.
+  quoted = only_quoted(plain).union(only_quoted(in_html))
+  for edit finding in findings {
+    if quoted.has(identity(finding)) { finding.is_quoted = true }
+  }
+
+  findings
+}
+
+// Returns which notices a text quotes and doesn't also give itself.
+fn only_quoted(found: [Finding]) -> Set<(Text?, Int?)> {
+  own = Set.of(found.filter(each => not each.is_quoted).map(each => identity(each)))
+  Set.of(found.map(each => identity(each))).difference(own)
 }
 
 // Plain text can't show that a reason is struck out, and may render the same one differently. So if
@@ -130,13 +145,17 @@ fn pieces_of(message: Part, prefer: Str) -> List<Part> {
 // A page's layout may garble a notice that's whole in the plain text, so that isn't held against
 // it.
 fn only_in_html(plain: [Finding], in_html: [Finding]) -> List<Finding> {
-  repeats = Set.of(plain.map(each => each.without_reasons()))
+  repeats = Set.of(plain.map(each => substance(each)))
   whole = Set.of(plain.filter(each => has_changes(each)).map(each => identity(each)))
   in_html.filter(each => {
     is_garbled = each.flaw is some(:invalid(_))
       and if each.notice is none { not whole.is_empty() } else { whole.has(identity(each)) }
-    not is_garbled and not repeats.has(each.without_reasons())
+    not is_garbled and not repeats.has(substance(each))
   })
+}
+
+fn substance(finding: Finding) -> Finding {
+  Finding { ..finding.without_reasons(), is_quoted: false }
 }
 
 // Reads the pieces of one text, which pictures or files may come between.
@@ -150,6 +169,7 @@ fn read_pieces(source: Str, pieces: [Part]) -> List<Finding> {
 
   // Some mail programs forward a message by quoting it.
   read_text(source, joined(pieces, with_quotes: true))
+    .map(each => Finding { ..each, is_quoted: true })
 }
 
 fn joined(pieces: [Part], with_quotes: Bool) -> Text {
