@@ -1,0 +1,41 @@
+// Mail whose layout says where a field ends, through the real main on a simulated machine.
+import server/scenarios
+import ./desk { expect_answer, expect_unreadable, html_mail }
+
+test "half of a cell isn't taken for the whole" with scenarios {
+  mail = html_mail("""
+    <table>
+    <tr><td>Exchange:</td><td>XTKS</td></tr>
+    <tr><td>Serial:</td><td>3</td></tr>
+    <tr><td>Dates:</td><td>2027-11-26</td></tr>
+    <tr><td>Hours:</td><td><p>09:00-11:30</p><p>12:30-14:00</p></td></tr>
+    </table>
+    """)
+
+  problem = "\"11:30 12:30-14:00\" isn't a time, such as 09:30"
+  expect_unreadable([mail], "status XTKS 2027-11-26T13:00+09:00", problem)
+}
+
+test "a value's paragraphs are its lines, but a letter in a cell keeps its own" with scenarios {
+  letter = html_mail("""
+    <table><tr><td><p>Dear member</p>
+    <p>Exchange: XTKS<br>Serial: 2<br>Dates: 2027-11-25<br>Hours: closed</p>
+    <p>Kind regards</p></td></tr></table>
+    """)
+
+  rows = html_mail("""
+    <table>
+    <tr><td><p>Exchange:</p></td><td><p>XTKS</p></td></tr>
+    <tr><td><p>Serial:</p></td><td><p>3</p></td></tr>
+    <tr><td><p>Dates:</p></td><td><p>2027-11-26</p></td></tr>
+    <tr><td><p>Hours:</p></td><td><p>09:00-11:30,</p><p>12:30-14:00</p></td></tr>
+    <tr><td><p>Reason:</p></td><td></td></tr>
+    </table>
+    <p>Kind regards</p>
+    """)
+
+  expect_answer([letter, rows], "calendar XTKS 2027-11-25 2027-11-26", 0, """
+    2027-11-25 Thu  closed  (notice 2)
+    2027-11-26 Fri  09:00-11:30, 12:30-14:00 Asia/Tokyo  (notice 3)
+    """)
+}
