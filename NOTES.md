@@ -23,6 +23,8 @@ None.
 12. Showing reasons changes nothing but the end of a calendar line: no hours, no exit code, and no
     output of `status`, `next-open` or `check`.
 13. A zone given with an early close, and with no week, never moves that date's opening.
+14. A table's row of a label and its value gets the same answer or refusal whether its cells hold
+    paragraphs or lines.
 
 ## Other rules
 - The desk keeps the weekly schedules in a file, and a notice is a set of labeled lines or CSV rows.
@@ -86,6 +88,11 @@ None.
   whole line, in any case of letters, and holds to the end of its body or attachment.
 - A line that comes straight after a field continues it. Quoted lines (`>`) aren't fields. Nor are
   those that HTML quotes from earlier mail, unless it has no notice of its own.
+- A table's label may be misspelled or unknown, and anywhere in its row. Its value includes any
+  further cells before the next label, so a column of remarks makes a notice unreadable.
+- Nothing below a value's row continues it. Words there are prose. But a line that suits the field
+  makes the notice unreadable, and so does one straight after it that has a label or a digit. A
+  `Reason` lets pass what it would in plain text.
 - A body's plain and HTML versions are both read, and conflict if they disagree. HTML that can't be
   read is let pass if the plain text gives that notice's dates, unless a field is struck out or the
   HTML is refused only as ambiguous: for a zone such as `EST`, for an early close with no day mark

@@ -77,6 +77,10 @@ other than a `Reason`, makes its notice unreadable.
 | `Zone` | for the dates above it: the zone that their hours are in. `Time zone` means the same |
 | `Reason` | for the dates above it: any text, which `calendar` shows |
 
+In an HTML table, the cell beside a label's cell is that field's whole value, and its paragraphs are
+read as lines. So two sessions need their comma there too. A cell that holds a whole letter keeps
+its paragraphs.
+
 A week's groups are parted by semicolons. Each is a day or a run of days, a space, and sessions or
 `closed`, and a day that isn't listed is closed. The notice is unreadable if its week names a day
 twice or has sessions that overlap, or if it gives one date two different weeks.

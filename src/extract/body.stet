@@ -3,6 +3,9 @@ import ./fields { Field, Finding, Label, means_withdrawal, read_notice, unreadab
 import ./typos
 import ./values { strike_mark, tidy, tidy_spaces }
 
+// A line of just this stands where a value's cell ends. Unicode keeps it for such private uses.
+pub const value_end = "\u{fdd0}"
+
 type Item =
   | field(Field)
   | stray(Text)  // it isn't a field, but dropping it might change the notice
@@ -130,6 +133,14 @@ fn first_doubt(items: [Item]) -> Text? {
           return unlabeled(line)
         }
 
+        // A value may run on into the next row, beside a blank cell or a merged one.
+        if at > 0
+            and items[at - 1] is :field(above)
+            and above.is_whole
+            and typos.suits(above.label, line) {
+          return unlabeled(line)
+        }
+
         is_parted = has_dates
       }
       :field(field) if field.label == :dates => {
@@ -155,17 +166,21 @@ fn items_of(paragraph: [Line]) -> List<Item> {
   var items = List<Item>()
   for each_line in paragraph {
     line = each_line.text
-    if parse_field(line) is some(field) {
+    if line == value_end {
+      if edit items.last() is some(:field(previous)) { previous.is_whole = true }
+    } else if parse_field(line) is some(field) {
       given = if field.label == :reason { as_written(each_line) } else { field }
       items.push(:field(Field { ..given, is_quoted: each_line.is_quoted }))
-    } else if edit items.last() is some(:field(previous)) {
-      if continues(previous, line) {
+    } else if edit items.last() is some(:field(previous)) and not is_prose_after(previous, line) {
+      if not continues(previous, line) {
+        items.push(:stray(line))
+      } else if not previous.is_whole {
         if not previous.value.is_empty() { previous.value.push(' ') }
         previous.value.add(
           if previous.label == :reason { tidy_spaces(each_line.raw) } else { line }
         )
         if each_line.is_pulled_up { previous.is_spread = true }
-      } else {
+      } else if previous.label != :reason {
         items.push(:stray(line))
       }
     } else {
@@ -176,6 +191,14 @@ fn items_of(paragraph: [Line]) -> List<Item> {
   }
 
   items
+}
+
+// Mere words may follow a value's cell with no blank line between, as a table's closing row does.
+fn is_prose_after(field: Field, line: Str) -> Bool {
+  field.is_whole
+    and continues(field, line)
+    and not typos.has_label(line)
+    and (field.label == :reason or not typos.may_be_value(line))
 }
 
 fn as_written(line: Line) -> Field {
@@ -193,7 +216,7 @@ fn continues(field: Field, line: Str) -> Bool {
   }
 }
 
-fn parse_field(line: Str) -> Field? {
+pub fn parse_field(line: Str) -> Field? {
   (name, some(value)) = line.cut(':') else return none
   legible: Text = if value.contains(strike_mark) { name.replace(strike_mark, "") } else { name }
   Field {

@@ -1,6 +1,7 @@
 // Turns an HTML body into the lines that a reader sees.
 import html
 import html/appearance { Style, StyleSheet }
+import ./rows { paragraph_edge }
 import ./values { strike_mark }
 
 pub fn to_text(page: Str, with_quotes: Bool = false) -> Text {
@@ -8,6 +9,7 @@ pub fn to_text(page: Str, with_quotes: Bool = false) -> Text {
   sheet = read_styles(tokens)
   ends = find_ends(tokens)
   var text = "", hidden_until = 0, struck_until = 0, preformatted_until = 0
+  var tables = Tables {}
   for at, token in tokens {
     if at < hidden_until { continue }
 
@@ -32,10 +34,14 @@ pub fn to_text(page: Str, with_quotes: Bool = false) -> Text {
           preformatted_until = ends[at] else tokens.size
         }
 
+        tables.start(tag.name, edit text)
         if tag.name == "br" { text.push('\n') } else { add_break(edit text, tag.name) }
         if style.position is not none { text.push(' ') }
       }
-      :end(name) => add_break(edit text, name)
+      :end(name) => {
+        tables.end(name, edit text)
+        add_break(edit text, name)
+      }
       :text(words) => {
         shown = if at < preformatted_until {
           words
@@ -49,7 +55,41 @@ pub fn to_text(page: Str, with_quotes: Bool = false) -> Text {
     }
   }
 
+  tables.end_all(edit text)
   text
+}
+
+// Where each cell begins in the text so far: for the row that's open, and for the rows around it.
+type Tables { cells: List<Size> = [], outer: List<List<Size>> = [] }
+
+// A cell's or a row's end tag may be left out, so the next one's start ends it.
+fn Tables.start(edit self, name: Str, edit text: Text) {
+  match name {
+    "table" => @outer.push(replace(edit @cells, []))
+    "tr" => @end_row(edit text)
+    "td" | "th" => @cells.push(text.size)
+    else => {}
+  }
+}
+
+fn Tables.end(edit self, name: Str, edit text: Text) {
+  if name is "tr" | "table" { @end_row(edit text) }
+  if name == "table" and @outer.pop() is some(around) { @cells = around }
+}
+
+fn Tables.end_all(edit self, edit text: Text) {
+  while not @cells.is_empty() or not @outer.is_empty() { @end("table", edit text) }
+}
+
+fn Tables.end_row(edit self, edit text: Text) {
+  starts = replace(edit @cells, [])
+  if starts.size < 2 { return }
+
+  cells = List.filled_by(starts.size, at => text[starts[at]..(starts.get(at + 1) else text.size)])
+  lines = rows.as_lines(cells) else return
+  text.truncate(starts[0])
+  end_line(edit text)
+  text.add(lines)
 }
 
 fn read_styles(tokens: [html.Token]) -> StyleSheet {
@@ -114,11 +154,18 @@ fn add_break(edit text: Text, tag_name: Str) {
   match tag_name {
     // A footnote's number isn't part of the number before it.
     "td" | "th" | "sup" | "sub" => text.push(' ')
-    "p" | "pre" | "table" | "ul" | "ol" | "dl" | "blockquote" | "hr" => text.add("\n\n")
-    "h1" | "h2" | "h3" | "h4" | "h5" | "h6" => text.add("\n\n")
-    else => if appearance.separates_words(tag_name) {
-      last_line = text.cut_last('\n').1 else text
-      if not last_line.is_blank() { text.push('\n') }
-    }
+    "p" | "pre" | "table" | "ul" | "ol" | "dl" | "blockquote" | "hr" => end_paragraph(edit text)
+    "h1" | "h2" | "h3" | "h4" | "h5" | "h6" => end_paragraph(edit text)
+    else => if appearance.separates_words(tag_name) { end_line(edit text) }
   }
+}
+
+fn end_paragraph(edit text: Text) {
+  end_line(edit text)
+  text.add("{paragraph_edge}\n")
+}
+
+fn end_line(edit text: Text) {
+  last_line = text.cut_last('\n').1 else text
+  if not last_line.is_blank() { text.push('\n') }
 }

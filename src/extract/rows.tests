@@ -74,3 +74,42 @@ test "a letter keeps its paragraphs, whatever cell is beside it" {
   row = each("{beside}<td>{letter}</td>", "<td>{letter}</td>{beside}")
   expect read_page("<table><tr>{row}</tr></table>") == read_page(letter)
 }
+
+fn row(label: Str, value: Str) -> Text { "<tr><td>{label}</td><td>{value}</td></tr>" }
+
+fn read_rows(rows: Str) -> Finding {
+  [finding] = read_page("<pre>{heading}</pre><table>{row("Dates:", "2027-11-26")}{rows}</table>")
+    else panic("expected one notice")
+  finding
+}
+
+test "a row of words below a value isn't part of it" {
+  cells = each(Cells.all)
+  rows = row("Hours:", cells.of("closed")) + each("", row("Reason:", cells.of(each("", "Storm"))))
+  expect read_rows(rows).flaw is none
+  expect read_rows("{rows}<tr><td>{each(Cells.all).of("Kind regards")}</td></tr>")
+    == read_rows(rows)
+}
+
+test "more of a value in the row below isn't dropped" {
+  above = row("Hours:", each(Cells.all).of("09:00-11:30"))
+  expect read_rows(above + row("", each(Cells.all).of("12:30-14:00"))).flaw is not none
+}
+
+test "a field isn't lost for having other cells before it" {
+  cells = each(Cells.all)
+  before = each("Issued:|4 January 2027", "Reason:|Storm", "Reason:|", "Correction")
+  written = "{before}|Replaces:|2".split('|').map(text => "<td>{cells.of(text)}</td>")
+  found = read_rows("{row("Hours:", "closed")}</table><table><tr>{written.join("")}</tr>")
+  expect found.flaw is none and found.notice?.replaces == [2]
+}
+
+test "a signature that's below a blank line in a value's cell gives no zone" {
+  reason = row("Reason:", "Storm<br><br>Help desk<br>Time zone: UTC")
+  expect read_rows(row("Hours:", "closed") + reason).flaw is not none
+}
+
+test "a label that has lost its colon isn't lost in the reason beside it" {
+  cells = "<td>Reason:</td><td>Storm</td><td>Replaces</td><td>2</td>"
+  expect read_rows("{row("Hours:", "closed")}<tr>{cells}</tr>").flaw is not none
+}

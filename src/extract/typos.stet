@@ -52,6 +52,21 @@ const not_letters = ascii_set_where(c => not c.is_letter())
 // Returns whether the line is a few words, a colon and the rest.
 pub fn has_label(line: Str) -> Bool { cut_label(line) is not none }
 
+// Returns whether it's a few words, a colon and no more.
+pub fn is_bare_label(text: Str) -> Bool { cut_label(text) is some((_, value)) and value.is_empty() }
+
+// Returns whether it's one of our labels or nearly so, with no colon.
+pub fn is_like_label(text: Str) -> Bool {
+  not text.has(':')
+    and text.words().count() <= max_label_words
+    and (Label.parse(text) is not none or resembled(text) is not none)
+}
+
+// Returns whether a line with no label might be some of a value, and not just words.
+pub fn may_be_value(line: Str) -> Bool {
+  line.bytes.any(b => b.is_digit()) or Label.all.any(label => suits(label, line))
+}
+
 // Returns whether the line has a label, and might say something that a notice could. A line such as
 // "Note: see our website" doesn't.
 pub fn may_be_field(line: Str) -> Bool {
@@ -136,7 +151,7 @@ fn is_within(a: [u8], b: [u8], slips: Size) -> Bool {
     or (is_swap and is_within(a[2..], b[2..], slips - 1))
 }
 
-fn suits(label: Label, value: Str) -> Bool {
+pub fn suits(label: Label, value: Str) -> Bool {
   {
     match label {
       :replaces => _ = values.parse_serials(value)
