@@ -39,3 +39,35 @@ test "a value's paragraphs are its lines, but a letter in a cell keeps its own" 
     2027-11-26 Fri  09:00-11:30, 12:30-14:00 Asia/Tokyo  (notice 3)
     """)
 }
+
+fn divisions(lines: Str) -> Text {
+  html_mail(lines.lines().map(line => "<div>{line}</div>").join("\n"))
+}
+
+test "a no-break space parts a signature's zone from the notice" with scenarios {
+  mail = divisions("""
+    Exchange: XNYS
+    Serial: 12
+    Dates: 2027-11-26
+    Hours: 09:30-13:00
+    Reason: Thanksgiving
+    &nbsp;
+    Member help desk
+    Time zone: Europe/London
+    """)
+
+  problem = "prose parts the zone \"Europe/London\" from the dates above it"
+  expect_unreadable([mail], "status XNYS 2027-11-26T17:00Z", problem)
+}
+
+test "a no-break space parts the closing words from a reason or from hours" with scenarios {
+  mails = [
+    "Serial: 12\nDates: 2027-11-25\nHours: closed\nReason: Thanksgiving Day",
+    "Serial: 13\nDates: 2027-11-26\nHours: close at 13:00",
+  ].map(fields => divisions("Exchange: XNYS\n{fields}\n&nbsp;\nKind regards"))
+
+  expect_answer(mails, "calendar XNYS 2027-11-25 2027-11-26", 0, """
+    2027-11-25 Thu  closed  (notice 12)  Thanksgiving Day
+    2027-11-26 Fri  09:30-13:00 America/New_York  (notice 13)
+    """)
+}
