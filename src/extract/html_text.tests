@@ -97,3 +97,44 @@ test "if it isn't clear where hidden text ends, the fields after it aren't dropp
     Layout.breaks.of(notice_lines[..3]) + "<p hidden>" + Layout.paragraphs.of(notice_lines[3..])
   expect read_page(page).map(finding => finding.flaw is none) == [false]
 }
+
+table Gap    | written: Str {
+  no_break   | "&nbsp;"
+  several    | " &nbsp; <b>&#160;</b>\t"
+  wide       | "&emsp;&#x3000;"
+  zero_width | "&#x200b;"
+  struck     | "<s>&nbsp;</s>"
+  with_break | "&nbsp;<br>"
+}
+
+// A signature's line and a second notice's are read differently if a blank line is above them.
+table Line | text: Str {
+  blank    | ""
+  words    | "Kind regards"
+  phone    | "Tel: 555 0100"
+  zone     | "Time zone: Europe/London"
+  reason   | "Reason: Storm"
+  next     | "Replaces: 2<br>Exchange: XTKS<br>Serial: 3"
+}
+
+// `@` stands for the line. Spaces in the source between two lines aren't shown.
+table Lining   | starts: Str | line: Str                                  | ends: Str {
+  breaks       | ""          | "@<br>\n"                                  | ""
+  divisions    | ""          | "<div>@</div>\n  <div> </div>"             | ""
+  inner        | "<div>"     | "<div><span>@</span></div>\t"              | "</div>"
+  list         | "<ul>"      | "\n<li>@"                                  | "</ul>"
+  rows         | "<table>"   | "<tr><td>@</td></tr> <tr> <td></td> </tr>" | "</table>"
+  between_gaps | "<table>"   | "<tr><td>&nbsp;<td><div>@</div><td>&nbsp;</td></tr>" | "</table>"
+}
+
+test "a page has a blank line just where it shows only spaces" (
+  drawn: List<(Line, Gap)>,
+  lining: Lining,
+) {
+  notice = notice_lines[..5].join("<br>")
+  lines =
+    [notice] + drawn.map(((line, gap)) => "{if line == :blank { gap.written } else { line.text }}")
+  page = "{lining.starts}{lines.map(line => lining.line.replace("@", line)).join("")}{lining.ends}"
+  text = "{notice}\n{drawn.map(((line, _)) => line.text).join("\n")}".replace("<br>", "\n")
+  expect read_page(page) == read_text("here", text)
+}
