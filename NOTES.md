@@ -106,7 +106,8 @@ None.
 - A CSV file with a cell such as `serial` or `hours` is taken as a notice sheet. If it doesn't say
   whose notices it holds, it stops every exchange, so a list of fees can need a person.
 - HTML is read as it's shown, so text that a tag hides is skipped. A style sheet is followed only
-  where it strikes out a tag or a class.
+  where it strikes out a tag or a class. A table's row of no-break spaces is a blank line, but one
+  such cell beside others isn't, and nor is an empty row or `<div>`.
 - A misspelled field makes its notice unreadable. Straight after a field, that's any line with an
   unknown label. After `Reason`, such a line is let pass if its label is like none of ours, and its
   value has no digit and isn't hours, a zone, or a week under a label that says "week" or "weekly".

@@ -54,7 +54,8 @@ trading date is marked, as in `17:00(-1)-16:00` or `21:00-02:30(+1)`.
 ## Notices
 A notice is a set of labeled lines, with a blank line between them and any prose that follows. It
 may be in a plain or HTML body, a text attachment or a forwarded mail. A field that's struck out,
-other than a `Reason`, makes its notice unreadable.
+other than a `Reason`, makes its notice unreadable. A line that shows only spaces, including no-break
+ones, is a blank line.
 
     Exchange: XNYS
     Serial: 12

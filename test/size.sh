@@ -107,3 +107,17 @@ awk 'BEGIN {
 start=$(date +%s)
 [ "$(sessions calendar X3 2027-01-25 2027-01-25)" = "2027-01-25 Mon  closed  (notice 1)" ]
 echo "a page of 300,000 unclosed tags took $(( $(date +%s) - start )) s"
+
+# One notice in a table that goes on for 100,000 empty rows, and 100,000 more that have a label.
+awk 'BEGIN {
+  print "From a@b.example Mon Jan  4 09:00:00 2027\nContent-Type: text/html\n"
+  print "<table><tr><td>Exchange:<td>X3<tr><td>Serial:<td>1<tr><td>Dates:<td><p>2027-01-25,"
+  print "<p>2027-01-26<tr><td>Hours:<td>closed"
+  for (n = 0; n < 100000; n++) print "<tr>\n  <td></td>\n  <td></td>\n  <td></td>\n</tr>"
+  print "<tr><td>&nbsp;"
+  for (n = 0; n < 100000; n++) print "<tr><td><p>Desk:<td>&nbsp;<td><p>one<p>two"
+}' > notices.mbox
+
+start=$(date +%s)
+[ "$(sessions calendar X3 2027-01-26 2027-01-26)" = "2027-01-26 Tue  closed  (notice 1)" ]
+echo "a table of 200,000 rows took $(( $(date +%s) - start )) s"

@@ -73,7 +73,7 @@ const quotation_line = "-----Original Message-----"
 fn lines_of(text: Str) -> List<Line> {
   var lines = List<Line>(), is_quoted = false
   for raw in text.lines() {
-    line = tidy(raw)
+    line: Text = if raw.is_blank() { "" } else { tidy(raw) }
     if line.is_empty() and lines.last()?.text.is_empty() == true { continue }
     if line.equals_no_case_ascii(quotation_line) { is_quoted = true }
     is_pulled_up = lines is [.., above, gap]

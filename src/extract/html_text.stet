@@ -36,11 +36,14 @@ pub fn to_text(page: Str, with_quotes: Bool = false) -> Text {
 
         tables.start(tag.name, edit text)
         if tag.name == "br" { text.push('\n') } else { add_break(edit text, tag.name) }
-        if style.position is not none { text.push(' ') }
+        if style.position is not none { add_space(edit text) }
       }
       :end(name) => {
         tables.end(name, edit text)
         add_break(edit text, name)
+      }
+      :text(words) if at >= preformatted_until and words.trim().is_empty() => {
+        if not words.is_empty() { add_space(edit text) }
       }
       :text(words) => {
         shown = if at < preformatted_until {
@@ -59,30 +62,50 @@ pub fn to_text(page: Str, with_quotes: Bool = false) -> Text {
   text
 }
 
-// Where each cell begins in the text so far: for the row that's open, and for the rows around it.
-type Tables { cells: List<Size> = [], outer: List<List<Size>> = [] }
+type Row {
+  starts: List<Size> = [],  // where each cell begins in the text so far
+  has_gap: Bool = false,    // a cell of spaces was left out
+}
+
+// The row that's open, and the rows of the tables around it.
+type Tables { row: Row = Row {}, outer: List<Row> = [] }
 
 // A cell's or a row's end tag may be left out, so the next one's start ends it.
 fn Tables.start(edit self, name: Str, edit text: Text) {
   match name {
-    "table" => @outer.push(replace(edit @cells, []))
-    "tr" => @end_row(edit text)
-    "td" | "th" => @cells.push(text.size)
+    "table" => @outer.push(replace(edit @row, Row {}))
+    "tr" => @row.end(edit text)
+    "td" | "th" => {
+      @row.end_cell(edit text)
+      @row.starts.push(text.size)
+    }
     else => {}
   }
 }
 
 fn Tables.end(edit self, name: Str, edit text: Text) {
-  if name is "tr" | "table" { @end_row(edit text) }
-  if name == "table" and @outer.pop() is some(around) { @cells = around }
+  if name is "tr" | "table" { @row.end(edit text) }
+  if name == "table" and @outer.pop() is some(around) { @row = around }
 }
 
 fn Tables.end_all(edit self, edit text: Text) {
-  while not @cells.is_empty() or not @outer.is_empty() { @end("table", edit text) }
+  while not @row.starts.is_empty() or not @outer.is_empty() { @end("table", edit text) }
 }
 
-fn Tables.end_row(edit self, edit text: Text) {
-  starts = replace(edit @cells, [])
+// A cell of spaces is beside the others' lines, so it's a blank line only if its whole row is.
+fn Row.end_cell(edit self, edit text: Text) {
+  start = @starts.last() else return
+  cell = text[start..]
+  if cell.has('\n') or not cell.is_blank() or cell.trim().is_empty() { return }
+
+  text.truncate(start)
+  @has_gap = true
+}
+
+fn Row.end(edit self, edit text: Text) {
+  @end_cell(edit text)
+  Row { starts, has_gap } = replace(edit self, Row {})
+  if has_gap and text.size == starts[0] { text.push('\n') }
   if starts.size < 2 { return }
 
   cells = List.filled_by(starts.size, at => text[starts[at]..(starts.get(at + 1) else text.size)])
@@ -153,7 +176,7 @@ fn struck_out(words: Str) -> Text {
 fn add_break(edit text: Text, tag_name: Str) {
   match tag_name {
     // A footnote's number isn't part of the number before it.
-    "td" | "th" | "sup" | "sub" => text.push(' ')
+    "td" | "th" | "sup" | "sub" => add_space(edit text)
     "p" | "pre" | "table" | "ul" | "ol" | "dl" | "blockquote" | "hr" => end_paragraph(edit text)
     "h1" | "h2" | "h3" | "h4" | "h5" | "h6" => end_paragraph(edit text)
     else => if appearance.separates_words(tag_name) { end_line(edit text) }
@@ -166,6 +189,12 @@ fn end_paragraph(edit text: Text) {
 }
 
 fn end_line(edit text: Text) {
-  last_line = text.cut_last('\n').1 else text
-  if not last_line.is_blank() { text.push('\n') }
+  if not is_at_line_start(text) { text.push('\n') }
 }
+
+// A page's own spaces show no line by themselves, so they never begin one. A no-break space does.
+fn add_space(edit text: Text) {
+  if not is_at_line_start(text) { text.push(' ') }
+}
+
+fn is_at_line_start(text: Str) -> Bool { text.is_empty() or text.ends_with("\n") }
