@@ -1,6 +1,6 @@
 // Mail whose layout says where a field ends, through the real main on a simulated machine.
 import server/scenarios
-import ./desk { expect_answer, expect_unreadable, html_mail }
+import ./desk { expect_answer, expect_unreadable, html_mail, plain_mail }
 
 test "half of a cell isn't taken for the whole" with scenarios {
   mail = html_mail("""
@@ -70,4 +70,56 @@ test "a no-break space parts the closing words from a reason or from hours" with
     2027-11-25 Thu  closed  (notice 12)  Thanksgiving Day
     2027-11-26 Fri  09:30-13:00 America/New_York  (notice 13)
     """)
+}
+
+test "a blank reason takes neither a signature nor the next notice's heading" with scenarios {
+  signed = plain_mail("""
+    Exchange: XNYS
+    Serial: 11
+    Dates: 2027-11-24
+    Hours: close at 13:00
+    Reason:
+
+    Kind regards
+    Tel: 555 0100
+    """)
+
+  two_notices = plain_mail("""
+    Exchange: XNYS
+    Serial: 12
+    Dates: 2027-11-25
+    Hours: closed
+
+    Dates: 2027-11-26
+    Hours: closed
+    Reason:
+
+    Tokyo
+    Exchange: XTKS
+    Serial: 3
+    Dates: 2027-11-23
+    Hours: closed
+    """)
+
+  expect_answer([signed, two_notices], "calendar XNYS 2027-11-24 2027-11-26", 0, """
+    2027-11-24 Wed  09:30-13:00 America/New_York  (notice 11)
+    2027-11-25 Thu  closed  (notice 12)
+    2027-11-26 Fri  closed  (notice 12)
+    """)
+}
+
+test "a signature's hours aren't followed for being below a blank reason" with scenarios {
+  mail = plain_mail("""
+    Exchange: XNYS
+    Serial: 12
+    Dates: 2027-11-22 onward
+    Weekly hours: Mon-Fri 10:00-15:00
+    Reason:
+
+    Member help desk
+    Hours: 08:00-18:00
+    """)
+
+  problem = "prose parts the hours \"08:00-18:00\" from the dates above it"
+  expect_unreadable([mail], "status XNYS 2027-11-23T22:00Z", problem)
 }
