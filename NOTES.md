@@ -1,7 +1,9 @@
 # Notes
 
 ## Open questions about the spec
-None.
+- A blank `Reason` may take the next paragraph only "outside a table's cells". For now that means
+  outside a label's cell with another beside it. So a whole letter in one cell, or a table of one
+  column, is read as it would be with no table. Should their reasons be dropped instead?
 
 ## Rules that must always hold
 1. Every session opens before it closes, and no two sessions of an exchange overlap.
@@ -25,6 +27,8 @@ None.
 13. A zone given with an early close, and with no week, never moves that date's opening.
 14. A table's row of a label and its value gets the same answer or refusal whether its cells hold
     paragraphs or lines.
+15. Whether a `Reason` is blank or has text changes no hours, exit code or refusal, apart from the
+    limit that README.md gives.
 
 ## Other rules
 - The desk keeps the weekly schedules in a file, and a notice is a set of labeled lines or CSV rows.
@@ -128,8 +132,9 @@ None.
   has the reasons of each that gives `Hours`. One from above the first `Dates` comes first.
 - If a body's HTML gives a notice any reason for its `Hours`, or strikes out any of its reasons, the
   plain text's reasons for that notice aren't shown.
-- A `Reason` with nothing after its colon and a blank line below is blank, unless another of the
-  notice's labels is also a paragraph above its value, as in some tables.
+- A `Reason` isn't blank if a line of words is straight below it, outside a value's cell. It never
+  takes the paragraph that begins the next notice.
+- A sheet's row that has only a `Reason` is skipped, as a blank row is.
 - In a reason, tabs and no-break spaces count as spaces.
 - A mailbox that ends in the middle of a line is damaged. One that's cut between two lines of a
   plain mail can't be told from a whole one.

@@ -115,7 +115,8 @@ nothing else, so versions of a notice that differ only in them don't conflict.
 - Several reasons are shown once each, in the order written, as in `Storm; Power cut`.
 - A reason stays on one line. Its line breaks and runs of spaces become one space, and control
   characters become `�`.
-- A reason that's blank, or has any struck-out text, counts as not given.
+- A reason that's blank, or has any struck-out text, counts as not given. A blank one takes nothing
+  from below it.
 
 ## Limits
 - Sessions given as `Hours` from `DATE onward` overrule even a later `Weekly hours`, until their
@@ -132,6 +133,10 @@ nothing else, so versions of a notice that differ only in them don't conflict.
 - Withdrawing a notice doesn't revive what it replaced. Those dates need a new notice.
 - Labeled dates and hours in a footer, such as a webinar's, join the notice above. So does a
   footer's `Reason`.
+- If another of a notice's labels is a paragraph above its value, then the paragraph below a blank
+  `Reason` is taken for the reason. So a signature there can be shown, have its `Hours` followed, or
+  make the notice unreadable. That doesn't happen in a table with a cell beside the label, but it
+  can in the same mail's plain text.
 - In a notice's prose, a week under a label unlike ours makes it unreadable only if a line of dates
   is just above, as `Effective: 2028-01-03 onward` may be above `New hours: Mon-Fri 10:00-15:00`.
   Otherwise it's passed over, whether it's a signature's `Office hours` or a real change.

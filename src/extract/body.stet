@@ -19,31 +19,21 @@ fn Item.is_struck_reason(self) -> Bool {
   self is :field(field) and field.label == :reason and field.value.contains(strike_mark)
 }
 
+// It has no value yet, and no cell has ended it.
+fn Item.is_bare_reason(self) -> Bool {
+  self is :field(field) and field.label == :reason and field.value.is_empty() and not field.is_whole
+}
+
 // A reason changes nothing but the end of a calendar line, so it has no say in this.
 fn Item.is_own_field(self) -> Bool {
   self is :field(field) and field.label != :reason and not field.is_quoted
 }
 
 pub fn read_text(source: Str, text: Str) -> List<Finding> {
-  var groups = List<List<Item>>(), current = List<Item>(), has_exchange = false
-  for paragraph in lines_of(text).split_where(line => line.text.is_empty()) {
-    items = items_of(paragraph)
-
-    // The next notice begins with the paragraph that names its exchange, or else with that line.
-    var starts_notice = items.any(item => item.label() == :exchange)
-    for item in items {
-      if has_exchange and (starts_notice or item.label() == :exchange) {
-        groups.push(replace(edit current, []))
-        has_exchange = false
-      }
-
-      starts_notice = false
-      if item.label() == :exchange { has_exchange = true }
-      current.push(item)
-    }
-  }
-
-  if looks_like_notice(current) { groups.push(current) }
+  lines = lines_of(text)
+  groups = by_notice(lines)
+    .map(paragraphs => items_of(paragraphs))
+    .filter(group => looks_like_notice(group))
   if groups.size > 1 and may_run_on(groups[0]) {
     unclear = unreadable(source, "it isn't clear where each of its notices begins")
     return [Finding { ..unclear, is_quoted: not groups[0].any(item => item.is_own_field()) }]
@@ -56,6 +46,30 @@ pub fn read_text(source: Str, text: Str) -> List<Finding> {
   })
 }
 
+// Returns each notice's paragraphs. The next notice begins with the paragraph that names its
+// exchange, or else with that line.
+fn by_notice(lines: [Line]) -> List<List<[Line]>> {
+  var groups = List<List<[Line]>>(), current = List<[Line]>(), has_exchange = false
+  for paragraph in lines.split_where(line => line.text.is_empty()) {
+    var start = 0, is_first = true
+    for at, line in paragraph {
+      if line.field?.label != :exchange { continue }
+      if not is_first {
+        current.push(paragraph[start..at])
+        start = at
+      }
+
+      if has_exchange { groups.push(replace(edit current, [])) }
+      has_exchange = true
+      is_first = false
+    }
+
+    current.push(paragraph[start..])
+  }
+
+  groups + [current]
+}
+
 // If a field comes before the first notice's exchange, the same field after it may be the next
 // notice's, and so on down the text.
 fn may_run_on(first: [Item]) -> Bool {
@@ -65,29 +79,31 @@ fn may_run_on(first: [Item]) -> Bool {
   labels[..at].any(label => after.has(label))
 }
 
-type Line { raw: Str, text: Text, is_pulled_up: Bool, is_quoted: Bool }
+type Line { raw: Str, text: Text, field: Field?, is_pulled_up: Bool, is_quoted: Bool }
 
 const quotation_line = "-----Original Message-----"
 
-// A table may put a label and its value in paragraphs of their own, so those are brought together.
+// A label and its value may be paragraphs of their own, so those are brought together. A reason may
+// just be blank, so it's left for `items_of`, which knows what notice it's in.
 fn lines_of(text: Str) -> List<Line> {
   var lines = List<Line>(), is_quoted = false
   for raw in text.lines() {
     line: Text = if raw.is_blank() { "" } else { tidy(raw) }
     if line.is_empty() and lines.last()?.text.is_empty() == true { continue }
     if line.equals_no_case_ascii(quotation_line) { is_quoted = true }
+    field = parse_field(line)
     is_pulled_up = lines is [.., above, gap]
       and gap.text.is_empty()
-      and is_bare_label(above.text)
-      and parse_field(line) is none
+      and above.field is some(bare)
+      and bare.value.is_empty()
+      and bare.label != :reason
+      and field is none
     if is_pulled_up { _ = lines.pop() }
-    lines.push(Line { raw, text: line, is_pulled_up, is_quoted })
+    lines.push(Line { raw, text: line, field, is_pulled_up, is_quoted })
   }
 
   lines
 }
-
-fn is_bare_label(line: Str) -> Bool { parse_field(line)?.value == "" }
 
 // Office hours in a signature, or the dates of a conference, aren't a notice by themselves.
 fn looks_like_notice(items: [Item]) -> Bool {
@@ -98,14 +114,7 @@ fn looks_like_notice(items: [Item]) -> Bool {
 
 fn read_group(source: Str, items: [Item]) -> Finding {
   known = items.filter_map(item => if item is :field(field) { field } else { none })
-
-  // If only a reason is spread, that's no table, but a blank reason and the prose below it.
-  is_table = known.any(field => field.is_spread and field.label != :reason)
-  given = known.filter_map(field => {
-    if field.is_spread and not is_table { none } else { with_legible_identity(field) }
-  })
-
-  finding = read_notice(source, given)
+  finding = read_notice(source, known.map(field => with_legible_identity(field)))
   if known.any(field => field.label != :reason and field.value.contains(strike_mark)) {
     return finding.spoiled(:struck_out)
   }
@@ -160,15 +169,28 @@ fn first_doubt(items: [Item]) -> Text? {
 
 fn unlabeled(line: Str) -> Text { "the line \"{line}\" has no known label" }
 
+fn items_of(paragraphs: [[Line]]) -> List<Item> {
+  // Only where another label is a paragraph above its value may a reason be too.
+  is_spread = paragraphs.any(paragraph => paragraph.any(line => line.is_pulled_up))
+  var items = List<Item>()
+  for paragraph in paragraphs {
+    is_reason = is_spread and items.last()?.is_bare_reason() == true
+    items.append(paragraph_items(paragraph, if is_reason { items.pop() } else { none }))
+  }
+
+  items
+}
+
 // Any other line that comes straight after a field continues it, or else is a stray. So a list that
 // was wrapped is read whole, and a misspelled label spoils the notice rather than being dropped.
-fn items_of(paragraph: [Line]) -> List<Item> {
+fn paragraph_items(paragraph: [Line], take label_above: Item?) -> List<Item> {
   var items = List<Item>()
+  if label_above is some(item) { items.push(item) }
   for each_line in paragraph {
     line = each_line.text
     if line == value_end {
       if edit items.last() is some(:field(previous)) { previous.is_whole = true }
-    } else if parse_field(line) is some(field) {
+    } else if each_line.field is some(field) {
       given = if field.label == :reason { as_written(each_line) } else { field }
       items.push(:field(Field { ..given, is_quoted: each_line.is_quoted }))
     } else if edit items.last() is some(:field(previous)) and not is_prose_after(previous, line) {
@@ -179,7 +201,6 @@ fn items_of(paragraph: [Line]) -> List<Item> {
         previous.value.add(
           if previous.label == :reason { tidy_spaces(each_line.raw) } else { line }
         )
-        if each_line.is_pulled_up { previous.is_spread = true }
       } else if previous.label != :reason {
         items.push(:stray(line))
       }

@@ -373,7 +373,7 @@ test "a week in prose is refused below any line of dates, or under a label like 
   expect flaw("{heading}Withdraws: 3\n\n{lines}") == unlabeled(lines.lines()[0])
 }
 
-test "a blank reason doesn't take the prose below it, except in a table" {
+test "a blank reason doesn't take the prose below it, unless other values are below their labels" {
   expect explained("Dates: 1970-01-02\nHours: closed\nReason:\n\nKind regards,\nThe desk")
     .is_empty()
   expect explained("Dates: 1970-01-02\nHours: closed\nReason:\nStorm") == ["[1]: Storm"]

@@ -37,7 +37,6 @@ pub data Field {
   label: Label,
   value: Text,
   is_withdrawal: Bool = false,
-  is_spread: Bool = false,  // a blank line came between its label and its value
   is_whole: Bool = false,   // its value ended with a table's cell, so no line continues it
   is_quoted: Bool = false,  // it's below the line with which a reply quotes earlier mail
 }

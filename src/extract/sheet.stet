@@ -54,7 +54,8 @@ fn group_rows(edit reader: csv.Reader, labels: [Label?]) -> List<List<Field>> {
       if labels[i] == :reason { tidy_spaces(reader.row[i]) } else { tidy(reader.row[i]) }
     })
 
-    if cells.all(cell => cell.is_empty()) { continue }
+    // A reason by itself belongs to no Hours, so its row is as good as blank.
+    if every at, cell in cells { cell.is_empty() or labels[at] == :reason } { continue }
 
     row = Map.of_pairs(List.filled_by(labels.size, i => (labels[i], cells[i])))
 
