@@ -31,9 +31,8 @@ fn Item.is_own_field(self) -> Bool {
 
 pub fn read_text(source: Str, text: Str) -> List<Finding> {
   lines = lines_of(text)
-  groups = by_notice(lines)
-    .map(paragraphs => items_of(paragraphs))
-    .filter(group => looks_like_notice(group))
+  var groups = by_notice(lines).map(paragraphs => items_of(paragraphs))
+  groups.retain(group => looks_like_notice(group))
   if groups.size > 1 and may_run_on(groups[0]) {
     unclear = unreadable(source, "it isn't clear where each of its notices begins")
     return [Finding { ..unclear, is_quoted: not groups[0].any(item => item.is_own_field()) }]
@@ -67,7 +66,8 @@ fn by_notice(lines: [Line]) -> List<List<[Line]>> {
     current.push(paragraph[start..])
   }
 
-  groups + [current]
+  groups.push(current)
+  groups
 }
 
 // If a field comes before the first notice's exchange, the same field after it may be the next

@@ -106,7 +106,6 @@ fn Row.end(edit self, edit text: Text) {
   @end_cell(edit text)
   Row { starts, has_gap } = replace(edit self, Row {})
   if has_gap and text.size == starts[0] { text.push('\n') }
-  if starts.size < 2 { return }
 
   cells = List.filled_by(starts.size, at => text[starts[at]..(starts.get(at + 1) else text.size)])
   lines = rows.as_lines(cells) else return

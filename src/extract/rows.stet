@@ -11,7 +11,10 @@ type Cell { text: Str, words: Text }
 
 // Takes the text of each cell. Returns none if no label has a value beside it.
 pub fn as_lines(row: [Str]) -> Text? {
-  cells = row.map(text => Cell { text, words: tidy(text.replace(strike_mark, "")) })
+  if row.size < 2 { return none }
+  if not row[..row.size - 1].any(text => may_be_label(text)) { return none }
+
+  cells = row.map(text => Cell { text, words: words_of(text) })
   var lines = List<Text>(), at = 0, has_value = false
   while at < cells.size {
     cell = cells[at]
@@ -28,6 +31,22 @@ pub fn as_lines(row: [Str]) -> Text? {
 
   if has_value { "{lines.join("\n")}\n" } else { none }
 }
+
+// Most rows are only there for layout, and a cell may hold a whole page, so this stops early.
+fn may_be_label(text: Str) -> Bool {
+  var count = 0
+  for word in text.words() {
+    if not word.is_blank() { count += 1 }
+
+    // A label's colon may be a word of its own.
+    if count > typos.max_label_words + 1 { return false }
+  }
+
+  words = words_of(text)
+  typos.is_bare_label(words) or typos.is_like_label(words)
+}
+
+fn words_of(text: Str) -> Text { tidy(text.replace(strike_mark, "")) }
 
 // A label may have lost its colon, but at the end of a row such a word is likelier to be a value.
 fn is_label(cells: [Cell], at: Size) -> Bool {
@@ -52,7 +71,7 @@ fn Cell.may_be_field(self) -> Bool {
 }
 
 fn Cell.holds_field(self) -> Bool {
-  @text.lines().any(line => parse_field(tidy(line.replace(strike_mark, ""))) is not none)
+  @text.lines().any(line => parse_field(words_of(line)) is not none)
 }
 
 // Leaves out the blank lines, or what follows one would be passed over as prose. If the cell has

@@ -77,7 +77,7 @@ pub fn may_be_field(line: Str) -> Bool {
     or is_change(name, value)
 }
 
-const max_label_words = 4
+pub const max_label_words = 4
 
 // The colon of a time or of a link doesn't end a label.
 fn cut_label(line: Str) -> (Str, Str)? {
