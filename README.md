@@ -198,9 +198,11 @@ Proved:
 Checked on every run: each date that's worked out lies within the few days in which overlaps are
 looked for, and the hours and the weeks' dates that are read are in order.
 
-Only tested: reading mail, sheets and schedules, telling fields from prose and from text that's
-struck out, hidden or quoted, spotting misspelled labels, refusing zones such as `EST`, the command
-line, and all output, including the warnings of skipped hours and the `open-ended` notes. A slow
-model checks the reports of all four commands on generated mail: plain, HTML, attached and
-forwarded, for five weekly schedules around four clock changes. On an archive of 100,000 short
-mails, an answer takes about a second.
+Only tested: reading mail, its tables, blank lines and blank reasons, reading sheets and schedules,
+listing replies that only quote a notice, telling fields from prose and from text that's struck out,
+hidden or quoted, spotting misspelled labels, refusing zones such as `EST`, the command line, and
+all output, including the warnings of skipped hours and the `open-ended` notes. A slow model checks
+the reports of all four commands on generated mail: plain, HTML, attached and forwarded, for five
+weekly schedules around four clock changes. On an archive of 100,000 short mails, an answer takes
+about a second. It takes ten if they're all early closes that repeat the zone of one exchange that
+has moved.

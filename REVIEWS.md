@@ -1,4 +1,6 @@
 # Reviews
+Bugs 3, 5, 11 and 12 are still open, and so is bug 9 where one cell holds both label and value in a
+row with no label's cell. The rest are fixed.
 
 ## 2027-01-07, at 2c21656
 I ran the built program on about 150 handmade mailboxes: reasons, several notices in one mail,
