@@ -57,7 +57,8 @@
   the others if its own early close is refused.
 - A zone beside an early close is judged by lower serials alone, on every one of its dates, even a
   day off. So the notice's own other `Dates` don't excuse it, and replacing the notice that gave the
-  zone can make it unreadable. A notice whose early close is refused still gives the others its zone.
+  zone can make it unreadable. A notice whose early close is refused still gives the others its
+  zone.
 - Where versions of the winning notice give a date different regular hours, `Hours` must agree, and
   need no mark, under each of them. A version that gives the date no week adds none.
 - Special hours for a range of dates leave its regular days off closed. A date that's named by

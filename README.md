@@ -54,8 +54,8 @@ trading date is marked, as in `17:00(-1)-16:00` or `21:00-02:30(+1)`.
 ## Notices
 A notice is a set of labeled lines, with a blank line between them and any prose that follows. It
 may be in a plain or HTML body, a text attachment or a forwarded mail. A field that's struck out,
-other than a `Reason`, makes its notice unreadable. A line that shows only spaces, including no-break
-ones, is a blank line.
+other than a `Reason`, makes its notice unreadable. A line that shows only spaces, including
+no-break ones, is a blank line.
 
     Exchange: XNYS
     Serial: 12
@@ -122,8 +122,8 @@ nothing else, so versions of a notice that differ only in them don't conflict.
 - Sessions given as `Hours` from `DATE onward` overrule even a later `Weekly hours`, until their
   notice is replaced. `check` notes each such pair, whatever its range, though not as something to
   settle: `open-ended: XTKS notice 2 may hide the weekly hours of notice 7`.
-- A zone that's given with a week, with other hours, or under `Dates` of its own moves the whole day,
-  opening included, even if that date closes early.
+- A zone that's given with a week, with other hours, or under `Dates` of its own moves the whole
+  day, opening included, even if that date closes early.
 - A correction in prose isn't listed if its mail has a notice of its own, or repeats the old notice
   in some other way, such as below `On Monday, the exchange wrote:` with no `>`. The quotations that
   are known are `>`, the line `-----Original Message-----`, and a `<blockquote>` that has
