@@ -88,9 +88,10 @@
   beside `Withdraws` or `Cancels`. A sheet can have only one of those four columns.
 - Mail with no notice, and notices for an exchange with no schedule, change no answer, but each
   answer warns of them on standard error. It warns of a reply that only quotes notices too.
-- A notice is quoted if either form of the body has it only in a quotation. A `Reason` or a cover
-  note above the quotation doesn't make it the reply's own. `-----Original Message-----` has to be a
-  whole line, in any case of letters, and holds to the end of its body or attachment.
+- A notice is quoted if either form of the body has it only in a quotation. A `Reason` above the
+  quotation doesn't make it the reply's own, and nor do its exchange and serial by themselves.
+  `-----Original Message-----` has to be a whole line, in any case of letters, and holds to the end
+  of its body or attachment.
 - A line that comes straight after a field continues it. Quoted lines (`>`) aren't fields. Nor are
   those that HTML quotes from earlier mail, unless it has no notice of its own.
 - A table's label may be misspelled or unknown, and anywhere in its row. Its value includes any

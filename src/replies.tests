@@ -110,3 +110,11 @@ test "a reply is listed exactly if all its notices are quoted, and the line chan
   expect archive.findings.map(each => (each.exchange, each.notice, each.flaw, each.explanations))
     == unmarked.findings.map(each => (each.exchange, each.notice, each.flaw, each.explanations))
 }
+
+test "a heading above a quotation that only the HTML marks doesn't make the notice its own" {
+  text = "{Opening.heading.text}\n\n{original}\n\n{holiday}"
+  plain = "\n{text.replace(original, "You wrote:")}"
+  page = each(copy text, "{text.replace(original, Quoting.cited.starts)}{Quoting.cited.ends}")
+  shown = "Content-Type: text/html\n\n<pre>{page}</pre>"
+  expect archive_of(multipart("alternative", [plain, shown])).without_notice.size == 1
+}

@@ -103,8 +103,13 @@ fn read_body(source: Str, message: Part) -> List<Finding> {
   var findings =
     without_cover_notes(with_reasons_of(in_html, plain), added) + without_cover_notes(added, plain)
 
-  // A mail program may mark its quotation in just one of the two.
-  quoted = only_quoted(plain).union(only_quoted(in_html))
+  // A mail program may mark its quotation in just one of the two. The page's is left unread if
+  // there's so much as a heading outside it.
+  var quoted = only_quoted(plain).union(only_quoted(in_html))
+  if not in_html.is_empty() and in_html.all(each => each.flaw == :changes_nothing) {
+    quoted.add_all(only_quoted(read_quotation(source, html_pieces)))
+  }
+
   for edit finding in findings {
     if quoted.has(identity(finding)) { finding.is_quoted = true }
   }
@@ -112,10 +117,11 @@ fn read_body(source: Str, message: Part) -> List<Finding> {
   findings
 }
 
-// Returns which notices a text quotes and doesn't also give itself.
+// Returns which notices a text quotes and doesn't also give itself, by more than a heading.
 fn only_quoted(found: [Finding]) -> Set<(Text?, Int?)> {
-  own = Set.of(found.filter(each => not each.is_quoted).map(each => identity(each)))
-  Set.of(found.map(each => identity(each))).difference(own)
+  own = found.filter(each => not each.is_quoted and each.flaw != :changes_nothing)
+  quoted = found.filter(each => each.is_quoted)
+  Set.of(quoted.map(each => identity(each))).difference(Set.of(own.map(each => identity(each))))
 }
 
 // Plain text can't show that a reason is struck out, and may render the same one differently. So if
@@ -168,8 +174,13 @@ fn read_pieces(source: Str, pieces: [Part]) -> List<Finding> {
   if not own.is_empty() or not pieces.any(part => kind_of(part) == :html) { return own }
 
   // Some mail programs forward a message by quoting it.
-  read_text(source, joined(pieces, with_quotes: true))
-    .map(each => Finding { ..each, is_quoted: true })
+  read_quotation(source, pieces)
+}
+
+// Reads HTML that has no notice outside its quotations.
+fn read_quotation(source: Str, pieces: [Part]) -> List<Finding> {
+  found = read_text(source, joined(pieces, with_quotes: true))
+  found.map(each => Finding { ..each, is_quoted: true })
 }
 
 fn joined(pieces: [Part], with_quotes: Bool) -> Text {
