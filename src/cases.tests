@@ -1,7 +1,7 @@
 // The exchanges and notices that model.tests draws from, and the mail that says them. Dates are
 // counted from the Friday before a clock change, and instants in minutes from its midnight in UTC.
-import codec
 import time
+import extract/sample_mail { attached, enveloped, forwarded, html_part, multipart }
 
 pub table Season | zone: Str             | friday: Str  | change_at: Int | before: Int | after: Int {
   spring         | "America/New_York"    | "2027-03-12" | 3300           | -300        | -240
@@ -154,17 +154,13 @@ pub fn faulty_mail(serial: Number, fault: Fault, format: Format) -> Text {
   })
 }
 
-fn enveloped(message: Str) -> Text {
-  "From a@b.example Mon Jan  4 09:00:00 2027\nSubject: Hi\n{message}\n\n"
-}
-
 fn written(format: Format, fields: Fields) -> Text {
   lines = fields.map(((label, value)) => "{label}: {value}").join("\n")
   match format {
     :plain => "\nDear members,\n\n{lines}\n\nRegards"
     :html => {
       paragraphs = fields.map(((label, value)) => "<p><b>{label}:</b>&nbsp;{value}</p>")
-      "Content-Type: text/html\n\n{paragraphs.join("")}"
+      html_part(paragraphs.join(""))
     }
     :sheet => {
       header = fields.map(((label, _)) => label).join(",")
@@ -172,12 +168,10 @@ fn written(format: Format, fields: Fields) -> Text {
       with_file("\nExchange: X\nSerial: {fields[1].1}", "notice.csv", "{header}\r\n{row}\r\n")
     }
     :text_file => with_file("\nSee the file.", "notice.txt", lines)
-    :forwarded => "Content-Type: message/rfc822\n\nSubject: Notice\n\n{lines}"
+    :forwarded => forwarded("Subject: Notice\n\n{lines}")
   }
 }
 
 fn with_file(body: Str, name: Str, contents: Str) -> Text {
-  file = "Content-Type: application/octet-stream; name={name}\nContent-Transfer-Encoding: base64"
-  "Content-Type: multipart/mixed; boundary={name}\n\n--{name}\n{body}\n"
-    + "--{name}\n{file}\n\n{codec.base64(contents)}\n--{name}--"
+  multipart("mixed", [body, attached(name, contents)], boundary: name)
 }

@@ -12,14 +12,6 @@ const schedules = """
   Mon-Fri: 09:00-11:30, 12:30-15:30
   """
 
-pub const envelope = "From a@b.example Mon Jan  4 09:00:00 2027\nSubject: Hi\n"
-
-pub fn plain_mail(text: Str) -> Text { "{envelope}\n{text}\n\n" }
-
-pub fn html_mail(page: Str) -> Text {
-  "{envelope}Content-Type: text/html; charset=utf-8\n\n{page}\n\n"
-}
-
 // `problem` is why the last of the mails can't be read.
 pub fn expect_unreadable(mails: [Text], question: Str, problem: Str) {
   warning = "sessions: box, mail {mails.size} \"Hi\": {problem}\n"

@@ -1,6 +1,7 @@
 // Mail whose layout says where a field ends, through the real main on a simulated machine.
+import extract/sample_mail { html_mail, plain_mail }
 import server/scenarios
-import ./desk { expect_answer, expect_unreadable, html_mail, plain_mail }
+import ./desk { expect_answer, expect_unreadable }
 
 test "half of a cell isn't taken for the whole" with scenarios {
   mail = html_mail("""

@@ -1,4 +1,5 @@
 // These tests run the real main on a simulated machine.
+import extract/sample_mail { enveloped, multipart, notice, plain_mail, sheet_mail }
 import server/scenarios { CommandResult, run_command, write_file }
 
 const example_schedules: [u8] = embed "../example/schedules.txt"
@@ -17,10 +18,6 @@ fn says(exit_code: u8, line: Str, stderr: Str = "") -> CommandResult {
 
 fn refuses(message: Str) -> CommandResult {
   CommandResult { exit_code: 2, stderr: "sessions: {message}\n" }
-}
-
-fn mail(body: Str) -> Text {
-  "From a@b.example Mon Jan  4 09:00:00 2027\nSubject: Hi\n\n{body}\n\n"
 }
 
 test "status says open, closed or unknown" with scenarios {
@@ -48,7 +45,7 @@ test "next-open gives an instant, never or unknown" with scenarios {
     expect ask("next-open XNYS 2027-12-23T22:00Z")
       == says(3, "unknown: on 2027-12-24, notice 14 is in dispute")
 
-    write_file("more", mail("Exchange: XNYS\nSerial: 20\nDates: 2027-01-01 onward\nHours: closed"))
+    write_file("more", notice("XNYS", 20, "Dates: 2027-01-01 onward\nHours: closed"))
     expect ask("-m more next-open XNYS 2027-11-24T15:00Z") == says(1, "never")
   })
 }
@@ -63,7 +60,7 @@ test "a session that starts in a skipped hour is reported" with scenarios {
 
 test "an unreadable notice stops its exchange's answers" with scenarios {
   with_example(() => {
-    write_file("more", mail("Exchange: XNYS\nSerial: 20\nDates: 2027-02-30\nHours: closed"))
+    write_file("more", notice("XNYS", 20, "Dates: 2027-02-30\nHours: closed"))
     expect ask("-m more status XNYS 2027-11-24T15:00Z") == says(
       3,
       "unknown: a notice can't be read",
@@ -76,12 +73,9 @@ test "an unreadable notice stops its exchange's answers" with scenarios {
 
 test "an unreadable Replaces line stops nothing once its notice is replaced" with scenarios {
   with_example(() => {
-    write_file(
-      "more",
-      mail("Exchange: XTKS\nSerial: 3\nReplaces: none\nDates: 2027-11-24\nHours: closed"),
-    )
+    write_file("more", notice("XTKS", 3, "Replaces: none\nDates: 2027-11-24\nHours: closed"))
 
-    write_file("last", mail("Exchange: XTKS\nSerial: 4\nWithdraws: 3"))
+    write_file("last", notice("XTKS", 4, "Withdraws: 3"))
     expect ask("-m more status XTKS 2027-11-24T01:00Z").exit_code == 3
     expect ask("-m more -m last status XTKS 2027-11-24T01:00Z")
       == says(0, "open from 2027-11-24T09:00:00+09:00 to 2027-11-24T11:30:00+09:00")
@@ -91,7 +85,7 @@ test "an unreadable Replaces line stops nothing once its notice is replaced" wit
 test "a misspelled label after a reason is reported" with scenarios {
   with_example(() => {
     fields = "Dates: 2027-11-29\nHours: closed\nReason: wrong date\nReplace: 12"
-    write_file("more", mail("Exchange: XNYS\nSerial: 20\n{fields}"))
+    write_file("more", notice("XNYS", 20, fields))
     expect ask("-m more status XNYS 2027-11-25T15:00Z") == says(
       3,
       "unknown: a notice can't be read",
@@ -102,27 +96,9 @@ test "a misspelled label after a reason is reported" with scenarios {
 
 test "a correction whose hours are in a PDF doesn't open the holiday" with scenarios {
   with_example(() => {
-    write_file(
-      "more",
-      """
-        From a@b.example Mon Jan  4 09:00:00 2027
-        Subject: Hi
-        Content-Type: multipart/mixed; boundary=part
-
-        --part
-
-        Exchange: XNYS
-        Serial: 20
-        Replaces: 12, 14
-        --part
-        Content-Type: application/pdf; name=hours.pdf
-
-        %PDF
-        --part--
-
-        """,
-    )
-
+    body = "\nExchange: XNYS\nSerial: 20\nReplaces: 12, 14"
+    pdf = "Content-Type: application/pdf; name=hours.pdf\n\n%PDF"
+    write_file("more", enveloped(multipart("mixed", [body, pdf])))
     flaw =
       "more, mail 1 \"Hi\": it gives no dates, which may be in an attachment that can't be read"
     expect ask("-m more status XNYS 2027-11-25T15:00Z")
@@ -143,7 +119,7 @@ const correction_in_prose = """
 
 test "a correction in prose doesn't open the holiday" with scenarios {
   with_example(() => {
-    write_file("box", mail(wrong_holiday) + mail(correction_in_prose))
+    write_file("box", plain_mail(wrong_holiday) + plain_mail(correction_in_prose))
     flaw = "box, mail 2 \"Hi\": it replaces a notice but gives no dates. "
       + "A withdrawal has to say Withdraws or Cancels"
     expect ask("status XNYS 2027-11-25T15:00Z")
@@ -154,24 +130,10 @@ test "a correction in prose doesn't open the holiday" with scenarios {
 
 test "a correction in prose is settled by a sheet with a cover note" with scenarios {
   with_example(() => {
-    with_sheet = """
-      From a@b.example Mon Jan  4 09:00:00 2027
-      Content-Type: multipart/mixed; boundary=part
-
-      --part
-
-      Exchange: XNYS
-      Serial: 3
-      Replaces: 2
-      --part
-      Content-Type: text/csv; name=n.csv
-
-      exchange,serial,replaces,dates,hours
-      XNYS,3,2,2027-11-25,closed
-      --part--
-
-
-      """
+    with_sheet = sheet_mail(
+      "exchange,serial,replaces,dates,hours\nXNYS,3,2,2027-11-25,closed",
+      cover_note: "Exchange: XNYS\nSerial: 3\nReplaces: 2",
+    )
 
     bodies: List<Text> = [
       correction_in_prose,
@@ -180,7 +142,7 @@ test "a correction in prose is settled by a sheet with a cover note" with scenar
       "Exchange: XNYS\nSerial: 5\nCancels: 4",
     ]
 
-    write_file("box", with_sheet + bodies.map(body => mail(body)).join(""))
+    write_file("box", with_sheet + bodies.map(body => plain_mail(body)).join(""))
     expect ask("calendar XNYS 2027-11-24 2027-11-26") == says(0, """
       2027-11-24 Wed  09:30-16:00 America/New_York
       2027-11-25 Thu  closed  (notice 3)
@@ -209,7 +171,7 @@ fn needs_mark(date: Str, time: Str) -> Text {
 test "an early close after midnight doesn't close the whole day" with scenarios {
   with_example(() => {
     write_file("hours", overnight_schedules)
-    write_file("box", mail(night_close))
+    write_file("box", plain_mail(night_close))
     flaw = needs_mark("2027-11-24", "01:00")
     expect ask("calendar XSGE 2027-11-24 2027-11-24")
       == says(3, "unknown: a notice can't be read", "sessions: {flaw}\n")
@@ -222,7 +184,7 @@ test "an early close on the eve isn't passed over, though its range begins on da
   with_example(() => {
     write_file("hours", overnight_schedules)
     fields = "Dates: 2027-12-25 to 2027-12-27\nHours: close at 20:00"
-    write_file("box", mail("Exchange: XCME\nSerial: 1\n{fields}"))
+    write_file("box", notice("XCME", 1, fields))
     expect ask("next-open XCME 2027-12-20T12:00Z") == says(
       3,
       "unknown: a notice can't be read",
@@ -248,7 +210,7 @@ test "an early close is followed if it's marked, or is in no session" with scena
       """
 
     write_file("hours", overnight_schedules)
-    write_file("box", mail(correction) + mail(night_close))
+    write_file("box", plain_mail(correction) + plain_mail(night_close))
     expect ask("calendar XSGE 2027-11-24 2027-11-27") == says(0, """
       2027-11-24 Wed  09:00-15:00, 21:00-01:00(+1) Asia/Shanghai  (notice 2)
       2027-11-25 Thu  09:00-15:00 Asia/Shanghai  (notice 2)
@@ -264,7 +226,7 @@ const zone_forms =
 test "EST doesn't move New York's close by an hour in summer" with scenarios {
   with_example(() => {
     fields = "Dates: 2027-07-02\nHours: close at 13:00\nTime zone: EST"
-    write_file("box", mail("Exchange: XNYS\nSerial: 1\n{fields}"))
+    write_file("box", notice("XNYS", 1, fields))
     flaw = "box, mail 1 \"Hi\": the time zone \"EST\" is ambiguous. {zone_forms}"
     expect ask("status XNYS 2027-07-02T13:30-04:00")
       == says(3, "unknown: a notice can't be read", "sessions: {flaw}\n")
@@ -275,7 +237,7 @@ test "EST doesn't move New York's close by an hour in summer" with scenarios {
 test "GMT doesn't move London's regular hours in summer" with scenarios {
   with_example(() => {
     write_file("hours", "Exchange: XLON\nZone: GMT\nMon-Fri: 08:00-16:30\n")
-    write_file("box", mail("Exchange: XLON\nSerial: 1\nDates: 2027-12-27\nHours: closed"))
+    write_file("box", notice("XLON", 1, "Dates: 2027-12-27\nHours: closed"))
     expect ask("status XLON 2027-07-02T16:00Z")
       == refuses("hours: line 2: the time zone \"GMT\" is ambiguous. {zone_forms}")
   })
@@ -284,7 +246,7 @@ test "GMT doesn't move London's regular hours in summer" with scenarios {
 test "a zone may be UTC or a fixed offset" with scenarios {
   with_example(() => {
     fields = "Dates: 2027-07-01\nZone: UTC\nDates: 2027-07-02\nZone: UTC-05:00"
-    write_file("box", mail("Exchange: XNYS\nSerial: 1\n{fields}"))
+    write_file("box", notice("XNYS", 1, fields))
     expect ask("calendar XNYS 2027-07-01 2027-07-02") == says(0, """
       2027-07-01 Thu  09:30-16:00 UTC  (notice 1)
       2027-07-02 Fri  09:30-16:00 UTC-05:00  (notice 1)
@@ -294,7 +256,7 @@ test "a zone may be UTC or a fixed offset" with scenarios {
 
 test "a mailbox that's cut short doesn't withdraw the wrong notice" with scenarios {
   with_example(() => {
-    write_file("more", mail("Exchange: XNYS\nSerial: 130\nWithdraws: 125").trim_suffix("5\n\n"))
+    write_file("more", notice("XNYS", 130, "Withdraws: 125").trim_suffix("5\n\n"))
     expect ask("-m more status XNYS 2027-11-25T15:00Z") == says(
       3,
       "unknown: a notice can't be read",
@@ -305,7 +267,7 @@ test "a mailbox that's cut short doesn't withdraw the wrong notice" with scenari
 
 test "an answer warns of mail that wasn't used" with scenarios {
   with_example(() => {
-    write_file("more", mail("We close on Monday.") + mail("Exchange: NYSE\nSerial: 2\nCancels: 1"))
+    write_file("more", plain_mail("We close on Monday.") + notice("NYSE", 2, "Cancels: 1"))
     expect ask("-m more status XNYS 2027-11-25T15:00Z") == says(
       1,
       "closed",
@@ -357,12 +319,12 @@ test "check lists what a person has to settle" with scenarios {
     write_file(
       "more",
       [
-        mail("Exchange: XNYS\nSerial: 14\nDates: 2027-12-24\nHours: closed"),
-        mail("Exchange: XTKS\nSerial: 1\nDates: 2027-01-05\nHours: 20:00-10:00(+1)"),
-        mail("Exchange: XTKS\nSerial: 2\nDates: 2027-01-09\nZone: Tokyo"),
-        mail("Exchange: NYSE\nSerial: 2\nCancels: 1"),
-        mail("Serial: 2"),
-        mail("Season's greetings"),
+        notice("XNYS", 14, "Dates: 2027-12-24\nHours: closed"),
+        notice("XTKS", 1, "Dates: 2027-01-05\nHours: 20:00-10:00(+1)"),
+        notice("XTKS", 2, "Dates: 2027-01-09\nZone: Tokyo"),
+        notice("NYSE", 2, "Cancels: 1"),
+        plain_mail("Serial: 2"),
+        plain_mail("Season's greetings"),
       ].join(""),
     )
 
@@ -384,7 +346,7 @@ test "check lists what a person has to settle" with scenarios {
 
 test "a conflict is settled by a notice that replaces it" with scenarios {
   with_example(() => {
-    write_file("more", mail("Exchange: XNYS\nSerial: 15\nWithdraws: 14"))
+    write_file("more", notice("XNYS", 15, "Withdraws: 14"))
     expect ask("-m more check 2027-04-01 2027-12-31") == says(0, "nothing to settle")
     expect ask("-m more check").exit_code == 0
     expect ask("-m more status XNYS 2027-12-24T20:00Z").exit_code == 0
@@ -394,12 +356,12 @@ test "a conflict is settled by a notice that replaces it" with scenarios {
 test "versions that are worded differently are no conflict" with scenarios {
   with_example(() => {
     heading = "Exchange: XNYS\nSerial: 20\nDates: 2027-12-29"
-    write_file("listed", mail("{heading}, 2027-12-30\nHours: 08:00-12:00"))
-    write_file("range", mail("{heading} to 2027-12-30\nHours: 08:00-12:00"))
+    write_file("listed", plain_mail("{heading}, 2027-12-30\nHours: 08:00-12:00"))
+    write_file("range", plain_mail("{heading} to 2027-12-30\nHours: 08:00-12:00"))
     expect ask("{each("-m listed -m range", "-m range -m listed")} status XNYS 2027-12-30T14:00Z")
       == says(0, "open from 2027-12-30T08:00:00-05:00 to 2027-12-30T12:00:00-05:00 (notice 20)")
 
-    write_file("more", mail("Exchange: XNYS\nSerial: 14\nDates: 2027-12-24\nHours: 09:30-13:00"))
+    write_file("more", notice("XNYS", 14, "Dates: 2027-12-24\nHours: 09:30-13:00"))
     expect ask("-m listed -m range -m more check 2027-12-01") == says(3, """
       conflict: XNYS notice 14
         version 1: box, mail 3 "Christmas Eve"

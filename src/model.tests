@@ -2,6 +2,7 @@
 // The model calls none of the program's code. cases.tests says how it counts dates and instants.
 import engine/calendar { Calendar }
 import extract/archive { Archive }
+import extract/sample_mail { archive_of }
 import extract/schedules
 import extract/values { DateRange }
 import report/answers
@@ -395,13 +396,9 @@ fn World.check(self, days: [ModelDay]) -> Report {
 type Desk { archive: Archive, schedules: Map<Text, calendar.Schedule>, range: DateRange }
 
 fn World.desk(self, more_mail: Str = "") -> Desk {
-  mailbox = @all.map(sent => sent.mail(@season)).join("") + more_mail
-  var archive = Archive(), unread: List<u8>? = copy mailbox.bytes
-  listed = schedules.parse("Exchange: X\nZone: {@season.zone}\n{@timetable.line}")
-  archive.add_mailbox("box", () => unread.take())
   Desk {
-    archive,
-    schedules: listed,
+    archive: archive_of(@all.map(sent => sent.mail(@season)) + ["{more_mail}"]),
+    schedules: schedules.parse("Exchange: X\nZone: {@season.zone}\n{@timetable.line}"),
     range: DateRange { first: @season.date(-4).day_number(), last: @season.date(11).day_number() },
   }
 }

@@ -1,4 +1,5 @@
 // The reasons that `calendar` shows, through the real main on a simulated machine.
+import extract/sample_mail { enveloped, html_mail, in_both_forms, notice, sheet_mail }
 import server/scenarios { CommandResult, run_command }
 import ./main
 
@@ -11,21 +12,6 @@ const schedules = """
   Zone: Europe/London
   Mon-Fri: 08:00-16:30
   """
-
-const envelope = "From a@b.example Mon Jan  4 09:00:00 2027\nSubject: Hi\n"
-
-fn notice(serial: Int, fields: Str, exchange: Str = "XNYS") -> Text {
-  "{envelope}\nExchange: {exchange}\nSerial: {serial}\n{fields}\n\n"
-}
-
-fn sheet_mail(rows: Str) -> Text {
-  "{envelope}Content-Type: multipart/mixed; boundary=p\n\n--p\n\nThe sheet is attached.\n--p\n"
-    + "Content-Type: text/csv; charset=utf-8; name=hours.csv\n\n{rows}\n--p--\n\n"
-}
-
-fn html_mail(page: Str) -> Text {
-  "{envelope}Content-Type: text/html; charset=utf-8\n\n{page}\n\n"
-}
 
 fn expect_answer(mails: [Text], question: Str, exit_code: u8, lines: Str) {
   mailbox = mails.join("")
@@ -45,7 +31,7 @@ fn expect_ending(mails: [Text], ending: Str) {
 }
 
 test "each date ends with the reason for its hours" with scenarios {
-  mail = notice(12, """
+  mail = notice("XNYS", 12, """
     Dates: 2027-11-25
     Hours: closed
     Reason: Thanksgiving Day
@@ -63,7 +49,7 @@ test "each date ends with the reason for its hours" with scenarios {
 }
 
 test "an opening reason serves dates with none, and several are shown once each" with scenarios {
-  mail = notice(3, """
+  mail = notice("XNYS", 3, """
     Reason: Move to the new data center
     Dates: 2027-11-04
     Hours: close at 15:00
@@ -105,10 +91,14 @@ test "a sheet's row has its own reason" with scenarios {
 
 test "only the winning Hours give a reason" with scenarios {
   mails = [
-    notice(1, "Dates: 2027-11-01 to 2027-11-03\nHours: closed\nReason: Storm"),
-    notice(2, "Dates: 2027-11-02\nHours: close at 12:00"),
-    notice(3, "Dates: 2027-11-03\nHours: regular\nReason: Power is back"),
-    notice(4, "Dates: 2027-11-01 onward\nWeekly hours: Mon-Fri 09:00-17:00\nReason: Longer day"),
+    notice("XNYS", 1, "Dates: 2027-11-01 to 2027-11-03\nHours: closed\nReason: Storm"),
+    notice("XNYS", 2, "Dates: 2027-11-02\nHours: close at 12:00"),
+    notice("XNYS", 3, "Dates: 2027-11-03\nHours: regular\nReason: Power is back"),
+    notice(
+      "XNYS",
+      4,
+      "Dates: 2027-11-01 onward\nWeekly hours: Mon-Fri 09:00-17:00\nReason: Longer day",
+    ),
   ]
 
   expect_answer(mails, "calendar XNYS 2027-11-01 2027-11-04", 0, """
@@ -133,7 +123,7 @@ test "a reason that's partly struck out isn't shown" with scenarios {
 }
 
 test "a reason follows the notes, and an unknown date has none" with scenarios {
-  mail = notice(6, """
+  mail = notice("XNYS", 6, """
     Dates: 2027-03-14
     Hours: 02:30-06:00
     Reason: Test session
@@ -150,7 +140,7 @@ test "a reason follows the notes, and an unknown date has none" with scenarios {
 }
 
 test "status gives no reason, and a signature's office hours do no harm" with scenarios {
-  mail = notice(12, """
+  mail = notice("XNYS", 12, """
     Dates: 2027-11-26
     Hours: close at 13:00
     Reason: Day after Thanksgiving
@@ -169,24 +159,24 @@ test "a date under several Dates has their reasons in the order written" with sc
     "Dates: 2027-10-01 onward\nHours: closed",
     "{holiday}\nReason: A",
   ]
-  expect_ending([notice(1, "Reason: C\n{sections.join("\n")}")], "  C; B; A")
+  expect_ending([notice("XNYS", 1, "Reason: C\n{sections.join("\n")}")], "  C; B; A")
 }
 
 test "versions that agree give all their reasons, in whichever order they're read" with scenarios {
   mails = ["Reason: A", "", "Reason: C\nReason: A", "Reason: B"].map(
-    lines => notice(1, "{holiday}\n{lines}")
+    lines => notice("XNYS", 1, "{holiday}\n{lines}")
   )
   first = each(0..4)
   expect_ending(mails[first..] + mails[..first], "  C; A; B")
 }
 
 test "another exchange's reason isn't shown" with scenarios {
-  expect_ending([notice(1, "{holiday}\nReason: Fog", exchange: "XLON"), notice(1, holiday)], "")
+  expect_ending([notice("XLON", 1, "{holiday}\nReason: Fog"), notice("XNYS", 1, holiday)], "")
 }
 
 test "control characters are replaced, before repeats are left out" with scenarios {
   lines = "Reason: a\u{1b}[2J\tb\u{2028}c\nReason: a\u{7}[2J b c"
-  expect_ending([notice(1, "{holiday}\n{lines}")], "  a\u{fffd}[2J b c")
+  expect_ending([notice("XNYS", 1, "{holiday}\n{lines}")], "  a\u{fffd}[2J b c")
 }
 
 test "a body's HTML has the say on reasons, unless it has none" with scenarios {
@@ -203,24 +193,20 @@ test "a body's HTML has the say on reasons, unless it has none" with scenarios {
     ("Reason: Storm", "Hours: half a day\nReason: Flood", "  Storm"),
     ("Reason: Flood Fire", "Hours: half a day\nReason: <s>Flood</s> Fire", ""),
   ] {
-    mail = "{envelope}Content-Type: multipart/alternative; boundary=p\n\n--p\n\n{fields}{plain}\n"
-      + "--p\nContent-Type: text/html\n\n<pre>{fields}{shown}</pre>\n--p--\n\n"
+    mail = enveloped(in_both_forms("{fields}{plain}", "<pre>{fields}{shown}</pre>"))
     expect_ending([mail], ending)
   }
 }
 
 test "a cover note's reason isn't its sheet's" with scenarios {
-  mail = sheet_mail("exchange,serial,dates,hours\nXNYS,1,2027-11-01,closed")
-  expect_ending(
-    [mail.replace("The sheet is attached.", "Exchange: XNYS\nSerial: 1\nReason: A")],
-    "",
-  )
+  rows = "exchange,serial,dates,hours\nXNYS,1,2027-11-01,closed"
+  expect_ending([sheet_mail(rows, cover_note: "Exchange: XNYS\nSerial: 1\nReason: A")], "")
 }
 
 test "a reason keeps its dashes" with scenarios {
   reason = "Storm \u{2013} north\n\u{2013} and south"
   mail = each(
-    notice(1, "{holiday}\nReason: {reason}"),
+    notice("XNYS", 1, "{holiday}\nReason: {reason}"),
     sheet_mail("exchange,serial,dates,hours,reason\nXNYS,1,2027\u{2013}11-01,closed,\"{reason}\""),
   )
 

@@ -1,7 +1,8 @@
 // Draws notices that can be read but may mean something else, beside ones that are like them and
 // are clear. Each has to stop its exchange exactly when it's unclear, and only until it's replaced.
 import tzdata
-import extract/archive { Archive, Blocked }
+import extract/archive { Blocked }
+import extract/sample_mail { archive_of, enveloped, in_both_forms }
 import extract/schedules
 import ./cases { Fields, Format }
 
@@ -10,9 +11,7 @@ const heading: Fields = [("Exchange", "X"), ("Serial", "7")]
 
 fn is_stopped(days: Str, mails: [Text]) -> Bool {
   listed = schedules.parse("Exchange: X\nZone: UTC\n{days}")
-  var archive = Archive(), unread: List<u8>? = copy mails.join("").bytes
-  archive.add_mailbox("box", () => unread.take())
-  _ = archive.calendar_for("X", listed["X"]) catch Blocked(_) { return true }
+  _ = archive_of(mails).calendar_for("X", listed["X"]) catch Blocked(_) { return true }
   false
 }
 
@@ -133,11 +132,6 @@ test "a notice or a schedule takes a zone exactly if it has a slash, or is UTC o
   }
 }
 
-fn in_both_forms(plain: Str, shown: Str) -> Text {
-  "From a@b.example Mon Jan  4 09:00:00 2027\nContent-Type: multipart/alternative; boundary=b\n\n"
-    + "--b\n\n{plain}\n--b\nContent-Type: text/html\n\n<pre>{shown}</pre>\n--b--\n\n"
-}
-
 // A clear change, and one that's nearly the same and isn't, for `overnight`.
 table Pair | clear: Str                  | unclear: Str {
   night    | "Hours: close at 01:00(+1)" | "Hours: close at 01:00"
@@ -151,10 +145,12 @@ const dated = "Exchange: X\nSerial: 7\nDates: 2027-11-24"
 test "an unclear version of a body isn't let pass for a clear one" {
   pair = each(Pair.all)
   (plain, shown) = each((pair.clear, pair.unclear), (pair.unclear, pair.clear))
-  expect_refusal(in_both_forms("{dated}\n{plain}", "{dated}\n{shown}"), true, overnight)
+  body = in_both_forms("{dated}\n{plain}", "<pre>{dated}\n{shown}</pre>")
+  expect_refusal(enveloped(body), true, overnight)
 }
 
 test "an unclear notice can be replaced, even if its HTML is too garbled to say whose it is" {
   text = "{dated}\n{each(Pair.all).unclear}"
-  expect_refusal(in_both_forms(text, text.replace("Exchange:", "Exchange")), true, overnight)
+  body = in_both_forms(text, "<pre>{text.replace("Exchange:", "Exchange")}</pre>")
+  expect_refusal(enveloped(body), true, overnight)
 }

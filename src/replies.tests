@@ -1,7 +1,9 @@
 // Replies that quote a notice, and may correct it in prose.
-import extract/archive { Archive }
+import extract/sample_mail {
+  archive_of, enveloped, forwarded, html_mail, html_part, in_both_forms, multipart, plain_mail,
+}
 import server/scenarios
-import ./desk { envelope, expect_answer, html_mail, plain_mail }
+import ./desk { expect_answer }
 
 const holiday = "Exchange: XNYS\nSerial: 12\nDates: 2027-11-25\nHours: closed"
 const original = "-----Original Message-----\nFrom: notices@exchange.example"
@@ -57,21 +59,9 @@ type Wrapping = direct | forwarded | with_pdf
 fn Wrapping.of(self, message: Str) -> Text {
   match self {
     :direct => message
-    :forwarded => "Content-Type: message/rfc822\n\n{message}"
+    :forwarded => forwarded(message)
     :with_pdf => multipart("mixed", [message, "Content-Type: application/pdf\n\n%PDF"])
   }
-}
-
-fn multipart(kind: Str, parts: [Str]) -> Text {
-  "Content-Type: multipart/{kind}; boundary={kind}\n\n"
-    + parts.map(part => "--{kind}\n{part}\n").join("")
-    + "--{kind}--"
-}
-
-fn archive_of(message: Str) -> Archive {
-  var archive = Archive(), unread: List<u8>? = copy "{envelope}{message}\n\n".bytes
-  archive.add_mailbox("box", () => unread.take())
-  archive
 }
 
 test "a reply is listed exactly if all its notices are quoted, and the line changes no notice" (
@@ -86,15 +76,15 @@ test "a reply is listed exactly if all its notices are quoted, and the line chan
   }) else panic("there are two")
 
   plain = "\n{text}"
-  shown = "Content-Type: text/html\n\n{page.replace("\n", "<br>")}"
+  shown = html_part(page.replace("\n", "<br>"))
   (body, is_known) = each(
     (copy plain, in_text.is_known),
     (copy shown, in_html.is_known),
     (multipart("alternative", [plain, shown]), in_text.is_known or in_html.is_known),
   )
 
-  message = wrapping.of(body)
-  archive = archive_of(message)
+  mail = enveloped(wrapping.of(body))
+  archive = archive_of([mail])
   has_own = opening is :new_notice | :sent_again
   if opening != :heading {
     expect archive.without_notice.size == Int(is_known and not has_own)
@@ -105,7 +95,7 @@ test "a reply is listed exactly if all its notices are quoted, and the line chan
       or archive.findings.any(finding => finding.flaw is not none)
   }
 
-  unmarked = archive_of(message.replace("Original Message", "Hello"))
+  unmarked = archive_of([mail.replace("Original Message", "Hello")])
   expect archive.unread == unmarked.unread
   expect archive.findings.map(each => (each.exchange, each.notice, each.flaw, each.explanations))
     == unmarked.findings.map(each => (each.exchange, each.notice, each.flaw, each.explanations))
@@ -113,8 +103,7 @@ test "a reply is listed exactly if all its notices are quoted, and the line chan
 
 test "a heading above a quotation that only the HTML marks doesn't make the notice its own" {
   text = "{Opening.heading.text}\n\n{original}\n\n{holiday}"
-  plain = "\n{text.replace(original, "You wrote:")}"
   page = each(copy text, "{text.replace(original, Quoting.cited.starts)}{Quoting.cited.ends}")
-  shown = "Content-Type: text/html\n\n<pre>{page}</pre>"
-  expect archive_of(multipart("alternative", [plain, shown])).without_notice.size == 1
+  body = in_both_forms(text.replace(original, "You wrote:"), "<pre>{page}</pre>")
+  expect archive_of([enveloped(body)]).without_notice.size == 1
 }

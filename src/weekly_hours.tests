@@ -1,4 +1,5 @@
 // Notices that change the regular weekly hours, through the real main on a simulated machine.
+import extract/sample_mail { notice, sheet_mail }
 import server/scenarios { CommandResult, run_command }
 import ./main
 
@@ -23,17 +24,6 @@ const schedules = """
   Zone: America/Chicago
   Mon-Fri: 09:00-18:00
   """
-
-const envelope = "From a@b.example Mon Jan  4 09:00:00 2027\nSubject: Hi\n"
-
-fn notice(exchange: Str, serial: Int, fields: Str) -> Text {
-  "{envelope}\nExchange: {exchange}\nSerial: {serial}\n{fields}\n\n"
-}
-
-fn sheet_mail(rows: Str) -> Text {
-  "{envelope}Content-Type: multipart/mixed; boundary=p\n\n--p\n\nSee the sheet.\n\n--p\n"
-    + "Content-Type: text/csv; name=n.csv\n\n{rows}\n\n--p--\n\n"
-}
 
 fn expect_answer(mails: [Text], question: Str, exit_code: u8, lines: Str, stderr: Str = "") {
   mailbox = mails.join("")

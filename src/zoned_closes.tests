@@ -1,32 +1,29 @@
 // Early closes that come with a zone.
 import engine/calendar { Calendar }
-import extract/archive { Archive, Blocked }
+import extract/archive { Blocked }
+import extract/sample_mail { archive_of, enveloped, notice }
 import extract/schedules
 import extract/values { parse_day }
 import server/scenarios
 import ./cases { Fields, Format }
-import ./desk { envelope, expect_answer, expect_unreadable, plain_mail }
-
-fn notice(serial: Int, fields: Str) -> Text {
-  plain_mail("Exchange: XNYS\nSerial: {serial}\n{fields}")
-}
+import ./desk { expect_answer, expect_unreadable }
 
 test "a zone on an early close doesn't move the whole day" with scenarios {
-  mail = notice(12, "Dates: 2027-11-26\nHours: close at 18:00\nTime zone: UTC")
+  mail = notice("XNYS", 12, "Dates: 2027-11-26\nHours: close at 18:00\nTime zone: UTC")
   problem = "on 2027-11-26, the zone \"UTC\" beside an early close would move the whole day. "
     + "A change of zone needs Dates of its own"
   expect_unreadable([mail], "status XNYS 2027-11-26T12:00-05:00", problem)
   expect_answer([mail], "check", 3, "unreadable: box, mail 1 \"Hi\": {problem}")
 
-  sheet = "{envelope}Content-Type: text/csv\n\nexchange,serial,dates,hours,zone\n"
-    + "XNYS,12,2027-11-26,close at 18:00,UTC\n\n"
+  rows = "exchange,serial,dates,hours,zone\nXNYS,12,2027-11-26,close at 18:00,UTC"
+  sheet = enveloped("Content-Type: text/csv\n\n{rows}")
   expect_answer([sheet], "check", 3, "unreadable: box, mail 1 \"Hi\", an attachment: {problem}")
 }
 
 test "an early close may repeat its date's zone, or come with a week" with scenarios {
   mails = [
-    notice(10, "Dates: 2027-11-24\nZone: America/Chicago"),
-    notice(12, """
+    notice("XNYS", 10, "Dates: 2027-11-24\nZone: America/Chicago"),
+    notice("XNYS", 12, """
       Dates: 2027-11-23
       Hours: close at 13:00
       Zone: America/New_York
@@ -78,9 +75,7 @@ fn Other.mail(self) -> Text {
 
 fn calendar_of(mails: Text) -> Calendar? {
   listed = schedules.parse("Exchange: X\nZone: {Place.home.zone}\nMon-Fri: 09:30-16:00")
-  var archive = Archive(), unread: List<u8>? = copy mails.bytes
-  archive.add_mailbox("box", () => unread.take())
-  archive.calendar_for("X", listed["X"]) catch Blocked(_) { return none }
+  archive_of([mails]).calendar_for("X", listed["X"]) catch Blocked(_) { return none }
 }
 
 fn is_replaced(others: [Other], serial: Int) -> Bool {

@@ -1,25 +1,10 @@
+import ./sample_mail { archive_of, enveloped, plain_mail, separator }
 import ./schedules
-
-const separator = "From notices@exchange.example Mon Jan  4 09:00:00 2027\n"
-
-fn mail(body: Str, header: Str = "") -> Text { "{separator}Subject: Hi\n{header}\n{body}\n\n" }
-
-fn archive_of(mails: [Text], chunk_size: Int = 1000) -> Archive {
-  mailbox = mails.join("")
-  var archive = Archive(), at = 0
-  archive.add_mailbox("box", () => {
-    if at == mailbox.size { return none }
-    start = replace(edit at, min(at + chunk_size, mailbox.size))
-    copy mailbox.bytes[start..at]
-  })
-
-  archive
-}
 
 fn only_a() -> Map<Text, Schedule> { schedules.parse("Exchange: A\nZone: UTC\nMon: 09:00-10:00") }
 
 fn is_blocked(bodies: [Text]) -> Bool {
-  archive = archive_of(bodies.map(body => mail(body)))
+  archive = archive_of(bodies.map(body => plain_mail(body)))
   _ = archive.calendar_for("A", only_a()["A"]) catch Blocked(_) { return true }
   false
 }
@@ -27,10 +12,10 @@ fn is_blocked(bodies: [Text]) -> Bool {
 test "a mailbox reads the same in chunks of any size" {
   archive = archive_of(
     [
-      mail("Exchange: A\nSerial: 2\nWithdraws: 1"),
-      mail("Season's greetings"),
-      mail("Exchange: A\nSerial: 3\nWithdraws: 1", header: "X-Status: D\n"),
-      mail("Exchange: B\nSerial: 4\nWithdraws: 1"),
+      plain_mail("Exchange: A\nSerial: 2\nWithdraws: 1"),
+      plain_mail("Season's greetings"),
+      enveloped("X-Status: D\n\nExchange: A\nSerial: 3\nWithdraws: 1"),
+      plain_mail("Exchange: B\nSerial: 4\nWithdraws: 1"),
     ],
     each(1, 7, 1000),
   )
@@ -104,12 +89,13 @@ test "however notices share a body, an exchange has just its own or is blocked" 
   if is_blocked([body]) {
     expect not is_plain
   } else {
-    expect archive_of([mail(body)]).notices_for("A") == archive_of([mail(alone)]).notices_for("A")
+    expect archive_of([plain_mail(body)]).notices_for("A")
+      == archive_of([plain_mail(alone)]).notices_for("A")
   }
 }
 
 test "a mailbox that's cut inside any line gives no answer" {
-  whole = mail("Exchange: B\nSerial: 1\nDates: 2027-12-24\nHours: closed") + mail(
+  whole = plain_mail("Exchange: B\nSerial: 1\nDates: 2027-12-24\nHours: closed") + plain_mail(
     "Exchange: A\nSerial: 40\nReplaces: 35\nDates: 2027-12-24\nHours: 09:00-11:30, 12:30-15:00"
   )
   cut = whole.first_bytes(each(separator.size..=whole.size))

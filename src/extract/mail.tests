@@ -1,20 +1,8 @@
-import codec
 import engine/notices { Notice }
+import ./sample_mail { attached, forwarded, html_part, in_both_forms, multipart }
 
 const holiday = "Exchange: XNYS\nSerial: 7\nDates: 2027-12-24\nHours: closed\n"
 const holiday_sheet = "exchange,serial,dates,hours\nXNYS,7,2027-12-24,closed\n"
-
-fn multipart(kind: Str, parts: [Text]) -> Text {
-  body = parts.map(part => "--{kind}\n{part}\n").join("")
-  "Content-Type: multipart/{kind}; boundary={kind}\n\n{body}--{kind}--\n"
-}
-
-fn attached(name: Str, contents: Str) -> Text {
-  "Content-Type: application/octet-stream; name={name}\nContent-Transfer-Encoding: base64\n\n"
-    + codec.base64(contents)
-}
-
-fn html_part(page: Str) -> Text { "Content-Type: text/html\n\n{page}" }
 
 fn findings_in(mail: Str) -> List<Finding> { read_mail("mail", mail).findings }
 
@@ -61,16 +49,16 @@ test "a cover note is dropped, but a body that disagrees with its sheet is kept"
   expect findings_in(multipart("mixed", ["\n{body}", sheet])).size == 2
 }
 
-fn forwarded(body: Str) -> Text { "Content-Type: message/rfc822\n\nSubject: Hi\n\n{body}" }
-
 test "a withdrawal isn't a cover note for a version that's forwarded beside it" {
   versions = ["Exchange: XNYS\nSerial: 7\nWithdraws: 3", "{holiday}Replaces: 3"]
-  expect findings_in(multipart("mixed", versions.map(body => forwarded(body)))).size == 2
+  expect findings_in(
+    multipart("mixed", versions.map(body => forwarded("Subject: Hi\n\n{body}")))
+  ).size == 2
 }
 
 test "a forwarded mail is read" {
   inner = "Subject: Hi\n\n{holiday}"
-  expect is_the_holiday(multipart("mixed", ["\nFYI", "Content-Type: message/rfc822\n\n{inner}"]))
+  expect is_the_holiday(multipart("mixed", ["\nFYI", forwarded(inner)]))
   expect is_the_holiday(multipart("mixed", [attached("notice.eml", inner)]))
 }
 
@@ -130,10 +118,6 @@ test "dates that an HTML reply quotes aren't added to its notice" {
   expect is_the_holiday(html_part("<pre>{holiday}</pre><p>We wrongly wrote:</p>{quote}"))
 }
 
-fn in_both_forms(text: Str, page: Str) -> Text {
-  multipart("alternative", ["\n{text}", html_part(page)])
-}
-
 test "a date that's struck out isn't believed for being whole in the plain version" {
   text = holiday.replace("Dates:", "Dates: 2027-12-23,")
   page = "<pre>{text.replace("2027-12-23,", "<s>2027-12-23,</s>")}</pre>"
@@ -159,8 +143,7 @@ test "a notice with no dates isn't a withdrawal if they may be in an attachment"
   )
 
   direct = multipart("mixed", [withdrawal, file])
-  [found] = findings_in(each(direct, "Content-Type: message/rfc822\n\n{direct}"))
-    else panic("expected one notice")
+  [found] = findings_in(each(direct, forwarded(direct))) else panic("expected one notice")
   expect found.flaw is not none and found.notice?.serial == 7
 }
 
@@ -217,7 +200,7 @@ test "versions that share a mail are read as they would be apart" (versions: Lis
   texts = versions.map(version => version.text())
   mail = each(
     "\n{texts.join("\n")}",
-    multipart("mixed", ["\nFYI"] + texts.map(text => forwarded(text))),
+    multipart("mixed", ["\nFYI"] + texts.map(text => forwarded("Subject: Hi\n\n{text}"))),
     multipart("mixed", ["\nFYI"] + texts.map(text => attached("notice.txt", text))),
   )
 
