@@ -2,7 +2,7 @@
 import server/scenarios { CommandResult, run_command }
 import ./main
 
-const schedules = """
+const usual_schedules = """
   Exchange: XNYS
   Zone: America/New_York
   Mon-Fri: 09:30-16:00
@@ -10,19 +10,62 @@ const schedules = """
   Exchange: XTKS
   Zone: Asia/Tokyo
   Mon-Fri: 09:00-11:30, 12:30-15:30
+
+  Exchange: XLON
+  Zone: Europe/London
+  Mon-Fri: 08:00-16:30
+
+  Exchange: XTAE
+  Zone: Asia/Jerusalem
+  Sun-Thu: 10:00-17:30
+
+  Exchange: XSGE
+  Zone: Asia/Shanghai
+  Mon-Fri: 09:00-15:00
+
+  Exchange: XCME
+  Zone: America/Chicago
+  Mon-Fri: 09:00-18:00
   """
 
-// `problem` is why the last of the mails can't be read.
-pub fn expect_unreadable(mails: [Text], question: Str, problem: Str) {
-  warning = "sessions: box, mail {mails.size} \"Hi\": {problem}\n"
-  expect_answer(mails, question, 3, "unknown: a notice can't be read", warning)
+// The machine's files, by name.
+pub type Inputs { files: List<(Text, Text)> }
+
+// The schedules are in "hours", and the mails in "box".
+pub fn given(mails: [Text], schedules: Str = usual_schedules) -> Inputs {
+  Inputs { files: [("hours", schedules), ("box", mails.join(""))] }
 }
 
-pub fn expect_answer(mails: [Text], question: Str, exit_code: u8, lines: Str, stderr: Str = "") {
-  mailbox = mails.join("")
-  files: [(Str, [u8])] = [("hours", schedules.bytes), ("box", mailbox.bytes)]
+// A question has to name this one with -m.
+pub fn Inputs.with_mailbox(self, name: Str, mails: [Text]) -> Inputs {
+  var files = copy @files
+  files.push((name, mails.join("")))
+  Inputs { files }
+}
+
+pub fn Inputs.run(self, arguments: Str) -> CommandResult {
+  files: List<(Str, [u8])> = @files.map(file => (file.0[..], file.1.bytes))
+  var outcome: CommandResult? = none
   scenarios.run(main.main, autostart: false, files: files, () => {
-    expect run_command("-s hours -m box {question}")
-      == CommandResult { exit_code, stdout: "{lines}\n", stderr }
+    outcome = run_command(arguments)
   })
+
+  outcome else panic("the command has run")
+}
+
+pub fn Inputs.ask(self, question: Str) -> CommandResult { @run("-s hours -m box {question}") }
+
+// `warnings` are the lines of standard error, without the program's name.
+pub fn Inputs.expect_answer(self, question: Str, exit_code: u8, lines: Str, warnings: Str = "") {
+  stderr = warnings.lines().map(line => "sessions: {line}\n").join("")
+  expect @ask(question) == CommandResult { exit_code, stdout: "{lines}\n", stderr }
+}
+
+// `flaws` say where each unreadable notice is, and what's wrong with it.
+pub fn Inputs.expect_unreadable(self, question: Str, flaws: Str) {
+  @expect_answer(question, 3, "unknown: a notice can't be read", flaws)
+}
+
+pub fn Inputs.expect_bad_input(self, question: Str, message: Str) {
+  expect @ask(question) == CommandResult { exit_code: 2, stderr: "sessions: {message}\n" }
 }

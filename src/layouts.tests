@@ -1,7 +1,7 @@
 // Mail whose layout says where a field ends, through the real main on a simulated machine.
 import extract/sample_mail { html_mail, plain_mail }
 import server/scenarios
-import ./desk { expect_answer, expect_unreadable }
+import ./desk { given }
 
 test "half of a cell isn't taken for the whole" with scenarios {
   mail = html_mail("""
@@ -13,8 +13,8 @@ test "half of a cell isn't taken for the whole" with scenarios {
     </table>
     """)
 
-  problem = "\"11:30 12:30-14:00\" isn't a time, such as 09:30"
-  expect_unreadable([mail], "status XTKS 2027-11-26T13:00+09:00", problem)
+  flaw = "box, mail 1 \"Hi\": \"11:30 12:30-14:00\" isn't a time, such as 09:30"
+  given([mail]).expect_unreadable("status XTKS 2027-11-26T13:00+09:00", flaw)
 }
 
 test "a value's paragraphs are its lines, but a letter in a cell keeps its own" with scenarios {
@@ -35,7 +35,7 @@ test "a value's paragraphs are its lines, but a letter in a cell keeps its own" 
     <p>Kind regards</p>
     """)
 
-  expect_answer([letter, rows], "calendar XTKS 2027-11-25 2027-11-26", 0, """
+  given([letter, rows]).expect_answer("calendar XTKS 2027-11-25 2027-11-26", 0, """
     2027-11-25 Thu  closed  (notice 2)
     2027-11-26 Fri  09:00-11:30, 12:30-14:00 Asia/Tokyo  (notice 3)
     """)
@@ -57,8 +57,8 @@ test "a no-break space parts a signature's zone from the notice" with scenarios 
     Time zone: Europe/London
     """)
 
-  problem = "prose parts the zone \"Europe/London\" from the dates above it"
-  expect_unreadable([mail], "status XNYS 2027-11-26T17:00Z", problem)
+  flaw = "box, mail 1 \"Hi\": prose parts the zone \"Europe/London\" from the dates above it"
+  given([mail]).expect_unreadable("status XNYS 2027-11-26T17:00Z", flaw)
 }
 
 test "a no-break space parts the closing words from a reason or from hours" with scenarios {
@@ -67,7 +67,7 @@ test "a no-break space parts the closing words from a reason or from hours" with
     "Serial: 13\nDates: 2027-11-26\nHours: close at 13:00",
   ].map(fields => divisions("Exchange: XNYS\n{fields}\n&nbsp;\nKind regards"))
 
-  expect_answer(mails, "calendar XNYS 2027-11-25 2027-11-26", 0, """
+  given(mails).expect_answer("calendar XNYS 2027-11-25 2027-11-26", 0, """
     2027-11-25 Thu  closed  (notice 12)  Thanksgiving Day
     2027-11-26 Fri  09:30-13:00 America/New_York  (notice 13)
     """)
@@ -102,7 +102,7 @@ test "a blank reason takes neither a signature nor the next notice's heading" wi
     Hours: closed
     """)
 
-  expect_answer([signed, two_notices], "calendar XNYS 2027-11-24 2027-11-26", 0, """
+  given([signed, two_notices]).expect_answer("calendar XNYS 2027-11-24 2027-11-26", 0, """
     2027-11-24 Wed  09:30-13:00 America/New_York  (notice 11)
     2027-11-25 Thu  closed  (notice 12)
     2027-11-26 Fri  closed  (notice 12)
@@ -121,6 +121,6 @@ test "a signature's hours aren't followed for being below a blank reason" with s
     Hours: 08:00-18:00
     """)
 
-  problem = "prose parts the hours \"08:00-18:00\" from the dates above it"
-  expect_unreadable([mail], "status XNYS 2027-11-23T22:00Z", problem)
+  flaw = "box, mail 1 \"Hi\": prose parts the hours \"08:00-18:00\" from the dates above it"
+  given([mail]).expect_unreadable("status XNYS 2027-11-23T22:00Z", flaw)
 }

@@ -1,111 +1,90 @@
 // These tests run the real main on a simulated machine.
 import extract/sample_mail { enveloped, multipart, notice, plain_mail, sheet_mail }
-import server/scenarios { CommandResult, run_command, write_file }
+import server/scenarios { CommandResult }
+import ./desk { Inputs, given }
 
 const example_schedules: [u8] = embed "../example/schedules.txt"
 const example_mail: [u8] = embed "../example/notices.mbox"
 
-fn with_example(scene: fn()) {
-  files: [(Str, [u8])] = [("hours", example_schedules), ("box", example_mail)]
-  scenarios.run(main, autostart: false, files: files, scene)
-}
-
-fn ask(question: Str) -> CommandResult { run_command("-s hours -m box {question}") }
-
-fn says(exit_code: u8, line: Str, stderr: Str = "") -> CommandResult {
-  CommandResult { exit_code, stdout: "{line}\n", stderr }
-}
-
-fn refuses(message: Str) -> CommandResult {
-  CommandResult { exit_code: 2, stderr: "sessions: {message}\n" }
+fn example() -> Inputs {
+  given([example_mail.utf8_lossy()], example_schedules.utf8_lossy())
 }
 
 test "status says open, closed or unknown" with scenarios {
-  with_example(() => {
-    expect ask("status xnys 2027-11-24T15:00Z")
-      == says(0, "open from 2027-11-24T09:30:00-05:00 to 2027-11-24T16:00:00-05:00")
-    expect ask("status XNYS 2027-11-25T15:00Z") == says(1, "closed")
-    expect ask("status XNYS 2027-11-26T12:59:59.999-05:00")
-      == says(0, "open from 2027-11-26T09:30:00-05:00 to 2027-11-26T13:00:00-05:00 (notice 12)")
-    expect ask("status XNYS 2027-11-26T13:00-05:00") == says(1, "closed")
-    expect ask("status XTKS 2027-11-26T12:00+09:00") == says(1, "closed")
-    expect ask("status XNYS 2027-12-24T15:00Z")
-      == says(3, "unknown: on 2027-12-24, notice 14 is in dispute")
-  })
+  example().expect_answer("status xnys 2027-11-24T15:00Z", 0, """
+    open from 2027-11-24T09:30:00-05:00 to 2027-11-24T16:00:00-05:00
+    """)
+
+  example().expect_answer("status XNYS 2027-11-25T15:00Z", 1, "closed")
+  example().expect_answer("status XNYS 2027-11-26T12:59:59.999-05:00", 0, """
+    open from 2027-11-26T09:30:00-05:00 to 2027-11-26T13:00:00-05:00 (notice 12)
+    """)
+
+  example().expect_answer("status XNYS 2027-11-26T13:00-05:00", 1, "closed")
+  example().expect_answer("status XTKS 2027-11-26T12:00+09:00", 1, "closed")
+  example().expect_answer("status XNYS 2027-12-24T15:00Z", 3, """
+    unknown: on 2027-12-24, notice 14 is in dispute
+    """)
 }
 
 test "the instant is now, unless it's given" with scenarios {
-  with_example(() => expect ask("next-open XNYS") == ask("next-open XNYS {Clock.now()}"))
+  expect example().ask("next-open XNYS") == example().ask("next-open XNYS {Clock.now()}")
 }
 
 test "next-open gives an instant, never or unknown" with scenarios {
-  with_example(() => {
-    expect ask("next-open XNYS 2027-11-24T15:00Z") == says(0, "2027-11-26T09:30:00-05:00")
-    expect ask("next-open XCME 2027-06-05T00:00Z") == says(0, "2027-06-06T17:00:00-04:00")
-    expect ask("next-open XNYS 2027-12-23T22:00Z")
-      == says(3, "unknown: on 2027-12-24, notice 14 is in dispute")
+  closure = notice("XNYS", 20, "Dates: 2027-01-01 onward\nHours: closed")
+  inputs = example().with_mailbox("more", [closure])
+  inputs.expect_answer("next-open XNYS 2027-11-24T15:00Z", 0, "2027-11-26T09:30:00-05:00")
+  inputs.expect_answer("next-open XCME 2027-06-05T00:00Z", 0, "2027-06-06T17:00:00-04:00")
+  inputs.expect_answer("next-open XNYS 2027-12-23T22:00Z", 3, """
+    unknown: on 2027-12-24, notice 14 is in dispute
+    """)
 
-    write_file("more", notice("XNYS", 20, "Dates: 2027-01-01 onward\nHours: closed"))
-    expect ask("-m more next-open XNYS 2027-11-24T15:00Z") == says(1, "never")
-  })
+  inputs.expect_answer("-m more next-open XNYS 2027-11-24T15:00Z", 1, "never")
 }
 
 test "a session that starts in a skipped hour is reported" with scenarios {
-  with_example(() => {
-    warning = "sessions: on 2027-03-14, the session at 02:30 starts in a skipped hour\n"
-    expect ask("next-open XCME 2027-03-13T00:00Z") == says(0, "2027-03-14T03:00:00-05:00", warning)
-    expect ask("status XCME 2027-03-14T07:59Z") == says(1, "closed", warning)
-  })
+  warning = "on 2027-03-14, the session at 02:30 starts in a skipped hour"
+  example()
+    .expect_answer("next-open XCME 2027-03-13T00:00Z", 0, "2027-03-14T03:00:00-05:00", warning)
+  example().expect_answer("status XCME 2027-03-14T07:59Z", 1, "closed", warning)
 }
 
 test "an unreadable notice stops its exchange's answers" with scenarios {
-  with_example(() => {
-    write_file("more", notice("XNYS", 20, "Dates: 2027-02-30\nHours: closed"))
-    expect ask("-m more status XNYS 2027-11-24T15:00Z") == says(
-      3,
-      "unknown: a notice can't be read",
-      "sessions: more, mail 1 \"Hi\": \"2027-02-30\" isn't a date, such as 2027-12-24\n",
-    )
+  inputs = example().with_mailbox("more", [notice("XNYS", 20, "Dates: 2027-02-30\nHours: closed")])
+  flaw = "more, mail 1 \"Hi\": \"2027-02-30\" isn't a date, such as 2027-12-24"
+  inputs.expect_unreadable("-m more status XNYS 2027-11-24T15:00Z", flaw)
 
-    expect ask("-m more status XTKS 2027-11-24T15:00Z") == says(1, "closed")
-  })
+  inputs.expect_answer("-m more status XTKS 2027-11-24T15:00Z", 1, "closed")
 }
 
 test "an unreadable Replaces line stops nothing once its notice is replaced" with scenarios {
-  with_example(() => {
-    write_file("more", notice("XTKS", 3, "Replaces: none\nDates: 2027-11-24\nHours: closed"))
-
-    write_file("last", notice("XTKS", 4, "Withdraws: 3"))
-    expect ask("-m more status XTKS 2027-11-24T01:00Z").exit_code == 3
-    expect ask("-m more -m last status XTKS 2027-11-24T01:00Z")
-      == says(0, "open from 2027-11-24T09:00:00+09:00 to 2027-11-24T11:30:00+09:00")
-  })
+  garbled = notice("XTKS", 3, "Replaces: none\nDates: 2027-11-24\nHours: closed")
+  withdrawal = notice("XTKS", 4, "Withdraws: 3")
+  inputs = example().with_mailbox("more", [garbled]).with_mailbox("last", [withdrawal])
+  expect inputs.ask("-m more status XTKS 2027-11-24T01:00Z").exit_code == 3
+  inputs.expect_answer("-m more -m last status XTKS 2027-11-24T01:00Z", 0, """
+    open from 2027-11-24T09:00:00+09:00 to 2027-11-24T11:30:00+09:00
+    """)
 }
 
 test "a misspelled label after a reason is reported" with scenarios {
-  with_example(() => {
-    fields = "Dates: 2027-11-29\nHours: closed\nReason: wrong date\nReplace: 12"
-    write_file("more", notice("XNYS", 20, fields))
-    expect ask("-m more status XNYS 2027-11-25T15:00Z") == says(
-      3,
-      "unknown: a notice can't be read",
-      "sessions: more, mail 1 \"Hi\": the line \"Replace: 12\" has no known label\n",
-    )
-  })
+  fields = "Dates: 2027-11-29\nHours: closed\nReason: wrong date\nReplace: 12"
+  inputs = example().with_mailbox("more", [notice("XNYS", 20, fields)])
+  flaw = "more, mail 1 \"Hi\": the line \"Replace: 12\" has no known label"
+  inputs.expect_unreadable("-m more status XNYS 2027-11-25T15:00Z", flaw)
 }
 
 test "a correction whose hours are in a PDF doesn't open the holiday" with scenarios {
-  with_example(() => {
-    body = "\nExchange: XNYS\nSerial: 20\nReplaces: 12, 14"
-    pdf = "Content-Type: application/pdf; name=hours.pdf\n\n%PDF"
-    write_file("more", enveloped(multipart("mixed", [body, pdf])))
-    flaw =
-      "more, mail 1 \"Hi\": it gives no dates, which may be in an attachment that can't be read"
-    expect ask("-m more status XNYS 2027-11-25T15:00Z")
-      == says(3, "unknown: a notice can't be read", "sessions: {flaw}\n")
-    expect ask("-m more check 2027-11-01 2027-12-31")
-      == says(3, "unreadable: {flaw}\nno notice: more, mail 1 \"Hi\", hours.pdf")
-  })
+  body = "\nExchange: XNYS\nSerial: 20\nReplaces: 12, 14"
+  pdf = "Content-Type: application/pdf; name=hours.pdf\n\n%PDF"
+  inputs = example().with_mailbox("more", [enveloped(multipart("mixed", [body, pdf]))])
+  flaw = "more, mail 1 \"Hi\": it gives no dates, which may be in an attachment that can't be read"
+  inputs.expect_unreadable("-m more status XNYS 2027-11-25T15:00Z", flaw)
+  inputs.expect_answer("-m more check 2027-11-01 2027-12-31", 3, """
+    unreadable: {flaw}
+    no notice: more, mail 1 "Hi", hours.pdf
+    """)
 }
 
 const wrong_holiday = "Exchange: XNYS\nSerial: 1\nDates: 2027-11-24\nHours: closed"
@@ -118,37 +97,32 @@ const correction_in_prose = """
   """
 
 test "a correction in prose doesn't open the holiday" with scenarios {
-  with_example(() => {
-    write_file("box", plain_mail(wrong_holiday) + plain_mail(correction_in_prose))
-    flaw = "box, mail 2 \"Hi\": it replaces a notice but gives no dates. "
-      + "A withdrawal has to say Withdraws or Cancels"
-    expect ask("status XNYS 2027-11-25T15:00Z")
-      == says(3, "unknown: a notice can't be read", "sessions: {flaw}\n")
-    expect ask("check 2027-11-01 2027-12-31") == says(3, "unreadable: {flaw}")
-  })
+  inputs = given([plain_mail(wrong_holiday), plain_mail(correction_in_prose)])
+  flaw = "box, mail 2 \"Hi\": it replaces a notice but gives no dates. "
+    + "A withdrawal has to say Withdraws or Cancels"
+  inputs.expect_unreadable("status XNYS 2027-11-25T15:00Z", flaw)
+  inputs.expect_answer("check 2027-11-01 2027-12-31", 3, "unreadable: {flaw}")
 }
 
 test "a correction in prose is settled by a sheet with a cover note" with scenarios {
-  with_example(() => {
-    with_sheet = sheet_mail(
-      "exchange,serial,replaces,dates,hours\nXNYS,3,2,2027-11-25,closed",
-      cover_note: "Exchange: XNYS\nSerial: 3\nReplaces: 2",
-    )
+  with_sheet = sheet_mail(
+    "exchange,serial,replaces,dates,hours\nXNYS,3,2,2027-11-25,closed",
+    cover_note: "Exchange: XNYS\nSerial: 3\nReplaces: 2",
+  )
 
-    bodies: List<Text> = [
-      correction_in_prose,
-      wrong_holiday,
-      "Exchange: XNYS\nSerial: 4\nDates: 2027-11-26\nHours: closed",
-      "Exchange: XNYS\nSerial: 5\nCancels: 4",
-    ]
+  bodies: List<Text> = [
+    correction_in_prose,
+    wrong_holiday,
+    "Exchange: XNYS\nSerial: 4\nDates: 2027-11-26\nHours: closed",
+    "Exchange: XNYS\nSerial: 5\nCancels: 4",
+  ]
 
-    write_file("box", with_sheet + bodies.map(body => plain_mail(body)).join(""))
-    expect ask("calendar XNYS 2027-11-24 2027-11-26") == says(0, """
-      2027-11-24 Wed  09:30-16:00 America/New_York
-      2027-11-25 Thu  closed  (notice 3)
-      2027-11-26 Fri  09:30-16:00 America/New_York
-      """)
-  })
+  inputs = given([with_sheet] + bodies.map(body => plain_mail(body)))
+  inputs.expect_answer("calendar XNYS 2027-11-24 2027-11-26", 0, """
+    2027-11-24 Wed  09:30-16:00 America/New_York
+    2027-11-25 Thu  closed  (notice 3)
+    2027-11-26 Fri  09:30-16:00 America/New_York
+    """)
 }
 
 const overnight_schedules = """
@@ -169,204 +143,187 @@ fn needs_mark(date: Str, time: Str) -> Text {
 }
 
 test "an early close after midnight doesn't close the whole day" with scenarios {
-  with_example(() => {
-    write_file("hours", overnight_schedules)
-    write_file("box", plain_mail(night_close))
-    flaw = needs_mark("2027-11-24", "01:00")
-    expect ask("calendar XSGE 2027-11-24 2027-11-24")
-      == says(3, "unknown: a notice can't be read", "sessions: {flaw}\n")
-    expect ask("check 2027-11-01 2027-12-31") == says(3, "unreadable: {flaw}")
-  })
+  inputs = given([plain_mail(night_close)], overnight_schedules)
+  flaw = needs_mark("2027-11-24", "01:00")
+  inputs.expect_unreadable("calendar XSGE 2027-11-24 2027-11-24", flaw)
+  inputs.expect_answer("check 2027-11-01 2027-12-31", 3, "unreadable: {flaw}")
 }
 
 test "an early close on the eve isn't passed over, though its range begins on days off"
     with scenarios {
-  with_example(() => {
-    write_file("hours", overnight_schedules)
-    fields = "Dates: 2027-12-25 to 2027-12-27\nHours: close at 20:00"
-    write_file("box", notice("XCME", 1, fields))
-    expect ask("next-open XCME 2027-12-20T12:00Z") == says(
-      3,
-      "unknown: a notice can't be read",
-      "sessions: {needs_mark("2027-12-27", "20:00")}\n",
-    )
-  })
+  fields = "Dates: 2027-12-25 to 2027-12-27\nHours: close at 20:00"
+  inputs = given([notice("XCME", 1, fields)], overnight_schedules)
+  inputs.expect_unreadable("next-open XCME 2027-12-20T12:00Z", needs_mark("2027-12-27", "20:00"))
 }
 
 test "an early close is followed if it's marked, or is in no session" with scenarios {
-  with_example(() => {
-    correction = """
-      Exchange: XSGE
-      Serial: 2
-      Replaces: 1
-      Dates: 2027-11-24
-      Hours: close at 01:00(+1)
-      Dates: 2027-11-25
-      Hours: close at 18:00
-      Dates: 2027-11-26
-      Hours: close at 08:00
-      Dates: 2027-11-27
-      Hours: close at 01:00
-      """
+  correction = """
+    Exchange: XSGE
+    Serial: 2
+    Replaces: 1
+    Dates: 2027-11-24
+    Hours: close at 01:00(+1)
+    Dates: 2027-11-25
+    Hours: close at 18:00
+    Dates: 2027-11-26
+    Hours: close at 08:00
+    Dates: 2027-11-27
+    Hours: close at 01:00
+    """
 
-    write_file("hours", overnight_schedules)
-    write_file("box", plain_mail(correction) + plain_mail(night_close))
-    expect ask("calendar XSGE 2027-11-24 2027-11-27") == says(0, """
-      2027-11-24 Wed  09:00-15:00, 21:00-01:00(+1) Asia/Shanghai  (notice 2)
-      2027-11-25 Thu  09:00-15:00 Asia/Shanghai  (notice 2)
-      2027-11-26 Fri  closed  (notice 2)
-      2027-11-27 Sat  closed  (notice 2)
-      """)
-  })
+  inputs = given([plain_mail(correction), plain_mail(night_close)], overnight_schedules)
+  inputs.expect_answer("calendar XSGE 2027-11-24 2027-11-27", 0, """
+    2027-11-24 Wed  09:00-15:00, 21:00-01:00(+1) Asia/Shanghai  (notice 2)
+    2027-11-25 Thu  09:00-15:00 Asia/Shanghai  (notice 2)
+    2027-11-26 Fri  closed  (notice 2)
+    2027-11-27 Sat  closed  (notice 2)
+    """)
 }
 
 const zone_forms =
   "Give a name with a slash, such as America/New_York, or UTC, or an offset such " + "as UTC-05:00"
 
 test "EST doesn't move New York's close by an hour in summer" with scenarios {
-  with_example(() => {
-    fields = "Dates: 2027-07-02\nHours: close at 13:00\nTime zone: EST"
-    write_file("box", notice("XNYS", 1, fields))
-    flaw = "box, mail 1 \"Hi\": the time zone \"EST\" is ambiguous. {zone_forms}"
-    expect ask("status XNYS 2027-07-02T13:30-04:00")
-      == says(3, "unknown: a notice can't be read", "sessions: {flaw}\n")
-    expect ask("check 2027-07-01 2027-12-31") == says(3, "unreadable: {flaw}")
-  })
+  fields = "Dates: 2027-07-02\nHours: close at 13:00\nTime zone: EST"
+  inputs = given([notice("XNYS", 1, fields)])
+  flaw = "box, mail 1 \"Hi\": the time zone \"EST\" is ambiguous. {zone_forms}"
+  inputs.expect_unreadable("status XNYS 2027-07-02T13:30-04:00", flaw)
+  inputs.expect_answer("check 2027-07-01 2027-12-31", 3, "unreadable: {flaw}")
 }
 
 test "GMT doesn't move London's regular hours in summer" with scenarios {
-  with_example(() => {
-    write_file("hours", "Exchange: XLON\nZone: GMT\nMon-Fri: 08:00-16:30\n")
-    write_file("box", notice("XLON", 1, "Dates: 2027-12-27\nHours: closed"))
-    expect ask("status XLON 2027-07-02T16:00Z")
-      == refuses("hours: line 2: the time zone \"GMT\" is ambiguous. {zone_forms}")
-  })
+  inputs = given(
+    [notice("XLON", 1, "Dates: 2027-12-27\nHours: closed")],
+    "Exchange: XLON\nZone: GMT\nMon-Fri: 08:00-16:30\n",
+  )
+  inputs.expect_bad_input(
+    "status XLON 2027-07-02T16:00Z",
+    "hours: line 2: the time zone \"GMT\" is ambiguous. {zone_forms}",
+  )
 }
 
 test "a zone may be UTC or a fixed offset" with scenarios {
-  with_example(() => {
-    fields = "Dates: 2027-07-01\nZone: UTC\nDates: 2027-07-02\nZone: UTC-05:00"
-    write_file("box", notice("XNYS", 1, fields))
-    expect ask("calendar XNYS 2027-07-01 2027-07-02") == says(0, """
-      2027-07-01 Thu  09:30-16:00 UTC  (notice 1)
-      2027-07-02 Fri  09:30-16:00 UTC-05:00  (notice 1)
-      """)
-  })
+  fields = "Dates: 2027-07-01\nZone: UTC\nDates: 2027-07-02\nZone: UTC-05:00"
+  inputs = given([notice("XNYS", 1, fields)])
+  inputs.expect_answer("calendar XNYS 2027-07-01 2027-07-02", 0, """
+    2027-07-01 Thu  09:30-16:00 UTC  (notice 1)
+    2027-07-02 Fri  09:30-16:00 UTC-05:00  (notice 1)
+    """)
 }
 
 test "a mailbox that's cut short doesn't withdraw the wrong notice" with scenarios {
-  with_example(() => {
-    write_file("more", notice("XNYS", 130, "Withdraws: 125").trim_suffix("5\n\n"))
-    expect ask("-m more status XNYS 2027-11-25T15:00Z") == says(
-      3,
-      "unknown: a notice can't be read",
-      "sessions: more: it ends in the middle of a line, so it may have been cut short\n",
-    )
-  })
+  inputs =
+    example().with_mailbox("more", [notice("XNYS", 130, "Withdraws: 125").trim_suffix("5\n\n")])
+  flaw = "more: it ends in the middle of a line, so it may have been cut short"
+  inputs.expect_unreadable("-m more status XNYS 2027-11-25T15:00Z", flaw)
 }
 
 test "an answer warns of mail that wasn't used" with scenarios {
-  with_example(() => {
-    write_file("more", plain_mail("We close on Monday.") + notice("NYSE", 2, "Cancels: 1"))
-    expect ask("-m more status XNYS 2027-11-25T15:00Z") == says(
-      1,
-      "closed",
-      "sessions: NYSE has notices but no schedule\nsessions: no notice was found in 1 mail\n",
-    )
-  })
+  inputs = example()
+    .with_mailbox("more", [plain_mail("We close on Monday."), notice("NYSE", 2, "Cancels: 1")])
+  inputs.expect_answer(
+    "-m more status XNYS 2027-11-25T15:00Z",
+    1,
+    "closed",
+    "NYSE has notices but no schedule\nno notice was found in 1 mail",
+  )
 }
 
 test "bad input exits with 2" with scenarios {
-  with_example(() => {
-    expect ask("status XLON") == refuses("XLON has no schedule")
-    expect ask("status XNYS 2027-11-25T15:00")
-      == refuses("\"2027-11-25T15:00\" isn't an instant with an offset, such as 2027-11-26T14:30Z")
+  example().expect_bad_input("status XLON", "XLON has no schedule")
+  example().expect_bad_input(
+    "status XNYS 2027-11-25T15:00",
+    "\"2027-11-25T15:00\" isn't an instant with an offset, such as 2027-11-26T14:30Z",
+  )
 
-    expect ask("status XNYS 9999-01-01T00:00Z")
-      == refuses("9999-01-01T00:00:00.000Z is outside the years 1 to 9998")
-    expect ask("-m none status XNYS") == refuses("none: no such file or folder")
-    expect ask("-m hours status XNYS").exit_code == 2
-    expect run_command("-s box -m box status XNYS")
-      == refuses("box: line 1: an Exchange line has to come first")
-    expect run_command("-s hours status XNYS").exit_code == 2
-  })
+  example().expect_bad_input(
+    "status XNYS 9999-01-01T00:00Z",
+    "9999-01-01T00:00:00.000Z is outside the years 1 to 9998",
+  )
+  example().expect_bad_input("-m none status XNYS", "none: no such file or folder")
+  expect example().ask("-m hours status XNYS").exit_code == 2
+  expect example().run("-s hours status XNYS").exit_code == 2
+
+  stderr = "sessions: box: line 1: an Exchange line has to come first\n"
+  expect example().run("-s box -m box status XNYS") == CommandResult { exit_code: 2, stderr }
 }
 
 test "calendar prints a line for each date" with scenarios {
-  with_example(() => {
-    expect ask("calendar XNYS 2027-11-24 2027-11-27") == says(0, """
-      2027-11-24 Wed  09:30-16:00 America/New_York
-      2027-11-25 Thu  closed  (notice 12)  Thanksgiving Day
-      2027-11-26 Fri  09:30-13:00 America/New_York  (notice 12)
-      2027-11-27 Sat  closed
-      """)
+  example().expect_answer("calendar XNYS 2027-11-24 2027-11-27", 0, """
+    2027-11-24 Wed  09:30-16:00 America/New_York
+    2027-11-25 Thu  closed  (notice 12)  Thanksgiving Day
+    2027-11-26 Fri  09:30-13:00 America/New_York  (notice 12)
+    2027-11-27 Sat  closed
+    """)
 
-    expect ask("calendar XCME 2027-03-14 2027-03-15") == says(0, """
-      2027-03-14 Sun  03:00-06:00 America/Chicago  (notice 3; the session at 02:30 starts in a skipped hour)  Sunday test session
-      2027-03-15 Mon  17:00(-1)-16:00 America/Chicago
-      """)
+  example().expect_answer("calendar XCME 2027-03-14 2027-03-15", 0, """
+    2027-03-14 Sun  03:00-06:00 America/Chicago  (notice 3; the session at 02:30 starts in a skipped hour)  Sunday test session
+    2027-03-15 Mon  17:00(-1)-16:00 America/Chicago
+    """)
 
-    expect ask("calendar XTKS 2027-01-04 2027-01-04")
-      == says(0, "2027-01-04 Mon  09:00-11:30, 12:30-15:30 Asia/Tokyo")
-    expect ask("calendar XNYS 2027-12-24 2027-12-24")
-      == says(3, "2027-12-24 Fri  unknown  (notice 14 is in dispute)")
-    expect ask("calendar XNYS 2027-12-24 2027-12-23") == refuses("2027-12-23 is before 2027-12-24")
-  })
+  example().expect_answer("calendar XTKS 2027-01-04 2027-01-04", 0, """
+    2027-01-04 Mon  09:00-11:30, 12:30-15:30 Asia/Tokyo
+    """)
+
+  example().expect_answer("calendar XNYS 2027-12-24 2027-12-24", 3, """
+    2027-12-24 Fri  unknown  (notice 14 is in dispute)
+    """)
+
+  example()
+    .expect_bad_input("calendar XNYS 2027-12-24 2027-12-23", "2027-12-23 is before 2027-12-24")
 }
 
 test "check lists what a person has to settle" with scenarios {
-  with_example(() => {
-    write_file(
-      "more",
-      [
-        notice("XNYS", 14, "Dates: 2027-12-24\nHours: closed"),
-        notice("XTKS", 1, "Dates: 2027-01-05\nHours: 20:00-10:00(+1)"),
-        notice("XTKS", 2, "Dates: 2027-01-09\nZone: Tokyo"),
-        notice("NYSE", 2, "Cancels: 1"),
-        plain_mail("Serial: 2"),
-        plain_mail("Season's greetings"),
-      ].join(""),
-    )
+  inputs = example().with_mailbox("more", [
+    notice("XNYS", 14, "Dates: 2027-12-24\nHours: closed"),
+    notice("XTKS", 1, "Dates: 2027-01-05\nHours: 20:00-10:00(+1)"),
+    notice("XTKS", 2, "Dates: 2027-01-09\nZone: Tokyo"),
+    notice("NYSE", 2, "Cancels: 1"),
+    plain_mail("Serial: 2"),
+    plain_mail("Season's greetings"),
+  ])
 
-    expect ask("-m more check 2027-01-01") == says(3, """
-      unreadable: more, mail 5 "Hi": it gives no exchange
-      no schedule: NYSE has notices but no schedule
-      conflict: XNYS notice 14
-        version 1: box, mail 3 "Christmas Eve"
-        version 1: more, mail 1 "Hi"
-        version 2: box, mail 4 "Christmas Eve hours"
-      unreadable: more, mail 3 "Hi": "Tokyo" isn't a known time zone. {zone_forms}
-      overlap: XTKS on 2027-01-05, with a session of 2027-01-06
-      overlap: XTKS on 2027-01-06, with a session of 2027-01-05
-      clock shift: XCME on 2027-03-14, the session at 02:30 starts in a skipped hour
-      no notice: more, mail 6 "Hi"
-      """)
-  })
+  inputs.expect_answer("-m more check 2027-01-01", 3, """
+    unreadable: more, mail 5 "Hi": it gives no exchange
+    no schedule: NYSE has notices but no schedule
+    conflict: XNYS notice 14
+      version 1: box, mail 3 "Christmas Eve"
+      version 1: more, mail 1 "Hi"
+      version 2: box, mail 4 "Christmas Eve hours"
+    unreadable: more, mail 3 "Hi": "Tokyo" isn't a known time zone. {zone_forms}
+    overlap: XTKS on 2027-01-05, with a session of 2027-01-06
+    overlap: XTKS on 2027-01-06, with a session of 2027-01-05
+    clock shift: XCME on 2027-03-14, the session at 02:30 starts in a skipped hour
+    no notice: more, mail 6 "Hi"
+    """)
 }
 
 test "a conflict is settled by a notice that replaces it" with scenarios {
-  with_example(() => {
-    write_file("more", notice("XNYS", 15, "Withdraws: 14"))
-    expect ask("-m more check 2027-04-01 2027-12-31") == says(0, "nothing to settle")
-    expect ask("-m more check").exit_code == 0
-    expect ask("-m more status XNYS 2027-12-24T20:00Z").exit_code == 0
-  })
+  inputs = example().with_mailbox("more", [notice("XNYS", 15, "Withdraws: 14")])
+  inputs.expect_answer("-m more check 2027-04-01 2027-12-31", 0, "nothing to settle")
+  expect inputs.ask("-m more check").exit_code == 0
+  expect inputs.ask("-m more status XNYS 2027-12-24T20:00Z").exit_code == 0
 }
 
 test "versions that are worded differently are no conflict" with scenarios {
-  with_example(() => {
-    heading = "Exchange: XNYS\nSerial: 20\nDates: 2027-12-29"
-    write_file("listed", plain_mail("{heading}, 2027-12-30\nHours: 08:00-12:00"))
-    write_file("range", plain_mail("{heading} to 2027-12-30\nHours: 08:00-12:00"))
-    expect ask("{each("-m listed -m range", "-m range -m listed")} status XNYS 2027-12-30T14:00Z")
-      == says(0, "open from 2027-12-30T08:00:00-05:00 to 2027-12-30T12:00:00-05:00 (notice 20)")
+  heading = "Exchange: XNYS\nSerial: 20\nDates: 2027-12-29"
+  inputs = example()
+    .with_mailbox("listed", [plain_mail("{heading}, 2027-12-30\nHours: 08:00-12:00")])
+    .with_mailbox("range", [plain_mail("{heading} to 2027-12-30\nHours: 08:00-12:00")])
+    .with_mailbox("more", [notice("XNYS", 14, "Dates: 2027-12-24\nHours: 09:30-13:00")])
 
-    write_file("more", notice("XNYS", 14, "Dates: 2027-12-24\nHours: 09:30-13:00"))
-    expect ask("-m listed -m range -m more check 2027-12-01") == says(3, """
-      conflict: XNYS notice 14
-        version 1: box, mail 3 "Christmas Eve"
-        version 2: box, mail 4 "Christmas Eve hours"
-        version 2: more, mail 1 "Hi"
-      """)
-  })
+  inputs.expect_answer(
+    "{each("-m listed -m range", "-m range -m listed")} status XNYS 2027-12-30T14:00Z",
+    0,
+    """
+      open from 2027-12-30T08:00:00-05:00 to 2027-12-30T12:00:00-05:00 (notice 20)
+      """,
+  )
+
+  inputs.expect_answer("-m listed -m range -m more check 2027-12-01", 3, """
+    conflict: XNYS notice 14
+      version 1: box, mail 3 "Christmas Eve"
+      version 2: box, mail 4 "Christmas Eve hours"
+      version 2: more, mail 1 "Hi"
+    """)
 }

@@ -1,33 +1,14 @@
 // The reasons that `calendar` shows, through the real main on a simulated machine.
 import extract/sample_mail { enveloped, html_mail, in_both_forms, notice, sheet_mail }
-import server/scenarios { CommandResult, run_command }
-import ./main
-
-const schedules = """
-  Exchange: XNYS
-  Zone: America/New_York
-  Mon-Fri: 09:30-16:00
-
-  Exchange: XLON
-  Zone: Europe/London
-  Mon-Fri: 08:00-16:30
-  """
-
-fn expect_answer(mails: [Text], question: Str, exit_code: u8, lines: Str) {
-  mailbox = mails.join("")
-  files: [(Str, [u8])] = [("hours", schedules.bytes), ("box", mailbox.bytes)]
-  scenarios.run(main.main, autostart: false, files: files, () => {
-    expect run_command("-s hours -m box {question}")
-      == CommandResult { exit_code, stdout: "{lines}\n" }
-  })
-}
+import server/scenarios
+import ./desk { given }
 
 const holiday = "Dates: 2027-11-01\nHours: closed"
 
 // The mails make that holiday by notice 1, and its line has this ending.
 fn expect_ending(mails: [Text], ending: Str) {
   line = "2027-11-01 Mon  closed  (notice 1){ending}"
-  expect_answer(mails, "calendar xnys 2027-11-01 2027-11-01", 0, line)
+  given(mails).expect_answer("calendar xnys 2027-11-01 2027-11-01", 0, line)
 }
 
 test "each date ends with the reason for its hours" with scenarios {
@@ -40,7 +21,7 @@ test "each date ends with the reason for its hours" with scenarios {
     Reason: Day after Thanksgiving
     """)
 
-  expect_answer([mail], "calendar XNYS 2027-11-24 2027-11-27", 0, """
+  given([mail]).expect_answer("calendar XNYS 2027-11-24 2027-11-27", 0, """
     2027-11-24 Wed  09:30-16:00 America/New_York
     2027-11-25 Thu  closed  (notice 12)  Thanksgiving Day
     2027-11-26 Fri  09:30-13:00 America/New_York  (notice 12)  Day after Thanksgiving
@@ -64,7 +45,7 @@ test "an opening reason serves dates with none, and several are shown once each"
     Reason: Checks before the opening
     """)
 
-  expect_answer([mail], "calendar XNYS 2027-11-04 2027-11-09", 0, """
+  given([mail]).expect_answer("calendar XNYS 2027-11-04 2027-11-09", 0, """
     2027-11-04 Thu  09:30-15:00 America/New_York  (notice 3)  Move to the new data center
     2027-11-05 Fri  closed  (notice 3)  Move to the new data center
     2027-11-06 Sat  closed  (notice 3)  Move to the new data center
@@ -82,7 +63,7 @@ test "a sheet's row has its own reason" with scenarios {
     XNYS,20,2027-12-24,closed,"Christmas Day, observed"
     """)
 
-  expect_answer([mail], "calendar XNYS 2027-12-22 2027-12-24", 0, """
+  given([mail]).expect_answer("calendar XNYS 2027-12-22 2027-12-24", 0, """
     2027-12-22 Wed  09:30-15:00 America/New_York  (notice 20)  Fête du marché
     2027-12-23 Thu  09:30-13:00 America/New_York  (notice 20)
     2027-12-24 Fri  closed  (notice 20)  Christmas Day, observed
@@ -101,7 +82,7 @@ test "only the winning Hours give a reason" with scenarios {
     ),
   ]
 
-  expect_answer(mails, "calendar XNYS 2027-11-01 2027-11-04", 0, """
+  given(mails).expect_answer("calendar XNYS 2027-11-01 2027-11-04", 0, """
     2027-11-01 Mon  closed  (notices 1, 4)  Storm
     2027-11-02 Tue  09:00-12:00 America/New_York  (notices 2, 4)
     2027-11-03 Wed  09:00-17:00 America/New_York  (notices 3, 4)  Power is back
@@ -116,7 +97,7 @@ test "a reason that's partly struck out isn't shown" with scenarios {
       + "Reason: Repairs &amp; <b>tests</b></p>"
   )
 
-  expect_answer([mail], "calendar XNYS 2027-11-01 2027-11-02", 0, """
+  given([mail]).expect_answer("calendar XNYS 2027-11-01 2027-11-02", 0, """
     2027-11-01 Mon  closed  (notice 5)
     2027-11-02 Tue  09:30-13:00 America/New_York  (notice 5)  Repairs & tests
     """)
@@ -132,7 +113,7 @@ test "a reason follows the notes, and an unknown date has none" with scenarios {
     Reason: Long day
     """)
 
-  expect_answer([mail], "calendar XNYS 2027-03-14 2027-03-16", 3, """
+  given([mail]).expect_answer("calendar XNYS 2027-03-14 2027-03-16", 3, """
     2027-03-14 Sun  03:00-06:00 America/New_York  (notice 6; the session at 02:30 starts in a skipped hour)  Test session
     2027-03-15 Mon  unknown  (a session overlaps one of 2027-03-16; notice 6)
     2027-03-16 Tue  unknown  (a session overlaps one of 2027-03-15)
@@ -150,7 +131,7 @@ test "status gives no reason, and a signature's office hours do no harm" with sc
     """)
 
   line = "open from 2027-11-26T09:30:00-05:00 to 2027-11-26T13:00:00-05:00 (notice 12)"
-  expect_answer([mail], "status XNYS 2027-11-26T15:00Z", 0, line)
+  given([mail]).expect_answer("status XNYS 2027-11-26T15:00Z", 0, line)
 }
 
 test "a date under several Dates has their reasons in the order written" with scenarios {

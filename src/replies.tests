@@ -3,7 +3,7 @@ import extract/sample_mail {
   archive_of, enveloped, forwarded, html_mail, html_part, in_both_forms, multipart, plain_mail,
 }
 import server/scenarios
-import ./desk { expect_answer }
+import ./desk { given }
 
 const holiday = "Exchange: XNYS\nSerial: 12\nDates: 2027-11-25\nHours: closed"
 const original = "-----Original Message-----\nFrom: notices@exchange.example"
@@ -19,15 +19,15 @@ test "a reply that only quotes a notice is listed, and counted in the warning" w
     plain_mail("{holiday.replace("12", "13").replace("25", "29")}\n\n{original}\n\n{holiday}"),
   ]
 
-  expect_answer(mails, "check 2027-11-01 2027-11-30", 0, """
+  given(mails).expect_answer("check 2027-11-01 2027-11-30", 0, """
     no notice: box, mail 2 "Hi"
     no notice: box, mail 3 "Hi"
     nothing to settle
     """)
 
   // The quoted notice counts, even with no mail of its own.
-  warning = "sessions: no notice was found in 2 mails\n"
-  expect_answer(mails[1..3], "status XNYS 2027-11-25T15:00Z", 1, "closed", warning)
+  warning = "no notice was found in 2 mails"
+  given(mails[1..3]).expect_answer("status XNYS 2027-11-25T15:00Z", 1, "closed", warning)
 }
 
 // What a reply has above its quotation. Only a whole notice is one of its own.

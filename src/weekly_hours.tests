@@ -1,38 +1,7 @@
 // Notices that change the regular weekly hours, through the real main on a simulated machine.
 import extract/sample_mail { notice, sheet_mail }
-import server/scenarios { CommandResult, run_command }
-import ./main
-
-const schedules = """
-  Exchange: XTKS
-  Zone: Asia/Tokyo
-  Mon-Fri: 09:00-11:30, 12:30-15:30
-
-  Exchange: XTAE
-  Zone: Asia/Jerusalem
-  Sun-Thu: 10:00-17:30
-
-  Exchange: XNYS
-  Zone: America/New_York
-  Mon-Fri: 09:30-16:00
-
-  Exchange: XSGE
-  Zone: Asia/Shanghai
-  Mon-Fri: 09:00-15:00
-
-  Exchange: XCME
-  Zone: America/Chicago
-  Mon-Fri: 09:00-18:00
-  """
-
-fn expect_answer(mails: [Text], question: Str, exit_code: u8, lines: Str, stderr: Str = "") {
-  mailbox = mails.join("")
-  files: [(Str, [u8])] = [("hours", schedules.bytes), ("box", mailbox.bytes)]
-  scenarios.run(main.main, autostart: false, files: files, () => {
-    expect run_command("-s hours -m box {question}")
-      == CommandResult { exit_code, stdout: "{lines}\n", stderr }
-  })
-}
+import server/scenarios
+import ./desk { given }
 
 test "a longer day keeps an earlier holiday, and a later early close cuts it" with scenarios {
   mails = [
@@ -45,7 +14,7 @@ test "a longer day keeps an earlier holiday, and a later early close cuts it" wi
     ),
   ]
 
-  expect_answer(mails, "calendar XTKS 2027-10-29 2027-11-06", 0, """
+  given(mails).expect_answer("calendar XTKS 2027-10-29 2027-11-06", 0, """
     2027-10-29 Fri  09:00-11:30, 12:30-15:30 Asia/Tokyo
     2027-10-30 Sat  closed
     2027-10-31 Sun  closed
@@ -68,7 +37,7 @@ test "a sheet moves the weekend, and sessions for a range skip the new days off"
     notice("XTAE", 4, "Dates: 2028-01-06 to 2028-01-09\nHours: 10:00-13:00"),
   ]
 
-  expect_answer(mails, "calendar XTAE 2028-01-02 2028-01-09", 0, """
+  given(mails).expect_answer("calendar XTAE 2028-01-02 2028-01-09", 0, """
     2028-01-02 Sun  10:00-17:30 Asia/Jerusalem
     2028-01-03 Mon  10:00-17:30 Asia/Jerusalem  (notice 5)
     2028-01-04 Tue  10:00-17:30 Asia/Jerusalem  (notice 5)
@@ -92,7 +61,7 @@ test "each date has the latest week that stands" with scenarios {
     ),
   ]
 
-  expect_answer(mails, "calendar XNYS 2027-11-01 2027-11-06", 0, """
+  given(mails).expect_answer("calendar XNYS 2027-11-01 2027-11-06", 0, """
     2027-11-01 Mon  10:00-15:00 America/New_York  (notice 1)
     2027-11-02 Tue  10:00-13:00 America/New_York  (notice 2)
     2027-11-03 Wed  10:00-13:00 America/New_York  (notice 2)
@@ -119,7 +88,7 @@ test "weeks agree however they're grouped, and hours are compared under them" wi
     notice("XNYS", 5, "Dates: 2027-11-05\nHours: closed"),
   ]
 
-  expect_answer(mails, "calendar XNYS 2027-11-01 2027-11-06", 3, """
+  given(mails).expect_answer("calendar XNYS 2027-11-01 2027-11-06", 3, """
     2027-11-01 Mon  10:00-15:00 America/New_York  (notice 1)
     2027-11-02 Tue  10:00-13:00 America/New_York  (notices 1, 2)
     2027-11-03 Wed  unknown  (notice 3 is in dispute)
@@ -135,13 +104,14 @@ test "next-open finds a new week's first session, however far off" with scenario
     notice("XTKS", 2, "Dates: 2400-01-02 onward\nWeekly hours: Sat 10:00-12:00"),
   ]
 
-  expect_answer(mails, "next-open XTKS 2027-10-29T15:00+09:00", 0, "2400-01-08T10:00:00+09:00")
+  given(mails)
+    .expect_answer("next-open XTKS 2027-10-29T15:00+09:00", 0, "2400-01-08T10:00:00+09:00")
 }
 
 test "sessions that overlap where two weeks meet make both dates unknown" with scenarios {
   mails = [notice("XCME", 1, "Dates: 2027-11-03 onward\nWeekly hours: Mon-Fri 17:00(-1)-16:00")]
 
-  expect_answer(mails, "calendar XCME 2027-11-01 2027-11-04", 3, """
+  given(mails).expect_answer("calendar XCME 2027-11-01 2027-11-04", 3, """
     2027-11-01 Mon  09:00-18:00 America/Chicago
     2027-11-02 Tue  unknown  (a session overlaps one of 2027-11-03)
     2027-11-03 Wed  unknown  (a session overlaps one of 2027-11-02; notice 1)
@@ -157,19 +127,15 @@ test "status cites the week's notice with the others" with scenarios {
   ]
 
   line = "open from 2027-11-02T08:00:00+00:00 to 2027-11-02T12:00:00+00:00 (notices 1, 2, 3)"
-  expect_answer(mails, "status XNYS 2027-11-02T09:00Z", 0, line)
+  given(mails).expect_answer("status XNYS 2027-11-02T09:00Z", 0, line)
 }
 
 test "a week that prose gives to dates makes the notice unreadable" with scenarios {
   prose = "The trading day will also be shorter next year.\n\n"
     + "Effective: 2028-01-03 onward\nNew hours: Mon-Fri 10:00-15:00"
-  expect_answer(
-    [notice("XNYS", 21, "Dates: 2027-12-31\nHours: closed\n\n{prose}")],
-    "status XNYS 2028-01-04T20:30Z",
-    3,
-    "unknown: a notice can't be read",
-    "sessions: box, mail 1 \"Hi\": the line \"Effective: 2028-01-03 onward\" has no known label\n",
-  )
+  mail = notice("XNYS", 21, "Dates: 2027-12-31\nHours: closed\n\n{prose}")
+  flaw = "box, mail 1 \"Hi\": the line \"Effective: 2028-01-03 onward\" has no known label"
+  given([mail]).expect_unreadable("status XNYS 2028-01-04T20:30Z", flaw)
 }
 
 fn needs_mark(mail: Int, date: Str) -> Text {
@@ -189,11 +155,11 @@ test "a night session makes an unmarked early close unreadable" with scenarios {
 
   flaw = needs_mark(1, "2027-11-24")
   question = "status XSGE 2027-11-24T10:00+08:00"
-  expect_answer(mails, question, 3, "unknown: a notice can't be read", "sessions: {flaw}\n")
-  expect_answer(mails, "check 2027-01-01", 3, "unreadable: {flaw}")
+  given(mails).expect_unreadable(question, flaw)
+  given(mails).expect_answer("check 2027-01-01", 3, "unreadable: {flaw}")
 
   withdrawn = mails[..] + [notice("XSGE", 3, "Withdraws: 1")]
-  expect_answer(withdrawn, question, 1, "closed")
+  given(withdrawn).expect_answer(question, 1, "closed")
 }
 
 const night_week = "Weekly hours: Mon-Fri 21:00-02:30(+1)"
@@ -202,7 +168,7 @@ const small_hours = "Dates: 2027-11-24\nHours: close at 01:00"
 test "an early close is judged by its own notice's week, and by each version of one"
     with scenarios {
   own = notice("XSGE", 1, "{small_hours}\n{night_week}")
-  expect_answer([own], "check 2027-01-01", 3, "unreadable: {needs_mark(1, "2027-11-24")}")
+  given([own]).expect_answer("check 2027-01-01", 3, "unreadable: {needs_mark(1, "2027-11-24")}")
 
   mails = [
     notice("XSGE", 2, "Dates: 2027-11-01 onward\nHours: close at 01:00"),
@@ -210,8 +176,7 @@ test "an early close is judged by its own notice's week, and by each version of 
     notice("XSGE", 1, "Dates: 2400-01-01 onward\n{night_week}"),
   ]
 
-  warning = "sessions: {needs_mark(1, "2400-01-03")}\n"
-  expect_answer(mails, "status XSGE", 3, "unknown: a notice can't be read", warning)
+  given(mails).expect_unreadable("status XSGE", needs_mark(1, "2400-01-03"))
 }
 
 test "a week that loses a date doesn't make its early close unreadable" with scenarios {
@@ -222,7 +187,7 @@ test "a week that loses a date doesn't make its early close unreadable" with sce
   ]
 
   line = "2027-11-24 Wed  closed  (notices 2, 3)"
-  expect_answer(mails, "calendar XSGE 2027-11-24 2027-11-24", 0, line)
+  given(mails).expect_answer("calendar XSGE 2027-11-24 2027-11-24", 0, line)
 }
 
 test "check notes lasting hours that may hide a later week" with scenarios {
@@ -233,7 +198,7 @@ test "check notes lasting hours that may hide a later week" with scenarios {
     notice("XTKS", 1, "Dates: 2027-12-01 to 2027-12-31\nWeekly hours: Mon-Fri 10:00-15:00"),
   ]
 
-  expect_answer(mails, "check 2027-01-01 2027-01-31", 0, """
+  given(mails).expect_answer("check 2027-01-01 2027-01-31", 0, """
     open-ended: XTKS notice 2 may hide the weekly hours of notice 7
     nothing to settle
     """)
@@ -249,7 +214,7 @@ const new_week = "Dates: 2028-01-03 onward\nWeekly hours: Mon-Fri 09:00-16:00"
 test "lasting hours overrule a later week" with scenarios {
   mails = [notice("XTKS", 1, lasting), notice("XTKS", 2, new_week)]
   line = "2028-01-03 Mon  09:00-17:00 Asia/Tokyo  (notices 1, 2)"
-  expect_answer(mails, "calendar XTKS 2028-01-03 2028-01-03", 0, line)
+  given(mails).expect_answer("calendar XTKS 2028-01-03 2028-01-03", 0, line)
 }
 
 test "each pair is noted once and in order, after its exchange's clock shifts" with scenarios {
@@ -267,7 +232,7 @@ test "each pair is noted once and in order, after its exchange's clock shifts" w
   lines = ["clock shift: XNYS on 2027-03-14, the session at 02:30 starts in a skipped hour"]
     + [(9, 10), (9, 20), (9, 100), (10, 20), (10, 100)].map(((a, b)) => may_hide("XNYS", a, b))
     + [may_hide("XTKS", 1, 2), "nothing to settle"]
-  expect_answer(mails, "check 2027-03-01 2027-03-31", 0, lines.join("\n"))
+  given(mails).expect_answer("check 2027-03-01 2027-03-31", 0, lines.join("\n"))
 }
 
 test "a pair is noted only if sessions run onward through a date of the week" with scenarios {
@@ -287,12 +252,12 @@ test "a pair is noted only if sessions run onward through a date of the week" wi
     ]
 
     noted = if is_noted { "{may_hide("XTKS", 1, 2)}\n" } else { "" }
-    expect_answer(mails, "check 2027-01-01 2027-01-01", 0, "{noted}nothing to settle")
+    given(mails).expect_answer("check 2027-01-01 2027-01-01", 0, "{noted}nothing to settle")
   }
 }
 
 test "a pair isn't noted once either notice is replaced" with scenarios {
   withdrawal = notice("XTKS", 3, "Withdraws: {each(1, 2)}")
   mails = [notice("XTKS", 1, lasting), notice("XTKS", 2, new_week), withdrawal]
-  expect_answer(mails, "check 2027-01-01 2027-01-01", 0, "nothing to settle")
+  given(mails).expect_answer("check 2027-01-01 2027-01-01", 0, "nothing to settle")
 }

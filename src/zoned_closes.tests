@@ -6,18 +6,20 @@ import extract/schedules
 import extract/values { parse_day }
 import server/scenarios
 import ./cases { Fields, Format }
-import ./desk { expect_answer, expect_unreadable }
+import ./desk { given }
 
 test "a zone on an early close doesn't move the whole day" with scenarios {
   mail = notice("XNYS", 12, "Dates: 2027-11-26\nHours: close at 18:00\nTime zone: UTC")
   problem = "on 2027-11-26, the zone \"UTC\" beside an early close would move the whole day. "
     + "A change of zone needs Dates of its own"
-  expect_unreadable([mail], "status XNYS 2027-11-26T12:00-05:00", problem)
-  expect_answer([mail], "check", 3, "unreadable: box, mail 1 \"Hi\": {problem}")
+  flaw = "box, mail 1 \"Hi\": {problem}"
+  given([mail]).expect_unreadable("status XNYS 2027-11-26T12:00-05:00", flaw)
+  given([mail]).expect_answer("check", 3, "unreadable: {flaw}")
 
   rows = "exchange,serial,dates,hours,zone\nXNYS,12,2027-11-26,close at 18:00,UTC"
   sheet = enveloped("Content-Type: text/csv\n\n{rows}")
-  expect_answer([sheet], "check", 3, "unreadable: box, mail 1 \"Hi\", an attachment: {problem}")
+  line = "unreadable: box, mail 1 \"Hi\", an attachment: {problem}"
+  given([sheet]).expect_answer("check", 3, line)
 }
 
 test "an early close may repeat its date's zone, or come with a week" with scenarios {
@@ -41,7 +43,7 @@ test "an early close may repeat its date's zone, or come with a week" with scena
       """),
   ]
 
-  expect_answer(mails, "calendar XNYS 2027-11-23 2027-11-26", 0, """
+  given(mails).expect_answer("calendar XNYS 2027-11-23 2027-11-26", 0, """
     2027-11-23 Tue  09:30-13:00 America/New_York  (notice 12)
     2027-11-24 Wed  09:30-12:00 America/Chicago  (notice 12)
     2027-11-25 Thu  09:30-11:00 America/Denver  (notice 12)
