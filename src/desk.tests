@@ -69,3 +69,12 @@ pub fn Inputs.expect_unreadable(self, question: Str, flaws: Str) {
 pub fn Inputs.expect_bad_input(self, question: Str, message: Str) {
   expect @ask(question) == CommandResult { exit_code: 2, stderr: "sessions: {message}\n" }
 }
+
+// The rest are messages that the tests of several files expect.
+pub const zone_forms =
+  "Give a name with a slash, such as America/New_York, or UTC, or an offset such as UTC-05:00"
+
+pub fn needs_mark(date: Str, time: Str) -> Text {
+  "box, mail 1 \"Hi\": on {date}, \"close at {time}\" is in a session only on the day before "
+    + "or after. Mark an overnight time (-1) or (+1)"
+}

@@ -1,7 +1,7 @@
 // These tests run the real main on a simulated machine.
 import extract/sample_mail { enveloped, multipart, notice, plain_mail, sheet_mail }
 import server/scenarios { CommandResult }
-import ./desk { Inputs, given }
+import ./desk { Inputs, given, zone_forms }
 
 const example_schedules: [u8] = embed "../example/schedules.txt"
 const example_mail: [u8] = embed "../example/notices.mbox"
@@ -122,92 +122,6 @@ test "a correction in prose is settled by a sheet with a cover note" with scenar
     2027-11-24 Wed  09:30-16:00 America/New_York
     2027-11-25 Thu  closed  (notice 3)
     2027-11-26 Fri  09:30-16:00 America/New_York
-    """)
-}
-
-const overnight_schedules = """
-  Exchange: XSGE
-  Zone: Asia/Shanghai
-  Mon-Fri: 09:00-15:00, 21:00-02:30(+1)
-
-  Exchange: XCME
-  Zone: America/Chicago
-  Mon-Fri: 17:00(-1)-16:00
-  """
-
-const night_close = "Exchange: XSGE\nSerial: 1\nDates: 2027-11-24\nHours: close at 01:00"
-
-fn needs_mark(date: Str, time: Str) -> Text {
-  "box, mail 1 \"Hi\": on {date}, \"close at {time}\" is in a session only on the day before "
-    + "or after. Mark an overnight time (-1) or (+1)"
-}
-
-test "an early close after midnight doesn't close the whole day" with scenarios {
-  inputs = given([plain_mail(night_close)], overnight_schedules)
-  flaw = needs_mark("2027-11-24", "01:00")
-  inputs.expect_unreadable("calendar XSGE 2027-11-24 2027-11-24", flaw)
-  inputs.expect_answer("check 2027-11-01 2027-12-31", 3, "unreadable: {flaw}")
-}
-
-test "an early close on the eve isn't passed over, though its range begins on days off"
-    with scenarios {
-  fields = "Dates: 2027-12-25 to 2027-12-27\nHours: close at 20:00"
-  inputs = given([notice("XCME", 1, fields)], overnight_schedules)
-  inputs.expect_unreadable("next-open XCME 2027-12-20T12:00Z", needs_mark("2027-12-27", "20:00"))
-}
-
-test "an early close is followed if it's marked, or is in no session" with scenarios {
-  correction = """
-    Exchange: XSGE
-    Serial: 2
-    Replaces: 1
-    Dates: 2027-11-24
-    Hours: close at 01:00(+1)
-    Dates: 2027-11-25
-    Hours: close at 18:00
-    Dates: 2027-11-26
-    Hours: close at 08:00
-    Dates: 2027-11-27
-    Hours: close at 01:00
-    """
-
-  inputs = given([plain_mail(correction), plain_mail(night_close)], overnight_schedules)
-  inputs.expect_answer("calendar XSGE 2027-11-24 2027-11-27", 0, """
-    2027-11-24 Wed  09:00-15:00, 21:00-01:00(+1) Asia/Shanghai  (notice 2)
-    2027-11-25 Thu  09:00-15:00 Asia/Shanghai  (notice 2)
-    2027-11-26 Fri  closed  (notice 2)
-    2027-11-27 Sat  closed  (notice 2)
-    """)
-}
-
-const zone_forms =
-  "Give a name with a slash, such as America/New_York, or UTC, or an offset such " + "as UTC-05:00"
-
-test "EST doesn't move New York's close by an hour in summer" with scenarios {
-  fields = "Dates: 2027-07-02\nHours: close at 13:00\nTime zone: EST"
-  inputs = given([notice("XNYS", 1, fields)])
-  flaw = "box, mail 1 \"Hi\": the time zone \"EST\" is ambiguous. {zone_forms}"
-  inputs.expect_unreadable("status XNYS 2027-07-02T13:30-04:00", flaw)
-  inputs.expect_answer("check 2027-07-01 2027-12-31", 3, "unreadable: {flaw}")
-}
-
-test "GMT doesn't move London's regular hours in summer" with scenarios {
-  inputs = given(
-    [notice("XLON", 1, "Dates: 2027-12-27\nHours: closed")],
-    "Exchange: XLON\nZone: GMT\nMon-Fri: 08:00-16:30\n",
-  )
-  inputs.expect_bad_input(
-    "status XLON 2027-07-02T16:00Z",
-    "hours: line 2: the time zone \"GMT\" is ambiguous. {zone_forms}",
-  )
-}
-
-test "a zone may be UTC or a fixed offset" with scenarios {
-  fields = "Dates: 2027-07-01\nZone: UTC\nDates: 2027-07-02\nZone: UTC-05:00"
-  inputs = given([notice("XNYS", 1, fields)])
-  inputs.expect_answer("calendar XNYS 2027-07-01 2027-07-02", 0, """
-    2027-07-01 Thu  09:30-16:00 UTC  (notice 1)
-    2027-07-02 Fri  09:30-16:00 UTC-05:00  (notice 1)
     """)
 }
 

@@ -1,7 +1,7 @@
 // Notices that change the regular weekly hours, through the real main on a simulated machine.
 import extract/sample_mail { notice, sheet_mail }
 import server/scenarios
-import ./desk { given }
+import ./desk { given, needs_mark }
 
 test "a longer day keeps an earlier holiday, and a later early close cuts it" with scenarios {
   mails = [
@@ -138,11 +138,6 @@ test "a week that prose gives to dates makes the notice unreadable" with scenari
   given([mail]).expect_unreadable("status XNYS 2028-01-04T20:30Z", flaw)
 }
 
-fn needs_mark(mail: Int, date: Str) -> Text {
-  "box, mail {mail} \"Hi\": on {date}, \"close at 01:00\" is in a session only on the day before "
-    + "or after. Mark an overnight time (-1) or (+1)"
-}
-
 test "a night session makes an unmarked early close unreadable" with scenarios {
   mails = [
     notice("XSGE", 2, "Dates: 2027-11-01 to 2027-11-30\nHours: close at 01:00"),
@@ -153,7 +148,7 @@ test "a night session makes an unmarked early close unreadable" with scenarios {
     ),
   ]
 
-  flaw = needs_mark(1, "2027-11-24")
+  flaw = needs_mark("2027-11-24", "01:00")
   question = "status XSGE 2027-11-24T10:00+08:00"
   given(mails).expect_unreadable(question, flaw)
   given(mails).expect_answer("check 2027-01-01", 3, "unreadable: {flaw}")
@@ -168,7 +163,8 @@ const small_hours = "Dates: 2027-11-24\nHours: close at 01:00"
 test "an early close is judged by its own notice's week, and by each version of one"
     with scenarios {
   own = notice("XSGE", 1, "{small_hours}\n{night_week}")
-  given([own]).expect_answer("check 2027-01-01", 3, "unreadable: {needs_mark(1, "2027-11-24")}")
+  given([own])
+    .expect_answer("check 2027-01-01", 3, "unreadable: {needs_mark("2027-11-24", "01:00")}")
 
   mails = [
     notice("XSGE", 2, "Dates: 2027-11-01 onward\nHours: close at 01:00"),
@@ -176,7 +172,7 @@ test "an early close is judged by its own notice's week, and by each version of 
     notice("XSGE", 1, "Dates: 2400-01-01 onward\n{night_week}"),
   ]
 
-  given(mails).expect_unreadable("status XSGE", needs_mark(1, "2400-01-03"))
+  given(mails).expect_unreadable("status XSGE", needs_mark("2400-01-03", "01:00"))
 }
 
 test "a week that loses a date doesn't make its early close unreadable" with scenarios {
