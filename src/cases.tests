@@ -16,15 +16,15 @@ pub fn Season.at(self, minute: Int) -> Moment {
 
 pub fn Season.date(self, day: Int) -> time.Date { time.date(@at(day * 1440)) }
 
-pub table Timetable | line: Str {
-  with_lunch        | "Mon-Fri: 09:00-12:00, 13:00-16:00"
-  from_the_eve      | "Mon-Fri: 17:00(-1)-16:15"
-  from_sunday       | "Sun-Thu: 00:10-01:45, 02:15-11:30"
-  past_midnight     | "Mon-Fri: 09:00-15:00, 21:00-02:30(+1)"
-  six_days          | "Mon-Thu: 09:00-12:00, 13:00-16:00\nFri-Sat: 09:00-11:00"
+pub table SampleWeek | line: Str {
+  with_lunch         | "Mon-Fri: 09:00-12:00, 13:00-16:00"
+  from_the_eve       | "Mon-Fri: 17:00(-1)-16:15"
+  from_sunday        | "Sun-Thu: 00:10-01:45, 02:15-11:30"
+  past_midnight      | "Mon-Fri: 09:00-15:00, 21:00-02:30(+1)"
+  six_days           | "Mon-Thu: 09:00-12:00, 13:00-16:00\nFri-Sat: 09:00-11:00"
 }
 
-fn Timetable.as_week(self) -> Text { @line.replace(": ", " ").replace("\n", "; ") }
+fn SampleWeek.as_week(self) -> Text { @line.replace(": ", " ").replace("\n", "; ") }
 
 pub table Change | label: Str | value: Str {
   holiday        | "Hours"    | "closed"
@@ -74,9 +74,9 @@ pub data Draw {
   first: Offset,
   last: Offset,
   change: Change,
-  week: Timetable?,  // its dates get this too, or only this if its change is a withdrawal
-  zone: Change?,     // if this is a zone and its change is Hours, its dates get both
-  is_listed: Bool,   // its dates are named one by one, and not as a range
+  week: SampleWeek?,  // its dates get this too, or only this if its change is a withdrawal
+  zone: Change?,      // if this is a zone and its change is Hours, its dates get both
+  is_listed: Bool,    // its dates are named one by one, and not as a range
   format: Format,
   reason: Reason?,
   is_reason_first: Bool,  // it's above the dates

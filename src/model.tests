@@ -9,26 +9,26 @@ import report/answers
 import report/check
 import report/listing
 import report/wording { Report }
-import ./cases { Change, Draw, Fault, Format, Number, Season, Timetable, faulty_mail }
+import ./cases { Change, Draw, Fault, Format, Number, SampleWeek, Season, faulty_mail }
 
 type Span = (Int, Int)
 
 // All the mail, in the order that it's read.
-type World { season: Season, timetable: Timetable, all: List<Draw>, refused: List<Draw> = [] }
+type World { season: Season, schedule: SampleWeek, all: List<Draw>, refused: List<Draw> = [] }
 
 // Early closes are judged by the weeks and zones as they were sent. After that, a refused notice
 // gives nothing.
-fn world_of(season: Season, timetable: Timetable, all: List<Draw>) -> World {
-  as_sent = World { season, timetable, all }
+fn world_of(season: Season, schedule: SampleWeek, all: List<Draw>) -> World {
+  as_sent = World { season, schedule, all }
   refused = all.filter(sent => as_sent.needs_mark(sent) or as_sent.brings_new_zone(sent))
   World { ..as_sent, refused }
 }
 
 const day_names: [Str; 7] = ["Fri", "Sat", "Sun", "Mon", "Tue", "Wed", "Thu"]
 
-fn hours_of(timetable: Timetable, day: Int) -> List<Span> {
+fn hours_of(week: SampleWeek, day: Int) -> List<Span> {
   name = day_names[day.floor_mod(7)]
-  match timetable {
+  match week {
     :with_lunch if name is not ("Sat" | "Sun") => [(540, 720), (780, 960)]
     :from_the_eve if name is not ("Sat" | "Sun") => [(-420, 975)]
     :from_sunday if name is not ("Fri" | "Sat") => [(10, 105), (135, 690)]
@@ -50,7 +50,7 @@ fn World.week_in(self, sent: Draw, day: Int) -> List<Span>? {
 // The date's regular hours, by each version of the latest notice that stands and gives it a week.
 fn World.regulars(self, day: Int) -> List<List<Span>> {
   giving = @all.filter(sent => @week_in(sent, day) is not none and not @is_gone(sent.serial))
-  latest = giving.map(sent => sent.serial).max() else return [hours_of(@timetable, day)]
+  latest = giving.map(sent => sent.serial).max() else return [hours_of(@schedule, day)]
   giving.filter(sent => sent.serial == latest).filter_map(sent => @week_in(sent, day))
 }
 
@@ -178,7 +178,7 @@ fn World.draft(self, day: Int) -> ModelDay {
     sent = winner else continue
     serials.push_unique(sent.serial)
     if @has_rival(sent) or @all.any(other => other.replaces == sent.serial) {
-      weeks = standing.filter_map(other => @week_in(other, day)) + [hours_of(@timetable, day)]
+      weeks = standing.filter_map(other => @week_in(other, day)) + [hours_of(@schedule, day)]
       possible = weeks.flat_map(week => {
         week + standing.flat_map(other => @hours_in(other, day, week) else [])
       })
@@ -398,7 +398,7 @@ type Desk { archive: Archive, schedules: Map<Text, calendar.Schedule>, range: Da
 fn World.desk(self, more_mail: Str = "") -> Desk {
   Desk {
     archive: archive_of(@all.map(sent => sent.mail(@season)) + ["{more_mail}"]),
-    schedules: schedules.parse("Exchange: X\nZone: {@season.zone}\n{@timetable.line}"),
+    schedules: schedules.parse("Exchange: X\nZone: {@season.zone}\n{@schedule.line}"),
     range: DateRange { first: @season.date(-4).day_number(), last: @season.date(11).day_number() },
   }
 }
@@ -420,12 +420,12 @@ fn sent_from(drawn: [(Draw, Bool)], has_weeks: Bool) -> List<Draw> {
 
 test "the answers are the model's, in whichever order the mail is read" (
   season: Season,
-  timetable: Timetable,
+  schedule: SampleWeek,
   drawn: List<(Draw, Bool)>,
   is_reversed: Bool,
 ) {
   set_time_limit(120s)
-  world = world_of(season, timetable, sent_from(drawn, each(false, true)))
+  world = world_of(season, schedule, sent_from(drawn, each(false, true)))
   days = world.days()
   desk = World { ..world, all: if is_reversed { world.all.reversed() } else { world.all } }.desk()
   if world.is_stopped() {
@@ -458,11 +458,11 @@ fn expect_calendar(world: World, desk: Desk) {
 
 test "calendar and check print what the model does" (
   season: Season,
-  timetable: Timetable,
+  schedule: SampleWeek,
   drawn: List<(Draw, Bool)>,
 ) {
   set_time_limit(120s)
-  world = world_of(season, timetable, sent_from(drawn, each(false, true)))
+  world = world_of(season, schedule, sent_from(drawn, each(false, true)))
   desk = world.desk()
   expect desk.check() == world.check(world.days())
   expect_calendar(world, desk)
@@ -487,7 +487,7 @@ test "an unreadable notice stops every answer, and leaves no trace once it's rep
 }
 
 test "a replaced notice's week changes no conflict, refusal or date" (
-  timetable: Timetable,
+  schedule: SampleWeek,
   drawn: List<(Draw, Bool)>,
   draw: Draw,
 ) {
@@ -497,13 +497,13 @@ test "a replaced notice's week changes no conflict, refusal or date" (
     serial: min(draw.serial, 6),
     replaces: none,
     change: :regular,
-    week: each(Timetable.all),
+    week: each(SampleWeek.all),
   }
 
   others = sent_from(drawn, true).filter(sent => sent.serial != gone.serial and sent.serial != 7)
   rest =
     others + [Draw { ..draw, serial: 7, replaces: gone.serial, change: :withdrawal, week: none }]
-  world = world_of(:spring, timetable, rest.map(sent => sent.made_valid()))
+  world = world_of(:spring, schedule, rest.map(sent => sent.made_valid()))
   desk = world.desk(gone.made_valid().mail(:spring))
   expect desk.check() == world.desk().check()
   expect_calendar(world, desk)
