@@ -1,5 +1,5 @@
 // Mail whose layout says where a field ends, through the real main on a simulated machine.
-import extract/sample_mail { html_mail, plain_mail }
+import extract/sample_mail { html_mail, notice, plain_mail }
 import server/scenarios
 import ./desk { given }
 
@@ -123,4 +123,60 @@ test "a signature's hours aren't followed for being below a blank reason" with s
 
   flaw = "box, mail 1 \"Hi\": prose parts the hours \"08:00-18:00\" from the dates above it"
   given([mail]).expect_unreadable("status XNYS 2027-11-23T22:00Z", flaw)
+}
+
+test "a value may be a paragraph below its label, be wrapped, or end with its row" with scenarios {
+  spread = html_mail("""
+    <p>Exchange:</p>
+    <p>XNYS</p>
+    <p>Serial:</p>
+    <p>11</p>
+    <p>Dates:</p>
+    <p>2027-11-22</p>
+    <p>Hours:</p>
+    <p>close at 15:00</p>
+    <p>Reason:</p>
+    <p>Power cut</p>
+    <p>Kind regards</p>
+    """)
+
+  wrapped = notice("XNYS", 12, """
+    Dates: 2027-11-23,
+      2027-11-24
+    Hours: 09:30-11:00,
+      12:00-14:00
+    Reason: Repairs
+    Note: see our website
+    """)
+
+  rows = holiday_table(13, "<td colspan=2>Thank you for your patience</td>")
+  given([spread, wrapped, rows]).expect_answer("calendar XNYS 2027-11-22 2027-11-26", 0, """
+    2027-11-22 Mon  09:30-15:00 America/New_York  (notice 11)  Power cut
+    2027-11-23 Tue  09:30-11:00, 12:00-14:00 America/New_York  (notice 12)  Repairs Note: see our website
+    2027-11-24 Wed  09:30-11:00, 12:00-14:00 America/New_York  (notice 12)  Repairs Note: see our website
+    2027-11-25 Thu  closed  (notice 13)
+    2027-11-26 Fri  09:30-16:00 America/New_York
+    """)
+}
+
+fn holiday_table(serial: Int, last_row: Str) -> Text {
+  html_mail("""
+    <table>
+    <tr><td><p>Exchange:</p></td><td><p>XNYS</p></td></tr>
+    <tr><td><p>Serial:</p></td><td><p>{serial}</p></td></tr>
+    <tr><td><p>Dates:</p></td><td><p>2027-11-25</p></td></tr>
+    <tr><td><p>Hours:</p></td><td><p>closed</p></td></tr>
+    <tr>{last_row}</tr>
+    </table>
+    """)
+}
+
+test "a misspelled label isn't dropped from a table of paragraphs" with scenarios {
+  mails = [
+    notice("XNYS", 11, "Dates: 2027-11-26\nHours: closed"),
+    holiday_table(12, "<td><p>Supercedes:</p></td><td><p>11</p></td>"),
+  ]
+
+  flaw = "box, mail 2 \"Hi\": the line \"Supercedes: 11\" has no known label"
+  given(mails).expect_unreadable("status XNYS 2027-11-26T15:00Z", flaw)
 }

@@ -241,3 +241,48 @@ test "versions that are worded differently are no conflict" with scenarios {
       version 2: more, mail 1 "Hi"
     """)
 }
+
+test "check lists its findings in a fixed order, and names each mail by its subject"
+    with scenarios {
+  christmas = "Exchange: XNYS\nSerial: 14\nDates:"
+  mails = [
+    ("Christmas Eve", "{christmas} 2027-12-24\nHours: closed"),
+    ("Half day", "{christmas} 2027-12-24\nHours: close at 13:00"),
+    ("Half day again", "{christmas} 24 December 2027\nHours: 09:30-13:00"),
+    ("Fragment", "Serial: 2"),
+    ("Another code", "Exchange: NYSE\nSerial: 2\nCancels: 1"),
+    ("Night session", "Exchange: XTKS\nSerial: 1\nDates: 2027-12-14\nHours: 20:00-10:00(+1)"),
+    ("Greetings", "Season's greetings."),
+  ].map(((subject, body)) => enveloped("\n{body}", subject))
+
+  given(mails).expect_answer("check 2027-12-01 2027-12-31", 3, """
+    unreadable: box, mail 4 "Fragment": it gives no exchange
+    no schedule: NYSE has notices but no schedule
+    conflict: XNYS notice 14
+      version 1: box, mail 1 "Christmas Eve"
+      version 2: box, mail 2 "Half day"
+      version 2: box, mail 3 "Half day again"
+    overlap: XTKS on 2027-12-14, with a session of 2027-12-15
+    overlap: XTKS on 2027-12-15, with a session of 2027-12-14
+    no notice: box, mail 7 "Greetings"
+    """)
+}
+
+test "a withdrawal revives nothing, and deleted mail is no rival to it" with scenarios {
+  mails = [
+    notice("XNYS", 3, "Withdraws: 2\nDates: 2027-11-23\nHours: closed"),
+    notice("XNYS", 1, "Dates: 2027-11-24\nHours: closed"),
+    notice("XNYS", 2, "Supersedes: 1\nDates: 2027-11-24\nHours: 11:00-16:00"),
+    enveloped("X-Status: D\n\nExchange: XNYS\nSerial: 3\nDates: 2027-11-24\nHours: closed"),
+  ]
+
+  opening = "2027-11-24T09:30:00-05:00"
+  given(mails).expect_answer("next-open XNYS 2027-11-22T17:00-05:00", 0, opening)
+}
+
+test "a session that starts in a skipped hour is open from the jump" with scenarios {
+  mail = notice("XNYS", 5, "Dates: 2027-03-14\nHours: 02:30-06:00")
+  line = "open from 2027-03-14T03:00:00-04:00 to 2027-03-14T06:00:00-04:00 (notice 5)"
+  warning = "on 2027-03-14, the session at 02:30 starts in a skipped hour"
+  given([mail]).expect_answer("status XNYS 2027-03-14T07:00Z", 0, line, warning)
+}

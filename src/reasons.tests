@@ -193,3 +193,21 @@ test "a reason keeps its dashes" with scenarios {
 
   expect_ending([mail], "  Storm \u{2013} north \u{2013} and south")
 }
+
+test "a body's HTML may give the reason, dispute the hours or be let pass" with scenarios {
+  mails = [
+    (1, "closed\nReason: *Storm*", "closed\nReason: <b>Storm</b>"),
+    (2, "closed", "close at 13:00"),
+    (3, "closed\nReason: Flood", "shut"),
+  ].map(((day, plain, shown)) => {
+    start = "Exchange: XNYS\nSerial: {day}\nDates: 2027-11-0{day}\nHours: "
+    enveloped(in_both_forms(start + plain, "<p>{start}{shown}</p>".replace("\n", "<br>")))
+  })
+
+  given(mails).expect_answer("calendar XNYS 2027-11-01 2027-11-04", 3, """
+    2027-11-01 Mon  closed  (notice 1)  Storm
+    2027-11-02 Tue  unknown  (notice 2 is in dispute)
+    2027-11-03 Wed  closed  (notice 3)  Flood
+    2027-11-04 Thu  09:30-16:00 America/New_York
+    """)
+}

@@ -1,6 +1,7 @@
 // Replies that quote a notice, and may correct it in prose.
 import extract/sample_mail {
-  archive_of, enveloped, forwarded, html_mail, html_part, in_both_forms, multipart, plain_mail,
+  archive_of, enveloped, forwarded, html_mail, html_part, in_both_forms, multipart, notice,
+  plain_mail,
 }
 import server/scenarios
 import ./desk { given }
@@ -105,5 +106,30 @@ test "a heading above a quotation that only the HTML marks doesn't make the noti
   text = "{Opening.heading.text}\n\n{original}\n\n{holiday}"
   page = each(copy text, "{text.replace(original, Quoting.cited.starts)}{Quoting.cited.ends}")
   body = in_both_forms(text.replace(original, "You wrote:"), "<pre>{page}</pre>")
+  expect archive_of([enveloped(body)]).without_notice.size == 1
+}
+
+test "check lists a reply that only quotes, then an unread file, and no other mail" with scenarios {
+  opening = Opening.heading.text
+  page = "<p>{opening}</p><blockquote type=\"cite\"><p>{holiday}</p></blockquote>"
+  pdf = "Content-Type: application/pdf; name=letter.pdf\n\n%PDF"
+  one_more_day = "Dates: 2027-11-29\nHours: closed\n\n-----Original Message-----\n\n{holiday}"
+  enclosed = forwarded("Subject: Notice 12\n\n{holiday}")
+  mails = [
+    enveloped(multipart("mixed", ["\n{holiday}", pdf])),
+    enveloped(in_both_forms("{opening}\n\nYou wrote:\n\n{holiday}", page.replace("\n", "<br>"))),
+    notice("XNYS", 13, one_more_day),
+    enveloped(multipart("mixed", ["\nFor your information.", enclosed])),
+  ]
+
+  given(mails).expect_answer("check 2027-11-01 2027-11-30", 0, """
+    no notice: box, mail 2 "Hi"
+    no notice: box, mail 1 "Hi", letter.pdf
+    nothing to settle
+    """)
+}
+
+test "a page that has only a notice's heading makes it count as quoted, even with no quotation" {
+  body = in_both_forms(holiday, "<p>Exchange: XNYS<br>Serial: 12</p>")
   expect archive_of([enveloped(body)]).without_notice.size == 1
 }

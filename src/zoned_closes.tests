@@ -8,10 +8,14 @@ import server/scenarios
 import ./cases { Fields, Format }
 import ./desk { given }
 
+fn moves_day(date: Str, zone: Str) -> Text {
+  "on {date}, the zone \"{zone}\" beside an early close would move the whole day. "
+    + "A change of zone needs Dates of its own"
+}
+
 test "a zone on an early close doesn't move the whole day" with scenarios {
   mail = notice("XNYS", 12, "Dates: 2027-11-26\nHours: close at 18:00\nTime zone: UTC")
-  problem = "on 2027-11-26, the zone \"UTC\" beside an early close would move the whole day. "
-    + "A change of zone needs Dates of its own"
+  problem = moves_day("2027-11-26", "UTC")
   flaw = "box, mail 1 \"Hi\": {problem}"
   given([mail]).expect_unreadable("status XNYS 2027-11-26T12:00-05:00", flaw)
   given([mail]).expect_answer("check", 3, "unreadable: {flaw}")
@@ -48,6 +52,31 @@ test "an early close may repeat its date's zone, or come with a week" with scena
     2027-11-24 Wed  09:30-12:00 America/Chicago  (notice 12)
     2027-11-25 Thu  09:30-11:00 America/Denver  (notice 12)
     2027-11-26 Fri  14:30-18:00 UTC  (notice 12)
+    """)
+}
+
+test "an early close's zone is judged on each date, by the notices that stand" with scenarios {
+  mails = [
+    notice("XNYS", 1, "Dates: 2027-11-01 onward\nZone: America/Chicago"),
+    notice("XNYS", 2, "Dates: 2027-11-22 to 2027-11-26\nZone: America/New_York"),
+    notice(
+      "XNYS",
+      3,
+      "Dates: 2027-11-18 to 2027-11-19\nHours: close at 13:00\nZone: America/Chicago",
+    ),
+    notice(
+      "XNYS",
+      4,
+      "Dates: 2027-11-19 to 2027-11-23\nHours: close at 12:00\nZone: America/Chicago",
+    ),
+    notice("XTKS", 1, "Dates: 2027-11-01 onward\nZone: Asia/Seoul"),
+    notice("XTKS", 2, "Dates: 2027-11-26\nHours: close at 11:00\nZone: Asia/Seoul"),
+    notice("XTKS", 3, "Withdraws: 1"),
+  ]
+
+  given(mails).expect_answer("check 2027-11-01 2027-11-30", 3, """
+    unreadable: box, mail 4 "Hi": {moves_day("2027-11-22", "America/Chicago")}
+    unreadable: box, mail 6 "Hi": {moves_day("2027-11-26", "Asia/Seoul")}
     """)
 }
 
