@@ -1,10 +1,8 @@
 // Finds the notices in plain text, where they're lines such as "Serial: 12" among the prose.
 import ./fields { Field, Finding, Label, means_withdrawal, read_notice, unreadable }
+import ./marks { has_strike, is_all_struck, is_lone_strike, is_value_end, without_strikes }
 import ./typos
-import ./values { strike_mark, tidy, tidy_spaces }
-
-// A line of just this stands where a value's cell ends. Unicode keeps it for such private uses.
-pub const value_end = "\u{fdd0}"
+import ./values { tidy, tidy_spaces }
 
 type Item =
   | field(Field)
@@ -16,7 +14,7 @@ fn Item.label(self) -> Label? {
 }
 
 fn Item.is_struck_reason(self) -> Bool {
-  self is :field(field) and field.label == :reason and field.value.contains(strike_mark)
+  self is :field(field) and field.label == :reason and has_strike(field.value)
 }
 
 // It has no value yet, and no cell has ended it.
@@ -115,7 +113,7 @@ fn looks_like_notice(items: [Item]) -> Bool {
 fn read_group(source: Str, items: [Item]) -> Finding {
   known = items.filter_map(item => if item is :field(field) { field } else { none })
   finding = read_notice(source, known.map(field => with_legible_identity(field)))
-  if known.any(field => field.label != :reason and field.value.contains(strike_mark)) {
+  if known.any(field => field.label != :reason and has_strike(field.value)) {
     return finding.spoiled(:struck_out)
   }
 
@@ -124,11 +122,8 @@ fn read_group(source: Str, items: [Item]) -> Finding {
 
 // A notice that's struck out whole still says which one it is, so a later one can replace it.
 fn with_legible_identity(field: Field) -> Field {
-  if field.label is not (:exchange | :serial) { return field }
-
-  legible = field.value.replace(strike_mark, "")
-  is_all_struck = field.value.count(strike_mark) >= legible.trim().size
-  if is_all_struck { Field { ..field, value: legible.trim() } } else { field }
+  if field.label is not (:exchange | :serial) or not is_all_struck(field.value) { return field }
+  Field { ..field, value: without_strikes(field.value).trim() }
 }
 
 // Returns why the lines around a notice's fields leave it in doubt, if they do.
@@ -188,7 +183,7 @@ fn paragraph_items(paragraph: [Line], take label_above: Item?) -> List<Item> {
   if label_above is some(item) { items.push(item) }
   for each_line in paragraph {
     line = each_line.text
-    if line == value_end {
+    if is_value_end(line) {
       if edit items.last() is some(:field(previous)) { previous.is_whole = true }
     } else if each_line.field is some(field) {
       given = if field.label == :reason { as_written(each_line) } else { field }
@@ -239,11 +234,11 @@ fn continues(field: Field, line: Str) -> Bool {
 
 pub fn parse_field(line: Str) -> Field? {
   (name, some(value)) = line.cut(':') else return none
-  legible: Text = if value.contains(strike_mark) { name.replace(strike_mark, "") } else { name }
+  legible: Text = if has_strike(value) { without_strikes(name) } else { name }
   Field {
     label: try Label.parse(legible),
     // A mark by itself is the colon's.
-    value: if value == strike_mark { "" } else { value.trim() },
+    value: if is_lone_strike(value) { "" } else { value.trim() },
     is_withdrawal: means_withdrawal(legible),
   }
 }

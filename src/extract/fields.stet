@@ -3,8 +3,9 @@ pub module
 
 import engine/hours { Minute, Week }
 import engine/notices { Day, Entry, HoursChange, Notice, Serial, date_of, last_day, normalize }
+import ./marks { has_strike }
 import ./reasons { Explanation }
-import ./values { Invalid, invalid, strike_mark }
+import ./values { Invalid, invalid }
 import ./weeks { parse_week }
 
 // `is_change` is true of those that say what happens on the dates above them.
@@ -183,7 +184,7 @@ type Section {
 
 // A reason that's blank, or has any struck-out text, counts as not given.
 fn Field.gives_reason(self) -> Bool {
-  @label == :reason and not @value.is_empty() and not @value.contains(strike_mark)
+  @label == :reason and not @value.is_empty() and not has_strike(@value)
 }
 
 // Returns the reasons above the first Dates, which serve each section that has none.

@@ -1,8 +1,8 @@
 // Turns an HTML body into the lines that a reader sees.
 import html
 import html/appearance { Style, StyleSheet }
-import ./rows { paragraph_edge }
-import ./values { strike_mark }
+import ./marks { add_paragraph_edge, struck_out }
+import ./rows
 
 pub fn to_text(page: Str, with_quotes: Bool = false) -> Text {
   tokens = html.tokens(page)
@@ -162,16 +162,6 @@ fn find_ends(tokens: [html.Token]) -> List<Size?> {
   ends
 }
 
-fn struck_out(words: Str) -> Text {
-  var marked = ""
-  for c in words.chars {
-    marked.push_char(c)
-    if not c.is_space() { marked.add(strike_mark) }
-  }
-
-  marked
-}
-
 fn add_break(edit text: Text, tag_name: Str) {
   match tag_name {
     // A footnote's number isn't part of the number before it.
@@ -184,7 +174,7 @@ fn add_break(edit text: Text, tag_name: Str) {
 
 fn end_paragraph(edit text: Text) {
   end_line(edit text)
-  text.add("{paragraph_edge}\n")
+  add_paragraph_edge(edit text)
 }
 
 fn end_line(edit text: Text) {

@@ -1,10 +1,8 @@
 // Lays out a table's row of labels and values as plain text would have it, whatever its cells hold.
-import ./body { parse_field, value_end }
+import ./body { parse_field }
+import ./marks { add_value_end, is_paragraph_edge, is_value_end, without_strikes }
 import ./typos
-import ./values { strike_mark, tidy }
-
-// This ends the blank line that's only there to part paragraphs.
-pub const paragraph_edge = "\u{c}"
+import ./values { tidy }
 
 // `words` are on one line, and have no strike marks.
 type Cell { text: Str, words: Text }
@@ -20,7 +18,9 @@ pub fn as_lines(row: [Str]) -> Text? {
     cell = cells[at]
     value = if is_label(cells, at) { value_beside(cells, at) } else { [] }
     if not value.is_empty() {
-      lines.push("{tidy(cell.text)} {value.map(each => each.unbroken()).join(" ")}\n{value_end}")
+      var field = "{tidy(cell.text)} {value.map(each => each.unbroken()).join(" ")}"
+      add_value_end(edit field)
+      lines.push(field)
       has_value = true
     } else if not cell.words.is_blank() {
       lines.push(if cell.holds_field() { cell.text } else { cell.unbroken() })
@@ -46,7 +46,7 @@ fn may_be_label(text: Str) -> Bool {
   typos.is_bare_label(words) or typos.is_like_label(words)
 }
 
-fn words_of(text: Str) -> Text { tidy(text.replace(strike_mark, "")) }
+fn words_of(text: Str) -> Text { tidy(without_strikes(text)) }
 
 // A label may have lost its colon, but at the end of a row such a word is likelier to be a value.
 fn is_label(cells: [Cell], at: Size) -> Bool {
@@ -78,17 +78,16 @@ fn Cell.holds_field(self) -> Bool {
 // fields of its own, they may be a signature's, so a blank line that's shown still ends a value.
 fn Cell.unbroken(self) -> Text {
   has_fields = @holds_field()
-  var lines = List<Str>(), is_ended = false
+  var kept = "", is_ended = false
   for line in @text.lines() {
-    if line.is_blank() or line == value_end {
-      if has_fields and not lines.is_empty() and not line.ends_with(paragraph_edge) {
-        is_ended = true
-      }
+    if line.is_blank() or is_value_end(line) {
+      if has_fields and not kept.is_empty() and not is_paragraph_edge(line) { is_ended = true }
     } else {
-      if replace(edit is_ended, false) { lines.push(value_end) }
-      lines.push(line)
+      if replace(edit is_ended, false) { add_value_end(edit kept) }
+      if not kept.is_empty() { kept.push('\n') }
+      kept.add(line)
     }
   }
 
-  lines.join("\n")
+  kept
 }

@@ -18,9 +18,6 @@ pub fn tidy(text: Str) -> Text { tidy_spaces(text.replace("\u{2013}", "-")) }
 // A reason is shown and not parsed, so it keeps its dashes.
 pub fn tidy_spaces(text: Str) -> Text { unicode.words(text.replace("\u{feff}", "")).join(" ") }
 
-// In text, this follows each character that's struck out. No value can be read with it in.
-pub const strike_mark = "\u{336}"
-
 // Codes are compared without regard to case.
 pub fn parse_exchange(text: Str) -> Text fails Invalid {
   is_code = not text.is_empty()
