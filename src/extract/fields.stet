@@ -38,8 +38,7 @@ pub data Field {
   label: Label,
   value: Text,
   is_withdrawal: Bool = false,
-  is_whole: Bool = false,   // its value ended with a table's cell, so no line continues it
-  is_quoted: Bool = false,  // it's below the line with which a reply quotes earlier mail
+  is_whole: Bool = false,  // its value ended with a table's cell, so no line continues it
 }
 
 pub type Flaw = changes_nothing | replaces_without_dates | struck_out | invalid(Text)

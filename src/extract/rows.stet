@@ -1,5 +1,5 @@
 // Lays out a table's row of labels and values as plain text would have it, whatever its cells hold.
-import ./body { parse_field }
+import ./lines { parse_field }
 import ./marks { add_value_end, is_paragraph_edge, is_value_end, without_strikes }
 import ./typos
 import ./values { tidy }
@@ -13,23 +13,23 @@ pub fn as_lines(row: [Str]) -> Text? {
   if not row[..row.size - 1].any(text => may_be_label(text)) { return none }
 
   cells = row.map(text => Cell { text, words: words_of(text) })
-  var lines = List<Text>(), at = 0, has_value = false
+  var written = List<Text>(), at = 0, has_value = false
   while at < cells.size {
     cell = cells[at]
     value = if is_label(cells, at) { value_beside(cells, at) } else { [] }
     if not value.is_empty() {
       var field = "{tidy(cell.text)} {value.map(each => each.unbroken()).join(" ")}"
       add_value_end(edit field)
-      lines.push(field)
+      written.push(field)
       has_value = true
     } else if not cell.words.is_blank() {
-      lines.push(if cell.holds_field() { cell.text } else { cell.unbroken() })
+      written.push(if cell.holds_field() { cell.text } else { cell.unbroken() })
     }
 
     at += 1 + value.size
   }
 
-  if has_value { "{lines.join("\n")}\n" } else { none }
+  if has_value { "{written.join("\n")}\n" } else { none }
 }
 
 // Most rows are only there for layout, and a cell may hold a whole page, so this stops early.
