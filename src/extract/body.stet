@@ -1,14 +1,9 @@
 // Finds the notices in plain text, where they're lines such as "Serial: 12" among the prose.
 import ./fields { Field, Finding, Label, read_notice, unreadable }
+import ./items { Item, items_of }
 import ./lines { Line, by_notice }
-import ./marks { has_strike, is_all_struck, is_value_end, without_strikes }
+import ./marks { has_strike, is_all_struck, without_strikes }
 import ./typos
-import ./values { tidy_spaces }
-
-type Item =
-  | field(Field)
-  | stray(Text)  // it isn't a field, but dropping it might change the notice
-  | prose(Text)
 
 pub fn read_text(source: Str, text: Str) -> List<Finding> {
   var notices = by_notice(text)
@@ -18,14 +13,7 @@ pub fn read_text(source: Str, text: Str) -> List<Finding> {
     return [Finding { ..unclear, is_quoted: is_quoted(notices[0]) }]
   }
 
-  notices.map(notice => {
-    items = items_of(notice)
-    Finding {
-      ..read_items(source, items),
-      has_struck_reason: items.any(item => item.is_struck_reason()),
-      is_quoted: is_quoted(notice),
-    }
-  })
+  notices.map(notice => read_lines(source, notice))
 }
 
 // A reason changes nothing but the end of a calendar line, so it's left out of these.
@@ -35,10 +23,6 @@ fn labels_of(notice: [Line]) -> List<Label> {
 
 fn is_quoted(notice: [Line]) -> Bool {
   notice.all(line => line.is_quoted or line.field?.label is none | some(:reason))
-}
-
-fn Item.is_struck_reason(self) -> Bool {
-  self is :field(field) and field.label == :reason and has_strike(field.value)
 }
 
 // If a field comes before the first notice's exchange, the same field after it may be the next
@@ -55,14 +39,18 @@ fn looks_like_notice(labels: [Label]) -> Bool {
     or (labels.has(:dates) and labels.any(label => label.is_change))
 }
 
-fn read_items(source: Str, items: [Item]) -> Finding {
-  known = items.filter_map(item => if item is :field(field) { field } else { none })
-  finding = read_notice(source, known.map(field => with_legible_identity(field)))
-  if known.any(field => field.label != :reason and has_strike(field.value)) {
-    return finding.spoiled(:struck_out)
+fn read_lines(source: Str, notice: [Line]) -> Finding {
+  items = items_of(notice)
+  given = items.filter_map(item => if item is :field(field) { field } else { none })
+  struck = given.filter_map(field => if has_strike(field.value) { field.label } else { none })
+  var finding = read_notice(source, given.map(field => with_legible_identity(field)))
+  if struck.any(label => label != :reason) {
+    finding = finding.spoiled(:struck_out)
+  } else if first_doubt(items) is some(doubt) {
+    finding = finding.spoiled(:invalid(doubt))
   }
 
-  finding.spoiled(:invalid(first_doubt(items) else return finding))
+  Finding { ..finding, has_struck_reason: struck.has(:reason), is_quoted: is_quoted(notice) }
 }
 
 // A notice that's struck out whole still says which one it is, so a later one can replace it.
@@ -79,14 +67,6 @@ fn first_doubt(items: [Item]) -> Text? {
       :stray(line) => return unlabeled(line)
       :prose(line) => {
         if items.get(at + 1) is some(:prose(next)) and typos.may_be_change(line, next) {
-          return unlabeled(line)
-        }
-
-        // A value may run on into the next row, beside a blank cell or a merged one.
-        if at > 0
-            and items[at - 1] is :field(above)
-            and above.is_whole
-            and typos.suits(above.label, line) {
           return unlabeled(line)
         }
 
@@ -108,64 +88,3 @@ fn first_doubt(items: [Item]) -> Text? {
 }
 
 fn unlabeled(line: Str) -> Text { "the line \"{line}\" has no known label" }
-
-fn items_of(notice: [Line]) -> List<Item> {
-  var items = List<Item>(), start = 0
-  for at in 1..=notice.size {
-    if at == notice.size or notice[at].spacing == :new_paragraph {
-      items.append(paragraph_items(notice[replace(edit start, at)..at]))
-    }
-  }
-
-  items
-}
-
-// Any other line that comes straight after a field continues it, or else is a stray. So a list that
-// was wrapped is read whole, and a misspelled label spoils the notice rather than being dropped.
-fn paragraph_items(paragraph: [Line]) -> List<Item> {
-  var items = List<Item>()
-  for each_line in paragraph {
-    line = each_line.text
-    if is_value_end(line) {
-      if edit items.last() is some(:field(previous)) { previous.is_whole = true }
-    } else if each_line.field is some(field) {
-      items.push(:field(field))
-    } else if edit items.last() is some(:field(previous)) and not is_prose_after(previous, line) {
-      if not continues(previous, line) {
-        items.push(:stray(line))
-      } else if not previous.is_whole {
-        if not previous.value.is_empty() { previous.value.push(' ') }
-        previous.value.add(
-          if previous.label == :reason { tidy_spaces(each_line.raw) } else { line }
-        )
-      } else if previous.label != :reason {
-        items.push(:stray(line))
-      }
-    } else {
-      // A line such as "Date: 2027-01-04" is usually just the letter's date.
-      is_prose = typos.intended_label(line) is none | some(:dates)
-      items.push(if is_prose { :prose(line) } else { :stray(line) })
-    }
-  }
-
-  items
-}
-
-// Mere words may follow a value's cell with no blank line between, as a table's closing row does.
-fn is_prose_after(field: Field, line: Str) -> Bool {
-  field.is_whole
-    and continues(field, line)
-    and not typos.has_label(line)
-    and (field.label == :reason or not typos.may_be_value(line))
-}
-
-fn continues(field: Field, line: Str) -> Bool {
-  match field.label {
-    // A reason isn't parsed, so nothing later would notice a field that was lost in it.
-    :reason => not typos.may_be_field(line) and typos.intended_label(line) is none
-
-    // A serial never wraps, and has to stay readable for the notice to be replaced.
-    :serial => field.value.is_empty()
-    :exchange | :replaces | :dates | :week | :hours | :zone => not typos.has_label(line)
-  }
-}

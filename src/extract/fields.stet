@@ -34,12 +34,7 @@ pub fn means_withdrawal(label: Str) -> Bool {
   ["withdraws", "cancels"].any(word => label.trim().equals_no_case_ascii(word))
 }
 
-pub data Field {
-  label: Label,
-  value: Text,
-  is_withdrawal: Bool = false,
-  is_whole: Bool = false,  // its value ended with a table's cell, so no line continues it
-}
+pub data Field { label: Label, value: Text, is_withdrawal: Bool = false }
 
 pub type Flaw = changes_nothing | replaces_without_dates | struck_out | invalid(Text)
 
