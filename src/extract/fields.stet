@@ -79,6 +79,18 @@ pub fn Finding.spoiled(self, flaw: Flaw) -> Finding {
   Finding { source: @source, exchange: @exchange, notice: heading, flaw, is_quoted: @is_quoted }
 }
 
+// An exchange and a serial, and no more.
+pub fn Finding.is_bare_heading(self) -> Bool { @flaw == :changes_nothing }
+
+// It names earlier notices, under any of the labels for that, and says no more.
+pub fn Finding.is_dateless(self) -> Bool {
+  @flaw is none | some(:replaces_without_dates)
+    and @notice is some(notice)
+    and not notice.has_changes()
+}
+
+pub fn Finding.has_changes(self) -> Bool { @notice?.has_changes() else false }
+
 pub fn Finding.without_reasons(self) -> Finding {
   Finding { ..self, explanations: [], has_struck_reason: false }
 }

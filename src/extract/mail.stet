@@ -1,9 +1,9 @@
 // Finds the notices in one mail: in its body, its attachments, and any mail that it forwards.
-import engine/notices { Serial }
 import extra/mime { Part }
 import ./body { read_text }
 import ./fields { Finding, Flaw, unreadable }
 import ./html_text
+import ./reconcile { merge_forms, without_bare_headings, without_cover_notes }
 import ./sheet { read_sheet }
 
 const limits = mime.Limits {}
@@ -24,38 +24,9 @@ pub fn read_mail(source: Str, bytes: [u8]) -> Contents {
 
   flaw = Flaw.invalid("it gives no dates, which may be in an attachment that can't be read")
   Contents {
-    findings: findings.map(each => if is_dateless(each) { each.spoiled(flaw) } else { each }),
+    findings: findings.map(each => if each.is_dateless() { each.spoiled(flaw) } else { each }),
     unread,
   }
-}
-
-// It names earlier notices, under any of the labels for that, and says no more.
-fn is_dateless(finding: Finding) -> Bool {
-  finding.flaw is none | some(:replaces_without_dates)
-    and finding.notice is some(notice)
-    and not notice.has_changes()
-}
-
-fn identity(finding: Finding) -> (Text?, Int?) { (finding.exchange, finding.notice?.serial) }
-
-// An exchange and a serial by themselves just announce the notice that comes with them.
-fn without_bare_headings(found: [Finding]) -> List<Finding> {
-  announced =
-    Set.of(found.filter(each => each.flaw != :changes_nothing).map(each => identity(each)))
-  found.filter(each => each.flaw != :changes_nothing or not announced.has(identity(each)))
-}
-
-// A body often gives just the exchange, serial and replacements of a notice that says more
-// elsewhere in its message. That isn't a second version, even if the rest can't be read.
-fn without_cover_notes(in_body: [Finding], elsewhere: [Finding]) -> List<Finding> {
-  headings = Set.of(elsewhere.filter(each => not is_dateless(each)).map(each => heading(each)))
-  in_body.filter(each => not (is_dateless(each) and headings.has(heading(each))))
-}
-
-fn has_changes(finding: Finding) -> Bool { finding.notice?.has_changes() else false }
-
-fn heading(finding: Finding) -> ((Text?, Int?), List<Serial>?) {
-  (identity(finding), finding.notice?.replaces)
 }
 
 fn read_encoded(source: Str, bytes: [u8], depth: Size, edit unread: List<Text>) -> List<Finding> {
@@ -92,76 +63,21 @@ const decorations: [Str; 5] = [
   "text/x-vcard",
 ]
 
-// A body usually comes in plain text and in HTML, and either may say what the other doesn't.
 fn read_body(source: Str, message: Part) -> List<Finding> {
   (plain_pieces, html_pieces) = (pieces_of(message, "text/plain"), pieces_of(message, "text/html"))
   plain = read_pieces(source, plain_pieces)
   if plain_pieces.map(part => part.start) == html_pieces.map(part => part.start) { return plain }
 
   in_html = read_pieces(source, html_pieces)
-  added = only_in_html(plain, in_html)
-  var findings =
-    without_cover_notes(with_reasons_of(in_html, plain), added) + without_cover_notes(added, plain)
 
-  // A mail program may mark its quotation in just one of the two. The page's is left unread if
-  // there's so much as a heading outside it.
-  var quoted = only_quoted(plain).union(only_quoted(in_html))
-  if not in_html.is_empty() and in_html.all(each => each.flaw == :changes_nothing) {
-    quoted.add_all(only_quoted(read_quotation(source, html_pieces)))
-  }
-
-  for edit finding in findings {
-    if quoted.has(identity(finding)) { finding.is_quoted = true }
-  }
-
-  findings
-}
-
-// Returns which notices a text quotes and doesn't also give itself, by more than a heading.
-fn only_quoted(found: [Finding]) -> Set<(Text?, Int?)> {
-  own = found.filter(each => not each.is_quoted and each.flaw != :changes_nothing)
-  quoted = found.filter(each => each.is_quoted)
-  Set.of(quoted.map(each => identity(each))).difference(Set.of(own.map(each => identity(each))))
-}
-
-// Plain text can't show that a reason is struck out, and may render the same one differently. So if
-// the page has reasons for a notice, they take the place of the plain text's.
-fn with_reasons_of(in_html: [Finding], plain: [Finding]) -> List<Finding> {
-  var shown = in_html
-    .filter(each => each.has_struck_reason or not each.explanations.is_empty())
-    .group_by(each => identity(each))
-
-  var findings = copy plain
-  for edit finding in findings {
-    if not has_changes(finding) { continue }
-    edit twins = shown.get(identity(finding)) else continue
-
-    // If the text repeats the notice, it's enough for one copy to have them.
-    finding.explanations = replace(edit twins, []).flat_map(twin => twin.explanations)
-  }
-
-  findings
+  // The page's quotation is left unread if there's so much as a heading outside it.
+  is_heading = not in_html.is_empty() and in_html.all(each => each.is_bare_heading())
+  merge_forms(plain, in_html, if is_heading { read_quotation(source, html_pieces) } else { [] })
 }
 
 // Text that has a name is read with the attachments.
 fn pieces_of(message: Part, prefer: Str) -> List<Part> {
   message.body_parts(prefer).filter(part => part.headers.file_name() is none)
-}
-
-// A page's layout may garble a notice that's whole in the plain text, so that isn't held against
-// it.
-fn only_in_html(plain: [Finding], in_html: [Finding]) -> List<Finding> {
-  repeats = Set.of(plain.map(each => substance(each)))
-  whole = Set.of(plain.filter(each => has_changes(each)).map(each => identity(each)))
-  in_html.filter(each => {
-    is_garbled = each.flaw is some(:invalid(_))
-      and if each.notice is none { not whole.is_empty() } else { whole.has(identity(each)) }
-    not is_garbled and not repeats.has(substance(each))
-  })
-}
-
-fn substance(finding: Finding) -> Finding {
-  Finding { ..finding.without_reasons(), is_quoted: false }
 }
 
 // Reads the pieces of one text, which pictures or files may come between.
