@@ -3,7 +3,7 @@ import extra/mime { Part }
 import ./body { read_text }
 import ./fields { Finding, Flaw, unreadable }
 import ./html_text
-import ./reconcile { merge_forms, without_bare_headings, without_cover_notes }
+import ./reconcile { Reading, merge_forms, without_bare_headings, without_cover_notes }
 import ./sheet { read_sheet }
 
 const limits = mime.Limits {}
@@ -65,14 +65,11 @@ const decorations: [Str; 5] = [
 
 fn read_body(source: Str, message: Part) -> List<Finding> {
   (plain_pieces, html_pieces) = (pieces_of(message, "text/plain"), pieces_of(message, "text/html"))
-  plain = read_pieces(source, plain_pieces)
+  plain = findings_of(source, plain_pieces)
   if plain_pieces.map(part => part.start) == html_pieces.map(part => part.start) { return plain }
 
-  in_html = read_pieces(source, html_pieces)
-
-  // The page's quotation is left unread if there's so much as a heading outside it.
-  is_heading = not in_html.is_empty() and in_html.all(each => each.is_bare_heading())
-  merge_forms(plain, in_html, if is_heading { read_quotation(source, html_pieces) } else { [] })
+  // A heading in the page may just announce what it quotes, which the plain text may not mark.
+  merge_forms(plain, read_pieces(source, html_pieces, each => not each.is_bare_heading()))
 }
 
 // Text that has a name is read with the attachments.
@@ -80,23 +77,23 @@ fn pieces_of(message: Part, prefer: Str) -> List<Part> {
   message.body_parts(prefer).filter(part => part.headers.file_name() is none)
 }
 
-// Reads the pieces of one text, which pictures or files may come between.
-fn read_pieces(source: Str, pieces: [Part]) -> List<Finding> {
+fn findings_of(source: Str, pieces: [Part]) -> List<Finding> {
+  read_pieces(source, pieces, _ => true).findings()
+}
+
+// Reads the pieces of one text, which pictures or files may come between. Its HTML quotations are
+// read only if no finding outside them `is_enough`.
+fn read_pieces(source: Str, pieces: [Part], is_enough: fn(Finding) -> Bool) -> Reading {
   for part in pieces {
-    _ = part.decoded_body_strict() catch e { return [damaged(source, e.message)] }
+    _ = part.decoded_body_strict() catch e { return Reading { own: [damaged(source, e.message)] } }
   }
 
   own = read_text(source, joined(pieces, with_quotes: false))
-  if not own.is_empty() or not pieces.any(part => kind_of(part) == :html) { return own }
+  if own.any(is_enough) { return Reading { own } }
 
-  // Some mail programs forward a message by quoting it.
-  read_quotation(source, pieces)
-}
-
-// Reads HTML that has no notice outside its quotations.
-fn read_quotation(source: Str, pieces: [Part]) -> List<Finding> {
-  found = read_text(source, joined(pieces, with_quotes: true))
-  found.map(each => Finding { ..each, is_quoted: true })
+  has_html = pieces.any(part => kind_of(part) == :html)
+  all = if has_html { read_text(source, joined(pieces, with_quotes: true)) } else { copy own }
+  Reading { own, with_quotations: all.map(each => Finding { ..each, is_quoted: true }) }
 }
 
 fn joined(pieces: [Part], with_quotes: Bool) -> Text {
@@ -135,7 +132,7 @@ fn read_part(source: Str, part: Part, depth: Size, edit unread: List<Text>) -> L
 
   // A wrong charset is forgiven: values are ASCII, so one that's garbled is refused later.
   match kind {
-    :text | :html => read_pieces(source, [part])
+    :text | :html => findings_of(source, [part])
     :sheet => read_sheet(source, part.text_lossy())
     :mail => read_encoded(source, bytes, depth + 1, edit unread)
   }

@@ -34,14 +34,24 @@ pub fn without_cover_notes(in_body: [Finding], elsewhere: [Finding]) -> List<Fin
   in_body.filter(each => not (each.is_dateless() and headings.has(heading_of(each))))
 }
 
+// What one text was found to hold. `with_quotations` is empty unless it had to be read again with
+// its HTML quotations, and all that's found that way counts as quoted.
+pub data Reading { own: List<Finding>, with_quotations: List<Finding> = [] }
+
+// Some mail programs forward a message by quoting it.
+pub fn Reading.findings(take self) -> List<Finding> {
+  if @own.is_empty() { @with_quotations } else { @own }
+}
+
 // A body usually comes in plain text and in HTML, and either may say what the other doesn't.
-pub fn merge_forms(plain: [Finding], in_html: [Finding], in_quotation: [Finding]) -> List<Finding> {
+pub fn merge_forms(plain: [Finding], take page: Reading) -> List<Finding> {
+  // A mail program may mark its quotation in just one of the two.
+  quoted = only_quoted(plain).union(only_quoted(page.own)).union(only_quoted(page.with_quotations))
+
+  in_html = page.findings()
   added = only_in_html(plain, in_html)
   var findings =
     without_cover_notes(with_reasons_of(in_html, plain), added) + without_cover_notes(added, plain)
-
-  // A mail program may mark its quotation in just one of the two.
-  quoted = only_quoted(plain).union(only_quoted(in_html)).union(only_quoted(in_quotation))
   for edit finding in findings {
     if quoted.has(id_of(finding)) { finding.is_quoted = true }
   }
