@@ -3,36 +3,11 @@ pub module
 
 import engine/hours { Minute, Week }
 import engine/notices { Day, Entry, HoursChange, Notice, Serial, date_of, last_day, normalize }
+import ./labels { Label }
 import ./marks { has_strike }
 import ./reasons { Explanation }
 import ./values { Invalid, invalid }
 import ./weeks { parse_week }
-
-// `is_change` is true of those that say what happens on the dates above them.
-pub table Label | words: Str     | is_change: Bool {
-  exchange      | "exchange"     | false
-  serial        | "serial"       | false
-  replaces      | "replaces"     | false
-  dates         | "dates"        | false
-  week          | "weekly hours" | true
-  hours         | "hours"        | true
-  zone          | "zone"         | true
-  reason        | "reason"       | false
-}
-
-pub fn Label.parse(text: Str) -> Label? {
-  name = text.trim().lower_ascii()
-  match name {
-    "supersedes" | "withdraws" | "cancels" => :replaces
-    "time zone" | "timezone" => :zone
-    else => Label.all.first_where(label => label.words == name)
-  }
-}
-
-// Of the four labels for `replaces`, only these say that nothing takes the earlier notice's place.
-pub fn means_withdrawal(label: Str) -> Bool {
-  ["withdraws", "cancels"].any(word => label.trim().equals_no_case_ascii(word))
-}
 
 pub data Field { label: Label, value: Text, is_withdrawal: Bool = false }
 

@@ -1,5 +1,6 @@
 // Splits a text into lines, and says which paragraph and which notice each is in.
-import ./fields { Field, Label, means_withdrawal }
+import ./fields { Field }
+import ./labels { Label, find_spelling }
 import ./marks { has_strike, is_lone_strike, without_strikes }
 import ./values { tidy, tidy_spaces }
 
@@ -59,11 +60,12 @@ fn lines_of(text: Str) -> List<Line> {
 pub fn parse_field(line: Str) -> Field? {
   (name, some(value)) = line.cut(':') else return none
   legible: Text = if has_strike(value) { without_strikes(name) } else { name }
+  spelling = try find_spelling(legible)
   Field {
-    label: try Label.parse(legible),
+    label: spelling.label,
     // A mark by itself is the colon's.
     value: if is_lone_strike(value) { "" } else { value.trim() },
-    is_withdrawal: means_withdrawal(legible),
+    is_withdrawal: spelling.is_withdrawal,
   }
 }
 

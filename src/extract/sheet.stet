@@ -1,7 +1,8 @@
 // Reads a CSV notice sheet. Its columns are named as a notice's fields are, and the rows that share
 // an exchange and a serial make up one notice.
 import csv
-import ./fields { Field, Finding, Label, means_withdrawal, read_notice, unreadable }
+import ./fields { Field, Finding, read_notice, unreadable }
+import ./labels { Label, find_spelling }
 import ./values { tidy, tidy_spaces }
 
 pub fn read_sheet(source: Str, text: Str) -> List<Finding> {
@@ -47,7 +48,7 @@ fn is_notice_sheet(text: Str) -> Bool {
 const separators = ascii_set(",;\t|")
 
 fn group_rows(edit reader: csv.Reader, labels: [Label?]) -> List<List<Field>> {
-  withdraws = reader.names.any(name => means_withdrawal(tidy(name)))
+  withdraws = reader.names.any(name => find_spelling(tidy(name))?.is_withdrawal == true)
   var notices = Map<(Text, Int?), List<Field>>()
   while reader.next() {
     cells = List.filled_by(labels.size, i => {

@@ -1,5 +1,5 @@
 // Spots a line that was probably meant as a field, so that it isn't passed over as prose.
-import ./fields { Label }
+import ./labels { Label, spellings }
 import ./values
 import ./weeks
 
@@ -110,18 +110,12 @@ fn cut_first_word(line: Str) -> (Str, Str) {
 
 const punctuation = ascii_set(" -=;.#")
 
-// Exchange and Serial aren't looked for, since a notice that lacks either is refused anyway.
-const spellings: [(Str, Label); 9] = [
-  ("replaces", :replaces),
-  ("supersedes", :replaces),
-  ("withdraws", :replaces),
-  ("cancels", :replaces),
-  ("dates", :dates),
-  ("weeklyhours", :week),
-  ("hours", :hours),
-  ("zone", :zone),
-  ("timezone", :zone),
-]
+// The letters of each spelling that's looked for. A notice that lacks its exchange or its serial is
+// refused anyway, and one that lacks a reason has the same hours.
+const sought: Map<Text, Label> = Map.of(
+  spellings.filter(each => each.label is not (:exchange | :serial | :reason)),
+  each => (each.words.replace(" ", ""), each.label),
+)
 
 const stem_size = "cancel".size
 
@@ -129,7 +123,7 @@ const stem_size = "cancel".size
 // in "Cancelled" or "Replacement for".
 fn resembled(name: Str) -> Label? {
   letters = name.lower_ascii().bytes.filter(b => b.is_letter())
-  for (word, label) in spellings {
+  for word, label in sought {
     if label == :replaces and letters.starts_with(word.first_bytes(stem_size)) { return label }
     if is_within(letters, word, word.size / 4) { return label }
   }
