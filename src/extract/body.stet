@@ -1,7 +1,7 @@
 // Finds the notices in plain text, where they're lines such as "Serial: 12" among the prose.
-import ./fields { Field, Finding, read_notice, unreadable }
+import ./fields { Finding, read_notice, unreadable }
 import ./items { Item, items_of }
-import ./labels { Label }
+import ./labels { Field, Label }
 import ./lines { Line, by_notice }
 import ./marks { has_strike, is_all_struck, without_strikes }
 import ./typos

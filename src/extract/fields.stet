@@ -1,15 +1,12 @@
 // Builds a notice from its labeled fields, whether they came from a body or from a sheet.
 pub module
 
-import engine/hours { Minute, Week }
-import engine/notices { Day, Entry, HoursChange, Notice, Serial, date_of, last_day, normalize }
-import ./labels { Label }
-import ./marks { has_strike }
+import engine/hours { Minute }
+import engine/notices { Day, Entry, Notice, Serial, date_of, normalize }
+import ./labels { Field, Label }
 import ./reasons { Explanation }
+import ./sections { entries_of, explanations_of, hours_entries, open_ended_from, parse_sections }
 import ./values { Invalid, invalid }
-import ./weeks { parse_week }
-
-pub data Field { label: Label, value: Text, is_withdrawal: Bool = false }
 
 pub type Flaw = changes_nothing | replaces_without_dates | struck_out | invalid(Text)
 
@@ -95,22 +92,8 @@ pub fn read_notice(source: Str, fields: [Field]) -> Finding {
     return Finding { source, exchange, notice: heading, flaw: :invalid(reason) }
   }
 
-  Changes { notice, unmarked_closes, zoned_closes, open_ended_from, explanations } = with_changes(
-    heading, fields,
-  ) catch e {
-    return Finding { source, exchange, notice: heading, flaw: :invalid(e.reason) }
-  }
-
-  flaw = if notice.has_changes() { none } else { flaw_without_dates(fields) }
-  Finding {
-    source,
-    exchange,
-    notice,
-    flaw,
-    unmarked_closes,
-    zoned_closes,
-    open_ended_from,
-    explanations,
+  with_changes(source, exchange, heading, fields) catch e {
+    Finding { source, exchange, notice: heading, flaw: :invalid(e.reason) }
   }
 }
 
@@ -154,161 +137,29 @@ fn parse_replaces(serial: Serial, text: Str) -> List<Serial> fails Invalid {
   named
 }
 
-// A Dates field, and the Weekly hours, Hours, Zone and reasons that follow it.
-type Section {
-  dates: Text,
-  week: Text? = none,
-  hours: Text? = none,
-  zone: Text? = none,
-  reasons: List<Text> = [],
-}
-
-// A reason that's blank, or has any struck-out text, counts as not given.
-fn Field.gives_reason(self) -> Bool {
-  @label == :reason and not @value.is_empty() and not has_strike(@value)
-}
-
-// Returns the reasons above the first Dates, which serve each section that has none.
-fn opening_reasons(fields: [Field]) -> List<Text> {
-  end = fields.find_where(field => field.label == :dates) else fields.size
-  fields[..end].filter(field => field.gives_reason()).map(field => field.value)
-}
-
-fn sections_of(fields: [Field]) -> List<Section> fails Invalid {
-  var sections = List<Section>()
-  for field in fields {
-    if field.label == :dates { sections.push(Section { dates: field.value }) }
-    if field.gives_reason() and edit sections.last() is some(above) {
-      above.reasons.push(field.value)
-    }
-
-    if not field.label.is_change { continue }
-
-    no_dates = invalid("the {field.label.words} \"{field.value}\" must follow dates of its own")
-    edit section = sections.last() else fail no_dates
-    edit slot = match field.label {
-      :week => section.week
-      :hours => section.hours
-      else => section.zone
-    }
-
-    if slot is not none { fail no_dates }
-    slot = field.value
+// Adds what the fields say about dates to the `heading`, which has the serial and what it replaces.
+fn with_changes(source: Str, exchange: Str, heading: Notice, fields: [Field]) -> Finding
+    fails Invalid {
+  sections = parse_sections(fields)
+  notice = Notice {
+    ..heading,
+    weeks: consistent(entries_of(sections, section => section.week)),
+    hours: consistent(hours_entries(sections)),
+    zones: consistent(entries_of(sections, section => section.zone)),
   }
 
-  sections
-}
-
-// The notice itself doesn't keep its wording: "24:00" and "00:00(+1)" are one Minute, and its
-// ranges are split and joined.
-type Changes {
-  notice: Notice,
-  unmarked_closes: List<Entry<Minute>>,
-  zoned_closes: List<Entry<Text>>,
-  open_ended_from: Day?,
-  explanations: List<Explanation>,
-}
-
-fn with_changes(heading: Notice, fields: [Field]) -> Changes fails Invalid {
-  var hours = List<Entry<HoursChange>>(), zones = List<Entry<Text>>()
-  var weeks = List<Entry<Week>>(), unmarked = List<Entry<Minute>>(), onward = List<Day>()
-  var zoned = List<Entry<Text>>(), explanations = List<Explanation>()
-  var opening = Explanation { dates: [], reasons: opening_reasons(fields) }
-  for section in sections_of(fields) {
-    ranges = values.parse_dates(section.dates)
-    if section.week is none and section.hours is none and section.zone is none {
-      fail invalid("it gives no hours or zone for {section.dates}")
-    }
-
-    if section.week is some(text) {
-      change = parse_week(text)
-      weeks.append(ranges.map(range => entry_for(range, change)))
-    }
-
-    if section.hours is some(text) {
-      change = values.parse_hours_change(text)
-      hours.append(ranges.map(range => hours_entry(range, change)))
-      if change is :early_close(cutoff) and not values.has_day_mark(text) {
-        unmarked.append(ranges.map(range => entry_for(range, cutoff)))
-      }
-
-      if change is :early_close(_) and section.week is none and section.zone is some(name) {
-        zoned.append(ranges.map(range => entry_for(range, name)))
-      }
-
-      if change is :special(_) {
-        onward.append(ranges.filter(range => range.last == last_day).map(range => range.first))
-      }
-
-      if section.reasons.is_empty() {
-        opening.dates.extend(ranges)
-      } else {
-        explanations.push(Explanation { dates: ranges, reasons: section.reasons })
-      }
-    }
-
-    if section.zone is some(text) {
-      change = values.parse_zone(text)
-      zones.append(ranges.map(range => entry_for(range, change)))
-    }
-  }
-
-  if not opening.reasons.is_empty() and not opening.dates.is_empty() {
-    explanations.insert(0, opening)
-  }
-
-  {
-    notice = Notice {
-      ..heading,
-      weeks: normalize(weeks),
-      hours: normalize(without_repeats(hours)),
-      zones: normalize(zones),
-    }
-
-    Changes {
-      notice,
-      unmarked_closes: normalize(unmarked),
-      zoned_closes: normalize(zoned),
-      open_ended_from: onward.min(),
-      explanations,
-    }
-  } catch e {
-    fail invalid("it contradicts itself about {date_of(e.day)}")
+  Finding {
+    source,
+    exchange,
+    flaw: if notice.has_changes() { none } else { flaw_without_dates(fields) },
+    notice,
+    unmarked_closes: consistent(entries_of(sections, section => section.unmarked_close())),
+    zoned_closes: consistent(entries_of(sections, section => section.zone_of_close())),
+    open_ended_from: open_ended_from(sections),
+    explanations: explanations_of(fields, sections),
   }
 }
 
-// Only a date that's named by itself can open a day off.
-fn hours_entry(range: values.DateRange, given: HoursChange) -> Entry<HoursChange> {
-  change = match given {
-    :special(hours) if range.first < range.last => HoursChange.special_on_trading_days(hours)
-    else => given
-  }
-
-  entry_for(range, change)
-}
-
-fn entry_for<T>(range: values.DateRange, take change: T) -> Entry<T> {
-  Entry { first: range.first, last: range.last, change }
-}
-
-// A date may be named by itself inside a range with the same hours. That's no contradiction, and it
-// opens the date even on a day off, so the range gives way there.
-fn without_repeats(entries: [Entry<HoursChange>]) -> List<Entry<HoursChange>> {
-  named = entries.filter(entry => entry.change is :special(_)).sorted_by(entry => entry.first)
-  var kept = List<Entry<HoursChange>>()
-  for entry in entries {
-    var first: Int = entry.first
-    if entry.change is :special_on_trading_days(hours) {
-      for date in named[named.partition_point(date => date.first < entry.first)..] {
-        if date.first > entry.last { break }
-        if not (date.change is :special(given) and given == hours) { continue }
-        if first < date.first { kept.push(Entry { ..entry, first, last: date.first - 1 }) }
-        first = date.first + 1
-      }
-    }
-
-    if first <= entry.last { kept.push(Entry { ..entry, first }) }
-  }
-
-  kept
+fn consistent<T: Copy + Equal>(entries: [Entry<T>]) -> List<Entry<T>> fails Invalid {
+  normalize(entries) catch e { fail invalid("it contradicts itself about {date_of(e.day)}") }
 }

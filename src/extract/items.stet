@@ -1,5 +1,5 @@
 // Decides where each of a notice's fields ends, and what the lines after it are.
-import ./fields { Field }
+import ./labels { Field }
 import ./lines { Line }
 import ./marks { is_value_end }
 import ./typos

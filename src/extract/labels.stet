@@ -1,4 +1,4 @@
-// The labels that a notice's fields may have, and every way of spelling them.
+// A notice's fields, the labels that they may have, and every way of spelling those.
 pub module
 
 // `is_change` is true of those that say what happens on the dates above them.
@@ -12,6 +12,8 @@ pub table Label | words: Str     | is_change: Bool {
   zone          | "zone"         | true
   reason        | "reason"       | false
 }
+
+pub data Field { label: Label, value: Text, is_withdrawal: Bool = false }
 
 // A withdrawal says that nothing takes the earlier notice's place.
 pub data Spelling { words: Text, label: Label, is_withdrawal: Bool = false }

@@ -1,6 +1,5 @@
 // Splits a text into lines, and says which paragraph and which notice each is in.
-import ./fields { Field }
-import ./labels { Label, find_spelling }
+import ./labels { Field, Label, find_spelling }
 import ./marks { has_strike, is_lone_strike, without_strikes }
 import ./values { tidy, tidy_spaces }
 

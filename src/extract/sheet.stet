@@ -1,8 +1,8 @@
 // Reads a CSV notice sheet. Its columns are named as a notice's fields are, and the rows that share
 // an exchange and a serial make up one notice.
 import csv
-import ./fields { Field, Finding, read_notice, unreadable }
-import ./labels { Label, find_spelling }
+import ./fields { Finding, read_notice, unreadable }
+import ./labels { Field, Label, find_spelling }
 import ./values { tidy, tidy_spaces }
 
 pub fn read_sheet(source: Str, text: Str) -> List<Finding> {
