@@ -5,6 +5,7 @@ part proofs/stretches
 
 import ./hours { Hours, Week }
 import ./notices { Day, Entry, Notice, first_day, last_day, regular_hours }
+import ./offers { Offer, are_offered, offers_of }
 
 // Every date is in one of these stretches, or in several if its notice's versions differ.
 pub type Timetable = List<Entry<Week>> where is_in_order(it)
@@ -32,12 +33,6 @@ pub spec fn is_listed(timetable: Timetable, day: Day, regular: Hours) -> Bool {
   }
 }
 
-// A week that competes for a range of dates.
-type Offer { rank: Int, first: Day, last: Day, week: Week } where first <= last
-
-// The schedule ranks below every serial.
-const schedule_rank = -1
-
 // The highest serial that gives the date a week gives it these hours, or else the schedule does.
 pub spec fn is_latest_week(schedule: Week, standing: [Notice], day: Day, regular: Hours) -> Bool {
   if every notice in standing { not notice.touches(:week, day) } {
@@ -59,7 +54,7 @@ pub fn lay_out(schedule: Week, standing: [Notice]) -> Timetable {
     }
   }
 
-  offers = offers_in_order(schedule, standing)
+  offers = weeks_by_first_date(schedule, standing)
   timetable = leading_stretches(offers)
   prove every day: Day {
     every regular: Hours {
@@ -73,29 +68,26 @@ pub fn lay_out(schedule: Week, standing: [Notice]) -> Timetable {
   timetable
 }
 
-fn offers_in_order(schedule: Week, standing: [Notice]) -> List<Offer> {
-  claim are_offered(schedule, standing, result) and begin_in_order(result)
+fn weeks_by_first_date(schedule: Week, standing: [Notice]) -> List<Offer<Week>> {
+  claim are_weeks(result, schedule, standing) and begin_in_order(result)
 
-  always = Offer { rank: schedule_rank, first: first_day, last: last_day, week: schedule }
-  given = standing.flat_map(notice => notice.weeks.map(entry => offer_of(notice.serial, entry)))
-  var offers = given + [always]
-  prove are_offered(schedule, standing, offers)
+  var offers = offers_of(schedule, standing, notice => notice.weeks)
+  prove are_weeks(offers, schedule, standing)
   offers.sort_by(offer => (offer.first, offer.rank))
-  prove are_offered(schedule, standing, offers) and begin_in_order(offers)
+  prove are_weeks(offers, schedule, standing) and begin_in_order(offers)
   offers.dedup()
   offers
 }
 
-fn offer_of(rank: Int, entry: Entry<Week>) -> Offer {
-  Offer { rank, first: entry.first, last: entry.last, week: entry.change }
-}
-
 // Goes through the dates in order. `running` has the offers that have begun, and could still lead.
-fn leading_stretches(offers: [Offer]) -> Timetable {
+fn leading_stretches(offers: [Offer<Week>]) -> Timetable {
   proved require begin_in_order(offers)
   claim all_lead(offers, result) and none_is_missed(offers, result, last_day + 1)
 
-  var stretches = List<Entry<Week>>(), running = List<Offer>(), begun = 0, first: Int = first_day
+  var stretches = List<Entry<Week>>()
+  var running = List<Offer<Week>>()
+  var begun = 0
+  var first: Int = first_day
   while first <= last_day {
     invariant first_day <= first and 0 <= begun <= offers.size
     invariant are_running(offers, begun, running, first)
@@ -112,7 +104,7 @@ fn leading_stretches(offers: [Offer]) -> Timetable {
     leaders = running.filter(offer => offer.rank == top.rank)
     var last: Int = if begun < offers.size { offers[begun].first - 1 } else { last_day }
     for leader in leaders { last = min(last, leader.last) }
-    added = leaders.map(leader => Entry { first, last, change: leader.week })
+    added = leaders.map(leader => Entry { first, last, change: leader.change })
     proof leaders_lead(offers, begun, running, leaders, top, first, last)
     proof one_more_stretch(offers, stretches, added, leaders, first, last)
     stretches.append(added)
@@ -126,6 +118,6 @@ fn leading_stretches(offers: [Offer]) -> Timetable {
   stretches
 }
 
-fn could_lead(offer: Offer, top: Offer, from: Int) -> Bool {
+fn could_lead(offer: Offer<Week>, top: Offer<Week>, from: Int) -> Bool {
   offer.last >= from and (offer.rank >= top.rank or offer.last > top.last)
 }

@@ -4,51 +4,40 @@ pub module
 part proofs/earlier_zones
 
 import ./book { Book, competes, had_zone, was_replaced }
-import ./notices { Day, Entry, Notice, Serial, first_day, last_day }
-
-// A zone that competes for a range of dates.
-type Offer { rank: Int, first: Day, last: Day, name: Text } where rank >= schedule_rank
-
-// The schedule ranks below every serial.
-const schedule_rank = -1
+import ./notices { Day, Entry, Notice, Serial, last_day }
+import ./offers { Offer, are_offered, is_schedule, offers_of, schedule_offer, schedule_rank }
 
 pub type ZoneHistory {
   pub readonly home: Text,
   pub readonly book: read Book,
-  offers: List<Offer>,  // the lowest rank is first
+  offers: List<Offer<Text>>,  // the lowest rank is first
 }
   claim rise(@offers) and give_earlier_zones(@offers, @home, @book.received)
 
 pub fn ZoneHistory.new(home: Text, book: Book) -> ZoneHistory {
   claim result.home == home and identical(result.book, book)
 
-  ZoneHistory { home, book, offers: offers_in_order(home, book) }
+  ZoneHistory { home, book, offers: zones_by_rank(home, book) }
 }
 
-fn offers_in_order(home: Text, book: Book) -> List<Offer> {
+fn zones_by_rank(home: Text, book: Book) -> List<Offer<Text>> {
   claim rise(result) and give_earlier_zones(result, home, book.received)
 
-  always = Offer { rank: schedule_rank, first: first_day, last: last_day, name: home }
+  always = schedule_offer(home)
   giving = book.received.filter(
     notice => not notice.zones.is_empty() and not book.is_replaced(notice.serial)
   )
-  given = giving.flat_map(notice => notice.zones.map(entry => offer_of(notice.serial, entry)))
-  var offers = given + [always]
-  prove are_offered(offers, home, book.received)
+  var offers = offers_of(home, giving, notice => notice.zones)
   offers.sort_by(offer => offer.rank)
-  proof leaders_are_latest(offers, home, book.received)
+  proof leaders_are_latest(offers, home, book.received, giving)
 
   // An exchange may repeat its zone in every notice, and then there's nothing to search.
-  if offers.all(offer => offer.name == home) {
+  if offers.all(offer => offer.change == home) {
     proof schedule_is_enough(offers, always, book.received)
     return [always]
   }
 
   offers
-}
-
-fn offer_of(rank: Serial, entry: Entry<Text>) -> Offer {
-  Offer { rank, first: entry.first, last: entry.last, name: entry.change }
 }
 
 // Before this serial, each of the entry's dates had its zone and no other.
@@ -75,7 +64,7 @@ pub fn ZoneHistory.first_moved(self, serial: Serial, entry: Entry<Text>) -> Day?
 }
 
 // If the date had just this zone, returns a date up to which that's sure to last.
-fn kept_until(offers: [Offer], serial: Serial, day: Day, name: Text) -> Day? {
+fn kept_until(offers: [Offer<Text>], serial: Serial, day: Day, name: Text) -> Day? {
   proved require rise(offers)
   claim if result is some(last) {
     day <= last and only_leads(offers, serial, day, last, name)
@@ -90,7 +79,7 @@ fn kept_until(offers: [Offer], serial: Serial, day: Day, name: Text) -> Day? {
     invariant top == schedule_rank or any seen in lower[at..] { seen.covers(day) }
     invariant every seen in lower[at..] {
       if seen.covers(day) {
-        seen.name == name and seen.rank == top and last <= seen.last
+        seen.change == name and seen.rank == top and last <= seen.last
       } else {
         seen.last < day or last < seen.first
       }
@@ -100,8 +89,8 @@ fn kept_until(offers: [Offer], serial: Serial, day: Day, name: Text) -> Day? {
     if day < offer.first {
       last = min(last, offer.first - 1)
     } else if day <= offer.last {
-      prove leads(offers, serial, day, offer.name)
-      if offer.name != name { return none }
+      prove leads(offers, serial, day, offer.change)
+      if offer.change != name { return none }
       top = offer.rank
       last = min(last, offer.last)
     }

@@ -1,54 +1,33 @@
 // Why the highest offer below a serial is the zone that a date had before that notice.
 part of zone_history
 
-spec fn Offer.covers(self, day: Int) -> Bool { @first <= day <= @last }
-
-spec fn rise(offers: [Offer]) -> Bool {
+spec fn rise(offers: [Offer<Text>]) -> Bool {
   every j in 0..offers.size {
     every i in 0..j { offers[i].rank <= offers[j].rank }
   }
 }
 
-spec fn is_schedule(offer: Offer, home: Text) -> Bool {
-  offer.rank == schedule_rank
-    and offer.first == first_day
-    and offer.last == last_day
-    and offer.name == home
-}
-
-spec fn is_offer(offer: Offer, rank: Int, entry: Entry<Text>) -> Bool {
-  offer.rank == rank
-    and offer.first == entry.first
-    and offer.last == entry.last
-    and offer.name == entry.change
-}
-
-// They're the zones of the schedule and of the notices that stand, and nothing else.
-spec fn are_offered(offers: [Offer], home: Text, received: [Notice]) -> Bool {
-  (any offer in offers { is_schedule(offer, home) })
-    and (every notice in received {
-      was_replaced(received, notice.serial) or every entry in notice.zones {
-        any offer in offers { is_offer(offer, notice.serial, entry) }
-      }
+// They're the zones of the schedule and of the notices that stand, which `giving` lists.
+spec fn are_zones(offers: [Offer<Text>], home: Text, received: [Notice], giving: [Notice]) -> Bool {
+  are_offered(offers, home, giving, notice => notice.zones)
+    and (every notice in giving {
+      received.has(notice) and not was_replaced(received, notice.serial)
     })
-    and every offer in offers {
-      is_schedule(offer, home) or any notice in received {
-        not was_replaced(received, notice.serial)
-          and any entry in notice.zones { is_offer(offer, notice.serial, entry) }
-      }
+    and every notice in received {
+      notice.zones.is_empty() or was_replaced(received, notice.serial) or giving.has(notice)
     }
 }
 
 // Of the offers below this serial that cover the date, one of the highest has this zone.
-spec fn leads(offers: [Offer], serial: Int, day: Int, name: Text) -> Bool {
+spec fn leads(offers: [Offer<Text>], serial: Int, day: Int, name: Text) -> Bool {
   any offer in offers {
-    offer.rank < serial and offer.covers(day) and offer.name == name and every other in offers {
+    offer.rank < serial and offer.covers(day) and offer.change == name and every other in offers {
       if other.rank < serial and other.covers(day) { other.rank <= offer.rank }
     }
   }
 }
 
-spec fn only_leads(offers: [Offer], serial: Int, first: Int, last: Int, name: Text) -> Bool {
+spec fn only_leads(offers: [Offer<Text>], serial: Int, first: Int, last: Int, name: Text) -> Bool {
   every day: Day {
     every other: Text {
       if first <= day <= last and leads(offers, serial, day, other) { other == name }
@@ -56,7 +35,7 @@ spec fn only_leads(offers: [Offer], serial: Int, first: Int, last: Int, name: Te
   }
 }
 
-spec fn give_earlier_zones(offers: [Offer], home: Text, received: [Notice]) -> Bool {
+spec fn give_earlier_zones(offers: [Offer<Text>], home: Text, received: [Notice]) -> Bool {
   every serial: Serial {
     every day: Day {
       every name: Text {
@@ -66,8 +45,13 @@ spec fn give_earlier_zones(offers: [Offer], home: Text, received: [Notice]) -> B
   }
 }
 
-proof fn leaders_are_latest(offers: [Offer], home: Text, received: [Notice]) {
-  require are_offered(offers, home, received)
+proof fn leaders_are_latest(
+  offers: [Offer<Text>],
+  home: Text,
+  received: [Notice],
+  giving: [Notice],
+) {
+  require are_zones(offers, home, received, giving)
   claim give_earlier_zones(offers, home, received)
 
   prove every serial: Serial {
@@ -77,19 +61,20 @@ proof fn leaders_are_latest(offers: [Offer], home: Text, received: [Notice]) {
       }
     }
   } by {
-    leader_is_latest(offers, home, received, serial, day, name)
+    leader_is_latest(offers, home, received, giving, serial, day, name)
   }
 }
 
 proof fn leader_is_latest(
-  offers: [Offer],
+  offers: [Offer<Text>],
   home: Text,
   received: [Notice],
+  giving: [Notice],
   serial: Serial,
   day: Day,
   name: Text,
 ) {
-  require are_offered(offers, home, received)
+  require are_zones(offers, home, received, giving)
   claim if leads(offers, serial, day, name) { had_zone(home, received, serial, day, name) }
   claim if had_zone(home, received, serial, day, name) { leads(offers, serial, day, name) }
 
@@ -108,17 +93,17 @@ proof fn leader_is_latest(
   }
 }
 
-proof fn schedule_is_enough(offers: [Offer], always: Offer, received: [Notice]) {
-  require give_earlier_zones(offers, always.name, received)
-  require is_schedule(always, always.name) and offers.has(always)
-  require every offer in offers { offer.name == always.name }
-  claim give_earlier_zones([always], always.name, received)
+proof fn schedule_is_enough(offers: [Offer<Text>], always: Offer<Text>, received: [Notice]) {
+  require give_earlier_zones(offers, always.change, received)
+  require is_schedule(always, always.change) and offers.has(always)
+  require every offer in offers { offer.change == always.change }
+  claim give_earlier_zones([always], always.change, received)
 
   prove every serial: Serial {
-    every day: Day { leads(offers, serial, day, always.name) }
+    every day: Day { leads(offers, serial, day, always.change) }
   } by {
     spec covering = offers.filter(offer => offer.rank < serial and offer.covers(day))
     prove covering.has(always)
-    prove covering.max_by(offer => offer.rank) is some(top) and top.name == always.name
+    prove covering.max_by(offer => offer.rank) is some(top) and top.change == always.change
   }
 }

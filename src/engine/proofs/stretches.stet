@@ -1,70 +1,45 @@
 // Why going through the dates once finds the week that wins each of them.
 part of timetable
 
-spec fn is_offer(offer: Offer, rank: Int, entry: Entry<Week>) -> Bool {
-  offer.rank == rank
-    and offer.first == entry.first
-    and offer.last == entry.last
-    and offer.week == entry.change
+spec fn are_weeks(offers: [Offer<Week>], schedule: Week, standing: [Notice]) -> Bool {
+  are_offered(offers, schedule, standing, notice => notice.weeks)
 }
 
-spec fn is_schedule(offer: Offer, schedule: Week) -> Bool {
-  offer.rank == schedule_rank
-    and offer.first == first_day
-    and offer.last == last_day
-    and offer.week == schedule
-}
-
-// They're the schedule and the notices' weeks, and nothing else.
-spec fn are_offered(schedule: Week, standing: [Notice], offers: [Offer]) -> Bool {
-  (any offer in offers { is_schedule(offer, schedule) })
-    and (every notice in standing {
-      every entry in notice.weeks {
-        any offer in offers { is_offer(offer, notice.serial, entry) }
-      }
-    })
-    and every offer in offers {
-      is_schedule(offer, schedule) or any notice in standing {
-        any entry in notice.weeks { is_offer(offer, notice.serial, entry) }
-      }
-    }
-}
-
-spec fn begin_in_order(offers: [Offer]) -> Bool {
+spec fn begin_in_order(offers: [Offer<Week>]) -> Bool {
   every j in 0..offers.size {
     every i in 0..j { offers[i].first <= offers[j].first }
   }
 }
 
-spec fn leads(offers: [Offer], offer: Offer, day: Int) -> Bool {
-  offer.first <= day <= offer.last and every other in offers {
-    if other.first <= day <= other.last { other.rank <= offer.rank }
+spec fn leads(offers: [Offer<Week>], offer: Offer<Week>, day: Int) -> Bool {
+  offer.covers(day) and every other in offers {
+    if other.covers(day) { other.rank <= offer.rank }
   }
 }
 
-spec fn all_lead(offers: [Offer], stretches: [Entry<Week>]) -> Bool {
+spec fn all_lead(offers: [Offer<Week>], stretches: [Entry<Week>]) -> Bool {
   every stretch in stretches {
     every day: Day {
       if stretch.covers(day) {
-        any offer in offers { leads(offers, offer, day) and offer.week == stretch.change }
+        any offer in offers { leads(offers, offer, day) and offer.change == stretch.change }
       }
     }
   }
 }
 
-spec fn none_is_missed(offers: [Offer], stretches: [Entry<Week>], end: Int) -> Bool {
+spec fn none_is_missed(offers: [Offer<Week>], stretches: [Entry<Week>], end: Int) -> Bool {
   every offer in offers {
     every day: Day {
       if day < end and leads(offers, offer, day) {
-        any stretch in stretches { stretch.covers(day) and stretch.change == offer.week }
+        any stretch in stretches { stretch.covers(day) and stretch.change == offer.change }
       }
     }
   }
 }
 
 // An offer that has begun is dropped only if it's over, or a higher one lasts as long.
-spec fn are_running(offers: [Offer], begun: Int, running: [Offer], day: Int) -> Bool {
-  (every offer in running { offers.has(offer) and offer.first <= day <= offer.last })
+spec fn are_running(offers: [Offer<Week>], begun: Int, running: [Offer<Week>], day: Int) -> Bool {
+  (every offer in running { offers.has(offer) and offer.covers(day) })
     and (every i, offer in offers { i < begun or day <= offer.first })
     and every i, offer in offers {
       i >= begun
@@ -74,7 +49,7 @@ spec fn are_running(offers: [Offer], begun: Int, running: [Offer], day: Int) -> 
     }
 }
 
-spec fn are_leaders(offers: [Offer], leaders: [Offer], first: Int, last: Int) -> Bool {
+spec fn are_leaders(offers: [Offer<Week>], leaders: [Offer<Week>], first: Int, last: Int) -> Bool {
   (every leader in leaders { offers.has(leader) }) and every offer in offers {
     every day: Day {
       if first <= day <= last { leads(offers, offer, day) == leaders.has(offer) }
@@ -83,11 +58,11 @@ spec fn are_leaders(offers: [Offer], leaders: [Offer], first: Int, last: Int) ->
 }
 
 proof fn leaders_lead(
-  offers: [Offer],
+  offers: [Offer<Week>],
   begun: Int,
-  running: [Offer],
-  leaders: [Offer],
-  top: Offer,
+  running: [Offer<Week>],
+  leaders: [Offer<Week>],
+  top: Offer<Week>,
   first: Int,
   last: Int,
 ) {
@@ -106,28 +81,28 @@ proof fn leaders_lead(
 }
 
 proof fn one_more_stretch(
-  offers: [Offer],
+  offers: [Offer<Week>],
   stretches: [Entry<Week>],
   added: [Entry<Week>],
-  leaders: [Offer],
+  leaders: [Offer<Week>],
   first: Int,
   last: Int,
 ) {
   require all_lead(offers, stretches) and none_is_missed(offers, stretches, first)
   require are_leaders(offers, leaders, first, last) and added.size == leaders.size
   require every i, stretch in added {
-    stretch.first == first and stretch.last == last and stretch.change == leaders[i].week
+    stretch.first == first and stretch.last == last and stretch.change == leaders[i].change
   }
 
   claim all_lead(offers, stretches + added) and none_is_missed(offers, stretches + added, last + 1)
 }
 
 proof fn still_running(
-  offers: [Offer],
+  offers: [Offer<Week>],
   begun: Int,
-  before: [Offer],
-  running: [Offer],
-  top: Offer,
+  before: [Offer<Week>],
+  running: [Offer<Week>],
+  top: Offer<Week>,
   first: Day,
   next: Int,
 ) {
@@ -146,24 +121,30 @@ proof fn still_running(
 proof fn listed_is_latest(
   schedule: Week,
   standing: [Notice],
-  offers: [Offer],
+  offers: [Offer<Week>],
   timetable: Timetable,
   day: Day,
   regular: Hours,
 ) {
-  require are_offered(schedule, standing, offers) and all_lead(offers, timetable)
+  require are_weeks(offers, schedule, standing) and all_lead(offers, timetable)
   claim if is_listed(timetable, day, regular) { is_latest_week(schedule, standing, day, regular) }
 }
 
 proof fn latest_is_listed(
   schedule: Week,
   standing: [Notice],
-  offers: [Offer],
+  offers: [Offer<Week>],
   timetable: Timetable,
   day: Day,
   regular: Hours,
 ) {
-  require are_offered(schedule, standing, offers)
-    and none_is_missed(offers, timetable, last_day + 1)
+  require are_weeks(offers, schedule, standing) and none_is_missed(offers, timetable, last_day + 1)
   claim if is_latest_week(schedule, standing, day, regular) { is_listed(timetable, day, regular) }
+
+  // The latest week's offer leads, so it has a stretch. The prover is slow to find this by itself.
+  prove if is_latest_week(schedule, standing, day, regular) {
+    any offer in offers {
+      leads(offers, offer, day) and regular_hours(offer.change, day) == regular
+    }
+  }
 }
