@@ -27,7 +27,8 @@ fn zone_problem(finding: Finding) -> Text? {
 // exchange's.
 pub fn refuse_if_close_is_ambiguous(finding: Finding, history: ZoneHistory) -> Finding {
   claim result.exchange == finding.exchange and result.notice?.serial == finding.notice?.serial
-  claim if are_clear(finding, history.book) and moves_no_zone(finding, history.home, history.book) {
+  claim if needs_no_mark(finding, history.book)
+      and moves_no_zone(finding, history.home, history.book) {
     result == finding
   } else {
     result.flaw is not none
@@ -38,7 +39,7 @@ pub fn refuse_if_close_is_ambiguous(finding: Finding, history: ZoneHistory) -> F
 
 fn refuse_if_close_needs_mark(finding: Finding, book: Book) -> Finding {
   claim result.exchange == finding.exchange and result.notice?.serial == finding.notice?.serial
-  claim if are_clear(finding, book) { result == finding } else { result.flaw is not none }
+  claim if needs_no_mark(finding, book) { result == finding } else { result.flaw is not none }
 
   for close in finding.unmarked_closes {
     day = first_needing_mark(close, book.timetable) else continue
@@ -52,7 +53,7 @@ fn refuse_if_close_needs_mark(finding: Finding, book: Book) -> Finding {
 }
 
 // None of its early closes needs a mark, under any regular hours that one of its dates has.
-pub spec fn are_clear(finding: Finding, book: Book) -> Bool {
+pub spec fn needs_no_mark(finding: Finding, book: Book) -> Bool {
   every close in finding.unmarked_closes {
     every day: Day {
       every regular: Hours {
@@ -65,14 +66,14 @@ pub spec fn are_clear(finding: Finding, book: Book) -> Bool {
 }
 
 fn first_needing_mark(close: Entry<Minute>, timetable: Timetable) -> Day? {
-  claim (result is none) == every stretch in timetable { is_clear(close, stretch) }
+  claim (result is none) == every stretch in timetable { needs_no_mark_in(close, stretch) }
 
   during(timetable, close.first, close.last)
     .filter_map(stretch => first_in_stretch(close, stretch))
     .min()
 }
 
-spec fn is_clear(close: Entry<Minute>, stretch: Entry<Week>) -> Bool {
+spec fn needs_no_mark_in(close: Entry<Minute>, stretch: Entry<Week>) -> Bool {
   every day: Day {
     if close.covers(day) and stretch.covers(day) {
       not needs_mark(regular_hours(stretch.change, day), close.change)
@@ -82,7 +83,7 @@ spec fn is_clear(close: Entry<Minute>, stretch: Entry<Week>) -> Bool {
 
 // The dates that they share may run for millennia, but the first week of them has every weekday.
 fn first_in_stretch(close: Entry<Minute>, stretch: Entry<Week>) -> Day? {
-  claim (result is none) == is_clear(close, stretch)
+  claim (result is none) == needs_no_mark_in(close, stretch)
 
   week = stretch.change
   (first, last) = (max(close.first, stretch.first), min(close.last, stretch.last))

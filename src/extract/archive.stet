@@ -9,7 +9,7 @@ import engine/zone_history { ZoneHistory }
 import extra/mbox
 import extra/mime
 import ./ambiguity {
-  are_clear, moves_no_zone, refuse_if_close_is_ambiguous, refuse_if_zone_is_ambiguous,
+  moves_no_zone, needs_no_mark, refuse_if_close_is_ambiguous, refuse_if_zone_is_ambiguous,
 }
 import ./fields { Finding, unreadable }
 import ./mail { Contents, read_mail }
@@ -126,14 +126,35 @@ pub proof fn only_winning_hours_give_reasons(
 
 // Returns the findings that name this exchange, with its early closes judged.
 pub fn Archive.findings_for(self, exchange: Str, schedule: Schedule) -> List<Finding> {
-  own = @findings.filter(finding => finding.exchange == exchange)
-  if own.all(finding => finding.unmarked_closes.is_empty() and finding.zoned_closes.is_empty()) {
-    return own
+  has_closes = @findings.any(finding => {
+    finding.exchange == exchange
+      and not (finding.unmarked_closes.is_empty() and finding.zoned_closes.is_empty())
+  })
+
+  // A book takes a while to build, and only early closes need one.
+  if not has_closes {
+    return @findings.filter(finding => finding.exchange == exchange)
   }
 
   book = Book(schedule.week, @notices_for(exchange))
+  @judged(exchange, schedule, book, finding => finding.exchange is not none)
+}
+
+// Judges the early closes of each finding that may be for this exchange, and returns those that are
+// then wanted. `book` has the exchange's notices as they were sent.
+fn Archive.judged(
+  self,
+  exchange: Str,
+  schedule: Schedule,
+  book: Book,
+  is_wanted: fn(Finding) -> Bool,
+) -> List<Finding> {
   history = ZoneHistory(schedule.zone_name, book)
-  own.map(finding => refuse_if_close_is_ambiguous(finding, history))
+  @findings.filter_map(finding => {
+    if finding.exchange is some(code) and code != exchange { return none }
+    judged = refuse_if_close_is_ambiguous(finding, history)
+    if is_wanted(judged) { judged } else { none }
+  })
 }
 
 // A notice that can't be read might say anything about any date. It stops mattering only when it's
@@ -148,7 +169,7 @@ pub fn blocks(finding: Finding, exchange: Str, book: Book) -> Bool {
 pub spec fn is_unreadable_for(finding: Finding, exchange: Str, calendar: Calendar) -> Bool {
   (finding.exchange is none or finding.exchange == exchange)
     and (finding.flaw is not none
-      or not are_clear(finding, calendar.book)
+      or not needs_no_mark(finding, calendar.book)
       or not moves_no_zone(finding, calendar.home_zone, calendar.book))
 }
 
@@ -177,13 +198,8 @@ pub fn Archive.calendar_for(self, exchange: Str, schedule: Schedule) -> Calendar
   }
 
   calendar = Calendar(schedule, @notices_for(exchange))
-  history = ZoneHistory(schedule.zone_name, calendar.book)
-  findings = @findings.filter_map(finding => {
-    if finding.exchange is some(code) and code != exchange { return none }
-    judged = refuse_if_close_is_ambiguous(finding, history)
-    if blocks(judged, exchange, calendar.book) { judged } else { none }
-  })
-
+  findings =
+    @judged(exchange, schedule, calendar.book, each => blocks(each, exchange, calendar.book))
   prove findings.is_empty() or any finding in @findings {
     is_unreadable_for(finding, exchange, calendar)
       and not (finding.notice is some(notice)
