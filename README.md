@@ -36,8 +36,9 @@ overlaps and skipped hours in its range of dates, which by default is the coming
 Bad arguments or files exit with 2. To settle a conflict or an unreadable notice, delete or mend the
 wrong mail, or add the exchange's notice that replaces it. Run `check` when mail arrives: **a notice
 that's only in prose or in a PDF isn't read**, and its mail or attachment is listed under
-`no notice`. So is a reply whose notices are all quoted, below `-----Original Message-----` or in an
-HTML quotation, since its prose may correct them. They still count.
+`no notice`. So is a reply whose notices are all quoted, since its prose may correct them. The
+quotations that are known are `>`, the line `-----Original Message-----`, and a `<blockquote>` that
+has `type="cite"` or the class `gmail_quote`. A notice in either of the last two still counts.
 
 ## Schedules
 Each exchange has a code, a zone and its days. A day that isn't listed is closed, and `#` begins a
@@ -119,33 +120,52 @@ nothing else, so versions of a notice that differ only in them don't conflict.
   from below it.
 
 ## Limits
-- Sessions given as `Hours` from `DATE onward` overrule even a later `Weekly hours`, until their
-  notice is replaced. `check` notes each such pair, whatever its range, though not as something to
-  settle: `open-ended: XTKS notice 2 may hide the weekly hours of notice 7`.
-- A zone that's given with a week, with other hours, or under `Dates` of its own moves the whole
-  day, opening included, even if that date closes early.
-- A correction in prose isn't listed if its mail has a notice of its own, or repeats the old notice
-  in some other way, such as below `On Monday, the exchange wrote:` with no `>`. The quotations that
-  are known are `>`, the line `-----Original Message-----`, and a `<blockquote>` that has
-  `type="cite"` or the class `gmail_quote`.
-- The prose of a withdrawal isn't read, so new hours in its sentences or embedded pictures are
-  missed.
+These are known, and the costliest come first. Unless a line says so, nothing warns of them.
+
+**A change can be missed.**
+- A correction in prose isn't listed if its mail has a notice of its own, even a withdrawal. Nor is
+  it if it repeats the old notice in a way that isn't known as a quotation, such as below
+  `On Monday, the exchange wrote:` with no `>`. If it's in a PDF beside a notice that has dates,
+  only `check` lists it.
+- Dates and hours in a notice's prose make it unreadable only under short labels, as with
+  `Effective: 2028-01-03 onward` just above `New hours: 10:00-15:00`. They're passed over under a
+  label such as `New hours for 2028`, without such a line of dates, or as a table's columns.
+- A field that's apart from the others is dropped if it has a full-width colon, or is in a row such
+  as `<td>Correction</td><td>Replaces: 11</td>`.
+- `Replaces` may name a serial that isn't there, so a slip leaves the old notice standing.
+- A mail whose `From ` line has no date, or has anything before it, can vanish into the one before.
+  A mailbox that's empty, or cut between two lines, looks whole.
+- A garbled notice that's only in a mail's HTML can go unmentioned, as can a garbled part of one.
+
+**A change can be followed wrongly.**
+- A second notice with both `Exchange` and `Serial` misspelled gives its dates to the first.
+- Labeled dates and hours in a footer, such as a webinar's, join the notice above.
+- Mail in Gmail's trash is followed. So is some hidden or struck-out HTML, such as that hidden by a
+  class or struck out by an `#id`. Lines that only `display:block` parts can be missed.
+- A zone outlives the hours that it came with, so a later `Hours: regular` is still in that zone.
+  It moves the whole day, opening included, even if that date closes early.
+- Sessions given as `Hours` from `DATE onward` open the holidays of earlier notices, and overrule
+  even a later `Weekly hours`. `check` notes the latter, whatever its range, though not as something
+  to settle: `open-ended: XTKS notice 2 may hide the weekly hours of notice 7`.
+- An early close cuts the regular hours, so it can lengthen a day that an earlier notice shortened,
+  or open its holiday. A slip such as `close at 01:00` for 13:00 can close the whole day.
 - Withdrawing a notice doesn't revive what it replaced. Those dates need a new notice.
-- Labeled dates and hours in a footer, such as a webinar's, join the notice above. So does a
-  footer's `Reason`.
 - If another of a notice's labels is a paragraph above its value, then the paragraph below a blank
   `Reason` is taken for the reason. So a signature there can be shown, have its `Hours` followed, or
   make the notice unreadable. That doesn't happen in a table with a cell beside the label, but it
   can in the same mail's plain text.
-- In a notice's prose, a week under a label unlike ours makes it unreadable only if a line of dates
-  is just above, as `Effective: 2028-01-03 onward` may be above `New hours: Mon-Fri 10:00-15:00`.
-  Otherwise it's passed over, whether it's a signature's `Office hours` or a real change.
-- A mailbox that's cut between two lines looks whole.
+
+**A reason can be wrong.** A `Reason` in a paragraph above a second notice goes to the first, even
+if the second is replaced. A footer's `Reason` joins the notice above too.
+
+**Some archives are slow.** An answer from 100,000 short mails takes about a second. But 250
+versions of one sheet take `check` about a minute, and an answer takes ten seconds if all 100,000
+are early closes that repeat the zone of one exchange that has moved.
 
 ## What's proved and what's tested
 The proofs begin at the notices and schedules as they were read, and end at the answer, before it's
-put into words. So **a mail that's misread can still give a wrong answer,** and REVIEWS.md has known
-cases. The proofs take the zone rules on trust. Those about overlaps and answers also suppose that
+put into words. So **a mail that's misread can still give a wrong answer,** as the limits above show.
+The proofs take the zone rules on trust. Those about overlaps and answers also suppose that
 no zone is a whole day from UTC, which is tested for every built-in zone up to 2100.
 
 Below, a notice *stands* if it hasn't been replaced. A date is *in doubt* if it's unknown because of
@@ -203,6 +223,4 @@ listing replies that only quote a notice, telling fields from prose and from tex
 hidden or quoted, spotting misspelled labels, refusing zones such as `EST`, the command line, and
 all output, including the warnings of skipped hours and the `open-ended` notes. A slow model checks
 the reports of all four commands on generated mail: plain, HTML, attached and forwarded, for five
-weekly schedules around four clock changes. On an archive of 100,000 short mails, an answer takes
-about a second. It takes ten if they're all early closes that repeat the zone of one exchange that
-has moved.
+weekly schedules around four clock changes.
