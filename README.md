@@ -1,11 +1,14 @@
 # Trading session calendar
 
-`sessions` reads an archive of exchange notice mail and a file of regular weekly hours. It says
-whether an exchange is open at an instant and when it next opens, and prints its calendar. Where
-the notices leave an answer in doubt, it says `unknown` rather than guess.
+Exchanges announce holidays, early closes and changes of time zone by email, and often correct them
+later. `sessions` is a command for a desk that has to keep up with that mail. It reads a mailbox of
+notices and a file of regular weekly hours, and says whether an exchange is open at an instant, when
+it next opens, and what its calendar is. Where notices disagree, or one is found that can't be read,
+it says `unknown` rather than guess.
 
 ## Running it
-Build it with `stet build`, which writes tmp/main. With the made-up notices in example/:
+Run `stet build` in this folder, which writes tmp/main. Then try it on the made-up notices in
+example/:
 
     $ sessions() { tmp/main --schedules example/schedules.txt --mail example/notices.mbox "$@"; }
     $ sessions status XNYS 2027-11-26T15:00Z
@@ -24,8 +27,8 @@ Build it with `stet build`, which writes tmp/main. With the made-up notices in e
       version 2: example/notices.mbox, mail 4 "Christmas Eve hours"
     clock shift: XCME on 2027-03-14, the session at 02:30 starts in a skipped hour
 
-An instant needs an offset, and is now if it's left out. `--mail` may be repeated. `check` looks for
-overlaps and skipped hours in its range of dates, which by default is the coming year.
+An instant needs an offset, and is now if it's left out. `--mail` names an mbox file, and may be
+repeated. A script can act on the exit code alone. Bad arguments or files exit with 2.
 
 | Exit code | `status` | `next-open` | `calendar` | `check` |
 |-|-|-|-|-|
@@ -33,12 +36,20 @@ overlaps and skipped hours in its range of dates, which by default is the coming
 | 1 | closed | never | | |
 | 3 | unknown | unknown | a date is unknown | something to settle |
 
-Bad arguments or files exit with 2. To settle a conflict or an unreadable notice, delete or mend the
-wrong mail, or add the exchange's notice that replaces it. Run `check` when mail arrives: **a notice
-that's only in prose or in a PDF isn't read**, and its mail or attachment is listed under
-`no notice`. So is a reply whose notices are all quoted, since its prose may correct them. The
-quotations that are known are `>`, the line `-----Original Message-----`, and a `<blockquote>` that
-has `type="cite"` or the class `gmail_quote`. A notice in either of the last two still counts.
+## When mail arrives
+Run `check`, and read what it lists. It looks for overlaps and skipped hours in its range of dates,
+which by default is the coming year.
+
+- A `conflict` means that two notices have one serial and disagree, so the dates that they'd decide
+  are unknown. An `unreadable` notice makes all of its exchange's answers unknown. To settle either,
+  delete or mend the wrong mail, or add the exchange's notice that replaces it.
+- An `overlap` means that sessions of two dates run into each other, so both dates are unknown.
+- `no schedule` means that notices name an exchange that isn't in the schedules file.
+- `no notice` names a mail or an attachment for a person to read, because **a notice that's only in
+  prose or in a PDF isn't read.** A reply whose notices are all quoted is listed too, since its
+  prose may correct them. These lines don't change the exit code.
+
+`check` doesn't catch everything. [Limits](#limits) says what gets past it.
 
 ## Schedules
 Each exchange has a code, a zone and its days. A day that isn't listed is closed, and `#` begins a
@@ -54,9 +65,9 @@ trading date is marked, as in `17:00(-1)-16:00` or `21:00-02:30(+1)`.
 
 ## Notices
 A notice is a set of labeled lines, with a blank line between them and any prose that follows. It
-may be in a plain or HTML body, a text attachment or a forwarded mail. A field that's struck out,
-other than a `Reason`, makes its notice unreadable. A line that shows only spaces, including
-no-break ones, is a blank line.
+may be in a plain or HTML body, a text attachment or a forwarded mail. It may also be in a sheet,
+which is an attached CSV file with the labels as its columns. A sheet's rows that share an exchange
+and a serial are one notice.
 
     Exchange: XNYS
     Serial: 12
@@ -79,45 +90,8 @@ no-break ones, is a blank line.
 | `Zone` | for the dates above it: the zone that their hours are in. `Time zone` means the same |
 | `Reason` | for the dates above it: any text, which `calendar` shows |
 
-In an HTML table, the cell beside a label's cell is that field's whole value, and its paragraphs are
-read as lines. So two sessions need their comma there too. A cell that holds a whole letter keeps
-its paragraphs.
-
-A week's groups are parted by semicolons. Each is a day or a run of days, a space, and sessions or
-`closed`, and a day that isn't listed is closed. The notice is unreadable if its week names a day
-twice or has sessions that overlap, or if it gives one date two different weeks.
-
-A date's **regular hours** come from the highest serial that gives it a week and hasn't been
-replaced, or else from the schedules. `Hours` apply on top of them, whichever serial is higher. So a
-holiday stays closed, an early close cuts the new hours, and sessions for a range skip the new days
-off.
-
-An early close marks its day as a session does, as in `close at 01:00(+1)`. With no mark, the notice
-is unreadable if on any of its dates that time is inside one of the date's regular sessions on the
-day before or after, and inside none on the day itself.
-
-`close at` and a zone under the same `Dates`, or in one row of a sheet, make the notice unreadable,
-since the mail can't settle whether the exchange has moved. There are two exceptions:
-- Those `Dates` also have `Weekly hours`.
-- Each date already has that zone, by name, from the highest lower serial that hasn't been replaced
-  and gives it one, or else from the schedules. If that notice is in conflict, each version that
-  gives one has to match.
-
-An attached sheet is a CSV file with those labels as its columns. Its rows that share an exchange
-and a serial are one notice.
-
-## Reasons
-`calendar` ends a date's line with two spaces and the reason given with the `Hours` that win it. A
-reason given only with a week or a zone isn't shown, and an unknown date has none. Reasons change
-nothing else, so versions of a notice that differ only in them don't conflict.
-
-- A `Reason` belongs to the `Dates` above it. One above a notice's first `Dates` serves each `Dates`
-  that has none of its own. In a sheet, it belongs to its row alone.
-- Several reasons are shown once each, in the order written, as in `Storm; Power cut`.
-- A reason stays on one line. Its line breaks and runs of spaces become one space, and control
-  characters become `�`.
-- A reason that's blank, or has any struck-out text, counts as not given. A blank one takes nothing
-  from below it.
+When two notices give a date `Hours`, the higher serial wins, and so it does for weeks and zones. A
+notice that has been replaced no longer counts. [Rarer rules](#rarer-rules) has the details.
 
 ## Limits
 These are known, and the costliest come first. Unless a line says so, nothing warns of them.
@@ -136,14 +110,16 @@ These are known, and the costliest come first. Unless a line says so, nothing wa
 - A mail whose `From ` line has no date, or has anything before it, can vanish into the one before.
   A mailbox that's empty, or cut between two lines, looks whole.
 - A garbled notice that's only in a mail's HTML can go unmentioned, as can a garbled part of one.
+- HTML lines that are parted only by `display:block` run together, so their fields can be lost.
 
 **A change can be followed wrongly.**
 - A second notice with both `Exchange` and `Serial` misspelled gives its dates to the first.
 - Labeled dates and hours in a footer, such as a webinar's, join the notice above.
 - Mail in Gmail's trash is followed. So is some hidden or struck-out HTML, such as that hidden by a
-  class or struck out by an `#id`. Lines that only `display:block` parts can be missed.
+  class or struck out by an `#id`.
 - A zone outlives the hours that it came with, so a later `Hours: regular` is still in that zone.
-  It moves the whole day, opening included, even if that date closes early.
+- A zone that's given with a week, with other hours, or under `Dates` of its own moves the whole
+  day, opening included, even if that date closes early.
 - Sessions given as `Hours` from `DATE onward` open the holidays of earlier notices, and overrule
   even a later `Weekly hours`. `check` notes the latter, whatever its range, though not as something
   to settle: `open-ended: XTKS notice 2 may hide the weekly hours of notice 7`.
@@ -164,14 +140,14 @@ are early closes that repeat the zone of one exchange that has moved.
 
 ## What's proved and what's tested
 The proofs begin at the notices and schedules as they were read, and end at the answer, before it's
-put into words. So **a mail that's misread can still give a wrong answer,** as the limits above show.
-The proofs take the zone rules on trust. Those about overlaps and answers also suppose that
-no zone is a whole day from UTC, which is tested for every built-in zone up to 2100.
+put into words. So **a mail that's misread can still give a wrong answer,** as the limits above
+show. The proofs take the zone rules on trust. Those about overlaps and answers also suppose that no
+zone is a whole day from UTC, which is tested for every built-in zone up to 2100.
 
 Below, a notice *stands* if it hasn't been replaced. A date is *in doubt* if it's unknown because of
 a dispute or an overlap.
 
-Proved:
+These rules are proved, apart from the parts that are called only tested:
 - **The later notice wins.** A date's week, its `Hours` and its zone each come from the highest
   standing serial that gives it one, or else from the schedule. The `Hours` apply on top of the
   week. A date whose winning `Hours` are `closed` has no session, though another date's overnight
@@ -191,8 +167,7 @@ Proved:
 - **`next-open`** finds the earliest opening after the instant, or unknown if a date in doubt could
   have an earlier one, or never if there's neither. That the search ends is only tested.
 - **An early close only cuts the regular hours short,** however the clocks jump. Trading stops at
-  the time given and no sooner. It overrules an earlier notice's `Hours`, so it can lengthen a day
-  that one had shortened, or open its holiday.
+  the time given and no sooner.
 - **Reading order and replaced notices don't matter.** Each date's sessions, the status and the next
   opening are the same in any order, and whatever dates, weeks, hours or zones a replaced notice
   gave. But what that notice itself replaced stays replaced. Which date an unknown answer names is
@@ -215,12 +190,70 @@ Proved:
   notice is unreadable. Noticing that they share their `Dates`, and that the opening then stays
   where it was, are only tested.
 
-Checked on every run: each date that's worked out lies within the few days in which overlaps are
-looked for, and the hours and the weeks' dates that are read are in order.
+A few things are checked on every run instead: that each date that's worked out lies within the few
+days in which overlaps are looked for, and that the hours and the weeks' dates that are read are in
+order.
 
-Only tested: reading mail, its tables, blank lines and blank reasons, reading sheets and schedules,
-listing replies that only quote a notice, telling fields from prose and from text that's struck out,
-hidden or quoted, spotting misspelled labels, refusing zones such as `EST`, the command line, and
-all output, including the warnings of skipped hours and the `open-ended` notes. A slow model checks
-the reports of all four commands on generated mail: plain, HTML, attached and forwarded, for five
-weekly schedules around four clock changes.
+Reading mail, sheets and schedules is only tested. That includes tables, blank lines and blank
+reasons, telling fields from prose and from text that's struck out, hidden or quoted, spotting
+misspelled labels, refusing zones such as `EST`, and listing replies that only quote a notice. The
+command line and all output are only tested too, including the warnings of skipped hours and the
+`open-ended` notes.
+
+A slow model checks the reports of all four commands on generated mail, which is plain, HTML,
+attached and forwarded, for five weekly schedules around four clock changes. `stet prove` checks the
+proofs, and `stet test --scripts` runs the tests.
+
+## Rarer rules
+[NOTES.md](NOTES.md) has the rules that are rarer still.
+
+### Weeks and regular hours
+A week's groups are parted by semicolons. Each is a day or a run of days, a space, and sessions or
+`closed`, and a day that isn't listed is closed. The notice is unreadable if its week names a day
+twice or has sessions that overlap, or if it gives one date two different weeks.
+
+A date's **regular hours** come from the highest serial that gives it a week and hasn't been
+replaced, or else from the schedules. `Hours` never become the regular hours, even from
+`DATE onward`. They apply on top of them, whichever serial is higher. So under a new week a holiday
+stays closed, and an early close cuts the new hours.
+
+Sessions for a range of dates leave its regular days off closed, even one that an earlier notice
+opened.
+
+### Early closes
+An early close marks its day as a session does, as in `close at 01:00(+1)`. With no mark, the notice
+is unreadable if on any of its dates that time is inside one of the date's regular sessions on the
+day before or after, and inside none on the day itself.
+
+`close at` and a zone under the same `Dates`, or in one row of a sheet, make the notice unreadable,
+since the mail can't settle whether the exchange has moved. There are two exceptions:
+- Those `Dates` also have `Weekly hours`.
+- Each date already has that zone, by name, from the highest lower serial that hasn't been replaced
+  and gives it one, or else from the schedules. If that notice is in conflict, each version that
+  gives one has to match.
+
+### HTML and replies
+HTML is read as it's shown, within the limits above. A field that's seen to be struck out, other
+than a `Reason`, makes its notice unreadable. A line that shows only spaces, including no-break
+ones, is a blank line.
+
+In a table, the cell beside a label's cell is that field's whole value, and its paragraphs are read
+as lines. So two sessions need their comma there too. A cell that holds a whole letter keeps its
+paragraphs.
+
+The quotations that are known are `>`, the line `-----Original Message-----`, and a `<blockquote>`
+that has `type="cite"` or the class `gmail_quote`. A reply that's listed for only quoting a notice
+in one of the last two ways still has that notice followed.
+
+### Reasons
+`calendar` ends a date's line with two spaces and the reason given with the `Hours` that win it. A
+reason given only with a week or a zone isn't shown, and an unknown date has none. Versions of a
+notice that differ only in their reasons don't conflict.
+
+- A `Reason` belongs to the `Dates` above it. One above a notice's first `Dates` serves each `Dates`
+  that has none of its own. In a sheet, it belongs to its row alone.
+- Several reasons are shown once each, in the order written, as in `Storm; Power cut`.
+- A reason stays on one line. Its line breaks and runs of spaces become one space, and control
+  characters become `�`.
+- A reason that's blank, or has any struck-out text, counts as not given. A blank one takes nothing
+  from below it, apart from the limit above.
